@@ -1,0 +1,40 @@
+# Notes
+
+## Open questions
+The brief is silent on these. Each says what the app does today.
+
+1. **May a lead approve their own repair?** No. A lead may both try and approve someone else's, so every repair takes at least two people. A team with one lead needs the admin to approve that lead's repairs.
+2. **What does a hold do to a repair that's already approved?** It keeps its approval, but can't be started. The app can't stop anyone from running SQL, so the author presses "Start the run" first, which is when holds are checked. A run that has been started can always be recorded, since refusing would only hide what happened.
+3. **Which tables does a mismatch hold?** Only those whose real count differs, and not the repair's other tables. A trial that differs holds nothing, since it didn't touch the real data.
+4. **Who may explain a mismatch, and does someone have to accept that?** The repair's author or a lead, one table at a time. The hold lifts at once, and the explanation stays in the log under their name.
+5. **Which trial counts, if there are several?** The latest. The lead is warned if an earlier trial of the same version differed.
+
+## Rules that must always hold
+Who may do what:
+
+| Who | May |
+|-|-|
+| A visitor | Sign in, and nothing else. Nobody joins without an invitation |
+| A developer | Read everything, comment, write up a repair, and try someone else's |
+| A repair's author | Also edit it, withdraw it, start its run, call that off, record its counts and explain its mismatches |
+| A lead | Also approve someone else's repair and take an approval back. On any repair, withdraw it, call off or record a started run, and explain a mismatch. Invite and disable developers |
+| An admin | All that a lead may, and give out roles |
+
+1. A repair is approved only if its trial's counts match the expected ones, table by table.
+2. Nobody enters the trial of their own repair.
+3. Only a lead approves, and never their own repair.
+4. Editing the script or the expected counts cancels both the trial and the approval.
+5. No repair is approved, or started, while a table that it touches has an unexplained mismatch.
+6. Only an approved repair is run, and its script can't change once the run has started.
+7. A real run's counts are never changed, and nor is an explanation.
+8. Only its author edits a repair, and nobody signs a step in someone else's name.
+9. No repair is ever deleted. Every change to one is in its history, and the history is never rewritten.
+
+## Other rules
+- Any change to the script is a new version, even to a space or a comment. Changing it back doesn't restore a trial or an approval. Changing only the title or the reason cancels nothing.
+- A trial or a decision is refused if what it was made on has changed since the person saw it.
+- `Stock`, `"stock"` and `public.stock` are the same table, so a hold can't be missed by spelling. Tables of the same name in two schemas are counted, and held, as one.
+- A write-up is refused if its script plainly changes a table that it doesn't list. A table may be listed with 0 rows.
+- A trial or a run needs a count for every listed table. It may add others, as when a trigger fires, and those were expected to have 0.
+- An approved repair takes no more trials, unless a lead takes the approval back.
+- A repair can't be withdrawn once its run has started. A run that's called off goes back to being approved.
