@@ -1,0 +1,26 @@
+// Row counts by table, and how a table is named.
+import unicode
+
+// A table's name in the one spelling that's saved. `table_name` makes one from what was typed.
+pub type TableName = Text where 1 <= it.size <= 256
+
+pub type Rows = Int where 0 <= it, "Enter a number of rows, which may be 0."
+
+// How many rows changed in each table. A table that isn't here had none.
+pub type Counts = Map<TableName, Rows>
+
+// Holds go by name, so `Stock`, `"stock"` and `public.stock` all have to be the same table.
+pub fn table_name(typed: Str) -> TableName? {
+  parts = unicode.trim(unicode.name_key(typed)).split('.').list().map(part => unquoted(part))
+  if not parts.all(part => is_plain_name(part)) { return none }
+  TableName.of(try parts.last())
+}
+
+fn unquoted(name: Str) -> Text { unicode.trim_where(name, c => c is '"' | '`' | '[' | ']') }
+
+fn is_plain_name(name: Str) -> Bool {
+  (plain, rest) = unicode.split_prefix_where(name, c => is_name_char(c) or c == '-')
+  not plain.is_empty() and rest.is_empty()
+}
+
+pub fn is_name_char(c: Char) -> Bool { unicode.is_word_char(c) or c is '$' | '#' }

@@ -1,0 +1,25 @@
+// Reads the counts that someone has typed into a form.
+import calls
+import ../share/counts { Counts, Rows, table_name }
+
+pub data CountLine { table: Text, rows: Rows }
+
+const max_tables = 50
+
+pub fn read(lines: [CountLine]) -> Counts {
+  if lines.is_empty() { fail calls.invalid("List at least one table.") }
+  if lines.size > max_tables { fail calls.invalid("List at most {max_tables} tables.") }
+
+  var counts: Counts = Map()
+  for line in lines {
+    table = table_name(line.table)
+      else fail calls.invalid("“{line.table.first_bytes(80)}” isn't the name of one table.")
+    if counts.has(table) {
+      fail calls.invalid("{table} is listed twice. Give it one total.")
+    }
+
+    counts[table] = line.rows
+  }
+
+  counts
+}

@@ -1,0 +1,48 @@
+import server/scenarios { anonymous, kill, start }
+import ../share/counts { Rows }
+import ./account { joined }
+import ./main { play }
+
+pub fn lines(counts: [(Str, Rows)]) -> List<CountLine> {
+  counts.map(((table, rows)) => CountLine { table, rows })
+}
+
+// A repair that should change 12 rows of stock and 3 of batches.
+pub fn recall() -> WriteUp {
+  WriteUp {
+    title: "Pull recalled syrup",
+    reason: "The recall import skipped three batches.",
+    script: """
+      UPDATE batches SET is_recalled = true WHERE lot = 'L77';
+      UPDATE stock SET sellable = 0 WHERE lot = 'L77';
+      """,
+    lines: lines([("stock", 12), ("batches", 3)]),
+  }
+}
+
+test "a repair is added once, even if it's sent again after a restart" with scenarios {
+  play(() => {
+    ann = joined("ann")
+    same_call = ann.with_header("idempotency-key", "k1")
+    expect same_call.send(Server.write_ups.add(recall())) == 1
+    kill()
+    start([])
+    expect same_call.send(Server.write_ups.add(recall())) == 1
+    expect ann.send(Server.write_ups.add(recall())) == 2
+    expect anonymous().send(Server.write_ups.add(recall())) fails e and e.kind is :signed_out
+  })
+}
+
+test "a list of tables that's empty, repeats one or misnames one is refused" with scenarios {
+  play(() => {
+    ann = joined("ann")
+    for (listed, message) in [
+      (lines([]), "List at least one table."),
+      (lines([("stock", 1), ("public.Stock", 2)]), "stock is listed twice. Give it one total."),
+      (lines([("stock, batches", 1)]), "“stock, batches” isn't the name of one table."),
+    ] {
+      expect ann.send(Server.write_ups.add(WriteUp { ..recall(), lines: listed })) fails e
+        and e.message == message
+    }
+  })
+}
