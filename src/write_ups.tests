@@ -1,7 +1,7 @@
 import server/scenarios { anonymous, kill, start }
 import ../share/counts { Rows }
-import ./account { joined }
 import ./main { play }
+import ./people { invited }
 
 pub fn lines(counts: [(Str, Rows)]) -> List<CountLine> {
   counts.map(((table, rows)) => CountLine { table, rows })
@@ -22,7 +22,7 @@ pub fn recall() -> WriteUp {
 
 test "a repair is added once, even if it's sent again after a restart" with scenarios {
   play(() => {
-    ann = joined("ann")
+    (ann, _) = invited("ann")
     same_call = ann.with_header("idempotency-key", "k1")
     expect same_call.send(Server.write_ups.add(recall())) == 1
     kill()
@@ -35,7 +35,7 @@ test "a repair is added once, even if it's sent again after a restart" with scen
 
 test "a list of tables that's empty, repeats one or misnames one is refused" with scenarios {
   play(() => {
-    ann = joined("ann")
+    (ann, _) = invited("ann")
     for (listed, message) in [
       (lines([]), "List at least one table."),
       (lines([("stock", 1), ("public.Stock", 2)]), "stock is listed twice. Give it one total."),

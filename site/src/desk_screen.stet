@@ -1,10 +1,7 @@
 // The first screen.
-import ../../src/account
-import ./layout { Layout }
+import ./layout { Shell }
 
-view Desk() at "/" in Layout {
-  live name = await Server.account.my_name()
-
-  <h1><a href="/account">{@name}</a></h1>
-  <button on.click={Server.sign_out("/")}>"Sign out"</button>
+view Desk() at "/" in Shell {
+  <title>"Desk"</title>
+  <main class="flow"><h1>"Desk"</h1></main>
 }
