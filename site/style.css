@@ -21,3 +21,14 @@
 .sign-in-again[open] { display: grid; gap: 1rem }
 .sign-in-again > .row { order: -1 }
 .sign-in-again::backdrop { background: var(--background) }
+
+/* The write-up. */
+.script-field { --code-min-height: 11rem; --code-max-height: 32rem; min-width: 0 }
+.count-line { display: grid; grid-template-columns: minmax(0, 20rem) 7.5rem auto; gap: .5rem; align-items: start; justify-content: start }
+.table-name { font-family: var(--mono); font-size: .92em }
+
+/* A repair's page. */
+.repair { --code-max-height: 40rem }
+.prose { white-space: pre-wrap; overflow-wrap: anywhere }
+.fingerprint { color: var(--muted-foreground); font-size: .8rem; overflow-wrap: anywhere }
+.fingerprint code { padding: 0; background: none }

@@ -9,8 +9,7 @@ pub type Prose = Text
   where not it.is_blank() and it.char_count() <= 4_000,
     "Write something, in up to 4,000 characters."
 
-pub type Script = Text
-  where not it.is_blank() and it.size <= 200_000, "Paste a script of up to 200 KB."
+pub type Script = Text where not it.is_blank() and it.size <= 200_000
 
 // What a trial and an approval cover.
 pub data Plan { script: Script, expected: Counts }

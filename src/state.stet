@@ -1,7 +1,10 @@
 // What the server saves, and the rules that it follows. Rows are held in memory, and each change is
 // synced to a log on disk before the reply is sent.
+part access
 part rules
 
+import calls
+import server/backend { User }
 import server/members
 import server/saved_state
 import server/store
@@ -12,7 +15,8 @@ import ./roles { Role }
 pub type UserName = Text
   where not it.is_blank() and it.char_count() <= 100, "Enter a name of up to 100 characters."
 
-// The scripts are what would hurt most to leak, so their table is private to this module.
+// The scripts are what would hurt most to leak, so their table is private to this module. Other
+// code gets at it through access.stet.
 pub type State {
   // By user id. Show these to others, and not email addresses.
   pub names: store.Table<Text, UserName> = store.Table(),

@@ -1,10 +1,12 @@
 // Writing up a repair.
+import calls
 import server/backend { Tx }
 import ./count_lines { CountLine }
 import ./repair { Plan, Prose, Repair, Script, Title }
 import ./state { State }
 
-pub data WriteUp { title: Title, reason: Prose, script: Script, lines: List<CountLine> }
+// The script is plain Text here, since that's what the page's code editor edits.
+pub data WriteUp { title: Title, reason: Prose, script: Text, lines: List<CountLine> }
 
 // Returns the new repair's number.
 export mutation add(edit db: State, edit tx: Tx, write_up: WriteUp) -> Int {
@@ -18,5 +20,7 @@ export mutation add(edit db: State, edit tx: Tx, write_up: WriteUp) -> Int {
 }
 
 fn plan_of(write_up: WriteUp) -> Plan {
-  Plan { script: write_up.script, expected: count_lines.read(write_up.lines) }
+  script = Script.of(write_up.script)
+    else fail calls.invalid("Paste a script of up to 200 KB.", field: "script")
+  Plan { script, expected: count_lines.read(write_up.lines) }
 }

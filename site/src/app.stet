@@ -6,8 +6,10 @@ import ./layout { Layout }
 import ./account_screen
 import ./desk_screen
 import ./people_screen
+import ./repair_screen
 import ./reset_screens
 import ./sign_in { Welcome }
+import ./write_up_screens
 
 // The page's settings, which an ordinary app leaves as they are.
 const config = site.Config {}

@@ -1,7 +1,13 @@
 // The first screen.
+import icons { Icon }
 import ./layout { Shell }
 
 view Desk() at "/" in Shell {
   <title>"Desk"</title>
-  <main class="flow"><h1>"Desk"</h1></main>
+  <main class="flow">
+    <header>
+      <h1>"Desk"</h1>
+      <a class="button primary" href="/new"><Icon name={icons.plus}/>"Write up a repair"</a>
+    </header>
+  </main>
 }

@@ -1,0 +1,119 @@
+// The form for writing up a repair.
+import drafts
+import editing { Draft }
+import icons { Icon }
+import router
+import extra/code_view
+import ../../src/count_lines { CountLine }
+import ../../src/write_ups { WriteUp }
+import ./layout { Field, Shell }
+
+view NewRepair() at "/new" in Shell {
+  var draft = Draft<WriteUp>.blank()
+
+  <title>"Write up a repair"</title>
+  <main class="flow">
+    <header>
+      <hgroup>
+        <h1>"Write up a repair"</h1>
+        <p>"A colleague will try this exact script, and has to get the counts that you give."</p>
+      </hgroup>
+    </header>
+    <form
+      edits={edit @draft}
+      key={1}
+      on.submit={
+        number = await Server.write_ups.add(form)
+        form.reset()
+        router.push("/repairs/{number}")
+      }
+    >
+      <WriteUpFields draft={edit @draft}/>
+      <drafts.Autosave name="new repair"/>
+      <footer>
+        <button
+          type="button"
+          on.click={
+            form.reset()
+            router.push("/")
+          }
+        >
+          "Discard"
+        </button>
+        <button class="primary">"Send for a trial"</button>
+      </footer>
+    </form>
+  </main>
+}
+
+view WriteUpFields(edit draft: Draft<WriteUp>) {
+  <Field
+    label="Title"
+    value={edit @draft.title}
+    placeholder="Zero the negative stock in Łódź"
+    required
+  />
+  <div>
+    <label>
+      "What's wrong, and why does it need a hand repair?"
+      <textarea value={edit @draft.reason} required></textarea>
+    </label>
+  </div>
+  <fieldset class="script-field">
+    <legend>"Script"</legend>
+    <code_view.DraftCodeField
+      aria-label="Script"
+      language="sql"
+      value={edit @draft.script}
+      required
+    />
+  </fieldset>
+  <fieldset>
+    <legend>"Rows that it should change"</legend>
+    for i, _ in @draft.lines key i {
+      <CountFields
+        line={edit @draft.lines[i]}
+        position={i + 1}
+        on.remove={_ = @draft.lines.remove(i)}
+      />
+    }
+    <div>
+      <button type="button" class="small" on.click={_ = @draft.lines.add()}>
+        <Icon name={icons.plus}/>"Add a table"
+      </button>
+    </div>
+  </fieldset>
+}
+
+view CountFields(edit line: Draft<CountLine>, position: Int, on.remove) {
+  <div class="count-line">
+    <div>
+      <input
+        class="table-name"
+        aria-label="Table {position}"
+        placeholder="Table"
+        value={edit @line.table}
+        required
+        spellcheck="false"
+        autocapitalize="none"
+      />
+    </div>
+    <div>
+      <input
+        aria-label="Rows in table {position}"
+        placeholder="Rows"
+        inputmode="numeric"
+        value={edit @line.rows}
+        required
+      />
+    </div>
+    <button
+      type="button"
+      class="ghost icon"
+      aria-label="Remove table {position}"
+      on.click={on.remove()}
+    >
+      <Icon name={icons.x}/>
+    </button>
+  </div>
+}
