@@ -38,3 +38,4 @@ Who may do what:
 - A trial or a run needs a count for every listed table. It may add others, as when a trigger fires, and those were expected to have 0.
 - An approved repair takes no more trials, unless a lead takes the approval back.
 - A repair can't be withdrawn once its run has started. A run that's called off goes back to being approved.
+- A script can have up to 200 KB, and a list of counts up to 50 tables.

@@ -9,6 +9,9 @@ pub type Rows = Int where 0 <= it, "Enter a number of rows, which may be 0."
 // How many rows changed in each table. A table that isn't here had none.
 pub type Counts = Map<TableName, Rows>
 
+// The most tables in one list of counts.
+pub const max_tables = 50
+
 // Holds go by name, so `Stock`, `"stock"` and `public.stock` all have to be the same table.
 pub fn table_name(typed: Str) -> TableName? {
   parts = unicode.trim(unicode.name_key(typed)).split('.').list().map(part => unquoted(part))

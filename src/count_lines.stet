@@ -1,10 +1,8 @@
 // Reads the counts that someone has typed into a form.
 import calls
-import ../share/counts { Counts, Rows, table_name }
+import ../share/counts { Counts, Rows, max_tables, table_name }
 
 pub data CountLine { table: Text, rows: Rows }
-
-const max_tables = 50
 
 pub fn read(lines: [CountLine]) -> Counts {
   if lines.is_empty() { fail calls.invalid("List at least one table.") }

@@ -1,6 +1,7 @@
 // Writing up a repair.
 import calls
 import server/backend { Tx }
+import ../share/sql_writes
 import ./count_lines { CountLine }
 import ./repair { Plan, Prose, Repair, Script, Title }
 import ./state { State }
@@ -22,5 +23,12 @@ export mutation add(edit db: State, edit tx: Tx, write_up: WriteUp) -> Int {
 fn plan_of(write_up: WriteUp) -> Plan {
   script = Script.of(write_up.script)
     else fail calls.invalid("Paste a script of up to 200 KB.", field: "script")
-  Plan { script, expected: count_lines.read(write_up.lines) }
+  expected = count_lines.read(write_up.lines)
+
+  // A table that was left off the list would escape its hold.
+  if sql_writes.tables(script).first_where(table => not expected.has(table)) is some(missing) {
+    fail calls.invalid("The script changes {missing}, so list it, even if it's with 0 rows.")
+  }
+
+  Plan { script, expected }
 }

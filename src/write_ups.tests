@@ -1,3 +1,4 @@
+import test_tabs { css }
 import server/scenarios { anonymous, kill, start }
 import ../share/counts { Rows }
 import ./main { play }
@@ -33,16 +34,36 @@ test "a repair is added once, even if it's sent again after a restart" with scen
   })
 }
 
-test "a list of tables that's empty, repeats one or misnames one is refused" with scenarios {
+test "a list of tables that's empty, or repeats, omits or misnames one, is refused" with scenarios {
   play(() => {
     (ann, _) = invited("ann")
     for (listed, message) in [
       (lines([]), "List at least one table."),
       (lines([("stock", 1), ("public.Stock", 2)]), "stock is listed twice. Give it one total."),
+      (lines([("stock", 12)]), "The script changes batches, so list it, even if it's with 0 rows."),
       (lines([("stock, batches", 1)]), "“stock, batches” isn't the name of one table."),
     ] {
       expect ann.send(Server.write_ups.add(WriteUp { ..recall(), lines: listed })) fails e
         and e.message == message
     }
+  })
+}
+
+test "the form lists the tables that the script changes, and warns of a missing WHERE"
+    with scenarios, test_tabs {
+  play(() => {
+    tab = invited("ann").0.open_tab("/new")
+    tab.type("Script", "UPDATE sto")
+    tab.type("Script", "UPDATE stock SET qty = 0 WHERE qty < 0;\nDELETE FROM batches;")
+    expect tab.count(css(".count-line")) == 2
+    expect (tab.value("Table 1"), tab.value("Table 2")) == ("stock", "batches")
+    expect tab.is_visible("No WHERE on line 2, so every row of the table may change.")
+
+    // A count that has been typed is kept, even if its table leaves the script.
+    tab.type("Rows in table 1", "5")
+    tab.type("Script", "DELETE FROM prices WHERE id = 1")
+    expect (tab.value("Table 1"), tab.value("Rows in table 1"), tab.value("Table 2"))
+      == ("stock", "5", "prices")
+    expect tab.count(css(".unfiltered")) == 0
   })
 }

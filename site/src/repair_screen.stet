@@ -4,6 +4,7 @@ import extra/code_view
 import ../../src/repairs { Detail }
 import ./counts_table { CountsTable }
 import ./layout { Shell }
+import ./script_warning { ScriptWarning }
 
 view RepairScreen(number: Int) at "/repairs/{number}" in Shell {
   live repair = await Server.repairs.one(number)
@@ -28,6 +29,7 @@ view RepairScreen(number: Int) at "/repairs/{number}" in Shell {
 view ScriptSection(repair: Detail) {
   <section>
     <h2>"Script"</h2>
+    <ScriptWarning script={repair.script}/>
     <code_view.Code
       text={repair.script}
       language="sql"

@@ -4,9 +4,12 @@ import editing { Draft }
 import icons { Icon }
 import router
 import extra/code_view
+import ../../share/counts { max_tables, table_name }
+import ../../share/sql_writes
 import ../../src/count_lines { CountLine }
 import ../../src/write_ups { WriteUp }
 import ./layout { Field, Shell }
+import ./script_warning { ScriptWarning }
 
 view NewRepair() at "/new" in Shell {
   var draft = Draft<WriteUp>.blank()
@@ -47,6 +50,21 @@ view NewRepair() at "/new" in Shell {
 }
 
 view WriteUpFields(edit draft: Draft<WriteUp>) {
+  // Keeps a line for each table that the script changes. One that has a count is never removed.
+  fn follow_script(script: Str) {
+    tables = sql_writes.tables(script)
+    @draft.lines.retain(line => {
+      not line.rows.text().is_blank()
+        or (table_name(line.table.text()) is some(name) and tables.has(name))
+    })
+
+    for table in tables[..min(tables.size, max_tables)] {
+      if not @draft.lines.any(line => table_name(line.table.text()) == table) {
+        @draft.lines.add().table.set(table)
+      }
+    }
+  }
+
   <Field
     label="Title"
     value={edit @draft.title}
@@ -65,11 +83,16 @@ view WriteUpFields(edit draft: Draft<WriteUp>) {
       aria-label="Script"
       language="sql"
       value={edit @draft.script}
+      on.input={follow_script(value)}
       required
     />
+    <ScriptWarning script={@draft.script.text()}/>
   </fieldset>
   <fieldset>
     <legend>"Rows that it should change"</legend>
+    <small class="muted">
+      "Tables are listed as the script names them. Add any that a trigger or a cascade will change."
+    </small>
     for i, _ in @draft.lines key i {
       <CountFields
         line={edit @draft.lines[i]}
