@@ -32,3 +32,15 @@
 .prose { white-space: pre-wrap; overflow-wrap: anywhere }
 .fingerprint { color: var(--muted-foreground); font-size: .8rem; overflow-wrap: anywhere }
 .fingerprint code { padding: 0; background: none }
+
+/* The history is a line of markers down the page. */
+.history { display: grid; margin: 0; padding: 0; list-style: none }
+.history > li { position: relative; display: grid; grid-template-columns: 2rem minmax(0, 1fr); gap: .75rem; margin: 0; padding-bottom: 1.1rem }
+.history > li:not(:last-child)::before { content: ""; position: absolute; inset: 2rem auto 0 1rem; border-inline-start: 1px solid var(--border) }
+.history > li > div { display: flex; flex-wrap: wrap; align-items: baseline; gap: .35rem .6rem; padding-top: .25rem }
+.history > li > div > :not(.deed, small, button) { flex: 1 0 100%; min-width: 0 }
+.marker { display: grid; place-items: center; width: 2rem; height: 2rem; border-radius: 50%; background: var(--muted); color: var(--muted-foreground) }
+.marker svg { width: 1rem; height: 1rem }
+.remark { padding: .5rem .75rem; border-radius: var(--radius); background: var(--muted) }
+.tallies { display: flex; flex-wrap: wrap; gap: .25rem 1rem; font-size: .9em; font-weight: 600 }
+.tallies .table-name { color: var(--muted-foreground); font-weight: 400 }

@@ -1,5 +1,5 @@
-// Who may see and do what. State's repairs are private, so queries and mutations get them from
-// these functions, and don't test the caller themselves.
+// Who may see and do what. State's repairs and their history are private, so queries and mutations
+// get them from these functions, and don't test the caller themselves.
 part of state
 
 // ## Reading
@@ -8,4 +8,44 @@ part of state
 
 pub fn State.repair(self, _user: User, number: Int) -> Repair {
   @repairs.get(number) else fail calls.not_found("There's no repair #{number}.")
+}
+
+// Oldest first.
+pub fn State.history_of(self, _user: User, number: Int) -> List<Entry> {
+  @history.all().under(number).values()
+}
+
+pub fn allowed_steps(user: User, repair: Repair) -> List<Step> {
+  Step.all.filter(step => permissions.refusal(user.id, user.role, repair, step) is none)
+}
+
+// ## Changing
+
+// Returns the repair if the caller may take this step now. Otherwise the page shows why they can't.
+pub fn State.repair_for(self, tx: Tx, number: Int, step: Step) -> Repair {
+  repair = @repairs.get(number) else fail calls.not_found("There's no repair #{number}.")
+  if permissions.refusal(tx.user_id, tx.role, repair, step) is some(reason) {
+    fail calls.forbidden(reason)
+  }
+
+  repair
+}
+
+// Saves a repair, and adds what happened to its history.
+pub fn State.save(edit self, tx: Tx, number: Int, take repair: Repair, take event: Event) {
+  @repairs.put(number, repair)
+  @add_to_history(tx, number, event)
+}
+
+pub fn State.add_to_history(edit self, tx: Tx, number: Int, take event: Event) {
+  position = @history.count_under(number) + 1
+  @history.insert((number, position), Entry { by: tx.user_id, at: tx.now, event })
+}
+
+// Returns the new repair's number.
+pub fn State.add_repair(edit self, tx: Tx, take repair: Repair) -> Int {
+  number = @repairs.size() + 1
+  @add_to_history(tx, number, :planned(repair.plan))
+  @repairs.insert(number, repair)
+  number
 }

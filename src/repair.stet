@@ -11,7 +11,7 @@ pub type Prose = Text
 
 pub type Script = Text where not it.is_blank() and it.size <= 200_000
 
-// What a trial and an approval cover.
-pub data Plan { script: Script, expected: Counts }
+// What a trial and an approval cover. Each edit makes a new version, starting from 1.
+pub data Plan { version: Int = 1, script: Script, expected: Counts }
 
 pub data Repair { author_id: Text, written_at: Moment, title: Title, reason: Prose, plan: Plan }

@@ -4,6 +4,7 @@ import sha256
 import server/backend { User }
 import ../share/counts { Counts }
 import ./account
+import ./permissions { Step }
 import ./state { State }
 
 // Who did something, and when.
@@ -14,9 +15,11 @@ pub data Detail {
   title: Text,
   reason: Text,
   author: Signature,
+  version: Int,
   script: Text,
   fingerprint: Text,
   expected: Counts,
+  allowed: List<Step>,
 }
 
 export query one(user: User, db: State, number: Int) -> Detail {
@@ -26,8 +29,10 @@ export query one(user: User, db: State, number: Int) -> Detail {
     title: repair.title,
     reason: repair.reason,
     author: Signature { name: account.name_of(db, repair.author_id), at: repair.written_at },
+    version: repair.plan.version,
     script: repair.plan.script,
     fingerprint: codec.hex(sha256.sha256(repair.plan.script)),
     expected: repair.plan.expected,
+    allowed: state.allowed_steps(user, repair),
   }
 }

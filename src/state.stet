@@ -4,10 +4,12 @@ part access
 part rules
 
 import calls
-import server/backend { User }
+import server/backend { Tx, User }
 import server/members
 import server/saved_state
 import server/store
+import ./events { Entry, Event }
+import ./permissions { Step }
 import ./repair { Repair }
 import ./roles { Role }
 
@@ -15,12 +17,13 @@ import ./roles { Role }
 pub type UserName = Text
   where not it.is_blank() and it.char_count() <= 100, "Enter a name of up to 100 characters."
 
-// The scripts are what would hurt most to leak, so their table is private to this module. Other
-// code gets at it through access.stet.
+// The scripts are what would hurt most to leak, so their tables are private to this module. Other
+// code gets at them through access.stet.
 pub type State {
   // By user id. Show these to others, and not email addresses.
   pub names: store.Table<Text, UserName> = store.Table(),
-  repairs: store.Table<Int, Repair> = store.Table(),  // by number, from 1
+  repairs: store.Table<Int, Repair> = store.Table(),        // by number, from 1
+  history: store.Table<(Int, Int), Entry> = store.Table(),  // by repair, and then in order
 }
 
 pub State is store.Tables
@@ -47,7 +50,7 @@ pub State is saved_state.Stored {
   // nothing is saved. To add a rule, copy one of these, and test it in state.tests.
   fn rules(before: State, after: State, edit tx: saved_state.Tx) {
     // A new table won't compile until it's listed here. Give it a rule, or write `name: _`.
-    State { names, repairs } = after
+    State { names, repairs, history } = after
 
     only_own_name = names.all_changes(before.names, (member_id, _, _) => member_id == tx.user_id)
     tx.guard_rule(
@@ -65,12 +68,19 @@ pub State is saved_state.Stored {
 
     kept_authors = tx.keeps_rule("only its author writes or edits a repair", by_author)
     proved require kept_authors
-  }
-}
 
-// Returns the new repair's number.
-pub fn State.add_repair(edit self, take repair: Repair) -> Int {
-  number = @repairs.size() + 1
-  @repairs.insert(number, repair)
-  number
+    is_logged = repairs.all_changes(before.repairs, (number, _, _) => {
+      history.count_under(number) > before.history.count_under(number)
+    })
+
+    kept_log = tx.keeps_rule("every change to a repair is in its history", is_logged)
+    proved require kept_log
+
+    only_grows = history.all_changes(before.history, (_, was, now) => {
+      was is none and now is some(entry) and entry.by == tx.user_id and entry.at == tx.now
+    })
+
+    kept_history = tx.keeps_rule("the history is only added to, in one's own name", only_grows)
+    proved require kept_history
+  }
 }

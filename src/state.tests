@@ -1,44 +1,74 @@
 // These tests break each rule in `State.rules` on purpose. The mutations never do, so nothing else
 // would notice if a rule were weakened or removed.
-
 import ./repair { Plan }
 
+const epoch = Moment.epoch()
+
+// Ann's repair, which should change three rows of stock.
 fn written() -> Repair {
   plan = Plan {
     script: "UPDATE stock SET qty = 0 WHERE qty < 0",
     expected: Map.of([3], n => ("stock", n)),
   }
 
-  Repair { author_id: "ann", written_at: Moment.epoch(), title: "Fix", reason: "Negative", plan }
+  Repair { author_id: "ann", written_at: epoch, title: "Fix", reason: "Negative", plan }
 }
 
-// Returns whether the rules let `user_id` make this edit, starting from a State in which Ann has
-// written up one repair.
-fn is_allowed(user_id: Str, role: Int = 0, make_edit: fn(edit State)) -> Bool {
+fn entry_by(user_id: Str) -> Entry {
+  Entry { by: user_id, at: epoch, event: :planned(written().plan) }
+}
+
+// Returns the rule that this edit breaks, or none. Lena is a lead.
+fn broken_by(user_id: Str, repairs: [Repair], make_edit: fn(edit State)) -> Text? {
   var before = State {}
-  before.repairs.insert(1, written())
-  var after = copy before, tx = saved_state.fake_tx(user_id, Moment.epoch(), role)
+  for i, repair in repairs {
+    before.repairs.insert(i + 1, repair)
+    before.history.insert((i + 1, 1), entry_by(repair.author_id))
+  }
+
+  role = if user_id == "lena" { Role.lead } else { Role.developer }
+  var after = copy before, tx = saved_state.fake_tx(user_id, epoch, role.rank())
   make_edit(edit after)
   saved_state.run_rules(before, after, edit tx)
-  tx.broken_rule is none  // It's an Error, whose text() is the rule's message, or else its name.
+  tx.broken_rule.map(error => "{error.text()}")
+}
+
+// The same for saving `changed` as repair 1, with an entry in its history.
+fn saving(user_id: Str, repairs: [Repair], changed: Repair) -> Text? {
+  broken_by(user_id, repairs, db => {
+    db.repairs.put(1, changed)
+    db.history.put((1, 2), entry_by(user_id))
+  })
 }
 
 test "only a lead can set someone else's name" {
-  expect is_allowed("ann", current => current.names.put("ann", "Ann"))
-  expect not is_allowed("bo", current => current.names.put("ann", "Ann"))
-  expect is_allowed("bo", Role.lead.rank(), current => current.names.put("ann", "Ann"))
+  expect broken_by(each("ann", "lena"), [], db => db.names.put("ann", "Ann")) is none
+  expect broken_by("bo", [], db => db.names.put("ann", "Ann"))
+    == "only a lead can set someone else's name"
 }
 
 test "no repair is deleted" {
-  expect not is_allowed("ann", current => current.repairs.remove(1))
+  expect broken_by("ann", [written()], db => db.repairs.remove(1)) == "no repair is deleted"
 }
 
 test "only its author writes or edits a repair" {
+  rule = "only its author writes or edits a repair"
   retitled = Repair { ..written(), title: "Another" }
-  expect is_allowed("ann", current => current.repairs.put(each(1, 2), retitled))
-  expect not is_allowed("bo", current => current.repairs.put(each(1, 2), retitled))
-  expect not is_allowed(each("ann", "bo"), current => current.repairs.put(1, Repair {
-    ..written(),
-    author_id: "bo",
-  }))
+  expect saving("ann", [], retitled) is none and saving("ann", [written()], retitled) is none
+  expect saving("lena", [], retitled) == rule and saving("lena", [written()], retitled) == rule
+  expect saving(each("ann", "bo"), [written()], Repair { ..written(), author_id: "bo" }) == rule
+}
+
+test "every change to a repair is in its history" {
+  retitled = Repair { ..written(), title: "Another" }
+  expect broken_by("ann", [written()], db => db.repairs.put(1, retitled))
+    == "every change to a repair is in its history"
+}
+
+test "the history is only added to, in one's own name" {
+  rule = "the history is only added to, in one's own name"
+  expect broken_by("bo", [written()], db => db.history.put((1, 2), entry_by("bo"))) is none
+  expect broken_by("bo", [written()], db => db.history.put((1, 2), entry_by("ann"))) == rule
+  expect broken_by("bo", [written()], db => db.history.put((1, 1), entry_by("bo"))) == rule
+  expect broken_by("ann", [written()], db => db.history.remove((1, 1))) == rule
 }

@@ -1,8 +1,9 @@
-// Writing up a repair.
-import calls
-import server/backend { Tx }
+// Writing up a repair, and editing it.
+import calls { Edit }
+import server/backend { Tx, User }
 import ../share/sql_writes
 import ./count_lines { CountLine }
+import ./events { Event }
 import ./repair { Plan, Prose, Repair, Script, Title }
 import ./state { State }
 
@@ -11,13 +12,43 @@ pub data WriteUp { title: Title, reason: Prose, script: Text, lines: List<CountL
 
 // Returns the new repair's number.
 export mutation add(edit db: State, edit tx: Tx, write_up: WriteUp) -> Int {
-  db.add_repair(Repair {
+  db.add_repair(tx, Repair {
     author_id: tx.user_id,
     written_at: tx.now,
     title: write_up.title,
     reason: write_up.reason,
     plan: plan_of(write_up),
   })
+}
+
+// What the editor starts from.
+export query one(user: User, db: State, number: Int) -> WriteUp {
+  write_up_of(db.repair(user, number))
+}
+
+export mutation revise(edit db: State, edit tx: Tx, number: Int, change: Edit<WriteUp>) -> WriteUp {
+  var repair = db.repair_for(tx, number, :revise)
+  write_up = change.over(write_up_of(repair))
+  plan = plan_of(write_up)
+
+  if write_up.title != repair.title or write_up.reason != repair.reason {
+    earlier = Event.reworded(repair.title, repair.reason)
+    repair.title = write_up.title
+    repair.reason = write_up.reason
+    db.save(tx, number, repair, earlier)
+  }
+
+  if plan.script != repair.plan.script or plan.expected != repair.plan.expected {
+    repair.plan = Plan { ..plan, version: repair.plan.version + 1 }
+    db.save(tx, number, repair, :planned(repair.plan))
+  }
+
+  write_up_of(repair)
+}
+
+fn write_up_of(repair: Repair) -> WriteUp {
+  lines = repair.plan.expected.map((table, rows) => CountLine { table, rows })
+  WriteUp { title: repair.title, reason: repair.reason, script: repair.plan.script, lines }
 }
 
 fn plan_of(write_up: WriteUp) -> Plan {

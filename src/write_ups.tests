@@ -1,8 +1,9 @@
 import test_tabs { css }
-import server/scenarios { anonymous, kill, start }
+import server/scenarios { TestClient, anonymous, kill, start }
 import ../share/counts { Rows }
 import ./main { play }
 import ./people { invited }
+import ./history
 
 pub fn lines(counts: [(Str, Rows)]) -> List<CountLine> {
   counts.map(((table, rows)) => CountLine { table, rows })
@@ -19,6 +20,11 @@ pub fn recall() -> WriteUp {
       """,
     lines: lines([("stock", 12), ("batches", 3)]),
   }
+}
+
+pub fn edit_script(author: TestClient, number: Int, script: Str) {
+  saved = author.send(Server.write_ups.one(number))
+  _ = author.send(Server.write_ups.revise(number, Edit.of(saved, WriteUp { ..saved, script })))
 }
 
 test "a repair is added once, even if it's sent again after a restart" with scenarios {
@@ -65,5 +71,42 @@ test "the form lists the tables that the script changes, and warns of a missing 
     expect (tab.value("Table 1"), tab.value("Rows in table 1"), tab.value("Table 2"))
       == ("stock", "5", "prices")
     expect tab.count(css(".unfiltered")) == 0
+  })
+}
+
+test "only its author can edit a repair" with scenarios, test_tabs {
+  play(() => {
+    ((ann, _), (lead, _)) = (invited("ann"), invited("lena", :lead))
+    _ = ann.send(Server.write_ups.add(recall()))
+    expect edit_script(lead, 1, "SELECT 1") fails e
+      and e.message == "Only its author can edit a repair."
+    expect not lead.open_tab("/repairs/1").is_visible("Edit")
+
+    tab = ann.open_tab("/repairs/1")
+    tab.click("Edit")
+    tab.type("Rows in table 1", "13")
+    tab.click("Save")
+    expect tab.is_visible("Script, version 2")
+    expect ann.send(Server.write_ups.one(1)).lines == lines([("stock", 13), ("batches", 3)])
+  })
+}
+
+test "reordering or respelling the tables doesn't make a new version" with scenarios {
+  play(() => {
+    (ann, _) = invited("ann")
+    _ = ann.send(Server.write_ups.add(recall()))
+    respelled = WriteUp { ..recall(), lines: lines([("Batches", 3), ("public.stock", 12)]) }
+    expect ann.send(Server.write_ups.revise(1, Edit.of(recall(), respelled))) == recall()
+    expect ann.send(Server.history.list(1)).size == 1
+  })
+}
+
+test "an edit from a screen that's out of date doesn't undo a newer one" with scenarios {
+  play(() => {
+    (ann, _) = invited("ann")
+    _ = ann.send(Server.write_ups.add(recall()))
+    edit_script(ann, 1, "SELECT 1")
+    late = Edit.of(recall(), WriteUp { ..recall(), title: "Recall" })
+    expect ann.send(Server.write_ups.revise(1, late)) fails e and e.code == "changed_elsewhere"
   })
 }

@@ -1,13 +1,17 @@
 // A repair's own page.
+import icons { Icon }
 import locale
 import extra/code_view
 import ../../src/repairs { Detail }
 import ./counts_table { CountsTable }
+import ./history_list { HistoryList }
 import ./layout { Shell }
 import ./script_warning { ScriptWarning }
+import ../../src/history
 
 view RepairScreen(number: Int) at "/repairs/{number}" in Shell {
   live repair = await Server.repairs.one(number)
+  live happenings = await Server.history.list(number)
 
   <title>"#{number} {@repair.title}"</title>
   <main class="flow repair">
@@ -16,6 +20,9 @@ view RepairScreen(number: Int) at "/repairs/{number}" in Shell {
         <h1>{@repair.title}</h1>
         <p>"#{number} · {@repair.author.name} · {locale.date_time(@repair.author.at)}"</p>
       </hgroup>
+      if @repair.allowed.has(:revise) {
+        <a class="button" href="/repairs/{number}/edit"><Icon name={icons.pencil}/>"Edit"</a>
+      }
     </header>
     <p class="prose">{@repair.reason}</p>
     <section>
@@ -23,12 +30,16 @@ view RepairScreen(number: Int) at "/repairs/{number}" in Shell {
       <CountsTable repair={@repair}/>
     </section>
     <ScriptSection repair={@repair}/>
+    <section>
+      <h2>"History"</h2>
+      <HistoryList number={number} happenings={@happenings}/>
+    </section>
   </main>
 }
 
 view ScriptSection(repair: Detail) {
   <section>
-    <h2>"Script"</h2>
+    <h2>"Script, version {repair.version}"</h2>
     <ScriptWarning script={repair.script}/>
     <code_view.Code
       text={repair.script}

@@ -1,4 +1,4 @@
-// The form for writing up a repair.
+// The forms for writing up a repair and for editing one.
 import drafts
 import editing { Draft }
 import icons { Icon }
@@ -44,6 +44,30 @@ view NewRepair() at "/new" in Shell {
           "Discard"
         </button>
         <button class="primary">"Send for a trial"</button>
+      </footer>
+    </form>
+  </main>
+}
+
+view EditRepair(number: Int) at "/repairs/{number}/edit" in Shell {
+  live write_up = await Server.write_ups.one(number)
+  var draft = Draft.of(@write_up)
+
+  <title>"Edit #{number}"</title>
+  <main class="flow">
+    <h1>"Edit repair #{number}"</h1>
+    <form
+      edits={edit @draft}
+      key={number}
+      on.submit={
+        await Server.write_ups.revise(number, form)
+        router.push("/repairs/{number}")
+      }
+    >
+      <WriteUpFields draft={edit @draft}/>
+      <footer>
+        <button type="button" on.click={router.push("/repairs/{number}")}>"Cancel"</button>
+        <button class="primary">"Save"</button>
       </footer>
     </form>
   </main>

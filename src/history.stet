@@ -1,0 +1,73 @@
+// A repair's history, put into words for its page.
+import calls
+import server/backend { User }
+import ../share/counts { Counts }
+import ./account
+import ./events { Entry, Event }
+import ./repair { Plan }
+import ./state { State }
+
+pub type Kind = written | edited
+
+// `deed` follows the person's name. `new_version` is there if the script or its counts changed.
+pub data Happening {
+  name: Text,
+  at: Moment,
+  kind: Kind,
+  deed: Text,
+  remark: Text = "",
+  counts: Counts = Map(),
+  new_version: Int? = none,
+}
+
+// Oldest first.
+export query list(user: User, db: State, number: Int) -> List<Happening> {
+  db.history_of(user, number).map(entry => described(entry, account.name_of(db, entry.by)))
+}
+
+fn described(entry: Entry, name: Str) -> Happening {
+  var happening = Happening {
+    name,
+    at: entry.at,
+    kind: kind_of(entry.event),
+    deed: deed_of(entry.event),
+  }
+
+  match entry.event {
+    :planned(plan) => {
+      happening.counts = plan.expected
+      if plan.version > 1 { happening.new_version = plan.version }
+    }
+    :reworded(title, reason) => happening.remark = "Before, it read: {title}\n{reason}"
+  }
+
+  happening
+}
+
+fn kind_of(event: Event) -> Kind {
+  match event {
+    :planned(plan) if plan.version == 1 => :written
+    :planned(_) | :reworded(_, _) => :edited
+  }
+}
+
+fn deed_of(event: Event) -> Text {
+  match event {
+    :planned(plan) if plan.version == 1 => "wrote it up"
+    :planned(plan) => "saved version {plan.version}"
+    :reworded(_, _) => "reworded it"
+  }
+}
+
+pub data ScriptChange { before: Text, after: Text }
+
+// How a version's script differs from the one before.
+export query script_change(user: User, db: State, number: Int, version: Int) -> ScriptChange {
+  plans = db.history_of(user, number).filter_map(entry => plan_in(entry.event))
+  if not (2 <= version <= plans.size) { fail calls.not_found("There's no such version.") }
+  ScriptChange { before: plans[version - 2].script, after: plans[version - 1].script }
+}
+
+fn plan_in(event: Event) -> Plan? {
+  if event is :planned(plan) { plan } else { none }
+}

@@ -1,0 +1,31 @@
+import calls { Edit }
+import test_tabs { css }
+import server/scenarios { becomes_true, kill, start }
+import ./main { play }
+import ./people { invited }
+import ./write_ups { WriteUp, edit_script, recall }
+
+test "the history keeps each version and wording, through a restart" with scenarios, test_tabs {
+  play(() => {
+    (ann, _) = invited("ann")
+    _ = ann.send(Server.write_ups.add(recall()))
+    _ = ann.send(Server.write_ups.revise(1, Edit.of(recall(), WriteUp {
+      ..recall(),
+      title: "Recall",
+    })))
+
+    edit_script(ann, 1, "UPDATE stock SET sellable = 0 WHERE lot = 'L78';")
+    edit_script(ann, 1, "UPDATE stock SET sellable = 0 WHERE lot = 'L79';")
+    kill()
+    start([])
+
+    tab = invited("bo").0.open_tab("/repairs/1")
+    expect tab.texts(css(".deed"))
+      == ["ann wrote it up", "ann reworded it", "ann saved version 2", "ann saved version 3"]
+    expect tab.has_text(css(".remark"), "Before, it read: Pull recalled syrup")
+    tab.click("Compare with version 2")
+    expect becomes_true(5s, () => tab.has_text(css(".history"), "L78"))
+    expect tab.has_text(css(".history"), "L79") and not tab.has_text(css(".history"), "L77")
+    expect ann.send(Server.history.script_change(1, each(1, 4))) fails e and e.kind is :not_found
+  })
+}
