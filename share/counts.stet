@@ -27,3 +27,24 @@ fn is_plain_name(name: Str) -> Bool {
 }
 
 pub fn is_name_char(c: Char) -> Bool { unicode.is_word_char(c) or c is '$' | '#' }
+
+pub fn rows_in(counts: Counts, table: TableName) -> Int { counts.get(table) else 0 }
+
+// The tables that either of them has, with the expected ones first.
+pub fn tables_in(expected: Counts, got: Counts) -> List<TableName> {
+  expected.keys() + got.keys().filter(table => not expected.has(table))
+}
+
+pub fn differing(expected: Counts, got: Counts) -> List<TableName> {
+  claim every table: TableName {
+    result.has(table) == ((expected.get(table) else 0) != (got.get(table) else 0))
+  }
+
+  tables_in(expected, got).filter(table => rows_in(expected, table) != rows_in(got, table))
+}
+
+pub fn agree(expected: Counts, got: Counts) -> Bool {
+  claim result == every table: TableName { (expected.get(table) else 0) == (got.get(table) else 0) }
+
+  differing(expected, got).is_empty()
+}

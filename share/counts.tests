@@ -15,3 +15,12 @@ test "a saved name reads as itself" (typed: Text) {
   name = table_name(typed) else return
   expect table_name(name) == name
 }
+
+pub fn counts_of(listed: [(TableName, Rows)]) -> Counts { Map.of(listed, pair => pair) }
+
+test "counts agree table by table, and not by their total or their order" {
+  expected = counts_of([("stock", 12), ("batches", 3)])
+  expect agree(expected, counts_of([("batches", 3), ("stock", 12), ("audit", 0)]))
+  expect differing(expected, counts_of([("stock", 3), ("batches", 12)])) == ["stock", "batches"]
+  expect differing(expected, counts_of([("stock", 12), ("audit", 3)])) == ["batches", "audit"]
+}

@@ -29,6 +29,20 @@
 
 /* A repair's page. */
 .repair { --code-max-height: 40rem }
+.repair-body { display: grid; gap: 2rem; align-items: start; grid-template-columns: minmax(0, 1fr) }
+.repair-record { display: grid; gap: 2rem; grid-template-columns: minmax(0, 1fr) }
+.repair-record > section { display: grid; gap: .75rem; grid-template-columns: minmax(0, 1fr) }
+.next-step > p { color: var(--muted-foreground) }
+@media (min-width: 68rem) {
+  .repair-body { grid-template-columns: minmax(0, 1fr) 22rem }
+  .next-step { order: 1 }
+}
+.results { display: grid; gap: .5rem }
+.results > .link { justify-self: start; font-size: .9em }
+.result { display: grid; grid-template-columns: minmax(0, 1fr) 6.5rem; gap: .5rem; align-items: center; overflow-wrap: anywhere }
+.result.extra { grid-template-columns: minmax(0, 1fr) auto 6.5rem; gap: .25rem }
+.result input[inputmode] { text-align: end }
+.compared { display: inline-flex; align-items: center; gap: .35rem }
 .prose { white-space: pre-wrap; overflow-wrap: anywhere }
 .fingerprint { color: var(--muted-foreground); font-size: .8rem; overflow-wrap: anywhere }
 .fingerprint code { padding: 0; background: none }
@@ -44,3 +58,5 @@
 .remark { padding: .5rem .75rem; border-radius: var(--radius); background: var(--muted) }
 .tallies { display: flex; flex-wrap: wrap; gap: .25rem 1rem; font-size: .9em; font-weight: 600 }
 .tallies .table-name { color: var(--muted-foreground); font-weight: 400 }
+.happening-agreed .marker { color: var(--success); background: var(--success-soft) }
+.happening-differed .marker { color: var(--destructive); background: var(--destructive-soft) }

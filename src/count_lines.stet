@@ -21,3 +21,14 @@ pub fn read(lines: [CountLine]) -> Counts {
 
   counts
 }
+
+// Reads what a trial or a real run changed. A table that's left out isn't taken to have had 0,
+// since that would let it pass unchecked.
+pub fn read_results(lines: [CountLine], expected: Counts) -> Counts {
+  counts = read(lines)
+  if expected.keys().first_where(table => not counts.has(table)) is some(missing) {
+    fail calls.invalid("Enter the count for {missing} too.")
+  }
+
+  counts
+}

@@ -1,8 +1,9 @@
 // What's saved in a repair's history.
-import ./repair { Plan, Prose, Title }
+import ./repair { Plan, Prose, Title, Trial }
 
 pub type Event =
   | planned(Plan)           // Its first version, or a later one.
   | reworded(Title, Prose)  // The title and the reason that it had before.
+  | tried(Trial, Bool)      // And whether its counts were the expected ones.
 
 pub data Entry { by: Text, at: Moment, event: Event }

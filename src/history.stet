@@ -7,7 +7,7 @@ import ./events { Entry, Event }
 import ./repair { Plan }
 import ./state { State }
 
-pub type Kind = written | edited
+pub type Kind = written | edited | agreed | differed
 
 // `deed` follows the person's name. `new_version` is there if the script or its counts changed.
 pub data Happening {
@@ -39,6 +39,10 @@ fn described(entry: Entry, name: Str) -> Happening {
       if plan.version > 1 { happening.new_version = plan.version }
     }
     :reworded(title, reason) => happening.remark = "Before, it read: {title}\n{reason}"
+    :tried(trial, _) => {
+      happening.counts = trial.counts
+      happening.remark = trial.place
+    }
   }
 
   happening
@@ -48,6 +52,8 @@ fn kind_of(event: Event) -> Kind {
   match event {
     :planned(plan) if plan.version == 1 => :written
     :planned(_) | :reworded(_, _) => :edited
+    :tried(_, true) => :agreed
+    :tried(_, false) => :differed
   }
 }
 
@@ -56,6 +62,8 @@ fn deed_of(event: Event) -> Text {
     :planned(plan) if plan.version == 1 => "wrote it up"
     :planned(plan) => "saved version {plan.version}"
     :reworded(_, _) => "reworded it"
+    :tried(_, true) => "tried it, and got the expected counts"
+    :tried(_, false) => "tried it, and got other counts"
   }
 }
 

@@ -1,5 +1,6 @@
 // A repair, as it's saved.
 import ../share/counts { Counts }
+import ../share/stages { Stage }
 
 // A form shows the message that follows each `where`.
 pub type Title = Text
@@ -9,9 +10,26 @@ pub type Prose = Text
   where not it.is_blank() and it.char_count() <= 4_000,
     "Write something, in up to 4,000 characters."
 
+pub type Place = Text
+  where not it.is_blank() and it.char_count() <= 200, "Say where, in up to 200 characters."
+
 pub type Script = Text where not it.is_blank() and it.size <= 200_000
 
 // What a trial and an approval cover. Each edit makes a new version, starting from 1.
 pub data Plan { version: Int = 1, script: Script, expected: Counts }
 
-pub data Repair { author_id: Text, written_at: Moment, title: Title, reason: Prose, plan: Plan }
+pub data Trial { by: Text, at: Moment, place: Place, counts: Counts }
+
+pub data Repair {
+  author_id: Text,
+  written_at: Moment,
+  title: Title,
+  reason: Prose,
+  plan: Plan,
+  trial: Trial? = none,  // the latest one of this plan
+}
+
+pub fn Repair.stage(self) -> Stage {
+  trial = @trial else return :needs_trial
+  if counts.agree(@plan.expected, trial.counts) { :needs_approval } else { :trial_differs }
+}

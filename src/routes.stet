@@ -8,6 +8,7 @@ import ./people
 import ./repairs
 import ./reset
 import ./state { database }
+import ./trials
 import ./write_ups
 
 // To keep one user from filling the server, add `calls_per_tenant` (`stet doc OVERLOAD`).
@@ -24,6 +25,7 @@ pub fn add(edit router: backend.Router) {
   people.add_routes(edit router)
   repairs.add_routes(edit router)
   reset.add_routes(edit router)
+  trials.add_routes(edit router)
   write_ups.add_routes(edit router)
   backend.add_sign_out(edit router, database)
   router.background(() => account_mail.send_links(database))

@@ -7,3 +7,12 @@ fn is_written_by(user_id: Str, was: Repair?, now: Repair) -> Bool {
   is_same = earlier.title == now.title and earlier.reason == now.reason and earlier.plan == now.plan
   now.author_id == earlier.author_id and (is_same or now.author_id == user_id)
 }
+
+fn is_tried_by_colleague(user_id: Str, was: Repair?, now: Repair) -> Bool {
+  trial = now.trial else return true
+  was?.trial == trial or (trial.by == user_id and user_id != now.author_id)
+}
+
+fn edit_cancels(was: Repair, now: Repair) -> Bool {
+  now.plan == was.plan or (now.plan.version > was.plan.version and now.trial is none)
+}

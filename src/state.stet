@@ -69,6 +69,20 @@ pub State is saved_state.Stored {
     kept_authors = tx.keeps_rule("only its author writes or edits a repair", by_author)
     proved require kept_authors
 
+    by_colleague = repairs.all_changes(before.repairs, (_, was, now) => {
+      is_tried_by_colleague(tx.user_id, was, now else return true)
+    })
+
+    kept_trials = tx.keeps_rule("a trial is entered by someone other than the author", by_colleague)
+    proved require kept_trials
+
+    is_canceled = repairs.all_changes(before.repairs, (_, was, now) => {
+      edit_cancels(was else return true, now else return true)
+    })
+
+    kept_canceling = tx.keeps_rule("an edit cancels the trial and the approval", is_canceled)
+    proved require kept_canceling
+
     is_logged = repairs.all_changes(before.repairs, (number, _, _) => {
       history.count_under(number) > before.history.count_under(number)
     })

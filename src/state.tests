@@ -1,6 +1,7 @@
 // These tests break each rule in `State.rules` on purpose. The mutations never do, so nothing else
 // would notice if a rule were weakened or removed.
-import ./repair { Plan }
+import ../share/counts { Rows, counts_of }
+import ./repair { Plan, Trial }
 
 const epoch = Moment.epoch()
 
@@ -8,10 +9,17 @@ const epoch = Moment.epoch()
 fn written() -> Repair {
   plan = Plan {
     script: "UPDATE stock SET qty = 0 WHERE qty < 0",
-    expected: Map.of([3], n => ("stock", n)),
+    expected: counts_of([("stock", 3)]),
   }
 
   Repair { author_id: "ann", written_at: epoch, title: "Fix", reason: "Negative", plan }
+}
+
+fn tried(by: Str = "bo", rows: Rows = 3) -> Repair {
+  Repair {
+    ..written(),
+    trial: Trial { by, at: epoch, place: "Staging", counts: counts_of([("stock", rows)]) },
+  }
 }
 
 fn entry_by(user_id: Str) -> Entry {
@@ -57,6 +65,28 @@ test "only its author writes or edits a repair" {
   expect saving("ann", [], retitled) is none and saving("ann", [written()], retitled) is none
   expect saving("lena", [], retitled) == rule and saving("lena", [written()], retitled) == rule
   expect saving(each("ann", "bo"), [written()], Repair { ..written(), author_id: "bo" }) == rule
+}
+
+test "a trial is entered by someone other than the author" {
+  rule = "a trial is entered by someone other than the author"
+  expect saving("bo", [written()], tried(rows: each(3, 4))) is none
+  expect saving("ann", [written()], tried(by: each("ann", "bo"))) == rule
+  expect saving("ann", [], tried()) == rule
+  expect saving("ann", [tried(rows: 4)], tried()) == rule
+}
+
+test "an edit cancels the trial and the approval" {
+  rule = "an edit cancels the trial and the approval"
+  old_plan = Plan { ..written().plan, version: 2 }
+  plan = if each(true, false) {
+    Plan { ..old_plan, script: "SELECT 1" }
+  } else {
+    Plan { ..old_plan, expected: counts_of([("stock", 3), ("audit", 0)]) }
+  }
+
+  expect saving("ann", [tried()], Repair { ..written(), plan }) is none
+  expect saving("ann", [tried()], Repair { ..tried(), plan }) == rule
+  expect saving("ann", [tried()], Repair { ..written(), plan: Plan { ..plan, version: 1 } }) == rule
 }
 
 test "every change to a repair is in its history" {

@@ -1,23 +1,63 @@
 // A repair's counts, side by side for each table.
 import fields
+import icons { Icon }
 import locale
 import extra/data_table
+import ../../share/counts { Counts, TableName, rows_in, tables_in }
 import ../../src/repairs { Detail }
 
-data Line { table: Text, expected: Int }
+// A count is none if nobody has entered one for this table.
+data Line { table: Text, is_listed: Bool, expected: Int, trial: Int? }
 Line is fields.Fields
 
 pub view CountsTable(repair: Detail) {
   live columns = [
     data_table.column("table", "Table", sortable: false, cell_class: "table-name"),
     data_table.column("expected", "Expected", sortable: false),
+    data_table.column("trial", "Trial", sortable: false),
   ]
-  live lines = repair.expected.map((table, expected) => Line { table, expected })
-  live table = data_table.table(@lines, line => line.table, @columns)
+  live lines = lines_of(repair)
+  live table = data_table.table(@lines, line => line.table, @columns, is_paged: false)
 
   <data_table.Table table={@table} label="Rows changed" class="counts" cards={false}>
     view cell(line, field) {
-      if field == "table" { "{line.table}" } else { "{locale.number(line.expected)}" }
+      match field {
+        "table" => "{line.table}"
+        "expected" => if line.is_listed {
+          "{locale.number(line.expected)}"
+        } else {
+          <span class="muted">"not listed"</span>
+        }
+        else => <Compared got={line.trial} expected={line.expected}/>
+      }
     }
   </data_table.Table>
+}
+
+fn lines_of(repair: Detail) -> List<Line> {
+  tried = repair.trial?.counts else Map()
+  tables_in(repair.expected, tried).map(table => Line {
+    table,
+    is_listed: repair.expected.has(table),
+    expected: rows_in(repair.expected, table),
+    trial: entered(tried, table),
+  })
+}
+
+fn entered(counts: Counts, table: TableName) -> Int? { Int(try counts.get(table)) }
+
+view Compared(got: Int?, expected: Int) {
+  match got {
+    none => <span class="muted">"–"</span>
+    some(rows) if rows == expected => <span class="compared success">
+      {locale.number(rows)}<Icon name={icons.check} aria-label="as expected"/>
+    </span>
+    some(rows) => <strong class="compared danger">
+      "{locale.number(rows)} ({signed(rows - expected)})"<Icon name={icons.x} aria-label="differs"/>
+    </strong>
+  }
+}
+
+fn signed(difference: Int) -> Text {
+  "{if difference < 0 { "−" } else { "+" }}{locale.number(difference.abs())}"
 }

@@ -61,5 +61,7 @@ view KindIcon(kind: Kind) {
   match kind {
     :written => <Icon name={icons.file_code}/>
     :edited => <Icon name={icons.pencil}/>
+    :agreed => <Icon name={icons.check}/>
+    :differed => <Icon name={icons.equal_not}/>
   }
 }

@@ -1,11 +1,12 @@
 // A repair's own page.
 import icons { Icon }
-import locale
 import extra/code_view
 import ../../src/repairs { Detail }
+import ./badges { StageBadge }
 import ./counts_table { CountsTable }
 import ./history_list { HistoryList }
 import ./layout { Shell }
+import ./next_step { NextStep }
 import ./script_warning { ScriptWarning }
 import ../../src/history
 
@@ -18,22 +19,29 @@ view RepairScreen(number: Int) at "/repairs/{number}" in Shell {
     <header>
       <hgroup>
         <h1>{@repair.title}</h1>
-        <p>"#{number} · {@repair.author.name} · {locale.date_time(@repair.author.at)}"</p>
+        <p class="row">
+          <StageBadge stage={@repair.stage}/>"Repair #{number}, by {@repair.author.name}"
+        </p>
       </hgroup>
       if @repair.allowed.has(:revise) {
         <a class="button" href="/repairs/{number}/edit"><Icon name={icons.pencil}/>"Edit"</a>
       }
     </header>
-    <p class="prose">{@repair.reason}</p>
-    <section>
-      <h2>"Rows changed"</h2>
-      <CountsTable repair={@repair}/>
-    </section>
-    <ScriptSection repair={@repair}/>
-    <section>
-      <h2>"History"</h2>
-      <HistoryList number={number} happenings={@happenings}/>
-    </section>
+    <div class="repair-body">
+      <NextStep repair={@repair}/>
+      <div class="repair-record">
+        <p class="prose">{@repair.reason}</p>
+        <section>
+          <h2>"Rows changed"</h2>
+          <CountsTable repair={@repair}/>
+        </section>
+        <ScriptSection repair={@repair}/>
+        <section>
+          <h2>"History"</h2>
+          <HistoryList number={number} happenings={@happenings}/>
+        </section>
+      </div>
+    </div>
   </main>
 }
 

@@ -1,0 +1,36 @@
+// Trying a colleague's repair on another database.
+import calls { Seen }
+import server/backend { Tx }
+import ../share/counts
+import ./count_lines { CountLine }
+import ./repair { Place, Trial }
+import ./state { State }
+
+// The script that was tried. Nothing else that happens to the repair meanwhile spoils a trial.
+pub data Version { number: Int, version: Int }
+
+// Counts that differ are saved too, so that the author can see them.
+export mutation record(
+  edit db: State,
+  edit tx: Tx,
+  seen: Seen<Version>,
+  lines: List<CountLine>,
+  place: Place,
+) {
+  number = seen.value.number
+  var repair = db.repair_for(tx, number, :record_trial)
+  seen.check_unchanged(
+    Version { number, version: repair.plan.version },
+    message: "The author has edited this repair. Try the new version, and enter those counts.",
+  )
+
+  trial = Trial {
+    by: tx.user_id,
+    at: tx.now,
+    place,
+    counts: count_lines.read_results(lines, repair.plan.expected),
+  }
+
+  repair.trial = trial
+  db.save(tx, number, repair, :tried(trial, counts.agree(repair.plan.expected, trial.counts)))
+}

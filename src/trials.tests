@@ -1,0 +1,98 @@
+import test_tabs { css }
+import server/scenarios { TestClient, becomes_true }
+import ../share/counts { Rows }
+import ../share/stages { Stage }
+import ./main { play }
+import ./people { invited }
+import ./repairs { count_cells }
+import ./write_ups { edit_script, lines, recall }
+
+pub fn stage(member: TestClient, number: Int) -> Stage {
+  member.send(Server.repairs.one(number)).stage
+}
+
+// Records a trial of the repair's latest version.
+pub fn try_out(member: TestClient, number: Int, got: [(Str, Rows)]) {
+  version = member.send(Server.repairs.one(number)).version
+  member.send(Server.trials.record(Seen.of(Version { number, version }), lines(got), "Staging"))
+}
+
+test "a colleague's trial is compared table by table, and the latest one counts"
+    with scenarios, test_tabs {
+  play(() => {
+    ((ann, _), (bo, _)) = (invited("ann"), invited("bo"))
+    _ = ann.send(Server.write_ups.add(recall()))
+    tab = bo.open_tab("/repairs/1")
+    expect count_cells(tab) == ["stock", "12", "–", "batches", "3", "–"]
+
+    // These add up to 15, as the expected counts do.
+    tab.type("stock", "10")
+    tab.type("batches", "3")
+    tab.click("Another table changed too")
+    tab.type("Other table 1", "Audit")
+    tab.type("Rows in other table 1", "2")
+    tab.type("Where you tried it", "Staging")
+    tab.click("Record the trial")
+    expect tab.texts(css(".stage")) == ["Trial differs"]
+    expect count_cells(tab)
+      == ["stock", "12", "10 (−2)", "batches", "3", "3", "audit", "not listed", "2 (+2)"]
+
+    try_out(bo, 1, [("batches", 3), ("STOCK", 12)])
+    expect becomes_true(15s, () => tab.texts(css(".stage")) == ["Needs approval"])
+    expect count_cells(tab) == ["stock", "12", "12", "batches", "3", "3"]
+    expect tab.texts(css(".deed")) == [
+      "ann wrote it up",
+      "bo tried it, and got other counts",
+      "bo tried it, and got the expected counts",
+    ]
+  })
+}
+
+test "an author can't try their own repair, even if they're a lead" with scenarios, test_tabs {
+  play(() => {
+    (ann, _) = invited("ann", :lead)
+    _ = ann.send(Server.write_ups.add(recall()))
+    expect try_out(ann, 1, [("stock", 12), ("batches", 3)]) fails e
+      and e.message == "Someone other than its author has to try a repair."
+    expect not ann.open_tab("/repairs/1").is_visible("Record the trial")
+  })
+}
+
+test "a trial needs a count for every listed table" with scenarios {
+  play(() => {
+    _ = invited("ann").0.send(Server.write_ups.add(recall()))
+    expect try_out(invited("bo").0, 1, [("stock", 12)]) fails e
+      and e.message == "Enter the count for batches too."
+  })
+}
+
+test "an edit cancels the trial, and changing it back doesn't restore that" with scenarios {
+  play(() => {
+    ((ann, _), (bo, _)) = (invited("ann"), invited("bo"))
+    _ = ann.send(Server.write_ups.add(recall()))
+    try_out(bo, 1, [("stock", 12), ("batches", 3)])
+    edit_script(ann, 1, "{recall().script} ")
+    expect stage(ann, 1) is :needs_trial
+    edit_script(ann, 1, recall().script)
+    expect stage(ann, 1) is :needs_trial
+  })
+}
+
+test "counts from one version aren't recorded for the next" with scenarios, test_tabs {
+  play(() => {
+    ((ann, _), (bo, _)) = (invited("ann"), invited("bo"))
+    _ = ann.send(Server.write_ups.add(recall()))
+    tab = bo.open_tab("/repairs/1")
+    tab.type("stock", "12")
+    tab.type("batches", "3")
+    tab.type("Where you tried it", "Staging")
+
+    // Ann's edit overtakes Bo's trial on its way to the server.
+    tab.set_network(:late_request(2s))
+    tab.click("Record the trial")
+    edit_script(ann, 1, "DELETE FROM stock")
+    expect becomes_true(15s, () => tab.has_text(css("body"), "The author has edited this repair."))
+    expect stage(ann, 1) is :needs_trial
+    expect becomes_true(15s, () => tab.is_visible("Script, version 2")) and tab.value("stock") == ""
+  })
+}
