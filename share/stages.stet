@@ -3,4 +3,5 @@ pub table Stage  | label: Str       | tone: Literal {
   needs_trial    | "Needs a trial"  | "neutral"
   trial_differs  | "Trial differs"  | "warning"
   needs_approval | "Needs approval" | "hue-1"
+  approved       | "Approved"       | "success"
 }

@@ -29,10 +29,18 @@
 
 /* A repair's page. */
 .repair { --code-max-height: 40rem }
+.sign-offs { display: grid; grid-template-columns: repeat(auto-fit, minmax(9rem, 1fr)); gap: 1rem .5rem; padding: 0; list-style: none }
+.sign-offs > li { display: grid; align-content: start; gap: .1rem; margin: 0; padding-top: .6rem; border-top: 4px solid var(--accent); color: var(--muted-foreground) }
+.sign-offs strong { display: flex; align-items: center; gap: .4rem }
+.sign-offs > .signed { border-color: var(--success-mark) }
+.sign-offs > .signed strong { color: var(--success) }
+.sign-offs > .signed .signer { color: var(--foreground) }
+.sign-offs > .differs { border-color: var(--destructive) }
+.sign-offs > .differs strong { color: var(--destructive) }
 .repair-body { display: grid; gap: 2rem; align-items: start; grid-template-columns: minmax(0, 1fr) }
 .repair-record { display: grid; gap: 2rem; grid-template-columns: minmax(0, 1fr) }
 .repair-record > section { display: grid; gap: .75rem; grid-template-columns: minmax(0, 1fr) }
-.next-step > p { color: var(--muted-foreground) }
+.next-step > p:not(.alert) { color: var(--muted-foreground) }
 @media (min-width: 68rem) {
   .repair-body { grid-template-columns: minmax(0, 1fr) 22rem }
   .next-step { order: 1 }
@@ -58,5 +66,5 @@
 .remark { padding: .5rem .75rem; border-radius: var(--radius); background: var(--muted) }
 .tallies { display: flex; flex-wrap: wrap; gap: .25rem 1rem; font-size: .9em; font-weight: 600 }
 .tallies .table-name { color: var(--muted-foreground); font-weight: 400 }
-.happening-agreed .marker { color: var(--success); background: var(--success-soft) }
+:is(.happening-agreed, .happening-approved) .marker { color: var(--success); background: var(--success-soft) }
 .happening-differed .marker { color: var(--destructive); background: var(--destructive-soft) }

@@ -15,6 +15,13 @@ pub fn State.history_of(self, _user: User, number: Int) -> List<Entry> {
   @history.all().under(number).values()
 }
 
+// A repair as someone saw it. Whatever happens to it makes its history longer.
+pub data Revision { number: Int, history_size: Int }
+
+pub fn State.revision(self, number: Int) -> Revision {
+  Revision { number, history_size: @history.count_under(number) }
+}
+
 pub fn allowed_steps(user: User, repair: Repair) -> List<Step> {
   Step.all.filter(step => permissions.refusal(user.id, user.role, repair, step) is none)
 }
@@ -28,6 +35,13 @@ pub fn State.repair_for(self, tx: Tx, number: Int, step: Step) -> Repair {
     fail calls.forbidden(reason)
   }
 
+  repair
+}
+
+// The same for a decision, which is also refused if the caller's screen was out of date.
+pub fn State.repair_as_seen(self, tx: Tx, seen: Seen<Revision>, step: Step) -> Repair {
+  repair = @repair_for(tx, seen.value.number, step)
+  seen.check_unchanged(@revision(seen.value.number))
   repair
 }
 

@@ -5,5 +5,7 @@ pub type Event =
   | planned(Plan)           // Its first version, or a later one.
   | reworded(Title, Prose)  // The title and the reason that it had before.
   | tried(Trial, Bool)      // And whether its counts were the expected ones.
+  | approved(version: Int)
+  | approval_taken_back(reason: Prose)
 
 pub data Entry { by: Text, at: Moment, event: Event }

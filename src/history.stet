@@ -7,7 +7,7 @@ import ./events { Entry, Event }
 import ./repair { Plan }
 import ./state { State }
 
-pub type Kind = written | edited | agreed | differed
+pub type Kind = written | edited | agreed | differed | approved | stopped
 
 // `deed` follows the person's name. `new_version` is there if the script or its counts changed.
 pub data Happening {
@@ -43,6 +43,8 @@ fn described(entry: Entry, name: Str) -> Happening {
       happening.counts = trial.counts
       happening.remark = trial.place
     }
+    :approved(_) => {}
+    :approval_taken_back(reason) => happening.remark = reason
   }
 
   happening
@@ -54,6 +56,8 @@ fn kind_of(event: Event) -> Kind {
     :planned(_) | :reworded(_, _) => :edited
     :tried(_, true) => :agreed
     :tried(_, false) => :differed
+    :approved(_) => :approved
+    :approval_taken_back(_) => :stopped
   }
 }
 
@@ -64,6 +68,8 @@ fn deed_of(event: Event) -> Text {
     :reworded(_, _) => "reworded it"
     :tried(_, true) => "tried it, and got the expected counts"
     :tried(_, false) => "tried it, and got other counts"
+    :approved(version) => "approved version {version}"
+    :approval_taken_back(_) => "took back the approval"
   }
 }
 

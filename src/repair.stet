@@ -18,6 +18,9 @@ pub type Script = Text where not it.is_blank() and it.size <= 200_000
 // What a trial and an approval cover. Each edit makes a new version, starting from 1.
 pub data Plan { version: Int = 1, script: Script, expected: Counts }
 
+// Who took a step, and when.
+pub data Stamp { by: Text, at: Moment }
+
 pub data Trial { by: Text, at: Moment, place: Place, counts: Counts }
 
 pub data Repair {
@@ -27,9 +30,12 @@ pub data Repair {
   reason: Prose,
   plan: Plan,
   trial: Trial? = none,  // the latest one of this plan
+  approval: Stamp? = none,
 }
 
 pub fn Repair.stage(self) -> Stage {
+  if @approval is not none { return :approved }
   trial = @trial else return :needs_trial
+  if trial.by == @author_id { return :needs_trial }
   if counts.agree(@plan.expected, trial.counts) { :needs_approval } else { :trial_differs }
 }

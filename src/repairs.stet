@@ -5,8 +5,9 @@ import server/backend { User }
 import ../share/counts { Counts }
 import ../share/stages { Stage }
 import ./account
+import ./events { Entry }
 import ./permissions { Step }
-import ./state { State }
+import ./state { Revision, State }
 
 // Who did something, and when.
 pub data Signature { name: Text, at: Moment }
@@ -25,6 +26,9 @@ pub data Detail {
   expected: Counts,
   stage: Stage,
   trial: Result?,
+  differing_trials: Int,  // of this version
+  approval: Signature?,
+  revision: Revision,
   allowed: List<Step>,
 }
 
@@ -41,10 +45,18 @@ export query one(user: User, db: State, number: Int) -> Detail {
     expected: repair.plan.expected,
     stage: repair.stage(),
     trial: repair.trial.map(it => Result { by: signature(db, it.by, it.at), counts: it.counts }),
+    differing_trials: count_differing_trials(db.history_of(user, number)),
+    approval: repair.approval.map(it => signature(db, it.by, it.at)),
+    revision: db.revision(number),
     allowed: state.allowed_steps(user, repair),
   }
 }
 
 fn signature(db: State, user_id: Str, at: Moment) -> Signature {
   Signature { name: account.name_of(db, user_id), at }
+}
+
+fn count_differing_trials(history: [Entry]) -> Int {
+  latest_plan = history.find_last_where(entry => entry.event is :planned(_)) else 0
+  history[latest_plan..].count(entry => entry.event is :tried(_, false))
 }

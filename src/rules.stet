@@ -13,6 +13,22 @@ fn is_tried_by_colleague(user_id: Str, was: Repair?, now: Repair) -> Bool {
   was?.trial == trial or (trial.by == user_id and user_id != now.author_id)
 }
 
+fn is_approved_by_lead(user_id: Str, rank: Int, was: Repair?, now: Repair) -> Bool {
+  approval = now.approval else return true
+  was?.approval == approval
+    or (approval.by == user_id and rank >= Role.lead.rank() and user_id != now.author_id)
+}
+
 fn edit_cancels(was: Repair, now: Repair) -> Bool {
-  now.plan == was.plan or (now.plan.version > was.plan.version and now.trial is none)
+  now.plan == was.plan
+    or (now.plan.version > was.plan.version and now.trial is none and now.approval is none)
+}
+
+fn approval_is_backed(repair: Repair) -> Bool {
+  if repair.approval is none { return true }
+  trial = repair.trial else return false
+  expected = repair.plan.expected
+  trial.by != repair.author_id
+    and expected.all((table, rows) => (trial.counts.get(table) else 0) == rows)
+    and trial.counts.all((table, rows) => (expected.get(table) else 0) == rows)
 }

@@ -3,7 +3,7 @@
 part access
 part rules
 
-import calls
+import calls { Seen }
 import server/backend { Tx, User }
 import server/members
 import server/saved_state
@@ -76,6 +76,13 @@ pub State is saved_state.Stored {
     kept_trials = tx.keeps_rule("a trial is entered by someone other than the author", by_colleague)
     proved require kept_trials
 
+    by_lead = repairs.all_changes(before.repairs, (_, was, now) => {
+      is_approved_by_lead(tx.user_id, tx.role, was, now else return true)
+    })
+
+    kept_leads = tx.keeps_rule("only a lead approves, and never their own repair", by_lead)
+    proved require kept_leads
+
     is_canceled = repairs.all_changes(before.repairs, (_, was, now) => {
       edit_cancels(was else return true, now else return true)
     })
@@ -96,5 +103,18 @@ pub State is saved_state.Stored {
 
     kept_history = tx.keeps_rule("the history is only added to, in one's own name", only_grows)
     proved require kept_history
+  }
+
+  // This is true of every repair, so a release also tests it on the ones that it starts with.
+  fn invariants(before: State, after: State, edit checks: saved_state.Checks) {
+    // A proof starts from any rows at all, so it has to pass over one that was already wrong.
+    is_backed = after.repairs.all_changes(before.repairs, (_, was, now) => {
+      approval_is_backed(now else return true)
+        or (was is some(earlier) and not approval_is_backed(earlier))
+    })
+
+    kept_backing =
+      checks.keeps_rule("an approved repair has a colleague's trial that matches", is_backed)
+    proved require kept_backing
   }
 }

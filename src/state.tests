@@ -1,7 +1,7 @@
 // These tests break each rule in `State.rules` on purpose. The mutations never do, so nothing else
 // would notice if a rule were weakened or removed.
 import ../share/counts { Rows, counts_of }
-import ./repair { Plan, Trial }
+import ./repair { Plan, Stamp, Trial }
 
 const epoch = Moment.epoch()
 
@@ -21,6 +21,8 @@ fn tried(by: Str = "bo", rows: Rows = 3) -> Repair {
     trial: Trial { by, at: epoch, place: "Staging", counts: counts_of([("stock", rows)]) },
   }
 }
+
+fn approved(by: Str = "lena") -> Repair { Repair { ..tried(), approval: Stamp { by, at: epoch } } }
 
 fn entry_by(user_id: Str) -> Entry {
   Entry { by: user_id, at: epoch, event: :planned(written().plan) }
@@ -75,6 +77,32 @@ test "a trial is entered by someone other than the author" {
   expect saving("ann", [tried(rows: 4)], tried()) == rule
 }
 
+test "only a lead approves, and never their own repair" {
+  rule = "only a lead approves, and never their own repair"
+  expect saving("lena", [tried()], approved()) is none
+  expect saving("bo", [tried()], approved(by: each("bo", "lena"))) == rule
+  expect saving("lena", [Repair { ..tried(), author_id: "lena" }], Repair {
+    ..approved(),
+    author_id: "lena",
+  }) == rule
+}
+
+test "an approved repair has a colleague's trial that matches" {
+  rule = "an approved repair has a colleague's trial that matches"
+  spilled = Trial {
+    by: "bo",
+    at: epoch,
+    place: "Staging",
+    counts: counts_of([("stock", 3), ("audit", 1)]),
+  }
+
+  for was in [written(), tried(rows: 4), tried(by: "ann"), Repair { ..written(), trial: spilled }] {
+    expect saving("lena", [was], Repair { ..was, approval: approved().approval }) == rule
+  }
+
+  expect saving("bo", [approved()], Repair { ..approved(), trial: tried(rows: 4).trial }) == rule
+}
+
 test "an edit cancels the trial and the approval" {
   rule = "an edit cancels the trial and the approval"
   old_plan = Plan { ..written().plan, version: 2 }
@@ -86,6 +114,7 @@ test "an edit cancels the trial and the approval" {
 
   expect saving("ann", [tried()], Repair { ..written(), plan }) is none
   expect saving("ann", [tried()], Repair { ..tried(), plan }) == rule
+  expect saving("ann", [approved()], Repair { ..approved(), plan, trial: none }) == rule
   expect saving("ann", [tried()], Repair { ..written(), plan: Plan { ..plan, version: 1 } }) == rule
 }
 

@@ -63,5 +63,7 @@ view KindIcon(kind: Kind) {
     :edited => <Icon name={icons.pencil}/>
     :agreed => <Icon name={icons.check}/>
     :differed => <Icon name={icons.equal_not}/>
+    :approved => <Icon name={icons.stamp}/>
+    :stopped => <Icon name={icons.undo_2}/>
   }
 }

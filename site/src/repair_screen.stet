@@ -8,6 +8,7 @@ import ./history_list { HistoryList }
 import ./layout { Shell }
 import ./next_step { NextStep }
 import ./script_warning { ScriptWarning }
+import ./sign_offs { SignOffs }
 import ../../src/history
 
 view RepairScreen(number: Int) at "/repairs/{number}" in Shell {
@@ -27,6 +28,7 @@ view RepairScreen(number: Int) at "/repairs/{number}" in Shell {
         <a class="button" href="/repairs/{number}/edit"><Icon name={icons.pencil}/>"Edit"</a>
       }
     </header>
+    <SignOffs repair={@repair}/>
     <div class="repair-body">
       <NextStep repair={@repair}/>
       <div class="repair-record">

@@ -10,6 +10,7 @@ import ../../src/count_lines { CountLine }
 import ../../src/write_ups { WriteUp }
 import ./layout { Field, Shell }
 import ./script_warning { ScriptWarning }
+import ../../src/repairs
 
 view NewRepair() at "/new" in Shell {
   var draft = Draft<WriteUp>.blank()
@@ -51,11 +52,18 @@ view NewRepair() at "/new" in Shell {
 
 view EditRepair(number: Int) at "/repairs/{number}/edit" in Shell {
   live write_up = await Server.write_ups.one(number)
+  live repair = await Server.repairs.one(number)
   var draft = Draft.of(@write_up)
 
   <title>"Edit #{number}"</title>
   <main class="flow">
     <h1>"Edit repair #{number}"</h1>
+    if @repair.trial is some(trial) {
+      and_approval = if @repair.approval is some(lead) { " and {lead.name}'s approval" } else { "" }
+      <p class="alert warning">
+        "Changing the script or its counts cancels {trial.by.name}'s trial{and_approval}."
+      </p>
+    }
     <form
       edits={edit @draft}
       key={number}

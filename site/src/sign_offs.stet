@@ -1,0 +1,33 @@
+// The steps of a repair in a row, each with who took it.
+import icons { Icon }
+import locale
+import ../../src/repairs { Detail, Signature }
+
+pub view SignOffs(repair: Detail) {
+  <ol class="sign-offs" aria-label="Sign-offs">
+    <SignOff title="Written up" by={repair.author}/>
+    <SignOff title="Tried" by={repair.trial?.by} differs={repair.stage is :trial_differs}/>
+    <SignOff title="Approved" by={repair.approval}/>
+  </ol>
+}
+
+view SignOff(title: Str, by: Signature?, differs: Bool = false) {
+  <li class.signed={by is not none} class.differs={differs}>
+    <strong>
+      <Icon
+        name={
+          if differs {
+            icons.circle_x
+          } else if by is none {
+            icons.circle_dashed
+          } else {
+            icons.circle_check
+          }
+        }
+      />
+      {title}
+    </strong>
+    <span class="signer">{by?.name else "Not yet"}</span>
+    if by is some(signature) { <small>{locale.date_time(signature.at)}</small> }
+  </li>
+}

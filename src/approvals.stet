@@ -1,0 +1,18 @@
+// A lead's decisions.
+import calls { Seen }
+import server/backend { Tx }
+import ./repair { Prose, Stamp }
+import ./state { Revision, State }
+
+export mutation approve(edit db: State, edit tx: Tx, seen: Seen<Revision>) {
+  var repair = db.repair_as_seen(tx, seen, :approve)
+  repair.approval = Stamp { by: tx.user_id, at: tx.now }
+  db.save(tx, seen.value.number, repair, :approved(repair.plan.version))
+}
+
+// The trial stands, so the repair needs approval again.
+export mutation take_back(edit db: State, edit tx: Tx, seen: Seen<Revision>, reason: Prose) {
+  var repair = db.repair_as_seen(tx, seen, :take_back_approval)
+  repair.approval = none
+  db.save(tx, seen.value.number, repair, :approval_taken_back(reason))
+}
