@@ -3,5 +3,8 @@ pub table Stage  | label: Str       | tone: Literal {
   needs_trial    | "Needs a trial"  | "neutral"
   trial_differs  | "Trial differs"  | "warning"
   needs_approval | "Needs approval" | "hue-1"
-  approved       | "Approved"       | "success"
+  approved       | "Approved"       | "hue-2"
+  running        | "Running"        | "hue-3"
+  mismatch       | "Mismatch"       | "danger"
+  done           | "Done"           | "success"
 }

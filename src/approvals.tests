@@ -33,10 +33,10 @@ test "a lead approves a repair whose trial agrees, and can take that back"
   play(() => {
     (ann, bo, lena) = team()
     tab = lena.open_tab("/repairs/{tried(ann, bo)}")
-    expect tab.texts(css(".signer")) == ["ann", "bo", "Not yet"]
+    expect tab.texts(css(".signer")) == ["ann", "bo", "Not yet", "Not yet"]
     expect not bo.open_tab("/repairs/1").is_visible("Approve version 1")
     tab.click("Approve version 1")
-    expect tab.texts(css(".signer")) == ["ann", "bo", "lena"]
+    expect tab.texts(css(".signer")) == ["ann", "bo", "lena", "Not yet"]
     expect try_out(bo, 1, [("stock", 1), ("batches", 3)]) fails e
       and e.message == "It has already been approved."
     expect bo.send(Server.approvals.take_back(latest(bo, 1), "No")) fails e and e.kind is :forbidden

@@ -1,4 +1,5 @@
 // What's saved in a repair's history.
+import ../share/counts { Counts }
 import ./repair { Plan, Prose, Title, Trial }
 
 pub type Event =
@@ -7,5 +8,8 @@ pub type Event =
   | tried(Trial, Bool)      // And whether its counts were the expected ones.
   | approved(version: Int)
   | approval_taken_back(reason: Prose)
+  | started
+  | called_off(reason: Prose)
+  | ran(Counts, Bool)  // And whether those were the expected ones.
 
 pub data Entry { by: Text, at: Moment, event: Event }

@@ -7,7 +7,7 @@ import ./events { Entry, Event }
 import ./repair { Plan }
 import ./state { State }
 
-pub type Kind = written | edited | agreed | differed | approved | stopped
+pub type Kind = written | edited | agreed | differed | approved | started | stopped
 
 // `deed` follows the person's name. `new_version` is there if the script or its counts changed.
 pub data Happening {
@@ -43,8 +43,9 @@ fn described(entry: Entry, name: Str) -> Happening {
       happening.counts = trial.counts
       happening.remark = trial.place
     }
-    :approved(_) => {}
-    :approval_taken_back(reason) => happening.remark = reason
+    :ran(counts, _) => happening.counts = counts
+    :approved(_) | :started => {}
+    :approval_taken_back(reason) | :called_off(reason) => happening.remark = reason
   }
 
   happening
@@ -54,10 +55,11 @@ fn kind_of(event: Event) -> Kind {
   match event {
     :planned(plan) if plan.version == 1 => :written
     :planned(_) | :reworded(_, _) => :edited
-    :tried(_, true) => :agreed
-    :tried(_, false) => :differed
+    :tried(_, true) | :ran(_, true) => :agreed
+    :tried(_, false) | :ran(_, false) => :differed
     :approved(_) => :approved
-    :approval_taken_back(_) => :stopped
+    :started => :started
+    :approval_taken_back(_) | :called_off(_) => :stopped
   }
 }
 
@@ -70,6 +72,10 @@ fn deed_of(event: Event) -> Text {
     :tried(_, false) => "tried it, and got other counts"
     :approved(version) => "approved version {version}"
     :approval_taken_back(_) => "took back the approval"
+    :started => "started the run"
+    :called_off(_) => "called off the run"
+    :ran(_, true) => "recorded the run, with the expected counts"
+    :ran(_, false) => "recorded the run, with a mismatch"
   }
 }
 

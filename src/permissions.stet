@@ -4,7 +4,14 @@ import ../share/stages { Stage }
 import ./repair { Repair }
 import ./roles { Role }
 
-pub type Step = revise | record_trial | approve | take_back_approval
+pub type Step =
+  | revise
+  | record_trial
+  | approve
+  | take_back_approval
+  | start_run
+  | call_off_run
+  | record_run
 
 // Returns why this person can't take the step now, or none if they can.
 pub fn refusal(user_id: Str, rank: Int, repair: Repair, step: Step) -> Str? {
@@ -15,19 +22,25 @@ pub fn refusal(user_id: Str, rank: Int, repair: Repair, step: Step) -> Str? {
 
 // In both tables, the first row that matches wins.
 table wrong_person(step: Step, is_author: Bool, is_lead: Bool) -> Str? {
-  :revise             | false | _     => "Only its author can edit a repair."
-  :record_trial       | true  | _     => "Someone other than its author has to try a repair."
-  :approve            | _     | false => "Only a lead can approve a repair."
-  :approve            | true  | _     => "Another lead has to approve your own repair."
-  :take_back_approval | _     | false => "Only a lead can take back an approval."
-  _                   | _     | _     => none
+  :revise                      | false | _     => "Only its author can edit a repair."
+  :record_trial                | true  | _     => "Someone other than its author has to try a repair."
+  :approve                     | _     | false => "Only a lead can approve a repair."
+  :approve                     | true  | _     => "Another lead has to approve your own repair."
+  :take_back_approval          | _     | false => "Only a lead can take back an approval."
+  :start_run                   | false | _     => "Only its author can start a repair's run."
+  :call_off_run or :record_run | false | false => "Only its author or a lead can do that."
+  _                            | _     | _     => none
 }
 
 table wrong_time(step: Step, stage: Stage) -> Str? {
-  :approve                  | :needs_trial   => "This version hasn't been tried yet."
-  :approve                  | :trial_differs => "The trial's counts aren't the expected ones."
-  :approve or :record_trial | :approved      => "It has already been approved."
-  :take_back_approval       | :approved      => none
-  :take_back_approval       | _              => "It isn't approved."
-  _                         | _              => none
+  _                                 | :mismatch or :done => "It has already been run."
+  :call_off_run or :record_run      | :running           => none
+  :call_off_run or :record_run      | _                  => "Its run hasn't been started."
+  _                                 | :running           => "Its run has already started."
+  :start_run or :take_back_approval | :approved          => none
+  :start_run or :take_back_approval | _                  => "It isn't approved."
+  :approve or :record_trial         | :approved          => "It has already been approved."
+  :approve                          | :needs_trial       => "This version hasn't been tried yet."
+  :approve                          | :trial_differs     => "The trial's counts aren't the expected ones."
+  _                                 | _                  => none
 }

@@ -23,6 +23,9 @@ pub data Stamp { by: Text, at: Moment }
 
 pub data Trial { by: Text, at: Moment, place: Place, counts: Counts }
 
+// What the script changed in the real database.
+pub data Run { by: Text, at: Moment, counts: Counts }
+
 pub data Repair {
   author_id: Text,
   written_at: Moment,
@@ -31,9 +34,16 @@ pub data Repair {
   plan: Plan,
   trial: Trial? = none,  // the latest one of this plan
   approval: Stamp? = none,
+  start: Stamp? = none,
+  run: Run? = none,
 }
 
 pub fn Repair.stage(self) -> Stage {
+  if @run is some(run) {
+    return if counts.agree(@plan.expected, run.counts) { :done } else { :mismatch }
+  }
+
+  if @start is not none { return :running }
   if @approval is not none { return :approved }
   trial = @trial else return :needs_trial
   if trial.by == @author_id { return :needs_trial }

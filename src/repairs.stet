@@ -28,6 +28,7 @@ pub data Detail {
   trial: Result?,
   differing_trials: Int,  // of this version
   approval: Signature?,
+  run: Result?,
   revision: Revision,
   allowed: List<Step>,
 }
@@ -47,6 +48,7 @@ export query one(user: User, db: State, number: Int) -> Detail {
     trial: repair.trial.map(it => Result { by: signature(db, it.by, it.at), counts: it.counts }),
     differing_trials: count_differing_trials(db.history_of(user, number)),
     approval: repair.approval.map(it => signature(db, it.by, it.at)),
+    run: repair.run.map(it => Result { by: signature(db, it.by, it.at), counts: it.counts }),
     revision: db.revision(number),
     allowed: state.allowed_steps(user, repair),
   }

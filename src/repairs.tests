@@ -24,7 +24,7 @@ test "a developer writes up a repair, and its page shows what they wrote"
     tab.type("Rows in table 1", "1200")
     tab.click("Send for a trial")
     expect tab.address() == "/repairs/1" and tab.is_visible("A double import.")
-    expect count_cells(tab) == ["stock", "1,200", "–"]
+    expect count_cells(tab) == ["stock", "1,200", "–", "–"]
 
     // This is the SHA-256 of "abc" in FIPS 180.
     expect tab.is_visible("ba7816bf8f01cfea414140de5dae2223b00361a396177a9cb410ff61f20015ad")

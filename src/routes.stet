@@ -8,6 +8,7 @@ import ./history
 import ./people
 import ./repairs
 import ./reset
+import ./runs
 import ./state { database }
 import ./trials
 import ./write_ups
@@ -27,6 +28,7 @@ pub fn add(edit router: backend.Router) {
   people.add_routes(edit router)
   repairs.add_routes(edit router)
   reset.add_routes(edit router)
+  runs.add_routes(edit router)
   trials.add_routes(edit router)
   write_ups.add_routes(edit router)
   backend.add_sign_out(edit router, database)

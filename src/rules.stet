@@ -24,6 +24,31 @@ fn edit_cancels(was: Repair, now: Repair) -> Bool {
     or (now.plan.version > was.plan.version and now.trial is none and now.approval is none)
 }
 
+fn runs_as_approved(user_id: Str, was: Repair?, now: Repair) -> Bool {
+  earlier = was else return now.start is none and now.run is none
+  is_locked = earlier.start is not none or earlier.run is not none
+  is_same =
+    now.plan == earlier.plan and now.trial == earlier.trial and now.approval == earlier.approval
+  if is_locked and not is_same { return false }
+
+  start = now.start else return true
+  earlier.start == start
+    or (is_same and now.approval is not none and start.by == user_id and user_id == now.author_id)
+}
+
+fn run_is_final(user_id: Str, rank: Int, was: Repair?, now: Repair) -> Bool {
+  match (was?.run, now.run) {
+    (none, none) => true
+    (none, some(run)) =>
+      was?.start is not none and run.by == user_id and is_author_or_lead(user_id, rank, now)
+    (some(earlier), later) => later == earlier
+  }
+}
+
+fn is_author_or_lead(user_id: Str, rank: Int, repair: Repair) -> Bool {
+  user_id == repair.author_id or rank >= Role.lead.rank()
+}
+
 fn approval_is_backed(repair: Repair) -> Bool {
   if repair.approval is none { return true }
   trial = repair.trial else return false

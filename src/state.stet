@@ -90,6 +90,21 @@ pub State is saved_state.Stored {
     kept_canceling = tx.keeps_rule("an edit cancels the trial and the approval", is_canceled)
     proved require kept_canceling
 
+    as_approved = repairs.all_changes(before.repairs, (_, was, now) => {
+      runs_as_approved(tx.user_id, was, now else return true)
+    })
+
+    kept_runs = tx.keeps_rule("a repair is run only as it was approved", as_approved)
+    proved require kept_runs
+
+    is_final = repairs.all_changes(before.repairs, (_, was, now) => {
+      run_is_final(tx.user_id, tx.role, was, now else return true)
+    })
+
+    kept_counts =
+      tx.keeps_rule("a run's counts are recorded once, by its author or a lead", is_final)
+    proved require kept_counts
+
     is_logged = repairs.all_changes(before.repairs, (number, _, _) => {
       history.count_under(number) > before.history.count_under(number)
     })

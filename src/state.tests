@@ -1,7 +1,7 @@
 // These tests break each rule in `State.rules` on purpose. The mutations never do, so nothing else
 // would notice if a rule were weakened or removed.
 import ../share/counts { Rows, counts_of }
-import ./repair { Plan, Stamp, Trial }
+import ./repair { Plan, Run, Stamp, Trial }
 
 const epoch = Moment.epoch()
 
@@ -23,6 +23,12 @@ fn tried(by: Str = "bo", rows: Rows = 3) -> Repair {
 }
 
 fn approved(by: Str = "lena") -> Repair { Repair { ..tried(), approval: Stamp { by, at: epoch } } }
+
+fn started(by: Str = "ann") -> Repair { Repair { ..approved(), start: Stamp { by, at: epoch } } }
+
+fn ran(by: Str = "ann", rows: Rows = 3) -> Repair {
+  Repair { ..started(), run: Run { by, at: epoch, counts: counts_of([("stock", rows)]) } }
+}
 
 fn entry_by(user_id: Str) -> Entry {
   Entry { by: user_id, at: epoch, event: :planned(written().plan) }
@@ -116,6 +122,26 @@ test "an edit cancels the trial and the approval" {
   expect saving("ann", [tried()], Repair { ..tried(), plan }) == rule
   expect saving("ann", [approved()], Repair { ..approved(), plan, trial: none }) == rule
   expect saving("ann", [tried()], Repair { ..written(), plan: Plan { ..plan, version: 1 } }) == rule
+}
+
+test "a repair is run only as it was approved" {
+  rule = "a repair is run only as it was approved"
+  expect saving("ann", [approved()], started()) is none
+  expect saving("ann", [tried()], Repair { ..started(), approval: none }) == rule
+  expect saving("bo", [approved()], started(by: each("ann", "bo"))) == rule
+
+  plan = Plan { ..written().plan, version: 2, script: "SELECT 1" }
+  expect saving("ann", [started()], Repair { ..written(), plan }) == rule
+  expect saving("lena", [ran()], Repair { ..ran(), approval: none }) == rule
+}
+
+test "a run's counts are recorded once, by its author or a lead" {
+  rule = "a run's counts are recorded once, by its author or a lead"
+  expect saving("ann", [started()], ran(rows: 4)) is none
+    and saving("lena", [started()], ran(by: "lena")) is none
+  expect saving("bo", [started()], ran(by: each("ann", "bo"))) == rule
+  expect saving("ann", [approved()], Repair { ..ran(), start: none }) == rule
+  expect saving("ann", [ran(rows: 4)], ran()) == rule and saving("ann", [ran()], started()) == rule
 }
 
 test "every change to a repair is in its history" {

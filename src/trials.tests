@@ -23,7 +23,7 @@ test "a colleague's trial is compared table by table, and the latest one counts"
     ((ann, _), (bo, _)) = (invited("ann"), invited("bo"))
     _ = ann.send(Server.write_ups.add(recall()))
     tab = bo.open_tab("/repairs/1")
-    expect count_cells(tab) == ["stock", "12", "–", "batches", "3", "–"]
+    expect count_cells(tab) == ["stock", "12", "–", "–", "batches", "3", "–", "–"]
 
     // These add up to 15, as the expected counts do.
     tab.type("stock", "10")
@@ -34,12 +34,13 @@ test "a colleague's trial is compared table by table, and the latest one counts"
     tab.type("Where you tried it", "Staging")
     tab.click("Record the trial")
     expect tab.texts(css(".stage")) == ["Trial differs"]
-    expect count_cells(tab)
-      == ["stock", "12", "10 (−2)", "batches", "3", "3", "audit", "not listed", "2 (+2)"]
+    expect count_cells(tab) == [
+      "stock", "12", "10 (−2)", "–", "batches", "3", "3", "–", "audit", "not listed", "2 (+2)", "–",
+    ]
 
     try_out(bo, 1, [("batches", 3), ("STOCK", 12)])
     expect becomes_true(15s, () => tab.texts(css(".stage")) == ["Needs approval"])
-    expect count_cells(tab) == ["stock", "12", "12", "batches", "3", "3"]
+    expect count_cells(tab) == ["stock", "12", "12", "–", "batches", "3", "3", "–"]
     expect tab.texts(css(".deed")) == [
       "ann wrote it up",
       "bo tried it, and got other counts",

@@ -7,7 +7,7 @@ import ../../share/counts { Counts, TableName, rows_in, tables_in }
 import ../../src/repairs { Detail }
 
 // A count is none if nobody has entered one for this table.
-data Line { table: Text, is_listed: Bool, expected: Int, trial: Int? }
+data Line { table: Text, is_listed: Bool, expected: Int, trial: Int?, run: Int? }
 Line is fields.Fields
 
 pub view CountsTable(repair: Detail) {
@@ -15,6 +15,7 @@ pub view CountsTable(repair: Detail) {
     data_table.column("table", "Table", sortable: false, cell_class: "table-name"),
     data_table.column("expected", "Expected", sortable: false),
     data_table.column("trial", "Trial", sortable: false),
+    data_table.column("run", "Real run", sortable: false),
   ]
   live lines = lines_of(repair)
   live table = data_table.table(@lines, line => line.table, @columns, is_paged: false)
@@ -28,7 +29,8 @@ pub view CountsTable(repair: Detail) {
         } else {
           <span class="muted">"not listed"</span>
         }
-        else => <Compared got={line.trial} expected={line.expected}/>
+        "trial" => <Compared got={line.trial} expected={line.expected}/>
+        else => <Compared got={line.run} expected={line.expected}/>
       }
     }
   </data_table.Table>
@@ -36,11 +38,18 @@ pub view CountsTable(repair: Detail) {
 
 fn lines_of(repair: Detail) -> List<Line> {
   tried = repair.trial?.counts else Map()
-  tables_in(repair.expected, tried).map(table => Line {
+  ran = repair.run?.counts else Map()
+  var tables = tables_in(repair.expected, tried)
+  for table, _ in ran {
+    if not tables.has(table) { tables.push(table) }
+  }
+
+  tables.map(table => Line {
     table,
     is_listed: repair.expected.has(table),
     expected: rows_in(repair.expected, table),
     trial: entered(tried, table),
+    run: entered(ran, table),
   })
 }
 

@@ -64,6 +64,7 @@ view KindIcon(kind: Kind) {
     :agreed => <Icon name={icons.check}/>
     :differed => <Icon name={icons.equal_not}/>
     :approved => <Icon name={icons.stamp}/>
+    :started => <Icon name={icons.play}/>
     :stopped => <Icon name={icons.undo_2}/>
   }
 }

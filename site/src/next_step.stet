@@ -1,6 +1,7 @@
 // The card that says what a repair is waiting for, and lets this person do it if they may.
 import ../../src/repairs { Detail }
 import ./approval_panel { ApprovalPanel, TakeBackButton }
+import ./run_panels { RunningPanel, StartPanel }
 import ./trial_panel { TrialPanel }
 
 pub view NextStep(repair: Detail) {
@@ -8,7 +9,13 @@ pub view NextStep(repair: Detail) {
     match repair.stage {
       :needs_trial | :trial_differs => <TrialPanel repair={repair}/>
       :needs_approval => <ApprovalPanel repair={repair}/>
-      :approved => <h2>"Approved"</h2>
+      :approved => <StartPanel repair={repair}/>
+      :running => <RunningPanel repair={repair}/>
+      :mismatch => <h2>"The run changed other rows than expected"</h2>
+      :done => {
+        <h2>"Done"</h2>
+        <p>"The real run changed the expected number of rows in every table."</p>
+      }
     }
     if repair.allowed.has(:take_back_approval) { <TakeBackButton repair={repair}/> }
   </aside>

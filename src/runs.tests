@@ -1,0 +1,95 @@
+import test_tabs { css }
+import server/scenarios { TestClient, wait }
+import ../share/counts { Rows }
+import ./approvals { approve_by, latest, team, tried }
+import ./main { play }
+import ./repairs { count_cells }
+import ./trials { stage }
+import ./write_ups { edit_script, lines }
+
+pub fn start_by(author: TestClient, number: Int) {
+  author.send(Server.runs.start(latest(author, number)))
+}
+
+pub fn record_by(member: TestClient, number: Int, got: [(Str, Rows)]) {
+  member.send(Server.runs.record(latest(member, number), lines(got)))
+}
+
+test "the author runs an approved repair, and records the expected counts"
+    with scenarios, test_tabs {
+  play(() => {
+    (ann, bo, lena) = team()
+    approve_by(lena, tried(ann, bo))
+    tab = ann.open_tab("/repairs/1")
+    tab.click("Start the run")
+    expect not tab.is_visible("Edit")
+    tab.type("stock", "12")
+    tab.type("batches", "3")
+    tab.set_network(each(:ok, :lost_reply(1)))
+    tab.click("Record the run")
+    wait(45s)
+    expect tab.texts(css(".stage")) == ["Done"]
+    expect tab.texts(css(".signer")) == ["ann", "bo", "lena", "ann"]
+    expect tab.texts(css(".deed"))[3..]
+      == ["ann started the run", "ann recorded the run, with the expected counts"]
+  })
+}
+
+test "counts that differ get a second look before they're recorded" with scenarios, test_tabs {
+  play(() => {
+    (ann, bo, lena) = team()
+    approve_by(lena, tried(ann, bo))
+    start_by(ann, 1)
+    tab = ann.open_tab("/repairs/1")
+    tab.type("stock", "122")
+    tab.type("batches", "3")
+    tab.click("Record the run")
+    expect tab.has_text(css("dialog"), "stock changed 122, not 12. These counts")
+    tab.click("Check again")
+    expect stage(ann, 1) is :running
+
+    tab.type("stock", "14")
+    tab.click("Record the run")
+    tab.click("Record the mismatch")
+    expect tab.texts(css(".stage")) == ["Mismatch"]
+    expect count_cells(tab) == ["stock", "12", "12", "14 (+2)", "batches", "3", "3", "3"]
+  })
+}
+
+test "a run needs an approval and a start, and is recorded once" with scenarios {
+  play(() => {
+    (ann, bo, lena) = team()
+    got: [(Str, Rows)] = [("stock", 12), ("batches", 3)]
+    expect start_by(ann, tried(ann, bo)) fails e and e.message == "It isn't approved."
+    approve_by(lena, 1)
+    expect record_by(ann, 1, got) fails e and e.message == "Its run hasn't been started."
+    expect start_by(lena, 1) fails e and e.message == "Only its author can start a repair's run."
+
+    start_by(ann, 1)
+    expect edit_script(ann, 1, "SELECT 1") fails e and e.message == "Its run has already started."
+    expect lena.send(Server.approvals.take_back(latest(lena, 1), "No")) fails e
+      and e.message == "Its run has already started."
+    expect record_by(bo, 1, got) fails e and e.message == "Only its author or a lead can do that."
+    expect record_by(ann, 1, [("stock", 12)]) fails e
+      and e.message == "Enter the count for batches too."
+
+    record_by(lena, 1, got)
+    expect record_by(ann, 1, got) fails e and e.message == "It has already been run."
+    expect ann.send(Server.runs.call_off(latest(ann, 1), "Oops")) fails e
+      and e.message == "It has already been run."
+  })
+}
+
+test "a run that's called off stays approved" with scenarios, test_tabs {
+  play(() => {
+    (ann, bo, lena) = team()
+    approve_by(lena, tried(ann, bo))
+    start_by(ann, 1)
+    expect bo.send(Server.runs.call_off(latest(bo, 1), "Mine now")) fails e and e.kind is :forbidden
+    tab = ann.open_tab("/repairs/1")
+    tab.click("Call off the run")
+    tab.type("Reason", "The VPN was down.")
+    tab.click("Call it off")
+    expect tab.is_visible("Start the run") and tab.is_visible("The VPN was down.")
+  })
+}
