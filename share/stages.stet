@@ -6,5 +6,6 @@ pub table Stage  | label: Str       | tone: Literal {
   approved       | "Approved"       | "hue-2"
   running        | "Running"        | "hue-3"
   mismatch       | "Mismatch"       | "danger"
+  explained      | "Explained"      | "success"
   done           | "Done"           | "success"
 }

@@ -8,6 +8,7 @@
 .brand svg { padding: .3rem; width: 1.9rem; height: 1.9rem; border-radius: .5rem; background: var(--primary); color: var(--primary-foreground); fill: currentColor }
 .account { height: auto; padding-block: .4rem; justify-content: start; text-align: start; white-space: normal }
 .account small { display: block; color: var(--muted-foreground); font-weight: 400 }
+.badges { display: inline-flex; gap: .35rem }
 .person { display: inline-flex; align-items: center; gap: .5rem }
 
 .welcome { display: grid; grid-template-columns: repeat(auto-fit, minmax(min(20rem, 100%), 1fr)); gap: 2rem 4rem; align-items: center; align-content: center; min-height: 100dvh; max-width: 60rem; margin-inline: auto; padding: 1.5rem }
@@ -45,6 +46,8 @@
   .repair-body { grid-template-columns: minmax(0, 1fr) 22rem }
   .next-step { order: 1 }
 }
+.mismatch { --gap: .5rem; padding-inline-start: .75rem; border-inline-start: 3px solid var(--accent) }
+.mismatch.open { border-color: var(--destructive) }
 .results { display: grid; gap: .5rem }
 .results > .link { justify-self: start; font-size: .9em }
 .result { display: grid; grid-template-columns: minmax(0, 1fr) 6.5rem; gap: .5rem; align-items: center; overflow-wrap: anywhere }

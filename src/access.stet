@@ -22,8 +22,14 @@ pub fn State.revision(self, number: Int) -> Revision {
   Revision { number, history_size: @history.count_under(number) }
 }
 
-pub fn allowed_steps(user: User, repair: Repair) -> List<Step> {
-  Step.all.filter(step => permissions.refusal(user.id, user.role, repair, step) is none)
+// The holds that are keeping this repair from being approved or started.
+pub fn State.holds_for(self, _user: User, repair: Repair) -> List<Hold> {
+  if repair.start is none { @holds_on(repair.plan) } else { [] }
+}
+
+pub fn State.allowed_steps(self, user: User, repair: Repair) -> List<Step> {
+  holds = @holds_on(repair.plan)
+  Step.all.filter(step => permissions.refusal(user.id, user.role, repair, holds, step) is none)
 }
 
 // ## Changing
@@ -31,7 +37,8 @@ pub fn allowed_steps(user: User, repair: Repair) -> List<Step> {
 // Returns the repair if the caller may take this step now. Otherwise the page shows why they can't.
 pub fn State.repair_for(self, tx: Tx, number: Int, step: Step) -> Repair {
   repair = @repairs.get(number) else fail calls.not_found("There's no repair #{number}.")
-  if permissions.refusal(tx.user_id, tx.role, repair, step) is some(reason) {
+  if permissions.refusal(tx.user_id, tx.role, repair, @holds_on(repair.plan), step)
+      is some(reason) {
     fail calls.forbidden(reason)
   }
 

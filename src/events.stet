@@ -1,5 +1,5 @@
 // What's saved in a repair's history.
-import ../share/counts { Counts }
+import ../share/counts { Counts, TableName }
 import ./repair { Plan, Prose, Title, Trial }
 
 pub type Event =
@@ -11,5 +11,6 @@ pub type Event =
   | started
   | called_off(reason: Prose)
   | ran(Counts, Bool)  // And whether those were the expected ones.
+  | explained(TableName, Prose)
 
 pub data Entry { by: Text, at: Moment, event: Event }

@@ -7,7 +7,7 @@ import ./events { Entry, Event }
 import ./repair { Plan }
 import ./state { State }
 
-pub type Kind = written | edited | agreed | differed | approved | started | stopped
+pub type Kind = written | edited | agreed | differed | approved | started | stopped | explained
 
 // `deed` follows the person's name. `new_version` is there if the script or its counts changed.
 pub data Happening {
@@ -44,6 +44,7 @@ fn described(entry: Entry, name: Str) -> Happening {
       happening.remark = trial.place
     }
     :ran(counts, _) => happening.counts = counts
+    :explained(_, text) => happening.remark = text
     :approved(_) | :started => {}
     :approval_taken_back(reason) | :called_off(reason) => happening.remark = reason
   }
@@ -60,6 +61,7 @@ fn kind_of(event: Event) -> Kind {
     :approved(_) => :approved
     :started => :started
     :approval_taken_back(_) | :called_off(_) => :stopped
+    :explained(_, _) => :explained
   }
 }
 
@@ -76,6 +78,7 @@ fn deed_of(event: Event) -> Text {
     :called_off(_) => "called off the run"
     :ran(_, true) => "recorded the run, with the expected counts"
     :ran(_, false) => "recorded the run, with a mismatch"
+    :explained(table, _) => "explained the mismatch in {table}"
   }
 }
 

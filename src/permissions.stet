@@ -1,7 +1,7 @@
 // Who may take each step of a repair, and when. The page asks this too, so it offers just what the
 // server would allow.
 import ../share/stages { Stage }
-import ./repair { Repair }
+import ./repair { Hold, Repair }
 import ./roles { Role }
 
 pub type Step =
@@ -12,35 +12,44 @@ pub type Step =
   | start_run
   | call_off_run
   | record_run
+  | explain
 
-// Returns why this person can't take the step now, or none if they can.
-pub fn refusal(user_id: Str, rank: Int, repair: Repair, step: Step) -> Str? {
-  is_author = repair.author_id == user_id
-  wrong_person(step, is_author, is_lead: rank >= Role.lead.rank())
-    else wrong_time(step, repair.stage())
+// Returns why this person can't take the step now, or none if they can. `holds` are those on the
+// repair's tables.
+pub fn refusal(user_id: Str, rank: Int, repair: Repair, holds: [Hold], step: Step) -> Text? {
+  (is_author, is_lead) = (repair.author_id == user_id, rank >= Role.lead.rank())
+  if wrong_person(step, is_author, is_lead) is some(reason) { return reason }
+  if wrong_time(step, repair.stage()) is some(reason) { return reason }
+  if step is :approve | :start_run and holds.first() is some(hold) {
+    return "{hold.table} is on hold until the mismatch in repair #{hold.number} is explained."
+  }
+
+  none
 }
 
 // In both tables, the first row that matches wins.
 table wrong_person(step: Step, is_author: Bool, is_lead: Bool) -> Str? {
-  :revise                      | false | _     => "Only its author can edit a repair."
-  :record_trial                | true  | _     => "Someone other than its author has to try a repair."
-  :approve                     | _     | false => "Only a lead can approve a repair."
-  :approve                     | true  | _     => "Another lead has to approve your own repair."
-  :take_back_approval          | _     | false => "Only a lead can take back an approval."
-  :start_run                   | false | _     => "Only its author can start a repair's run."
-  :call_off_run or :record_run | false | false => "Only its author or a lead can do that."
-  _                            | _     | _     => none
+  :revise                                  | false | _     => "Only its author can edit a repair."
+  :record_trial                            | true  | _     => "Someone other than its author has to try a repair."
+  :approve                                 | _     | false => "Only a lead can approve a repair."
+  :approve                                 | true  | _     => "Another lead has to approve your own repair."
+  :take_back_approval                      | _     | false => "Only a lead can take back an approval."
+  :start_run                               | false | _     => "Only its author can start a repair's run."
+  :call_off_run or :record_run or :explain | false | false => "Only its author or a lead can do that."
+  _                                        | _     | _     => none
 }
 
 table wrong_time(step: Step, stage: Stage) -> Str? {
-  _                                 | :mismatch or :done => "It has already been run."
-  :call_off_run or :record_run      | :running           => none
-  :call_off_run or :record_run      | _                  => "Its run hasn't been started."
-  _                                 | :running           => "Its run has already started."
-  :start_run or :take_back_approval | :approved          => none
-  :start_run or :take_back_approval | _                  => "It isn't approved."
-  :approve or :record_trial         | :approved          => "It has already been approved."
-  :approve                          | :needs_trial       => "This version hasn't been tried yet."
-  :approve                          | :trial_differs     => "The trial's counts aren't the expected ones."
-  _                                 | _                  => none
+  :explain                          | :mismatch                        => none
+  :explain                          | _                                => "It has no mismatch left to explain."
+  _                                 | :mismatch or :explained or :done => "It has already been run."
+  :call_off_run or :record_run      | :running                         => none
+  :call_off_run or :record_run      | _                                => "Its run hasn't been started."
+  _                                 | :running                         => "Its run has already started."
+  :start_run or :take_back_approval | :approved                        => none
+  :start_run or :take_back_approval | _                                => "It isn't approved."
+  :approve or :record_trial         | :approved                        => "It has already been approved."
+  :approve                          | :needs_trial                     => "This version hasn't been tried yet."
+  :approve                          | :trial_differs                   => "The trial's counts aren't the expected ones."
+  _                                 | _                                => none
 }

@@ -1,5 +1,5 @@
 // A repair, as it's saved.
-import ../share/counts { Counts }
+import ../share/counts { Counts, TableName }
 import ../share/stages { Stage }
 
 // A form shows the message that follows each `where`.
@@ -23,8 +23,15 @@ pub data Stamp { by: Text, at: Moment }
 
 pub data Trial { by: Text, at: Moment, place: Place, counts: Counts }
 
+pub data Explanation { by: Text, at: Moment, text: Prose }
+
 // What the script changed in the real database.
-pub data Run { by: Text, at: Moment, counts: Counts }
+pub data Run {
+  by: Text,
+  at: Moment,
+  counts: Counts,
+  explanations: Map<TableName, Explanation> = Map(),
+}
 
 pub data Repair {
   author_id: Text,
@@ -40,7 +47,8 @@ pub data Repair {
 
 pub fn Repair.stage(self) -> Stage {
   if @run is some(run) {
-    return if counts.agree(@plan.expected, run.counts) { :done } else { :mismatch }
+    if not @unexplained().is_empty() { return :mismatch }
+    return if counts.agree(@plan.expected, run.counts) { :done } else { :explained }
   }
 
   if @start is not none { return :running }
@@ -49,3 +57,19 @@ pub fn Repair.stage(self) -> Stage {
   if trial.by == @author_id { return :needs_trial }
   if counts.agree(@plan.expected, trial.counts) { :needs_approval } else { :trial_differs }
 }
+
+// The tables whose real counts weren't the expected ones, and that nobody has explained.
+pub fn Repair.unexplained(self) -> List<TableName> {
+  claim every table: TableName {
+    result.has(table)
+      == (@run is some(real)
+        and (@plan.expected.get(table) else 0) != (real.counts.get(table) else 0)
+        and not real.explanations.has(table))
+  }
+
+  run = @run else return []
+  counts.differing(@plan.expected, run.counts).filter(table => not run.explanations.has(table))
+}
+
+// A table that's on hold, and the repair whose mismatch is the cause.
+pub data Hold { table: TableName, number: Int }

@@ -2,11 +2,12 @@
 import codec
 import sha256
 import server/backend { User }
-import ../share/counts { Counts }
+import ../share/counts { Counts, TableName, rows_in }
 import ../share/stages { Stage }
 import ./account
 import ./events { Entry }
 import ./permissions { Step }
+import ./repair { Hold, Repair }
 import ./state { Revision, State }
 
 // Who did something, and when.
@@ -14,6 +15,11 @@ pub data Signature { name: Text, at: Moment }
 
 // The counts that someone got.
 pub data Result { by: Signature, counts: Counts }
+
+pub data Remark { by: Signature, text: Text }
+
+// A table whose real count wasn't the expected one.
+pub data Mismatch { table: TableName, expected: Int, got: Int, explanation: Remark? }
 
 pub data Detail {
   number: Int,
@@ -29,6 +35,8 @@ pub data Detail {
   differing_trials: Int,  // of this version
   approval: Signature?,
   run: Result?,
+  mismatches: List<Mismatch>,
+  holds: List<Hold>,
   revision: Revision,
   allowed: List<Step>,
 }
@@ -49,13 +57,26 @@ export query one(user: User, db: State, number: Int) -> Detail {
     differing_trials: count_differing_trials(db.history_of(user, number)),
     approval: repair.approval.map(it => signature(db, it.by, it.at)),
     run: repair.run.map(it => Result { by: signature(db, it.by, it.at), counts: it.counts }),
+    mismatches: mismatches(db, repair),
+    holds: db.holds_for(user, repair),
     revision: db.revision(number),
-    allowed: state.allowed_steps(user, repair),
+    allowed: db.allowed_steps(user, repair),
   }
 }
 
 fn signature(db: State, user_id: Str, at: Moment) -> Signature {
   Signature { name: account.name_of(db, user_id), at }
+}
+
+fn mismatches(db: State, repair: Repair) -> List<Mismatch> {
+  run = repair.run else return []
+  counts.differing(repair.plan.expected, run.counts).map(table => Mismatch {
+    table,
+    expected: rows_in(repair.plan.expected, table),
+    got: rows_in(run.counts, table),
+    explanation: run.explanations.get(table)
+      .map(it => Remark { by: signature(db, it.by, it.at), text: it.text }),
+  })
 }
 
 fn count_differing_trials(history: [Entry]) -> Int {

@@ -24,6 +24,23 @@ fn edit_cancels(was: Repair, now: Repair) -> Bool {
     or (now.plan.version > was.plan.version and now.trial is none and now.approval is none)
 }
 
+// This reads every repair, and doesn't rely on the index that the mutations use.
+fn respects_holds(db: State, was: Repair?, now: Repair) -> Bool {
+  is_newly_approved = now.approval is not none and now.approval != was?.approval
+  is_newly_started = now.start is not none and now.start != was?.start
+  if not (is_newly_approved or is_newly_started) { return true }
+
+  db.repairs.all()
+    .values()
+    .all(other => now.plan.expected.all((table, _) => not is_unexplained(other, table)))
+}
+
+fn is_unexplained(repair: Repair, table: TableName) -> Bool {
+  run = repair.run else return false
+  (repair.plan.expected.get(table) else 0) != (run.counts.get(table) else 0)
+    and not run.explanations.has(table)
+}
+
 fn runs_as_approved(user_id: Str, was: Repair?, now: Repair) -> Bool {
   earlier = was else return now.start is none and now.run is none
   is_locked = earlier.start is not none or earlier.run is not none
@@ -41,8 +58,20 @@ fn run_is_final(user_id: Str, rank: Int, was: Repair?, now: Repair) -> Bool {
     (none, none) => true
     (none, some(run)) =>
       was?.start is not none and run.by == user_id and is_author_or_lead(user_id, rank, now)
-    (some(earlier), later) => later == earlier
+    (some(_), none) => false
+    (some(earlier), some(run)) =>
+      run.by == earlier.by and run.at == earlier.at and run.counts == earlier.counts
   }
+}
+
+fn explanations_are_final(user_id: Str, rank: Int, was: Repair?, now: Repair) -> Bool {
+  earlier = was?.run?.explanations else Map()
+  later = now.run?.explanations else Map()
+  earlier.all((table, explanation) => later.get(table) == explanation)
+    and later.all(
+      (table, explanation) => earlier.has(table)
+        or (explanation.by == user_id and is_author_or_lead(user_id, rank, now))
+    )
 }
 
 fn is_author_or_lead(user_id: Str, rank: Int, repair: Repair) -> Bool {

@@ -1,9 +1,9 @@
-// Running an approved repair on the real database.
+// Running an approved repair on the real database, and explaining a mismatch.
 import calls { Seen }
 import server/backend { Tx }
-import ../share/counts
+import ../share/counts { TableName }
 import ./count_lines { CountLine }
-import ./repair { Prose, Run, Stamp }
+import ./repair { Explanation, Prose, Run, Stamp }
 import ./state { Revision, State }
 
 // This comes before the script is run. From here on the repair can't be edited, so a bad run can't
@@ -26,4 +26,16 @@ export mutation record(edit db: State, edit tx: Tx, seen: Seen<Revision>, lines:
   changed = count_lines.read_results(lines, repair.plan.expected)
   repair.run = Run { by: tx.user_id, at: tx.now, counts: changed }
   db.save(tx, seen.value.number, repair, :ran(changed, counts.agree(repair.plan.expected, changed)))
+}
+
+// A run's counts never change, so this can't be sent from a screen that shows other ones.
+export mutation explain(edit db: State, edit tx: Tx, number: Int, table: TableName, text: Prose) {
+  var repair = db.repair_for(tx, number, :explain)
+  if not repair.unexplained().has(table) {
+    fail calls.invalid("{table} has no mismatch left to explain.")
+  }
+
+  edit run = repair.run else panic("a repair with a mismatch has been run")
+  run.explanations[table] = Explanation { by: tx.user_id, at: tx.now, text }
+  db.save(tx, number, repair, :explained(table, text))
 }

@@ -1,6 +1,7 @@
 // What the server saves, and the rules that it follows. Rows are held in memory, and each change is
 // synced to a log on disk before the reply is sent.
 part access
+part holds
 part rules
 
 import calls { Seen }
@@ -8,21 +9,29 @@ import server/backend { Tx, User }
 import server/members
 import server/saved_state
 import server/store
+import ../share/counts { TableName }
+import ../share/stages { Stage }
 import ./events { Entry, Event }
 import ./permissions { Step }
-import ./repair { Repair }
+import ./repair { Hold, Plan, Repair }
 import ./roles { Role }
 
 // A form shows the message that follows each `where`.
 pub type UserName = Text
   where not it.is_blank() and it.char_count() <= 100, "Enter a name of up to 100 characters."
 
+pub data RepairIndexes { stage: store.Index<Text> }
+
+pub RepairIndexes is store.Indexes<Int, Repair> {
+  fn add_keys(edit self, _number: Int, repair: Repair) { @stage.add(repair.stage().name) }
+}
+
 // The scripts are what would hurt most to leak, so their tables are private to this module. Other
 // code gets at them through access.stet.
 pub type State {
   // By user id. Show these to others, and not email addresses.
   pub names: store.Table<Text, UserName> = store.Table(),
-  repairs: store.Table<Int, Repair> = store.Table(),        // by number, from 1
+  repairs: store.Table<Int, Repair, store.InMemory, RepairIndexes> = store.Table(),  // by number
   history: store.Table<(Int, Int), Entry> = store.Table(),  // by repair, and then in order
 }
 
@@ -90,6 +99,14 @@ pub State is saved_state.Stored {
     kept_canceling = tx.keeps_rule("an edit cancels the trial and the approval", is_canceled)
     proved require kept_canceling
 
+    waits_for_holds = repairs.all_changes(before.repairs, (_, was, now) => {
+      respects_holds(after, was, now else return true)
+    })
+
+    kept_holds =
+      tx.keeps_rule("no repair is approved or started while its table is held", waits_for_holds)
+    proved require kept_holds
+
     as_approved = repairs.all_changes(before.repairs, (_, was, now) => {
       runs_as_approved(tx.user_id, was, now else return true)
     })
@@ -104,6 +121,14 @@ pub State is saved_state.Stored {
     kept_counts =
       tx.keeps_rule("a run's counts are recorded once, by its author or a lead", is_final)
     proved require kept_counts
+
+    is_explained_once = repairs.all_changes(before.repairs, (_, was, now) => {
+      explanations_are_final(tx.user_id, tx.role, was, now else return true)
+    })
+
+    kept_explanations =
+      tx.keeps_rule("a mismatch is explained once, by the author or a lead", is_explained_once)
+    proved require kept_explanations
 
     is_logged = repairs.all_changes(before.repairs, (number, _, _) => {
       history.count_under(number) > before.history.count_under(number)

@@ -1,7 +1,7 @@
 // These tests break each rule in `State.rules` on purpose. The mutations never do, so nothing else
 // would notice if a rule were weakened or removed.
 import ../share/counts { Rows, counts_of }
-import ./repair { Plan, Run, Stamp, Trial }
+import ./repair { Explanation, Plan, Prose, Run, Stamp, Trial }
 
 const epoch = Moment.epoch()
 
@@ -28,6 +28,15 @@ fn started(by: Str = "ann") -> Repair { Repair { ..approved(), start: Stamp { by
 
 fn ran(by: Str = "ann", rows: Rows = 3) -> Repair {
   Repair { ..started(), run: Run { by, at: epoch, counts: counts_of([("stock", rows)]) } }
+}
+
+fn explained(by: Str = "ann", text: Prose = "A late delivery.") -> Repair {
+  var repair = ran(rows: 4)
+  if edit repair.run is some(run) {
+    run.explanations["stock"] = Explanation { by, at: epoch, text }
+  }
+
+  repair
 }
 
 fn entry_by(user_id: Str) -> Entry {
@@ -124,6 +133,18 @@ test "an edit cancels the trial and the approval" {
   expect saving("ann", [tried()], Repair { ..written(), plan: Plan { ..plan, version: 1 } }) == rule
 }
 
+test "no repair is approved or started while its table is held" {
+  rule = "no repair is approved or started while its table is held"
+  for harmless in [ran(), explained(), tried(rows: 4)] {
+    expect saving("lena", [tried(), harmless], approved()) is none
+  }
+
+  mismatched = ran(rows: each(0, 4))
+  expect saving("lena", [tried(), explained(), mismatched], approved()) == rule
+  expect saving("ann", [approved(), mismatched], started()) == rule
+  expect saving("ann", [started(), mismatched], ran()) is none
+}
+
 test "a repair is run only as it was approved" {
   rule = "a repair is run only as it was approved"
   expect saving("ann", [approved()], started()) is none
@@ -142,6 +163,15 @@ test "a run's counts are recorded once, by its author or a lead" {
   expect saving("bo", [started()], ran(by: each("ann", "bo"))) == rule
   expect saving("ann", [approved()], Repair { ..ran(), start: none }) == rule
   expect saving("ann", [ran(rows: 4)], ran()) == rule and saving("ann", [ran()], started()) == rule
+}
+
+test "a mismatch is explained once, by the author or a lead" {
+  rule = "a mismatch is explained once, by the author or a lead"
+  expect saving("ann", [ran(rows: 4)], explained()) is none
+  expect saving("lena", [ran(rows: 4)], explained(by: "lena")) is none
+  expect saving("bo", [ran(rows: 4)], explained(by: each("ann", "bo"))) == rule
+  expect saving("ann", [explained()], explained(text: "Something else.")) == rule
+  expect saving("ann", [explained()], ran(rows: 4)) == rule
 }
 
 test "every change to a repair is in its history" {

@@ -9,7 +9,13 @@ pub view ApprovalPanel(repair: Detail) {
   live decision = calls.deciding_on(repair.revision)
 
   <h2>
-    if repair.allowed.has(:approve) { "Ready for your approval" } else { "Waiting for a lead" }
+    if repair.allowed.has(:approve) {
+      "Ready for your approval"
+    } else if repair.holds.is_empty() {
+      "Waiting for a lead"
+    } else {
+      "Waiting for the hold to lift"
+    }
   </h2>
   <p>
     "{repair.trial?.by.name else ""} got the expected counts in every table. An approval covers this exact script and those counts."

@@ -66,5 +66,6 @@ view KindIcon(kind: Kind) {
     :approved => <Icon name={icons.stamp}/>
     :started => <Icon name={icons.play}/>
     :stopped => <Icon name={icons.undo_2}/>
+    :explained => <Icon name={icons.lock_open}/>
   }
 }

@@ -1,6 +1,7 @@
 // The card that says what a repair is waiting for, and lets this person do it if they may.
 import ../../src/repairs { Detail }
 import ./approval_panel { ApprovalPanel, TakeBackButton }
+import ./mismatch_panel { MismatchPanel }
 import ./run_panels { RunningPanel, StartPanel }
 import ./trial_panel { TrialPanel }
 
@@ -11,7 +12,7 @@ pub view NextStep(repair: Detail) {
       :needs_approval => <ApprovalPanel repair={repair}/>
       :approved => <StartPanel repair={repair}/>
       :running => <RunningPanel repair={repair}/>
-      :mismatch => <h2>"The run changed other rows than expected"</h2>
+      :mismatch | :explained => <MismatchPanel repair={repair}/>
       :done => {
         <h2>"Done"</h2>
         <p>"The real run changed the expected number of rows in every table."</p>

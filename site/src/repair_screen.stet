@@ -5,6 +5,7 @@ import ../../src/repairs { Detail }
 import ./badges { StageBadge }
 import ./counts_table { CountsTable }
 import ./history_list { HistoryList }
+import ./hold_notice { HoldNotices }
 import ./layout { Shell }
 import ./next_step { NextStep }
 import ./script_warning { ScriptWarning }
@@ -21,13 +22,15 @@ view RepairScreen(number: Int) at "/repairs/{number}" in Shell {
       <hgroup>
         <h1>{@repair.title}</h1>
         <p class="row">
-          <StageBadge stage={@repair.stage}/>"Repair #{number}, by {@repair.author.name}"
+          <StageBadge stage={@repair.stage} is_held={not @repair.holds.is_empty()}/>
+          "Repair #{number}, by {@repair.author.name}"
         </p>
       </hgroup>
       if @repair.allowed.has(:revise) {
         <a class="button" href="/repairs/{number}/edit"><Icon name={icons.pencil}/>"Edit"</a>
       }
     </header>
+    <HoldNotices holds={@repair.holds}/>
     <SignOffs repair={@repair}/>
     <div class="repair-body">
       <NextStep repair={@repair}/>

@@ -20,6 +20,9 @@ pub view StartPanel(repair: Detail) {
     <button class="primary" on.click={await Server.runs.start(@decision.seen)}>
       "Start the run"
     </button>
+  } else if not repair.holds.is_empty() {
+    <h2>"Don't run it yet"</h2>
+    <p>"It keeps its approval, and can be started once the hold is lifted."</p>
   } else {
     <h2>"Waiting for the run"</h2>
     <p>"{repair.author.name} can now run version {repair.version} on the real database."</p>

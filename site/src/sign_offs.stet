@@ -8,7 +8,7 @@ pub view SignOffs(repair: Detail) {
     <SignOff title="Written up" by={repair.author}/>
     <SignOff title="Tried" by={repair.trial?.by} differs={repair.stage is :trial_differs}/>
     <SignOff title="Approved" by={repair.approval}/>
-    <SignOff title="Run" by={repair.run?.by} differs={repair.stage is :mismatch}/>
+    <SignOff title="Run" by={repair.run?.by} differs={not repair.mismatches.is_empty()}/>
   </ol>
 }
 

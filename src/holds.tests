@@ -1,0 +1,125 @@
+import tasks
+import test_tabs { css }
+import server/scenarios { TestClient, becomes_true, kill, start }
+import ../share/counts { Rows }
+import ./approvals { approve_by, latest, team, tried }
+import ./main { play }
+import ./runs { record_by, start_by }
+import ./trials { stage }
+import ./write_ups { WriteUp, lines, recall }
+
+// A repair that should change one row of this table.
+pub fn touching(table: Str) -> WriteUp {
+  WriteUp {
+    ..recall(),
+    title: "Another repair",
+    script: "DELETE FROM {table} WHERE id = 1",
+    lines: lines([(table, 1)]),
+  }
+}
+
+// Takes `recall()`, which expects 12 rows of stock and 3 of batches, through to its real run.
+pub fn run_recall(author: TestClient, lead: TestClient, got: [(Str, Rows)]) -> Int {
+  number = tried(author, lead)
+  approve_by(lead, number)
+  start_by(author, number)
+  record_by(author, number, got)
+  number
+}
+
+const stock_is_held = "stock is on hold until the mismatch in repair #1 is explained."
+
+test "a mismatch holds other repairs to its table until it's explained" with scenarios, test_tabs {
+  play(() => {
+    (ann, bo, lena) = team()
+    _ = run_recall(ann, lena, [("stock", 14), ("batches", 3)])
+    held = lena.open_tab("/repairs/{tried(bo, ann, touching(`public."Stock"`))}")
+    expect held.texts(css(".hold")) == [stock_is_held] and not held.is_visible("Approve version 1")
+    expect approve_by(lena, 2) fails e and e.message == stock_is_held
+
+    tab = ann.open_tab("/repairs/1")
+    expect tab.texts(css(".mismatch .summary")) == ["stock changed 14, not 12"]
+    tab.type("Explanation for stock", "Two more deliveries of that lot came in overnight.")
+    tab.click("Explain stock")
+    expect tab.texts(css(".stage")) == ["Explained"] and tab.is_visible("Explained by ann")
+
+    expect becomes_true(15s, () => held.is_visible("Approve version 1"))
+    held.click("Approve version 1")
+    expect stage(lena, 2) is :approved and held.count(css(".hold")) == 0
+  })
+}
+
+test "only the tables that differ are held, listed or not, and a restart lifts nothing"
+    with scenarios {
+  play(() => {
+    (ann, bo, lena) = team()
+    _ = run_recall(ann, lena, [("stock", 0), ("batches", 3), ("audit", 5), ("prices", 0)])
+    kill()
+    start([])
+    approve_by(lena, tried(bo, ann, touching("batches")))
+    approve_by(lena, tried(bo, ann, touching("prices")))
+    (on_stock, on_audit) = (tried(bo, ann, touching("stock")), tried(bo, ann, touching("audit")))
+    expect approve_by(lena, on_audit) fails e and e.message.starts_with("audit is on hold")
+
+    lena.send(Server.runs.explain(1, "audit", "A trigger."))
+    approve_by(lena, on_audit)
+    expect approve_by(lena, on_stock) fails e and e.message == stock_is_held
+    expect stage(ann, 1) is :mismatch
+  })
+}
+
+test "a hold stops an approved repair from starting, but not a started one from being recorded"
+    with scenarios, test_tabs {
+  play(() => {
+    (ann, bo, lena) = team()
+    for _ in 1..=3 { approve_by(lena, tried(ann, bo, touching("stock"))) }
+    start_by(ann, 1)
+    start_by(ann, 2)
+    record_by(ann, 1, [("stock", 2)])
+    expect start_by(ann, 3) fails e and e.message == stock_is_held
+    tab = ann.open_tab("/repairs/3")
+    expect tab.is_visible("Don't run it yet") and not tab.is_visible("Start the run")
+
+    // There are now two mismatches on the table, and both need explaining.
+    record_by(ann, 2, [("stock", 0)])
+    ann.send(Server.runs.explain(1, "stock", "A duplicate id."))
+    expect start_by(ann, 3) fails e and e.message.contains("repair #2")
+    ann.send(Server.runs.explain(2, "stock", "Repair 1 had removed it."))
+    start_by(ann, 3)
+  })
+}
+
+test "a mismatch is explained once, by the author or a lead" with scenarios, test_tabs {
+  play(() => {
+    (ann, bo, lena) = team()
+    _ = run_recall(ann, lena, [("stock", 14), ("batches", 4)])
+    expect not bo.open_tab("/repairs/1").is_visible("Explain stock")
+    expect bo.send(Server.runs.explain(1, "stock", "Fine.")) fails e and e.kind is :forbidden
+    expect ann.send(Server.runs.explain(1, "prices", "Fine.")) fails e
+      and e.message == "prices has no mismatch left to explain."
+
+    both = [copy ann, lena]
+    replies =
+      tasks.map_index(2, i => both[i].post_call(Server.runs.explain(1, "stock", "Reason {i}.")))
+    expect replies.count(reply => reply.status() == 200) == 1
+  })
+}
+
+test "an approval that races a mismatch is saved only if it came first" with scenarios {
+  play(() => {
+    (ann, bo, lena) = team()
+    approve_by(lena, tried(ann, bo, touching("stock")))
+    start_by(ann, 1)
+    approving = Server.approvals.approve(latest(lena, tried(bo, ann, touching("stock"))))
+    recording = Server.runs.record(latest(ann, 1), lines([("stock", 9)]))
+    simulate(only: [], () => {
+      statuses = tasks.map_index(
+        2,
+        i => (if i == 0 { lena.post_call(approving) } else { ann.post_call(recording) }).status(),
+      )
+      expect statuses[1] == 200
+        and stage(bo, 2) == if statuses[0] == 200 { :approved } else { :needs_approval }
+      expect start_by(bo, 2) fails _
+    })
+  })
+}
