@@ -28,14 +28,15 @@ Who may do what:
 6. Only an approved repair is run, and its script can't change once the run has started.
 7. A real run's counts are never changed, and nor is an explanation.
 8. Only its author edits a repair, and nobody signs a step in someone else's name.
-9. No repair is ever deleted. Every change to one is in its history, and the history is never rewritten.
+9. A repair is withdrawn only by its author or a lead, before its run starts, and for good.
+10. No repair is ever deleted. Every change to one is in its history, and the history is never rewritten.
 
 ## Other rules
 - Any change to the script is a new version, even to a space or a comment. Changing it back doesn't restore a trial or an approval. Changing only the title or the reason cancels nothing.
-- A trial or a decision is refused if what it was made on has changed since the person saw it.
+- A trial or a decision is refused if what it was made on has changed since the person saw it. For a decision, a new comment counts as a change.
 - `Stock`, `"stock"` and `public.stock` are the same table, so a hold can't be missed by spelling. Tables of the same name in two schemas are counted, and held, as one.
 - A write-up is refused if its script plainly changes a table that it doesn't list. A table may be listed with 0 rows.
 - A trial or a run needs a count for every listed table. It may add others, as when a trigger fires, and those were expected to have 0.
 - An approved repair takes no more trials, unless a lead takes the approval back.
-- A repair can't be withdrawn once its run has started. A run that's called off goes back to being approved.
+- A run that's called off goes back to being approved.
 - A script can have up to 200 KB, and a list of counts up to 50 tables.

@@ -8,4 +8,5 @@ pub table Stage  | label: Str       | tone: Literal {
   mismatch       | "Mismatch"       | "danger"
   explained      | "Explained"      | "success"
   done           | "Done"           | "success"
+  withdrawn      | "Withdrawn"      | "neutral"
 }

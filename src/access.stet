@@ -24,7 +24,7 @@ pub fn State.revision(self, number: Int) -> Revision {
 
 // The holds that are keeping this repair from being approved or started.
 pub fn State.holds_for(self, _user: User, repair: Repair) -> List<Hold> {
-  if repair.start is none { @holds_on(repair.plan) } else { [] }
+  if repair.start is none and repair.withdrawal is none { @holds_on(repair.plan) } else { [] }
 }
 
 pub fn State.allowed_steps(self, user: User, repair: Repair) -> List<Step> {

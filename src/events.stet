@@ -12,5 +12,7 @@ pub type Event =
   | called_off(reason: Prose)
   | ran(Counts, Bool)  // And whether those were the expected ones.
   | explained(TableName, Prose)
+  | withdrawn(reason: Prose)
+  | commented(Prose)
 
 pub data Entry { by: Text, at: Moment, event: Event }

@@ -7,7 +7,16 @@ import ./events { Entry, Event }
 import ./repair { Plan }
 import ./state { State }
 
-pub type Kind = written | edited | agreed | differed | approved | started | stopped | explained
+pub type Kind =
+  | written
+  | edited
+  | agreed
+  | differed
+  | approved
+  | started
+  | stopped
+  | explained
+  | commented
 
 // `deed` follows the person's name. `new_version` is there if the script or its counts changed.
 pub data Happening {
@@ -44,9 +53,10 @@ fn described(entry: Entry, name: Str) -> Happening {
       happening.remark = trial.place
     }
     :ran(counts, _) => happening.counts = counts
-    :explained(_, text) => happening.remark = text
+    :explained(_, text) | :commented(text) => happening.remark = text
     :approved(_) | :started => {}
-    :approval_taken_back(reason) | :called_off(reason) => happening.remark = reason
+    :approval_taken_back(reason) | :called_off(reason) | :withdrawn(reason) =>
+      happening.remark = reason
   }
 
   happening
@@ -60,8 +70,9 @@ fn kind_of(event: Event) -> Kind {
     :tried(_, false) | :ran(_, false) => :differed
     :approved(_) => :approved
     :started => :started
-    :approval_taken_back(_) | :called_off(_) => :stopped
+    :approval_taken_back(_) | :called_off(_) | :withdrawn(_) => :stopped
     :explained(_, _) => :explained
+    :commented(_) => :commented
   }
 }
 
@@ -79,6 +90,8 @@ fn deed_of(event: Event) -> Text {
     :ran(_, true) => "recorded the run, with the expected counts"
     :ran(_, false) => "recorded the run, with a mismatch"
     :explained(table, _) => "explained the mismatch in {table}"
+    :withdrawn(_) => "withdrew it"
+    :commented(_) => "commented"
   }
 }
 

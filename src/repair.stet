@@ -43,6 +43,7 @@ pub data Repair {
   approval: Stamp? = none,
   start: Stamp? = none,
   run: Run? = none,
+  withdrawal: Stamp? = none,
 }
 
 pub fn Repair.stage(self) -> Stage {
@@ -51,6 +52,7 @@ pub fn Repair.stage(self) -> Stage {
     return if counts.agree(@plan.expected, run.counts) { :done } else { :explained }
   }
 
+  if @withdrawal is not none { return :withdrawn }
   if @start is not none { return :running }
   if @approval is not none { return :approved }
   trial = @trial else return :needs_trial

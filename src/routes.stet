@@ -4,6 +4,7 @@ import server/http
 import ./account
 import ./account_mail
 import ./approvals
+import ./comments
 import ./history
 import ./people
 import ./repairs
@@ -24,6 +25,7 @@ pub fn config() -> http.Config {
 pub fn add(edit router: backend.Router) {
   account.add_routes(edit router)
   approvals.add_routes(edit router)
+  comments.add_routes(edit router)
   history.add_routes(edit router)
   people.add_routes(edit router)
   repairs.add_routes(edit router)

@@ -74,6 +74,16 @@ fn explanations_are_final(user_id: Str, rank: Int, was: Repair?, now: Repair) ->
     )
 }
 
+fn withdrawal_is_final(user_id: Str, rank: Int, was: Repair?, now: Repair) -> Bool {
+  if was is some(earlier) and earlier.withdrawal is not none and earlier.run is none {
+    return now == earlier
+  }
+
+  withdrawal = now.withdrawal else return true
+  was?.withdrawal == withdrawal
+    or (now.start is none and withdrawal.by == user_id and is_author_or_lead(user_id, rank, now))
+}
+
 fn is_author_or_lead(user_id: Str, rank: Int, repair: Repair) -> Bool {
   user_id == repair.author_id or rank >= Role.lead.rank()
 }

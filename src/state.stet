@@ -130,6 +130,16 @@ pub State is saved_state.Stored {
       tx.keeps_rule("a mismatch is explained once, by the author or a lead", is_explained_once)
     proved require kept_explanations
 
+    is_closed = repairs.all_changes(before.repairs, (_, was, now) => {
+      withdrawal_is_final(tx.user_id, tx.role, was, now else return true)
+    })
+
+    kept_withdrawals = tx.keeps_rule(
+      "the author or a lead withdraws a repair, before its run and for good",
+      is_closed,
+    )
+    proved require kept_withdrawals
+
     is_logged = repairs.all_changes(before.repairs, (number, _, _) => {
       history.count_under(number) > before.history.count_under(number)
     })

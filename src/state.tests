@@ -39,6 +39,10 @@ fn explained(by: Str = "ann", text: Prose = "A late delivery.") -> Repair {
   repair
 }
 
+fn withdrawn(repair: Repair, by: Str) -> Repair {
+  Repair { ..repair, withdrawal: Stamp { by, at: epoch } }
+}
+
 fn entry_by(user_id: Str) -> Entry {
   Entry { by: user_id, at: epoch, event: :planned(written().plan) }
 }
@@ -172,6 +176,16 @@ test "a mismatch is explained once, by the author or a lead" {
   expect saving("bo", [ran(rows: 4)], explained(by: each("ann", "bo"))) == rule
   expect saving("ann", [explained()], explained(text: "Something else.")) == rule
   expect saving("ann", [explained()], ran(rows: 4)) == rule
+}
+
+test "the author or a lead withdraws a repair, before its run and for good" {
+  rule = "the author or a lead withdraws a repair, before its run and for good"
+  expect saving("ann", [approved()], withdrawn(approved(), "ann")) is none
+  expect saving("lena", [written()], withdrawn(written(), "lena")) is none
+  expect saving("bo", [written()], withdrawn(written(), each("ann", "bo"))) == rule
+  expect saving("ann", [started()], withdrawn(started(), "ann")) == rule
+  expect saving("ann", [withdrawn(written(), "ann")], written()) == rule
+  expect saving("ann", [withdrawn(approved(), "ann")], withdrawn(started(), "ann")) == rule
 }
 
 test "every change to a repair is in its history" {

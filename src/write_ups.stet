@@ -1,11 +1,11 @@
-// Writing up a repair, and editing it.
-import calls { Edit }
+// Writing up a repair, and editing or withdrawing it.
+import calls { Edit, Seen }
 import server/backend { Tx, User }
 import ../share/sql_writes
 import ./count_lines { CountLine }
 import ./events { Event }
-import ./repair { Plan, Prose, Repair, Script, Title }
-import ./state { State }
+import ./repair { Plan, Prose, Repair, Script, Stamp, Title }
+import ./state { Revision, State }
 
 // The script is plain Text here, since that's what the page's code editor edits.
 pub data WriteUp { title: Title, reason: Prose, script: Text, lines: List<CountLine> }
@@ -46,6 +46,13 @@ export mutation revise(edit db: State, edit tx: Tx, number: Int, change: Edit<Wr
   }
 
   write_up_of(repair)
+}
+
+// The repair stays in the log, and nothing more can be done with it.
+export mutation withdraw(edit db: State, edit tx: Tx, seen: Seen<Revision>, reason: Prose) {
+  var repair = db.repair_as_seen(tx, seen, :withdraw)
+  repair.withdrawal = Stamp { by: tx.user_id, at: tx.now }
+  db.save(tx, seen.value.number, repair, :withdrawn(reason))
 }
 
 fn write_up_of(repair: Repair) -> WriteUp {

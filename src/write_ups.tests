@@ -1,8 +1,10 @@
 import test_tabs { css }
 import server/scenarios { TestClient, anonymous, kill, start }
 import ../share/counts { Rows }
+import ./approvals { approve_by, latest, team, tried }
 import ./main { play }
 import ./people { invited }
+import ./runs { start_by }
 import ./history
 
 pub fn lines(counts: [(Str, Rows)]) -> List<CountLine> {
@@ -108,5 +110,26 @@ test "an edit from a screen that's out of date doesn't undo a newer one" with sc
     edit_script(ann, 1, "SELECT 1")
     late = Edit.of(recall(), WriteUp { ..recall(), title: "Recall" })
     expect ann.send(Server.write_ups.revise(1, late)) fails e and e.code == "changed_elsewhere"
+  })
+}
+
+test "a repair can be withdrawn until its run starts, and then goes no further"
+    with scenarios, test_tabs {
+  play(() => {
+    (ann, bo, lena) = team()
+    approve_by(lena, tried(ann, bo))
+    expect bo.send(Server.write_ups.withdraw(latest(bo, 1), "No")) fails e and e.kind is :forbidden
+    tab = lena.open_tab("/repairs/1")
+    tab.click("Withdraw")
+    tab.type("Reason", "The importer has been fixed.")
+    tab.click("Withdraw it")
+    expect tab.texts(css(".stage")) == ["Withdrawn"]
+    expect start_by(ann, 1) fails e and e.message == "It has been withdrawn."
+    expect edit_script(ann, 1, "SELECT 1") fails e and e.message == "It has been withdrawn."
+
+    approve_by(lena, tried(ann, bo))
+    start_by(ann, 2)
+    expect ann.send(Server.write_ups.withdraw(latest(ann, 2), "No")) fails e
+      and e.message == "Its run has already started."
   })
 }

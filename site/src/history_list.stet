@@ -2,12 +2,30 @@
 import icons { Icon }
 import locale
 import extra/diff_view
+import ../../src/comments
 import ../../src/history { Happening, Kind }
 
 pub view HistoryList(number: Int, happenings: List<Happening>) {
   <ol class="history">
     for i, happening in happenings key i { <HistoryItem number={number} happening={happening}/> }
   </ol>
+  <form
+    class="comment"
+    on.submit={
+      await Server.comments.add(number, form)
+      form.reset()
+    }
+  >
+    <div>
+      <textarea
+        name="text"
+        aria-label="Comment"
+        placeholder="Ask a question, or leave a note"
+        required
+      ></textarea>
+    </div>
+    <footer><button>"Add the comment"</button></footer>
+  </form>
 }
 
 view HistoryItem(number: Int, happening: Happening) {
@@ -67,5 +85,6 @@ view KindIcon(kind: Kind) {
     :started => <Icon name={icons.play}/>
     :stopped => <Icon name={icons.undo_2}/>
     :explained => <Icon name={icons.lock_open}/>
+    :commented => <Icon name={icons.message_square}/>
   }
 }

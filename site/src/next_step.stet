@@ -17,6 +17,10 @@ pub view NextStep(repair: Detail) {
         <h2>"Done"</h2>
         <p>"The real run changed the expected number of rows in every table."</p>
       }
+      :withdrawn => {
+        <h2>"Withdrawn"</h2>
+        <p>"This script mustn't be run. The history says why."</p>
+      }
     }
     if repair.allowed.has(:take_back_approval) { <TakeBackButton repair={repair}/> }
   </aside>

@@ -1,4 +1,5 @@
 // A repair's own page.
+import calls
 import icons { Icon }
 import extra/code_view
 import ../../src/repairs { Detail }
@@ -8,9 +9,11 @@ import ./history_list { HistoryList }
 import ./hold_notice { HoldNotices }
 import ./layout { Shell }
 import ./next_step { NextStep }
+import ./reason_button { ReasonButton }
 import ./script_warning { ScriptWarning }
 import ./sign_offs { SignOffs }
 import ../../src/history
+import ../../src/write_ups
 
 view RepairScreen(number: Int) at "/repairs/{number}" in Shell {
   live repair = await Server.repairs.one(number)
@@ -29,6 +32,7 @@ view RepairScreen(number: Int) at "/repairs/{number}" in Shell {
       if @repair.allowed.has(:revise) {
         <a class="button" href="/repairs/{number}/edit"><Icon name={icons.pencil}/>"Edit"</a>
       }
+      if @repair.allowed.has(:withdraw) { <WithdrawButton repair={@repair}/> }
     </header>
     <HoldNotices holds={@repair.holds}/>
     <SignOffs repair={@repair}/>
@@ -48,6 +52,19 @@ view RepairScreen(number: Int) at "/repairs/{number}" in Shell {
       </div>
     </div>
   </main>
+}
+
+view WithdrawButton(repair: Detail) {
+  live decision = calls.deciding_on(repair.revision)
+
+  <ReasonButton
+    class="ghost"
+    label="Withdraw"
+    question="Withdraw this repair?"
+    detail="It stays in the log, but can never be approved or run."
+    accept="Withdraw it"
+    on.send={await Server.write_ups.withdraw(@decision.seen, value)}
+  />
 }
 
 view ScriptSection(repair: Detail) {

@@ -1,0 +1,9 @@
+// Talking about a repair, at any stage.
+import server/backend { Tx }
+import ./repair { Prose }
+import ./state { State }
+
+export mutation add(edit db: State, edit tx: Tx, number: Int, text: Prose) {
+  _ = db.repair_for(tx, number, :comment)
+  db.add_to_history(tx, number, :commented(text))
+}
