@@ -26,7 +26,7 @@ fn is_plain_name(name: Str) -> Bool {
   not plain.is_empty() and rest.is_empty()
 }
 
-pub fn is_name_char(c: Char) -> Bool { unicode.is_word_char(c) or c is '$' | '#' }
+pub fn is_name_char(c: Char) -> Bool { unicode.is_word_char(c) or c is '_' | '$' | '#' }
 
 pub fn rows_in(counts: Counts, table: TableName) -> Int { counts.get(table) else 0 }
 

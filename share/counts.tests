@@ -3,6 +3,8 @@ test "a table has one name, however it's spelled" {
   expect table_name(typed) == "stock"
 }
 
+expect table_name("Stock_Audit_2027") == "stock_audit_2027"
+
 test "Polish letters match in either case, and however they're encoded" {
   expect table_name(each("ZAMÓWIENIA", "zamo\u{301}wienia")) == "zamówienia"
 }

@@ -16,6 +16,8 @@ test "each kind of statement names its table" {
 
 expect tables("TRUNCATE a, b; UPDATE zamówienia SET x = 1, y = 2") == ["a", "b", "zamówienia"]
 
+expect tables("UPDATE stock_levels SET last_update = now()") == ["stock_levels"]
+
 test "a comment, a string or a clause isn't a statement" {
   other = each(
     "-- UPDATE prices, isn't it\n",
