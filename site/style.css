@@ -23,6 +23,14 @@
 .sign-in-again > .row { order: -1 }
 .sign-in-again::backdrop { background: var(--background) }
 
+/* The desk. A row's title is a link that covers the whole row. */
+.waiting { margin-inline-start: auto }
+.repair-row { position: relative }
+.repair-row .title { color: inherit; font-weight: 550; text-decoration: none; overflow-wrap: anywhere }
+.repair-row .title::after { content: ""; position: absolute; inset: 0 }
+.repair-row:hover .title { color: var(--primary-text); text-decoration: underline }
+.prompt { display: inline-flex; align-items: center; justify-content: end; gap: .35rem; min-width: 8rem; color: var(--primary-text); font-weight: 550 }
+
 /* The write-up. */
 .script-field { --code-min-height: 11rem; --code-max-height: 32rem; min-width: 0 }
 .count-line { display: grid; grid-template-columns: minmax(0, 20rem) 7.5rem auto; gap: .5rem; align-items: start; justify-content: start }

@@ -10,6 +10,13 @@ pub fn State.repair(self, _user: User, number: Int) -> Repair {
   @repairs.get(number) else fail calls.not_found("There's no repair #{number}.")
 }
 
+// With their numbers, oldest first.
+pub fn State.repairs_at(self, _user: User, stage: Stage) -> List<(Int, Repair)> {
+  @repairs.all_with_key(it => it.stage, stage.name).to_list()
+}
+
+pub fn State.holds(self, _user: User) -> List<Hold> { @all_holds() }
+
 // Oldest first.
 pub fn State.history_of(self, _user: User, number: Int) -> List<Entry> {
   @history.all().under(number).values()

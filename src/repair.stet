@@ -60,6 +60,13 @@ pub fn Repair.stage(self) -> Stage {
   if counts.agree(@plan.expected, trial.counts) { :needs_approval } else { :trial_differs }
 }
 
+// The tables that it lists, and any others that its real run changed.
+pub fn Repair.tables(self) -> List<TableName> {
+  run = @run else return @plan.expected.keys()
+  counts.tables_in(@plan.expected, run.counts)
+    .filter(table => @plan.expected.has(table) or counts.rows_in(run.counts, table) > 0)
+}
+
 // The tables whose real counts weren't the expected ones, and that nobody has explained.
 pub fn Repair.unexplained(self) -> List<TableName> {
   claim every table: TableName {

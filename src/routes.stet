@@ -5,6 +5,7 @@ import ./account
 import ./account_mail
 import ./approvals
 import ./comments
+import ./desk
 import ./history
 import ./people
 import ./repairs
@@ -26,6 +27,7 @@ pub fn add(edit router: backend.Router) {
   account.add_routes(edit router)
   approvals.add_routes(edit router)
   comments.add_routes(edit router)
+  desk.add_routes(edit router)
   history.add_routes(edit router)
   people.add_routes(edit router)
   repairs.add_routes(edit router)

@@ -6,6 +6,7 @@ import widgets/dialog
 import widgets/menus
 import widgets/toasts
 import ../../src/account
+import ../../src/desk
 import ./sign_in { SignInAgain }
 
 // Goes around every screen, including the sign-in form.
@@ -23,6 +24,7 @@ pub view Layout(children: view()) {
 // Goes around the screens that need an account.
 pub view Shell(children: view()) in Layout {
   live me = await Server.account.me()
+  live waiting = await Server.desk.count()
 
   // Shows what the rest of the team does meanwhile.
   task live { await Server.follow_changes() }
@@ -31,7 +33,13 @@ pub view Shell(children: view()) in Layout {
     <header>
       <a class="brand" href="/"><Icon name={icons.cross}/>"Two People"</a>
       <nav>
-        <NavLink href="/" section=""><Icon name={icons.inbox}/>"Desk"</NavLink>
+        <NavLink href="/" section="">
+          <Icon name={icons.inbox}/>
+          "Desk"
+          if @waiting > 0 {
+            <span class="badge primary waiting" title="Waiting for you">{@waiting}</span>
+          }
+        </NavLink>
         if @me.role is not :developer {
           <NavLink href="/people" section="people"><Icon name={icons.users}/>"People"</NavLink>
         }

@@ -1,0 +1,50 @@
+// The repairs that are still open, and which of them are waiting for this person.
+import server/backend { User }
+import ../share/stages { Stage }
+import ./permissions { Step }
+import ./repair { Hold, Repair }
+import ./state { State }
+import ./summaries { Summary, summary }
+
+pub data Task { repair: Summary, step: Step }
+
+// Both lists have the oldest first, except that mismatches lead, since they hold up other people.
+pub data Desk { holds: List<Hold>, yours: List<Task> = [], others: List<Summary> = [] }
+
+export query show(user: User, db: State) -> Desk {
+  var desk = Desk { holds: db.holds(user) }
+  var open = Stage.all.filter(stage => stage.is_open).flat_map(stage => db.repairs_at(user, stage))
+  open.sort_by(((number, repair)) => (repair.stage() != :mismatch, number))
+
+  for (number, repair) in open {
+    line = summary(db, user, number, repair)
+    if own_step(db, user, repair) is some(step) {
+      desk.yours.push(Task { repair: line, step })
+    } else {
+      desk.others.push(line)
+    }
+  }
+
+  desk
+}
+
+// How many repairs are waiting for this person.
+export query count(user: User, db: State) -> Int { show(user, db).yours.size }
+
+fn own_step(db: State, user: User, repair: Repair) -> Step? {
+  step = try awaited_step(repair.stage())
+
+  // A lead may record anyone's run, but it's the author who has the counts.
+  if step is :record_run and repair.author_id != user.id { return none }
+  if db.allowed_steps(user, repair).has(step) { step } else { none }
+}
+
+table awaited_step(stage: Stage) -> Step? {
+  :needs_trial    => :record_trial
+  :trial_differs  => :revise
+  :needs_approval => :approve
+  :approved       => :start_run
+  :running        => :record_run
+  :mismatch       => :explain
+  else            => none
+}

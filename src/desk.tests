@@ -1,0 +1,46 @@
+import test_tabs { css }
+import server/scenarios { TestClient, becomes_true }
+import ./main { play }
+import ./people { invited }
+import ./sample { busy_week }
+import ./runs
+
+fn tasks_of(member: TestClient) -> List<(Int, Step)> {
+  member.send(Server.desk.show()).yours.map(it => (it.repair.number, it.step))
+}
+
+test "each person's desk has just what they can move forward" with scenarios {
+  play(() => {
+    (kasia, piotr, marta) = busy_week()
+    expect tasks_of(kasia) == [(3, :explain), (6, :record_trial), (7, :revise)]
+    expect tasks_of(piotr) == [(9, :record_run)]
+    expect tasks_of(marta) == [(3, :explain), (5, :approve), (6, :record_trial)]
+    expect piotr.send(Server.desk.show()).others.map(it => it.number) == [3, 2, 4, 5, 6, 7]
+  })
+}
+
+test "the desk shows the figures and the holds, and follows the team's work"
+    with scenarios, test_tabs {
+  play(() => {
+    (kasia, piotr, _) = busy_week()
+    tab = piotr.open_tab("/")
+    expect tab.texts(css(".stats dd")) == ["2", "2", "2", "1"]
+    expect tab.texts(css(".hold"))
+      == ["stock is on hold until the mismatch in repair #3 is explained."]
+    expect tab.texts(css("li:has(.held) .title"))
+      == ["Release orphaned reservations", "Zero negative stock in Łódź"]
+    expect tab.texts(css(".waiting")) == ["1"]
+
+    kasia.send(Server.runs.explain(3, "stock", "Two more deliveries."))
+    expect becomes_true(15s, () => tab.texts(css(".prompt")) == ["Run it", "Record counts"])
+    expect tab.texts(css(".stats dd")) == ["2", "2", "2", "0"] and tab.count(css(".held")) == 0
+    expect tab.texts(css(".waiting")) == ["2"]
+  })
+}
+
+test "an empty desk says so" with scenarios, test_tabs {
+  play(() => {
+    tab = invited("ann").0.open_tab("/")
+    expect tab.is_visible("Nothing is waiting for you.") and tab.count(css(".waiting")) == 0
+  })
+}
