@@ -11,6 +11,8 @@ pub fn State.repair(self, _user: User, number: Int) -> Repair {
 }
 
 // With their numbers, oldest first.
+pub fn State.all_repairs(self, _user: User) -> List<(Int, Repair)> { @repairs.all().to_list() }
+
 pub fn State.repairs_at(self, _user: User, stage: Stage) -> List<(Int, Repair)> {
   @repairs.all_with_key(it => it.stage, stage.name).to_list()
 }

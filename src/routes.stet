@@ -8,6 +8,7 @@ import ./comments
 import ./desk
 import ./history
 import ./people
+import ./repair_log
 import ./repairs
 import ./reset
 import ./runs
@@ -30,6 +31,7 @@ pub fn add(edit router: backend.Router) {
   desk.add_routes(edit router)
   history.add_routes(edit router)
   people.add_routes(edit router)
+  repair_log.add_routes(edit router)
   repairs.add_routes(edit router)
   reset.add_routes(edit router)
   runs.add_routes(edit router)

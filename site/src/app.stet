@@ -5,6 +5,7 @@ import site
 import ./layout { Layout }
 import ./account_screen
 import ./desk_screen
+import ./log_screen
 import ./people_screen
 import ./repair_screen
 import ./reset_screens

@@ -40,6 +40,7 @@ pub view Shell(children: view()) in Layout {
             <span class="badge primary waiting" title="Waiting for you">{@waiting}</span>
           }
         </NavLink>
+        <NavLink href="/repairs" section="repairs"><Icon name={icons.scroll_text}/>"Log"</NavLink>
         if @me.role is not :developer {
           <NavLink href="/people" section="people"><Icon name={icons.users}/>"People"</NavLink>
         }

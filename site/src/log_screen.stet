@@ -1,0 +1,90 @@
+// The whole log, to search and filter. The query is in the address, so it can be shared.
+import locale
+import extra/data_table { DataTable, FilterOption, Query }
+import ../../share/stages { Stage }
+import ../../src/repair_log
+import ../../src/summaries { Summary }
+import ./badges { StageBadge }
+import ./layout { Shell }
+
+view LogScreen(
+  edit search: Text = "",
+  edit filter: Text = "",
+  edit sort: Text = "",
+  edit page: Int = 1,
+  edit page_size: Int = 25,
+) at "/repairs" in Shell {
+  live found = await Server.repair_log.search(Query {
+    search: @search,
+    filter: @filter,
+    sort: @sort,
+    page: @page,
+    page_size: @page_size,
+  })
+
+  live table_names = await Server.repair_log.table_names()
+  live query = Query {
+    search: @search,
+    filter: @filter,
+    sort: @sort,
+    page: @page,
+    page_size: @page_size,
+  }
+
+  live columns = [
+    data_table.column("number", "#", cell_class: "wide-only"),
+    data_table.column("title", "Repair", cell_class: "wrap"),
+    data_table.column("stage", "Stage", options: Stage.all.map(it => FilterOption {
+      value: it.name,
+      label: it.label,
+    })),
+    data_table.column(
+      "tables",
+      "Tables",
+      sortable: false,
+      options: @table_names.map(it => FilterOption { value: it, label: it }),
+      cell_class: "wrap",
+    ),
+    data_table.column("author", "Author"),
+    data_table.column("written_at", "Written up"),
+  ]
+  live table = data_table.table(
+    @found.rows,
+    line => "{line.number}",
+    @columns,
+    @query,
+    default_sort: "-number",
+    server_total: @found.total,
+    is_loading: @found.query != @query,
+    on.query: (@search, @filter, @sort, @page, @page_size) = value.parts(),
+  )
+
+  <title>"Log"</title>
+  <main class="flow">
+    <header>
+      <hgroup>
+        <h1>"Log"</h1>
+        <p>
+          "Every repair. The search reads the scripts too, so try a product's code or a lot number."
+        </p>
+      </hgroup>
+    </header>
+    <DataTable
+      table={@table}
+      label="Repairs"
+      empty="No repair has been written up yet."
+      cell={LogCell}
+    />
+  </main>
+}
+
+view LogCell(line: Summary, field: Text) {
+  match field {
+    "number" => <span class="muted">{line.number}</span>
+    "title" => <a class="row-link" href="/repairs/{line.number}">{line.title}</a>
+    "stage" => <StageBadge stage={line.stage} is_held={line.is_held}/>
+    "tables" => <span class="table-name">{line.tables.join(", ")}</span>
+    "author" => "{line.author}"
+    else => "{locale.moment_date(line.written_at)}"
+  }
+}
