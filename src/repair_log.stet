@@ -42,15 +42,3 @@ fn mentions(line: Summary, repair: Repair, word: Str) -> Bool {
   texts.any(text => text_search.contains(text, word))
     or line.tables.any(table => text_search.contains(table, word))
 }
-
-// The tables to filter by.
-export query table_names(user: User, db: State) -> List<Text> {
-  var names = Set<Text>()
-  for (_, repair) in db.all_repairs(user) {
-    for table in repair.tables() { names.add(table) }
-  }
-
-  var sorted = List<Text>()
-  for name in names { sorted.push(name) }
-  sorted.sorted()
-}

@@ -13,6 +13,7 @@ import ./repairs
 import ./reset
 import ./runs
 import ./state { database }
+import ./tables
 import ./trials
 import ./write_ups
 
@@ -35,6 +36,7 @@ pub fn add(edit router: backend.Router) {
   repairs.add_routes(edit router)
   reset.add_routes(edit router)
   runs.add_routes(edit router)
+  tables.add_routes(edit router)
   trials.add_routes(edit router)
   write_ups.add_routes(edit router)
   backend.add_sign_out(edit router, database)

@@ -10,6 +10,7 @@ import ./people_screen
 import ./repair_screen
 import ./reset_screens
 import ./sign_in { Welcome }
+import ./tables_screen
 import ./write_up_screens
 
 // The page's settings, which an ordinary app leaves as they are.

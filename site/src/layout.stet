@@ -41,6 +41,7 @@ pub view Shell(children: view()) in Layout {
           }
         </NavLink>
         <NavLink href="/repairs" section="repairs"><Icon name={icons.scroll_text}/>"Log"</NavLink>
+        <NavLink href="/tables" section="tables"><Icon name={icons.database}/>"Tables"</NavLink>
         if @me.role is not :developer {
           <NavLink href="/people" section="people"><Icon name={icons.users}/>"People"</NavLink>
         }

@@ -4,6 +4,7 @@ import extra/data_table { DataTable, FilterOption, Query }
 import ../../share/stages { Stage }
 import ../../src/repair_log
 import ../../src/summaries { Summary }
+import ../../src/tables
 import ./badges { StageBadge }
 import ./layout { Shell }
 
@@ -22,7 +23,7 @@ view LogScreen(
     page_size: @page_size,
   })
 
-  live table_names = await Server.repair_log.table_names()
+  live known_tables = await Server.tables.list()
   live query = Query {
     search: @search,
     filter: @filter,
@@ -42,7 +43,7 @@ view LogScreen(
       "tables",
       "Tables",
       sortable: false,
-      options: @table_names.map(it => FilterOption { value: it, label: it }),
+      options: @known_tables.map(it => FilterOption { value: it.name, label: it.name }),
       cell_class: "wrap",
     ),
     data_table.column("author", "Author"),
