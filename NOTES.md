@@ -40,3 +40,4 @@ Who may do what:
 - An approved repair takes no more trials, unless a lead takes the approval back.
 - A run that's called off goes back to being approved.
 - A script can have up to 200 KB, and a list of counts up to 50 tables.
+- The CSV has a row for each table of each repair, with semicolons between cells and times in UTC.

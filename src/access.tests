@@ -12,6 +12,7 @@ test "each route keeps users apart" with scenarios {
   access_test.run(play, set_up_users, [
     :shared("/_calls/reset/*"),
     :shared("/_calls/write_ups/*"),
+    :shared("/downloads/*"),
     :shared("/_calls/tables/*"),
     :shared("/_calls/repair_log/*"),
     :shared("/_calls/desk/*"),

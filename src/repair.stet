@@ -1,4 +1,6 @@
 // A repair, as it's saved.
+import codec
+import sha256
 import ../share/counts { Counts, TableName }
 import ../share/stages { Stage }
 
@@ -17,6 +19,9 @@ pub type Script = Text where not it.is_blank() and it.size <= 200_000
 
 // What a trial and an approval cover. Each edit makes a new version, starting from 1.
 pub data Plan { version: Int = 1, script: Script, expected: Counts }
+
+// What `sha256sum` prints for the script, to check a copy of it by.
+pub fn Plan.fingerprint(self) -> Text { codec.hex(sha256.sha256(@script)) }
 
 // Who took a step, and when.
 pub data Stamp { by: Text, at: Moment }

@@ -1,6 +1,4 @@
 // One repair, as its page shows it.
-import codec
-import sha256
 import server/backend { User }
 import ../share/counts { Counts, TableName, rows_in }
 import ../share/stages { Stage }
@@ -50,7 +48,7 @@ export query one(user: User, db: State, number: Int) -> Detail {
     author: signature(db, repair.author_id, repair.written_at),
     version: repair.plan.version,
     script: repair.plan.script,
-    fingerprint: codec.hex(sha256.sha256(repair.plan.script)),
+    fingerprint: repair.plan.fingerprint(),
     expected: repair.plan.expected,
     stage: repair.stage(),
     trial: repair.trial.map(it => Result { by: signature(db, it.by, it.at), counts: it.counts }),

@@ -6,6 +6,7 @@ import ./account_mail
 import ./approvals
 import ./comments
 import ./desk
+import ./downloads
 import ./history
 import ./people
 import ./repair_log
@@ -30,6 +31,7 @@ pub fn add(edit router: backend.Router) {
   approvals.add_routes(edit router)
   comments.add_routes(edit router)
   desk.add_routes(edit router)
+  downloads.add_routes(edit router)
   history.add_routes(edit router)
   people.add_routes(edit router)
   repair_log.add_routes(edit router)

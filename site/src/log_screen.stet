@@ -1,4 +1,5 @@
 // The whole log, to search and filter. The query is in the address, so it can be shared.
+import icons { Icon }
 import locale
 import extra/data_table { DataTable, FilterOption, Query }
 import ../../share/stages { Stage }
@@ -69,6 +70,9 @@ view LogScreen(
           "Every repair. The search reads the scripts too, so try a product's code or a lot number."
         </p>
       </hgroup>
+      <a class="button" href="/downloads/log.csv" download="">
+        <Icon name={icons.download}/>"Download all as CSV"
+      </a>
     </header>
     <DataTable
       table={@table}

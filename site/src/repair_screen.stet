@@ -69,12 +69,17 @@ view WithdrawButton(repair: Detail) {
 
 view ScriptSection(repair: Detail) {
   <section>
-    <h2>"Script, version {repair.version}"</h2>
+    <div class="row">
+      <h2>"Script, version {repair.version}"</h2>
+      <a class="button ghost small end" href="/downloads/scripts/{repair.number}" download="">
+        <Icon name={icons.download}/>"Download"
+      </a>
+    </div>
     <ScriptWarning script={repair.script}/>
     <code_view.Code
       text={repair.script}
       language="sql"
-      title="repair-{repair.number}.sql"
+      title="repair-{repair.number}-v{repair.version}.sql"
       wrap={true}
     />
     <p class="fingerprint">"SHA-256 " <code>{repair.fingerprint}</code></p>

@@ -1,0 +1,38 @@
+import server/scenarios { anonymous }
+import ./main { play }
+import ./people { invited }
+import ./sample { busy_week }
+import ./write_ups { edit_script, recall }
+import ./repairs
+
+test "a script downloads exactly as it was saved, and only for the team" with scenarios {
+  play(() => {
+    (ann, _) = invited("ann")
+    _ = ann.send(Server.write_ups.add(recall()))
+    edit_script(ann, 1, "  UPDATE stock SET city = 'Łódź'\t\n")
+    reply = ann.get("/downloads/scripts/1")
+    expect reply.body == "  UPDATE stock SET city = 'Łódź'\t\n"
+    expect reply.header("content-disposition").contains("repair-1-v2.sql")
+    expect ann.get("/downloads/scripts/2").status() == 404
+    expect anonymous().get(each("/downloads/scripts/1", "/downloads/log.csv")).status() == 401
+  })
+}
+
+test "the spreadsheet has each table's counts, and who signed for them" with scenarios {
+  play(() => {
+    kasia = busy_week().0
+    rows = csv.rows(kasia.get("/downloads/log.csv").body, ';')
+    expect rows.size == 13 and rows.all(row => row.size == 16)
+
+    recalled = rows.filter(row => row[0] == "3")
+    expect recalled[0][1..4] == ["Pull the recalled cough syrup from sale", "Mismatch", "1"]
+    expect recalled[0][4] == kasia.send(Server.repairs.one(3)).fingerprint
+    expect recalled[0][5..8] == ["Kasia", "Piotr", "Marta"] and recalled[0][9] == "Kasia"
+    expect recalled.map(row => row[11..].join("|")) == [
+      "batches|3|3|3|",
+      "stock|12|12|14|",
+      "stock_audit|0|0|14|Production has an audit trigger that staging lacks.",
+    ]
+    expect rows.filter(row => row[0] == "7")[0][5..].join("|") == "Kasia|Piotr|||||batches|52|49||"
+  })
+}
