@@ -6,17 +6,7 @@ import ./approvals { approve_by, latest, team, tried }
 import ./main { play }
 import ./runs { record_by, start_by }
 import ./trials { stage }
-import ./write_ups { WriteUp, lines, recall }
-
-// A repair that should change one row of this table.
-pub fn touching(table: Str) -> WriteUp {
-  WriteUp {
-    ..recall(),
-    title: "Another repair",
-    script: "DELETE FROM {table} WHERE id = 1",
-    lines: lines([(table, 1)]),
-  }
-}
+import ./write_ups { lines, touching }
 
 // Takes `recall()`, which expects 12 rows of stock and 3 of batches, through to its real run.
 pub fn run_recall(author: TestClient, lead: TestClient, got: [(Str, Rows)]) -> Int {

@@ -1,5 +1,6 @@
 // Who may take each step of a repair, and when. The page asks this too, so it offers just what the
 // server would allow.
+import ../share/counts
 import ../share/stages { Stage }
 import ./repair { Hold, Repair }
 import ./roles { Role }
@@ -19,6 +20,29 @@ pub type Step =
 // Returns why this person can't take the step now, or none if they can. `holds` are those on the
 // repair's tables.
 pub fn refusal(user_id: Str, rank: Int, repair: Repair, holds: [Hold], step: Step) -> Text? {
+  // The saved rules would all hold if every step were refused, so this claims when one is allowed.
+  claim if step is :approve {
+    (result is none)
+      == (rank >= Role.lead.rank()
+        and user_id != repair.author_id
+        and holds.is_empty()
+        and awaits_approval(repair))
+  }
+
+  // Nothing keeps the author from saying what a run really did, not even a hold.
+  claim if step is :record_run
+      and user_id == repair.author_id
+      and repair.start is not none
+      and repair.run is none
+      and repair.withdrawal is none {
+    result is none
+  }
+
+  // No table is stuck on hold because an author has left, since any lead can explain it.
+  claim if step is :explain and rank >= Role.lead.rank() and not repair.unexplained().is_empty() {
+    result is none
+  }
+
   (is_author, is_lead) = (repair.author_id == user_id, rank >= Role.lead.rank())
   if wrong_person(step, is_author, is_lead) is some(reason) { return reason }
   if wrong_time(step, repair.stage()) is some(reason) { return reason }
@@ -27,6 +51,16 @@ pub fn refusal(user_id: Str, rank: Int, repair: Repair, holds: [Hold], step: Ste
   }
 
   none
+}
+
+spec fn awaits_approval(repair: Repair) -> Bool {
+  repair.approval is none
+    and repair.start is none
+    and repair.run is none
+    and repair.withdrawal is none
+    and repair.trial is some(trial)
+    and trial.by != repair.author_id
+    and counts.agree(repair.plan.expected, trial.counts)
 }
 
 // In both tables, the first row that matches wins.

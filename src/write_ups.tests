@@ -24,6 +24,16 @@ pub fn recall() -> WriteUp {
   }
 }
 
+// A repair that should change one row of this table.
+pub fn touching(table: Str) -> WriteUp {
+  WriteUp {
+    ..recall(),
+    title: "Another repair",
+    script: "DELETE FROM {table} WHERE id = 1",
+    lines: lines([(table, 1)]),
+  }
+}
+
 pub fn edit_script(author: TestClient, number: Int, script: Str) {
   saved = author.send(Server.write_ups.one(number))
   _ = author.send(Server.write_ups.revise(number, Edit.of(saved, WriteUp { ..saved, script })))
