@@ -31,9 +31,18 @@ pub fn State.revision(self, number: Int) -> Revision {
   Revision { number, history_size: @history.count_under(number) }
 }
 
-// The holds that are keeping this repair from being approved or started.
+// The holds on a repair's tables, for as long as it may still be run.
 pub fn State.holds_for(self, _user: User, repair: Repair) -> List<Hold> {
-  if repair.start is none and repair.withdrawal is none { @holds_on(repair.plan) } else { [] }
+  if repair.run is none and repair.withdrawal is none { @holds_on(repair.plan) } else { [] }
+}
+
+pub fn State.repair_to_edit(self, user: User, number: Int) -> Repair {
+  repair = @repair(user, number)
+  if permissions.refusal(user.id, user.role, repair, [], :revise) is some(reason) {
+    fail calls.forbidden(reason)
+  }
+
+  repair
 }
 
 pub fn State.allowed_steps(self, user: User, repair: Repair) -> List<Step> {

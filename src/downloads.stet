@@ -39,7 +39,7 @@ fn whole_log(user: User, request: Request) -> Response {
     sheet.write_row(headings)
     for (number, repair) in db.all_repairs(user) {
       about = repair_cells(db, number, repair)
-      for table in repair.tables() { sheet.write_row(about + table_cells(repair, table)) }
+      for table in repair.tables() { sheet.write_row(copy about + table_cells(repair, table)) }
     }
 
     sheets.download("repairs.csv", sheet)

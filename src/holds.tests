@@ -70,6 +70,10 @@ test "a hold stops an approved repair from starting, but not a started one from 
     tab = ann.open_tab("/repairs/3")
     expect tab.is_visible("Don't run it yet") and not tab.is_visible("Start the run")
 
+    tab.visit("/repairs/2")
+    expect tab.texts(css(".hold")) == [stock_is_held]
+      and tab.has_text(css("aside"), "A hold began after the start.")
+
     // There are now two mismatches on the table, and both need explaining.
     record_by(ann, 2, [("stock", 0)])
     ann.send(Server.runs.explain(1, "stock", "A duplicate id."))

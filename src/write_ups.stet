@@ -21,9 +21,9 @@ export mutation add(edit db: State, edit tx: Tx, write_up: WriteUp) -> Int {
   })
 }
 
-// What the editor starts from.
+// What the editor starts from. It's refused to anyone who couldn't save an edit.
 export query one(user: User, db: State, number: Int) -> WriteUp {
-  write_up_of(db.repair(user, number))
+  write_up_of(db.repair_to_edit(user, number))
 }
 
 export mutation revise(edit db: State, edit tx: Tx, number: Int, change: Edit<WriteUp>) -> WriteUp {

@@ -6,6 +6,7 @@ import ./main { play }
 import ./people { invited }
 import ./runs { start_by }
 import ./history
+import ./repairs
 
 pub fn lines(counts: [(Str, Rows)]) -> List<CountLine> {
   counts.map(((table, rows)) => CountLine { table, rows })
@@ -35,7 +36,14 @@ pub fn touching(table: Str) -> WriteUp {
 }
 
 pub fn edit_script(author: TestClient, number: Int, script: Str) {
-  saved = author.send(Server.write_ups.one(number))
+  shown = author.send(Server.repairs.one(number))
+  saved = WriteUp {
+    title: Title(shown.title),
+    reason: Prose(shown.reason),
+    script: shown.script,
+    lines: shown.expected.map((table, rows) => CountLine { table, rows }),
+  }
+
   _ = author.send(Server.write_ups.revise(number, Edit.of(saved, WriteUp { ..saved, script })))
 }
 
@@ -93,6 +101,7 @@ test "only its author can edit a repair" with scenarios, test_tabs {
     expect edit_script(lead, 1, "SELECT 1") fails e
       and e.message == "Only its author can edit a repair."
     expect not lead.open_tab("/repairs/1").is_visible("Edit")
+    expect lead.open_tab("/repairs/1/edit").is_visible("Only its author can edit a repair.")
 
     tab = ann.open_tab("/repairs/1")
     tab.click("Edit")

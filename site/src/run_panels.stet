@@ -55,6 +55,11 @@ pub view RunningPanel(repair: Detail) {
   <h2>"The run has started"</h2>
   if repair.allowed.has(:record_run) {
     <p>"Enter the rows that version {repair.version} changed in the real database."</p>
+    if not repair.holds.is_empty() {
+      <p class="alert warning">
+        "A hold began after the start. If the script hasn't been run yet, call off the run."
+      </p>
+    }
     <form on.submit={record(form)}>
       <ResultFields expected={repair.expected}/>
       <button class="primary">"Record the run"</button>
