@@ -3,7 +3,7 @@ pub table Stage  | label: Str       | tone: Literal | is_open: Bool {
   needs_trial    | "Needs a trial"  | "neutral"     | true
   trial_differs  | "Trial differs"  | "warning"     | true
   needs_approval | "Needs approval" | "hue-1"       | true
-  approved       | "Approved"       | "hue-2"       | true
+  approved       | "Approved"       | "hue-4"       | true
   running        | "Running"        | "hue-3"       | true
   mismatch       | "Mismatch"       | "danger"      | true
   explained      | "Explained"      | "success"     | false

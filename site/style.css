@@ -5,13 +5,14 @@
 
 :root { --mono: ui-monospace, "SF Mono", "Cascadia Mono", Menlo, "DejaVu Sans Mono", monospace }
 
-.brand svg { padding: .3rem; width: 1.9rem; height: 1.9rem; border-radius: .5rem; background: var(--primary); color: var(--primary-foreground); fill: currentColor }
+.brand svg { padding: .3rem; width: 1.2rem; height: 1.2rem; border-radius: .5rem; background: var(--primary); color: var(--primary-foreground); fill: currentColor }
 .account { height: auto; padding-block: .4rem; justify-content: start; text-align: start; white-space: normal }
 .account small { display: block; color: var(--muted-foreground); font-weight: 400 }
-.badges { display: inline-flex; gap: .35rem }
+.badges { display: inline-flex; align-items: center; gap: .35rem }
 .person { display: inline-flex; align-items: center; gap: .5rem }
 
 .welcome { display: grid; grid-template-columns: repeat(auto-fit, minmax(min(20rem, 100%), 1fr)); gap: 2rem 4rem; align-items: center; align-content: center; min-height: 100dvh; max-width: 60rem; margin-inline: auto; padding: 1.5rem }
+body:has(.welcome) { background: linear-gradient(160deg, var(--selected), var(--background) 65%) fixed }
 .welcome h1 { font-size: 2.4rem; line-height: 1.1 }
 .welcome ol { display: grid; gap: .5rem; padding-inline-start: 1.25rem; color: var(--muted-foreground) }
 .welcome .cross { width: 3rem; height: 3rem; color: var(--primary); fill: currentColor }
@@ -30,11 +31,19 @@
 .repair-row .title::after { content: ""; position: absolute; inset: 0 }
 .repair-row:hover .title { color: var(--primary-text); text-decoration: underline }
 .prompt { display: inline-flex; align-items: center; justify-content: end; gap: .35rem; min-width: 8rem; color: var(--primary-text); font-weight: 550 }
+@media (max-width: 40rem) {
+  .repair-row { flex-wrap: wrap; justify-content: space-between; row-gap: .4rem }
+  .repair-row > div { flex-basis: 100% }
+  .repair-row small { white-space: normal }
+}
 
 /* The write-up. */
+.write-up { width: 100%; max-width: 56rem }
+.write-up .alert, .unfiltered { max-width: none }
+:is(.count-line, .result) input { width: 100% }
 .script-field { --code-min-height: 11rem; --code-max-height: 32rem; min-width: 0 }
 .count-line { display: grid; grid-template-columns: minmax(0, 20rem) 7.5rem auto; gap: .5rem; align-items: start; justify-content: start }
-.table-name { font-family: var(--mono); font-size: .92em }
+.table-name { font-family: var(--mono); font-size: .92em; overflow-wrap: anywhere }
 
 /* A repair's page. */
 .repair { --code-max-height: 40rem }
@@ -46,11 +55,15 @@
 .sign-offs > .signed .signer { color: var(--foreground) }
 .sign-offs > .differs { border-color: var(--destructive) }
 .sign-offs > .differs strong { color: var(--destructive) }
-.repair-body { display: grid; gap: 2rem; align-items: start; grid-template-columns: minmax(0, 1fr) }
+.sign-offs.void { filter: grayscale(1) }
+.repair-body { margin-top: 2rem; display: grid; gap: 2rem; align-items: start; grid-template-columns: minmax(0, 1fr) }
 .repair-record { display: grid; gap: 2rem; grid-template-columns: minmax(0, 1fr) }
+.repair-record > section > *, .history p { margin-block: 0 }
 .repair-record > section { display: grid; gap: .75rem; grid-template-columns: minmax(0, 1fr) }
+.next-step { --gap: .85rem; box-shadow: 0 2px 10px rgb(0 0 0 / .05) }
+.next-step summary { color: var(--primary-text) }
 .next-step > p:not(.alert) { color: var(--muted-foreground) }
-@media (min-width: 68rem) {
+@media (min-width: 76rem) {
   .repair-body { grid-template-columns: minmax(0, 1fr) 22rem }
   .next-step { order: 1 }
 }
@@ -60,7 +73,7 @@
 .results > .link { justify-self: start; font-size: .9em }
 .result { display: grid; grid-template-columns: minmax(0, 1fr) 6.5rem; gap: .5rem; align-items: center; overflow-wrap: anywhere }
 .result.extra { grid-template-columns: minmax(0, 1fr) auto 6.5rem; gap: .25rem }
-.result input[inputmode] { text-align: end }
+.result > * { grid-column: auto }
 .compared { display: inline-flex; align-items: center; gap: .35rem }
 .prose { white-space: pre-wrap; overflow-wrap: anywhere }
 .fingerprint { color: var(--muted-foreground); font-size: .8rem; overflow-wrap: anywhere }
@@ -74,7 +87,9 @@
 .history > li > div > :not(.deed, small, button) { flex: 1 0 100%; min-width: 0 }
 .marker { display: grid; place-items: center; width: 2rem; height: 2rem; border-radius: 50%; background: var(--muted); color: var(--muted-foreground) }
 .marker svg { width: 1rem; height: 1rem }
-.remark { padding: .5rem .75rem; border-radius: var(--radius); background: var(--muted) }
+.comment { max-width: none; margin-inline-start: 2.75rem; gap: .5rem }
+.comment > div, .comment textarea { width: 100% }
+.remark { max-width: none; padding: .5rem .75rem; border-radius: var(--radius); background: var(--muted) }
 .tallies { display: flex; flex-wrap: wrap; gap: .25rem 1rem; font-size: .9em; font-weight: 600 }
 .tallies .table-name { color: var(--muted-foreground); font-weight: 400 }
 :is(.happening-agreed, .happening-approved) .marker { color: var(--success); background: var(--success-soft) }

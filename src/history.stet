@@ -50,7 +50,7 @@ fn described(entry: Entry, name: Str) -> Happening {
     :reworded(title, reason) => happening.remark = "Before, it read: {title}\n{reason}"
     :tried(trial, _) => {
       happening.counts = trial.counts
-      happening.remark = trial.place
+      happening.remark = "Tried on: {trial.place}"
     }
     :ran(counts, _) => happening.counts = counts
     :explained(_, text) | :commented(text) => happening.remark = text

@@ -12,18 +12,21 @@ Line is fields.Fields
 
 pub view CountsTable(repair: Detail) {
   live columns = [
-    data_table.column("table", "Table", sortable: false, cell_class: "table-name"),
+    data_table.column("table", "Table", sortable: false, cell_class: "wrap"),
     data_table.column("expected", "Expected", sortable: false),
     data_table.column("trial", "Trial", sortable: false),
     data_table.column("run", "Real run", sortable: false),
   ]
   live lines = lines_of(repair)
-  live table = data_table.table(@lines, line => line.table, @columns, is_paged: false)
 
-  <data_table.Table table={@table} label="Rows changed" class="counts" cards={false}>
+  // Every line fits on one page, and a table in pages makes each column as wide as its numbers.
+  live one_page = data_table.Query { page_size: @lines.size }
+  live table = data_table.table(@lines, line => line.table, @columns, @one_page)
+
+  <data_table.Table table={@table} label="Rows changed" class="counts">
     view cell(line, field) {
       match field {
-        "table" => "{line.table}"
+        "table" => <span class="table-name">{line.table}</span>
         "expected" => if line.is_listed {
           "{locale.number(line.expected)}"
         } else {

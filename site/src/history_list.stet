@@ -24,7 +24,7 @@ pub view HistoryList(number: Int, happenings: List<Happening>) {
         required
       ></textarea>
     </div>
-    <footer><button>"Add the comment"</button></footer>
+    <button>"Add the comment"</button>
   </form>
 }
 

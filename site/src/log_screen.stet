@@ -34,8 +34,8 @@ view LogScreen(
   }
 
   live columns = [
-    data_table.column("number", "#", cell_class: "wide-only"),
-    data_table.column("title", "Repair", cell_class: "wrap"),
+    data_table.column("number", "Number"),
+    data_table.column("title", "Repair", cell_class: "wrap card-top"),
     data_table.column("stage", "Stage", options: Stage.all.map(it => FilterOption {
       value: it.name,
       label: it.label,
@@ -85,7 +85,7 @@ view LogScreen(
 
 view LogCell(line: Summary, field: Text) {
   match field {
-    "number" => <span class="muted">{line.number}</span>
+    "number" => <span class="muted">"#{line.number}"</span>
     "title" => <a class="row-link" href="/repairs/{line.number}">{line.title}</a>
     "stage" => <StageBadge stage={line.stage} is_held={line.is_held}/>
     "tables" => <span class="table-name">{line.tables.join(", ")}</span>

@@ -35,7 +35,7 @@ view ExplanationForm(number: Int, mismatch: Mismatch) {
       <textarea
         name="text"
         aria-label="Explanation for {mismatch.table}"
-        placeholder="What happened, and is the data right now?"
+        placeholder="What happened, and is the data now correct?"
         required
       ></textarea>
     </div>

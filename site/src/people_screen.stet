@@ -16,7 +16,7 @@ view PeopleScreen() at "/people" in Shell {
   live is_admin = @me.role is :admin
   live columns = [
     data_table.column("name", "Name"),
-    data_table.column("email", "Email"),
+    data_table.column("email", "Email", cell_class: "wrap"),
     data_table.column("role", "Role"),
     data_table.actions_column("Actions"),
   ]

@@ -39,7 +39,10 @@ view RepairScreen(number: Int) at "/repairs/{number}" in Shell {
     <div class="repair-body">
       <NextStep repair={@repair}/>
       <div class="repair-record">
-        <p class="prose">{@repair.reason}</p>
+        <section>
+          <h2>"What's wrong"</h2>
+          <p class="prose">{@repair.reason}</p>
+        </section>
         <section>
           <h2>"Rows changed"</h2>
           <CountsTable repair={@repair}/>

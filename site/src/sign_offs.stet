@@ -4,15 +4,20 @@ import locale
 import ../../src/repairs { Detail, Signature }
 
 pub view SignOffs(repair: Detail) {
-  <ol class="sign-offs" aria-label="Sign-offs">
+  <ol class="sign-offs" class.void={repair.stage is :withdrawn} aria-label="Sign-offs">
     <SignOff title="Written up" by={repair.author}/>
     <SignOff title="Tried" by={repair.trial?.by} differs={repair.stage is :trial_differs}/>
     <SignOff title="Approved" by={repair.approval}/>
-    <SignOff title="Run" by={repair.run?.by} differs={not repair.mismatches.is_empty()}/>
+    <SignOff
+      title="Run"
+      by={repair.run?.by}
+      unsigned={if repair.stage is :running { "In progress" } else { "Not yet" }}
+      differs={not repair.mismatches.is_empty()}
+    />
   </ol>
 }
 
-view SignOff(title: Str, by: Signature?, differs: Bool = false) {
+view SignOff(title: Str, by: Signature?, differs: Bool = false, unsigned: Str = "Not yet") {
   <li class.signed={by is not none} class.differs={differs}>
     <strong>
       <Icon
@@ -28,7 +33,7 @@ view SignOff(title: Str, by: Signature?, differs: Bool = false) {
       />
       {title}
     </strong>
-    <span class="signer">{by?.name else "Not yet"}</span>
+    <span class="signer">{by?.name else unsigned}</span>
     if by is some(signature) { <small>{locale.date_time(signature.at)}</small> }
   </li>
 }

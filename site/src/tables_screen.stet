@@ -8,14 +8,14 @@ import ./layout { Shell }
 view TablesScreen() at "/tables" in Shell {
   live records = await Server.tables.list()
   live columns = [
-    data_table.column("name", "Table"),
+    data_table.column("name", "Table", cell_class: "wrap"),
     data_table.column("status", "Status", cell_class: "wrap", has_data: false),
     data_table.column("open", "Not yet run"),
     data_table.column("runs", "Runs"),
     data_table.column("mismatches", "Mismatches"),
     data_table.column("last_run", "Last run"),
   ]
-  live table = data_table.table(@records, record => record.name, @columns, is_paged: false)
+  live table = data_table.table(@records, record => record.name, @columns)
 
   <title>"Tables"</title>
   <main class="flow">
@@ -27,7 +27,7 @@ view TablesScreen() at "/tables" in Shell {
         </p>
       </hgroup>
     </header>
-    <data_table.Table
+    <data_table.DataTable
       table={@table}
       label="Tables"
       empty="Tables are listed here once a repair names them."
@@ -46,7 +46,7 @@ view TablesScreen() at "/tables" in Shell {
           else => "{@table.cell_text(record, field)}"
         }
       }
-    </data_table.Table>
+    </data_table.DataTable>
   </main>
 }
 

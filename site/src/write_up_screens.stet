@@ -4,6 +4,7 @@ import editing { Draft }
 import icons { Icon }
 import router
 import extra/code_view
+import widgets/dialog
 import ../../share/counts { max_tables, table_name }
 import ../../share/sql_writes
 import ../../src/count_lines { CountLine }
@@ -24,6 +25,7 @@ view NewRepair() at "/new" in Shell {
       </hgroup>
     </header>
     <form
+      class="write-up"
       edits={edit @draft}
       key={1}
       on.submit={
@@ -38,8 +40,14 @@ view NewRepair() at "/new" in Shell {
         <button
           type="button"
           on.click={
-            form.reset()
-            router.push("/")
+            if await dialog.confirm(
+              "Discard this write-up?",
+              accept: "Discard it",
+              is_destructive: true,
+            ) {
+              form.reset()
+              router.push("/")
+            }
           }
         >
           "Discard"
@@ -57,14 +65,9 @@ view EditRepair(number: Int) at "/repairs/{number}/edit" in Shell {
 
   <title>"Edit #{number}"</title>
   <main class="flow">
-    <h1>"Edit repair #{number}"</h1>
-    if @repair.trial is some(trial) {
-      and_approval = if @repair.approval is some(lead) { " and {lead.name}'s approval" } else { "" }
-      <p class="alert warning">
-        "Changing the script or its counts cancels {trial.by.name}'s trial{and_approval}."
-      </p>
-    }
+    <header><h1>"Edit repair #{number}"</h1></header>
     <form
+      class="write-up"
       edits={edit @draft}
       key={number}
       on.submit={
@@ -72,6 +75,16 @@ view EditRepair(number: Int) at "/repairs/{number}/edit" in Shell {
         router.push("/repairs/{number}")
       }
     >
+      if @repair.trial is some(trial) {
+        and_approval = if @repair.approval is some(lead) {
+          " and {lead.name}'s approval"
+        } else {
+          ""
+        }
+        <p class="alert warning">
+          "Changing the script or its counts cancels {trial.by.name}'s trial{and_approval}."
+        </p>
+      }
       <WriteUpFields draft={edit @draft}/>
       <footer>
         <button type="button" on.click={router.push("/repairs/{number}")}>"Cancel"</button>
