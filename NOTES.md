@@ -39,5 +39,5 @@ Who may do what:
 - A trial or a run needs a count for every listed table. It may add others, as when a trigger fires, and those were expected to have 0.
 - An approved repair takes no more trials, unless a lead takes the approval back.
 - A run that's called off goes back to being approved.
-- A script can have up to 200 KB, and a list of counts up to 50 tables.
+- A script can have up to 200 KB, and list up to 50 tables. A trial or a run can add up to 50 more.
 - The CSV has a row for each table of each repair, with semicolons between cells and times in UTC.

@@ -9,7 +9,7 @@ pub type Rows = Int where 0 <= it, "Enter a number of rows, which may be 0."
 // How many rows changed in each table. A table that isn't here had none.
 pub type Counts = Map<TableName, Rows>
 
-// The most tables in one list of counts.
+// The most tables that a repair may list, and the most that a trial or a run may add to those.
 pub const max_tables = 50
 
 // Holds go by name, so `Stock`, `"stock"` and `public.stock` all have to be the same table.

@@ -4,9 +4,9 @@ import ../share/counts { Counts, Rows, max_tables, table_name }
 
 pub data CountLine { table: Text, rows: Rows }
 
-pub fn read(lines: [CountLine]) -> Counts {
+pub fn read(lines: [CountLine], most_tables: Int = max_tables) -> Counts {
   if lines.is_empty() { fail calls.invalid("List at least one table.") }
-  if lines.size > max_tables { fail calls.invalid("List at most {max_tables} tables.") }
+  if lines.size > most_tables { fail calls.invalid("List at most {most_tables} tables.") }
 
   var counts: Counts = Map()
   for line in lines {
@@ -25,7 +25,7 @@ pub fn read(lines: [CountLine]) -> Counts {
 // Reads what a trial or a real run changed. A table that's left out isn't taken to have had 0,
 // since that would let it pass unchecked.
 pub fn read_results(lines: [CountLine], expected: Counts) -> Counts {
-  counts = read(lines)
+  counts = read(lines, most_tables: expected.size + max_tables)
   if expected.keys().first_where(table => not counts.has(table)) is some(missing) {
     fail calls.invalid("Enter the count for {missing} too.")
   }

@@ -5,7 +5,7 @@ import ./approvals { approve_by, latest, team, tried }
 import ./main { play }
 import ./repairs { count_cells }
 import ./trials { stage }
-import ./write_ups { edit_script, lines }
+import ./write_ups { WriteUp, edit_script, lines, recall }
 
 pub fn start_by(author: TestClient, number: Int) {
   author.send(Server.runs.start(latest(author, number)))
@@ -91,5 +91,21 @@ test "a run that's called off stays approved" with scenarios, test_tabs {
     tab.type("Reason", "The VPN was down.")
     tab.click("Call it off")
     expect tab.is_visible("Start the run") and tab.is_visible("The VPN was down.")
+  })
+}
+
+test "the longest list and the largest count can be recorded, and are shown in full"
+    with scenarios, test_tabs {
+  play(() => {
+    (ann, bo, lena) = team()
+    listed = List.filled_by(50, i => CountLine { table: "table_{i}", rows: 1 })
+    approve_by(lena, tried(ann, bo, WriteUp { ..recall(), script: "SELECT 1", lines: listed }))
+    start_by(ann, 1)
+    got = listed + [CountLine { table: "audit", rows: Int.max_value() }]
+    ann.send(Server.runs.record(latest(ann, 1), got))
+
+    cells = count_cells(ann.open_tab("/repairs/1"))
+    expect cells.size == 51 * 4
+    expect cells.last() == "9,223,372,036,854,775,807 (+9,223,372,036,854,775,807)"
   })
 }
