@@ -25,7 +25,7 @@ Who may do what:
 3. Only a lead approves, and never their own repair.
 4. Editing the script or the expected counts cancels both the trial and the approval.
 5. No repair is approved, or started, while a table that it touches has an unexplained mismatch.
-6. Only an approved repair is run, and its script can't change once the run has started.
+6. Nothing is run on its author's word alone. Only an approved repair is run, and its script can't change once the run has started.
 7. A real run's counts are never changed, and nor is an explanation.
 8. Only its author edits a repair, and nobody signs a step in someone else's name.
 9. A repair is withdrawn only by its author or a lead, before its run starts, and for good.

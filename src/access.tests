@@ -4,24 +4,25 @@ import server/two_worlds
 import ./account { signed_in }
 import ./main { play }
 import ./people { invited }
+import ./write_ups { recall }
 
 // This fails if a user can see or change what's another's, or use what's only for staff. It finds
 // each export by itself. The whole team works on the same repairs, so those are listed as shared.
 test "each route keeps users apart" with scenarios {
   set_time_limit(5m)
   access_test.run(play, set_up_users, [
+    :shared("/_calls/approvals/*"),
+    :shared("/_calls/comments/*"),
+    :shared("/_calls/desk/*"),
+    :shared("/_calls/history/*"),
+    :shared("/_calls/repair_log/*"),
+    :shared("/_calls/repairs/*"),
     :shared("/_calls/reset/*"),
+    :shared("/_calls/runs/*"),
+    :shared("/_calls/tables/*"),
+    :shared("/_calls/trials/*"),
     :shared("/_calls/write_ups/*"),
     :shared("/downloads/*"),
-    :shared("/_calls/tables/*"),
-    :shared("/_calls/repair_log/*"),
-    :shared("/_calls/desk/*"),
-    :shared("/_calls/comments/*"),
-    :shared("/_calls/runs/*"),
-    :shared("/_calls/approvals/*"),
-    :shared("/_calls/trials/*"),
-    :shared("/_calls/history/*"),
-    :shared("/_calls/repairs/*"),
   ])
 }
 
@@ -40,6 +41,19 @@ test "only leads can tell what a developer's email address is" with scenarios {
   })
 }
 
+test "a visitor or someone who has left can't tell what's in the log" with scenarios {
+  set_time_limit(5m)
+  two_worlds.run(play, worlds => {
+    ((ann, _), (leaver, leaver_id)) = (invited("ann"), invited("bo", :lead))
+    signed_in("admin").send(Server.people.set_disabled(leaver_id, true))
+    _ = worlds.secretly(
+      owner: ann,
+      outsiders: [leaver, anonymous()],
+      () => ann.post_call(Server.write_ups.add(recall())),
+    )
+  })
+}
+
 // List what a lower role may use after `except`, so that a route that's added later is refused too.
 const only_for_admins = """
   /_calls/people/* except /_calls/people/list /_calls/people/invite /_calls/people/withdraw
@@ -52,6 +66,8 @@ fn set_up_users(name: Str) -> Customer {
   (user, signed_out, admin) = (invited(name).0, invited("old-{name}").0, signed_in("admin"))
   expect signed_out.post("/_calls/sign_out", "").status() == 204
   ((lead, _), (leaver, leaver_id)) = (invited("lead-{name}", :lead), invited("left-{name}", :lead))
+  _ = user.send(Server.write_ups.add(recall()))
+  _ = leaver.send(Server.write_ups.add(recall()))
   Customer {
     people: [user],
     staff: [copy admin, copy lead],  // They may see every user's data.

@@ -99,7 +99,7 @@ test "a mismatch is explained once, by the author or a lead" with scenarios, tes
   })
 }
 
-test "an approval that races a mismatch is saved only if it came first" with scenarios {
+test "an approval that races a mismatch never leads to a run" with scenarios {
   play(() => {
     (ann, bo, lena) = team()
     approve_by(lena, tried(ann, bo, touching("stock")))

@@ -96,3 +96,9 @@ fn approval_is_backed(repair: Repair) -> Bool {
     and expected.all((table, rows) => (trial.counts.get(table) else 0) == rows)
     and trial.counts.all((table, rows) => (expected.get(table) else 0) == rows)
 }
+
+// This is the harm that the other rules are there to prevent, whatever the order of the steps.
+fn has_second_person(repair: Repair) -> Bool {
+  approval = repair.approval else return repair.start is none and repair.run is none
+  approval.by != repair.author_id and repair.trial is some(trial) and trial.by != repair.author_id
+}

@@ -155,7 +155,7 @@ pub State is saved_state.Stored {
     proved require kept_history
   }
 
-  // This is true of every repair, so a release also tests it on the ones that it starts with.
+  // These are true of every repair, so a release also tests them on the ones that it starts with.
   fn invariants(before: State, after: State, edit checks: saved_state.Checks) {
     // A proof starts from any rows at all, so it has to pass over one that was already wrong.
     is_backed = after.repairs.all_changes(before.repairs, (_, was, now) => {
@@ -166,5 +166,13 @@ pub State is saved_state.Stored {
     kept_backing =
       checks.keeps_rule("an approved repair has a colleague's trial that matches", is_backed)
     proved require kept_backing
+
+    is_witnessed = after.repairs.all_changes(before.repairs, (_, was, now) => {
+      has_second_person(now else return true)
+        or (was is some(earlier) and not has_second_person(earlier))
+    })
+
+    kept_witness = checks.keeps_rule("nothing is run on its author's word alone", is_witnessed)
+    proved require kept_witness
   }
 }

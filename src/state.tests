@@ -188,6 +188,13 @@ test "the author or a lead withdraws a repair, before its run and for good" {
   expect saving("ann", [withdrawn(approved(), "ann")], withdrawn(started(), "ann")) == rule
 }
 
+test "nothing is run on its author's word alone" {
+  expect has_second_person(written()) and has_second_person(ran())
+  expect not has_second_person(Repair { ..started(), approval: none })
+  expect not has_second_person(Repair { ..ran(), approval: approved(by: "ann").approval })
+  expect not has_second_person(Repair { ..ran(), trial: tried(by: "ann").trial })
+}
+
 test "every change to a repair is in its history" {
   retitled = Repair { ..written(), title: "Another" }
   expect broken_by("ann", [written()], db => db.repairs.put(1, retitled))
