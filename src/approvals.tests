@@ -3,9 +3,9 @@ import test_tabs { css }
 import server/scenarios { TestClient, becomes_true }
 import ./main { play }
 import ./people { invited }
+import ./repairs
 import ./trials { stage, try_out }
 import ./write_ups { WriteUp, edit_script, lines, recall }
-import ./repairs
 
 // Ann and Bo are developers, and Lena is a lead.
 pub fn team() -> (TestClient, TestClient, TestClient) {

@@ -2,8 +2,8 @@ import test_tabs { css }
 import server/scenarios { TestClient, becomes_true }
 import ./main { play }
 import ./people { invited }
-import ./sample { busy_week }
 import ./runs
+import ./sample { busy_week }
 
 fn tasks_of(member: TestClient) -> List<(Int, Step)> {
   member.send(Server.desk.show()).yours.map(it => (it.repair.number, it.step))

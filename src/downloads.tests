@@ -1,9 +1,9 @@
 import server/scenarios { anonymous }
 import ./main { play }
 import ./people { invited }
+import ./repairs
 import ./sample { busy_week }
 import ./write_ups { edit_script, recall }
-import ./repairs
 
 test "a script downloads exactly as it was saved, and only for the team" with scenarios {
   play(() => {

@@ -65,14 +65,15 @@ spec fn awaits_approval(repair: Repair) -> Bool {
 
 // In both tables, the first row that matches wins.
 table wrong_person(step: Step, is_author: Bool, is_lead: Bool) -> Str? {
-  :revise             | false                                   | _     => "Only its author can edit a repair."
-  :record_trial       | true                                    | _     => "Someone other than its author has to try a repair."
-  :approve            | _                                       | false => "Only a lead can approve a repair."
-  :approve            | true                                    | _     => "Another lead has to approve your own repair."
-  :take_back_approval | _                                       | false => "Only a lead can take back an approval."
-  :start_run          | false                                   | _     => "Only its author can start a repair's run."
-  :call_off_run or :record_run or :explain or :withdraw | false | false => "Only its author or a lead can do that."
-  _                   | _                                       | _     => none
+  :revise                      | false | _     => "Only its author can edit a repair."
+  :record_trial                | true  | _     => "Someone other than its author has to try a repair."
+  :approve                     | _     | false => "Only a lead can approve a repair."
+  :approve                     | true  | _     => "Another lead has to approve your own repair."
+  :take_back_approval          | _     | false => "Only a lead can take back an approval."
+  :start_run                   | false | _     => "Only its author can start a repair's run."
+  :call_off_run or :record_run | false | false => "Only its author or a lead can do that."
+  :explain or :withdraw        | false | false => "Only its author or a lead can do that."
+  _                            | _     | _     => none
 }
 
 table wrong_time(step: Step, stage: Stage) -> Str? {

@@ -2,12 +2,12 @@
 // code with it. The two have to accept the same steps, and the page has to be offered just those.
 import server/scenarios { TestClient }
 import ./approvals { approve_by, latest, team }
+import ./comments
 import ./main { play }
+import ./repairs
 import ./runs { record_by, start_by }
 import ./trials { try_out }
 import ./write_ups { edit_script, touching }
-import ./comments
-import ./repairs
 
 // Ann (0) and Bo (1) are developers, and Lena (2) is a lead.
 type Person = Int where 0 <= it <= 2

@@ -4,7 +4,7 @@ import calls
 
 pub type Role = developer | lead | admin
 
-// The gap is for roles that you add later, since a saved rank can't change its meaning.
+// The gap is for roles that are added later, since a saved rank can't change its meaning.
 pub table Role.rank(self) -> Int {
   :developer => 0
   :lead      => 1

@@ -2,11 +2,11 @@ import test_tabs { css }
 import server/scenarios { TestClient, anonymous, kill, start }
 import ../share/counts { Rows }
 import ./approvals { approve_by, latest, team, tried }
+import ./history
 import ./main { play }
 import ./people { invited }
-import ./runs { start_by }
-import ./history
 import ./repairs
+import ./runs { start_by }
 
 pub fn lines(counts: [(Str, Rows)]) -> List<CountLine> {
   counts.map(((table, rows)) => CountLine { table, rows })

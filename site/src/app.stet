@@ -2,9 +2,9 @@
 // import that file here.
 import calls { CallError }
 import site
-import ./layout { Layout }
 import ./account_screen
 import ./desk_screen
+import ./layout { Layout }
 import ./log_screen
 import ./people_screen
 import ./repair_screen

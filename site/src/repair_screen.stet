@@ -2,7 +2,9 @@
 import calls
 import icons { Icon }
 import extra/code_view
+import ../../src/history
 import ../../src/repairs { Detail }
+import ../../src/write_ups
 import ./badges { StageBadge }
 import ./counts_table { CountsTable }
 import ./history_list { HistoryList }
@@ -12,8 +14,6 @@ import ./next_step { NextStep }
 import ./reason_button { ReasonButton }
 import ./script_warning { ScriptWarning }
 import ./sign_offs { SignOffs }
-import ../../src/history
-import ../../src/write_ups
 
 view RepairScreen(number: Int) at "/repairs/{number}" in Shell {
   live repair = await Server.repairs.one(number)

@@ -8,10 +8,10 @@ import widgets/dialog
 import ../../share/counts { max_tables, table_name }
 import ../../share/sql_writes
 import ../../src/count_lines { CountLine }
+import ../../src/repairs
 import ../../src/write_ups { WriteUp }
 import ./layout { Field, Shell }
 import ./script_warning { ScriptWarning }
-import ../../src/repairs
 
 view NewRepair() at "/new" in Shell {
   var draft = Draft<WriteUp>.blank()
