@@ -52,7 +52,8 @@ fn targets(words: [Word], at: Int) -> List<TableName> {
 // as FOR UPDATE and ON CONFLICT DO UPDATE SET.
 fn first_target(words: [Word], at: Int) -> Int? {
   match (text_at(words, at - 1), text_at(words, at), text_at(words, at + 1)) {
-    ("for" | "key" | "on", "update", _) => none
+    ("for" | "key", "update", _) => none
+    ("on", "update", "cascade" | "restrict" | "no" | "current_timestamp") => none
     (_, "update", "set" | "on" | "of" | "or") => none
     (_, "update" | "truncate", _) => at + 1
     (_, "insert" | "merge" | "replace", "into" | "ignore") => at + 1

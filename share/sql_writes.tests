@@ -26,6 +26,10 @@ test "a comment, a string or a clause isn't a statement" {
     `SELECT E'it\'s; UPDATE prices';`,
     `SELECT 'C:\';`,
     `SELECT "update" prices;`,
+    "\\set ON_ERROR_STOP on\n",
+    "\\echo Don't worry\n",
+    "SET NOCOUNT ON\n",
+    "CREATE TABLE t (id int REFERENCES prices ON UPDATE CASCADE);",
     "SELECT * FROM prices FOR UPDATE NOWAIT;",
     "INSERT INTO stock VALUES (1) ON CONFLICT (sku) DO UPDATE SET qty = 1;",
     "INSERT INTO stock VALUES (1) ON DUPLICATE KEY UPDATE qty = 1;",
