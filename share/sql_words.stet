@@ -22,7 +22,9 @@ pub fn split(script: Str) -> List<Word> {
 
 // One of psql's own commands, such as \echo, counts as a comment.
 fn skip_comment(edit scanner: Scanner) -> Bool {
-  skip_between(edit scanner, "--", "\n") or skip_between(edit scanner, "/*", "*/") or skip_between(edit scanner, "\\", "\n")
+  skip_between(edit scanner, "--", "\n")
+    or skip_between(edit scanner, "/*", "*/")
+    or skip_between(edit scanner, "\\", "\n")
 }
 
 // A doubled quote needs no care, since it reads as two strings in a row. A backslash escapes only

@@ -1,5 +1,6 @@
 import test_tabs { css }
 import server/scenarios { TestClient, becomes_true }
+import ./approvals { approve_by }
 import ./main { play }
 import ./people { invited }
 import ./runs
@@ -22,7 +23,7 @@ test "each person's desk has just what they can move forward" with scenarios {
 test "the desk shows the figures and the holds, and follows the team's work"
     with scenarios, test_tabs {
   play(() => {
-    (kasia, piotr, _) = busy_week()
+    (kasia, piotr, marta) = busy_week()
     tab = piotr.open_tab("/")
     expect tab.texts(css(".stats dd")) == ["2", "2", "2", "1"]
     expect tab.texts(css(".hold"))
@@ -35,6 +36,10 @@ test "the desk shows the figures and the holds, and follows the team's work"
     expect becomes_true(15s, () => tab.texts(css(".prompt")) == ["Run it", "Record counts"])
     expect tab.texts(css(".stats dd")) == ["2", "2", "2", "0"] and tab.count(css(".held")) == 0
     expect tab.texts(css(".waiting")) == ["2"]
+
+    // No two figures are the same after this, so none can stand in for another.
+    approve_by(marta, 4)
+    expect becomes_true(15s, () => tab.texts(css(".stats dd")) == ["2", "1", "3", "0"])
   })
 }
 

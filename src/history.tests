@@ -3,6 +3,7 @@ import test_tabs { css }
 import server/scenarios { becomes_true, kill, start }
 import ./main { play }
 import ./people { invited }
+import ./sample { busy_week }
 import ./write_ups { WriteUp, edit_script, recall }
 
 test "the history keeps each version and wording, through a restart" with scenarios, test_tabs {
@@ -27,5 +28,17 @@ test "the history keeps each version and wording, through a restart" with scenar
     expect becomes_true(5s, () => tab.has_text(css(".history"), "L78"))
     expect tab.has_text(css(".history"), "L79") and not tab.has_text(css(".history"), "L77")
     expect ann.send(Server.history.script_change(1, each(1, 4))) fails e and e.kind is :not_found
+  })
+}
+
+test "the history shows the counts of each version, trial and run" with scenarios, test_tabs {
+  play(() => {
+    tab = busy_week().2.open_tab("/repairs/7")
+    expect tab.texts(css(".tallies > span")) == ["batches 52", "batches 52", "batches 49"]
+    tab.visit("/repairs/3")
+    expect tab.texts(css(".happening-differed .tallies > span"))
+      == ["batches 3", "stock 14", "stock_audit 14"]
+    expect tab.texts(css(".sign-offs .differs strong")) == ["Run"]
+    expect tab.texts(css(".mismatch.open .summary")) == ["stock changed 14, not 12"]
   })
 }
