@@ -125,6 +125,15 @@ test "the server allows just what a plain model of the rules does" (moves: [Move
       _ = people[model.author].send(Server.write_ups.add(touching(model.table)))
     }
 
+    // The first repair ends in a mismatch while the second is approved, so a hold is always in
+    // play.
+    for (at, steps) in [(Position(1), 2), (Position(0), 4)] {
+      for _ in 0..steps {
+        (person, step) = models[at].next_step()
+        take_step(people, edit models, at, person, step, step is :record_trial)
+      }
+    }
+
     for move in moves {
       for _ in 0..move.advance {
         (person, step) = models[move.repair].next_step()

@@ -1,7 +1,10 @@
 import test_tabs { css }
-import server/scenarios
+import server/scenarios { wait }
+import ./approvals { approve_by, team, tried }
 import ./main { play }
+import ./runs { record_by, start_by }
 import ./sample { busy_week }
+import ./write_ups { touching }
 
 test "each table's figures are right, and it leads to its repairs" with scenarios, test_tabs {
   play(() => {
@@ -18,5 +21,23 @@ test "each table's figures are right, and it leads to its repairs" with scenario
 
     tab.click("prices")
     expect tab.texts(css(".row-link")) == ["Merge duplicate EANs", "Set VAT on supplements to 8%"]
+  })
+}
+
+test "a table with two mismatches is one table on hold, with its latest run"
+    with scenarios, test_tabs {
+  play(() => {
+    (ann, bo, lena) = team()
+    for _ in 1..=2 { approve_by(lena, tried(ann, bo, touching("stock"))) }
+    for number in 1..=2 { start_by(ann, number) }
+    record_by(ann, 2, [("stock", 2)])
+    wait(1h)
+    record_by(ann, 1, [("stock", 0)])
+
+    tab = bo.open_tab("/tables")
+    expect tab.texts(css("tbody td"))
+      == ["stock", "On hold #1 #2", "0", "2", "2", "Mar 1, 2027, 10:00 AM"]
+    tab.visit("/")
+    expect tab.texts(css(".stats dd")) == ["0", "0", "0", "1"] and tab.count(css(".hold")) == 2
   })
 }
