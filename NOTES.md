@@ -1,13 +1,7 @@
 # Notes
 
 ## Open questions
-The brief is silent on these. Each says what the app does today.
-
-1. **May a lead approve their own repair?** No. A lead may both try and approve someone else's, so every repair takes at least two people. A team with one lead needs the admin to approve that lead's repairs.
-2. **What does a hold do to a repair that's already approved?** It keeps its approval, but can't be started. The app can't stop anyone from running SQL, so the author presses "Start the run" first, which is when holds are checked. A run that has been started can always be recorded, since refusing would only hide what happened.
-3. **Which tables does a mismatch hold?** Only those whose real count differs, and not the repair's other tables. A trial that differs holds nothing, since it didn't touch the real data.
-4. **Who may explain a mismatch, and does someone have to accept that?** The repair's author or a lead, one table at a time. The hold lifts at once, and the explanation stays in the log under their name.
-5. **Which trial counts, if there are several?** The latest. The lead is warned if an earlier trial of the same version differed.
+None.
 
 ## Rules that must always hold
 Who may do what:
@@ -32,6 +26,11 @@ Who may do what:
 10. No repair is ever deleted. Every change to one is in its history, and the history is never rewritten.
 
 ## Other rules
+- A lead may both try and approve someone else's repair, so every repair takes at least two people. A team with one lead needs the admin to approve that lead's repairs.
+- A repair that's already approved keeps its approval during a hold, but can't be started. The app can't stop anyone from running SQL, so the author presses "Start the run" first, which is when holds are checked. A run that has been started can always be recorded.
+- A mismatch holds only the tables whose real count differs, and not the repair's other tables. A trial that differs holds nothing.
+- The repair's author or a lead explains a mismatch, one table at a time, and nobody has to accept that. The hold lifts at once, and the explanation stays in the log under their name.
+- Of several trials, the latest counts. The lead is warned if an earlier trial of the same version differed.
 - Any change to the script is a new version, even to a space or a comment. Changing it back doesn't restore a trial or an approval. Changing only the title or the reason cancels nothing.
 - A trial or a decision is refused if what it was made on has changed since the person saw it. For a decision, a new comment counts as a change.
 - `Stock`, `"stock"` and `public.stock` are the same table, so a hold can't be missed by spelling. Tables of the same name in two schemas are counted, and held, as one.
