@@ -6,7 +6,7 @@ import ./approvals { approve_by, latest, team, tried }
 import ./main { play }
 import ./runs { record_by, start_by }
 import ./trials { stage }
-import ./write_ups { lines, touching }
+import ./write_ups { WriteUp, delete_by_alias, lines, recall, touching, update_by_alias }
 
 // Takes `recall()`, which expects 12 rows of stock and 3 of batches, through to its real run.
 pub fn run_recall(author: TestClient, lead: TestClient, got: [(Str, Rows)]) -> Int {
@@ -115,5 +115,50 @@ test "an approval that races a mismatch never leads to a run" with scenarios {
         and stage(bo, 2) == if statuses[0] == 200 { :approved } else { :needs_approval }
       expect start_by(bo, 2) fails _
     })
+  })
+}
+
+// Repair #1 has put stock on hold.
+fn team_with_stock_held() -> (TestClient, TestClient, TestClient) {
+  (ann, bo, lena) = team()
+  _ = run_recall(ann, lena, [("stock", 14), ("batches", 3)])
+  (ann, bo, lena)
+}
+
+fn listing(script: Str, tables: [Str]) -> WriteUp {
+  WriteUp { ..recall(), script, lines: lines(tables.map(table => (table, 3))) }
+}
+
+fn expect_refused_for_stock(author: TestClient, write_up: WriteUp) {
+  expect author.send(Server.write_ups.add(write_up)) fails e
+    and e.message == "The script changes stock, so list it, even if it's with 0 rows."
+}
+
+fn expect_saved_but_held(author: TestClient, lead: TestClient, write_up: WriteUp) {
+  number = tried(author, lead, write_up)
+  expect approve_by(lead, number) fails e and e.message.starts_with("stock is on hold")
+}
+
+test "a hold stops a repair that names its table by an alias" with scenarios {
+  play(() => {
+    (ann, bo, lena) = team_with_stock_held()
+    expect_refused_for_stock(bo, listing(update_by_alias, ["s"]))
+    expect_refused_for_stock(bo, listing(delete_by_alias, ["batches"]))
+    expect_saved_but_held(bo, lena, listing(update_by_alias, ["stock"]))
+    expect_saved_but_held(bo, lena, listing(delete_by_alias, ["stock"]))
+
+    // The refused ones took no numbers.
+    ann.send(Server.runs.explain(1, "stock", "Two more deliveries came in."))
+    approve_by(lena, 2)
+    expect stage(bo, 2) is :approved
+  })
+}
+
+test "a hold doesn't stop a repair that only reads its table after FROM" with scenarios {
+  play(() => {
+    (ann, bo, lena) = team_with_stock_held()
+    script = "UPDATE products p SET is_active = false FROM stock s WHERE s.product_id = p.id AND s.qty = 0;"
+    approve_by(lena, tried(bo, ann, listing(script, ["products"])))
+    expect stage(bo, 2) is :approved
   })
 }

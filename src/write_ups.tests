@@ -1,4 +1,4 @@
-import test_tabs { css }
+import test_tabs { BrowserTab, css }
 import server/scenarios { TestClient, anonymous, kill, start }
 import ../share/counts { Rows }
 import ./approvals { approve_by, latest, team, tried }
@@ -91,6 +91,35 @@ test "the form lists the tables that the script changes, and warns of a missing 
     expect (tab.value("Table 1"), tab.value("Rows in table 1"), tab.value("Table 2"))
       == ("stock", "5", "prices")
     expect tab.count(css(".unfiltered")) == 0
+  })
+}
+
+// The tables and the warnings that the form shows for this script.
+fn paste(tab: BrowserTab, script: Str) -> (List<Text>, List<Text>) {
+  tab.type("Script", script)
+  tables = List.filled_by(tab.count(css(".count-line")), i => tab.value("Table {i + 1}"))
+  (tables, tab.texts(css(".unfiltered")))
+}
+
+const joined_stock = "stock s JOIN batches b ON b.id = s.batch_id"
+
+pub const update_by_alias = "UPDATE s SET s.qty = 0 FROM {joined_stock} WHERE b.lot = 'A2611';"
+
+const unfiltered_delete = "DELETE s FROM stock AS s JOIN batches b ON b.id = s.batch_id"
+
+pub const delete_by_alias = "{unfiltered_delete} WHERE b.lot = 'A2611';"
+
+test "the form fills in the table behind an alias" with scenarios, test_tabs {
+  play(() => {
+    tab = invited("ann").0.open_tab("/new")
+    expect paste(tab, update_by_alias) == (["stock"], [])
+    expect paste(tab, delete_by_alias) == (["stock"], [])
+    expect paste(tab, unfiltered_delete)
+      == (["stock"], ["No WHERE on line 1, so every row of the table may change."])
+
+    first = "UPDATE t SET t.qty = 0 FROM stock t WHERE t.id = 1;"
+    second = "UPDATE t SET t.net = 5 FROM prices t WHERE t.id = 1;"
+    expect paste(tab, "{first} {second}") == (["stock", "prices"], [])
   })
 }
 
