@@ -1,0 +1,98 @@
+// Writes scripts from drawn statements, so that what each one changes is known without reading it.
+import ./sql_writes
+
+type Table = stock | batches | prices | products
+type Spelling = plain | upper | quoted | bracketed
+type Alias = absent | bare | after_as
+
+table Join      | sql: Str     | condition: Str {
+  comma         | ","          | ""
+  inner         | " JOIN"      | " ON coalesce(a, b) = c"
+  left          | " LEFT JOIN" | " USING (id, lot)"
+  with_subquery | " JOIN (SELECT id, lot FROM audit t0, notes t1 WHERE true) q ON a = b JOIN" | ""
+}
+
+data Source { table: Table, spelling: Spelling, has_schema: Bool, alias: Alias, join: Join }
+
+type Form = update | update_from | update_top | delete | delete_star | delete_from | delete_using
+
+data Statement {
+  form: Form,
+  first: Source,
+  others: List<Source>,
+  target: u8,  // picks the source that's changed
+  target_spelling: Spelling,
+  is_in_parentheses: Bool,
+  has_where: Bool,
+  has_semicolon: Bool,
+}
+
+fn spelled(name: Str, spelling: Spelling) -> Text {
+  match spelling {
+    :plain => name
+    :upper => name.upper_ascii()
+    :quoted => "\"{name}\""
+    :bracketed => "[{name}]"
+  }
+}
+
+// Aliases go by position, so every statement of a script uses the same few for different tables.
+fn Source.reference(self, position: Int) -> Text {
+  if @alias is :absent { @table.name } else { "t{position}" }
+}
+
+fn Source.sql(self, position: Int) -> Text {
+  name = "{if @has_schema { "dbo." } else { "" }}{spelled(@table.name, @spelling)}"
+  match @alias {
+    :absent => name
+    :bare => "{name} t{position}"
+    :after_as => "{name} AS t{position}"
+  }
+}
+
+fn Statement.sources(self) -> List<Source> { [@first] + @others }
+
+fn Statement.joined(self) -> Text {
+  var sql = @first.sql(0)
+  for i, other in @others {
+    sql.add("{other.join.sql} {other.sql(i + 1)}{other.join.condition}")
+  }
+
+  if @is_in_parentheses { "({sql})" } else { sql }
+}
+
+// The statement on one line, and the tables that it changes.
+fn Statement.written(self) -> (Text, List<Table>) {
+  position = @target % @sources().size
+  (source, joined) = (@sources()[position], @joined())
+  target = spelled(source.reference(position), @target_spelling)
+  set = "SET qty = (SELECT 1 FROM audit {target} WHERE true), note = 'x'"
+
+  sql = match @form {
+    :update => "UPDATE {source.sql(position)} {set} FROM audit a"
+    :update_from => "UPDATE {target} {set} FROM {joined}"
+    :update_top => "UPDATE TOP (9) {target} WITH (ROWLOCK) {set} FROM {joined}"
+    :delete => "DELETE {target} FROM {joined}"
+    :delete_star => "DELETE QUICK {target}.* FROM {joined}"
+    :delete_from => "DELETE FROM {target} OUTPUT deleted.id, deleted.lot FROM {joined}"
+    :delete_using => "DELETE FROM {target} USING {joined}"
+  }
+
+  filter = if @has_where { " WHERE id = 1" } else { "" }
+  ("{sql}{filter}{if @has_semicolon { ";" } else { "" }}", [source.table])
+}
+
+test "a script needs just the tables that it changes, and each missing WHERE is pointed out" (
+  statements: List<Statement>,
+) {
+  var script = "", changed = Set<Text>(), unfiltered = List<Int>()
+  for i, statement in statements {
+    (sql, tables) = statement.written()
+    script.add("{sql}\n")
+    for table in tables { changed.add(table.name) }
+    if not statement.has_where { unfiltered.push(i + 1) }
+  }
+
+  expect sql_writes.tables(script) == changed.keys()
+  expect sql_writes.unfiltered_lines(script) == unfiltered
+}
