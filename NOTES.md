@@ -35,6 +35,8 @@ Who may do what:
 - A trial or a decision is refused if what it was made on has changed since the person saw it. For a decision, a new comment counts as a change.
 - `Stock`, `"stock"` and `public.stock` are the same table, so a hold can't be missed by spelling. Tables of the same name in two schemas are counted, and held, as one.
 - A write-up is refused if its script plainly changes a table that it doesn't list. A table may be listed with 0 rows.
+- Where an UPDATE or a DELETE names its target by an alias that the same statement defines, the table behind it must be listed, and the alias needn't be. Behind a subquery's alias are all the tables that the subquery joins.
+- The form fills in the same tables that saving asks for. A repair that's already saved stays as it is, and is checked when it's next edited.
 - A trial or a run needs a count for every listed table. It may add others, as when a trigger fires, and those were expected to have 0.
 - An approved repair takes no more trials, unless a lead takes the approval back.
 - A run that's called off goes back to being approved.

@@ -3,8 +3,18 @@ import scan { Scanner }
 import ./counts { is_name_char }
 
 // `text` is in lower case. A name such as `public."Stock"` is one word, and keeps its quotes, so a
-// quoted name is never taken for a keyword.
-pub data Word { text: Text, offset: Size }
+// quoted name is never taken for a keyword. `partner` is the position of the parenthesis that pairs
+// with this one, and for any other word, its own.
+pub data Word { text: Text, offset: Size, partner: Int }
+
+pub fn text_at(words: [Word], at: Int) -> Str {
+  if 0 <= at < words.size { words[at].text } else { "" }
+}
+
+// The next position, past all that a parenthesis at this one encloses.
+pub fn after(words: [Word], at: Int) -> Int {
+  if at < words.size { max(at, words[at].partner) + 1 } else { at + 1 }
+}
 
 pub fn split(script: Str) -> List<Word> {
   var scanner = scan.new(script), words = List<Word>()
@@ -14,10 +24,22 @@ pub fn split(script: Str) -> List<Word> {
     if not eat_name(edit scanner) { _ = scanner.next() }
 
     text = scanner.text_since(offset)
-    if not text.is_blank() { words.push(Word { text: text.lower_ascii(), offset }) }
+    if not text.is_blank() { words.push(Word { text: text.lower_ascii(), offset, partner: words.size }) }
   }
 
+  pair_parentheses(edit words)
   words
+}
+
+fn pair_parentheses(edit words: List<Word>) {
+  var unclosed = List<Int>()
+  for at in 0..words.size {
+    if words[at].text == "(" { unclosed.push(at) }
+    if words[at].text == ")" and unclosed.pop() is some(open) {
+      words[open].partner = at
+      words[at].partner = open
+    }
+  }
 }
 
 // One of psql's own commands, such as \echo, counts as a comment.

@@ -1,8 +1,9 @@
 // Finds the statements in a script that change rows. This reads words and doesn't parse SQL, so it
 // catches slips, but can't see a trigger, a function or a statement that's built from strings.
 import scan
-import ./counts { TableName, table_name }
-import ./sql_words { Word }
+import ./counts { TableName }
+import ./sql_sources { alias_key, find_keyword, name_at }
+import ./sql_words { Word, after, text_at }
 
 // The tables that the script plainly changes, in the order that it first does.
 pub fn tables(script: Str) -> List<TableName> {
@@ -36,48 +37,84 @@ pub fn unfiltered_lines(script: Str) -> List<Int> {
 // The tables that are changed by a statement that begins at this word, if one does.
 fn targets(words: [Word], at: Int) -> List<TableName> {
   start = first_target(words, at) else return []
-  var found = List<TableName>(), next = start
-  while text_at(words, next) is "only" | "ignore" | "table" | "into" { next += 1 }
+  (named, next) = target_list(words, start)
 
-  while table_name(text_at(words, next)) is some(table) {
-    found.push(table)
-    if text_at(words, next + 1) != "," { break }
-    next += 2
+  // A target that's given an alias of its own is a table, whatever the FROM clause defines.
+  may_be_aliases = words[at].text is "update" | "delete"
+    and text_at(words, next) is "set" | "from" | "using" | "output" | "with"
+  if not may_be_aliases { return sql_sources.tables_behind(words, named) }
+
+  sources = sql_sources.in_from_clause(words, next, statement_end(words, at))
+  aliases = sql_sources.by_alias(words, sources)
+  sql_sources.tables_behind(
+    words,
+    named.map(name => aliases.get(alias_key(name_at(words, name))) else name),
+  )
+}
+
+// The positions of the names in a list such as `a, b.*`, and of the word that follows it.
+fn target_list(words: [Word], start: Int) -> (List<Int>, Int) {
+  var named = List<Int>(), at = start
+  while text_at(words, at) is "only" | "ignore" | "table" | "into" { at += 1 }
+
+  loop {
+    named.push(at)
+    at += if text_at(words, at + 1) == "*" { 2 } else { 1 }
+    if text_at(words, at) != "," { return (named, at) }
+    at += 1
   }
-
-  found
 }
 
 // Where the table's name comes. The first arms are for the clauses that only mention UPDATE, such
-// as FOR UPDATE and ON CONFLICT DO UPDATE SET.
+// as FOR UPDATE and ON CONFLICT DO UPDATE SET, and for the function that rounds a number.
 fn first_target(words: [Word], at: Int) -> Int? {
   match (text_at(words, at - 1), text_at(words, at), text_at(words, at + 1)) {
     ("for" | "key", "update", _) => none
     ("on", "update", "cascade" | "restrict" | "no" | "current_timestamp") => none
     (_, "update", "set" | "on" | "of" | "or") => none
-    (_, "update" | "truncate", _) => at + 1
+    (_, "truncate", "(") => none
+    (_, "truncate", _) => at + 1
     (_, "insert" | "merge" | "replace", "into" | "ignore") => at + 1
-    (_, "delete", "from") => at + 2
+    (_, "update", _) => after_modifiers(words, at)
+    (_, "delete", _) => first_deleted(words, after_modifiers(words, at))
+    else => none
+  }
+}
+
+fn after_modifiers(words: [Word], verb: Int) -> Int {
+  var at = verb + 1
+  loop {
+    match (text_at(words, at - 1), text_at(words, at), text_at(words, at + 1)) {
+      (_, "low_priority" | "ignore", _) | (")", "percent", _) => at += 1
+      (_, "quick", _) if words[verb].text == "delete" => at += 1
+      (_, "top", "(") => at = after(words, at + 1)
+      else => return at
+    }
+  }
+}
+
+// The targets come after FROM, or before it as in `DELETE s FROM stock s`. Any other DELETE is only
+// a mention, such as ON DELETE CASCADE.
+fn first_deleted(words: [Word], start: Int) -> Int? {
+  if text_at(words, start) == "from" { return start + 1 }
+  (_, next) = target_list(words, start)
+  match (text_at(words, next), text_at(words, next + 1)) {
+    ("from" | "output", _) | ("with", "(") => start
     else => none
   }
 }
 
 // A WHERE in a subquery, or in the next statement, doesn't count.
 fn has_where(words: [Word], start: Int) -> Bool {
-  var depth = 0
-  for at in start + 1..words.size {
-    match words[at].text {
-      "(" => depth += 1
-      ")" if depth > 0 => depth -= 1
-      "where" if depth == 0 => return true
-      ")" | ";" => return false
-      else => if first_target(words, at) is not none { return false }
-    }
-  }
-
-  false
+  find_keyword(words, start, statement_end(words, start), ["where"]) is not none
 }
 
-fn text_at(words: [Word], at: Int) -> Str {
-  if 0 <= at < words.size { words[at].text } else { "" }
+// SQL Server needs no semicolon, so the next statement's verb ends this one too.
+fn statement_end(words: [Word], start: Int) -> Int {
+  var at = start + 1
+  while text_at(words, at) is not ("" | ";" | ")" | "select") and first_target(words, at) is none {
+    at = after(words, at)
+  }
+
+  at
 }

@@ -1,3 +1,5 @@
+import ./counts { table_name }
+
 test "each kind of statement names its table" {
   script = each(
     "UPDATE stock SET qty = 0",
@@ -18,6 +20,35 @@ expect tables("TRUNCATE a, b; UPDATE zamówienia SET x = 1, y = 2") == ["a", "b"
 
 expect tables("UPDATE stock_levels SET last_update = now()") == ["stock_levels"]
 
+test "an alias stands for the table behind it" {
+  script = each(
+    "UPDATE s SET is_low = a IS DISTINCT FROM b FROM stock s",
+    "UPDATE s SET net = TRUNCATE(net, 2) FROM stock s",
+    `UPDATE "on hand" SET qty = 0 FROM stock AS "on hand"`,
+    "UPDATE Żaba SET qty = 0 FROM stock żaba",
+    "UPDATE s SET qty = 0 FROM (SELECT * FROM (SELECT * FROM stock) t ORDER BY id, lot) s",
+    "UPDATE s SET qty = 0 FROM stock s; UPDATE t SET n = 0 FROM @totals t",
+    "DELETE TOP (5) PERCENT s WITH (ROWLOCK) FROM stock s WITH (UPDLOCK, HOLDLOCK)",
+    "DELETE LOW_PRIORITY IGNORE `s` FROM batches USE INDEX FOR ORDER BY (i), stock PARTITION (p) s",
+    "DELETE batches FROM stock batches JOIN batches stock",
+  )
+  expect tables(script) == ["stock"]
+}
+
+expect tables("DELETE s.*, b FROM batches b JOIN stock s JOIN prices p") == ["stock", "batches"]
+
+test "a table isn't mistaken for an alias that has its name" {
+  script = each(
+    "UPDATE stock s SET qty = 0 FROM imports stock",
+    "UPDATE dbo.stock SET qty = 0 FROM imports stock",
+    "DELETE FROM stock s USING imports stock",
+    "UPDATE stock SET qty = 0 FROM imports RETURNING id, qty stock",
+    "UPDATE stock SET qty = 0 SELECT * FROM imports stock",
+    "WITH a AS (UPDATE stock SET qty = 0) SELECT * FROM imports stock",
+  )
+  expect tables(script) == ["stock"]
+}
+
 test "a comment, a string or a clause isn't a statement" {
   other = each(
     "-- UPDATE prices, isn't it\n",
@@ -30,6 +61,8 @@ test "a comment, a string or a clause isn't a statement" {
     "\\echo Don't worry\n",
     "SET NOCOUNT ON\n",
     "CREATE TABLE t (id int REFERENCES prices ON UPDATE CASCADE);",
+    "CREATE TABLE t (id int REFERENCES prices ON DELETE CASCADE, n int);",
+    "REVOKE UPDATE, DELETE ON prices FROM intern;",
     "SELECT * FROM prices FOR UPDATE NOWAIT;",
     "INSERT INTO stock VALUES (1) ON CONFLICT (sku) DO UPDATE SET qty = 1;",
     "INSERT INTO stock VALUES (1) ON DUPLICATE KEY UPDATE qty = 1;",
@@ -54,6 +87,12 @@ test "half-typed text is read without a panic" (pieces: List<u8>, noise: Text) {
   parts: [Str] = [
     "update ",
     "delete from ",
+    "delete ",
+    " set ",
+    " from ",
+    " join ",
+    "select ",
+    "top ",
     "a",
     ",",
     "(",

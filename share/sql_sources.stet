@@ -1,0 +1,87 @@
+// Reads the tables and subqueries that a statement joins, which are its sources. A source is given
+// by the position of its first word.
+import ./counts { TableName, table_name }
+import ./sql_words { Word, after, text_at }
+
+// The sources in a list such as `a, b x JOIN (c JOIN d) ON …`, but not those inside its subqueries.
+fn joined(words: [Word], start: Int, end: Int) -> List<Int> {
+  var sources = List<Int>(), at = start, is_source_next = true
+  while at < end {
+    text = words[at].text
+    if is_source_next and (text is "only" | "lateral" or (text == "(" and not is_subquery(words, at))) {
+      at += 1
+      continue
+    }
+
+    if is_source_next { sources.push(at) }
+    is_source_next = keyword_at(words, at) is "," | "join" | "straight_join"
+    at = after(words, at)
+  }
+
+  sources
+}
+
+// The sources after the first FROM or USING between these positions.
+pub fn in_from_clause(words: [Word], start: Int, end: Int) -> List<Int> {
+  opening = find_keyword(words, start, end, ["from", "using"]) else return []
+  closing = find_keyword(words, opening, end, ["where", "group", "order", "returning"]) else end
+  joined(words, opening + 1, closing)
+}
+
+// The source that has each alias. A source with none is filed under the keyword that follows it,
+// which nothing looks up.
+pub fn by_alias(words: [Word], sources: [Int]) -> Map<Text, Int> {
+  Map.of(sources, source => {
+    var at = after(words, source)
+    if words[source].text == "@" or text_at(words, at) == "partition" { at += 1 }
+    if text_at(words, at) == "(" { at = after(words, at) }
+    if text_at(words, at) == "as" { at += 1 }
+    (alias_key(text_at(words, at)), source)
+  })
+}
+
+// `S`, `"s"` and `[s]` are the same alias, but `dbo.s` can only be a table.
+pub fn alias_key(name: Str) -> Text {
+  if name.has('.') { name } else { table_name(name) else name }
+}
+
+// The tables that a change to these sources may reach. For a subquery, that's all that it joins.
+pub fn tables_behind(words: [Word], sources: [Int]) -> List<TableName> {
+  var tables = List<TableName>(), pending = sources.reversed(), seen = Set<Int>()
+  while pending.pop() is some(source) {
+    if not seen.add(source) { continue }
+    if is_subquery(words, source) {
+      pending.extend(in_from_clause(words, source + 1, words[source].partner).reversed())
+    } else if table_name(name_at(words, source)) is some(table) {
+      tables.push(table)
+    }
+  }
+
+  tables
+}
+
+// MySQL lets a DELETE write its target as `s.*`, whose star is the next word.
+pub fn name_at(words: [Word], at: Int) -> Str {
+  text = text_at(words, at)
+  if text_at(words, at + 1) == "*" { text.trim_suffix(".") } else { text }
+}
+
+// The first of these keywords that's outside any parentheses.
+pub fn find_keyword(words: [Word], start: Int, end: Int, keywords: [Str]) -> Int? {
+  var at = start
+  while at < end {
+    if keywords.has(keyword_at(words, at)) { return at }
+    at = after(words, at)
+  }
+
+  none
+}
+
+// No clause begins in the middle of IS DISTINCT FROM, or of a hint such as USE INDEX FOR JOIN.
+fn keyword_at(words: [Word], at: Int) -> Str {
+  if text_at(words, at - 1) is "distinct" | "for" { "" } else { text_at(words, at) }
+}
+
+fn is_subquery(words: [Word], at: Int) -> Bool {
+  text_at(words, at) == "(" and text_at(words, at + 1) is "select" | "with" | "values" | "table"
+}
