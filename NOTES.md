@@ -1,7 +1,7 @@
 # Notes
 
 ## Open questions
-None.
+1. **Is a WITH query's name an alias, when a statement changes it directly?** `WITH d AS (SELECT … FROM stock) DELETE FROM d` changes `stock` in SQL Server, but a table called `d` in Postgres. So that no hold is missed, both must be listed.
 
 ## Rules that must always hold
 Who may do what:

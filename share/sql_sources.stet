@@ -45,13 +45,35 @@ pub fn alias_key(name: Str) -> Text {
   if name.has('.') { name } else { table_name(name) else name }
 }
 
+// The subquery for each name in the WITH clause that comes before this verb.
+pub fn with_queries(words: [Word], verb: Int) -> Map<Text, Int> {
+  var queries = Map<Text, Int>(), close = verb - 1
+  while text_at(words, close) == ")" and text_at(words, words[close].partner - 1) == "as" {
+    var name = words[close].partner - 2
+    if text_at(words, name) == ")" { name = words[name].partner - 1 }
+    queries[alias_key(text_at(words, name))] = words[close].partner
+    if text_at(words, name - 1) != "," { break }
+    close = name - 2
+  }
+
+  queries
+}
+
+// Where a source's subquery is, if it is one or names one. Inside a WITH query, its own name still
+// means the table.
+fn subquery_of(words: [Word], source: Int, queries: Map<Text, Int>) -> Int? {
+  if is_subquery(words, source) { return source }
+  query = try queries.get(alias_key(name_at(words, source)))
+  if words[query].partner < source { query } else { none }
+}
+
 // The tables that a change to these sources may reach. For a subquery, that's all that it joins.
-pub fn tables_behind(words: [Word], sources: [Int]) -> List<TableName> {
-  var tables = List<TableName>(), pending = sources.reversed(), seen = Set<Int>()
+pub fn tables_behind(words: [Word], sources: [Int], queries: Map<Text, Int>) -> List<TableName> {
+  var tables = List<TableName>(), pending = sources.reversed(), opened = Set<Int>()
   while pending.pop() is some(source) {
-    if not seen.add(source) { continue }
-    if is_subquery(words, source) {
-      pending.extend(in_from_clause(words, source + 1, words[source].partner).reversed())
+    if subquery_of(words, source, queries) is some(query) {
+      if not opened.add(query) { continue }
+      pending.extend(in_from_clause(words, query + 1, words[query].partner).reversed())
     } else if table_name(name_at(words, source)) is some(table) {
       tables.push(table)
     }

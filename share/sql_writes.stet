@@ -1,7 +1,7 @@
 // Finds the statements in a script that change rows. This reads words and doesn't parse SQL, so it
 // catches slips, but can't see a trigger, a function or a statement that's built from strings.
 import scan
-import ./counts { TableName }
+import ./counts { TableName, table_name }
 import ./sql_sources { alias_key, find_keyword, name_at }
 import ./sql_words { Word, after, text_at }
 
@@ -38,18 +38,30 @@ pub fn unfiltered_lines(script: Str) -> List<Int> {
 fn targets(words: [Word], at: Int) -> List<TableName> {
   start = first_target(words, at) else return []
   (named, next) = target_list(words, start)
+  (aliases, queries) = (aliases_for(words, at, next), sql_sources.with_queries(words, at))
 
-  // A target that's given an alias of its own is a table, whatever the FROM clause defines.
-  may_be_aliases = words[at].text is "update" | "delete"
+  var found = List<TableName>(), sources = List<Int>()
+  for target in named {
+    name = name_at(words, target)
+    source = aliases.get(alias_key(name))
+    sources.push(source else target)
+
+    // A WITH query's name means the query to SQL Server, but a table to Postgres, so both count.
+    if source is none and queries.has(alias_key(name)) and table_name(name) is some(table) {
+      found.push(table)
+    }
+  }
+
+  found + sql_sources.tables_behind(words, sources, queries)
+}
+
+// The aliases that a statement's targets may go by, given the word that follows them. A target
+// that's given an alias of its own is a table, whatever the FROM clause defines.
+fn aliases_for(words: [Word], verb: Int, next: Int) -> Map<Text, Int> {
+  may_be_aliases = words[verb].text is "update" | "delete"
     and text_at(words, next) is "set" | "from" | "using" | "output" | "with"
-  if not may_be_aliases { return sql_sources.tables_behind(words, named) }
-
-  sources = sql_sources.in_from_clause(words, next, statement_end(words, at))
-  aliases = sql_sources.by_alias(words, sources)
-  sql_sources.tables_behind(
-    words,
-    named.map(name => aliases.get(alias_key(name_at(words, name))) else name),
-  )
+  if not may_be_aliases { return Map() }
+  sql_sources.by_alias(words, sql_sources.in_from_clause(words, next, statement_end(words, verb)))
 }
 
 // The positions of the names in a list such as `a, b.*`, and of the word that follows it.

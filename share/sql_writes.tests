@@ -1,5 +1,3 @@
-import ./counts { table_name }
-
 test "each kind of statement names its table" {
   script = each(
     "UPDATE stock SET qty = 0",
@@ -36,6 +34,16 @@ test "an alias stands for the table behind it" {
 }
 
 expect tables("DELETE s.*, b FROM batches b JOIN stock s JOIN prices p") == ["stock", "batches"]
+
+test "a change to a WITH query reaches the table behind it" {
+  numbered = "WITH a AS (SELECT * FROM stock), b (id, n) AS (SELECT id, rank() OVER () FROM a)"
+  expect tables("{numbered} UPDATE x SET n = 0 FROM b x") == ["stock"]
+  expect tables("WITH stock AS (SELECT * FROM stock) DELETE FROM stock") == ["stock"]
+  expect tables("WITH a AS (SELECT * FROM batches) UPDATE stock SET qty = 0 FROM a") == ["stock"]
+
+  // In Postgres, this changes the table called b, and in SQL Server, stock.
+  expect tables("{numbered} DELETE FROM b WHERE n > 1") == ["b", "stock"]
+}
 
 test "a table isn't mistaken for an alias that has its name" {
   script = each(
