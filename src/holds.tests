@@ -6,7 +6,10 @@ import ./approvals { approve_by, latest, team, tried }
 import ./main { play }
 import ./runs { record_by, start_by }
 import ./trials { stage }
-import ./write_ups { WriteUp, delete_by_alias, lines, recall, touching, update_by_alias }
+import ./write_ups {
+  WriteUp, delete_by_alias, lines, recall, touching, update_by_alias, update_by_join,
+  update_by_list,
+}
 
 // Takes `recall()`, which expects 12 rows of stock and 3 of batches, through to its real run.
 pub fn run_recall(author: TestClient, lead: TestClient, got: [(Str, Rows)]) -> Int {
@@ -151,6 +154,16 @@ test "a hold stops a repair that names its table by an alias" with scenarios {
     ann.send(Server.runs.explain(1, "stock", "Two more deliveries came in."))
     approve_by(lena, 2)
     expect stage(bo, 2) is :approved
+  })
+}
+
+test "a hold stops an UPDATE whose second table is the held one" with scenarios {
+  play(() => {
+    (_, bo, lena) = team_with_stock_held()
+    for script in [update_by_join, update_by_list] {
+      expect_refused_for_stock(bo, listing(script, ["batches"]))
+      expect_saved_but_held(bo, lena, listing(script, ["batches", "stock"]))
+    }
   })
 }
 

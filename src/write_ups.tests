@@ -123,6 +123,19 @@ test "the form fills in the table behind an alias" with scenarios, test_tabs {
   })
 }
 
+pub const update_by_join = "UPDATE batches b JOIN stock s ON s.batch_id = b.id SET b.is_recalled = 1, s.qty = 0 WHERE b.lot = 'A2611';"
+
+pub const update_by_list = "UPDATE batches b, stock s SET s.qty = 0 WHERE s.batch_id = b.id;"
+
+test "the form fills in every table between UPDATE and SET" with scenarios, test_tabs {
+  play(() => {
+    tab = invited("ann").0.open_tab("/new")
+    expect paste(tab, update_by_join) == (["batches", "stock"], [])
+    expect paste(tab, "") == ([], [])
+    expect paste(tab, update_by_list) == (["batches", "stock"], [])
+  })
+}
+
 test "only its author can edit a repair" with scenarios, test_tabs {
   play(() => {
     ((ann, _), (lead, _)) = (invited("ann"), invited("lena", :lead))
