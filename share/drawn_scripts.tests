@@ -5,16 +5,26 @@ type Table = stock | batches | prices | products
 type Spelling = plain | upper | quoted | bracketed
 type Alias = absent | bare | after_as
 
-table Join      | sql: Str     | condition: Str {
-  comma         | ","          | ""
-  inner         | " JOIN"      | " ON coalesce(a, b) = c"
-  left          | " LEFT JOIN" | " USING (id, lot)"
+table Join      | sql: Str                    | condition: Str {
+  comma         | ","                         | ""
+  inner         | " JOIN"                     | " ON coalesce(a, b) = c"
+  left          | " LEFT JOIN"                | " USING (id, lot)"
+  straight      | " STRAIGHT_JOIN"            | ""
+  with_function | " JOIN json_table(a, b) j," | ""
   with_subquery | " JOIN (SELECT id, lot FROM audit t0, notes t1 WHERE true) q ON a = b JOIN" | ""
 }
 
 data Source { table: Table, spelling: Spelling, has_schema: Bool, alias: Alias, join: Join }
 
-type Form = update | update_from | update_top | delete | delete_star | delete_from | delete_using
+type Form =
+  | update
+  | update_joined
+  | update_from
+  | update_top
+  | delete
+  | delete_star
+  | delete_from
+  | delete_using
 
 data Statement {
   form: Form,
@@ -61,7 +71,7 @@ fn Statement.joined(self) -> Text {
   if @is_in_parentheses { "({sql})" } else { sql }
 }
 
-// The statement on one line, and the tables that it changes.
+// The statement on one line, and the tables that have to be listed for it.
 fn Statement.written(self) -> (Text, List<Table>) {
   position = @target % @sources().size
   (source, joined) = (@sources()[position], @joined())
@@ -70,6 +80,7 @@ fn Statement.written(self) -> (Text, List<Table>) {
 
   sql = match @form {
     :update => "UPDATE {source.sql(position)} {set} FROM audit a"
+    :update_joined => "UPDATE LOW_PRIORITY {joined} {set}"
     :update_from => "UPDATE {target} {set} FROM {joined}"
     :update_top => "UPDATE TOP (9) {target} WITH (ROWLOCK) {set} FROM {joined}"
     :delete => "DELETE {target} FROM {joined}"
@@ -79,7 +90,8 @@ fn Statement.written(self) -> (Text, List<Table>) {
   }
 
   filter = if @has_where { " WHERE id = 1" } else { "" }
-  ("{sql}{filter}{if @has_semicolon { ";" } else { "" }}", [source.table])
+  needed = if @form is :update_joined { @sources().map(it => it.table) } else { [source.table] }
+  ("{sql}{filter}{if @has_semicolon { ";" } else { "" }}", needed)
 }
 
 test "a script needs just the tables that it changes, and each missing WHERE is pointed out" (
