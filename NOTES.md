@@ -36,6 +36,7 @@ Who may do what:
 - `Stock`, `"stock"` and `public.stock` are the same table, so a hold can't be missed by spelling. Tables of the same name in two schemas are counted, and held, as one.
 - A write-up is refused if its script plainly changes a table that it doesn't list. A table may be listed with 0 rows.
 - Where an UPDATE or a DELETE names its target by an alias that the same statement defines, the table behind it must be listed, and the alias needn't be. Behind a subquery's alias are all the tables that the subquery joins.
+- Every table that's joined or listed between UPDATE and SET must be listed, with 0 rows if it's only read. One that appears only in a subquery needn't be.
 - The form fills in the same tables that saving asks for. A repair that's already saved stays as it is, and is checked when it's next edited.
 - A trial or a run needs a count for every listed table. It may add others, as when a trigger fires, and those were expected to have 0.
 - An approved repair takes no more trials, unless a lead takes the approval back.

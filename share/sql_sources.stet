@@ -4,7 +4,7 @@ import ./counts { TableName, table_name }
 import ./sql_words { Word, after, text_at }
 
 // The sources in a list such as `a, b x JOIN (c JOIN d) ON …`, but not those inside its subqueries.
-fn joined(words: [Word], start: Int, end: Int) -> List<Int> {
+pub fn joined(words: [Word], start: Int, end: Int) -> List<Int> {
   var sources = List<Int>(), at = start, is_source_next = true
   while at < end {
     text = words[at].text
@@ -65,6 +65,11 @@ fn subquery_of(words: [Word], source: Int, queries: Map<Text, Int>) -> Int? {
   if is_subquery(words, source) { return source }
   query = try queries.get(alias_key(name_at(words, source)))
   if words[query].partner < source { query } else { none }
+}
+
+// Whether a source is a table, and not a subquery or a call of a function.
+pub fn is_table(words: [Word], source: Int, queries: Map<Text, Int>) -> Bool {
+  subquery_of(words, source, queries) is none and text_at(words, source + 1) != "("
 }
 
 // The tables that a change to these sources may reach. For a subquery, that's all that it joins.

@@ -41,7 +41,7 @@ fn targets(words: [Word], at: Int) -> List<TableName> {
   (aliases, queries) = (aliases_for(words, at, next), sql_sources.with_queries(words, at))
 
   var found = List<TableName>(), sources = List<Int>()
-  for target in named {
+  for target in joined_before_set(words, at, named[0], queries) else named {
     name = name_at(words, target)
     source = aliases.get(alias_key(name))
     sources.push(source else target)
@@ -53,6 +53,15 @@ fn targets(words: [Word], at: Int) -> List<TableName> {
   }
 
   found + sql_sources.tables_behind(words, sources, queries)
+}
+
+// An UPDATE that joins tables before its SET may change any of them.
+fn joined_before_set(words: [Word], verb: Int, start: Int, queries: Map<Text, Int>) -> List<Int>? {
+  if words[verb].text != "update" { return none }
+  set = try find_keyword(words, start, statement_end(words, verb), ["set"])
+  sources = sql_sources.joined(words, start, set)
+  if sources.size == 1 { return sources }
+  sources.filter(source => sql_sources.is_table(words, source, queries))
 }
 
 // The aliases that a statement's targets may go by, given the word that follows them. A target
@@ -83,7 +92,8 @@ fn first_target(words: [Word], at: Int) -> Int? {
   match (text_at(words, at - 1), text_at(words, at), text_at(words, at + 1)) {
     ("for" | "key", "update", _) => none
     ("on", "update", "cascade" | "restrict" | "no" | "current_timestamp") => none
-    (_, "update", "set" | "on" | "of" | "or") => none
+    (_, "update", "set" | "on" | "of" | "or" | ",") => none
+    ("if" | "and" | "or" | "not", "update", "(") => none
     (_, "truncate", "(") => none
     (_, "truncate", _) => at + 1
     (_, "insert" | "merge" | "replace", "into" | "ignore") => at + 1

@@ -57,6 +57,17 @@ test "a table isn't mistaken for an alias that has its name" {
   expect tables(script) == ["stock"]
 }
 
+test "an UPDATE needs the tables that it joins before SET, but not a subquery's" {
+  script = each(
+    "UPDATE batches b USE INDEX FOR JOIN (i, j), stock s PARTITION (p, q) SET qty = 0, lot = 1",
+    "UPDATE (SELECT id FROM prices) p JOIN (batches b, stock s) ON true SET qty = 0",
+    "UPDATE batches JOIN stock ON id IN (SELECT id FROM prices JOIN products) SET qty = 0",
+    "UPDATE batches, LATERAL (SELECT id FROM prices) p, stock SET qty = 0",
+    "WITH p AS (SELECT id FROM prices) UPDATE batches JOIN p JOIN stock SET qty = 0",
+  )
+  expect tables(script) == ["batches", "stock"]
+}
+
 test "a comment, a string or a clause isn't a statement" {
   other = each(
     "-- UPDATE prices, isn't it\n",
@@ -71,6 +82,8 @@ test "a comment, a string or a clause isn't a statement" {
     "CREATE TABLE t (id int REFERENCES prices ON UPDATE CASCADE);",
     "CREATE TABLE t (id int REFERENCES prices ON DELETE CASCADE, n int);",
     "REVOKE UPDATE, DELETE ON prices FROM intern;",
+    "CREATE TRIGGER t ON prices AFTER UPDATE, DELETE AS SET NOCOUNT ON;",
+    "IF UPDATE(net) SET @is_changed = 1;",
     "SELECT * FROM prices FOR UPDATE NOWAIT;",
     "INSERT INTO stock VALUES (1) ON CONFLICT (sku) DO UPDATE SET qty = 1;",
     "INSERT INTO stock VALUES (1) ON DUPLICATE KEY UPDATE qty = 1;",
