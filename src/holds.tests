@@ -7,8 +7,8 @@ import ./main { play }
 import ./runs { record_by, start_by }
 import ./trials { stage }
 import ./write_ups {
-  WriteUp, delete_by_alias, lines, recall, touching, update_by_alias, update_by_join,
-  update_by_list,
+  WriteUp, delete_by_alias, lines, quoted_names, recall, rename_and_empty, touching,
+  update_by_alias, update_by_join, update_by_list,
 }
 
 // Takes `recall()`, which expects 12 rows of stock and 3 of batches, through to its real run.
@@ -163,6 +163,17 @@ test "a hold stops an UPDATE whose second table is the held one" with scenarios 
     for script in [update_by_join, update_by_list] {
       expect_refused_for_stock(bo, listing(script, ["batches"]))
       expect_saved_but_held(bo, lena, listing(script, ["batches", "stock"]))
+    }
+  })
+}
+
+test "a hold stops a statement that follows an apostrophe, or is in a DO block" with scenarios {
+  play(() => {
+    (_, bo, lena) = team_with_stock_held()
+    in_block: Text = "DO $$ BEGIN UPDATE stock SET qty = 0 WHERE qty < 0; END $$;"
+    for script in [in_block] + quoted_names.map(name => rename_and_empty(name)) {
+      expect_refused_for_stock(bo, listing(script, ["products"]))
+      expect_saved_but_held(bo, lena, listing(script, ["products", "stock"]))
     }
   })
 }

@@ -136,6 +136,28 @@ test "the form fills in every table between UPDATE and SET" with scenarios, test
   })
 }
 
+pub const quoted_names: List<Text> = [
+  `'Children\'s syrup'`,
+  "$$Children's syrup$$",
+  "$n$Children's syrup$n$",
+  `'C:\'`,
+]
+
+pub fn rename_and_empty(name: Str) -> Text {
+  "UPDATE products SET name = {name} WHERE id = 7; UPDATE stock SET qty = 0 WHERE product_id = 7;"
+}
+
+test "the form reads on past an apostrophe in a name" with scenarios, test_tabs {
+  play(() => {
+    tab = invited("ann").0.open_tab("/new")
+    for name in quoted_names {
+      expect paste(tab, rename_and_empty(name)) == (["products", "stock"], [])
+      expect paste(tab, "UPDATE prices SET note = {name} WHERE id = 7;\nDELETE FROM batches;")
+        == (["prices", "batches"], ["No WHERE on line 2, so every row of the table may change."])
+    }
+  })
+}
+
 test "only its author can edit a repair" with scenarios, test_tabs {
   play(() => {
     ((ann, _), (lead, _)) = (invited("ann"), invited("lena", :lead))
