@@ -1,6 +1,8 @@
 // Writes scripts from drawn statements, so that what each one changes is known without reading it.
 import ./sql_writes
 
+type Few<T> = List<T> where it.size <= 6
+
 type Table = stock | batches | prices | products
 type Spelling = plain | upper | quoted | bracketed
 type Alias = absent | bare | after_as
@@ -26,13 +28,55 @@ type Form =
   | delete_from
   | delete_using
 
+table Piece    | text: Str | can_hide: Bool {
+  apostrophe   | "'"       | false
+  backslash    | `\`       | false
+  letter       | "s"       | false
+  space        | " "       | false
+  semicolon    | ";"       | false
+  opening      | "("       | false
+  closing      | ")"       | false
+  keyword      | " where " | false
+  price        | "$5"      | false
+  double_quote | `"`       | true
+  dashes       | "--"      | true
+  comment      | "/*"      | true
+}
+
+type Quoting = single | double | e_string | dollars | tagged | in_array
+
+// Text that a statement saves, such as a product's name.
+data Note { pieces: Few<Piece>, quoting: Quoting }
+
+fn Note.sql(self, backslash_escapes: Bool) -> Text {
+  text = @pieces.map(piece => "{piece.text}").join("")
+  match @quoting {
+    :single => quoted(text, "'", backslash_escapes)
+    :double => quoted(text, `"`, backslash_escapes)
+    :e_string => "E{quoted(text, "'", true)}"
+    :dollars => "$${text}$$"
+    :tagged => "$n${text}$n$"
+    :in_array => "ARRAY[$${text}$$]"
+  }
+}
+
+fn quoted(text: Str, quote: Str, backslash_escapes: Bool) -> Text {
+  if not backslash_escapes {
+    return "{quote}{text.replace(quote, quote.repeat(2))}{quote}"
+  }
+
+  "{quote}{text.replace(`\`, `\\`).replace(quote, "\\{quote}")}{quote}"
+}
+
 data Statement {
   form: Form,
   first: Source,
-  others: List<Source>,
+  others: Few<Source>,
   target: u8,  // picks the source that's changed
   target_spelling: Spelling,
+  note: Note,
   is_in_parentheses: Bool,
+  is_in_block: Bool,
   has_where: Bool,
   has_semicolon: Bool,
 }
@@ -72,11 +116,11 @@ fn Statement.joined(self) -> Text {
 }
 
 // The statement on one line, and the tables that have to be listed for it.
-fn Statement.written(self) -> (Text, List<Table>) {
+fn Statement.written(self, backslash_escapes: Bool) -> (Text, List<Table>) {
   position = @target % @sources().size
   (source, joined) = (@sources()[position], @joined())
   target = spelled(source.reference(position), @target_spelling)
-  set = "SET qty = (SELECT 1 FROM audit {target} WHERE true), note = 'x'"
+  set = "SET qty = (SELECT 1 FROM audit {target} WHERE true), note = {@note.sql(backslash_escapes)}"
 
   sql = match @form {
     :update => "UPDATE {source.sql(position)} {set} FROM audit a"
@@ -91,20 +135,30 @@ fn Statement.written(self) -> (Text, List<Table>) {
 
   filter = if @has_where { " WHERE id = 1" } else { "" }
   needed = if @form is :update_joined { @sources().map(it => it.table) } else { [source.table] }
-  ("{sql}{filter}{if @has_semicolon { ";" } else { "" }}", needed)
+  whole = "{sql}{filter}{if @has_semicolon { ";" } else { "" }}"
+  (if @is_in_block { "; DO $do$BEGIN {whole} END$do$;" } else { whole }, needed)
 }
 
 test "a script needs just the tables that it changes, and each missing WHERE is pointed out" (
-  statements: List<Statement>,
+  statements: Few<Statement>,
+  backslash_escapes: Bool,
 ) {
   var script = "", changed = Set<Text>(), unfiltered = List<Int>()
   for i, statement in statements {
-    (sql, tables) = statement.written()
+    (sql, tables) = statement.written(backslash_escapes)
     script.add("{sql}\n")
     for table in tables { changed.add(table.name) }
     if not statement.has_where { unfiltered.push(i + 1) }
   }
 
-  expect sql_writes.tables(script) == changed.keys()
+  found = sql_writes.tables(script)
+  expect changed.all(table => found.any(it => it == table))
+
+  // A misread backslash can turn the rest of a note into a comment or a name, and so give a second
+  // valid script. That one's tables are needed too.
+  pieces = statements.flat_map(it => it.note.pieces)
+  if script.has('\\') and pieces.any(piece => piece.can_hide) { return }
+
+  expect found == changed.keys()
   expect sql_writes.unfiltered_lines(script) == unfiltered
 }
