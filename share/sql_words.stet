@@ -1,5 +1,6 @@
 // Splits a script into its words and punctuation, and leaves out its comments and strings.
 import scan { Scanner }
+import unicode
 import ./counts { is_name_char }
 
 // `text` is in lower case. A name such as `public."Stock"` is one word, and keeps its quotes, so a
@@ -16,19 +17,57 @@ pub fn after(words: [Word], at: Int) -> Int {
   if at < words.size { max(at, words[at].partner) + 1 } else { at + 1 }
 }
 
-pub fn split(script: Str) -> List<Word> {
-  var scanner = scan.new(script), words = List<Word>()
-  while not scanner.is_at_end() {
-    offset = scanner.offset()
-    if skip_comment(edit scanner) or skip_string(edit scanner) { continue }
-    if not eat_name(edit scanner) { _ = scanner.next() }
+// The words of a passage, under one rule for backslashes. A passage is the script, or what's between
+// a pair of dollar quotes, which may be code as in a DO block. It's misread if its quotes don't pair
+// up under this rule, but do under the other.
+pub data Reading { words: List<Word>, is_misread: Bool }
 
-    text = scanner.text_since(offset)
-    if not text.is_blank() { words.push(Word { text: text.lower_ascii(), offset, partner: words.size }) }
+// Standard SQL ends the string `'C:\'` at its second quote and MySQL doesn't. A script doesn't say
+// which it's for, so it's read both ways.
+pub fn readings(script: Str) -> List<Reading> {
+  escaping: List<Bool> = if script.has('\\') { [false, true] } else { [false] }
+  var passages = Set<(Int, Int)>(), found = List<Reading>(), next = 0
+  passages.add((0, script.size))
+
+  while next < passages.size {
+    (start, end) = copy passages.key_at(next)
+    splits = escaping.map(backslash_escapes => split(script[start..end], start, backslash_escapes))
+    for one in splits {
+      passages.extend(one.dollar_quoted)
+      is_misread = one.is_garbled and splits.any(other => not other.is_garbled)
+      found.push(Reading { words: one.words, is_misread })
+    }
+
+    next += 1
   }
 
-  pair_parentheses(edit words)
-  words
+  found
+}
+
+type Splitter {
+  scanner: Scanner,
+  start: Int,  // the passage's offset in the script
+  backslash_escapes: Bool,
+  words: List<Word> = [],
+  dollar_quoted: List<(Int, Int)> = [],  // where each inner passage starts and ends
+  is_garbled: Bool = false,
+}
+
+fn split(passage: Str, start: Int, backslash_escapes: Bool) -> Splitter {
+  var splitter = Splitter { scanner: scan.new(passage), start, backslash_escapes }
+  while not splitter.scanner.is_at_end() { splitter.step() }
+  pair_parentheses(edit splitter.words)
+  splitter
+}
+
+fn Splitter.step(edit self) {
+  offset = @scanner.offset()
+  if @skip_comment() or @skip_string() or @skip_dollar_quoted() { return }
+  if not @eat_name() { _ = @scanner.next() }
+
+  text = @scanner.text_since(offset)
+  if text.is_blank() { return }
+  @words.push(Word { text: text.lower_ascii(), offset: @start + offset, partner: @words.size })
 }
 
 fn pair_parentheses(edit words: List<Word>) {
@@ -42,37 +81,74 @@ fn pair_parentheses(edit words: List<Word>) {
   }
 }
 
-// One of psql's own commands, such as \echo, counts as a comment.
-fn skip_comment(edit scanner: Scanner) -> Bool {
-  skip_between(edit scanner, "--", "\n")
-    or skip_between(edit scanner, "/*", "*/")
-    or skip_between(edit scanner, "\\", "\n")
-}
-
-// A doubled quote needs no care, since it reads as two strings in a row. A backslash escapes only
-// in an E'…' string, as in standard SQL and Postgres.
-fn skip_string(edit scanner: Scanner) -> Bool {
-  if not (scanner.eat("E'") or scanner.eat("e'")) { return skip_between(edit scanner, "'", "'") }
-
-  while not scanner.is_at_end() {
-    if scanner.eat("''") { continue }
-    if scanner.eat("'") { break }
-    _ = scanner.eat("\\")
-    _ = scanner.next()
+// One of psql's own commands, such as \echo, counts as a comment. An escaped quote in what looks
+// like one is a sign that it's really part of a string.
+fn Splitter.skip_comment(edit self) -> Bool {
+  if @scanner.peek_byte() == '\\' {
+    command = @scanner.eat_until('\n')
+    if command.contains(`\'`) or command.contains(`\"`) { @is_garbled = true }
+    return true
   }
 
+  skip_between(edit @scanner, "--", "\n") or skip_between(edit @scanner, "/*", "*/")
+}
+
+// In an E'…' string, a backslash always escapes.
+fn Splitter.skip_string(edit self) -> Bool {
+  has_prefix = @scanner.rest.starts_with("E'") or @scanner.rest.starts_with("e'")
+  if has_prefix { _ = @scanner.next() }
+  @skip_quoted("'", has_prefix or @backslash_escapes)
+}
+
+// A quote that's never closed, or that closes in the middle of a word, has been paired wrongly.
+fn Splitter.skip_quoted(edit self, quote: Str, backslash_escapes: Bool) -> Bool {
+  if not @scanner.eat(quote) { return false }
+
+  while not @scanner.is_at_end() {
+    if @scanner.eat(quote) {
+      if @scanner.eat(quote) { continue }
+      if @scanner.peek() is some(c) and unicode.is_word_char(c) { @is_garbled = true }
+      return true
+    }
+
+    if backslash_escapes { _ = @scanner.eat("\\") }
+    _ = @scanner.next()
+  }
+
+  @is_garbled = true
   true
 }
 
-fn eat_name(edit scanner: Scanner) -> Bool {
-  start = scanner.offset()
+fn Splitter.skip_dollar_quoted(edit self) -> Bool {
+  tag = dollar_tag(@scanner.rest) else return false
+  _ = @scanner.eat(tag)
+  start = @start + @scanner.offset()
+  @dollar_quoted.push((start, start + @scanner.eat_until_text(tag).size))
+  if not @scanner.eat(tag) { @is_garbled = true }
+  true
+}
+
+// The `$$` or `$name$` that this text begins with. `$1` is a parameter.
+fn dollar_tag(text: Str) -> Str? {
+  (name, rest) = unicode.split_prefix_where(try text.strip_prefix("$"), c => unicode.is_word_char(c) or c == '_')
+  if not rest.starts_with("$") or name.get(0) is some('0'..='9') { return none }
+  text[..name.size + 2]
+}
+
+// A name may have dollar signs in it, but they open a string in `ARRAY[$$…$$]`.
+fn Splitter.eat_name(edit self) -> Bool {
+  start = @scanner.offset()
   loop {
-    is_quoted = skip_between(edit scanner, `"`, `"`) or skip_between(edit scanner, "`", "`")
-    if is_quoted { continue }
-    if scanner.eat_chars_while(c => is_name_char(c) or c is '.' | '[' | ']').is_empty() { break }
+    if @skip_quoted(`"`, @backslash_escapes) or @skip_quoted("`", false) { continue }
+    if @scanner.eat("[") {
+      if dollar_tag(@scanner.rest) is none { continue }
+      break
+    }
+
+    if @scanner.eat_chars_while(c => is_name_char(c) or c is '.' | ']').is_empty() { break }
   }
 
-  scanner.offset() > start
+  @scanner.offset() > start
 }
 
 // What's never closed runs to the end of the script.

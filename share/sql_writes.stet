@@ -3,56 +3,84 @@
 import scan
 import ./counts { TableName, table_name }
 import ./sql_sources { alias_key, find_keyword, name_at }
-import ./sql_words { Word, after, text_at }
+import ./sql_words { Reading, Word, after, text_at }
 
-// The tables that the script plainly changes, in the order that it first does.
+// A statement that changes rows, under one reading of the script.
+data Write {
+  offset: Size,
+  tables: List<TableName>,
+  aliases: List<Text>,  // those that it names its targets by
+  is_unfiltered: Bool,
+  is_misread: Bool,
+}
+
+// The tables that the script plainly changes under either reading, in the order that it first does.
 pub fn tables(script: Str) -> List<TableName> {
-  words = sql_words.split(script)
-  var found = List<TableName>()
-  for at in 0..words.size {
-    for table in targets(words, at) {
-      if not found.has(table) { found.push(table) }
+  var aliases = Set<(Size, Text)>(), found = Set<TableName>()
+  all = writes(script)
+  for write in all {
+    for alias in write.aliases { aliases.add((write.offset, alias)) }
+  }
+
+  for write in all {
+    for table in write.tables {
+      // A misread string can swallow the FROM clause, which makes an alias look like a table.
+      if not (write.is_misread and aliases.has((write.offset, table))) { found.add(table) }
     }
   }
 
-  found
+  found.into_list()
 }
 
-// The lines that begin an UPDATE or a DELETE with no WHERE, or a TRUNCATE.
+// The lines that begin an UPDATE or a DELETE with no WHERE, or a TRUNCATE. A misread string can
+// swallow a WHERE that's really there, so that gives no warning.
 pub fn unfiltered_lines(script: Str) -> List<Int> {
-  (words, lines) = (sql_words.split(script), scan.LineIndex(script))
-  var found = List<Int>()
-  for at, word in words {
-    if word.text is not ("update" | "delete" | "truncate") or targets(words, at).is_empty() {
-      continue
-    }
+  lines = scan.LineIndex(script)
+  unfiltered = writes(script).filter(write => write.is_unfiltered and not write.is_misread)
+  Set.of(unfiltered.map(write => lines.line_at(write.offset))).into_list()
+}
 
-    line = lines.line_at(word.offset)
-    if not has_where(words, at) and found.last() != line { found.push(line) }
+fn writes(script: Str) -> List<Write> {
+  var found = List<Write>()
+  for reading in sql_words.readings(script) {
+    for at in 0..reading.words.size {
+      if write_at(reading, at) is some(write) { found.push(write) }
+    }
   }
 
+  found.sort_by(write => write.offset)
   found
 }
 
-// The tables that are changed by a statement that begins at this word, if one does.
-fn targets(words: [Word], at: Int) -> List<TableName> {
-  start = first_target(words, at) else return []
-  (named, next) = target_list(words, start)
-  (aliases, queries) = (aliases_for(words, at, next), sql_sources.with_queries(words, at))
+// The statement that begins at this word, if one does.
+fn write_at(reading: Reading, verb: Int) -> Write? {
+  words = reading.words
+  (named, next) = target_list(words, try first_target(words, verb))
+  (defined, queries) = (aliases_for(words, verb, next), sql_sources.with_queries(words, verb))
 
-  var found = List<TableName>(), sources = List<Int>()
-  for target in joined_before_set(words, at, named[0], queries) else named {
-    name = name_at(words, target)
-    source = aliases.get(alias_key(name))
-    sources.push(source else target)
-
-    // A WITH query's name means the query to SQL Server, but a table to Postgres, so both count.
-    if source is none and queries.has(alias_key(name)) and table_name(name) is some(table) {
-      found.push(table)
+  var changed = List<TableName>(), aliases = List<Text>(), sources = List<Int>()
+  for target in joined_before_set(words, verb, named[0], queries) else named {
+    name = alias_key(name_at(words, target))
+    sources.push(defined.get(name) else target)
+    if defined.has(name) {
+      aliases.push(name)
+    } else if queries.has(name) and table_name(name) is some(table) {
+      // A WITH query's name means the query to SQL Server, but a table to Postgres, so both count.
+      changed.push(table)
     }
   }
 
-  found + sql_sources.tables_behind(words, sources, queries)
+  changed.append(sql_sources.tables_behind(words, sources, queries))
+  is_unfiltered = words[verb].text is "update" | "delete" | "truncate"
+    and not changed.is_empty()
+    and not has_where(words, verb)
+  Write {
+    offset: words[verb].offset,
+    tables: changed,
+    aliases,
+    is_unfiltered,
+    is_misread: reading.is_misread,
+  }
 }
 
 // An UPDATE that joins tables before its SET may change any of them.

@@ -91,6 +91,39 @@ test "a comment, a string or a clause isn't a statement" {
   expect tables("{other} UPDATE stock SET qty = 0") == ["stock"]
 }
 
+test "a table is needed if it's changed whether or not a backslash escapes" {
+  expect tables(`SELECT 'a\'; DELETE FROM stock -- '; DELETE FROM prices`) == ["stock", "prices"]
+  expect tables(`UPDATE s SET note = 'a\' FROM stock s -- '`) == ["stock", "s"]
+  expect tables(`UPDATE a JOIN b ON name = 'it\'s' JOIN stock SET qty = 0`) == ["a", "b", "stock"]
+}
+
+test "no way of quoting a value hides its statement's FROM or WHERE" {
+  value = each(
+    `'Children\'s'`,
+    `'the nurses\' room; top shelf'`,
+    `'C:\'`,
+    `"5\" tape"`,
+    "$$a; b -- c$$",
+    "$a$it's $$ and $A$ $a$",
+    "$$$$",
+    "price$usd$ + $1",
+  )
+  script = "UPDATE s SET note = {value} FROM stock s WHERE note <> {value};"
+  expect tables(script) == ["stock"] and unfiltered_lines(script).is_empty()
+}
+
+test "code between dollar quotes is read in its place, however deep it is" {
+  script = """
+    DELETE FROM a;
+    DO $outer$BEGIN
+      UPDATE b SET note = $$it's where$$;
+      EXECUTE $$UPDATE c SET note = 'C:\\' WHERE id = 1$$;
+    END$outer$;
+    DELETE FROM d
+    """
+  expect tables(script) == ["a", "b", "c", "d"] and unfiltered_lines(script) == [1, 3, 6]
+}
+
 test "a statement with no WHERE of its own is pointed out" {
   script = """
     UPDATE a SET x = (1) WHERE id = 1;
@@ -120,6 +153,9 @@ test "half-typed text is read without a panic" (pieces: List<u8>, noise: Text) {
     ")",
     "'",
     "e'",
+    "$$",
+    "$ż$",
+    "[",
     `\`,
     `"`,
     "/*",
