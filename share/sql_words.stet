@@ -3,6 +3,8 @@ import scan { Scanner }
 import unicode
 import ./counts { is_name_char }
 
+const indentation = ascii_set(" \t")
+
 // `text` is in lower case. A name such as `public."Stock"` is one word, and keeps its quotes, so a
 // quoted name is never taken for a keyword. `partner` is the position of the parenthesis that pairs
 // with this one, and for any other word, its own.
@@ -90,7 +92,16 @@ fn Splitter.skip_comment(edit self) -> Bool {
     return true
   }
 
-  skip_between(edit @scanner, "--", "\n") or skip_between(edit @scanner, "/*", "*/")
+  skip_between(edit @scanner, "--", "\n")
+    or skip_between(edit @scanner, "/*", "*/")
+    or (@is_at_hash_comment() and skip_between(edit @scanner, "#", "\n"))
+}
+
+// MySQL's `# comment` has to be told from SQL Server's `#table` and from Postgres's `a # b`.
+fn Splitter.is_at_hash_comment(self) -> Bool {
+  if not @scanner.rest.starts_with("# ") { return false }
+  before = @scanner.text_since(0).trim_end_chars(indentation)
+  before.is_empty() or before.ends_with("\n") or before.ends_with(";")
 }
 
 // In an E'…' string, a backslash always escapes.

@@ -72,6 +72,9 @@ test "a comment, a string or a clause isn't a statement" {
   other = each(
     "-- UPDATE prices, isn't it\n",
     "/* DELETE FROM prices */",
+    "# Children's syrup\n",
+    "BEGIN; # Delete rows from prices, isn't it\n",
+    "SELECT a # b FROM #totals;",
     "SELECT 'it''s; UPDATE prices';",
     `SELECT E'it\'s; UPDATE prices';`,
     `SELECT 'C:\';`,
