@@ -8,7 +8,8 @@ pub fn joined(words: [Word], start: Int, end: Int) -> List<Int> {
   var sources = List<Int>(), at = start, is_source_next = true
   while at < end {
     text = words[at].text
-    if is_source_next and (text is "only" | "lateral" or (text == "(" and not is_subquery(words, at))) {
+    if is_source_next
+        and (text is "only" | "lateral" or (text == "(" and not is_subquery(words, at))) {
       at += 1
       continue
     }

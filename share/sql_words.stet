@@ -19,9 +19,9 @@ pub fn after(words: [Word], at: Int) -> Int {
   if at < words.size { max(at, words[at].partner) + 1 } else { at + 1 }
 }
 
-// The words of a passage, under one rule for backslashes. A passage is the script, or what's between
-// a pair of dollar quotes, which may be code as in a DO block. It's misread if its quotes don't pair
-// up under this rule, but do under the other.
+// The words of a passage, under one rule for backslashes. A passage is the script, or what's
+// between a pair of dollar quotes, which may be code as in a DO block. It's misread if its quotes
+// don't pair up under this rule, but do under the other.
 pub data Reading { words: List<Word>, is_misread: Bool }
 
 // Standard SQL ends the string `'C:\'` at its second quote and MySQL doesn't. A script doesn't say
@@ -141,7 +141,8 @@ fn Splitter.skip_dollar_quoted(edit self) -> Bool {
 
 // The `$$` or `$name$` that this text begins with. `$1` is a parameter.
 fn dollar_tag(text: Str) -> Str? {
-  (name, rest) = unicode.split_prefix_where(try text.strip_prefix("$"), c => unicode.is_word_char(c) or c == '_')
+  (name, rest) =
+    unicode.split_prefix_where(try text.strip_prefix("$"), c => unicode.is_word_char(c) or c == '_')
   if not rest.starts_with("$") or name.get(0) is some('0'..='9') { return none }
   text[..name.size + 2]
 }

@@ -108,6 +108,7 @@ fn target_list(words: [Word], start: Int) -> (List<Int>, Int) {
 
   loop {
     named.push(at)
+    if text_at(words, at) is "," | "*" { return (named, at) }
     at += if text_at(words, at + 1) == "*" { 2 } else { 1 }
     if text_at(words, at) != "," { return (named, at) }
     at += 1

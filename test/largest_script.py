@@ -30,6 +30,14 @@ def write_up(size, quantity):
     return {"title": "Large", "reason": "A test.", "script": script, "lines": lines}
 
 
+def refusal_of(write_up):
+    try:
+        call("write_ups/add", write_up=write_up)
+    except urllib.error.HTTPError as refusal:
+        return json.load(refusal)["message"]
+    raise AssertionError("a write-up that should have been refused was saved")
+
+
 def check():
     call("account/sign_in", **ADMIN)
     first, second = write_up(LIMIT, 1), write_up(LIMIT, 2)
@@ -40,12 +48,13 @@ def check():
     assert downloaded == second["script"].encode()
     assert call("repairs/one", number=number)["fingerprint"] == hashlib.sha256(downloaded).hexdigest()
 
-    try:
-        call("write_ups/add", write_up=write_up(LIMIT + 1, 1))
-    except urllib.error.HTTPError as refusal:
-        assert json.load(refusal)["message"] == "Paste a script of up to 200 KB."
-    else:
-        raise AssertionError("a script that's too long was saved")
+    assert refusal_of(write_up(LIMIT + 1, 1)) == "Paste a script of up to 200 KB."
+
+    # Each of these is read to its end, where there's a table that isn't listed.
+    last = "; DELETE b FROM batches b"
+    for piece in [r"UPDATE s SET a = 'it\'s', b = $$it's$$ FROM stock s;", "DELETE *,", "(", "$$"]:
+        script = piece * ((LIMIT - len(last)) // len(piece)) + last
+        assert refusal_of(first | {"script": script}).startswith("The script changes batches,")
 
 
 settings = {"ADMIN_EMAIL": ADMIN["email"], "ADMIN_PASSWORD": ADMIN["password"]}
