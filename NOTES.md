@@ -24,6 +24,8 @@ Who may do what:
 8. Only its author edits a repair, and nobody signs a step in someone else's name.
 9. A repair is withdrawn only by its author or a lead, before its run starts, and for good.
 10. No repair is ever deleted. Every change to one is in its history, and the history is never rewritten.
+11. A write-up in a form that README.md lists can't be saved without listing the table that it changes.
+12. Nobody has to list an alias as though it were a table.
 
 ## Other rules
 - A lead may both try and approve someone else's repair, so every repair takes at least two people. A team with one lead needs the admin to approve that lead's repairs.

@@ -15,6 +15,21 @@ Open http://127.0.0.1:8081, sign in, and invite the team from People. Nobody can
     stet test --thorough --scripts    # some tests open the page in Chromium
     stet accept                       # records the saved types, after they change
 
+## Which tables a script has to list
+A hold only stops the repairs that list its table. So the form fills in, and saving asks for, the tables that a script changes in these forms:
+
+| Form | What has to be listed |
+|-|-|
+| `UPDATE stock …`, `DELETE FROM stock …`, `INSERT INTO`, `REPLACE INTO` or `MERGE INTO stock …`, `TRUNCATE stock` | `stock`, but not a table that's only read after FROM or USING |
+| `UPDATE s SET … FROM stock s JOIN …` | `stock`, and not its alias |
+| `DELETE s FROM stock s JOIN …`, `DELETE FROM s USING stock s …`, `DELETE FROM s FROM stock s …` | The table behind each target |
+| `UPDATE batches b JOIN stock s ON … SET …`, `UPDATE batches b, stock s SET …` | Every table before SET, with 0 rows if it's only read, but not a subquery's |
+| A target that's the alias of a subquery or of a WITH query | The tables that the query joins. If the target is the WITH query's own name, that name too |
+
+They're found anywhere outside strings and comments (`--`, `/* */`, psql's `\` commands, and `# ` at the start of a line or after a semicolon). That includes between `$$` or `$tag$` quotes, as in a DO block. A script is read both as if a backslash escapes a quote and as if it doesn't, and a table that's changed either way has to be listed.
+
+**The author must list any other table by hand.** The check reads words and doesn't parse SQL. It misses, for example, triggers, cascades, functions, the tables behind a view, SQL in a `'…'` string, COPY, ALTER and DROP, an INSERT with no INTO, a DELETE with no FROM, and a name such as `db..stock`. An apostrophe in `[brackets]`, in Oracle's `q'…'` or in any other kind of comment can hide the statements after it.
+
 ## What's proved
 These are proved for every call that the server has, and checked again before each change is saved (src/state.stet and src/rules.stet):
 - An approved repair has a trial whose counts match table by table, entered by someone other than its author.
@@ -28,7 +43,7 @@ These are proved for every call that the server has, and checked again before ea
 Refusing everything would keep those rules too. So it's also proved, of the function that decides, that a lead is allowed to approve when the rules are met, that a hold never stops an author from recording a started run, and that any lead may explain a mismatch.
 
 ## What's only tested
-- That `Stock` and `public.stock` are one table, and that a write-up lists each table that its script names in an UPDATE, INSERT, DELETE, MERGE or TRUNCATE. That check reads words and doesn't parse SQL, so it catches slips, but misses triggers, functions and rarer syntax.
+- That `Stock` and `public.stock` are one table, that a write-up lists the tables that its script changes in the forms above, and the warning of a missing WHERE. Besides examples, scripts are built from random joins, aliases and quoted text, so that the right tables are known.
 - That the counts which are saved are the ones that were typed, and that the history describes each step rightly.
 - That a trial or a decision from a screen that's out of date is refused.
 - Who may take back an approval or call off a run, and that each allowed step then works. Random steps are compared with a plain model of the rules.
@@ -38,7 +53,7 @@ Refusing everything would keep those rules too. So it's also proved, of the func
 The app never connects to the pharmacy's database, so it takes people's word for their counts and for what they ran. It tells people apart by their accounts, and a lead or an admin could invite themselves under a second address. Any admin can demote or disable another.
 
 ## The code
-Start with src/repair.stet for the data, src/permissions.stet for who may take each step, and src/rules.stet. The other files in src/ export what the screens in site/src/ call, and both sides use share/. `busy_week` in src/sample.tests fills a server for tests and screenshots.
+Start with src/repair.stet for the data, src/permissions.stet for who may take each step, and src/rules.stet. The other files in src/ export what the screens in site/src/ call, and both sides use share/, where sql_writes.stet finds the tables that a script changes. `busy_week` in src/sample.tests fills a server for tests and screenshots.
 
 The page uses Stet's data table, code view and field, diff view, dialogs, menus, toasts and relative times. It leaves out the combobox, since a table's name is filled in from the script, and tabs, since a lead should see the script, the counts and the history together.
 
