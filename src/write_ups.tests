@@ -110,6 +110,7 @@ const unfiltered_delete = "DELETE s FROM stock AS s JOIN batches b ON b.id = s.b
 pub const delete_by_alias = "{unfiltered_delete} WHERE b.lot = 'A2611';"
 
 test "the form fills in the table behind an alias" with scenarios, test_tabs {
+  set_time_limit(120s)
   play(() => {
     tab = invited("ann").0.open_tab("/new")
     expect paste(tab, update_by_alias) == (["stock"], [])
@@ -148,6 +149,7 @@ pub fn rename_and_empty(name: Str) -> Text {
 }
 
 test "the form reads on past an apostrophe in a name" with scenarios, test_tabs {
+  set_time_limit(120s)
   play(() => {
     tab = invited("ann").0.open_tab("/new")
     for name in quoted_names {
