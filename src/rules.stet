@@ -84,6 +84,24 @@ fn withdrawal_is_final(user_id: Str, rank: Int, was: Repair?, now: Repair) -> Bo
     or (now.start is none and withdrawal.by == user_id and is_author_or_lead(user_id, rank, now))
 }
 
+// An approval ends with an edit, or when a lead takes it back. It's never swapped for another.
+fn approval_stands(rank: Int, was: Repair, now: Repair) -> Bool {
+  if was.approval is none or now.approval == was.approval { return true }
+  now.approval is none and (now.plan != was.plan or rank >= Role.lead.rank())
+}
+
+fn start_stands(user_id: Str, rank: Int, was: Repair, now: Repair) -> Bool {
+  if was.start is none or now.start == was.start { return true }
+  now.start is none and now.run is none and is_author_or_lead(user_id, rank, now)
+}
+
+// A lead approves a trial that was already saved, so the two never change together.
+fn trial_stands(was: Repair, now: Repair) -> Bool {
+  if now.trial == was.trial { return true }
+  if now.trial is none { return now.plan != was.plan }
+  was.approval is none and now.approval is none
+}
+
 fn is_author_or_lead(user_id: Str, rank: Int, repair: Repair) -> Bool {
   user_id == repair.author_id or rank >= Role.lead.rank()
 }

@@ -140,6 +140,29 @@ pub State is saved_state.Stored {
     )
     proved require kept_withdrawals
 
+    by_lead_or_edit = repairs.all_changes(before.repairs, (_, was, now) => {
+      approval_stands(tx.role, was else return true, now else return true)
+    })
+
+    kept_approvals = tx.keeps_rule("only a lead or an edit ends an approval", by_lead_or_edit)
+    proved require kept_approvals
+
+    before_counts = repairs.all_changes(before.repairs, (_, was, now) => {
+      start_stands(tx.user_id, tx.role, was else return true, now else return true)
+    })
+
+    kept_starts =
+      tx.keeps_rule("the author or a lead calls off a run, before it's recorded", before_counts)
+    proved require kept_starts
+
+    by_edit_or_trial = repairs.all_changes(before.repairs, (_, was, now) => {
+      trial_stands(was else return true, now else return true)
+    })
+
+    kept_latest_trial =
+      tx.keeps_rule("a trial stands until an edit, or a new one before approval", by_edit_or_trial)
+    proved require kept_latest_trial
+
     is_logged = repairs.all_changes(before.repairs, (number, _, _) => {
       history.count_under(number) > before.history.count_under(number)
     })

@@ -118,8 +118,6 @@ test "an approved repair has a colleague's trial that matches" {
   for was in [written(), tried(rows: 4), tried(by: "ann"), Repair { ..written(), trial: spilled }] {
     expect saving("lena", [was], Repair { ..was, approval: approved().approval }) == rule
   }
-
-  expect saving("bo", [approved()], Repair { ..approved(), trial: tried(rows: 4).trial }) == rule
 }
 
 test "an edit cancels the trial and the approval" {
@@ -186,6 +184,40 @@ test "the author or a lead withdraws a repair, before its run and for good" {
   expect saving("ann", [started()], withdrawn(started(), "ann")) == rule
   expect saving("ann", [withdrawn(written(), "ann")], written()) == rule
   expect saving("ann", [withdrawn(approved(), "ann")], withdrawn(started(), "ann")) == rule
+}
+
+// The repair after an edit of its script, with no trial or approval.
+fn edited() -> Repair {
+  Repair { ..written(), plan: Plan { ..written().plan, version: 2, script: "SELECT 1" } }
+}
+
+test "only a lead or an edit ends an approval" {
+  rule = "only a lead or an edit ends an approval"
+  expect saving("lena", [approved()], tried()) is none
+  expect saving("ann", [approved()], edited()) is none
+  expect saving(each("ann", "bo"), [approved()], tried()) == rule
+  expect saving("ann", [approved()], Repair { ..tried(), title: "Another" }) == rule
+  expect saving("lena", [approved(by: "agata")], approved()) == rule
+}
+
+test "the author or a lead calls off a run, before it's recorded" {
+  rule = "the author or a lead calls off a run, before it's recorded"
+  expect saving(each("ann", "lena"), [started()], approved()) is none
+  expect saving("bo", [started()], approved()) == rule
+  expect saving("ann", [each(started(), ran())], Repair { ..ran(), start: none }) == rule
+  expect saving("ann", [started(by: "lena")], started()) == rule
+}
+
+test "a trial stands until an edit, or a new one before approval" {
+  rule = "a trial stands until an edit, or a new one before approval"
+  expect saving("bo", [tried(rows: 4)], tried()) is none
+  expect saving("ann", [tried()], edited()) is none
+  expect saving(each("ann", "bo", "lena"), [tried(rows: 4)], written()) == rule
+  expect saving("ann", [tried()], Repair { ..written(), title: "Another" }) == rule
+  expect saving("bo", [approved()], Repair { ..approved(), trial: tried(rows: 4).trial }) == rule
+  expect saving("lena", [approved()], tried(by: "lena")) == rule
+  expect saving("lena", [written()], Repair { ..approved(), trial: tried(by: "lena").trial })
+    == rule
 }
 
 test "nothing is run on its author's word alone" {
