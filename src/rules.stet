@@ -102,6 +102,30 @@ fn trial_stands(was: Repair, now: Repair) -> Bool {
   was.approval is none and now.approval is none
 }
 
+// Otherwise a table could be explained in advance, and its mismatch would never hold anything.
+fn explains_only_mismatches(was: Repair?, now: Repair) -> Bool {
+  run = now.run else return true
+  run.explanations.all((table, _) => {
+    was is some(earlier)
+      and (earlier.run?.explanations.has(table) == true or is_unexplained(earlier, table))
+  })
+}
+
+fn is_dated(time: Moment, was: Repair?, now: Repair) -> Bool {
+  explained = was?.run?.explanations else Map()
+  now.written_at == (was?.written_at else time)
+    and (now.trial is none or now.trial == was?.trial or now.trial?.at == time)
+    and is_stamped(time, was?.approval, now.approval)
+    and is_stamped(time, was?.start, now.start)
+    and is_stamped(time, was?.withdrawal, now.withdrawal)
+    and (now.run is none or now.run?.at == (was?.run?.at else time))
+    and (now.run?.explanations else Map()).all((table, it) => explained.has(table) or it.at == time)
+}
+
+fn is_stamped(time: Moment, was: Stamp?, now: Stamp?) -> Bool {
+  now is none or now == was or now?.at == time
+}
+
 fn is_author_or_lead(user_id: Str, rank: Int, repair: Repair) -> Bool {
   user_id == repair.author_id or rank >= Role.lead.rank()
 }

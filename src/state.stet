@@ -13,7 +13,7 @@ import ../share/counts { TableName }
 import ../share/stages { Stage }
 import ./events { Entry, Event }
 import ./permissions { Step }
-import ./repair { Hold, Plan, Repair }
+import ./repair { Hold, Plan, Repair, Stamp }
 import ./roles { Role }
 
 // A form shows the message that follows each `where`.
@@ -163,6 +163,20 @@ pub State is saved_state.Stored {
       tx.keeps_rule("a trial stands until an edit, or a new one before approval", by_edit_or_trial)
     proved require kept_latest_trial
 
+    had_mismatch = repairs.all_changes(before.repairs, (_, was, now) => {
+      explains_only_mismatches(was, now else return true)
+    })
+
+    kept_mismatches = tx.keeps_rule("only a recorded mismatch is explained", had_mismatch)
+    proved require kept_mismatches
+
+    is_timely = repairs.all_changes(before.repairs, (_, was, now) => {
+      is_dated(tx.now, was, now else return true)
+    })
+
+    kept_times = tx.keeps_rule("each step carries the time that it was saved", is_timely)
+    proved require kept_times
+
     is_logged = repairs.all_changes(before.repairs, (number, _, _) => {
       history.count_under(number) > before.history.count_under(number)
     })
@@ -176,6 +190,11 @@ pub State is saved_state.Stored {
 
     kept_history = tx.keeps_rule("the history is only added to, in one's own name", only_grows)
     proved require kept_history
+
+    // A job or a visitor has the id "", which would pass for anyone's colleague. This is only
+    // guarded, since the prover doesn't know that a signed-in caller's id is never "".
+    is_signed = history.all_changes(before.history, (_, _, _) => tx.user_id != "")
+    tx.guard_rule("only someone who is signed in takes a step", is_signed)
   }
 
   // These are true of every repair, so a release also tests them on the ones that it starts with.

@@ -1,7 +1,7 @@
 // These tests break each rule in `State.rules` on purpose. The mutations never do, so nothing else
 // would notice if a rule were weakened or removed.
 import ../share/counts { Rows, counts_of }
-import ./repair { Explanation, Plan, Prose, Run, Stamp, Trial }
+import ./repair { Explanation, Plan, Prose, Run, Trial }
 
 const epoch = Moment.epoch()
 
@@ -31,12 +31,19 @@ fn ran(by: Str = "ann", rows: Rows = 3) -> Repair {
 }
 
 fn explained(by: Str = "ann", text: Prose = "A late delivery.") -> Repair {
-  var repair = ran(rows: 4)
-  if edit repair.run is some(run) {
-    run.explanations["stock"] = Explanation { by, at: epoch, text }
-  }
+  with_explanation(ran(rows: 4), "stock", by: by, text: text)
+}
 
-  repair
+fn with_explanation(
+  repair: Repair,
+  table: TableName,
+  by: Str = "ann",
+  at: Moment = epoch,
+  text: Prose = "A late delivery.",
+) -> Repair {
+  var changed = repair
+  if edit changed.run is some(run) { run.explanations[table] = Explanation { by, at, text } }
+  changed
 }
 
 fn withdrawn(repair: Repair, by: Str) -> Repair {
@@ -220,6 +227,32 @@ test "a trial stands until an edit, or a new one before approval" {
     == rule
 }
 
+test "only a recorded mismatch is explained" {
+  rule = "only a recorded mismatch is explained"
+  expect saving("ann", [ran()], with_explanation(ran(), "stock")) == rule
+  expect saving("ann", [ran(rows: 4)], with_explanation(explained(), "prices")) == rule
+  expect saving("ann", [started()], explained()) == rule
+}
+
+test "each step carries the time that it was saved" {
+  rule = "each step carries the time that it was saved"
+  at = epoch + each(1ms, -1ms)
+  expect saving("ann", [], Repair { ..written(), written_at: at }) == rule
+  expect saving("ann", [Repair { ..written(), written_at: at }], written()) == rule
+
+  trial = tried().trial.map(it => Trial { ..it, at })
+  expect saving("bo", [written()], Repair { ..written(), trial }) == rule
+  expect saving("lena", [tried()], Repair { ..tried(), approval: Stamp { by: "lena", at } }) == rule
+
+  stamp = Stamp { by: "ann", at }
+  expect saving("ann", [approved()], Repair { ..approved(), start: stamp }) == rule
+  expect saving("ann", [written()], Repair { ..written(), withdrawal: stamp }) == rule
+
+  run = ran().run.map(it => Run { ..it, at })
+  expect saving("ann", [started()], Repair { ..started(), run }) == rule
+  expect saving("ann", [ran(rows: 4)], with_explanation(ran(rows: 4), "stock", at: at)) == rule
+}
+
 test "nothing is run on its author's word alone" {
   expect has_second_person(written()) and has_second_person(ran())
   expect not has_second_person(Repair { ..started(), approval: none })
@@ -239,4 +272,8 @@ test "the history is only added to, in one's own name" {
   expect broken_by("bo", [written()], db => db.history.put((1, 2), entry_by("ann"))) == rule
   expect broken_by("bo", [written()], db => db.history.put((1, 1), entry_by("bo"))) == rule
   expect broken_by("ann", [written()], db => db.history.remove((1, 1))) == rule
+}
+
+test "only someone who is signed in takes a step" {
+  expect saving("", [written()], tried(by: "")) == "only someone who is signed in takes a step"
 }
