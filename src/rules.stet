@@ -106,9 +106,12 @@ fn trial_stands(was: Repair, now: Repair) -> Bool {
 fn explains_only_mismatches(was: Repair?, now: Repair) -> Bool {
   run = now.run else return true
   run.explanations.all((table, _) => {
-    was is some(earlier)
-      and (earlier.run?.explanations.has(table) == true or is_unexplained(earlier, table))
+    was is some(earlier) and (is_explained(earlier, table) or is_unexplained(earlier, table))
   })
+}
+
+fn is_explained(repair: Repair, table: TableName) -> Bool {
+  repair.run is some(run) and run.explanations.has(table)
 }
 
 fn is_dated(time: Moment, was: Repair?, now: Repair) -> Bool {
@@ -133,10 +136,12 @@ fn is_author_or_lead(user_id: Str, rank: Int, repair: Repair) -> Bool {
 fn approval_is_backed(repair: Repair) -> Bool {
   if repair.approval is none { return true }
   trial = repair.trial else return false
-  expected = repair.plan.expected
-  trial.by != repair.author_id
-    and expected.all((table, rows) => (trial.counts.get(table) else 0) == rows)
-    and trial.counts.all((table, rows) => (expected.get(table) else 0) == rows)
+  trial.by != repair.author_id and are_expected(repair.plan, trial.counts)
+}
+
+fn are_expected(plan: Plan, counts: Counts) -> Bool {
+  plan.expected.all((table, rows) => (counts.get(table) else 0) == rows)
+    and counts.all((table, rows) => (plan.expected.get(table) else 0) == rows)
 }
 
 // This is the harm that the other rules are there to prevent, whatever the order of the steps.

@@ -1,6 +1,7 @@
 // What the server saves, and the rules that it follows. Rows are held in memory, and each change is
 // synced to a log on disk before the reply is sent.
 part access
+part history_rules
 part holds
 part rules
 
@@ -9,7 +10,7 @@ import server/backend { Tx, User }
 import server/members
 import server/saved_state
 import server/store
-import ../share/counts { TableName }
+import ../share/counts { Counts, TableName }
 import ../share/stages { Stage }
 import ./events { Entry, Event }
 import ./permissions { Step }
@@ -195,6 +196,22 @@ pub State is saved_state.Stored {
     // guarded, since the prover doesn't know that a signed-in caller's id is never "".
     is_signed = history.all_changes(before.history, (_, _, _) => tx.user_id != "")
     tx.guard_rule("only someone who is signed in takes a step", is_signed)
+
+    is_true = history.all_changes(before.history, ((number, position), _, entry) => {
+      before.history.count_under(number) < position <= history.count_under(number)
+        and repairs.get(number) is some(now)
+        and is_true_of(entry else return true, before.repairs.get(number), now)
+    })
+
+    kept_truth = tx.keeps_rule("an entry goes last in the history, and is true", is_true)
+    proved require kept_truth
+
+    is_told = repairs.all_changes(before.repairs, (number, was, now) => {
+      tells_all(added_events(before, after, number), was, now else return true)
+    })
+
+    kept_telling = tx.keeps_rule("each step has an entry of its own", is_told)
+    proved require kept_telling
   }
 
   // These are true of every repair, so a release also tests them on the ones that it starts with.

@@ -50,8 +50,8 @@ fn withdrawn(repair: Repair, by: Str) -> Repair {
   Repair { ..repair, withdrawal: Stamp { by, at: epoch } }
 }
 
-fn entry_by(user_id: Str) -> Entry {
-  Entry { by: user_id, at: epoch, event: :planned(written().plan) }
+fn entry_by(user_id: Str, event: Event = :commented("Hello")) -> Entry {
+  Entry { by: user_id, at: epoch, event }
 }
 
 // Returns the rule that this edit breaks, or none. Lena is a lead.
@@ -59,7 +59,7 @@ fn broken_by(user_id: Str, repairs: [Repair], make_edit: fn(edit State)) -> Text
   var before = State {}
   for i, repair in repairs {
     before.repairs.insert(i + 1, repair)
-    before.history.insert((i + 1, 1), entry_by(repair.author_id))
+    before.history.insert((i + 1, 1), entry_by(repair.author_id, event: :planned(repair.plan)))
   }
 
   role = if user_id == "lena" { Role.lead } else { Role.developer }
@@ -69,12 +69,41 @@ fn broken_by(user_id: Str, repairs: [Repair], make_edit: fn(edit State)) -> Text
   tx.broken_rule.map(error => "{error.text()}")
 }
 
-// The same for saving `changed` as repair 1, with an entry in its history.
-fn saving(user_id: Str, repairs: [Repair], changed: Repair) -> Text? {
+// The same for saving `changed` as repair 1, with these events in its history.
+fn telling(user_id: Str, repairs: [Repair], changed: Repair, events: [Event]) -> Text? {
   broken_by(user_id, repairs, db => {
     db.repairs.put(1, changed)
-    db.history.put((1, 2), entry_by(user_id))
+    for event in events {
+      db.history.put((1, db.history.count_under(1) + 1), entry_by(user_id, event: event))
+    }
   })
+}
+
+// The same with the event that fits the change.
+fn saving(user_id: Str, repairs: [Repair], changed: Repair) -> Text? {
+  telling(user_id, repairs, changed, [event_for(repairs.first(), changed)])
+}
+
+fn event_for(earlier: Repair?, now: Repair) -> Event {
+  was = earlier else return :planned(now.plan)
+  if now.plan != was.plan { return :planned(now.plan) }
+  if now.title != was.title { return :reworded(was.title, was.reason) }
+  if now.withdrawal != was.withdrawal { return :withdrawn("Why") }
+  if now.run is some(run) and now.run != was.run {
+    if run.explanations.get("stock") is some(it) { return :explained("stock", it.text) }
+    return :ran(run.counts, run.counts == now.plan.expected)
+  }
+
+  if now.start != was.start {
+    return if now.start is none { :called_off("Why") } else { :started }
+  }
+
+  if now.approval != was.approval {
+    return if now.approval is none { :approval_taken_back("Why") } else { :approved(1) }
+  }
+
+  trial = now.trial else return :commented("Hello")
+  :tried(trial, trial.counts == now.plan.expected)
 }
 
 test "only a lead can set someone else's name" {
@@ -276,4 +305,70 @@ test "the history is only added to, in one's own name" {
 
 test "only someone who is signed in takes a step" {
   expect saving("", [written()], tried(by: "")) == "only someone who is signed in takes a step"
+}
+
+// A fair change of each kind: who makes it, and the repair before and after.
+fn fair_changes() -> List<(Text, Repair, Repair)> {
+  [
+    ("ann", approved(), edited()),
+    ("ann", approved(), Repair { ..approved(), title: "Another" }),
+    ("bo", written(), tried()),
+    ("lena", tried(), approved()),
+    ("lena", approved(), tried()),
+    ("ann", approved(), started()),
+    ("ann", started(), approved()),
+    ("ann", started(), ran()),
+    ("ann", ran(rows: 4), explained()),
+    ("ann", written(), withdrawn(written(), "ann")),
+  ]
+}
+
+const entry_is_true = "an entry goes last in the history, and is true"
+
+test "no step is told of as well as the one that was taken" {
+  for i, (user_id, was, now) in fair_changes() {
+    expect saving(user_id, [was], now) is none
+    for j, (_, other_was, other_now) in fair_changes() {
+      events = [event_for(was, now), event_for(other_was, other_now)]
+      if i != j { expect telling(user_id, [was], now, events) == entry_is_true }
+    }
+  }
+}
+
+test "an entry's details are those that were saved" {
+  (trial, four) = (tried().trial else panic("it was tried"), counts_of([("stock", 4)]))
+  skipping = Repair { ..edited(), plan: Plan { ..edited().plan, version: 3 } }
+  untrue: List<(Text, Repair, Repair, Event)> = [
+    ("ann", written(), edited(), :planned(Plan { ..edited().plan, script: "SELECT 2" })),
+    ("ann", written(), skipping, :planned(skipping.plan)),
+    ("ann", written(), Repair { ..written(), title: "Another" }, :reworded("Another", "Negative")),
+    ("ann", written(), Repair { ..written(), reason: "Another" }, :reworded("Fix", "Another")),
+    ("bo", written(), tried(), :tried(trial, false)),
+    ("bo", written(), tried(rows: 4), :tried(trial, true)),
+    ("lena", tried(), tried(), :tried(trial, true)),
+    ("lena", tried(), approved(), :approved(2)),
+    ("ann", started(), ran(rows: 4), :ran(four, true)),
+    ("ann", started(), ran(), :ran(four, false)),
+    ("ann", ran(rows: 4), explained(), :explained("stock", "Something else.")),
+    ("ann", explained(), explained(), :explained("stock", "A late delivery.")),
+  ]
+
+  for (user_id, was, now, event) in untrue {
+    expect telling(user_id, [was], now, [event]) == entry_is_true
+  }
+
+  expect saving("ann", [], edited()) == entry_is_true
+  expect telling("ann", [], written(), [:planned(edited().plan)]) == entry_is_true
+}
+
+test "an entry goes last in the history of a repair that exists" {
+  key = each((1, 0), (1, 3), (2, 1))
+  expect broken_by("bo", [written()], db => db.history.put(key, entry_by("bo"))) == entry_is_true
+}
+
+test "each step has an entry of its own" {
+  for (user_id, was, now) in fair_changes() {
+    expect telling(user_id, [was], now, [:commented("Hello")])
+      == "each step has an entry of its own"
+  }
 }

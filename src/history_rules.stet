@@ -1,0 +1,65 @@
+// The history tells what happened to a repair, all of it and nothing else. Like those in
+// rules.stet, these tests share no code with the mutations.
+part of state
+
+// Whether an entry that a change adds is true of that change.
+fn is_true_of(entry: Entry, was: Repair?, now: Repair) -> Bool {
+  earlier = was else return entry.event is :planned(plan) and plan == now.plan and plan.version == 1
+
+  match entry.event {
+    :planned(plan) => plan == now.plan and plan.version == earlier.plan.version + 1
+    :reworded(title, reason) =>
+      title == earlier.title and reason == earlier.reason and is_reworded(earlier, now)
+    :tried(trial, agreed) => now.trial == trial
+      and trial.by == entry.by
+      and trial.at == entry.at
+      and agreed == are_expected(now.plan, trial.counts)
+    :approved(version) =>
+      earlier.approval is none and now.approval is not none and version == now.plan.version
+    :approval_taken_back(_) => is_taken_back(earlier, now)
+    :started => earlier.start is none and now.start is not none
+    :called_off(_) => earlier.start is not none and now.start is none
+    :ran(counts, agreed) =>
+      earlier.run is none and now.run?.counts == counts and agreed == are_expected(now.plan, counts)
+    :explained(table, text) =>
+      not is_explained(earlier, table) and now.run?.explanations.get(table)?.text == text
+    :withdrawn(_) => earlier.withdrawal is none and now.withdrawal is not none
+    :commented(_) => true
+  }
+}
+
+// Whether these events tell of every step that a change took.
+fn tells_all(events: [Event], was: Repair?, now: Repair) -> Bool {
+  earlier = was else return events.any(it => it is :planned(_))
+  (now.plan == earlier.plan or events.any(it => it is :planned(_)))
+    and (not is_reworded(earlier, now) or events.any(it => it is :reworded(_, _)))
+    and (now.trial is none or now.trial == earlier.trial or events.any(it => it is :tried(_, _)))
+    and (not is_new(earlier.approval, now.approval) or events.any(it => it is :approved(_)))
+    and (not is_taken_back(earlier, now) or events.any(it => it is :approval_taken_back(_)))
+    and (not is_new(earlier.start, now.start) or events.any(it => it is :started))
+    and (earlier.start is none or now.start is not none or events.any(it => it is :called_off(_)))
+    and (earlier.run is not none or now.run is none or events.any(it => it is :ran(_, _)))
+    and (not is_new(earlier.withdrawal, now.withdrawal) or events.any(it => it is :withdrawn(_)))
+    and (now.run?.explanations else Map()).all((table, explanation) => {
+      is_explained(earlier, table) or events.has(:explained(table, explanation.text))
+    })
+}
+
+// What a change added to the end of a repair's history.
+fn added_events(before: State, after: State, number: Int) -> List<Event> {
+  (old_size, new_size) = (before.history.count_under(number), after.history.count_under(number))
+  List
+    .filled_by(max(0, new_size - old_size), i => after.history.get((number, old_size + i + 1)))
+    .filter_map(entry => copy entry?.event)
+}
+
+fn is_new(was: Stamp?, now: Stamp?) -> Bool { now is not none and now != was }
+
+fn is_reworded(was: Repair, now: Repair) -> Bool {
+  now.title != was.title or now.reason != was.reason
+}
+
+// An approval that an edit cancels has no entry of its own.
+fn is_taken_back(was: Repair, now: Repair) -> Bool {
+  was.approval is not none and now.approval is none and now.plan == was.plan
+}
