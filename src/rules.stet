@@ -1,11 +1,21 @@
-// The rules in NOTES.md, each as a test of one repair before and after a change. They share no code
-// with the checks that the mutations make, so that one slip can't get past both.
+// The rules in NOTES.md, each as a test of one repair before and after a change. Apart from reading
+// a script, they share no code with the mutations' checks, so that one slip can't get past both.
 part of state
 
 fn is_written_by(user_id: Str, was: Repair?, now: Repair) -> Bool {
   earlier = was else return now.author_id == user_id
   is_same = earlier.title == now.title and earlier.reason == now.reason and earlier.plan == now.plan
   now.author_id == earlier.author_id and (is_same or now.author_id == user_id)
+}
+
+// A hold goes by the listed tables. A repair that was saved when fewer forms of script were known
+// can still take its other steps.
+fn lists_its_tables(was: Repair?, now: Repair) -> Bool {
+  if was is some(earlier) and earlier.plan == now.plan and not is_reworded(earlier, now) {
+    return true
+  }
+
+  sql_writes.tables(now.plan.script).all(table => now.plan.expected.has(table))
 }
 
 fn is_tried_by_colleague(user_id: Str, was: Repair?, now: Repair) -> Bool {

@@ -11,6 +11,7 @@ import server/members
 import server/saved_state
 import server/store
 import ../share/counts { Counts, TableName }
+import ../share/sql_writes
 import ../share/stages { Stage }
 import ./events { Entry, Event }
 import ./permissions { Step }
@@ -78,6 +79,13 @@ pub State is saved_state.Stored {
 
     kept_authors = tx.keeps_rule("only its author writes or edits a repair", by_author)
     proved require kept_authors
+
+    is_listed = repairs.all_changes(before.repairs, (_, was, now) => {
+      lists_its_tables(was, now else return true)
+    })
+
+    kept_lists = tx.keeps_rule("a write-up lists the tables found in its script", is_listed)
+    proved require kept_lists
 
     by_colleague = repairs.all_changes(before.repairs, (_, was, now) => {
       is_tried_by_colleague(tx.user_id, was, now else return true)

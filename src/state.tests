@@ -1,7 +1,7 @@
 // These tests break each rule in `State.rules` on purpose. The mutations never do, so nothing else
 // would notice if a rule were weakened or removed.
 import ../share/counts { Rows, counts_of }
-import ./repair { Explanation, Plan, Prose, Run, Trial }
+import ./repair { Explanation, Plan, Prose, Run, Script, Trial }
 
 const epoch = Moment.epoch()
 
@@ -122,6 +122,25 @@ test "only its author writes or edits a repair" {
   expect saving("ann", [], retitled) is none and saving("ann", [written()], retitled) is none
   expect saving("lena", [], retitled) == rule and saving("lena", [written()], retitled) == rule
   expect saving(each("ann", "bo"), [written()], Repair { ..written(), author_id: "bo" }) == rule
+}
+
+test "a write-up lists the tables found in its script" {
+  rule = "a write-up lists the tables found in its script"
+  script: Script = "DELETE FROM stock; DELETE FROM prices"
+  partial = Repair { ..written(), plan: Plan { ..written().plan, script } }
+  expect saving("ann", [], partial) == rule
+  expect saving("ann", [partial], Repair { ..partial, title: "Another" }) == rule
+  expect saving("ann", [written()], Repair { ..partial, plan: Plan { ..partial.plan, version: 2 } })
+    == rule
+
+  relisted = Plan { ..written().plan, version: 2, expected: counts_of([("prices", 3)]) }
+  expect saving("ann", [written()], Repair { ..written(), plan: relisted }) == rule
+
+  // One that's already saved can be tried, withdrawn or mended.
+  mended = Plan { version: 2, script, expected: counts_of([("stock", 3), ("prices", 0)]) }
+  expect saving("bo", [partial], Repair { ..partial, trial: tried().trial }) is none
+  expect saving("ann", [partial], withdrawn(partial, "ann")) is none
+  expect saving("ann", [partial], Repair { ..partial, plan: mended }) is none
 }
 
 test "a trial is entered by someone other than the author" {
