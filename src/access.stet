@@ -72,11 +72,23 @@ pub fn State.repair_as_seen(self, tx: Tx, seen: Seen<Revision>, step: Step) -> R
 
 // Saves a repair, and adds what happened to its history.
 pub fn State.save(edit self, tx: Tx, number: Int, take repair: Repair, take event: Event) {
+  proved require event is not (:tried(_, _) | :approved(_) | :started)
+
   @repairs.put(number, repair)
   @add_to_history(tx, number, event)
 }
 
-pub fn State.add_to_history(edit self, tx: Tx, number: Int, take event: Event) {
+// The same for the steps that vouch for a script. A claim in main.stet limits who calls this.
+pub fn State.sign_off(edit self, tx: Tx, number: Int, take repair: Repair, take event: Event) {
+  @repairs.put(number, repair)
+  @add_to_history(tx, number, event)
+}
+
+pub fn State.add_comment(edit self, tx: Tx, number: Int, take text: Prose) {
+  @add_to_history(tx, number, :commented(text))
+}
+
+fn State.add_to_history(edit self, tx: Tx, number: Int, take event: Event) {
   position = @history.count_under(number) + 1
   @history.insert((number, position), Entry { by: tx.user_id, at: tx.now, event })
 }

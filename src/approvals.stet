@@ -7,7 +7,7 @@ import ./state { Revision, State }
 export mutation approve(edit db: State, edit tx: Tx, seen: Seen<Revision>) {
   var repair = db.repair_as_seen(tx, seen, :approve)
   repair.approval = Stamp { by: tx.user_id, at: tx.now }
-  db.save(tx, seen.value.number, repair, :approved(repair.plan.version))
+  db.sign_off(tx, seen.value.number, repair, :approved(repair.plan.version))
 }
 
 // The trial stands, so the repair needs approval again.

@@ -5,5 +5,5 @@ import ./state { State }
 
 export mutation add(edit db: State, edit tx: Tx, number: Int, text: Prose) {
   _ = db.repair_for(tx, number, :comment)
-  db.add_to_history(tx, number, :commented(text))
+  db.add_comment(tx, number, text)
 }

@@ -63,3 +63,17 @@ fn is_reworded(was: Repair, now: Repair) -> Bool {
 fn is_taken_back(was: Repair, now: Repair) -> Bool {
   was.approval is not none and now.approval is none and now.plan == was.plan
 }
+
+// A repair's version stands for its script and counts, and the size of its history for all of it.
+// So a page only has to send those numbers back, to say what it showed.
+pub spec fn State.follows(self, earlier: State) -> Bool {
+  every number: Int {
+    if earlier.repairs.row(number) is some(was) {
+      (old_size, new_size) =
+        (earlier.history.count_in(:under(number)), @history.count_in(:under(number)))
+      @repairs.row(number) is some(now)
+        and (now.plan == was.plan or now.plan.version > was.plan.version)
+        and (new_size > old_size or (new_size == old_size and now == was))
+    }
+  }
+}

@@ -11,9 +11,16 @@ import server/config
 import server/earlier_pages
 import server/http
 import server/saved_state
+import ./approvals
+import ./as_shown
 import ./people
 import ./routes
+import ./runs
 import ./state { database }
+import ./trials
+
+// Only the mutations that as_shown.stet covers can save a trial, an approval or a start.
+claim never uses state.State.sign_off except [trials.record, approvals.approve, runs.start]
 
 fn main() {
   system.private_file_modes()  // so that this machine's other users can't read what it saves

@@ -11,7 +11,7 @@ import ./state { Revision, State }
 export mutation start(edit db: State, edit tx: Tx, seen: Seen<Revision>) {
   var repair = db.repair_as_seen(tx, seen, :start_run)
   repair.start = Stamp { by: tx.user_id, at: tx.now }
-  db.save(tx, seen.value.number, repair, :started)
+  db.sign_off(tx, seen.value.number, repair, :started)
 }
 
 // For a run that was started, but never reached the database or was rolled back.

@@ -15,7 +15,7 @@ import ../share/sql_writes
 import ../share/stages { Stage }
 import ./events { Entry, Event }
 import ./permissions { Step }
-import ./repair { Hold, Plan, Repair, Stamp }
+import ./repair { Hold, Plan, Prose, Repair, Stamp }
 import ./roles { Role }
 
 // A form shows the message that follows each `where`.
@@ -220,6 +220,9 @@ pub State is saved_state.Stored {
 
     kept_telling = tx.keeps_rule("each step has an entry of its own", is_told)
     proved require kept_telling
+
+    // The rules above imply this, and the proofs in as_shown.stet rest on it.
+    proved require tx.skips_proof or after.follows(before)
   }
 
   // These are true of every repair, so a release also tests them on the ones that it starts with.

@@ -1,7 +1,7 @@
 // These tests break each rule in `State.rules` on purpose. The mutations never do, so nothing else
 // would notice if a rule were weakened or removed.
 import ../share/counts { Rows, counts_of }
-import ./repair { Explanation, Plan, Prose, Run, Script, Trial }
+import ./repair { Explanation, Plan, Run, Script, Trial }
 
 const epoch = Moment.epoch()
 

@@ -32,5 +32,5 @@ export mutation record(
   }
 
   repair.trial = trial
-  db.save(tx, number, repair, :tried(trial, counts.agree(repair.plan.expected, trial.counts)))
+  db.sign_off(tx, number, repair, :tried(trial, counts.agree(repair.plan.expected, trial.counts)))
 }
