@@ -46,11 +46,30 @@ pub fn State.repair_to_edit(self, user: User, number: Int) -> Repair {
 }
 
 pub fn State.allowed_steps(self, user: User, repair: Repair) -> List<Step> {
+  claim every step: Step {
+    result.has(step)
+      == permissions.is_allowed(user.id, user.role, repair, @is_held(repair.plan), step)
+  }
+
   holds = @holds_on(repair.plan)
   Step.all.filter(step => permissions.refusal(user.id, user.role, repair, holds, step) is none)
 }
 
 // ## Changing
+
+// For claims in other modules.
+pub spec fn State.row(self, number: Int) -> Repair? { @repairs.row(number) }
+
+// The rules would all hold if every mutation refused, so each claims by these when it succeeds.
+pub spec fn State.permits(self, tx: Tx, number: Int, step: Step) -> Bool {
+  @repairs.row(number) is some(repair)
+    and permissions.is_allowed(tx.user_id, tx.role, repair, @is_held(repair.plan), step)
+}
+
+pub spec fn State.permits_as_seen(self, tx: Tx, seen: Seen<Revision>, step: Step) -> Bool {
+  @permits(tx, seen.value.number, step)
+    and seen.value.history_size == @history.count_in(:under(seen.value.number))
+}
 
 // Returns the repair if the caller may take this step now. Otherwise the page shows why they can't.
 pub fn State.repair_for(self, tx: Tx, number: Int, step: Step) -> Repair {

@@ -5,6 +5,8 @@ import ./repair { Prose, Stamp }
 import ./state { Revision, State }
 
 export mutation approve(edit db: State, edit tx: Tx, seen: Seen<Revision>) {
+  claim succeeds == (old db).permits_as_seen(old tx, seen, :approve)
+
   var repair = db.repair_as_seen(tx, seen, :approve)
   repair.approval = Stamp { by: tx.user_id, at: tx.now }
   db.sign_off(tx, seen.value.number, repair, :approved(repair.plan.version))
@@ -12,6 +14,8 @@ export mutation approve(edit db: State, edit tx: Tx, seen: Seen<Revision>) {
 
 // The trial stands, so the repair needs approval again.
 export mutation take_back(edit db: State, edit tx: Tx, seen: Seen<Revision>, reason: Prose) {
+  claim succeeds == (old db).permits_as_seen(old tx, seen, :take_back_approval)
+
   var repair = db.repair_as_seen(tx, seen, :take_back_approval)
   repair.approval = none
   db.save(tx, seen.value.number, repair, :approval_taken_back(reason))

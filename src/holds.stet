@@ -18,11 +18,15 @@ fn State.all_holds(self) -> List<Hold> {
 
 // The holds on the tables that this plan touches.
 fn State.holds_on(self, plan: Plan) -> List<Hold> {
-  claim result.is_empty() == every number: Int {
+  claim result.is_empty() == not @is_held(plan)
+
+  @all_holds().filter(hold => plan.expected.has(hold.table))
+}
+
+spec fn State.is_held(self, plan: Plan) -> Bool {
+  not every number: Int {
     if @repairs.row(number) is some(other) {
       plan.expected.all((table, _) => not is_unexplained(other, table))
     }
   }
-
-  @all_holds().filter(hold => plan.expected.has(hold.table))
 }

@@ -21,13 +21,7 @@ pub type Step =
 // repair's tables.
 pub fn refusal(user_id: Str, rank: Int, repair: Repair, holds: [Hold], step: Step) -> Text? {
   // The saved rules would all hold if every step were refused, so this claims when one is allowed.
-  claim if step is :approve {
-    (result is none)
-      == (rank >= Role.lead.rank()
-        and user_id != repair.author_id
-        and holds.is_empty()
-        and awaits_approval(repair))
-  }
+  claim (result is none) == is_allowed(user_id, rank, repair, not holds.is_empty(), step)
 
   // Nothing keeps the author from saying what a run really did, not even a hold.
   claim if step is :record_run
@@ -53,14 +47,28 @@ pub fn refusal(user_id: Str, rank: Int, repair: Repair, holds: [Hold], step: Ste
   none
 }
 
-spec fn awaits_approval(repair: Repair) -> Bool {
-  repair.approval is none
-    and repair.start is none
-    and repair.run is none
-    and repair.withdrawal is none
-    and repair.trial is some(trial)
+// NOTES.md's table and rules, in terms of what's saved and not of a repair's stage.
+pub spec fn is_allowed(user_id: Str, rank: Int, repair: Repair, is_held: Bool, step: Step) -> Bool {
+  (is_author, is_lead) = (user_id == repair.author_id, rank >= Role.lead.rank())
+  is_open = repair.run is none and repair.withdrawal is none
+  is_pending = is_open and repair.start is none
+  is_approved = repair.approval is not none
+  is_confirmed = repair.trial is some(trial)
     and trial.by != repair.author_id
     and counts.agree(repair.plan.expected, trial.counts)
+
+  match step {
+    :revise => is_author and is_pending
+    :record_trial => not is_author and is_pending and not is_approved
+    :approve =>
+      is_lead and not is_author and is_pending and is_confirmed and not is_approved and not is_held
+    :take_back_approval => is_lead and is_pending and is_approved
+    :start_run => is_author and is_pending and is_approved and not is_held
+    :call_off_run | :record_run => (is_author or is_lead) and is_open and repair.start is not none
+    :explain => (is_author or is_lead) and not repair.unexplained().is_empty()
+    :withdraw => (is_author or is_lead) and is_pending
+    :comment => true
+  }
 }
 
 // In both tables, the first row that matches wins.

@@ -9,6 +9,8 @@ import ./state { Revision, State }
 // This comes before the script is run. From here on the repair can't be edited, so a bad run can't
 // be hidden by changing what it was expected to do.
 export mutation start(edit db: State, edit tx: Tx, seen: Seen<Revision>) {
+  claim succeeds == (old db).permits_as_seen(old tx, seen, :start_run)
+
   var repair = db.repair_as_seen(tx, seen, :start_run)
   repair.start = Stamp { by: tx.user_id, at: tx.now }
   db.sign_off(tx, seen.value.number, repair, :started)
@@ -16,6 +18,8 @@ export mutation start(edit db: State, edit tx: Tx, seen: Seen<Revision>) {
 
 // For a run that was started, but never reached the database or was rolled back.
 export mutation call_off(edit db: State, edit tx: Tx, seen: Seen<Revision>, reason: Prose) {
+  claim succeeds == (old db).permits_as_seen(old tx, seen, :call_off_run)
+
   var repair = db.repair_as_seen(tx, seen, :call_off_run)
   repair.start = none
   db.save(tx, seen.value.number, repair, :called_off(reason))
@@ -30,6 +34,11 @@ export mutation record(edit db: State, edit tx: Tx, seen: Seen<Revision>, lines:
 
 // A run's counts never change, so this can't be sent from a screen that shows other ones.
 export mutation explain(edit db: State, edit tx: Tx, number: Int, table: TableName, text: Prose) {
+  claim succeeds
+    == ((old db).permits(old tx, number, :explain)
+      and (old db).row(number) is some(was)
+      and was.unexplained().has(table))
+
   var repair = db.repair_for(tx, number, :explain)
   if not repair.unexplained().has(table) {
     fail calls.invalid("{table} has no mismatch left to explain.")

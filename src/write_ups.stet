@@ -50,6 +50,8 @@ export mutation revise(edit db: State, edit tx: Tx, number: Int, change: Edit<Wr
 
 // The repair stays in the log, and nothing more can be done with it.
 export mutation withdraw(edit db: State, edit tx: Tx, seen: Seen<Revision>, reason: Prose) {
+  claim succeeds == (old db).permits_as_seen(old tx, seen, :withdraw)
+
   var repair = db.repair_as_seen(tx, seen, :withdraw)
   repair.withdrawal = Stamp { by: tx.user_id, at: tx.now }
   db.save(tx, seen.value.number, repair, :withdrawn(reason))
