@@ -29,7 +29,7 @@ fn is_true_of(entry: Entry, was: Repair?, now: Repair) -> Bool {
 }
 
 // Whether these events tell of every step that a change took.
-fn tells_all(events: [Event], was: Repair?, now: Repair) -> Bool {
+fn tells_all(events: Added, was: Repair?, now: Repair) -> Bool {
   earlier = was else return events.any(it => it is :planned(_))
   (now.plan == earlier.plan or events.any(it => it is :planned(_)))
     and (not is_reworded(earlier, now) or events.any(it => it is :reworded(_, _)))
@@ -41,16 +41,24 @@ fn tells_all(events: [Event], was: Repair?, now: Repair) -> Bool {
     and (earlier.run is not none or now.run is none or events.any(it => it is :ran(_, _)))
     and (not is_new(earlier.withdrawal, now.withdrawal) or events.any(it => it is :withdrawn(_)))
     and (now.run?.explanations else Map()).all((table, explanation) => {
-      is_explained(earlier, table) or events.has(:explained(table, explanation.text))
+      is_explained(earlier, table) or events.any(it => it == :explained(table, explanation.text))
     })
 }
 
-// What a change added to the end of a repair's history.
-fn added_events(before: State, after: State, number: Int) -> List<Event> {
-  (old_size, new_size) = (before.history.count_under(number), after.history.count_under(number))
-  List
-    .filled_by(max(0, new_size - old_size), i => after.history.get((number, old_size + i + 1)))
-    .filter_map(entry => copy entry?.event)
+// What a change added to the end of a repair's history. One change takes at most two steps, as an
+// edit of both the title and the script does. The proof is far quicker with these than with a list.
+data Added { first: Entry?, second: Entry? }
+
+fn added_events(before: State, after: State, number: Int) -> Added {
+  old_size = before.history.count_under(number)
+  Added {
+    first: after.history.get((number, old_size + 1)),
+    second: after.history.get((number, old_size + 2)),
+  }
+}
+
+fn Added.any(self, is_wanted: fn(Event) -> Bool) -> Bool {
+  (@first is some(one) and is_wanted(one.event)) or (@second is some(two) and is_wanted(two.event))
 }
 
 fn is_new(was: Stamp?, now: Stamp?) -> Bool { now is not none and now != was }

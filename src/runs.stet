@@ -26,6 +26,15 @@ export mutation call_off(edit db: State, edit tx: Tx, seen: Seen<Revision>, reas
 }
 
 export mutation record(edit db: State, edit tx: Tx, seen: Seen<Revision>, lines: List<CountLine>) {
+  claim if succeeds {
+    db.row(seen.value.number)?.run is some(saved) and count_lines.are_typed(saved.counts, lines)
+  }
+
+  claim if (old db).permits_as_seen(old tx, seen, :record_run)
+      and count_lines.read_results never failed {
+    succeeds
+  }
+
   var repair = db.repair_as_seen(tx, seen, :record_run)
   changed = count_lines.read_results(lines, repair.plan.expected)
   repair.run = Run { by: tx.user_id, at: tx.now, counts: changed }

@@ -17,6 +17,16 @@ export mutation record(
   lines: List<CountLine>,
   place: Place,
 ) {
+  claim if succeeds {
+    db.row(seen.value.number)?.trial is some(saved) and count_lines.are_typed(saved.counts, lines)
+  }
+
+  claim if (old db).permits(old tx, seen.value.number, :record_trial)
+      and (old db).row(seen.value.number)?.plan.version == seen.value.version
+      and count_lines.read_results never failed {
+    succeeds
+  }
+
   number = seen.value.number
   var repair = db.repair_for(tx, number, :record_trial)
   seen.check_unchanged(

@@ -12,6 +12,12 @@ pub data WriteUp { title: Title, reason: Prose, script: Text, lines: List<CountL
 
 // Returns the new repair's number.
 export mutation add(edit db: State, edit tx: Tx, write_up: WriteUp) -> Int {
+  claim if succeeds {
+    db.row(result) is some(saved)
+      and saved.plan.script == write_up.script
+      and count_lines.are_typed(saved.plan.expected, write_up.lines)
+  }
+
   db.add_repair(tx, Repair {
     author_id: tx.user_id,
     written_at: tx.now,
@@ -27,6 +33,14 @@ export query one(user: User, db: State, number: Int) -> WriteUp {
 }
 
 export mutation revise(edit db: State, edit tx: Tx, number: Int, change: Edit<WriteUp>) -> WriteUp {
+  claim if succeeds {
+    db.row(number) is some(saved)
+      and any Edit<WriteUp>.over(_, _, _) returned typed {
+        saved.plan.script == typed.script
+          and count_lines.are_typed(saved.plan.expected, typed.lines)
+      }
+  }
+
   var repair = db.repair_for(tx, number, :revise)
   write_up = change.over(write_up_of(repair))
   plan = plan_of(write_up)
@@ -63,6 +77,10 @@ fn write_up_of(repair: Repair) -> WriteUp {
 }
 
 fn plan_of(write_up: WriteUp) -> Plan {
+  claim if succeeds {
+    result.script == write_up.script and count_lines.are_typed(result.expected, write_up.lines)
+  }
+
   script = Script.of(write_up.script)
     else fail calls.invalid("Paste a script of up to 200 KB.", field: "script")
   expected = count_lines.read(write_up.lines)
