@@ -1,153 +1,306 @@
 // Plays random steps against the real server, and against a plain model of NOTES.md that shares no
-// code with it. The two have to accept the same steps, and the page has to be offered just those.
+// code with it. The two have to accept the same steps, the page has to be offered just those, and
+// both have to end up with the same repairs and the same holds.
+import calls { Edit, Seen }
 import server/scenarios { TestClient }
-import ./approvals { approve_by, latest, team }
+import ../share/counts { Counts, Rows, TableName }
+import ./account { signed_in }
+import ./approvals
 import ./comments
+import ./count_lines { CountLine }
+import ./desk
 import ./main { play }
+import ./people { invited }
+import ./repair { Title }
 import ./repairs
-import ./runs { record_by, start_by }
-import ./trials { try_out }
-import ./write_ups { edit_script, touching }
+import ./runs
+import ./state { Revision }
+import ./trials { Version }
+import ./write_ups { WriteUp }
 
-// Ann (0) and Bo (1) are developers, and Lena (2) is a lead.
-type Person = Int where 0 <= it <= 2
+// Ann and Bo are developers, Lena and Lars are leads, and Agata is the admin.
+type Person = ann | bo | lena | lars | agata
+type Table = stock | batches | prices
 type Position = Int where 0 <= it <= 3
+type Few = Rows where it <= 2
+type Tally = Map<Table, Rows>
 
-// Random steps alone would seldom get as far as a run, so `advance` takes the next one properly.
-data Move { repair: Position, advance: Position, person: Person, step: Step, counts_match: Bool }
+// `list` changes a table's count or adds the table, and `unlist` drops it unless it's the only one.
+type Rewrite = title | script | list | unlist
+
+data Move {
+  repair: Position,
+  // Random steps would seldom get to a run, so this many proper ones come first.
+  advance: Position,
+  person: Person,
+  step: Step,
+  table: Table,  // the one to explain, or to edit
+  rewrite: Rewrite,
+  slips: [Few?; 3],  // for each table, a count to enter in place of the expected one
+  is_stale: Bool,    // whether it's sent from the screen that they last had
+  swaps_role: Bool,  // whether Lars is first demoted, or promoted again
+}
 
 data Model {
   author: Person,
-  table: Text,
-  trial_matches: Bool? = none,
-  is_approved: Bool = false,
+  expected: Tally,
+  wording: Int = 0,
+  script: Int = 0,
+  version: Int = 1,
+  steps_taken: Int = 1,
+  trial: (Person, Tally)? = none,
+  approver: Person? = none,
   is_started: Bool = false,
-  is_run: Bool = false,
-  is_unexplained: Bool = false,
+  run: Tally? = none,
+  explained: List<Table> = [],
   is_withdrawn: Bool = false,
 }
 
-fn allows(all: [Model], it: Model, person: Person, step: Step) -> Bool {
-  (is_author, is_lead) = (person == it.author, person == 2)
-  is_pending = not (it.is_started or it.is_withdrawn)
-  is_held = all.any(other => other.is_unexplained and other.table == it.table)
+fn Model.differing(self, got: Tally) -> List<Table> {
+  Table.all.filter(table => (got.get(table) else 0) != (@expected.get(table) else 0))
+}
+
+fn Model.held(self) -> List<Table> {
+  @differing(@run else return []).filter(table => not @explained.has(table))
+}
+
+fn Model.is_confirmed(self) -> Bool { @trial is some((_, got)) and @differing(got).is_empty() }
+
+fn Model.entered(self, slips: [Few?]) -> Tally {
+  var got = copy @expected
+  for table in Table.all {
+    if slips[Int(table)] is some(rows) { got[table] = rows }
+  }
+
+  got
+}
+
+fn Model.apply(edit self, move: Move) {
+  match move.step {
+    :revise => if not @rewrite(move) { return }
+    :record_trial => @trial = (move.person, @entered(move.slips))
+    :approve => @approver = move.person
+    :take_back_approval => @approver = none
+    :start_run | :call_off_run => @is_started = move.step is :start_run
+    :record_run => @run = @entered(move.slips)
+    :explain => @explained.push(move.table)
+    :withdraw => @is_withdrawn = true
+    :comment => {}
+  }
+
+  @steps_taken += 1
+}
+
+// Returns whether anything changed.
+fn Model.rewrite(edit self, move: Move) -> Bool {
+  was = copy self
+  match move.rewrite {
+    :title => @wording += 1
+    :script => @script += 1
+    :list => @expected[move.table] = move.slips[0] else 1
+    :unlist => if @expected.size > 1 { @expected.retain((table, _) => table != move.table) }
+  }
+
+  if @script != was.script or @expected != was.expected {
+    self = Model { ..self, version: @version + 1, trial: none, approver: none }
+  }
+
+  self != was
+}
+
+fn Model.write_up(self) -> WriteUp {
+  WriteUp {
+    title: Title("Wording {@wording}"),
+    reason: "Why",
+    script: "SELECT {@script}",
+    lines: lines_of(@expected),
+  }
+}
+
+fn lines_of(tally: Tally) -> List<CountLine> {
+  tally.map((table, rows) => CountLine { table: table.name, rows })
+}
+
+fn counts_of(tally: Tally) -> Counts {
+  Map.of(lines_of(tally), line => (TableName(line.table), line.rows))
+}
+
+// The step that takes a repair toward its run, by someone who may take it.
+fn Model.next_move(self, like: Move) -> Move {
+  move = Move { ..like, is_stale: false }
+  if @is_started { return Move { ..move, person: @author, step: :record_run } }
+  if @approver is not none { return Move { ..move, person: @author, step: :start_run } }
+  if @is_confirmed() {
+    return Move { ..move, person: if @author is :lena { :agata } else { :lena }, step: :approve }
+  }
+
+  colleague: Person = if @author is :ann { :bo } else { :ann }
+  Move { ..move, person: colleague, step: :record_trial, slips: [none; 3] }
+}
+
+type World {
+  clients: List<TestClient>,
+  lars_id: Text,
+  is_lars_lead: Bool = true,
+  models: List<Model> = [],
+
+  // Each person's last screen of each repair, and the model as it was then.
+  screens: Map<(Person, Position), (repairs.Detail, Model)> = Map(),
+}
+
+fn World.allows(self, it: Model, person: Person, step: Step) -> Bool {
+  is_author = person == it.author
+  is_lead = person is :lena | :agata or (person is :lars and @is_lars_lead)
+  (is_pending, is_approved) = (not (it.is_started or it.is_withdrawn), it.approver is not none)
+  is_held = @models.any(other => other.held().any(table => it.expected.has(table)))
   match step {
     :revise => is_author and is_pending
-    :record_trial => not is_author and is_pending and not it.is_approved
+    :record_trial => not is_author and is_pending and not is_approved
     :approve => is_lead
       and not is_author
       and is_pending
-      and not it.is_approved
-      and it.trial_matches == true
+      and not is_approved
+      and it.is_confirmed()
       and not is_held
-    :take_back_approval => is_lead and is_pending and it.is_approved
-    :start_run => is_author and is_pending and it.is_approved and not is_held
-    :call_off_run | :record_run => (is_author or is_lead) and it.is_started and not it.is_run
-    :explain => (is_author or is_lead) and it.is_unexplained
+    :take_back_approval => is_lead and is_pending and is_approved
+    :start_run => is_author and is_pending and is_approved and not is_held
+    :call_off_run | :record_run => (is_author or is_lead) and it.is_started and it.run is none
+    :explain => (is_author or is_lead) and not it.held().is_empty()
     :withdraw => (is_author or is_lead) and is_pending
     :comment => true
   }
 }
 
-fn Model.apply(edit self, step: Step, counts_match: Bool) {
-  match step {
-    :revise => self = Model { author: @author, table: @table }
-    :record_trial => @trial_matches = counts_match
-    :approve | :take_back_approval => @is_approved = step is :approve
-    :start_run | :call_off_run => @is_started = step is :start_run
-    :record_run => self = Model { ..self, is_run: true, is_unexplained: not counts_match }
-    :explain => @is_unexplained = false
-    :withdraw => @is_withdrawn = true
-    :comment => {}
+// Why the model refuses a move, or none if it doesn't.
+fn World.refusal(self, move: Move, seen: Model) -> Text? {
+  it = @models[move.repair]
+  if not @allows(it, move.person, move.step) { return "forbidden" }
+  if move.step is :explain and not it.held().has(move.table) { return "invalid" }
+
+  is_current = match move.step {
+    :revise => seen.write_up() == it.write_up()
+    :record_trial => seen.version == it.version
+    :explain | :comment => true
+    else => seen.steps_taken == it.steps_taken
   }
+
+  if is_current { none } else { "changed_elsewhere" }
 }
 
-fn Model.next_step(self) -> (Person, Step) {
-  if @is_started { return (@author, :record_run) }
-  if @is_approved { return (@author, :start_run) }
-  if @trial_matches == true {
-    (2, :approve)
-  } else {
-    (if @author == 0 { 1 } else { 0 }, :record_trial)
-  }
-}
-
-fn send(member: TestClient, number: Int, table: Text, step: Step, counts_match: Bool) {
-  seen = latest(member, number)
-  match step {
-    :revise => edit_script(member, number, "SELECT {seen.value.history_size}")
-    :record_trial => try_out(member, number, [(table, if counts_match { 1 } else { 2 })])
-    :approve => approve_by(member, number)
-    :take_back_approval => member.send(Server.approvals.take_back(seen, "Why"))
-    :start_run => start_by(member, number)
-    :call_off_run => member.send(Server.runs.call_off(seen, "Why"))
-    :record_run => record_by(member, number, [(table, if counts_match { 1 } else { 0 })])
-    :explain => member.send(
-      Server.runs.explain(number, if table == "stock" { "stock" } else { "prices" }, "Why")
+fn send(member: TestClient, move: Move, shown: repairs.Detail, model: Model) {
+  (number, seen, lines) =
+    (shown.number, Seen.of(shown.revision), lines_of(model.entered(move.slips)))
+  match move.step {
+    :revise => {
+      var edited = copy model
+      _ = edited.rewrite(move)
+      _ = member.send(Server.write_ups.revise(number, Edit.of(model.write_up(), edited.write_up())))
+    }
+    :record_trial => member.send(
+      Server.trials.record(Seen.of(Version { number, version: shown.version }), lines, "Staging")
     )
+    :approve => member.send(Server.approvals.approve(seen))
+    :take_back_approval => member.send(Server.approvals.take_back(seen, "Why"))
+    :start_run => member.send(Server.runs.start(seen))
+    :call_off_run => member.send(Server.runs.call_off(seen, "Why"))
+    :record_run => member.send(Server.runs.record(seen, lines))
+    :explain => member.send(Server.runs.explain(number, TableName(move.table.name), "Why"))
     :withdraw => member.send(Server.write_ups.withdraw(seen, "Why"))
     :comment => member.send(Server.comments.add(number, "Hello"))
   }
 }
 
-fn take_step(
-  people: [TestClient],
-  edit models: List<Model>,
-  at: Position,
-  person: Person,
-  step: Step,
-  counts_match: Bool,
-) {
-  is_allowed = allows(models, models[at], person, step)
-  expect people[person].send(Server.repairs.one(at + 1)).allowed.has(step) == is_allowed
-  if is_allowed {
-    send(people[person], at + 1, models[at].table, step, counts_match)
-    models[at].apply(step, counts_match)
-  } else {
-    expect send(people[person], at + 1, models[at].table, step, counts_match) fails e
-      and e.kind is :forbidden
+// Opens a repair's page, which has to agree with the model.
+fn World.look(edit self, person: Person, at: Position) {
+  (shown, it) = (@clients[Int(person)].send(Server.repairs.one(at + 1)), copy @models[at])
+  expect shown.allowed == Step.all.filter(step => @allows(it, person, step))
+  expect (shown.title, shown.script) == ("Wording {it.wording}", "SELECT {it.script}")
+  expect shown.version == it.version and shown.expected == counts_of(it.expected)
+  expect shown.trial.map(trial => (trial.by.name.lower_ascii(), copy trial.counts))
+    == it.trial.map(((by, got)) => (Text(by.name), counts_of(got)))
+  expect shown.approval?.name.lower_ascii() == it.approver.map(by => Text(by.name))
+  expect shown.run?.counts == it.run.map(got => counts_of(got))
+  @screens[(person, at)] = (shown, it)
+}
+
+fn World.take(edit self, move: Move) {
+  if not move.is_stale { @look(move.person, move.repair) }
+  (shown, seen) = copy @screens[(move.person, move.repair)]
+  var refused: Text? = none
+  _ = send(@clients[Int(move.person)], move, shown, seen) catch e {
+    refused = if e.code == "changed_elsewhere" { e.code } else { e.kind.name }
   }
+
+  expect refused == @refusal(move, seen)
+  if refused is none { @models[move.repair].apply(move) }
+
+  holds = @clients[0].send(Server.desk.show()).holds.map(hold => "{hold.number} {hold.table}")
+  var held = List<Text>()
+  for i, model in @models {
+    held.append(model.held().map(table => "{i + 1} {table.name}"))
+  }
+
+  expect holds.sorted() == held.sorted()
+}
+
+fn World.play(edit self, move: Move) {
+  if move.swaps_role {
+    @is_lars_lead = not @is_lars_lead
+    role: Role = if @is_lars_lead { :lead } else { :developer }
+    @clients[Int(Person.agata)].send(Server.people.set_role(@lars_id, role))
+  }
+
+  if not @screens.has((move.person, move.repair)) { @look(move.person, move.repair) }
+  for _ in 0..move.advance { @take(@models[move.repair].next_move(move)) }
+  @take(move)
+}
+
+// The repairs overlap in different ways, and one lists a table with 0 rows.
+fn new_world() -> World {
+  (lars, lars_id) = invited("lars", :lead)
+  var world = World {
+    clients: [
+      invited("ann").0,
+      invited("bo").0,
+      invited("lena", :lead).0,
+      lars,
+      signed_in("admin"),
+    ],
+    lars_id,
+  }
+
+  listings: List<(Person, List<(Table, Rows)>)> = [
+    (:ann, [(:stock, 1), (:batches, 2), (:prices, 1)]),
+    (:bo, [(:prices, 1), (:stock, 0)]),
+    (:lena, [(:prices, 2), (:batches, 1)]),
+    (:lars, [(:stock, 1)]),
+  ]
+
+  for (author, listed) in listings {
+    model = Model { author, expected: Map.of(listed, pair => pair) }
+    _ = world.clients[Int(author)].send(Server.write_ups.add(model.write_up()))
+    world.models.push(model)
+  }
+
+  world
 }
 
 test "the server allows just what a plain model of the rules does" (moves: [Move; 16])
     with scenarios {
   set_time_limit(3m)
   play(() => {
-    (ann, bo, lena) = team()
-    people = [ann, bo, lena]
-    var models: List<Model> = [
-      Model { author: 0, table: "stock" },
-      Model { author: 1, table: "stock" },
-      Model { author: 2, table: "stock" },
-      Model { author: 0, table: "prices" },
-    ]
-    for model in models {
-      _ = people[model.author].send(Server.write_ups.add(touching(model.table)))
-    }
+    var world = new_world()
 
-    // The first repair ends in a mismatch while the second is approved, so a hold is always in
-    // play.
+    // The first repair ends in a mismatch in stock while the second is approved, so a hold is
+    // always in play.
+    opening = Move { ..moves[0], slips: [some(2), none, none] }
     for (at, steps) in [(Position(1), 2), (Position(0), 4)] {
       for _ in 0..steps {
-        (person, step) = models[at].next_step()
-        take_step(people, edit models, at, person, step, step is :record_trial)
+        world.take(world.models[at].next_move(Move { ..opening, repair: at }))
       }
     }
 
-    for move in moves {
-      for _ in 0..move.advance {
-        (person, step) = models[move.repair].next_step()
-        take_step(
-          people,
-          edit models,
-          move.repair,
-          person,
-          step,
-          move.counts_match or step is :record_trial,
-        )
-      }
-
-      take_step(people, edit models, move.repair, move.person, move.step, move.counts_match)
-    }
+    for move in moves { world.play(move) }
+    for at in 0..=3 { world.look(:lena, Position(at)) }
   })
 }
