@@ -14,9 +14,15 @@ pub const max_tables = 50
 
 // Holds go by name, so `Stock`, `"stock"` and `public.stock` all have to be the same table.
 pub fn table_name(typed: Str) -> TableName? {
-  parts = unicode.trim(unicode.name_key(typed)).split('.').list().map(part => unquoted(part))
-  if not parts.all(part => is_plain_name(part)) { return none }
-  TableName.of(try parts.last())
+  var parts = unicode.name_key(typed).split('.').list().map(part => Text(unicode.trim(part)))
+  name = unquoted(try parts.pop())
+  if is_plain_name(name) and parts.all(part => is_schema(part)) { TableName.of(name) } else { none }
+}
+
+// A schema may have spaces if it's quoted, and SQL Server leaves it out in `shop..stock`.
+fn is_schema(part: Str) -> Bool {
+  name = unquoted(part)
+  part.is_empty() or is_plain_name(if name == part { name } else { name.replace(" ", "_") })
 }
 
 fn unquoted(name: Str) -> Text { unicode.trim_where(name, c => c is '"' | '`' | '[' | ']') }

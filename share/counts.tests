@@ -1,5 +1,13 @@
 test "a table has one name, however it's spelled" {
-  typed = each("stock", " Stock ", `"STOCK"`, "`stock`", "public.stock", "[dbo].[Stock]")
+  typed = each(
+    "stock",
+    " Stock ",
+    `"STOCK"`,
+    "`stock`",
+    "public.stock",
+    "[dbo].[Stock]",
+    `"main shop" . stock`,
+  )
   expect table_name(typed) == "stock"
 }
 
@@ -11,6 +19,7 @@ test "Polish letters match in either case, and however they're encoded" {
 
 test "what isn't one table's name is refused" {
   expect table_name(each("", " ", "stock, products", "stock s", "public.", "stock;")) is none
+  expect table_name(each("stock public.prices", `"stock", "public".prices`, `"on hand"`)) is none
 }
 
 test "a saved name reads as itself" (typed: Text) {

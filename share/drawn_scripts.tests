@@ -5,6 +5,15 @@ type Few<T> = List<T> where it.size <= 6
 
 type Table = stock | batches | prices | products
 type Spelling = plain | upper | quoted | bracketed
+
+table Schema | sql: Str {
+  absent     | ""
+  plain      | "dbo."
+  spaced     | "dbo . "
+  quoted     | `"main shop".`
+  bracketed  | "[main shop].[dbo]."
+}
+
 type Alias = absent | bare | after_as
 
 table Join      | sql: Str                    | condition: Str {
@@ -16,7 +25,7 @@ table Join      | sql: Str                    | condition: Str {
   with_subquery | " JOIN (SELECT id, lot FROM audit t0, notes t1 WHERE true) q ON a = b JOIN" | ""
 }
 
-data Source { table: Table, spelling: Spelling, has_schema: Bool, alias: Alias, join: Join }
+data Source { table: Table, spelling: Spelling, schema: Schema, alias: Alias, join: Join }
 
 type Form =
   | update
@@ -77,6 +86,7 @@ data Statement {
   note: Note,
   is_in_parentheses: Bool,
   is_in_block: Bool,
+  is_tight: Bool,  // whether its bracketed names touch the words beside them
   has_where: Bool,
   has_semicolon: Bool,
 }
@@ -96,7 +106,7 @@ fn Source.reference(self, position: Int) -> Text {
 }
 
 fn Source.sql(self, position: Int) -> Text {
-  name = "{if @has_schema { "dbo." } else { "" }}{spelled(@table.name, @spelling)}"
+  name = "{@schema.sql}{spelled(@table.name, @spelling)}"
   match @alias {
     :absent => name
     :bare => "{name} t{position}"
@@ -135,7 +145,8 @@ fn Statement.written(self, backslash_escapes: Bool) -> (Text, List<Table>) {
 
   filter = if @has_where { " WHERE id = 1" } else { "" }
   needed = if @form is :update_joined { @sources().map(it => it.table) } else { [source.table] }
-  whole = "{sql}{filter}{if @has_semicolon { ";" } else { "" }}"
+  var whole = "{sql}{filter}{if @has_semicolon { ";" } else { "" }}"
+  if @is_tight { whole = whole.replace(" [", "[").replace("] ", "]") }
   (if @is_in_block { "; DO $do$BEGIN {whole} END$do$;" } else { whole }, needed)
 }
 

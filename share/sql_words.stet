@@ -4,6 +4,7 @@ import unicode
 import ./counts { is_name_char }
 
 const indentation = ascii_set(" \t")
+const spacing = ascii_set(" \t\r\n")
 
 // `text` is in lower case. A name such as `public."Stock"` is one word, and keeps its quotes, so a
 // quoted name is never taken for a keyword. `partner` is the position of the parenthesis that pairs
@@ -30,13 +31,16 @@ pub fn readings(script: Str) -> List<Reading> {
   escaping: List<Bool> = if script.has('\\') { [false, true] } else { [false] }
   var passages = Set<(Int, Int)>(), found = List<Reading>(), next = 0
   passages.add((0, script.size))
+  var well_read = copy passages  // those that aren't only found by misreading another
 
   while next < passages.size {
     (start, end) = copy passages.key_at(next)
     splits = escaping.map(backslash_escapes => split(script[start..end], start, backslash_escapes))
     for one in splits {
       passages.extend(one.dollar_quoted)
-      is_misread = one.is_garbled and splits.any(other => not other.is_garbled)
+      is_misread = not well_read.has((start, end))
+        or (one.is_garbled and splits.any(other => not other.is_garbled))
+      if not is_misread { well_read.extend(one.dollar_quoted) }
       found.push(Reading { words: one.words, is_misread })
     }
 
@@ -84,24 +88,34 @@ fn pair_parentheses(edit words: List<Word>) {
 }
 
 // One of psql's own commands, such as \echo, counts as a comment. An escaped quote in what looks
-// like one is a sign that it's really part of a string.
+// like one is a sign that it's really part of a string, and so is one in mid-line, except `\g…`.
 fn Splitter.skip_comment(edit self) -> Bool {
   if @scanner.peek_byte() == '\\' {
+    is_misplaced = not (@is_at_line_start() or @scanner.rest.starts_with(`\g`))
     command = @scanner.eat_until('\n')
-    if command.contains(`\'`) or command.contains(`\"`) { @is_garbled = true }
+    if is_misplaced or command.contains(`\'`) or command.contains(`\"`) { @is_garbled = true }
+
     return true
   }
 
-  skip_between(edit @scanner, "--", "\n")
-    or skip_between(edit @scanner, "/*", "*/")
+  if @scanner.eat("--") {
+    _ = @scanner.eat_chars_while(c => c is not ('\n' | '\r'))
+    return true
+  }
+
+  skip_between(edit @scanner, "/*", "*/")
     or (@is_at_hash_comment() and skip_between(edit @scanner, "#", "\n"))
 }
 
 // MySQL's `# comment` has to be told from SQL Server's `#table` and from Postgres's `a # b`.
 fn Splitter.is_at_hash_comment(self) -> Bool {
-  if not @scanner.rest.starts_with("# ") { return false }
+  @scanner.rest.starts_with("# ")
+    and (@is_at_line_start() or @scanner.text_since(0).trim_end_chars(indentation).ends_with(";"))
+}
+
+fn Splitter.is_at_line_start(self) -> Bool {
   before = @scanner.text_since(0).trim_end_chars(indentation)
-  before.is_empty() or before.ends_with("\n") or before.ends_with(";")
+  before.is_empty() or before.ends_with("\n")
 }
 
 // In an E'…' string, a backslash always escapes.
@@ -111,14 +125,15 @@ fn Splitter.skip_string(edit self) -> Bool {
   @skip_quoted("'", has_prefix or @backslash_escapes)
 }
 
-// A quote that's never closed, or that closes in the middle of a word, has been paired wrongly.
+// A quote that's never closed, or that closes right before a word or a dollar quote, has been
+// paired wrongly.
 fn Splitter.skip_quoted(edit self, quote: Str, backslash_escapes: Bool) -> Bool {
   if not @scanner.eat(quote) { return false }
 
   while not @scanner.is_at_end() {
     if @scanner.eat(quote) {
       if @scanner.eat(quote) { continue }
-      if @scanner.peek() is some(c) and unicode.is_word_char(c) { @is_garbled = true }
+      if @scanner.peek() is some(c) and (unicode.is_word_char(c) or c == '$') { @is_garbled = true }
       return true
     }
 
@@ -147,20 +162,33 @@ fn dollar_tag(text: Str) -> Str? {
   text[..name.size + 2]
 }
 
-// A name may have dollar signs in it, but they open a string in `ARRAY[$$…$$]`.
+// Only a dot joins the parts of a name, so `UPDATE[stock]SET` is three words.
 fn Splitter.eat_name(edit self) -> Bool {
-  start = @scanner.offset()
-  loop {
-    if @skip_quoted(`"`, @backslash_escapes) or @skip_quoted("`", false) { continue }
-    if @scanner.eat("[") {
-      if dollar_tag(@scanner.rest) is none { continue }
-      break
-    }
+  is_number = @scanner.peek_byte() is some('0'..='9')
+  if not @eat_name_part() { return false }
+  while not is_number and @eat_dot() { _ = @eat_name_part() }
+  true
+}
 
-    if @scanner.eat_chars_while(c => is_name_char(c) or c is '.' | ']').is_empty() { break }
-  }
+fn Splitter.eat_name_part(edit self) -> Bool {
+  if @skip_quoted(`"`, @backslash_escapes) or @skip_quoted("`", false) { return true }
+  if bracketed_name(@scanner.rest) is some(name) { return @scanner.eat(name) }
+  not @scanner.eat_chars_while(c => is_name_char(c)).is_empty()
+}
 
-  @scanner.offset() > start
+// A dot and any space around it, unless it begins a number such as `.5`.
+fn Splitter.eat_dot(edit self) -> Bool {
+  dot = @scanner.rest.bytes.skip(0, spacing)
+  if @scanner.rest.get(dot) != '.' or @scanner.rest.get(dot + 1) is some('0'..='9') { return false }
+  @scanner.eat(@scanner.rest[..@scanner.rest.bytes.skip(dot + 1, spacing)])
+}
+
+// The `[name]` that this text begins with. Postgres's arrays have brackets too, and a name may have
+// dollar signs in it, but they open a string in `ARRAY[$$…$$]`.
+fn bracketed_name(text: Str) -> Str? {
+  inside = try text.strip_prefix("[")
+  (name, rest) = unicode.split_prefix_where(inside, c => is_name_char(c) or c is ' ' | '-' | '.')
+  if rest.starts_with("]") and dollar_tag(inside) is none { text[..name.size + 2] } else { none }
 }
 
 // What's never closed runs to the end of the script.

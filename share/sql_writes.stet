@@ -107,6 +107,8 @@ fn target_list(words: [Word], start: Int) -> (List<Int>, Int) {
   while text_at(words, at) is "only" | "ignore" | "table" | "into" { at += 1 }
 
   loop {
+    if text_at(words, at) == "only" { at += 1 }
+    if text_at(words, at - 1) == "only" and text_at(words, at) == "(" { at += 1 }
     named.push(at)
     if text_at(words, at) is "," | "*" { return (named, at) }
     at += if text_at(words, at + 1) == "*" { 2 } else { 1 }
@@ -121,11 +123,14 @@ fn first_target(words: [Word], at: Int) -> Int? {
   match (text_at(words, at - 1), text_at(words, at), text_at(words, at + 1)) {
     ("for" | "key", "update", _) => none
     ("on", "update", "cascade" | "restrict" | "no" | "current_timestamp") => none
-    (_, "update", "set" | "on" | "of" | "or" | ",") => none
+    (_, "update", "set" | "on" | "of" | ",") => none
+    (_, "update", "or") if after_modifiers(words, at) == at + 1 => none
     ("if" | "and" | "or" | "not", "update", "(") => none
     (_, "truncate", "(") => none
     (_, "truncate", _) => at + 1
     (_, "insert" | "merge" | "replace", "into" | "ignore") => at + 1
+    (_, "insert" | "merge" | "replace", _)
+      if text_at(words, after_modifiers(words, at)) == "into" => after_modifiers(words, at)
     (_, "update", _) => after_modifiers(words, at)
     (_, "delete", _) => first_deleted(words, after_modifiers(words, at))
     else => none
@@ -138,6 +143,8 @@ fn after_modifiers(words: [Word], verb: Int) -> Int {
     match (text_at(words, at - 1), text_at(words, at), text_at(words, at + 1)) {
       (_, "low_priority" | "ignore", _) | (")", "percent", _) => at += 1
       (_, "quick", _) if words[verb].text == "delete" => at += 1
+      ("insert" | "replace", "delayed" | "high_priority", _) => at += 1
+      (_, "or", "abort" | "fail" | "ignore" | "replace" | "rollback") => at += 2
       (_, "top", "(") => at = after(words, at + 1)
       else => return at
     }

@@ -14,6 +14,33 @@ test "each kind of statement names its table" {
   expect tables(script) == ["stock"]
 }
 
+test "no spacing, schema or modifier hides a statement's table" {
+  script = each(
+    "UPDATE[stock]SET qty = 0",
+    "UPDATE`stock`SET qty = 0",
+    `UPDATE "stock"SET qty = 0`,
+    `DELETE FROM"stock"`,
+    "UPDATE public . stock SET qty = 0",
+    "UPDATE public.\n  stock SET qty = 0",
+    `UPDATE "main shop".stock SET qty = 0`,
+    "UPDATE [main shop].dbo.stock SET qty = 0",
+    "UPDATE shop..stock SET qty = 0",
+    "SET @n = 1.\nUPDATE stock SET qty = 0",
+    "-- from an old Mac\rUPDATE stock SET qty = 0",
+    "DELETE FROM ONLY (stock)",
+    "INSERT LOW_PRIORITY IGNORE INTO stock VALUES (1)",
+    "REPLACE DELAYED INTO stock VALUES (1)",
+    "INSERT OR IGNORE INTO stock VALUES (1)",
+    "UPDATE OR REPLACE stock SET qty = 0",
+    "MERGE TOP (5) INTO stock USING products ON a = b",
+  )
+  expect tables(script) == ["stock"]
+}
+
+expect tables("TRUNCATE ONLY batches, ONLY stock") == ["batches", "stock"]
+
+expect unfiltered_lines("DELETE FROM stock WHERE .5 > qty; UPDATE a SET b = c[1]WHERE true") == []
+
 expect tables("TRUNCATE a, b; UPDATE zamówienia SET x = 1, y = 2") == ["a", "b", "zamówienia"]
 
 expect tables("UPDATE stock_levels SET last_update = now()") == ["stock_levels"]
@@ -112,6 +139,25 @@ test "no way of quoting a value hides its statement's FROM or WHERE" {
     "price$usd$ + $1",
   )
   script = "UPDATE s SET note = {value} FROM stock s WHERE note <> {value};"
+  expect tables(script) == ["stock"] and unfiltered_lines(script).is_empty()
+}
+
+test "a string doesn't end at an apostrophe that's between dollar quotes" {
+  first = each(`'C:\'`, `'\''`)
+  script = """
+    UPDATE s SET note = {first} FROM stock s WHERE id = 1
+    UPDATE stock SET note = $$'$$ WHERE id = 2
+    UPDATE stock SET note = $$s$$ WHERE id = 3
+    """
+  expect tables(script) == ["stock"] and unfiltered_lines(script).is_empty()
+}
+
+test "the rest of a string isn't taken for one of psql's commands" {
+  script = each(
+    `UPDATE s SET a = '\' FROM stock s WHERE true; UPDATE stock SET a = '\ ' WHERE true`,
+    `UPDATE s SET a = '\'' FROM stock s WHERE true; UPDATE stock SET a = $$'\$$ WHERE true`,
+    `UPDATE s SET a = 'it\'s' FROM stock s WHERE true RETURNING id \gset`,
+  )
   expect tables(script) == ["stock"] and unfiltered_lines(script).is_empty()
 }
 

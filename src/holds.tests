@@ -178,6 +178,18 @@ test "a hold stops a statement that follows an apostrophe, or is in a DO block" 
   })
 }
 
+test "a hold stops a statement whose table touches a keyword, or whose schema has a space"
+    with scenarios {
+  play(() => {
+    (_, bo, lena) = team_with_stock_held()
+    for table in ["[stock]", " [main shop].dbo.stock "] {
+      script = "UPDATE{table}SET qty = 0 WHERE qty < 0"
+      expect_refused_for_stock(bo, listing(script, ["products"]))
+      expect_saved_but_held(bo, lena, listing(script, ["stock"]))
+    }
+  })
+}
+
 test "a hold doesn't stop a repair that only reads its table after FROM" with scenarios {
   play(() => {
     (ann, bo, lena) = team_with_stock_held()

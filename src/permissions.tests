@@ -14,7 +14,6 @@ import ./people { invited }
 import ./repair { Title }
 import ./repairs
 import ./runs
-import ./state { Revision }
 import ./trials { Version }
 import ./write_ups { WriteUp }
 
