@@ -1,6 +1,9 @@
 import calls { Edit }
+import tasks
 import test_tabs { css }
 import server/scenarios { TestClient, becomes_true }
+import ./account { signed_in }
+import ./history
 import ./main { play }
 import ./people { invited }
 import ./repairs
@@ -116,6 +119,48 @@ test "a lead can't approve a script that they haven't seen" with scenarios, test
     expect tab.has_text(css("body"), "has changed since") and stage(ann, 1) is :needs_approval
     tab.click("Approve version 2")
     expect stage(ann, 1) is :approved
+  })
+}
+
+test "two approvals that race an edit approve the old script at most once, and never the new one"
+    with scenarios {
+  set_time_limit(120s)
+  play(() => {
+    ((ann, _), (lena, _), admin) = (invited("ann"), invited("lena", :lead), signed_in("admin"))
+    approving = Server.approvals.approve(latest(lena, tried(ann, lena)))
+    editing =
+      Server.write_ups.revise(1, Edit.of(recall(), WriteUp { ..recall(), script: "SELECT 1" }))
+    simulate(only: [], () => {
+      statuses = tasks.map_index(3, i => match i {
+        0 => ann.post_call(editing).status()
+        1 => lena.post_call(approving).status()
+        else => admin.post_call(approving).status()
+      })
+
+      deeds = ann.send(Server.history.list(1))[2..].map(it => copy it.deed)
+      match statuses {
+        [200, 403, 403] => expect deeds == ["saved version 2"]
+        else => expect statuses is [200, 200, 403] | [200, 403, 200]
+          and deeds == ["approved version 1", "saved version 2"]
+      }
+
+      expect stage(ann, 1) is :needs_trial
+    })
+  })
+}
+
+test "a lead who has been demoted or has left can't approve from the page that they had open"
+    with scenarios {
+  play(() => {
+    ((ann, _), (lena, lena_id), admin) =
+      (invited("ann"), invited("lena", :lead), signed_in("admin"))
+    approving = Server.approvals.approve(latest(lena, tried(ann, lena)))
+    admin.send(Server.people.set_role(lena_id, :developer))
+    expect lena.send(approving) fails e and e.message == "Only a lead can approve a repair."
+    admin.send(Server.people.set_role(lena_id, :lead))
+    admin.send(Server.people.set_disabled(lena_id, true))
+    expect lena.send(approving) fails e and e.kind is :signed_out
+    expect stage(ann, 1) is :needs_approval
   })
 }
 

@@ -62,6 +62,17 @@ test "an admin can disable another, even the first, but not themselves" with sce
   })
 }
 
+// The history shows people by their names, so changing one would rewrite it.
+test "someone who has joined can't be renamed by a second invitation, or removed" with scenarios {
+  play(() => {
+    ((ann, ann_id), admin) = (invited("ann"), signed_in("admin"))
+    expect admin.send(Server.people.invite("Someone else", "ann@example.com", :lead)) fails _
+    expect admin.send(Server.people.withdraw(ann_id)) fails _
+    me = ann.send(Server.account.me())
+    expect me.name == "ann" and me.role is :developer
+  })
+}
+
 test "the first admin has the name that the settings give" with scenarios {
   play(() => {
     expect signed_in("admin").send(Server.account.me()).name == "Agata"
