@@ -27,7 +27,9 @@ pub fn State.history_of(self, _user: User, number: Int) -> List<Entry> {
 // A repair as someone saw it. Whatever happens to it makes its history longer.
 pub data Revision { number: Int, history_size: Int }
 
-pub fn State.revision(self, number: Int) -> Revision {
+pub fn State.revision(self, _user: User, number: Int) -> Revision { @latest_revision(number) }
+
+fn State.latest_revision(self, number: Int) -> Revision {
   Revision { number, history_size: @history.count_under(number) }
 }
 
@@ -85,7 +87,7 @@ pub fn State.repair_for(self, tx: Tx, number: Int, step: Step) -> Repair {
 // The same for a decision, which is also refused if the caller's screen was out of date.
 pub fn State.repair_as_seen(self, tx: Tx, seen: Seen<Revision>, step: Step) -> Repair {
   repair = @repair_for(tx, seen.value.number, step)
-  seen.check_unchanged(@revision(seen.value.number))
+  seen.check_unchanged(@latest_revision(seen.value.number))
   repair
 }
 

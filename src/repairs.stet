@@ -57,7 +57,7 @@ export query one(user: User, db: State, number: Int) -> Detail {
     run: repair.run.map(it => Result { by: signature(db, it.by, it.at), counts: it.counts }),
     mismatches: mismatches(db, repair),
     holds: db.holds_for(user, repair),
-    revision: db.revision(number),
+    revision: db.revision(user, number),
     allowed: db.allowed_steps(user, repair),
   }
 }
