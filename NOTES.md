@@ -2,6 +2,8 @@
 
 ## Open questions
 1. **Is a WITH query's name an alias, when a statement changes it directly?** `WITH d AS (SELECT … FROM stock) DELETE FROM d` changes `stock` in SQL Server, but a table called `d` in Postgres. So that no hold is missed, both must be listed.
+2. **Does the database have a table with a space in its name, such as `"on hand"`?** Such a name is refused in a list of tables, since `stock s` is far more likely to be a slip. So a change to that table isn't found, counted or held.
+3. **Should an approval outlast its lead's role?** It does: if the lead is later demoted or leaves, the repair can still be run, unless another lead takes the approval back.
 
 ## Rules that must always hold
 Who may do what:
@@ -26,6 +28,10 @@ Who may do what:
 10. No repair is ever deleted. Every change to one is in its history, and the history is never rewritten.
 11. A write-up in a form that README.md lists can't be saved without listing the table that it changes.
 12. Nobody has to list an alias as though it were a table.
+13. A trial, an approval or a start is of the version that the person was shown.
+14. An approval ends only by an edit, or when a lead takes it back. A trial is dropped only by an edit. A run is called off only by the author or a lead, before it's recorded.
+15. Only a table with a recorded mismatch is explained.
+16. Each step carries the time that it was saved, and the history tells of each step and of nothing else.
 
 ## Other rules
 - A lead may both try and approve someone else's repair, so every repair takes at least two people. A team with one lead needs the admin to approve that lead's repairs.

@@ -28,32 +28,48 @@ A hold only stops the repairs that list its table. So the form fills in, and sav
 
 They're found anywhere outside strings and comments (`--`, `/* */`, psql's `\` commands, and `# ` at the start of a line or after a semicolon). That includes between `$$` or `$tag$` quotes, as in a DO block. A script is read both as if a backslash escapes a quote and as if it doesn't, and a table that's changed either way has to be listed.
 
-**The author must list any other table by hand.** The check reads words and doesn't parse SQL. It misses, for example, triggers, cascades, functions, the tables behind a view, SQL in a `'…'` string, COPY, ALTER and DROP, an INSERT with no INTO, a DELETE with no FROM, and a name such as `db..stock`. An apostrophe in `[brackets]`, in Oracle's `q'…'` or in any other kind of comment can hide the statements after it.
+**The author must list any other table by hand.** The check reads words and doesn't parse SQL. It misses, for example, triggers, cascades, functions, the tables behind a view, SQL in a `'…'` string, COPY, ALTER and DROP, an INSERT with no INTO, a DELETE with no FROM, and a table whose own name has a space in it, which can't be listed by hand either. An apostrophe in `[brackets]`, in Oracle's `q'…'` or in any other kind of comment can hide the statements after it.
 
 ## What's proved
-These are proved for every call that the server has, and checked again before each change is saved (src/state.stet and src/rules.stet):
+**Of every change that the server can make.** These are in `State.rules` in src/state.stet, and are checked again before each change is saved:
 - An approved repair has a trial whose counts match table by table, entered by someone other than its author.
-- Only a lead or an admin approves, and never their own repair.
-- Changing the script or the expected counts cancels both the trial and the approval.
+- Only a lead or an admin approves, and never their own repair. An approval ends only when one of them takes it back, or by an edit.
+- Only its author edits a repair, and changing the script or the expected counts cancels both the trial and the approval. Nothing else drops a trial, and a new one replaces it only while there's no approval.
+- A new or edited write-up lists every table that's found in its script. Finding them is only tested.
 - No repair is approved or started while a table that it lists has an unexplained mismatch.
-- A run is started only by the author, of an approved repair, and the script can't change until that's called off.
-- A run's counts and their explanations come from the author or a lead, and never change. Nor does a withdrawn repair.
-- No repair is deleted, each change to one adds to its history, and the history is never rewritten.
+- A run is started only by the author, of an approved repair, and the script can't change until that's called off. Only the author or a lead calls it off, and only before its counts are recorded.
+- A run's counts and their explanations come from the author or a lead, and never change. Only a table with a recorded mismatch is explained.
+- Only the author or a lead withdraws a repair, before its run starts, and it never changes again.
+- Each step carries the account that took it, and the server's time when it was saved.
+- No repair is deleted. Each step adds an entry of its kind to the end of the history, each entry is true of the change that added it, and none is ever rewritten.
 
-Refusing everything would keep those rules too. So it's also proved, of the function that decides, that a lead is allowed to approve when the rules are met, that a hold never stops an author from recording a started run, and that any lead may explain a mismatch.
+**Of what a person saw** (src/as_shown.stet). Whatever the team does after the server sends a repair's page, a trial, an approval or a start that's sent with that page's version is either refused, or is of exactly the script and the expected counts on it. An approval also has the title, the reason and the trial's counts that were on it. No other call can save those three steps. That the browser draws what it was sent, and sends back that version, is only tested.
+
+**Of what was typed.** The script and the counts that are saved are those in the request, with each count under its table's name. How a name is spelled for saving is only tested.
+
+**Of what's accepted,** since refusing everything would keep all of those rules too:
+- Each step is allowed exactly when NOTES.md says so, which src/permissions.stet states as `is_allowed`. So a hold never stops an author from recording a started run, and any lead may explain a mismatch.
+- An approval, taking one back, a start, calling one off and a withdrawal are accepted exactly when they're allowed and the screen was up to date. A comment is always accepted, and an explanation when it's allowed and its table has an unexplained mismatch.
+- A trial or a run's counts are accepted when they're allowed and up to date, unless the list of counts is refused. That a good list isn't refused is only tested, and so is that a good write-up is accepted.
+
+**Where the proofs stop.** They trust Stet's store, and its word for who is calling and with what role. They say nothing of a call that panics. They cover this build's changes, and not a backup that's restored under an open page, or a repair that an earlier build saved with a table missing from its list. Of the repairs that are already saved, a new release checks just two things when it starts: that each approval has a colleague's trial that matches, and that nothing was run on its author's word alone.
+
+## What's checked as it runs
+These aren't proved, but a change that breaks one isn't saved:
+- Only a lead sets someone else's name.
+- Only someone who is signed in takes a step, and never a background job.
 
 ## What's only tested
-- That `Stock` and `public.stock` are one table, that a write-up lists the tables that its script changes in the forms above, and the warning of a missing WHERE. Besides examples, scripts are built from random joins, aliases and quoted text, so that the right tables are known.
-- That the counts which are saved are the ones that were typed, and that the history describes each step rightly.
-- That a trial or a decision from a screen that's out of date is refused.
-- Who may take back an approval or call off a run, and that each allowed step then works. Random steps are compared with a plain model of the rules.
+- That `Stock` and `public.stock` are one table, which tables a script changes in the forms above, and the warning of a missing WHERE. Besides examples, scripts are built from random joins, aliases, schemas and quoted text, so that the right tables are known.
+- That the steps work together. Five people, of whom three may approve and one of those gains and loses that role, take random steps on repairs with up to three tables each, some from screens that are out of date. Every answer, repair and hold is compared with a plain model of the rules.
+- That titles, reasons and comments are saved as they were typed, that an edit from an old screen is refused, and the words in which the history is shown.
 - That visitors and people who have left see nothing. The whole team sees every repair, so the tables are private to one module, which asks for a signed-in user, and rows have no owners.
 - Accounts, the screens and the downloads, along with lost replies, restarts and people acting at once.
 
 The app never connects to the pharmacy's database, so it takes people's word for their counts and for what they ran. It tells people apart by their accounts, and a lead or an admin could invite themselves under a second address. Any admin can demote or disable another.
 
 ## The code
-Start with src/repair.stet for the data, src/permissions.stet for who may take each step, and src/rules.stet. The other files in src/ export what the screens in site/src/ call, and both sides use share/, where sql_writes.stet finds the tables that a script changes. `busy_week` in src/sample.tests fills a server for tests and screenshots.
+Start with src/repair.stet for the data, src/permissions.stet for who may take each step, and src/rules.stet and src/history_rules.stet for what must hold. The other files in src/ export what the screens in site/src/ call, and both sides use share/, where sql_writes.stet finds the tables that a script changes. `busy_week` in src/sample.tests fills a server for tests and screenshots.
 
 The page uses Stet's data table, code view and field, diff view, dialogs, menus, toasts and relative times. It leaves out the combobox, since a table's name is filled in from the script, and tabs, since a lead should see the script, the counts and the history together.
 
