@@ -24,9 +24,7 @@ pub fn read(lines: [CountLine], most_tables: Int = max_tables) -> Counts {
   if lines.size > most_tables { fail calls.invalid("List at most {most_tables} tables.") }
 
   var counts: Counts = Map()
-  for done, line in lines {
-    invariant are_typed(counts, lines[..done])
-
+  for line in lines {
     table = table_name(line.table)
       else fail calls.invalid("“{line.table.first_bytes(80)}” isn't the name of one table.")
     if counts.has(table) {
