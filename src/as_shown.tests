@@ -2,8 +2,11 @@
 // not know that the script on it isn't the one that they read.
 import test_tabs { BrowserTab, css }
 import server/scenarios { TestClient, wait }
-import ./approvals { team, tried }
+import ./account { signed_in }
+import ./approvals { approve_by, latest, team, tried }
+import ./history
 import ./main { play }
+import ./repairs
 import ./trials { stage, try_out }
 import ./write_ups { edit_script, recall }
 
@@ -20,7 +23,9 @@ fn sign_off(tab: BrowserTab) {
   }
 }
 
-fn confirm_counts(member: TestClient) { try_out(member, 1, [("stock", 12), ("batches", 3)]) }
+fn confirm_counts(member: TestClient, number: Int) {
+  try_out(member, number, [("stock", 12), ("batches", 3)])
+}
 
 test "one press doesn't approve a script that was swapped and tried under an open page"
     with scenarios, test_tabs {
@@ -29,7 +34,7 @@ test "one press doesn't approve a script that was swapped and tried under an ope
     tab = lena.open_tab("/repairs/{tried(ann, bo)}")
     edit_script(ann, 1, "DELETE FROM stock")
     wait(20s)
-    confirm_counts(bo)
+    confirm_counts(bo, 1)
     wait(20s)
     sign_off(tab)
     expect stage(ann, 1) is :needs_approval
@@ -42,11 +47,61 @@ test "counts from one version aren't saved for the next, even if another trial c
     (ann, bo, lena) = team()
     _ = ann.send(Server.write_ups.add(recall()))
     tab = bo.open_tab("/repairs/1")
-    confirm_counts(lena)
+    confirm_counts(lena, 1)
     wait(20s)
     edit_script(ann, 1, "DELETE FROM stock")
     wait(20s)
     sign_off(tab)
     expect stage(ann, 1) is :needs_trial
+  })
+}
+
+type Deed = edit_script | confirm | differ | approve | take_back
+
+// Does nothing if the repair isn't at a stage for it.
+fn carry_out(deed: Deed, number: Int, author: TestClient, lead: TestClient) {
+  shown = lead.send(Server.repairs.one(number))
+  match deed {
+    :edit_script => edit_script(author, number, "{shown.script} --")
+    :confirm if shown.allowed.has(:record_trial) => confirm_counts(lead, number)
+    :differ if shown.allowed.has(:record_trial) =>
+      try_out(lead, number, [("stock", 0), ("batches", 3)])
+    :approve if shown.allowed.has(:approve) => approve_by(lead, number)
+    :take_back if shown.allowed.has(:take_back_approval) =>
+      lead.send(Server.approvals.take_back(latest(lead, number), "Not yet."))
+    else => {}
+  }
+}
+
+fn has_signed(lena: TestClient, number: Int) -> Bool {
+  lena.send(Server.history.list(number)).any(it => it.name == "lena")
+}
+
+test "whatever two steps are taken under an open page, only the version it opened at is signed off"
+    with scenarios, test_tabs {
+  set_time_limit(3m)
+  openings: List<List<Deed>> = [[], [:differ], [:confirm], [:confirm, :approve]]
+  opening = openings[each(0..4)]
+  play(() => {
+    ((ann, _, lena), admin) = (team(), signed_in("admin"))
+    for first in Deed.all {
+      for second in Deed.all {
+        number = ann.send(Server.write_ups.add(recall()))
+        for deed in opening { carry_out(deed, number, ann, admin) }
+        tab = lena.open_tab("/repairs/{number}")
+        for deed in [first, second] {
+          carry_out(deed, number, ann, admin)
+          wait(20s)
+        }
+
+        // Someone else's trial may stop her first press, but not her second.
+        is_edited = first is :edit_script or second is :edit_script
+        is_signable = not is_edited and stage(ann, number) is not :approved
+        sign_off(tab)
+        if is_signable and not has_signed(lena, number) { sign_off(tab) }
+        expect has_signed(lena, number) == is_signable
+        tab.close()
+      }
+    }
   })
 }
