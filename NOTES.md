@@ -41,6 +41,7 @@ Who may do what:
 - Of several trials, the latest counts. The lead is warned if an earlier trial of the same version differed.
 - Any change to the script is a new version, even to a space or a comment. Changing it back doesn't restore a trial or an approval. Changing only the title or the reason cancels nothing.
 - A trial or a decision is refused if what it was made on has changed since the person saw it. For a decision, a new comment counts as a change.
+- If a new version is saved while a repair's page is open, its reader has to press "Go on with version …" before they can try, approve or start it. A page that's opened afresh doesn't know what they read before.
 - `Stock`, `"stock"` and `public.stock` are the same table, so a hold can't be missed by spelling. Tables of the same name in two schemas are counted, and held, as one.
 - A write-up is refused if its script plainly changes a table that it doesn't list. A table may be listed with 0 rows.
 - Where an UPDATE or a DELETE names its target by an alias that the same statement defines, the table behind it must be listed, and the alias needn't be. Behind a subquery's alias are all the tables that the subquery joins.

@@ -3,6 +3,7 @@ import tasks
 import test_tabs { css }
 import server/scenarios { TestClient, becomes_true }
 import ./account { signed_in }
+import ./comments
 import ./history
 import ./main { play }
 import ./people { invited }
@@ -114,7 +115,13 @@ test "a lead can't approve a script that they haven't seen" with scenarios, test
 
     // The page has caught up, but Lena may not have noticed.
     tab.show()
-    expect becomes_true(15s, () => tab.is_visible("Approve version 2"))
+    expect becomes_true(15s, () => tab.is_visible("Go on with version 2"))
+    expect not tab.is_visible("Approve version 2")
+    tab.click("Go on with version 2")
+
+    // A lesser change stops one press.
+    bo.send(Server.comments.add(1, "That was all of staging's stock."))
+    expect becomes_true(15s, () => tab.is_visible("That was all of staging's stock."))
     tab.click("Approve version 2")
     expect tab.has_text(css("body"), "has changed since") and stage(ann, 1) is :needs_approval
     tab.click("Approve version 2")

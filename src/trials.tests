@@ -94,6 +94,8 @@ test "counts from one version aren't recorded for the next" with scenarios, test
     edit_script(ann, 1, "DELETE FROM stock")
     expect becomes_true(15s, () => tab.has_text(css("body"), "The author has edited this repair."))
     expect stage(ann, 1) is :needs_trial
-    expect becomes_true(15s, () => tab.is_visible("Script, version 2")) and tab.value("stock") == ""
+    expect becomes_true(15s, () => tab.is_visible("Script, version 2"))
+    tab.click("Go on with version 2")
+    expect tab.value("stock") == ""
   })
 }

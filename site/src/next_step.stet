@@ -6,22 +6,41 @@ import ./run_panels { RunningPanel, StartPanel }
 import ./trial_panel { TrialPanel }
 
 pub view NextStep(repair: Detail) {
+  // The page follows the author's edits, which someone who has already read or run the script may
+  // not notice. This is kept here because the panels, and their decisions, come and go.
+  var known_version = repair.version
+  live may_sign_off = repair.allowed.any(step => step is :record_trial | :approve | :start_run)
+
   <aside class="card stack next-step" aria-label="Next step">
-    match repair.stage {
-      :needs_trial | :trial_differs => <TrialPanel repair={repair}/>
-      :needs_approval => <ApprovalPanel repair={repair}/>
-      :approved => <StartPanel repair={repair}/>
-      :running => <RunningPanel repair={repair}/>
-      :mismatch | :explained => <MismatchPanel repair={repair}/>
-      :done => {
-        <h2>"Done"</h2>
-        <p>"The real run changed the expected number of rows in every table."</p>
-      }
-      :withdrawn => {
-        <h2>"Withdrawn"</h2>
-        <p>"This script mustn't be run. The history says why."</p>
-      }
+    if repair.version != @known_version and @may_sign_off {
+      <h2>"It has been edited"</h2>
+      <p class="alert warning">
+        "Version {repair.version} has replaced version {@known_version} since you opened this page. Read its script and its counts before you go on."
+      </p>
+      <button on.click={@known_version = repair.version}>
+        "Go on with version {repair.version}"
+      </button>
+    } else {
+      <StagePanel repair={repair}/>
     }
     if repair.allowed.has(:take_back_approval) { <TakeBackButton repair={repair}/> }
   </aside>
+}
+
+view StagePanel(repair: Detail) {
+  match repair.stage {
+    :needs_trial | :trial_differs => <TrialPanel repair={repair}/>
+    :needs_approval => <ApprovalPanel repair={repair}/>
+    :approved => <StartPanel repair={repair}/>
+    :running => <RunningPanel repair={repair}/>
+    :mismatch | :explained => <MismatchPanel repair={repair}/>
+    :done => {
+      <h2>"Done"</h2>
+      <p>"The real run changed the expected number of rows in every table."</p>
+    }
+    :withdrawn => {
+      <h2>"Withdrawn"</h2>
+      <p>"This script mustn't be run. The history says why."</p>
+    }
+  }
 }
