@@ -37,6 +37,20 @@ test "no spacing, schema or modifier hides a statement's table" {
   expect tables(script) == ["stock"]
 }
 
+test "no character in a quoted name, or digit before a plain one, hides a statement's table" {
+  script = each(
+    `UPDATE [SRV\PROD].shop.dbo.stock SET qty = 0`,
+    `UPDATE [shop (prod)].dbo.stock SET qty = 0`,
+    `UPDATE "Apteka Sp. z o.o.".stock SET qty = 0`,
+    "UPDATE 24apteka.stock SET qty = 0",
+    "UPDATE s SET [Last update (UTC)] = NULL FROM stock s",
+    "SELECT [Children's dose] FROM products; UPDATE stock SET qty = 0",
+  )
+  expect tables(script) == ["stock"]
+}
+
+expect tables("UPDATE shop.2026_stock SET qty = 0") == ["2026_stock"]
+
 expect tables("TRUNCATE ONLY batches, ONLY stock") == ["batches", "stock"]
 
 expect unfiltered_lines("DELETE FROM stock WHERE .5 > qty; UPDATE a SET b = c[1]WHERE true") == []

@@ -190,6 +190,15 @@ test "a hold stops a statement whose table touches a keyword, or whose schema ha
   })
 }
 
+test "a hold stops a statement that goes through a linked server" with scenarios {
+  play(() => {
+    (_, bo, lena) = team_with_stock_held()
+    script = `UPDATE [SRV\PROD].shop.dbo.stock SET qty = 0 WHERE qty < 0`
+    expect_refused_for_stock(bo, listing(script, ["products"]))
+    expect_saved_but_held(bo, lena, listing(script, ["stock"]))
+  })
+}
+
 test "a hold doesn't stop a repair that only reads its table after FROM" with scenarios {
   play(() => {
     (ann, bo, lena) = team_with_stock_held()
