@@ -3,15 +3,56 @@ import ./sql_writes
 
 type Few<T> = List<T> where it.size <= 6
 
-type Table = stock | batches | prices | products
+table Table | sql: Str {
+  stock     | "stock"
+  batches   | "batches"
+  prices    | "prices"
+  archive   | "2026_stock"
+}
+
 type Spelling = plain | upper | quoted | bracketed
 
-table Schema | sql: Str {
-  absent     | ""
-  plain      | "dbo."
-  spaced     | "dbo . "
-  quoted     | `"main shop".`
-  bracketed  | "[main shop].[dbo]."
+// A name that has to be quoted, such as a schema's or a column's.
+table NamePiece | text: Str {
+  letter        | "ż"
+  digit         | "7"
+  space         | " "
+  dot           | "."
+  comma         | ","
+  semicolon     | ";"
+  possessive    | "it's"
+  instance      | `\PROD`
+  opening       | "("
+  closing       | ")"
+  dashes        | "--"
+  comment       | "/*"
+  verb          | " update "
+  variable      | "$(db)"
+}
+
+data OddName { pieces: Few<NamePiece>, spelling: OddSpelling }
+type OddSpelling = quoted | backticked | bracketed
+
+fn OddName.sql(self) -> Text {
+  name = "main{@pieces.map(piece => "{piece.text}").join("")}"
+  match @spelling {
+    :quoted => "\"{name}\""
+    :backticked => "`{name}`"
+    :bracketed => "[{name}]"
+  }
+}
+
+type Schema = absent | plain | spaced | numbered | odd(OddName) | nested(OddName)
+
+fn Schema.sql(self) -> Text {
+  match self {
+    :absent => ""
+    :plain => "dbo."
+    :spaced => "dbo . "
+    :numbered => "24apteka."
+    :odd(name) => "{name.sql()}."
+    :nested(name) => "{name.sql()}.[dbo]."
+  }
 }
 
 type Alias = absent | bare | after_as
@@ -50,9 +91,10 @@ table Piece    | text: Str | can_hide: Bool {
   double_quote | `"`       | true
   dashes       | "--"      | true
   comment      | "/*"      | true
+  bracket      | "]"       | false
 }
 
-type Quoting = single | double | e_string | dollars | tagged | in_array
+type Quoting = single | double | e_string | dollars | tagged | in_array | listed
 
 // Text that a statement saves, such as a product's name.
 data Note { pieces: Few<Piece>, quoting: Quoting }
@@ -66,6 +108,7 @@ fn Note.sql(self, backslash_escapes: Bool) -> Text {
     :dollars => "$${text}$$"
     :tagged => "$n${text}$n$"
     :in_array => "ARRAY[$${text}$$]"
+    :listed => "ARRAY[name, {quoted(text, "'", backslash_escapes)}]"
   }
 }
 
@@ -83,6 +126,7 @@ data Statement {
   others: Few<Source>,
   target: u8,  // picks the source that's changed
   target_spelling: Spelling,
+  column: OddName,
   note: Note,
   is_in_parentheses: Bool,
   is_in_block: Bool,
@@ -102,11 +146,11 @@ fn spelled(name: Str, spelling: Spelling) -> Text {
 
 // Aliases go by position, so every statement of a script uses the same few for different tables.
 fn Source.reference(self, position: Int) -> Text {
-  if @alias is :absent { @table.name } else { "t{position}" }
+  if @alias is :absent { @table.sql } else { "t{position}" }
 }
 
 fn Source.sql(self, position: Int) -> Text {
-  name = "{@schema.sql}{spelled(@table.name, @spelling)}"
+  name = "{@schema.sql()}{spelled(@table.sql, @spelling)}"
   match @alias {
     :absent => name
     :bare => "{name} t{position}"
@@ -130,7 +174,7 @@ fn Statement.written(self, backslash_escapes: Bool) -> (Text, List<Table>) {
   position = @target % @sources().size
   (source, joined) = (@sources()[position], @joined())
   target = spelled(source.reference(position), @target_spelling)
-  set = "SET qty = (SELECT 1 FROM audit {target} WHERE true), note = {@note.sql(backslash_escapes)}"
+  set = "SET qty = (SELECT 1 FROM audit {target} WHERE true), {@column.sql()} = {@note.sql(backslash_escapes)}"
 
   sql = match @form {
     :update => "UPDATE {source.sql(position)} {set} FROM audit a"
@@ -158,7 +202,7 @@ test "a script needs just the tables that it changes, and each missing WHERE is 
   for i, statement in statements {
     (sql, tables) = statement.written(backslash_escapes)
     script.add("{sql}\n")
-    for table in tables { changed.add(table.name) }
+    for table in tables { changed.add(table.sql) }
     if not statement.has_where { unfiltered.push(i + 1) }
   }
 
