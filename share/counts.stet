@@ -14,22 +14,35 @@ pub const max_tables = 50
 
 // Holds go by name, so `Stock`, `"stock"` and `public.stock` all have to be the same table.
 pub fn table_name(typed: Str) -> TableName? {
-  var parts = unicode.name_key(typed).split('.').list().map(part => Text(unicode.trim(part)))
-  name = unquoted(try parts.pop())
-  if is_plain_name(name) and parts.all(part => is_schema(part)) { TableName.of(name) } else { none }
+  // One pair of quotes may go around the schema too, as in `"public.stock"`.
+  name = without_schemas(unquoted(without_schemas(unicode.name_key(typed))))
+  if is_plain_name(name) { TableName.of(name) } else { none }
 }
 
-// A schema may have spaces if it's quoted, and SQL Server leaves it out in `shop..stock`.
-fn is_schema(part: Str) -> Bool {
-  name = unquoted(part)
-  part.is_empty() or is_plain_name(if name == part { name } else { name.replace(" ", "_") })
+fn without_schemas(name: Str) -> Text {
+  var rest = name
+  while after_schema(rest) is some(next) { rest = next }
+  rest
+}
+
+// A quoted schema may have any character in it, and SQL Server leaves one out in `shop..stock`.
+fn after_schema(name: Str) -> Str? {
+  rest = match name.get(0) {
+    some('"') => try name[1..].cut('"').1
+    some('`') => try name[1..].cut('`').1
+    some('[') => try name[1..].cut(']').1
+    else => after_plain_name(name)
+  }
+
+  unicode.trim(try unicode.trim(rest).strip_prefix("."))
 }
 
 fn unquoted(name: Str) -> Text { unicode.trim_where(name, c => c is '"' | '`' | '[' | ']') }
 
-fn is_plain_name(name: Str) -> Bool {
-  (plain, rest) = unicode.split_prefix_where(name, c => is_name_char(c) or c == '-')
-  not plain.is_empty() and rest.is_empty()
+fn is_plain_name(name: Str) -> Bool { not name.is_empty() and after_plain_name(name).is_empty() }
+
+fn after_plain_name(text: Str) -> Str {
+  unicode.split_prefix_where(text, c => is_name_char(c) or c == '-').1
 }
 
 pub fn is_name_char(c: Char) -> Bool { unicode.is_word_char(c) or c is '_' | '$' | '#' }

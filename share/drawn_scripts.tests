@@ -214,6 +214,11 @@ test "a script needs just the tables that it changes, and each missing WHERE is 
   pieces = statements.flat_map(it => it.note.pieces)
   if script.has('\\') and pieces.any(piece => piece.can_hide) { return }
 
+  // So can one that ends a string at a name's apostrophe, or leaves a name's verb outside its
+  // quotes.
+  has_escape = pieces.has(:backslash) or script.contains(`\'`)
+  if has_escape and [NamePiece.possessive, :verb].any(it => script.contains(it.text)) { return }
+
   expect found == changed.keys()
   expect sql_writes.unfiltered_lines(script) == unfiltered
 }

@@ -4,6 +4,7 @@ import unicode
 import ./counts { is_name_char }
 
 const indentation = ascii_set(" \t")
+const name_ends = ascii_set("[]\r\n")
 const spacing = ascii_set(" \t\r\n")
 
 // `text` is in lower case. A name such as `public."Stock"` is one word, and keeps its quotes, so a
@@ -133,7 +134,7 @@ fn Splitter.skip_quoted(edit self, quote: Str, backslash_escapes: Bool) -> Bool 
   while not @scanner.is_at_end() {
     if @scanner.eat(quote) {
       if @scanner.eat(quote) { continue }
-      if @scanner.peek() is some(c) and (unicode.is_word_char(c) or c == '$') { @is_garbled = true }
+      if @is_before_word() or @scanner.peek_byte() == '$' { @is_garbled = true }
       return true
     }
 
@@ -150,9 +151,11 @@ fn Splitter.skip_dollar_quoted(edit self) -> Bool {
   _ = @scanner.eat(tag)
   start = @start + @scanner.offset()
   @dollar_quoted.push((start, start + @scanner.eat_until_text(tag).size))
-  if not @scanner.eat(tag) { @is_garbled = true }
+  if not @scanner.eat(tag) or @is_before_word() { @is_garbled = true }
   true
 }
+
+fn Splitter.is_before_word(self) -> Bool { @scanner.peek() is some(c) and unicode.is_word_char(c) }
 
 // The `$$` or `$name$` that this text begins with. `$1` is a parameter.
 fn dollar_tag(text: Str) -> Str? {
@@ -164,7 +167,7 @@ fn dollar_tag(text: Str) -> Str? {
 
 // Only a dot joins the parts of a name, so `UPDATE[stock]SET` is three words.
 fn Splitter.eat_name(edit self) -> Bool {
-  is_number = @scanner.peek_byte() is some('0'..='9')
+  is_number = starts_with_number(@scanner.rest)
   if not @eat_name_part() { return false }
   while not is_number and @eat_dot() { _ = @eat_name_part() }
   true
@@ -179,16 +182,34 @@ fn Splitter.eat_name_part(edit self) -> Bool {
 // A dot and any space around it, unless it begins a number such as `.5`.
 fn Splitter.eat_dot(edit self) -> Bool {
   dot = @scanner.rest.bytes.skip(0, spacing)
-  if @scanner.rest.get(dot) != '.' or @scanner.rest.get(dot + 1) is some('0'..='9') { return false }
+  if @scanner.rest.get(dot) != '.' or starts_with_number(@scanner.rest[dot + 1..]) { return false }
   @scanner.eat(@scanner.rest[..@scanner.rest.bytes.skip(dot + 1, spacing)])
 }
 
-// The `[name]` that this text begins with. Postgres's arrays have brackets too, and a name may have
-// dollar signs in it, but they open a string in `ARRAY[$$…$$]`.
+// MySQL lets a name begin with a digit, as in `2026_stock`.
+fn starts_with_number(text: Str) -> Bool {
+  (word, _) = unicode.split_prefix_where(text, c => is_name_char(c))
+  word.get(0) is some('0'..='9') and word.bytes.all(c => c is '0'..='9' | 'e' | 'E')
+}
+
+// The `[name]` that this text begins with, which may have any character in it. Postgres's arrays
+// have brackets too, and if one holds a string, its first `]` may be inside that.
 fn bracketed_name(text: Str) -> Str? {
   inside = try text.strip_prefix("[")
-  (name, rest) = unicode.split_prefix_where(inside, c => is_name_char(c) or c is ' ' | '-' | '.')
-  if rest.starts_with("]") and dollar_tag(inside) is none { text[..name.size + 2] } else { none }
+  end = try inside.bytes.find_in(name_ends)
+  if inside[end] != ']' or holds_string(inside[..end]) { none } else { text[..end + 2] }
+}
+
+// The apostrophe in `[Children's dose]` follows a word, so it doesn't begin a string.
+fn holds_string(text: Str) -> Bool {
+  var scanner = scan.new(text)
+  while not scanner.is_at_end() {
+    if dollar_tag(scanner.rest) is not none { return true }
+    word = scanner.eat_chars_while(c => is_name_char(c))
+    if scanner.next() is some('\'' | '"') and word is "" | "E" | "e" { return true }
+  }
+
+  false
 }
 
 // What's never closed runs to the end of the script.

@@ -166,6 +166,11 @@ test "a string doesn't end at an apostrophe that's between dollar quotes" {
   expect tables(script) == ["stock"] and unfiltered_lines(script).is_empty()
 }
 
+test "dollar quotes don't close in the middle of another pair" {
+  script = `UPDATE stock SET a = '\', b = $$';$$; UPDATE s SET a = $n$$n$ FROM stock s`
+  expect tables(script) == ["stock"]
+}
+
 test "the rest of a string isn't taken for one of psql's commands" {
   script = each(
     `UPDATE s SET a = '\' FROM stock s WHERE true; UPDATE stock SET a = '\ ' WHERE true`,
