@@ -51,6 +51,20 @@ test "no character in a quoted name, or digit before a plain one, hides a statem
 
 expect tables("UPDATE shop.2026_stock SET qty = 0") == ["2026_stock"]
 
+test "SQL Server's ways of writing a statement don't hide its table" {
+  script = each(
+    "UPDATE s SET qty = 0 FROM products p CROSS APPLY (SELECT TOP 1 * FROM stock) s",
+    "UPDATE s SET qty = 0 FROM ((SELECT * FROM stock)) s",
+    "ALTER TABLE prices ADD id int PRIMARY KEY\nUPDATE stock SET qty = 0",
+    "DELETE stock WHERE qty < 0",
+    "INSERT stock (sku) VALUES (1)",
+    "MERGE stock AS s USING imports i ON s.id = i.id WHEN MATCHED THEN DELETE;",
+  )
+  expect tables(script) == ["stock"]
+}
+
+expect unfiltered_lines("DELETE stock") == [1]
+
 expect tables("TRUNCATE ONLY batches, ONLY stock") == ["batches", "stock"]
 
 expect unfiltered_lines("DELETE FROM stock WHERE .5 > qty; UPDATE a SET b = c[1]WHERE true") == []
