@@ -77,6 +77,34 @@ type Form =
   | delete_star
   | delete_from
   | delete_using
+  | delete_bare
+  | update_subquery
+  | insert
+  | merge
+
+// How a subquery that's changed is joined to a table that's only read.
+table Attachment | opening: Str    | closing: Str {
+  joined         | "JOIN ("        | ")"
+  doubled        | "JOIN (("       | "))"
+  cross_applied  | "CROSS APPLY (" | ")"
+  outer_applied  | "OUTER APPLY (" | ")"
+}
+
+// What may come before a statement, and changes no rows, though it may mention a verb.
+table Preamble | sql: Str {
+  absent       | ""
+  option       | "SET NOCOUNT ON "
+  commit       | "COMMIT "
+  primary_key  | "ALTER TABLE audit ADD id int PRIMARY KEY "
+  foreign_key  | "ALTER TABLE audit ADD id int REFERENCES notes ON DELETE CASCADE ON UPDATE NO ACTION "
+  nulling_key  | "ALTER TABLE audit ADD id int REFERENCES notes ON DELETE SET NULL "
+  temporary    | "CREATE TEMP TABLE audit (id int) ON COMMIT DELETE ROWS; "
+  trigger      | "CREATE TRIGGER t ON audit AFTER INSERT, DELETE AS "
+  row_trigger  | "CREATE TRIGGER t AFTER INSERT OR DELETE ON audit EXECUTE FUNCTION f(); "
+  policy       | "CREATE POLICY p ON audit FOR INSERT WITH CHECK (true); "
+  grant        | "GRANT INSERT, DELETE ON audit TO intern "
+  hint         | "SELECT merge FROM audit a INNER MERGE JOIN notes AS n ON a = b; "
+}
 
 table Piece    | text: Str | can_hide: Bool {
   apostrophe   | "'"       | false
@@ -122,6 +150,9 @@ fn quoted(text: Str, quote: Str, backslash_escapes: Bool) -> Text {
 
 data Statement {
   form: Form,
+  preamble: Preamble,
+  attachment: Attachment,
+  has_into: Bool,
   first: Source,
   others: Few<Source>,
   target: u8,  // picks the source that's changed
@@ -169,12 +200,18 @@ fn Statement.joined(self) -> Text {
   if @is_in_parentheses { "({sql})" } else { sql }
 }
 
+const merge_actions = "WHEN MATCHED THEN DELETE WHEN NOT MATCHED THEN INSERT VALUES (1)"
+
 // The statement on one line, and the tables that have to be listed for it.
 fn Statement.written(self, backslash_escapes: Bool) -> (Text, List<Table>) {
   position = @target % @sources().size
   (source, joined) = (@sources()[position], @joined())
   target = spelled(source.reference(position), @target_spelling)
   set = "SET qty = (SELECT 1 FROM audit {target} WHERE true), {@column.sql()} = {@note.sql(backslash_escapes)}"
+
+  into = if @has_into { "INTO " } else { "" }
+  bare = Source { ..source, alias: :absent }.sql(0)
+  subquery = "{@attachment.opening}SELECT * FROM {bare}{@attachment.closing}"
 
   sql = match @form {
     :update => "UPDATE {source.sql(position)} {set} FROM audit a"
@@ -185,11 +222,15 @@ fn Statement.written(self, backslash_escapes: Bool) -> (Text, List<Table>) {
     :delete_star => "DELETE QUICK {target}.* FROM {joined}"
     :delete_from => "DELETE FROM {target} OUTPUT deleted.id, deleted.lot FROM {joined}"
     :delete_using => "DELETE FROM {target} USING {joined}"
+    :delete_bare => "DELETE {source.sql(position)}"
+    :update_subquery => "UPDATE q {set} FROM audit a {subquery} q"
+    :insert => "INSERT {into}{bare} (id) SELECT id FROM {joined}"
+    :merge => "MERGE {into}{source.sql(position)} USING audit a ON a = b {merge_actions}"
   }
 
   filter = if @has_where { " WHERE id = 1" } else { "" }
   needed = if @form is :update_joined { @sources().map(it => it.table) } else { [source.table] }
-  var whole = "{sql}{filter}{if @has_semicolon { ";" } else { "" }}"
+  var whole = "{@preamble.sql}{sql}{filter}{if @has_semicolon { ";" } else { "" }}"
   if @is_tight { whole = whole.replace(" [", "[").replace("] ", "]") }
   (if @is_in_block { "; DO $do$BEGIN {whole} END$do$;" } else { whole }, needed)
 }
@@ -203,7 +244,9 @@ test "a script needs just the tables that it changes, and each missing WHERE is 
     (sql, tables) = statement.written(backslash_escapes)
     script.add("{sql}\n")
     for table in tables { changed.add(table.sql) }
-    if not statement.has_where { unfiltered.push(i + 1) }
+    if not statement.has_where and statement.form is not (:insert | :merge) {
+      unfiltered.push(i + 1)
+    }
   }
 
   found = sql_writes.tables(script)
