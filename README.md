@@ -20,7 +20,7 @@ A hold only stops the repairs that list its table. So the form fills in, and sav
 
 | Form | What has to be listed |
 |-|-|
-| `UPDATE stock …`, `DELETE FROM stock …`, `INSERT INTO`, `REPLACE INTO` or `MERGE INTO stock …`, `TRUNCATE stock` | `stock`, but not a table that's only read after FROM or USING |
+| `UPDATE stock …`, `DELETE FROM stock …`, `INSERT INTO`, `REPLACE INTO` or `MERGE INTO stock …`, `TRUNCATE stock`, and SQL Server's `DELETE stock`, `INSERT stock` and `MERGE stock` | `stock`, but not a table that's only read after FROM or USING |
 | `UPDATE s SET … FROM stock s JOIN …` | `stock`, and not its alias |
 | `DELETE s FROM stock s JOIN …`, `DELETE FROM s USING stock s …`, `DELETE FROM s FROM stock s …` | The table behind each target |
 | `UPDATE batches b JOIN stock s ON … SET …`, `UPDATE batches b, stock s SET …` | Every table before SET, with 0 rows if it's only read, but not a subquery's |
@@ -28,7 +28,7 @@ A hold only stops the repairs that list its table. So the form fills in, and sav
 
 They're found anywhere outside strings and comments (`--`, `/* */`, psql's `\` commands, and `# ` at the start of a line or after a semicolon). That includes between `$$` or `$tag$` quotes, as in a DO block. A script is read both as if a backslash escapes a quote and as if it doesn't, and a table that's changed either way has to be listed.
 
-**The author must list any other table by hand.** The check reads words and doesn't parse SQL. It misses, for example, triggers, cascades, functions, the tables behind a view, SQL in a `'…'` string, COPY, ALTER and DROP, an INSERT with no INTO, a DELETE with no FROM, and a table whose own name has a space in it, which can't be listed by hand either. An apostrophe in Oracle's `q'…'` or in any other kind of comment can hide the statements after it.
+**The author must list any other table by hand.** The check reads words and doesn't parse SQL. It misses, for example, triggers, cascades, functions, the tables behind a view, SQL in a `'…'` string, COPY, ALTER and DROP, and a table whose own name has a space in it, which can't be listed by hand either. An apostrophe in Oracle's `q'…'` or in any other kind of comment can hide the statements after it.
 
 ## What's proved
 **Of every change that the server can make.** These are in `State.rules` in src/state.stet, and are checked again before each change is saved:

@@ -16,6 +16,7 @@ pub fn joined(words: [Word], start: Int, end: Int) -> List<Int> {
 
     if is_source_next { sources.push(at) }
     is_source_next = keyword_at(words, at) is "," | "join" | "straight_join"
+      or (text == "apply" and text_at(words, at - 1) is "cross" | "outer")
     at = after(words, at)
   }
 
@@ -34,6 +35,7 @@ pub fn in_from_clause(words: [Word], start: Int, end: Int) -> List<Int> {
 pub fn by_alias(words: [Word], sources: [Int]) -> Map<Text, Int> {
   Map.of(sources, source => {
     var at = after(words, source)
+    while text_at(words, at) == ")" { at += 1 }
     if words[source].text == "@" or text_at(words, at) == "partition" { at += 1 }
     if text_at(words, at) == "(" { at = after(words, at) }
     if text_at(words, at) == "as" { at += 1 }

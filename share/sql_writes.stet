@@ -121,7 +121,8 @@ fn target_list(words: [Word], start: Int) -> (List<Int>, Int) {
 // as FOR UPDATE and ON CONFLICT DO UPDATE SET, and for the function that rounds a number.
 fn first_target(words: [Word], at: Int) -> Int? {
   match (text_at(words, at - 1), text_at(words, at), text_at(words, at + 1)) {
-    ("for" | "key", "update", _) => none
+    ("for", "update", _) => none
+    ("key", "update", _) if text_at(words, at - 2) is "duplicate" | "no" => none
     ("on", "update", "cascade" | "restrict" | "no" | "current_timestamp") => none
     (_, "update", "set" | "on" | "of" | ",") => none
     (_, "update", "or") if after_modifiers(words, at) == at + 1 => none
@@ -131,8 +132,9 @@ fn first_target(words: [Word], at: Int) -> Int? {
     (_, "insert" | "merge" | "replace", "into" | "ignore") => at + 1
     (_, "insert" | "merge" | "replace", _)
       if text_at(words, after_modifiers(words, at)) == "into" => after_modifiers(words, at)
+    (_, "insert" | "merge", _) => bare_target(words, at)
     (_, "update", _) => after_modifiers(words, at)
-    (_, "delete", _) => first_deleted(words, after_modifiers(words, at))
+    (_, "delete", _) => first_deleted(words, after_modifiers(words, at)) else bare_target(words, at)
     else => none
   }
 }
@@ -151,13 +153,32 @@ fn after_modifiers(words: [Word], verb: Int) -> Int {
   }
 }
 
-// The targets come after FROM, or before it as in `DELETE s FROM stock s`. Any other DELETE is only
-// a mention, such as ON DELETE CASCADE.
+// The targets come after FROM, or before it as in `DELETE s FROM stock s`.
 fn first_deleted(words: [Word], start: Int) -> Int? {
   if text_at(words, start) == "from" { return start + 1 }
   (_, next) = target_list(words, start)
   match (text_at(words, next), text_at(words, next + 1)) {
     ("from" | "output", _) | ("with", "(") => start
+    else => none
+  }
+}
+
+// What follows a verb that's only mentioned, as in ON DELETE CASCADE or THEN INSERT VALUES.
+const not_targets: List<Text> = [
+  "as", "cascade", "default", "from", "join", "no", "not", "on", "option", "or", "output",
+  "restrict", "returning", "rows", "set", "to", "using", "values", "when", "where", "with",
+]
+
+// SQL Server needs no FROM or INTO. Prose such as "insert one tablet" isn't a statement.
+fn bare_target(words: [Word], verb: Int) -> Int? {
+  at = after_modifiers(words, verb)
+  name = text_at(words, at)
+  if table_name(name) is none or not_targets.any(word => word == name) { return none }
+
+  match (text_at(words, verb), text_at(words, at + 1), text_at(words, at + 2)) {
+    ("delete", _, _) | ("merge", "as" | "using" | "with", _) | ("merge", _, "using") => at
+    ("insert", "(" | "default" | "exec" | "execute" | "output", _) => at
+    ("insert", "select" | "set" | "value" | "values", _) | ("insert", "with", "(") => at
     else => none
   }
 }

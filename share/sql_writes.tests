@@ -143,6 +143,8 @@ test "a comment, a string or a clause isn't a statement" {
     "CREATE TRIGGER t ON prices AFTER UPDATE, DELETE AS SET NOCOUNT ON;",
     "IF UPDATE(net) SET @is_changed = 1;",
     "SELECT * FROM prices FOR UPDATE NOWAIT;",
+    "SELECT * FROM prices FOR NO KEY UPDATE NOWAIT;",
+    "SELECT $$Insert one tablet, as the package insert says$$;",
     "INSERT INTO stock VALUES (1) ON CONFLICT (sku) DO UPDATE SET qty = 1;",
     "INSERT INTO stock VALUES (1) ON DUPLICATE KEY UPDATE qty = 1;",
   )
