@@ -151,6 +151,20 @@ test "a comment, a string or a clause isn't a statement" {
   expect tables("{other} UPDATE stock SET qty = 0") == ["stock"]
 }
 
+test "an apostrophe in a nested comment, or after a hash sign, hides no statement" {
+  comment = each(
+    "/* Before: /* it was 5 */ but that didn't work */",
+    "SELECT 1 # that isn't all\n;",
+    "#don't run this twice\n",
+  )
+  expect tables("{comment} UPDATE stock SET qty = 0 WHERE lot = 'A1'") == ["stock"]
+}
+
+test "a WHERE that's commented out doesn't count" {
+  comment = each("# WHERE id = 7", "/* /* the sample */ WHERE id = 7 */")
+  expect unfiltered_lines("UPDATE stock SET qty = 0 {comment}\n;") == [1]
+}
+
 test "a table is needed if it's changed whether or not a backslash escapes" {
   expect tables(`SELECT 'a\'; DELETE FROM stock -- '; DELETE FROM prices`) == ["stock", "prices"]
   expect tables(`UPDATE s SET note = 'a\' FROM stock s -- '`) == ["stock", "s"]
