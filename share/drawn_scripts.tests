@@ -148,6 +148,27 @@ fn quoted(text: Str, quote: Str, backslash_escapes: Bool) -> Text {
   "{quote}{text.replace(`\`, `\\`).replace(quote, "\\{quote}")}{quote}"
 }
 
+// `native` is a hash comment in MySQL, and a nested one elsewhere.
+type CommentForm = dashes | block | native
+
+table CommentPiece | text: Str {
+  contraction      | "isn't "
+  word             | "old "
+  filter           | "WHERE id = 7 "
+}
+
+// It follows a statement's last word.
+data Comment { form: CommentForm, pieces: Few<CommentPiece> }
+
+fn Comment.sql(self, is_mysql: Bool) -> Text {
+  text = @pieces.map(piece => "{piece.text}").join("")
+  match @form {
+    :dashes => " -- {text}"
+    :block => " /* {text}*/"
+    :native => if is_mysql { " # {text}" } else { " /* /* old */ {text}*/" }
+  }
+}
+
 data Statement {
   form: Form,
   preamble: Preamble,
@@ -159,6 +180,7 @@ data Statement {
   target_spelling: Spelling,
   column: OddName,
   note: Note,
+  comment: Comment?,
   is_in_parentheses: Bool,
   is_in_block: Bool,
   is_tight: Bool,  // whether its bracketed names touch the words beside them
@@ -238,11 +260,12 @@ fn Statement.written(self, backslash_escapes: Bool) -> (Text, List<Table>) {
 test "a script needs just the tables that it changes, and each missing WHERE is pointed out" (
   statements: Few<Statement>,
   backslash_escapes: Bool,
+  has_mysql_comments: Bool,
 ) {
   var script = "", changed = Set<Text>(), unfiltered = List<Int>()
   for i, statement in statements {
     (sql, tables) = statement.written(backslash_escapes)
-    script.add("{sql}\n")
+    script.add("{sql}{statement.comment?.sql(has_mysql_comments) else ""}\n")
     for table in tables { changed.add(table.sql) }
     if not statement.has_where and statement.form is not (:insert | :merge) {
       unfiltered.push(i + 1)
