@@ -26,9 +26,9 @@ A hold only stops the repairs that list its table. So the form fills in, and sav
 | `UPDATE batches b JOIN stock s ON … SET …`, `UPDATE batches b, stock s SET …` | Every table before SET, with 0 rows if it's only read, but not a subquery's |
 | A target that's the alias of a subquery or of a WITH query | The tables that the query joins. If the target is the WITH query's own name, that name too |
 
-They're found anywhere outside strings and comments (`--`, `/* */`, psql's `\` commands, and `# ` at the start of a line or after a semicolon). That includes between `$$` or `$tag$` quotes, as in a DO block. A script is read both as if a backslash escapes a quote and as if it doesn't, and a table that's changed either way has to be listed.
+They're found anywhere outside strings and comments (`--`, `/* */`, MySQL's `#`, and the rest of a line after psql's `\`). That includes between `$$` or `$tag$` quotes, as in a DO block. Databases differ on whether a backslash escapes a quote, whether `#` begins a comment and whether comments nest. So a script is read in each way, and a table that's changed in any of them has to be listed.
 
-**The author must list any other table by hand.** The check reads words and doesn't parse SQL. It misses, for example, triggers, cascades, functions, the tables behind a view, SQL in a `'…'` string, COPY, ALTER and DROP, and a table whose own name has a space in it, which can't be listed by hand either. An apostrophe in Oracle's `q'…'` or in any other kind of comment can hide the statements after it.
+**The author must list any other table by hand.** The check reads words and doesn't parse SQL. It misses, for example, triggers, cascades, functions, the tables behind a view, SQL in a `'…'` string or in MySQL's `/*! */`, COPY, BULK INSERT, `OUTPUT … INTO`, ALTER and DROP, and a name with a client's variable in it, such as `:schema.stock`. A table whose own name has a space, or punctuation other than `_`, `-`, `$` or `#`, is missed too, and can't be listed by hand. An apostrophe in Oracle's `q'…'` or PROMPT, or in a `#comment` that has no space and is inside a statement, can hide the statements after it.
 
 ## What's proved
 **Of every change that the server can make.** These are in `State.rules` in src/state.stet, and are checked again before each change is saved:

@@ -169,6 +169,8 @@ fn Comment.sql(self, is_mysql: Bool) -> Text {
   }
 }
 
+fn Comment.may_open_string(self) -> Bool { @form is :native and @pieces.has(:contraction) }
+
 data Statement {
   form: Form,
   preamble: Preamble,
@@ -275,15 +277,17 @@ test "a script needs just the tables that it changes, and each missing WHERE is 
   found = sql_writes.tables(script)
   expect changed.all(table => found.any(it => it == table))
 
-  // A misread backslash can turn the rest of a note into a comment or a name, and so give a second
-  // valid script. That one's tables are needed too.
+  // A misread backslash or comment can turn the rest of a note into a comment or a name, end a
+  // string at a name's apostrophe, or leave a name's verb outside its quotes. That gives a second
+  // script, whose tables are needed too.
   pieces = statements.flat_map(it => it.note.pieces)
-  if script.has('\\') and pieces.any(piece => piece.can_hide) { return }
-
-  // So can one that ends a string at a name's apostrophe, or leaves a name's verb outside its
-  // quotes.
-  has_escape = pieces.has(:backslash) or script.contains(`\'`)
-  if has_escape and [NamePiece.possessive, :verb].any(it => script.contains(it.text)) { return }
+  may_be_misread = pieces.has(:backslash)
+    or script.contains(`\'`)
+    or script.contains(`\"`)
+    or statements.any(it => it.comment is some(comment) and comment.may_open_string())
+  can_hide = pieces.any(piece => piece.can_hide)
+    or [NamePiece.possessive, :verb].any(piece => script.contains(piece.text))
+  if may_be_misread and can_hide { return }
 
   expect found == changed.keys()
   expect sql_writes.unfiltered_lines(script) == unfiltered

@@ -21,22 +21,36 @@ pub fn after(words: [Word], at: Int) -> Int {
   if at < words.size { max(at, words[at].partner) + 1 } else { at + 1 }
 }
 
-// The words of a passage, under one rule for backslashes. A passage is the script, or what's
-// between a pair of dollar quotes, which may be code as in a DO block. It's misread if its quotes
-// don't pair up under this rule, but do under the other.
+// The words of a passage, under one Syntax. A passage is the script, or what's between a pair of
+// dollar quotes, which may be code as in a DO block. It's misread if its quotes or comments don't
+// pair up under this Syntax, but do under another.
 pub data Reading { words: List<Word>, is_misread: Bool }
 
-// Standard SQL ends the string `'C:\'` at its second quote and MySQL doesn't. A script doesn't say
-// which it's for, so it's read both ways.
+// Standard SQL ends the string `'C:\'` at its second quote and MySQL doesn't. MySQL begins a comment
+// at `#`, and unlike Postgres and SQL Server, doesn't nest one `/* */` inside another.
+data Syntax { backslash_escapes: Bool, has_mysql_comments: Bool }
+
+// A script doesn't say which database it's for, so it's read in each way that could matter.
+fn syntaxes_for(script: Str) -> List<Syntax> {
+  choices(script.has('\\')).flat_map(backslash_escapes => {
+    choices(script.has('#') or script.contains("/*"))
+      .map(has_mysql_comments => Syntax { backslash_escapes, has_mysql_comments })
+  })
+}
+
+fn choices(could_matter: Bool) -> List<Bool> {
+  if could_matter { [false, true] } else { [false] }
+}
+
 pub fn readings(script: Str) -> List<Reading> {
-  escaping: List<Bool> = if script.has('\\') { [false, true] } else { [false] }
+  syntaxes = syntaxes_for(script)
   var passages = Set<(Int, Int)>(), found = List<Reading>(), next = 0
   passages.add((0, script.size))
   var well_read = copy passages  // those that aren't only found by misreading another
 
   while next < passages.size {
     (start, end) = copy passages.key_at(next)
-    splits = escaping.map(backslash_escapes => split(script[start..end], start, backslash_escapes))
+    splits = syntaxes.map(syntax => split(script[start..end], start, syntax))
     for one in splits {
       passages.extend(one.dollar_quoted)
       is_misread = not well_read.has((start, end))
@@ -54,14 +68,14 @@ pub fn readings(script: Str) -> List<Reading> {
 type Splitter {
   scanner: Scanner,
   start: Int,  // the passage's offset in the script
-  backslash_escapes: Bool,
+  syntax: Syntax,
   words: List<Word> = [],
   dollar_quoted: List<(Int, Int)> = [],  // where each inner passage starts and ends
   is_garbled: Bool = false,
 }
 
-fn split(passage: Str, start: Int, backslash_escapes: Bool) -> Splitter {
-  var splitter = Splitter { scanner: scan.new(passage), start, backslash_escapes }
+fn split(passage: Str, start: Int, syntax: Syntax) -> Splitter {
+  var splitter = Splitter { scanner: scan.new(passage), start, syntax }
   while not splitter.scanner.is_at_end() { splitter.step() }
   pair_parentheses(edit splitter.words)
   splitter
@@ -104,14 +118,45 @@ fn Splitter.skip_comment(edit self) -> Bool {
     return true
   }
 
-  skip_between(edit @scanner, "/*", "*/")
-    or (@is_at_hash_comment() and skip_between(edit @scanner, "#", "\n"))
+  @skip_block_comment() or @skip_hash_comment()
 }
 
-// MySQL's `# comment` has to be told from SQL Server's `#table` and from Postgres's `a # b`.
-fn Splitter.is_at_hash_comment(self) -> Bool {
-  @scanner.rest.starts_with("# ")
-    and (@is_at_line_start() or @scanner.text_since(0).trim_end_chars(indentation).ends_with(";"))
+// One that's never closed runs to the end, and like a stray `*/`, is a sign of the wrong Syntax.
+fn Splitter.skip_block_comment(edit self) -> Bool {
+  if @scanner.rest.starts_with("*/") and not @scanner.rest.starts_with("*/*") { @is_garbled = true }
+  if not @scanner.eat("/*") { return false }
+
+  var depth = 1
+  while depth > 0 and not @scanner.is_at_end() {
+    if @scanner.eat("*/") {
+      depth -= 1
+    } else if not @syntax.has_mysql_comments and @scanner.eat("/*") {
+      depth += 1
+    } else {
+      _ = @scanner.next()
+    }
+  }
+
+  if depth > 0 { @is_garbled = true }
+  true
+}
+
+// MySQL's `# comment` has to be told from SQL Server's `#table`, which never begins a statement, and
+// from Postgres's `a # b`, which is far rarer than a comment.
+fn Splitter.skip_hash_comment(edit self) -> Bool {
+  if @scanner.peek_byte() != '#' { return false }
+  has_space = @scanner.rest.starts_with("# ")
+  is_between_statements = (@words.last()?.text else ";") == ";"
+  if not (has_space or is_between_statements) { return false }
+
+  is_certain = has_space and (is_between_statements or @is_at_line_start())
+  if not (is_certain or @syntax.has_mysql_comments) {
+    @is_garbled = true
+    return false
+  }
+
+  _ = @scanner.eat_until('\n')
+  true
 }
 
 fn Splitter.is_at_line_start(self) -> Bool {
@@ -123,7 +168,7 @@ fn Splitter.is_at_line_start(self) -> Bool {
 fn Splitter.skip_string(edit self) -> Bool {
   has_prefix = @scanner.rest.starts_with("E'") or @scanner.rest.starts_with("e'")
   if has_prefix { _ = @scanner.next() }
-  @skip_quoted("'", has_prefix or @backslash_escapes)
+  @skip_quoted("'", has_prefix or @syntax.backslash_escapes)
 }
 
 // A quote that's never closed, or that closes right before a word or a dollar quote, has been
@@ -174,7 +219,7 @@ fn Splitter.eat_name(edit self) -> Bool {
 }
 
 fn Splitter.eat_name_part(edit self) -> Bool {
-  if @skip_quoted(`"`, @backslash_escapes) or @skip_quoted("`", false) { return true }
+  if @skip_quoted(`"`, @syntax.backslash_escapes) or @skip_quoted("`", false) { return true }
   if bracketed_name(@scanner.rest) is some(name) { return @scanner.eat(name) }
   not @scanner.eat_chars_while(c => is_name_char(c)).is_empty()
 }
@@ -210,12 +255,4 @@ fn holds_string(text: Str) -> Bool {
   }
 
   false
-}
-
-// What's never closed runs to the end of the script.
-fn skip_between(edit scanner: Scanner, open: Str, close: Str) -> Bool {
-  if not scanner.eat(open) { return false }
-  _ = scanner.eat_until_text(close)
-  _ = scanner.eat(close)
-  true
 }

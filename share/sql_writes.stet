@@ -14,7 +14,7 @@ data Write {
   is_misread: Bool,
 }
 
-// The tables that the script plainly changes under either reading, in the order that it first does.
+// The tables that the script plainly changes under any reading, in the order that it first does.
 pub fn tables(script: Str) -> List<TableName> {
   var aliases = Set<(Size, Text)>(), found = Set<TableName>()
   all = writes(script)
