@@ -1,8 +1,10 @@
 import server/scenarios { anonymous }
+import ./approvals { team }
 import ./main { play }
 import ./people { invited }
 import ./repairs
 import ./sample { busy_week }
+import ./trials { try_out }
 import ./write_ups { edit_script, recall }
 
 test "a script downloads exactly as it was saved, and only for the team" with scenarios {
@@ -34,5 +36,15 @@ test "the spreadsheet has each table's counts, and who signed for them" with sce
       "stock_audit|0|0|14|Production has an audit trigger that staging lacks.",
     ]
     expect rows.filter(row => row[0] == "7")[0][5..].join("|") == "Kasia|Piotr|||||batches|52|49||"
+  })
+}
+
+test "the spreadsheet has a table that only the trial changed" with scenarios {
+  play(() => {
+    (ann, bo, _) = team()
+    _ = ann.send(Server.write_ups.add(recall()))
+    try_out(bo, 1, [("stock", 12), ("batches", 3), ("audit", 2)])
+    rows = csv.rows(ann.get("/downloads/log.csv").body, ';')[1..]
+    expect rows.map(row => row[11..].join("|")) == ["stock|12|12||", "batches|3|3||", "audit|0|2||"]
   })
 }
