@@ -1,8 +1,10 @@
 import server/scenarios { anonymous }
-import ./approvals { team }
+import ../share/counts { Rows }
+import ./approvals { approve_by, team }
 import ./main { play }
 import ./people { invited }
 import ./repairs
+import ./runs { record_by, start_by }
 import ./sample { busy_week }
 import ./trials { try_out }
 import ./write_ups { edit_script, recall }
@@ -46,5 +48,34 @@ test "the spreadsheet has a table that only the trial changed" with scenarios {
     try_out(bo, 1, [("stock", 12), ("batches", 3), ("audit", 2)])
     rows = csv.rows(ann.get("/downloads/log.csv").body, ';')[1..]
     expect rows.map(row => row[11..].join("|")) == ["stock|12|12||", "batches|3|3||", "audit|0|2||"]
+  })
+}
+
+test "each count on a repair's page is in the spreadsheet, under its table" with scenarios {
+  extras: List<List<(Str, Rows)>> = [[], [("audit", 0)], [("audit", 2)], [("prices", 0)]]
+  listed: List<(Str, Rows)> = [("stock", 12), ("batches", 3)]
+  play(() => {
+    (ann, bo, lena) = team()
+    for in_trial in extras {
+      for in_run in extras {
+        number = ann.send(Server.write_ups.add(recall()))
+        try_out(bo, number, copy listed + in_trial)
+        if in_trial.all(((_, rows)) => rows == 0) {
+          approve_by(lena, number)
+          start_by(ann, number)
+          record_by(ann, number, copy listed + in_run)
+        }
+
+        shown = ann.send(Server.repairs.one(number))
+        sheet = csv.rows(ann.get("/downloads/log.csv").body, ';')
+        own = sheet.filter(row => row[0] == "{number}")
+        columns = [shown.expected, shown.trial?.counts else Map(), shown.run?.counts else Map()]
+        for i, counts in columns {
+          for table, rows in counts {
+            expect own.filter(row => row[11] == table).map(row => copy row[12 + i]) == ["{rows}"]
+          }
+        }
+      }
+    }
   })
 }
