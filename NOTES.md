@@ -53,4 +53,4 @@ Who may do what:
 - An approved repair takes no more trials, unless a lead takes the approval back.
 - A run that's called off goes back to being approved.
 - A script can have up to 200 KB, and list up to 50 tables. A trial or a run can add up to 50 more.
-- The CSV has a row for each table of each repair, with semicolons between cells and times in UTC.
+- The CSV has a row for each table that a repair lists, or that its latest trial or its run has a count for, with semicolons between cells and times in UTC.

@@ -54,6 +54,11 @@ pub fn tables_in(expected: Counts, got: Counts) -> List<TableName> {
   expected.keys() + got.keys().filter(table => not expected.has(table))
 }
 
+// The tables that a repair has any count for, as its page and the spreadsheet list them.
+pub fn counted_tables(expected: Counts, trial: Counts?, run: Counts?) -> List<TableName> {
+  Set.of(expected.keys() + (trial?.keys() else []) + (run?.keys() else [])).into_list()
+}
+
 pub fn differing(expected: Counts, got: Counts) -> List<TableName> {
   claim every table: TableName {
     result.has(table) == ((expected.get(table) else 0) != (got.get(table) else 0))

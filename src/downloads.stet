@@ -5,7 +5,7 @@ import server/backend { User }
 import server/http { Request, Response }
 import server/sheets
 import server/verbs { Verbs }
-import ../share/counts { Counts, TableName, rows_in }
+import ../share/counts { Counts, TableName, counted_tables, rows_in }
 import ./account
 import ./repair { Repair }
 import ./state { State, database }
@@ -39,7 +39,8 @@ fn whole_log(user: User, request: Request) -> Response {
     sheet.write_row(headings)
     for (number, repair) in db.all_repairs(user) {
       about = repair_cells(db, number, repair)
-      for table in repair.tables() { sheet.write_row(copy about + table_cells(repair, table)) }
+      tables = counted_tables(repair.plan.expected, repair.trial?.counts, repair.run?.counts)
+      for table in tables { sheet.write_row(copy about + table_cells(repair, table)) }
     }
 
     sheets.download("repairs.csv", sheet)

@@ -3,7 +3,7 @@ import fields
 import icons { Icon }
 import locale
 import extra/data_table
-import ../../share/counts { Counts, TableName, rows_in, tables_in }
+import ../../share/counts { Counts, TableName, counted_tables, rows_in }
 import ../../src/repairs { Detail }
 
 // A count is none if nobody has entered one for this table.
@@ -42,12 +42,7 @@ pub view CountsTable(repair: Detail) {
 fn lines_of(repair: Detail) -> List<Line> {
   tried = repair.trial?.counts else Map()
   ran = repair.run?.counts else Map()
-  var tables = tables_in(repair.expected, tried)
-  for table, _ in ran {
-    if not tables.has(table) { tables.push(table) }
-  }
-
-  tables.map(table => Line {
+  counted_tables(repair.expected, tried, ran).map(table => Line {
     table,
     is_listed: repair.expected.has(table),
     expected: rows_in(repair.expected, table),
