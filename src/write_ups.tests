@@ -94,11 +94,33 @@ test "the form lists the tables that the script changes, and warns of a missing 
   })
 }
 
+test "a table that's added by hand stays in the form when the script is changed"
+    with scenarios, test_tabs {
+  play(() => {
+    tab = invited("ann").0.open_tab("/new")
+    tab.click("Add a table")
+    tab.type("Table 1", "audit")
+    expect paste(tab, "DELETE FROM stock WHERE id = 1").0 == ["audit", "stock"]
+  })
+}
+
+test "a double click on Remove takes one table off the list" with scenarios, test_tabs {
+  play(() => {
+    tab = invited("ann").0.open_tab("/new")
+    tab.type("Script", "TRUNCATE stock, batches, prices")
+    tab.double_click("Remove table 1")
+    expect listed_in(tab) == ["batches", "prices"]
+  })
+}
+
+fn listed_in(tab: BrowserTab) -> List<Text> {
+  List.filled_by(tab.count(css(".count-line")), i => tab.value("Table {i + 1}"))
+}
+
 // The tables and the warnings that the form shows for this script.
 fn paste(tab: BrowserTab, script: Str) -> (List<Text>, List<Text>) {
   tab.type("Script", script)
-  tables = List.filled_by(tab.count(css(".count-line")), i => tab.value("Table {i + 1}"))
-  (tables, tab.texts(css(".unfiltered")))
+  (listed_in(tab), tab.texts(css(".unfiltered")))
 }
 
 const joined_stock = "stock s JOIN batches b ON b.id = s.batch_id"
