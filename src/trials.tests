@@ -99,3 +99,13 @@ test "counts from one version aren't recorded for the next" with scenarios, test
     expect tab.value("stock") == ""
   })
 }
+
+test "a double click on Remove takes one of a trial's other tables" with scenarios, test_tabs {
+  play(() => {
+    _ = invited("ann").0.send(Server.write_ups.add(recall()))
+    tab = invited("bo").0.open_tab("/repairs/1")
+    for _ in 1..=3 { tab.click("Another table changed too") }
+    tab.double_click("Remove other table {each(1, 2, 3)}")
+    expect tab.count(css(".result.extra")) == 2
+  })
+}

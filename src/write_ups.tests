@@ -113,6 +113,28 @@ test "a double click on Remove takes one table off the list" with scenarios, tes
   })
 }
 
+test "through every change of script, the form lists its tables and those that were added by hand"
+    with scenarios, test_tabs {
+  set_time_limit(120s)
+  play(() => {
+    tab = invited("ann").0.open_tab("/new")
+    for i, table in ["audit", "prices"] {
+      tab.click("Add a table")
+      tab.type("Table {i + 1}", table)
+    }
+
+    tab.type("Rows in table 2", "5")
+
+    // Each of the three follows each other one.
+    choices: List<List<Text>> = [[], ["stock"], ["audit", "prices", "batches"]]
+    for choice in [0, 1, 2, 0, 2, 1, 0] {
+      tables = choices[choice]
+      tab.type("Script", tables.map(table => "TRUNCATE {table};").join(""))
+      expect listed_in(tab) == Set.of(["audit", "prices"] + tables).into_list()
+    }
+  })
+}
+
 fn listed_in(tab: BrowserTab) -> List<Text> {
   List.filled_by(tab.count(css(".count-line")), i => tab.value("Table {i + 1}"))
 }
