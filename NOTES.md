@@ -48,7 +48,7 @@ Who may do what:
 - Every table that's joined or listed between UPDATE and SET must be listed, with 0 rows if it's only read. One that appears only in a subquery needn't be.
 - A table must be listed if the script changes it under any reading of its backslashes and comments. Those under which its quotes and comments pair up decide what's an alias and whether a WHERE is missing. For that, `# ` is always taken for a comment, so Postgres's `a # b` can bring a needless warning.
 - What's between dollar quotes is read as code, since it may be a DO block, and hides nothing after those quotes close.
-- The form fills in the same tables that saving asks for. A repair that's already saved stays as it is, and is checked when it's next edited.
+- The form fills in the same tables that saving asks for, and takes away only those that it filled in and that have no count yet. A repair that's already saved stays as it is, and is checked when it's next edited.
 - A trial or a run needs a count for every listed table. It may add others, as when a trigger fires, and those were expected to have 0.
 - An approved repair takes no more trials, unless a lead takes the approval back.
 - A run that's called off goes back to being approved.

@@ -95,17 +95,23 @@ view EditRepair(number: Int) at "/repairs/{number}/edit" in Shell {
 }
 
 view WriteUpFields(edit draft: Draft<WriteUp>) {
-  // Keeps a line for each table that the script changes. One that has a count is never removed.
+  var filled_in: List<Text> = []  // the tables that came from the script
+
+  // Keeps a line for each table that the script changes. One that has a count is never removed, and
+  // nor is one that was added by hand.
   fn follow_script(script: Str) {
     tables = sql_writes.tables(script)
+    gone = @filled_in.filter(name => not tables.any(table => table == name))
+    @filled_in.retain(name => not gone.has(name))
     @draft.lines.retain(line => {
-      not line.rows.text().is_blank()
-        or (table_name(line.table.text()) is some(name) and tables.has(name))
+      name = line.table.text()
+      not (line.rows.text().is_blank() and (name.is_blank() or gone.has(name)))
     })
 
     for table in tables[..min(tables.size, max_tables)] {
       if not @draft.lines.any(line => table_name(line.table.text()) == table) {
         @draft.lines.add().table.set(table)
+        @filled_in.push(table)
       }
     }
   }
@@ -175,11 +181,12 @@ view CountFields(edit line: Draft<CountLine>, position: Int, on.remove) {
         required
       />
     </div>
+    // The next line takes this one's place, so it would get a double click's second press.
     <button
       type="button"
       class="ghost icon"
       aria-label="Remove table {position}"
-      on.click={on.remove()}
+      on.click={if event.click_count < 2 { on.remove() }}
     >
       <Icon name={icons.x}/>
     </button>
