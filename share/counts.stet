@@ -55,8 +55,8 @@ pub fn tables_in(expected: Counts, got: Counts) -> List<TableName> {
 }
 
 // The tables that a repair has any count for, as its page and the spreadsheet list them.
-pub fn counted_tables(expected: Counts, trial: Counts?, run: Counts?) -> List<TableName> {
-  Set.of(expected.keys() + (trial?.keys() else []) + (run?.keys() else [])).into_list()
+pub fn counted_tables(expected: Counts, tried: Counts, ran: Counts) -> List<TableName> {
+  Set.of(expected.keys() + tried.keys() + ran.keys()).into_list()
 }
 
 pub fn differing(expected: Counts, got: Counts) -> List<TableName> {

@@ -26,8 +26,8 @@ pub fn after(words: [Word], at: Int) -> Int {
 // pair up under this Syntax, but do under another.
 pub data Reading { words: List<Word>, is_misread: Bool }
 
-// Standard SQL ends the string `'C:\'` at its second quote and MySQL doesn't. MySQL begins a comment
-// at `#`, and unlike Postgres and SQL Server, doesn't nest one `/* */` inside another.
+// Standard SQL ends the string `'C:\'` at its second quote and MySQL doesn't. MySQL begins a
+// comment at `#`, and unlike Postgres and SQL Server, doesn't nest one `/* */` inside another.
 data Syntax { backslash_escapes: Bool, has_mysql_comments: Bool }
 
 // A script doesn't say which database it's for, so it's read in each way that could matter.
@@ -141,8 +141,8 @@ fn Splitter.skip_block_comment(edit self) -> Bool {
   true
 }
 
-// MySQL's `# comment` has to be told from SQL Server's `#table`, which never begins a statement, and
-// from Postgres's `a # b`, which is far rarer than a comment.
+// MySQL's `# comment` has to be told from SQL Server's `#table`, which never begins a statement,
+// and from Postgres's `a # b`, which is far rarer than a comment.
 fn Splitter.skip_hash_comment(edit self) -> Bool {
   if @scanner.peek_byte() != '#' { return false }
   has_space = @scanner.rest.starts_with("# ")

@@ -39,8 +39,11 @@ fn whole_log(user: User, request: Request) -> Response {
     sheet.write_row(headings)
     for (number, repair) in db.all_repairs(user) {
       about = repair_cells(db, number, repair)
-      tables = counted_tables(repair.plan.expected, repair.trial?.counts, repair.run?.counts)
-      for table in tables { sheet.write_row(copy about + table_cells(repair, table)) }
+      tried = repair.trial?.counts else Map()
+      ran = repair.run?.counts else Map()
+      for table in counted_tables(repair.plan.expected, tried, ran) {
+        sheet.write_row(copy about + table_cells(repair, table))
+      }
     }
 
     sheets.download("repairs.csv", sheet)
