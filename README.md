@@ -45,14 +45,14 @@ They're found anywhere outside strings and comments (`--`, `/* */`, MySQL's `#`,
 
 **Of what a person saw** (src/as_shown.stet). Whatever the team does after the server sends a repair's page, a trial, an approval or a start that's sent with that page's version is either refused, or is of exactly the script and the expected counts on it. An approval also has the title, the reason and the trial's counts that were on it. No other call can save those three steps. That the browser draws what it was sent, and sends back that version, is only tested.
 
-**Of what was typed.** The script and the counts that are saved are those in the request, with each count under its table's name. How a name is spelled for saving is only tested.
+**Of what was typed.** The script and the counts that are saved are those in the request, with each count under its table's name. How a name is spelled for saving is only tested. An explanation is saved under its table, as it was typed.
 
 **Of what's accepted,** since refusing everything would keep all of those rules too:
 - Each step is allowed exactly when NOTES.md says so, which src/permissions.stet states as `is_allowed`. So a hold never stops an author from recording a started run, and any lead may explain a mismatch.
-- An approval, taking one back, a start, calling one off and a withdrawal are accepted exactly when they're allowed and the screen was up to date. A comment is always accepted, and an explanation when it's allowed and its table has an unexplained mismatch.
+- An approval, taking one back, a start, calling one off and a withdrawal are accepted exactly when they're allowed and the screen was up to date, and then take effect. A comment is always accepted, and an explanation when it's allowed and its table has an unexplained mismatch.
 - A trial or a run's counts are accepted when they're allowed and up to date, unless the list of counts is refused. That a good list isn't refused is only tested, and so is that a good write-up is accepted.
 
-**Where the proofs stop.** They trust Stet's store, and its word for who is calling and with what role. They say nothing of a call that panics. They cover this build's changes, and not a backup that's restored under an open page, or a repair that an earlier build saved with a table missing from its list. Of the repairs that are already saved, a new release checks just two things when it starts: that each approval has a colleague's trial that matches, and that nothing was run on its author's word alone.
+**Where the proofs stop.** They trust Stet's store, and its word for who is calling and with what role. Which roles count as a lead is only tested. They say nothing of a call that panics. They cover this build's changes, and not a backup that's restored under an open page, or a repair that an earlier build saved with a table missing from its list. Of the repairs that are already saved, a new release checks just two things when it starts: that each approval has a colleague's trial that matches, and that nothing was run on its author's word alone.
 
 ## What's checked as it runs
 These aren't proved, but a change that breaks one isn't saved:

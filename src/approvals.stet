@@ -15,6 +15,9 @@ export mutation approve(edit db: State, edit tx: Tx, seen: Seen<Revision>) {
 // The trial stands, so the repair needs approval again.
 export mutation take_back(edit db: State, edit tx: Tx, seen: Seen<Revision>, reason: Prose) {
   claim succeeds == (old db).permits_as_seen(old tx, seen, :take_back_approval)
+  claim if succeeds {
+    db.row(seen.value.number) is some(saved) and saved.approval is none
+  }
 
   var repair = db.repair_as_seen(tx, seen, :take_back_approval)
   repair.approval = none

@@ -19,6 +19,9 @@ export mutation start(edit db: State, edit tx: Tx, seen: Seen<Revision>) {
 // For a run that was started, but never reached the database or was rolled back.
 export mutation call_off(edit db: State, edit tx: Tx, seen: Seen<Revision>, reason: Prose) {
   claim succeeds == (old db).permits_as_seen(old tx, seen, :call_off_run)
+  claim if succeeds {
+    db.row(seen.value.number) is some(saved) and saved.start is none
+  }
 
   var repair = db.repair_as_seen(tx, seen, :call_off_run)
   repair.start = none
@@ -47,6 +50,8 @@ export mutation explain(edit db: State, edit tx: Tx, number: Int, table: TableNa
     == ((old db).permits(old tx, number, :explain)
       and (old db).row(number) is some(was)
       and was.unexplained().has(table))
+
+  claim if succeeds { db.row(number)?.run?.explanations.get(table)?.text == text }
 
   var repair = db.repair_for(tx, number, :explain)
   if not repair.unexplained().has(table) {

@@ -65,6 +65,9 @@ export mutation revise(edit db: State, edit tx: Tx, number: Int, change: Edit<Wr
 // The repair stays in the log, and nothing more can be done with it.
 export mutation withdraw(edit db: State, edit tx: Tx, seen: Seen<Revision>, reason: Prose) {
   claim succeeds == (old db).permits_as_seen(old tx, seen, :withdraw)
+  claim if succeeds {
+    db.row(seen.value.number) is some(saved) and saved.withdrawal is not none
+  }
 
   var repair = db.repair_as_seen(tx, seen, :withdraw)
   repair.withdrawal = Stamp { by: tx.user_id, at: tx.now }
