@@ -1,9 +1,15 @@
 # Notes
 
 ## Open questions
-1. **Is a WITH query's name an alias, when a statement changes it directly?** `WITH d AS (SELECT … FROM stock) DELETE FROM d` changes `stock` in SQL Server, but a table called `d` in Postgres. So that no hold is missed, both must be listed.
-2. **Does the database have a table with a space in its name, such as `"on hand"`?** Such a name is refused in a list of tables, since `stock s` is far more likely to be a slip. So a change to that table isn't found, counted or held.
-3. **Should an approval outlast its lead's role?** It does: if the lead is later demoted or leaves, the repair can still be run, unless another lead takes the approval back.
+The first four each let one of the spec's rules be got around today.
+
+1. **Should only an admin invite people?** A lead can invite their own second address, write a repair from that account, and try and approve it from the first. The name may even be a colleague's, and the log shows only names. The alternative is invitations by admins alone, with no two names alike.
+2. **Are there open repairs that an earlier build saved?** That build found fewer tables, and a repair that's missing one can still be approved and run during that table's hold. Pressing Edit and then Save on it names any that's missing. The alternative is to read the script again at approval and at the start, and send such a repair back to its author.
+3. **Which database is it?** A script is read for several at once, and README.md lists what that misses. Such a table escapes its hold, with no warning, unless the author lists it. Knowing the database would allow a stricter reading, which refuses what it can't follow.
+4. **Does the database have a table with a space or punctuation in its name, such as `"on hand"`?** Such a name is refused in a list of tables, since `stock s` is far more likely to be a slip. So a change to that table isn't found, counted or held, and has no warning of a missing WHERE.
+5. **Should it take a second person to lift a hold, or to call off a run?** The author can do either alone, with any text at all. So they can clear their own mismatch, or call off a run that went wrong in place of recording it. Both stay in the history.
+6. **Should an approval outlast its lead's role?** It does: if the lead is later demoted or leaves, the repair can still be run, unless another lead takes the approval back.
+7. **Is a WITH query's name an alias, when a statement changes it directly?** `WITH d AS (SELECT … FROM stock) DELETE FROM d` changes `stock` in SQL Server, but a table called `d` in Postgres. So that no hold is missed, both must be listed.
 
 ## Rules that must always hold
 Who may do what:

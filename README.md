@@ -43,7 +43,7 @@ They're found anywhere outside strings and comments (`--`, `/* */`, MySQL's `#`,
 - Each step carries the account that took it, and the server's time when it was saved.
 - No repair is deleted. Each step adds an entry of its kind to the end of the history, each entry is true of the change that added it, and none is ever rewritten.
 
-**Of what a person saw** (src/as_shown.stet). Whatever the team does after the server sends a repair's page, a trial, an approval or a start that's sent with that page's version is either refused, or is of exactly the script and the expected counts on it. An approval also has the title, the reason and the trial's counts that were on it. No other call can save those three steps. That the browser draws what it was sent, and sends back that version, is only tested.
+**Of what a person saw** (src/as_shown.stet). Whatever the team does after the server sends a repair's page, a trial, an approval or a start that's sent with that page's version is either refused, or is of exactly the script and the expected counts on it. An approval also has the title, the reason and the trial's counts that were on it. No other call can save those three steps. What the browser does is only tested: that it draws what it was sent, sends back that version, and tells its reader of an edit before they can sign off.
 
 **Of what was typed.** The script and the counts that are saved are those in the request, with each count under its table's name. How a name is spelled for saving is only tested. An explanation is saved under its table, as it was typed.
 
@@ -60,7 +60,7 @@ These aren't proved, but a change that breaks one isn't saved:
 - Only someone who is signed in takes a step, and never a background job.
 
 ## What's only tested
-- That `Stock` and `public.stock` are one table, which tables a script changes in the forms above, and the warning of a missing WHERE. Besides examples, scripts are built from random joins, aliases, schemas and quoted text, so that the right tables are known.
+- That `Stock` and `public.stock` are one table, which tables a script changes in the forms above, and the warning of a missing WHERE. Besides examples, scripts are built from random joins, aliases, quoted names, strings and comments, so that the right tables are known.
 - That the steps work together. Five people, of whom three may approve and one of those gains and loses that role, take random steps on repairs with up to three tables each, some from screens that are out of date. Every answer, repair and hold is compared with a plain model of the rules.
 - That titles, reasons and comments are saved as they were typed, that an edit from an old screen is refused, and the words in which the history is shown.
 - That visitors and people who have left see nothing. The whole team sees every repair, so the tables are private to one module, which asks for a signed-in user, and rows have no owners.
