@@ -1,5 +1,5 @@
 import test_tabs { open_tab }
-import server/scenarios { TestClient, anonymous, checkpoint }
+import server/scenarios { Checkpoint, TestClient, anonymous, checkpoint, wait }
 import ./account { mailed_code, signed_in }
 import ./main { play }
 import ./people
@@ -76,5 +76,54 @@ test "someone who has joined can't be renamed by a second invitation, or removed
 test "the first admin has the name that the settings give" with scenarios {
   play(() => {
     expect signed_in("admin").send(Server.account.me()).name == "Agata"
+  })
+}
+
+// Everyone's name, by their address.
+fn listed(staff: TestClient) -> Map<Text, Text> {
+  Map.of(staff.send(Server.people.list()), person => (copy person.email, copy person.name))
+}
+
+// Mail is sent in the background, so this gives it time.
+fn mails_sent(since: Checkpoint) -> Int {
+  wait(1m)
+  since.outgoing_calls("MAIL").size
+}
+
+test "a lead can't send an invitation, send it again or withdraw it" with scenarios {
+  play(() => {
+    (agata, (marta, _)) = (signed_in("admin"), invited("marta", :lead))
+    (inviting, since) = (Server.people.invite("Ola", "ola@example.com", :developer), checkpoint())
+    expect marta.send(inviting) fails e and e.kind is :forbidden
+    expect listed(agata).size == 2 and mails_sent(since) == 0
+
+    agata.send(inviting)
+    code = mailed_code("ola", since)
+    expect marta.send(inviting) fails e and e.kind is :forbidden
+    expect marta.send(Server.people.withdraw(id_of(marta, "ola"))) fails e and e.kind is :forbidden
+    expect mails_sent(since) == 1
+    anonymous().send(Server.reset.set_password(code, "a-password"))
+    expect signed_in("ola").send(Server.account.me()).name == "Ola"
+  })
+}
+
+test "a lead is offered nothing to do with invitations, but disables and enables a developer"
+    with scenarios, test_tabs {
+  play(() => {
+    (agata, (marta, _), _) = (signed_in("admin"), invited("marta", :lead), invited("piotr"))
+    agata.send(Server.people.invite("Ola", "ola@example.com", :developer))
+    tab = marta.open_tab("/people")
+    expect not tab.is_visible("Invite someone")
+    tab.click("Change ola@example.com")
+    expect tab.is_visible("Disable") and not tab.is_visible("Withdraw the invitation")
+    tab.press("escape")
+
+    tab.click("Change piotr@example.com")
+    tab.click("Disable")
+    expect tab.is_visible("Disabled")
+    tab.click("Change piotr@example.com")
+    tab.click("Enable")
+    expect signed_in("piotr").send(Server.account.me()).name == "piotr"
+    expect open_tab("/").is_visible("No account? Ask an admin to invite you.")
   })
 }
