@@ -55,10 +55,7 @@ test "a visitor or someone who has left can't tell what's in the log" with scena
 }
 
 // List what a lower role may use after `except`, so that a route that's added later is refused too.
-const only_for_admins = """
-  /_calls/people/* except /_calls/people/list /_calls/people/invite /_calls/people/withdraw
-  /_calls/people/set_disabled
-  """
+const only_for_admins = "/_calls/people/* except /_calls/people/list /_calls/people/set_disabled"
 
 // This is called for each of two users, on one server. If the test can't make an export work, it
 // prints a line to add here, and a release waits for that.

@@ -10,6 +10,8 @@ import server/compression
 import server/config
 import server/earlier_pages
 import server/http
+import server/members
+import server/password_reset
 import server/saved_state
 import ./approvals
 import ./as_shown
@@ -21,6 +23,11 @@ import ./trials
 
 // Only the mutations that as_shown.stet covers can save a trial, an approval or a start.
 claim never uses state.State.sign_off except [trials.record, approvals.approve, runs.start]
+
+// Invitations are sent and withdrawn only by these, each of which claims that its caller is an
+// admin.
+claim never uses password_reset.invite except [people.Invitation.save]
+claim never uses members.withdraw_invitation except [people.withdraw]
 
 fn main() {
   system.private_file_modes()  // so that this machine's other users can't read what it saves

@@ -64,10 +64,11 @@ pub State is saved_state.Stored {
     State { names, repairs, history } = after
 
     only_own_name = names.all_changes(before.names, (member_id, _, _) => member_id == tx.user_id)
-    tx.guard_rule(
-      "only a lead can set someone else's name",
-      only_own_name or tx.role >= Role.lead.rank(),
+    kept_names = tx.keeps_rule(
+      "only an admin gives, changes or removes someone else's name",
+      only_own_name or tx.role >= Role.admin.rank(),
     )
+    proved require kept_names
 
     is_kept = repairs.all_changes(before.repairs, (_, _, repair) => repair is not none)
     kept_repairs = tx.keeps_rule("no repair is deleted", is_kept)

@@ -54,15 +54,21 @@ fn entry_by(user_id: Str, event: Event = :commented("Hello")) -> Entry {
   Entry { by: user_id, at: epoch, event }
 }
 
-// Returns the rule that this edit breaks, or none. Lena is a lead.
+// Returns the rule that this edit breaks, or none. Lena is a lead, and Agata is the admin.
 fn broken_by(user_id: Str, repairs: [Repair], make_edit: fn(edit State)) -> Text? {
   var before = State {}
+  before.names.insert("ann", "Ann")
   for i, repair in repairs {
     before.repairs.insert(i + 1, repair)
     before.history.insert((i + 1, 1), entry_by(repair.author_id, event: :planned(repair.plan)))
   }
 
-  role = if user_id == "lena" { Role.lead } else { Role.developer }
+  role: Role = match user_id {
+    "agata" => :admin
+    "lena" => :lead
+    else => :developer
+  }
+
   var after = copy before, tx = saved_state.fake_tx(user_id, epoch, role.rank())
   make_edit(edit after)
   saved_state.run_rules(before, after, edit tx)
@@ -106,10 +112,14 @@ fn event_for(earlier: Repair?, now: Repair) -> Event {
   :tried(trial, trial.counts == now.plan.expected)
 }
 
-test "only a lead can set someone else's name" {
-  expect broken_by(each("ann", "lena"), [], db => db.names.put("ann", "Ann")) is none
-  expect broken_by("bo", [], db => db.names.put("ann", "Ann"))
-    == "only a lead can set someone else's name"
+test "only an admin gives, changes or removes someone else's name" {
+  rule = "only an admin gives, changes or removes someone else's name"
+  expect broken_by(each("cy", "agata"), [], db => db.names.put("cy", "Cy")) is none
+  expect broken_by("agata", [], db => db.names.remove("ann")) is none
+
+  other = each("bo", "lena")
+  expect broken_by(other, [], db => db.names.put(each("ann", "cy"), "Cy")) == rule
+  expect broken_by(other, [], db => db.names.remove("ann")) == rule
 }
 
 test "no repair is deleted" {
