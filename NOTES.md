@@ -19,8 +19,8 @@ Who may do what:
 | A visitor | Sign in, and nothing else. Nobody joins without an invitation |
 | A developer | Read everything, comment, write up a repair, and try someone else's |
 | A repair's author | Also edit it, withdraw it, start its run, call that off, record its counts and explain its mismatches |
-| A lead | Also approve someone else's repair and take an approval back. On any repair, withdraw it, call off or record a started run, and explain a mismatch. Invite and disable developers |
-| An admin | All that a lead may, and give out roles |
+| A lead | Also approve someone else's repair and take an approval back. On any repair, withdraw it, call off or record a started run, and explain a mismatch. See People, and disable and enable developers |
+| An admin | All that a lead may, give out roles, and send an invitation, send it again or withdraw it |
 
 1. A repair is approved only if its trial's counts match the expected ones, table by table.
 2. Nobody enters the trial of their own repair.
@@ -38,6 +38,7 @@ Who may do what:
 14. An approval ends only by an edit, or when a lead takes it back. A trial is dropped only by an edit. A run is called off only by the author or a lead, before it's recorded.
 15. Only a table with a recorded mismatch is explained.
 16. Each step carries the time that it was saved, and the history tells of each step and of nothing else.
+17. Nobody but an admin can invite a person.
 
 ## Other rules
 - A lead may both try and approve someone else's repair, so every repair takes at least two people. A team with one lead needs the admin to approve that lead's repairs.

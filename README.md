@@ -9,7 +9,7 @@ It's written in Stet, and needs Node 22.15 or later.
 
     ADMIN_NAME=Agata ADMIN_EMAIL=agata@example.com ADMIN_PASSWORD=a-long-password stet run --watch
 
-Open http://127.0.0.1:8081, sign in, and invite the team from People. Nobody can join by themselves. With no mail settings, `stet run` prints each invitation's link.
+Open http://127.0.0.1:8081, sign in, and invite the team from People. Only an admin can do that, and nobody can join by themselves. With no mail settings, `stet run` prints each invitation's link.
 
     stet prove --thorough
     stet test --thorough --scripts    # some tests open the page in Chromium
@@ -42,6 +42,9 @@ They're found anywhere outside strings and comments (`--`, `/* */`, MySQL's `#`,
 - Only the author or a lead withdraws a repair, before its run starts, and it never changes again.
 - Each step carries the account that took it, and the server's time when it was saved.
 - No repair is deleted. Each step adds an entry of its kind to the end of the history, each entry is true of the change that added it, and none is ever rewritten.
+- Only an admin gives, changes or removes someone else's name.
+
+**Of invitations** (src/people.stet). Only an admin sends one, sends it again or withdraws it. That an admin isn't refused is only tested.
 
 **Of what a person saw** (src/as_shown.stet). Whatever the team does after the server sends a repair's page, a trial, an approval or a start that's sent with that page's version is either refused, or is of exactly the script and the expected counts on it. An approval also has the title, the reason and the trial's counts that were on it. No other call can save those three steps. What the browser does is only tested: that it draws what it was sent, sends back that version, and tells its reader of an edit before they can sign off.
 
@@ -55,8 +58,7 @@ They're found anywhere outside strings and comments (`--`, `/* */`, MySQL's `#`,
 **Where the proofs stop.** They trust Stet's store, and its word for who is calling and with what role. Which roles count as a lead is only tested. They say nothing of a call that panics. They cover this build's changes, and not a backup that's restored under an open page, or a repair that an earlier build saved with a table missing from its list. Of the repairs that are already saved, a new release checks just two things when it starts: that each approval has a colleague's trial that matches, and that nothing was run on its author's word alone.
 
 ## What's checked as it runs
-These aren't proved, but a change that breaks one isn't saved:
-- Only a lead sets someone else's name.
+This isn't proved, but a change that breaks it isn't saved:
 - Only someone who is signed in takes a step, and never a background job.
 
 ## What's only tested
@@ -66,7 +68,7 @@ These aren't proved, but a change that breaks one isn't saved:
 - That visitors and people who have left see nothing. The whole team sees every repair, so the tables are private to one module, which asks for a signed-in user, and rows have no owners.
 - Accounts, the screens and the downloads, along with lost replies, restarts and people acting at once.
 
-The app never connects to the pharmacy's database, so it takes people's word for their counts and for what they ran. It tells people apart by their accounts, and a lead or an admin could invite themselves under a second address. Any admin can demote or disable another.
+The app never connects to the pharmacy's database, so it takes people's word for their counts and for what they ran. It tells people apart by their accounts, and no rule can tell that two addresses are one person. **The admin is trusted with that:** one who invited a second address of their own could take a repair through alone. Any admin can demote or disable another.
 
 ## The code
 Start with src/repair.stet for the data, src/permissions.stet for who may take each step, and src/rules.stet and src/history_rules.stet for what must hold. The other files in src/ export what the screens in site/src/ call, and both sides use share/, where sql_writes.stet finds the tables that a script changes. `busy_week` in src/sample.tests fills a server for tests and screenshots.

@@ -1,6 +1,6 @@
 // What leads and admins do to other people's accounts. Each can change those of a lower rank, and
 // admins can also demote or disable each other. Nobody can change their own, so an admin is always
-// left.
+// left. Only an admin invites people, since whoever can do that can get a second account.
 //
 // Nothing here sets a password or an address, since whoever can do that can sign in as anyone, and
 // read what's private to them. People choose their own passwords, by a link that's mailed to them.
@@ -72,7 +72,7 @@ Invitation is backend.Change {
   fn save(self, staff: Staff, edit db: State, edit tx: Tx) {
     claim if succeeds { (old tx).role >= Role.admin.rank() }
 
-    if @role is not :developer { roles.check_at_least(staff.role, :admin) }
+    roles.check_at_least(tx.role, :admin)
     member = password_reset.invite(edit tx, @email, members.as_staff(staff), database)
     members.set_role(edit tx, member.id, @role.rank(), members.as_staff(staff), database)
     db.names.put(member.id, @name)
@@ -83,6 +83,7 @@ Invitation is backend.Change {
 export mutation withdraw(staff: Staff, edit db: State, edit tx: Tx, id: Text) {
   claim if succeeds { (old tx).role >= Role.admin.rank() }
 
+  roles.check_at_least(tx.role, :admin)
   members.withdraw_invitation(edit tx, id, members.as_staff(staff), database)
   db.names.remove(id)
 }

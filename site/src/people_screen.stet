@@ -38,9 +38,11 @@ view PeopleScreen() at "/people" in Shell {
           "Developers write up repairs and try each other's. Leads and admins also approve them."
         </p>
       </hgroup>
-      <button class="primary" on.click={@is_inviting = true}>
-        <Icon name={icons.user_plus}/>"Invite someone"
-      </button>
+      if @is_admin {
+        <button class="primary" on.click={@is_inviting = true}>
+          <Icon name={icons.user_plus}/>"Invite someone"
+        </button>
+      }
     </header>
     <data_table.Table table={@table} label="People">
       view cell(person, field) {
@@ -52,9 +54,7 @@ view PeopleScreen() at "/people" in Shell {
         }
       }
     </data_table.Table>
-    if @is_inviting {
-      <Invitation is_admin={@is_admin} on.close={@is_inviting = false}/>
-    }
+    if @is_admin and @is_inviting { <Invitation on.close={@is_inviting = false}/> }
   </main>
 }
 
@@ -77,7 +77,7 @@ view PersonMenu(person: Person, is_admin: Bool) {
     <menus.MenuItem on.click={await Server.people.set_disabled(person.id, not person.is_disabled)}>
       if person.is_disabled { "Enable" } else { "Disable" }
     </menus.MenuItem>
-    if person.is_invited {
+    if is_admin and person.is_invited {
       <menus.MenuItem on.click={await Server.people.withdraw(person.id)}>
         "Withdraw the invitation"
       </menus.MenuItem>
@@ -85,7 +85,7 @@ view PersonMenu(person: Person, is_admin: Bool) {
   </menus.Menu>
 }
 
-view Invitation(is_admin: Bool, on.close) {
+view Invitation(on.close) {
   <dialog.Dialog aria-label="Invitation" on.close={on.close()}>
     <form
       on.submit={
@@ -100,16 +100,12 @@ view Invitation(is_admin: Bool, on.close) {
       <label>
         "Their role"
         <select name="role">
-          for role in Role.all.filter(it => is_admin or it is :developer) key role {
+          for role in Role.all key role {
             <option value={role}>{role.name}</option>
           }
         </select>
       </label>
-      if is_admin {
-        <small class="muted">
-          "An admin can demote or disable any other admin, including you."
-        </small>
-      }
+      <small class="muted">"An admin can demote or disable any other admin, including you."</small>
       <footer>
         <button type="button" on.click={on.close()}>"Cancel"</button>
         <button class="primary">"Invite"</button>

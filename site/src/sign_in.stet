@@ -36,7 +36,7 @@ view SignInForm() {
       // This loads a new page, so that SignInAgain doesn't stay over it.
       <a href="/forgot-password" rel="external">"Forgot your password?"</a>
     </form>
-    <small class="muted">"No account? Ask a lead to invite you."</small>
+    <small class="muted">"No account? Ask an admin to invite you."</small>
   </div>
 }
 
