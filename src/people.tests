@@ -1,6 +1,6 @@
-import test_tabs { open_tab }
+import test_tabs { css, open_tab }
 import server/scenarios { Checkpoint, TestClient, anonymous, checkpoint, wait }
-import ./account { mailed_code, signed_in }
+import ./account { UserName, mailed_code, signed_in }
 import ./main { play }
 import ./people
 import ./reset
@@ -125,5 +125,63 @@ test "a lead is offered nothing to do with invitations, but disables and enables
     tab.click("Enable")
     expect signed_in("piotr").send(Server.account.me()).name == "piotr"
     expect open_tab("/").is_visible("No account? Ask an admin to invite you.")
+  })
+}
+
+const name_is_taken = "Someone already has that name. Add a surname or an initial."
+
+// Invites a developer at `mailbox`@example.com.
+fn invite_as(name: UserName, mailbox: Str, admin: TestClient) {
+  admin.send(Server.people.invite(name, "{mailbox}@example.com", :developer))
+}
+
+// The same, after which they choose a password.
+fn join_as(name: UserName, mailbox: Str, admin: TestClient) {
+  since = checkpoint()
+  invite_as(name, mailbox, admin)
+  anonymous().send(Server.reset.set_password(mailed_code(mailbox, since), "a-password"))
+}
+
+test "the form refuses a colleague's name, even once they're disabled" with scenarios, test_tabs {
+  play(() => {
+    agata = signed_in("admin")
+    join_as("Kasia Nowak", "kasia", agata)
+    (tab, since) = (agata.open_tab("/people"), checkpoint())
+    tab.click("Invite someone")
+    for i, name in ["Kasia Nowak", "kasia nowak", " Kasia  Nowak "] {
+      tab.type("Their name", name)
+      tab.type("Their email", "new{i}@example.com")
+      tab.click("Invite")
+      expect tab.has_text(css("dialog form"), name_is_taken)
+    }
+
+    expect listed(agata).size == 2 and mails_sent(since) == 0
+    tab.type("Their name", "Kasia Nowak-Wilk")
+    tab.click("Invite")
+    expect listed(agata).get("new2@example.com") == "Kasia Nowak-Wilk" and mails_sent(since) == 1
+
+    agata.send(Server.people.set_disabled(id_of(agata, "kasia"), true))
+    expect invite_as("Kasia Nowak", "new3", agata) fails e and e.message == name_is_taken
+  })
+}
+
+test "an invitation holds its name until it's withdrawn, and can be sent again under it"
+    with scenarios {
+  play(() => {
+    agata = signed_in("admin")
+    join_as("Piotr", "piotr", agata)
+    invite_as("Łukasz", "lukasz", agata)
+    expect invite_as("ŁUKASZ", "other", agata) fails e and e.message == name_is_taken
+    invite_as("Lukasz", "other", agata)
+
+    wait(1m)
+    since = checkpoint()
+    invite_as("Łukasz", "lukasz", agata)
+    expect invite_as("Piotr", "lukasz", agata) fails e and e.message == name_is_taken
+    expect listed(agata).get("lukasz@example.com") == "Łukasz" and mails_sent(since) == 1
+
+    agata.send(Server.people.withdraw(id_of(agata, "lukasz")))
+    invite_as("Łukasz", "third", agata)
+    expect listed(agata).get("third@example.com") == "Łukasz"
   })
 }
