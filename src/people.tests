@@ -1,5 +1,6 @@
+import tasks
 import test_tabs { css, open_tab }
-import server/scenarios { Checkpoint, TestClient, anonymous, checkpoint, wait }
+import server/scenarios { Checkpoint, TestClient, anonymous, checkpoint, start, wait }
 import ./account { UserName, mailed_code, signed_in }
 import ./main { play }
 import ./people
@@ -183,5 +184,91 @@ test "an invitation holds its name until it's withdrawn, and can be sent again u
     agata.send(Server.people.withdraw(id_of(agata, "lukasz")))
     invite_as("Łukasz", "third", agata)
     expect listed(agata).get("third@example.com") == "Łukasz"
+  })
+}
+
+// Each row is one name, in four spellings. The last has no-break spaces and separate accents, as
+// pasted text may. Different rows are different names, however alike.
+const spellings: List<List<UserName>> = [
+  ["Agata", "AGATA", " agata  ", "Agata\u{a0}"],
+  ["Łucja Żak", "ŁUCJA ŻAK", "  łucja   żak ", "Łucja\u{a0}Z\u{307}ak"],
+  ["Lucja Zak", "LUCJA ZAK", "lucja  zak", "Lucja \u{a0}Zak"],
+  ["ŁucjaŻak", "ŁUCJAŻAK", " łucjażak", "ŁucjaZ\u{307}ak"],
+]
+
+type Pick = Int where 0 <= it <= 3
+type Mailbox = first | second | third
+type Sequel = nothing | join | disable | withdraw
+data Attempt { mailbox: Mailbox, name: Pick, spelling: Pick, sequel: Sequel }
+data Account { name: Pick, spelled: Text, is_closed: Bool = false }
+
+test "an invitation is refused just when another account has its name" (attempts: [Attempt; 8])
+    with scenarios {
+  set_time_limit(2m)
+  play(() => {
+    agata = signed_in("admin")
+    var accounts = Map<Text, Account>()
+    accounts["admin"] = Account { name: 0, spelled: "Agata", is_closed: true }
+    for attempt in attempts {
+      (mailbox, spelled) = (attempt.mailbox.name, spellings[attempt.name][attempt.spelling])
+      since = checkpoint()
+      if accounts.get(mailbox)?.is_closed == true {
+        expect invite_as(spelled, mailbox, agata) fails _ and mails_sent(since) == 0
+      } else if accounts.any((other, it) => other != mailbox and it.name == attempt.name) {
+        expect invite_as(spelled, mailbox, agata) fails e and e.message == name_is_taken
+        expect mails_sent(since) == 0
+      } else {
+        invite_as(spelled, mailbox, agata)
+        expect mails_sent(since) == 1
+        is_closed = attempt.sequel is :join | :disable
+        accounts[mailbox] = Account { name: attempt.name, spelled, is_closed }
+        match attempt.sequel {
+          :nothing => {}
+          :join =>
+            anonymous().send(Server.reset.set_password(mailed_code(mailbox, since), "a-password"))
+          :disable => agata.send(Server.people.set_disabled(id_of(agata, mailbox), true))
+          :withdraw => {
+            agata.send(Server.people.withdraw(id_of(agata, mailbox)))
+            _ = accounts.swap_remove(mailbox)
+          }
+        }
+      }
+
+      names = listed(agata)
+      expect names.size == accounts.size
+      expect accounts.all((it, account) => names.get("{it}@example.com") == account.spelled)
+    }
+  })
+}
+
+test "of three invitations at once under one name, just one is sent" with scenarios {
+  set_time_limit(2m)
+  play(() => {
+    agata = signed_in("admin")
+    simulate(only: [], () => {
+      since = checkpoint()
+      statuses = tasks.map_index(3, i => {
+        inviting = Server.people.invite(spellings[1][i], "new{i}@example.com", :developer)
+        agata.post_call(inviting).status()
+      })
+
+      expect statuses.sorted() == [200, 400, 400]
+      expect listed(agata).size == 2 and mails_sent(since) == 1
+    })
+  })
+}
+
+test "the settings add an admin under a name that's taken, and its other owner carries on"
+    with scenarios {
+  play(() => {
+    invite_as("Ola", "ola", signed_in("admin"))
+    wait(1m)
+    start(["ADMIN_NAME=Ola", "ADMIN_EMAIL=rescue@example.com"])
+    rescuer = signed_in("rescue")
+    expect rescuer.send(Server.account.me()).name == "Ola"
+    expect invite_as("Ola", "third", rescuer) fails e and e.message == name_is_taken
+
+    join_as("Ola", "ola", rescuer)
+    expect signed_in("ola").send(Server.account.me()).name == "Ola"
   })
 }

@@ -6,6 +6,7 @@ part holds
 part rules
 
 import calls { Seen }
+import unicode
 import server/backend { Tx, User }
 import server/members
 import server/saved_state
@@ -21,6 +22,9 @@ import ./roles { Role }
 // A form shows the message that follows each `where`.
 pub type UserName = Text
   where not it.is_blank() and it.char_count() <= 100, "Enter a name of up to 100 characters."
+
+// Two names are the same if they have the same key, which ignores capitals and extra spaces.
+pub fn name_key(name: Str) -> Text { unicode.words(unicode.name_key(name)).join(" ") }
 
 pub data RepairIndexes { stage: store.Index<Text> }
 
@@ -69,6 +73,18 @@ pub State is saved_state.Stored {
       only_own_name or tx.role >= Role.admin.rank(),
     )
     proved require kept_names
+
+    // Only the admin whom the settings add names their own new account, and they're never refused.
+    // So this isn't an invariant, and accounts that already share a name can keep it.
+    is_unshared = names.all_changes(before.names, (member_id, was, now) => {
+      given = name_key(now else return true)
+      (was is none and member_id == tx.user_id)
+        or (was is some(earlier) and name_key(earlier) == given)
+        or names.all().to_list().all(((id, name)) => id == member_id or name_key(name) != given)
+    })
+
+    kept_apart = tx.keeps_rule("no account is given a name that another has", is_unshared)
+    proved require kept_apart
 
     is_kept = repairs.all_changes(before.repairs, (_, _, repair) => repair is not none)
     kept_repairs = tx.keeps_rule("no repair is deleted", is_kept)

@@ -58,6 +58,7 @@ fn entry_by(user_id: Str, event: Event = :commented("Hello")) -> Entry {
 fn broken_by(user_id: Str, repairs: [Repair], make_edit: fn(edit State)) -> Text? {
   var before = State {}
   before.names.insert("ann", "Ann")
+  before.names.insert("bo", "Bo")
   for i, repair in repairs {
     before.repairs.insert(i + 1, repair)
     before.history.insert((i + 1, 1), entry_by(repair.author_id, event: :planned(repair.plan)))
@@ -120,6 +121,15 @@ test "only an admin gives, changes or removes someone else's name" {
   other = each("bo", "lena")
   expect broken_by(other, [], db => db.names.put(each("ann", "cy"), "Cy")) == rule
   expect broken_by(other, [], db => db.names.remove("ann")) == rule
+}
+
+test "no account is given a name that another has" {
+  rule = "no account is given a name that another has"
+  expect broken_by("agata", [], db => db.names.put("cy", "Anna")) is none
+  expect broken_by("agata", [], db => db.names.put("ann", "ANN")) is none
+  expect broken_by("agata", [], db => db.names.put("agata", "Ann")) is none
+  expect broken_by("agata", [], db => db.names.put(each("bo", "cy"), " ANN")) == rule
+  expect broken_by("bo", [], db => db.names.put("bo", "Ann")) == rule
 }
 
 test "no repair is deleted" {
