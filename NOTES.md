@@ -39,8 +39,12 @@ Who may do what:
 15. Only a table with a recorded mismatch is explained.
 16. Each step carries the time that it was saved, and the history tells of each step and of nothing else.
 17. Nobody but an admin can invite a person.
+18. No invitation gives an account a name that another account has.
 
 ## Other rules
+- A name is taken whether its account has joined, is only invited or is disabled, and withdrawing an invitation frees it. An invitation under a taken name saves nothing and mails nothing.
+- Names are the same if they differ only in capitals, Polish ones included, in spaces at either end or repeated between words, or in whether an accent is a character of its own. `Łukasz` and `Lukasz` differ.
+- An invitation can always be sent again under its own name. Accounts that already share a name keep working, and an admin whom the settings add is never refused for theirs.
 - A lead may both try and approve someone else's repair, so every repair takes at least two people. A team with one lead needs the admin to approve that lead's repairs.
 - A repair that's already approved keeps its approval during a hold, but can't be started. The app can't stop anyone from running SQL, so the author presses "Start the run" first, which is when holds are checked. A run that has been started can always be recorded.
 - A mismatch holds only the tables whose real count differs, and not the repair's other tables. A trial that differs holds nothing.

@@ -43,6 +43,7 @@ They're found anywhere outside strings and comments (`--`, `/* */`, MySQL's `#`,
 - Each step carries the account that took it, and the server's time when it was saved.
 - No repair is deleted. Each step adds an entry of its kind to the end of the history, each entry is true of the change that added it, and none is ever rewritten.
 - Only an admin gives, changes or removes someone else's name.
+- No account is given a name that another has, apart from an admin whom the settings add. Which spellings count as one name is only tested, and so is that a free name is accepted.
 
 **Of invitations** (src/people.stet). Only an admin sends one, sends it again or withdraws it. That an admin isn't refused is only tested.
 

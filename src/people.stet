@@ -4,6 +4,7 @@
 //
 // Nothing here sets a password or an address, since whoever can do that can sign in as anyone, and
 // read what's private to them. People choose their own passwords, by a link that's mailed to them.
+import calls
 import fields
 import settings
 import server/backend { After, Staff, Tx }
@@ -15,7 +16,7 @@ import ./account { UserName }
 import ./account_mail
 import ./roles
 import ./roles { Role }
-import ./state { database, State }
+import ./state { database, name_key, State }
 
 // If the role went to whoever joined first, a stranger could take over a new server. If no admin
 // can sign in, a new ADMIN_EMAIL adds another, who can then disable the old ones.
@@ -75,11 +76,22 @@ Invitation is backend.Change {
     roles.check_at_least(tx.role, :admin)
     member = password_reset.invite(edit tx, @email, members.as_staff(staff), database)
     members.set_role(edit tx, member.id, @role.rank(), members.as_staff(staff), database)
-    db.names.put(member.id, @name)
+    give_name(edit db, member.id, @name)
   }
 }
 
-// Removes someone who hasn't accepted, which ends their link and frees their address.
+// The log shows people only by their names. A refusal undoes the whole invitation, and its mail.
+fn give_name(edit db: State, id: Str, name: UserName) {
+  key = name_key(name)
+  is_own = db.names.get(id) is some(own) and name_key(own) == key
+  if not is_own and db.names.all().to_list().any(((_, other)) => name_key(other) == key) {
+    fail calls.invalid("Someone already has that name. Add a surname or an initial.", field: "name")
+  }
+
+  db.names.put(id, name)
+}
+
+// Removes someone who hasn't accepted, which ends their link and frees their address and name.
 export mutation withdraw(staff: Staff, edit db: State, edit tx: Tx, id: Text) {
   claim if succeeds { (old tx).role >= Role.admin.rank() }
 
