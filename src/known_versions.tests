@@ -3,11 +3,11 @@ import calls { Edit }
 import test_tabs { BrowserTab, css, open_tab }
 import server/scenarios { TestClient, kill, start, wait }
 import ./account { sign_in_by_form, signed_in }
-import ./approvals { team, tried }
+import ./approvals { approve_by, team, tried }
 import ./history
 import ./main { play }
 import ./repairs
-import ./trials { stage }
+import ./trials { stage, try_out }
 import ./write_ups { WriteUp, edit_script, lines, recall }
 
 // What the "It has been edited" card says, or none if it isn't there.
@@ -113,5 +113,75 @@ test "opening a repair puts nobody's screen out of date" with scenarios, test_ta
     wait(20s)
     tab.click("Approve version 1")
     expect stage(ann, 1) is :approved
+  })
+}
+
+// Lena, a lead, reads Ann's repair on two devices, while Ann edits it and Bo tries it.
+type Device = desktop | phone
+type Move = edit_script | confirm | restart | open(Device) | close(Device) | go_on(Device)
+
+// A tab, and the version that it was opened at or last went on with.
+data Reading { tab: BrowserTab, version: Int }
+
+test "however a reader comes and goes, they're offered a sign-off only of a version that they know" (
+  moves: [Move; 10],
+) with scenarios, test_tabs {
+  set_time_limit(3m)
+  play(() => {
+    (ann, bo, lena) = team()
+    _ = ann.send(Server.write_ups.add(recall()))
+    var version = 1, known: Int? = none, readings = Map<Device, Reading>()
+
+    // Whatever is drawn, it ends with an edit and a return.
+    for move in moves[..] + [Move.edit_script, :open(:phone)] {
+      match move {
+        :edit_script => {
+          version += 1
+          edit_script(ann, 1, "DELETE FROM stock WHERE id = {version}")
+        }
+        :confirm => try_out(bo, 1, [("stock", 12), ("batches", 3)])
+        :restart => {
+          kill()
+          start([])
+        }
+        :open(device) => {
+          if readings.get(device) is some(earlier) { earlier.tab.close() }
+          tab = lena.open_tab("/repairs/1", browser: device.name)
+          readings[device] = Reading { tab, version }
+          known = known else version
+        }
+        :close(device) => if readings.swap_remove(device) is some(it) { it.tab.close() }
+        :go_on(device) => if edit readings.get(device) is some(it) and card(it.tab) is not none {
+          it.tab.click("Go on with version {version}")
+          it.version = version
+          known = version
+        }
+      }
+
+      wait(40s)
+      for _, it in readings {
+        // Going on in one tab doesn't lift the card in another that was open during the edit.
+        last_read = if known == version { it.version } else { known else panic("she opened it") }
+        offers = it.tab.count(css("button", showing: "Record the trial"))
+          + it.tab.count(css("button", showing: "Approve version"))
+        if last_read < version {
+          expect card(it.tab) == replaced(last_read, version) and offers == 0
+        } else {
+          expect card(it.tab) is none and offers > 0
+        }
+      }
+    }
+  })
+}
+
+test "the server refuses a sign-off from a reader who hasn't gone on" with scenarios, test_tabs {
+  play(() => {
+    (ann, bo, lena) = team()
+    lena.open_tab("/repairs/{tried(ann, bo)}").close()
+    edit_script(ann, 1, "DELETE FROM stock")
+    expect try_out(lena, 1, [("stock", 12), ("batches", 3)]) fails e and e.kind is :forbidden
+    try_out(bo, 1, [("stock", 12), ("batches", 3)])
+    expect approve_by(lena, 1) fails e and e.kind is :forbidden
+    expect deeds(ann, 1).all(deed => not deed.starts_with("lena"))
   })
 }
