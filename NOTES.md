@@ -40,6 +40,7 @@ Who may do what:
 16. Each step carries the time that it was saved, and the history tells of each step and of nothing else.
 17. Nobody but an admin can invite a person.
 18. No invitation gives an account a name that another account has.
+19. Someone who opened an earlier version of a colleague's repair is told of the edit before they can try or approve the new one.
 
 ## Other rules
 - A name is taken whether its account has joined, is only invited or is disabled, and withdrawing an invitation frees it. An invitation under a taken name saves nothing and mails nothing.
@@ -52,7 +53,10 @@ Who may do what:
 - Of several trials, the latest counts. The lead is warned if an earlier trial of the same version differed.
 - Any change to the script is a new version, even to a space or a comment. Changing it back doesn't restore a trial or an approval. Changing only the title or the reason cancels nothing.
 - A trial or a decision is refused if what it was made on has changed since the person saw it. For a decision, a new comment counts as a change.
-- If a new version is saved while a repair's page is open, its reader has to press "Go on with version …" before they can try, approve or start it. A page that's opened afresh doesn't know what they read before.
+- If a new version is saved while a repair's page is open, its reader has to press "Go on with version …" before they can try, approve or start it. That holds for its author too, and for each tab by itself.
+- Each person knows the version of a repair that they first opened, or last pressed "Go on with version …" for. That lasts through a reload, another browser, signing out and a restart. While a newer version exists, they get the "It has been edited" card in place of a trial or an approval, and the server refuses those.
+- There's no card for someone who opens a repair for the first time, or for an author who opens it afresh. Opening a repair or going on adds nothing to its history, and makes nobody's screen out of date.
+- An opening counts once the repair's page has told the server, which it keeps trying to do while it's open. Downloading a script by its address isn't an opening, and nor is a visit from before openings were saved.
 - `Stock`, `"stock"` and `public.stock` are the same table, so a hold can't be missed by spelling. Tables of the same name in two schemas are counted, and held, as one.
 - A write-up is refused if its script plainly changes a table that it doesn't list. A table may be listed with 0 rows.
 - Where an UPDATE or a DELETE names its target by an alias that the same statement defines, the table behind it must be listed, and the alias needn't be. Behind a subquery's alias are all the tables that the subquery joins.

@@ -42,19 +42,20 @@ They're found anywhere outside strings and comments (`--`, `/* */`, MySQL's `#`,
 - Only the author or a lead withdraws a repair, before its run starts, and it never changes again.
 - Each step carries the account that took it, and the server's time when it was saved.
 - No repair is deleted. Each step adds an entry of its kind to the end of the history, each entry is true of the change that added it, and none is ever rewritten.
+- Nobody tries or approves a newer version of a repair than the one that they're recorded as knowing. Only they change that record, and only forward, to a version that exists.
 - Only an admin gives, changes or removes someone else's name.
 - No account is given a name that another has, apart from an admin whom the settings add. Which spellings count as one name is only tested, and so is that a free name is accepted.
 
 **Of invitations** (src/people.stet). Only an admin sends one, sends it again or withdraws it. That an admin isn't refused is only tested.
 
-**Of what a person saw** (src/as_shown.stet). Whatever the team does after the server sends a repair's page, a trial, an approval or a start that's sent with that page's version is either refused, or is of exactly the script and the expected counts on it. An approval also has the title, the reason and the trial's counts that were on it. No other call can save those three steps. What the browser does is only tested: that it draws what it was sent, sends back that version, and tells its reader of an edit before they can sign off.
+**Of what a person saw** (src/as_shown.stet). Whatever the team does after the server sends a repair's page, a trial, an approval or a start that's sent with that page's version is either refused, or is of exactly the script and the expected counts on it. An approval also has the title, the reason and the trial's counts that were on it. No other call can save those three steps. A person's first opening of a repair is recorded with the version that it names, and only going on replaces that (src/known_versions.stet). What the browser does is only tested: that it draws what it was sent, sends back that version, reports an opening, and tells its reader of an edit before they can go on.
 
 **Of what was typed.** The script and the counts that are saved are those in the request, with each count under its table's name. How a name is spelled for saving is only tested. An explanation is saved under its table, as it was typed.
 
 **Of what's accepted,** since refusing everything would keep all of those rules too:
 - Each step is allowed exactly when NOTES.md says so, which src/permissions.stet states as `is_allowed`. So a hold never stops an author from recording a started run, and any lead may explain a mismatch.
-- An approval, taking one back, a start, calling one off and a withdrawal are accepted exactly when they're allowed and the screen was up to date, and then take effect. A comment is always accepted, and an explanation when it's allowed and its table has an unexplained mismatch.
-- A trial or a run's counts are accepted when they're allowed and up to date, unless the list of counts is refused. That a good list isn't refused is only tested, and so is that a good write-up is accepted.
+- An approval, taking one back, a start, calling one off and a withdrawal are accepted exactly when they're allowed and the screen was up to date, and then take effect. An approval also needs its lead to have gone on, if they opened an earlier version. A comment is always accepted, and an explanation when it's allowed and its table has an unexplained mismatch.
+- A trial or a run's counts are accepted when they're allowed and up to date, unless the list of counts is refused, or a trial is from someone who opened an earlier version and hasn't gone on. That a good list isn't refused is only tested, and so is that a good write-up is accepted.
 
 **Where the proofs stop.** They trust Stet's store, and its word for who is calling and with what role. Which roles count as a lead is only tested. They say nothing of a call that panics. They cover this build's changes, and not a backup that's restored under an open page, or a repair that an earlier build saved with a table missing from its list. Of the repairs that are already saved, a new release checks just two things when it starts: that each approval has a colleague's trial that matches, and that nothing was run on its author's word alone.
 

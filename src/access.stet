@@ -33,6 +33,16 @@ fn State.latest_revision(self, number: Int) -> Revision {
   Revision { number, history_size: @history.count_under(number) }
 }
 
+// Returns none if they've never opened the repair. Its author knows each version that they save.
+pub fn State.known_version(self, user: User, number: Int, repair: Repair) -> Int? {
+  @version_known_to(user.id, number, repair)
+}
+
+fn State.version_known_to(self, user_id: Text, number: Int, repair: Repair) -> Int? {
+  if user_id == repair.author_id { return repair.plan.version }
+  @known_versions.get((user_id, number))
+}
+
 // The holds on a repair's tables, for as long as it may still be run.
 pub fn State.holds_for(self, _user: User, repair: Repair) -> List<Hold> {
   if repair.run is none and repair.withdrawal is none { @holds_on(repair.plan) } else { [] }
@@ -61,6 +71,21 @@ pub fn State.allowed_steps(self, user: User, repair: Repair) -> List<Step> {
 
 // For claims in other modules.
 pub spec fn State.row(self, number: Int) -> Repair? { @repairs.row(number) }
+
+pub spec fn State.known_row(self, user_id: Text, number: Int) -> Int? {
+  @known_versions.row((user_id, number))
+}
+
+pub spec fn State.has_version(self, number: Int, version: Int) -> Bool {
+  @repairs.row(number) is some(repair) and 1 <= version <= repair.plan.version
+}
+
+// Whether the caller opened an earlier version, and hasn't gone on with the latest.
+pub spec fn State.is_behind(self, tx: Tx, number: Int) -> Bool {
+  @repairs.row(number) is some(repair)
+    and @known_row(tx.user_id, number) is some(known)
+    and known < repair.plan.version
+}
 
 // The rules would all hold if every mutation refused, so each claims by these when it succeeds.
 pub spec fn State.permits(self, tx: Tx, number: Int, step: Step) -> Bool {
@@ -101,6 +126,10 @@ pub fn State.save(edit self, tx: Tx, number: Int, take repair: Repair, take even
 
 // The same for the steps that vouch for a script. A claim in main.stet limits who calls this.
 pub fn State.sign_off(edit self, tx: Tx, number: Int, take repair: Repair, take event: Event) {
+  if @version_known_to(tx.user_id, number, repair) is some(known) and known < repair.plan.version {
+    fail calls.forbidden("It has been edited since you last read it. Read the new version first.")
+  }
+
   @repairs.put(number, repair)
   @add_to_history(tx, number, event)
 }
@@ -120,4 +149,25 @@ pub fn State.add_repair(edit self, tx: Tx, take repair: Repair) -> Int {
   @add_to_history(tx, number, :planned(repair.plan))
   @repairs.insert(number, repair)
   number
+}
+
+pub fn State.note_opening(edit self, tx: Tx, number: Int, version: Int) {
+  @check_version(number, version)
+  if not @known_versions.has((tx.user_id, number)) {
+    @known_versions.put((tx.user_id, number), version)
+  }
+}
+
+// A claim in main.stet limits who calls this.
+pub fn State.note_going_on(edit self, tx: Tx, number: Int, version: Int) {
+  @check_version(number, version)
+  known = @known_versions.get((tx.user_id, number)) else version
+  @known_versions.put((tx.user_id, number), max(known, version))
+}
+
+// Otherwise someone could go on with a version before it was written.
+fn State.check_version(self, number: Int, version: Int) {
+  if not (@repairs.get(number) is some(repair) and 1 <= version <= repair.plan.version) {
+    fail calls.not_found("There's no such version.")
+  }
 }

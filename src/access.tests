@@ -15,6 +15,7 @@ test "each route keeps users apart" with scenarios {
     :shared("/_calls/comments/*"),
     :shared("/_calls/desk/*"),
     :shared("/_calls/history/*"),
+    :shared("/_calls/known_versions/*"),
     :shared("/_calls/repair_log/*"),
     :shared("/_calls/repairs/*"),
     :shared("/_calls/reset/*"),

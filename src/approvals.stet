@@ -5,7 +5,9 @@ import ./repair { Prose, Stamp }
 import ./state { Revision, State }
 
 export mutation approve(edit db: State, edit tx: Tx, seen: Seen<Revision>) {
-  claim succeeds == (old db).permits_as_seen(old tx, seen, :approve)
+  claim succeeds
+    == ((old db).permits_as_seen(old tx, seen, :approve)
+      and not (old db).is_behind(old tx, seen.value.number))
 
   var repair = db.repair_as_seen(tx, seen, :approve)
   repair.approval = Stamp { by: tx.user_id, at: tx.now }

@@ -1,10 +1,13 @@
 // Someone who leaves a repair's page, as to try its script, may come back to another version.
 import calls { Edit }
+import tasks
+import test_server { NetworkMode }
 import test_tabs { BrowserTab, css, open_tab }
 import server/scenarios { TestClient, kill, start, wait }
 import ./account { sign_in_by_form, signed_in }
 import ./approvals { approve_by, team, tried }
 import ./history
+import ./known_versions
 import ./main { play }
 import ./repairs
 import ./trials { stage, try_out }
@@ -183,5 +186,96 @@ test "the server refuses a sign-off from a reader who hasn't gone on" with scena
     try_out(bo, 1, [("stock", 12), ("batches", 3)])
     expect approve_by(lena, 1) fails e and e.kind is :forbidden
     expect deeds(ann, 1).all(deed => not deed.starts_with("lena"))
+  })
+}
+
+test "an opening is saved for the version that was shown, however late it arrives"
+    with scenarios, test_tabs {
+  play(() => {
+    (ann, bo, _) = team()
+    _ = ann.send(Server.write_ups.add(recall()))
+    tab = bo.open_tab("/")
+    fault: NetworkMode = each(:late_request(10s), :lost_request(2), :lost_request(1_000))
+    tab.set_network(fault, only: "known_versions/open")
+    tab.click(recall().title)
+    edit_script(ann, 1, "DELETE FROM stock")
+    wait(2m)
+    tab.set_network(:ok)
+    wait(1m)
+    tab.close()
+    expect card(bo.open_tab("/repairs/1", browser: "phone")) == replaced(1, 2)
+  })
+}
+
+test "an opening is saved even if its reader moves on before it has arrived"
+    with scenarios, test_tabs {
+  play(() => {
+    (ann, bo, _) = team()
+    _ = ann.send(Server.write_ups.add(recall()))
+    tab = bo.open_tab("/")
+    tab.set_network(:lost_request(3), only: "known_versions/open")
+    tab.click(recall().title)
+    tab.back()
+    wait(1m)
+    edit_script(ann, 1, "DELETE FROM stock")
+    expect card(bo.open_tab("/repairs/1", browser: "phone")) == replaced(1, 2)
+  })
+}
+
+test "going on with one version doesn't cover an edit that overtakes the press"
+    with scenarios, test_tabs {
+  play(() => {
+    (ann, bo, _) = team()
+    _ = ann.send(Server.write_ups.add(recall()))
+    tab = bo.open_tab("/repairs/1")
+    edit_script(ann, 1, "DELETE FROM stock WHERE id = 2")
+    wait(20s)
+    tab.set_network(:late_request(3s))
+    tab.click("Go on with version 2")
+    edit_script(ann, 1, "DELETE FROM stock WHERE id = 3")
+    wait(20s)
+    expect card(tab) == replaced(2, 3)
+    tab.reload()
+    expect card(tab) == replaced(2, 3)
+  })
+}
+
+test "an author's open page still tells of an edit that they made elsewhere"
+    with scenarios, test_tabs {
+  play(() => {
+    (ann, bo, lena) = team()
+    tab = ann.open_tab("/repairs/{tried(ann, bo)}")
+    edit_script(ann, 1, "DELETE FROM stock")
+    try_out(bo, 1, [("stock", 12), ("batches", 3)])
+    approve_by(lena, 1)
+    wait(20s)
+    expect card(tab) == replaced(1, 2)
+    tab.click("Go on with version 2")
+    tab.click("Start the run")
+    expect stage(ann, 1) is :running
+  })
+}
+
+test "a known version is kept for each person and repair, and only moves on to one that exists"
+    with scenarios {
+  play(() => {
+    (ann, bo, lena) = team()
+    for _ in 1..=2 { _ = ann.send(Server.write_ups.add(recall())) }
+    edit_script(ann, 1, "DELETE FROM stock")
+    for (number, version) in [(1, 0), (1, 3), (2, 2), (3, 1)] {
+      expect bo.send(Server.known_versions.open(number, version)) fails e and e.kind is :not_found
+      expect bo.send(Server.known_versions.go_on(number, version)) fails e and e.kind is :not_found
+    }
+
+    simulate(only: [], () => {
+      tasks.map_index(3, i => match i {
+        0 => bo.send(Server.known_versions.open(1, 1))
+        else => bo.send(Server.known_versions.go_on(1, i))
+      })
+
+      expect bo.send(Server.repairs.one(1)).known_version == 2
+      expect bo.send(Server.repairs.one(2)).known_version is none
+      expect lena.send(Server.repairs.one(1)).known_version is none
+    })
   })
 }

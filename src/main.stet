@@ -15,6 +15,7 @@ import server/password_reset
 import server/saved_state
 import ./approvals
 import ./as_shown
+import ./known_versions
 import ./people
 import ./routes
 import ./runs
@@ -23,6 +24,9 @@ import ./trials
 
 // Only the mutations that as_shown.stet covers can save a trial, an approval or a start.
 claim never uses state.State.sign_off except [trials.record, approvals.approve, runs.start]
+
+// Only going on replaces the version that someone knows.
+claim never uses state.State.note_going_on except [known_versions.go_on]
 
 // Invitations are sent and withdrawn only by these, each of which claims that its caller is an
 // admin.

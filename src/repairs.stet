@@ -25,6 +25,7 @@ pub data Detail {
   reason: Text,
   author: Signature,
   version: Int,
+  known_version: Int?,  // none until the reader's first opening has been saved
   script: Text,
   fingerprint: Text,
   expected: Counts,
@@ -47,6 +48,7 @@ export query one(user: User, db: State, number: Int) -> Detail {
     reason: repair.reason,
     author: signature(db, repair.author_id, repair.written_at),
     version: repair.plan.version,
+    known_version: db.known_version(user, number, repair),
     script: repair.plan.script,
     fingerprint: repair.plan.fingerprint(),
     expected: repair.plan.expected,

@@ -8,6 +8,7 @@ import ./comments
 import ./desk
 import ./downloads
 import ./history
+import ./known_versions
 import ./people
 import ./repair_log
 import ./repairs
@@ -33,6 +34,7 @@ pub fn add(edit router: backend.Router) {
   desk.add_routes(edit router)
   downloads.add_routes(edit router)
   history.add_routes(edit router)
+  known_versions.add_routes(edit router)
   people.add_routes(edit router)
   repair_log.add_routes(edit router)
   repairs.add_routes(edit router)

@@ -29,6 +29,13 @@ fn is_approved_by_lead(user_id: Str, rank: Int, was: Repair?, now: Repair) -> Bo
     or (approval.by == user_id and rank >= Role.lead.rank() and user_id != now.author_id)
 }
 
+// `known` is none for someone who has never opened the repair.
+fn signs_known_version(known: Int?, was: Repair?, now: Repair) -> Bool {
+  is_newly_tried = now.trial is not none and now.trial != was?.trial
+  if not (is_newly_tried or is_new(was?.approval, now.approval)) { return true }
+  (known else return true) >= now.plan.version
+}
+
 fn edit_cancels(was: Repair, now: Repair) -> Bool {
   now.plan == was.plan
     or (now.plan.version > was.plan.version and now.trial is none and now.approval is none)

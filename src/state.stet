@@ -39,6 +39,9 @@ pub type State {
   pub names: store.Table<Text, UserName> = store.Table(),
   repairs: store.Table<Int, Repair, store.InMemory, RepairIndexes> = store.Table(),  // by number
   history: store.Table<(Int, Int), Entry> = store.Table(),  // by repair, and then in order
+
+  // By user id and repair: the version that they first opened, or last went on with.
+  known_versions: store.Table<(Text, Int), Int> = store.Table(),
 }
 
 pub State is store.Tables
@@ -65,7 +68,7 @@ pub State is saved_state.Stored {
   // nothing is saved. Each `proved require` has the prover show that no mutation breaks its rule.
   fn rules(before: State, after: State, edit tx: saved_state.Tx) {
     // A new table won't compile until it's listed here. Give it a rule, or write `name: _`.
-    State { names, repairs, history } = after
+    State { names, repairs, history, known_versions } = after
 
     only_own_name = names.all_changes(before.names, (member_id, _, _) => member_id == tx.user_id)
     kept_names = tx.keeps_rule(
@@ -237,6 +240,29 @@ pub State is saved_state.Stored {
 
     kept_telling = tx.keeps_rule("each step has an entry of its own", is_told)
     proved require kept_telling
+
+    only_advances = known_versions.all_changes(before.known_versions, ((id, number), was, now) => {
+      id == tx.user_id
+        and now is some(version)
+        and repairs.get(number) is some(repair)
+        and (was else 1) <= version <= repair.plan.version
+    })
+
+    kept_knowing =
+      tx.keeps_rule("only its reader moves a known version on, to one that exists", only_advances)
+    proved require kept_knowing
+
+    is_known = repairs.all_changes(before.repairs, (number, was, now) => {
+      signs_known_version(
+        before.known_versions.get((tx.user_id, number)),
+        was,
+        now else return true,
+      )
+    })
+
+    kept_reading =
+      tx.keeps_rule("nobody tries or approves a newer version than they know", is_known)
+    proved require kept_reading
 
     // The rules above imply this, and the proofs in as_shown.stet rest on it.
     proved require tx.skips_proof or after.follows(before)

@@ -54,11 +54,20 @@ fn entry_by(user_id: Str, event: Event = :commented("Hello")) -> Entry {
   Entry { by: user_id, at: epoch, event }
 }
 
+// The version of repair 1 that each of these people knows.
+type Known = List<(Text, Int)>
+
 // Returns the rule that this edit breaks, or none. Lena is a lead, and Agata is the admin.
-fn broken_by(user_id: Str, repairs: [Repair], make_edit: fn(edit State)) -> Text? {
+fn broken_by(
+  user_id: Str,
+  repairs: [Repair],
+  make_edit: fn(edit State),
+  knowing: Known = [],
+) -> Text? {
   var before = State {}
   before.names.insert("ann", "Ann")
   before.names.insert("bo", "Bo")
+  for (id, version) in knowing { before.known_versions.insert((id, 1), version) }
   for i, repair in repairs {
     before.repairs.insert(i + 1, repair)
     before.history.insert((i + 1, 1), entry_by(repair.author_id, event: :planned(repair.plan)))
@@ -77,8 +86,14 @@ fn broken_by(user_id: Str, repairs: [Repair], make_edit: fn(edit State)) -> Text
 }
 
 // The same for saving `changed` as repair 1, with these events in its history.
-fn telling(user_id: Str, repairs: [Repair], changed: Repair, events: [Event]) -> Text? {
-  broken_by(user_id, repairs, db => {
+fn telling(
+  user_id: Str,
+  repairs: [Repair],
+  changed: Repair,
+  events: [Event],
+  knowing: Known = [],
+) -> Text? {
+  broken_by(user_id, repairs, knowing: knowing, db => {
     db.repairs.put(1, changed)
     for event in events {
       db.history.put((1, db.history.count_under(1) + 1), entry_by(user_id, event: event))
@@ -409,5 +424,39 @@ test "each step has an entry of its own" {
   for (user_id, was, now) in fair_changes() {
     expect telling(user_id, [was], now, [:commented("Hello")])
       == "each step has an entry of its own"
+  }
+}
+
+test "only its reader moves a known version on, to one that exists" {
+  rule = "only its reader moves a known version on, to one that exists"
+  knowing: Known = [("bo", 2), ("lena", 1)]
+  expect broken_by("cy", [edited()], db => db.known_versions.put(("cy", 1), each(1, 2))) is none
+  expect broken_by(
+    "lena",
+    [edited()],
+    db => db.known_versions.put(("lena", 1), 2),
+    knowing: knowing,
+  ) is none
+
+  for (key, version) in [(("bo", 1), 1), (("bo", 1), 3), (("bo", 2), 1), (("lena", 1), 2)] {
+    expect broken_by("bo", [edited()], db => db.known_versions.put(key, version), knowing: knowing)
+      == rule
+  }
+
+  expect broken_by("bo", [edited()], db => db.known_versions.remove(("bo", 1)), knowing: knowing)
+    == rule
+}
+
+test "nobody tries or approves a newer version than they know" {
+  rule = "nobody tries or approves a newer version than they know"
+  retried = Repair { ..edited(), trial: tried().trial }
+  steps: List<(Text, Repair, Repair, Event)> = [
+    ("bo", edited(), retried, event_for(edited(), retried)),
+    ("lena", retried, Repair { ..retried, approval: approved().approval }, :approved(2)),
+  ]
+
+  for (user_id, was, now, event) in steps {
+    expect telling(user_id, [was], now, [event], knowing: [(user_id, 1)]) == rule
+    expect telling(user_id, [was], now, [event], knowing: [(user_id, 2), ("cy", 1)]) is none
   }
 }

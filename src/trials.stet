@@ -23,6 +23,7 @@ export mutation record(
 
   claim if (old db).permits(old tx, seen.value.number, :record_trial)
       and (old db).row(seen.value.number)?.plan.version == seen.value.version
+      and not (old db).is_behind(old tx, seen.value.number)
       and count_lines.read_results never failed {
     succeeds
   }

@@ -1,4 +1,5 @@
 // The card that says what a repair is waiting for, and lets this person do it if they may.
+import ../../src/known_versions
 import ../../src/repairs { Detail }
 import ./approval_panel { ApprovalPanel, TakeBackButton }
 import ./mismatch_panel { MismatchPanel }
@@ -8,16 +9,40 @@ import ./trial_panel { TrialPanel }
 pub view NextStep(repair: Detail) {
   // The page follows the author's edits, which someone who has already read or run the script may
   // not notice. This is kept here because the panels, and their decisions, come and go.
-  var known_version = repair.version
+  var known_here = repair.version
+
+  // The server's memory covers earlier visits, and this page's covers going on in another tab.
+  live last_read = if repair.known_version is some(known) and known < repair.version {
+    known
+  } else {
+    @known_here
+  }
+
   live may_sign_off = repair.allowed.any(step => step is :record_trial | :approve | :start_run)
 
+  // A call gives up in a long outage, and the reader has seen the script all the same.
+  task note_opening {
+    run while repair.known_version is none
+
+    loop {
+      await Server.known_versions.open(repair.number, @known_here) catch _ {}
+      await sleep(5s)
+    }
+  }
+
   <aside class="card stack next-step" aria-label="Next step">
-    if repair.version != @known_version and @may_sign_off {
+    if repair.version != @last_read and @may_sign_off {
       <h2>"It has been edited"</h2>
       <p class="alert warning">
-        "Version {repair.version} has replaced version {@known_version} since you opened this page. Read its script and its counts before you go on."
+        "Version {repair.version} has replaced version {@last_read} since you last read it. Read its script and its counts before you go on."
       </p>
-      <button on.click={@known_version = repair.version}>
+      <button
+        on.click={
+          version = repair.version  // A newer one may come with the answer.
+          await Server.known_versions.go_on(repair.number, version)
+          @known_here = version
+        }
+      >
         "Go on with version {repair.version}"
       </button>
     } else {
