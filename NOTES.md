@@ -1,15 +1,8 @@
 # Notes
 
 ## Open questions
-The first four each let one of the spec's rules be got around today.
-
-1. **Should only an admin invite people?** A lead can invite their own second address, write a repair from that account, and try and approve it from the first. The name may even be a colleague's, and the log shows only names. The alternative is invitations by admins alone, with no two names alike.
-2. **Are there open repairs that an earlier build saved?** That build found fewer tables, and a repair that's missing one can still be approved and run during that table's hold. Pressing Edit and then Save on it names any that's missing. The alternative is to read the script again at approval and at the start, and send such a repair back to its author.
-3. **Which database is it?** A script is read for several at once, and README.md lists what that misses. Such a table escapes its hold, with no warning, unless the author lists it. Knowing the database would allow a stricter reading, which refuses what it can't follow.
-4. **Does the database have a table with a space or punctuation in its name, such as `"on hand"`?** Such a name is refused in a list of tables, since `stock s` is far more likely to be a slip. So a change to that table isn't found, counted or held, and has no warning of a missing WHERE.
-5. **Should it take a second person to lift a hold, or to call off a run?** The author can do either alone, with any text at all. So they can clear their own mismatch, or call off a run that went wrong in place of recording it. Both stay in the history.
-6. **Should an approval outlast its lead's role?** It does: if the lead is later demoted or leaves, the repair can still be run, unless another lead takes the approval back.
-7. **Is a WITH query's name an alias, when a statement changes it directly?** `WITH d AS (SELECT … FROM stock) DELETE FROM d` changes `stock` in SQL Server, but a table called `d` in Postgres. So that no hold is missed, both must be listed.
+1. **Should "Forgot your password?" work for someone who is only invited?** It does, until the invitation expires: anyone who types their address has a new link mailed to it, which replaces the old one. That lets in nobody whom an admin didn't invite, and doesn't extend the week. The alternative is to send nothing, so that someone who has lost their link has to ask an admin.
+2. **Should a lead be able to disable a developer who is only invited?** They can, and that ends the link, even if they enable the account again. An admin then has to send the invitation again. The alternative is to let leads disable only those who have joined.
 
 ## Rules that must always hold
 Who may do what:
@@ -33,7 +26,7 @@ Who may do what:
 9. A repair is withdrawn only by its author or a lead, before its run starts, and for good.
 10. No repair is ever deleted. Every change to one is in its history, and the history is never rewritten.
 11. A write-up in a form that README.md lists can't be saved without listing the table that it changes.
-12. Nobody has to list an alias as though it were a table.
+12. Nobody has to list an alias as though it were a table. The one exception is a WITH query's own name, when a statement changes it directly.
 13. A trial, an approval or a start is of the version that the person was shown.
 14. An approval ends only by an edit, or when a lead takes it back. A trial is dropped only by an edit. A run is called off only by the author or a lead, before it's recorded.
 15. Only a table with a recorded mismatch is explained.
@@ -46,10 +39,12 @@ Who may do what:
 - A name is taken whether its account has joined, is only invited or is disabled, and withdrawing an invitation frees it. An invitation under a taken name saves nothing and mails nothing.
 - Names are the same if they differ only in capitals, Polish ones included, in spaces at either end or repeated between words, or in whether an accent is a character of its own. `Łukasz` and `Lukasz` differ.
 - An invitation can always be sent again under its own name. Accounts that already share a name keep working, and an admin whom the settings add is never refused for theirs.
+- An invitation that a lead sent under an earlier build still works, and so does its account.
 - A lead may both try and approve someone else's repair, so every repair takes at least two people. A team with one lead needs the admin to approve that lead's repairs.
+- An approval outlasts its lead's role. If the lead is demoted or leaves, the repair can still be run, unless another lead takes the approval back.
 - A repair that's already approved keeps its approval during a hold, but can't be started. The app can't stop anyone from running SQL, so the author presses "Start the run" first, which is when holds are checked. A run that has been started can always be recorded.
 - A mismatch holds only the tables whose real count differs, and not the repair's other tables. A trial that differs holds nothing.
-- The repair's author or a lead explains a mismatch, one table at a time, and nobody has to accept that. The hold lifts at once, and the explanation stays in the log under their name.
+- The repair's author or a lead explains a mismatch, one table at a time and with any text, and nobody has to accept that. So an author can lift their own hold. The hold lifts at once, and the explanation stays in the log under their name.
 - Of several trials, the latest counts. The lead is warned if an earlier trial of the same version differed.
 - Any change to the script is a new version, even to a space or a comment. Changing it back doesn't restore a trial or an approval. Changing only the title or the reason cancels nothing.
 - A trial or a decision is refused if what it was made on has changed since the person saw it. For a decision, a new comment counts as a change.
@@ -59,13 +54,17 @@ Who may do what:
 - An opening counts once the repair's page has told the server, which it keeps trying to do while it's open. Downloading a script by its address isn't an opening, and nor is a visit from before openings were saved.
 - `Stock`, `"stock"` and `public.stock` are the same table, so a hold can't be missed by spelling. Tables of the same name in two schemas are counted, and held, as one.
 - A write-up is refused if its script plainly changes a table that it doesn't list. A table may be listed with 0 rows.
+- A script is read for several databases at once, and isn't refused for what can't be followed. A table that's missed, as README.md lists, escapes its hold with no warning unless the author lists it.
+- A table whose name has a space or punctuation, such as `"on hand"`, can't be listed, since `stock s` is far more likely to be a slip. A change to it isn't found, counted or held, and has no warning of a missing WHERE.
 - Where an UPDATE or a DELETE names its target by an alias that the same statement defines, the table behind it must be listed, and the alias needn't be. Behind a subquery's alias are all the tables that the subquery joins.
+- `WITH d AS (SELECT … FROM stock) DELETE FROM d` changes `stock` in SQL Server, but a table called `d` in Postgres. So that no hold is missed, both must be listed.
 - Every table that's joined or listed between UPDATE and SET must be listed, with 0 rows if it's only read. One that appears only in a subquery needn't be.
 - A table must be listed if the script changes it under any reading of its backslashes and comments. Those under which its quotes and comments pair up decide what's an alias and whether a WHERE is missing. For that, `# ` is always taken for a comment, so Postgres's `a # b` can bring a needless warning.
 - What's between dollar quotes is read as code, since it may be a DO block, and hides nothing after those quotes close.
-- The form fills in the same tables that saving asks for, and takes away only those that it filled in and that have no count yet. A repair that's already saved stays as it is, and is checked when it's next edited.
+- The form fills in the same tables that saving asks for, and takes away only those that it filled in and that have no count yet.
+- A repair that's already saved stays as it is, and is checked only when it's next edited. So one that an earlier build saved with a table missing can be approved and run during that table's hold. Pressing Edit and then Save on it names what's missing.
 - A trial or a run needs a count for every listed table. It may add others, as when a trigger fires, and those were expected to have 0.
 - An approved repair takes no more trials, unless a lead takes the approval back.
-- A run that's called off goes back to being approved.
+- The author can call off a run alone, with any reason, which stays in the history. The repair goes back to being approved.
 - A script can have up to 200 KB, and list up to 50 tables. A trial or a run can add up to 50 more.
 - The CSV has a row for each table that a repair lists, or that its latest trial or its run has a count for, with semicolons between cells and times in UTC.

@@ -1,6 +1,6 @@
 # Two People per Data Fix
 
-A log of hand repairs to an online pharmacy's stock database. A developer writes up a script and the rows that it should change in each table. A colleague tries it elsewhere, a lead approves it once the counts agree, and the developer records the real run. A mismatch holds other repairs to that table until it's explained. [NOTES.md](NOTES.md) has the rules, and the questions that the brief left open.
+A log of hand repairs to an online pharmacy's stock database. A developer writes up a script and the rows that it should change in each table. A colleague tries it elsewhere, a lead approves it once the counts agree, and the developer records the real run. A mismatch holds other repairs to that table until it's explained. [NOTES.md](NOTES.md) has the rules, and the questions that are still open.
 
 Each person has a desk of what's waiting for them. Each repair has its history, with a diff of every version, and a download of the exact script with its SHA-256. The whole log can be searched, or saved as CSV.
 
@@ -28,6 +28,8 @@ A hold only stops the repairs that list its table. So the form fills in, and sav
 
 They're found anywhere outside strings and comments (`--`, `/* */`, MySQL's `#`, and the rest of a line after psql's `\`). That includes between `$$` or `$tag$` quotes, as in a DO block. Databases differ on whether a backslash escapes a quote, whether `#` begins a comment and whether comments nest. So a script is read in each way, and a table that's changed in any of them has to be listed.
 
+**It can ask for a name that isn't a table,** as it asks for `statistics` after `UPDATE STATISTICS stock`. Listing that name with 0 rows will do.
+
 **The author must list any other table by hand.** The check reads words and doesn't parse SQL. It misses, for example, triggers, cascades, functions, the tables behind a view, SQL in a `'…'` string or in MySQL's `/*! */`, COPY, BULK INSERT, `OUTPUT … INTO`, ALTER and DROP, and a name with a client's variable in it, such as `:schema.stock`. A table whose own name has a space, or punctuation other than `_`, `-`, `$` or `#`, is missed too, and can't be listed by hand. An apostrophe in Oracle's `q'…'` or PROMPT, or in a `#comment` that has no space and is inside a statement, can hide the statements after it.
 
 ## What's proved
@@ -46,7 +48,7 @@ They're found anywhere outside strings and comments (`--`, `/* */`, MySQL's `#`,
 - Only an admin gives, changes or removes someone else's name.
 - No account is given a name that another has, apart from an admin whom the settings add. Which spellings count as one name is only tested, and so is that a free name is accepted.
 
-**Of invitations** (src/people.stet). Only an admin sends one, sends it again or withdraws it. That an admin isn't refused is only tested.
+**Of invitations** (src/people.stet). Only an admin sends one, sends it again or withdraws it. That an admin isn't refused is only tested. "Forgot your password?" is outside this: it mails a new link to an address that has already been invited.
 
 **Of what a person saw** (src/as_shown.stet). Whatever the team does after the server sends a repair's page, a trial, an approval or a start that's sent with that page's version is either refused, or is of exactly the script and the expected counts on it. An approval also has the title, the reason and the trial's counts that were on it. No other call can save those three steps. A person's first opening of a repair is recorded with the version that it names, and only going on replaces that (src/known_versions.stet). What the browser does is only tested: that it draws what it was sent, sends back that version, reports an opening, and tells its reader of an edit before they can go on.
 
@@ -66,6 +68,7 @@ This isn't proved, but a change that breaks it isn't saved:
 ## What's only tested
 - That `Stock` and `public.stock` are one table, which tables a script changes in the forms above, and the warning of a missing WHERE. Besides examples, scripts are built from random joins, aliases, quoted names, strings and comments, so that the right tables are known.
 - That the steps work together. Five people, of whom three may approve and one of those gains and loses that role, take random steps on repairs with up to three tables each, some from screens that are out of date. Every answer, repair and hold is compared with a plain model of the rules.
+- That a reader who comes and goes on two devices, among edits and restarts, gets the card just when they should, and that an invitation that's refused for its name sends no mail.
 - That titles, reasons and comments are saved as they were typed, that an edit from an old screen is refused, and the words in which the history is shown.
 - That visitors and people who have left see nothing. The whole team sees every repair, so the tables are private to one module, which asks for a signed-in user, and rows have no owners.
 - Accounts, the screens and the downloads, along with lost replies, restarts and people acting at once.

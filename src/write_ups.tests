@@ -204,6 +204,22 @@ test "the form reads on past an apostrophe in a name" with scenarios, test_tabs 
   })
 }
 
+test "a name that's asked for but isn't a table can be listed with 0 rows" with scenarios {
+  play(() => {
+    (ann, _) = invited("ann")
+    refreshing = WriteUp {
+      ..touching("stock"),
+      script: "DELETE FROM stock; UPDATE STATISTICS stock",
+    }
+
+    expect ann.send(Server.write_ups.add(refreshing)) fails e
+      and e.message == "The script changes statistics, so list it, even if it's with 0 rows."
+
+    listed = WriteUp { ..refreshing, lines: lines([("stock", 1), ("statistics", 0)]) }
+    expect ann.send(Server.write_ups.add(listed)) == 1
+  })
+}
+
 test "only its author can edit a repair" with scenarios, test_tabs {
   play(() => {
     ((ann, _), (lead, _)) = (invited("ann"), invited("lena", :lead))
