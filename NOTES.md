@@ -37,7 +37,7 @@ Who may do what:
 
 ## Other rules
 - A name is taken whether its account has joined, is only invited or is disabled, and withdrawing an invitation frees it. An invitation under a taken name saves nothing and mails nothing.
-- Names are the same if they differ only in capitals, Polish ones included, in spaces at either end or repeated between words, or in whether an accent is a character of its own. `Łukasz` and `Lukasz` differ.
+- Names are the same if they differ only in capitals, Polish ones included, in spaces at either end or repeated between words, or in whether an accent is a character of its own. `Łukasz` and `Lukasz` differ, and so do names that only look alike, as with an invisible character.
 - An invitation can always be sent again under its own name. Accounts that already share a name keep working, and an admin whom the settings add is never refused for theirs.
 - An invitation that a lead sent under an earlier build still works, and so does its account.
 - A lead may both try and approve someone else's repair, so every repair takes at least two people. A team with one lead needs the admin to approve that lead's repairs.

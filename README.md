@@ -59,7 +59,7 @@ They're found anywhere outside strings and comments (`--`, `/* */`, MySQL's `#`,
 - An approval, taking one back, a start, calling one off and a withdrawal are accepted exactly when they're allowed and the screen was up to date, and then take effect. An approval also needs its lead to have gone on, if they opened an earlier version. A comment is always accepted, and an explanation when it's allowed and its table has an unexplained mismatch.
 - A trial or a run's counts are accepted when they're allowed and up to date, unless the list of counts is refused, or a trial is from someone who opened an earlier version and hasn't gone on. That a good list isn't refused is only tested, and so is that a good write-up is accepted.
 
-**Where the proofs stop.** They trust Stet's store, and its word for who is calling and with what role. Which roles count as a lead is only tested. They say nothing of a call that panics. They cover this build's changes, and not a backup that's restored under an open page, or a repair that an earlier build saved with a table missing from its list. Of the repairs that are already saved, a new release checks just two things when it starts: that each approval has a colleague's trial that matches, and that nothing was run on its author's word alone.
+**Where the proofs stop.** They trust Stet's store, and its word for who is calling and with what role. Which roles count as a lead or an admin is only tested. They say nothing of a call that panics. They cover this build's changes, and not a backup that's restored under an open page, or a repair that an earlier build saved with a table missing from its list. Of the repairs that are already saved, a new release checks just two things when it starts: that each approval has a colleague's trial that matches, and that nothing was run on its author's word alone.
 
 ## What's checked as it runs
 This isn't proved, but a change that breaks it isn't saved:

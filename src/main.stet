@@ -31,6 +31,7 @@ claim never uses state.State.note_going_on except [known_versions.go_on]
 // Invitations are sent and withdrawn only by these, each of which claims that its caller is an
 // admin.
 claim never uses password_reset.invite except [people.Invitation.save]
+claim never uses password_reset.invite_by_hand
 claim never uses members.withdraw_invitation except [people.withdraw]
 
 fn main() {
