@@ -1,8 +1,8 @@
 # Notes
 
 ## Open questions
-1. **Should "Forgot your password?" work for someone who is only invited?** It does, until the invitation expires: anyone who types their address has a new link mailed to it, which replaces the old one. That lets in nobody whom an admin didn't invite, and doesn't extend the week. The alternative is to send nothing, so that someone who has lost their link has to ask an admin.
-2. **Should a lead be able to disable a developer who is only invited?** They can, and that ends the link, even if they enable the account again. An admin then has to send the invitation again. The alternative is to let leads disable only those who have joined.
+1. **May the author of an original accept the explanation of its correction?** They may, if they're a lead who wrote neither the correction nor that explanation. Accepting "The data is correct" there closes their own repair's mismatch too. The alternative is to bar the authors of every repair that it would close, which a team with two leads couldn't always get past.
+2. **What should a team with one lead, counting the admin, do once a mismatch's author has left?** That lead can explain it but can't accept their own explanation, so the table stays held until the admin makes someone else a lead.
 
 ## Rules that must always hold
 Who may do what:
@@ -10,44 +10,58 @@ Who may do what:
 | Who | May |
 |-|-|
 | A visitor | Sign in, and nothing else. Nobody joins without an invitation |
-| A developer | Read everything, comment, write up a repair, and try someone else's |
+| A developer | Read everything, comment, write up a repair or a correction, and try someone else's |
 | A repair's author | Also edit it, withdraw it, start its run, call that off, record its counts and explain its mismatches |
-| A lead | Also approve someone else's repair and take an approval back. On any repair, withdraw it, call off or record a started run, and explain a mismatch. See People, and disable and enable developers |
+| A lead | Also approve someone else's repair and take an approval back. On any repair, withdraw it, call off or record a started run, and explain a mismatch. Accept or send back an explanation, if they wrote neither it nor the repair. See People, and disable and enable developers |
 | An admin | All that a lead may, give out roles, and send an invitation, send it again or withdraw it |
 
 1. A repair is approved only if its trial's counts match the expected ones, table by table.
 2. Nobody enters the trial of their own repair.
 3. Only a lead approves, and never their own repair.
 4. Editing the script or the expected counts cancels both the trial and the approval.
-5. No repair is approved, or started, while a table that it touches has an unexplained mismatch.
+5. No repair, not even a correction, is approved or started while a table that it lists has an unexplained mismatch.
 6. Nothing is run on its author's word alone. Only an approved repair is run, and its script can't change once the run has started.
-7. A real run's counts are never changed, and nor is an explanation.
+7. A real run's counts are never changed. Every explanation, and every decision on one, stays in the history unchanged.
 8. Only its author edits a repair, and nobody signs a step in someone else's name.
 9. A repair is withdrawn only by its author or a lead, before its run starts, and for good.
 10. No repair is ever deleted. Every change to one is in its history, and the history is never rewritten.
 11. A write-up in a form that README.md lists can't be saved without listing the table that it changes.
 12. Nobody has to list an alias as though it were a table. The one exception is a WITH query's own name, when a statement changes it directly.
-13. A trial, an approval or a start is of the version that the person was shown.
+13. A trial, an approval or a start is of the version that the person was shown, and a decision on an explanation is on the one that the lead was shown.
 14. An approval ends only by an edit, or when a lead takes it back. A trial is dropped only by an edit. A run is called off only by the author or a lead, before it's recorded.
-15. Only a table with a recorded mismatch is explained.
+15. Only a table with a recorded mismatch is explained. A closed mismatch stays closed, and takes no more explanations or decisions.
 16. Each step carries the time that it was saved, and the history tells of each step and of nothing else.
 17. Nobody but an admin can invite a person.
 18. No invitation gives an account a name that another account has.
 19. Someone who opened an earlier version of a colleague's repair is told of the edit before they can try or approve the new one.
+20. No explanation lifts or eases a hold until it's accepted by a lead who wrote neither it nor the repair.
+21. While a table awaits correction, nothing that lists it is approved or started, except a correction of a repair that awaits one there.
+22. A correction is written up only for a repair with a table that awaits one, and its link to that repair never changes.
+23. A correction closes its original's mismatch on just the awaiting tables where it expected more than 0 rows: when its run gets that many, or else when its own mismatch there closes.
+24. A run that has been started can always be recorded.
 
 ## Other rules
 - A name is taken whether its account has joined, is only invited or is disabled, and withdrawing an invitation frees it. An invitation under a taken name saves nothing and mails nothing.
 - Names are the same if they differ only in capitals, Polish ones included, in spaces at either end or repeated between words, or in whether an accent is a character of its own. `Łukasz` and `Lukasz` differ, and so do names that only look alike, as with an invisible character.
 - An invitation can always be sent again under its own name. Accounts that already share a name keep working, and an admin whom the settings add is never refused for theirs.
+- "Forgot your password?" works for someone who is only invited, until the invitation expires. Anyone who types their address has a new link mailed to it, which replaces the old one and doesn't extend the week.
+- A lead can disable a developer who is only invited. That ends the link, even if they enable the account again, so an admin has to send the invitation again.
 - An invitation that a lead sent under an earlier build still works, and so does its account.
 - A lead may both try and approve someone else's repair, so every repair takes at least two people. A team with one lead needs the admin to approve that lead's repairs.
 - An approval outlasts its lead's role. If the lead is demoted or leaves, the repair can still be run, unless another lead takes the approval back.
-- A repair that's already approved keeps its approval during a hold, but can't be started. The app can't stop anyone from running SQL, so the author presses "Start the run" first, which is when holds are checked. A run that has been started can always be recorded.
+- A repair that's already approved keeps its approval during a hold, but can't be started. The app can't stop anyone from running SQL, so the author presses "Start the run" first, which is when holds are checked.
 - A mismatch holds only the tables whose real count differs, and not the repair's other tables. A trial that differs holds nothing.
-- The repair's author or a lead explains a mismatch, one table at a time and with any text, and nobody has to accept that. So an author can lift their own hold. The hold lifts at once, and the explanation stays in the log under their name.
+- A mismatch is explained one table at a time, with any text and a finding, of which neither is preselected. A new explanation replaces one that's waiting, whoever wrote that. Sending one back takes a reason.
+- Accepting "The data is correct" closes the mismatch. After "The data needs correcting" the table awaits correction, and may be explained again, which changes nothing until that's accepted.
+- A mismatch that was explained before there were findings is closed, with no finding and nobody named as accepting.
+- A repair with mismatches is "Mismatch" while any is unexplained, and then "Needs correcting" while any awaits correction. After that it's "Corrected" if a correction closed any, and otherwise "Explained".
+- A repair may have several corrections, and a correction may list any tables. One whose original no longer awaits it can still be run, and is held like any other repair.
+- When a correction closes a mismatch, an explanation that was waiting there lapses. The original's history names whoever recorded the run or accepted the explanation that closed it.
+- A waiting explanation is a task for each lead who may accept it, and for nobody else. An unexplained table with none waiting is a task for the author and every lead.
+- A repair that's "Needs correcting" is its author's task, even while a new explanation waits, unless it has a correction that's still open. One that's "Mismatch" or "Needs correcting" itself is open.
 - Of several trials, the latest counts. The lead is warned if an earlier trial of the same version differed.
 - Any change to the script is a new version, even to a space or a comment. Changing it back doesn't restore a trial or an approval. Changing only the title or the reason cancels nothing.
-- A trial or a decision is refused if what it was made on has changed since the person saw it. For a decision, a new comment counts as a change.
+- A trial or a decision is refused if what it was made on has changed since the person saw it. For a decision, including one on an explanation, anything new in the repair's history counts as a change, even a comment.
 - If a new version is saved while a repair's page is open, its reader has to press "Go on with version …" before they can try, approve or start it. That holds for its author too, and for each tab by itself.
 - Each person knows the version of a repair that they first opened, or last pressed "Go on with version …" for. That lasts through a reload, another browser, signing out and a restart. While a newer version exists, they get the "It has been edited" card in place of a trial or an approval, and the server refuses those.
 - There's no card for someone who opens a repair for the first time, or for an author who opens it afresh. Opening a repair or going on adds nothing to its history, and makes nobody's screen out of date.
@@ -67,4 +81,4 @@ Who may do what:
 - An approved repair takes no more trials, unless a lead takes the approval back.
 - The author can call off a run alone, with any reason, which stays in the history. The repair goes back to being approved.
 - A script can have up to 200 KB, and list up to 50 tables. A trial or a run can add up to 50 more.
-- The CSV has a row for each table that a repair lists, or that its latest trial or its run has a count for, with semicolons between cells and times in UTC.
+- The CSV has a row for each table that a repair lists, or that its latest trial or its run has a count for, with semicolons between cells and times in UTC. "Explanation", "Finding" and "Accepted by" are of the table's latest accepted explanation. "Corrected by" is the correction that closed that table's mismatch, and "Corrects" is on every row of a correction.
