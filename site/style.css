@@ -69,6 +69,8 @@ body:has(.welcome) { background: linear-gradient(160deg, var(--selected), var(--
 }
 .mismatch { --gap: .5rem; padding-inline-start: .75rem; border-inline-start: 3px solid var(--accent) }
 .mismatch.open { border-color: var(--destructive) }
+.offer { --gap: .5rem; padding: .75rem; border-radius: var(--radius); background: var(--muted) }
+.offer > .badge { align-self: start; justify-self: start }
 .results { display: grid; gap: .5rem }
 .results > .link { justify-self: start; font-size: .9em }
 .result { display: grid; grid-template-columns: minmax(0, 1fr) 6.5rem; gap: .5rem; align-items: center; overflow-wrap: anywhere }

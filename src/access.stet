@@ -67,6 +67,11 @@ pub fn State.allowed_steps(self, user: User, repair: Repair) -> List<Step> {
   Step.all.filter(step => permissions.refusal(user.id, user.role, repair, holds, step) is none)
 }
 
+pub fn may_decide_on(user: User, repair: Repair, table: TableName) -> Bool {
+  permissions.is_theirs_to_decide(user.id, repair, table)
+    and permissions.refusal(user.id, user.role, repair, [], :decide) is none
+}
+
 // ## Changing
 
 // For claims in other modules.
@@ -98,6 +103,12 @@ pub spec fn State.permits_as_seen(self, tx: Tx, seen: Seen<Revision>, step: Step
     and seen.value.history_size == @history.count_in(:under(seen.value.number))
 }
 
+pub spec fn State.permits_decision(self, tx: Tx, seen: Seen<Revision>, table: TableName) -> Bool {
+  @permits_as_seen(tx, seen, :decide)
+    and @repairs.row(seen.value.number)?.waiting_on(table) is some(offer)
+    and offer.by != tx.user_id
+}
+
 // Returns the repair if the caller may take this step now. Otherwise the page shows why they can't.
 pub fn State.repair_for(self, tx: Tx, number: Int, step: Step) -> Repair {
   repair = @repairs.get(number) else fail calls.not_found("There's no repair #{number}.")
@@ -113,6 +124,16 @@ pub fn State.repair_for(self, tx: Tx, number: Int, step: Step) -> Repair {
 pub fn State.repair_as_seen(self, tx: Tx, seen: Seen<Revision>, step: Step) -> Repair {
   repair = @repair_for(tx, seen.value.number, step)
   seen.check_unchanged(@latest_revision(seen.value.number))
+  repair
+}
+
+// The same for a decision on this table's explanation.
+pub fn State.repair_to_decide(self, tx: Tx, seen: Seen<Revision>, table: TableName) -> Repair {
+  repair = @repair_as_seen(tx, seen, :decide)
+  if not permissions.is_theirs_to_decide(tx.user_id, repair, table) {
+    fail calls.forbidden("No explanation of {table} by someone else is waiting.")
+  }
+
   repair
 }
 

@@ -36,7 +36,14 @@ fn own_step(db: State, user: User, repair: Repair) -> Step? {
 
   // A lead may record anyone's run, but it's the author who has the counts.
   if step is :record_run and repair.author_id != user.id { return none }
-  if db.allowed_steps(user, repair).has(step) { step } else { none }
+
+  allowed = db.allowed_steps(user, repair)
+  if allowed.has(:decide) { return :decide }
+  if step is :explain and repair.unexplained().all(table => repair.waiting_on(table) is not none) {
+    return none
+  }
+
+  if allowed.has(step) { step } else { none }
 }
 
 table awaited_step(stage: Stage) -> Step? {

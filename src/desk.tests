@@ -1,12 +1,12 @@
 import test_tabs { css }
 import server/scenarios { TestClient, becomes_true }
 import ./approvals { approve_by }
+import ./explanations { agree_on }
 import ./main { play }
 import ./people { invited }
-import ./runs
 import ./sample { busy_week }
 
-fn tasks_of(member: TestClient) -> List<(Int, Step)> {
+pub fn tasks_of(member: TestClient) -> List<(Int, Step)> {
   member.send(Server.desk.show()).yours.map(it => (it.repair.number, it.step))
 }
 
@@ -32,7 +32,7 @@ test "the desk shows the figures and the holds, and follows the team's work"
       == ["Release orphaned reservations", "Zero negative stock in Łódź"]
     expect tab.texts(css(".waiting")) == ["1"]
 
-    kasia.send(Server.runs.explain(3, "stock", "Two more deliveries."))
+    agree_on(kasia, marta, 3, "stock", :correct)
     expect becomes_true(15s, () => tab.texts(css(".prompt")) == ["Run it", "Record counts"])
     expect tab.texts(css(".stats dd")) == ["2", "2", "2", "0"] and tab.count(css(".held")) == 0
     expect tab.texts(css(".waiting")) == ["2"]

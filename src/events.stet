@@ -1,5 +1,6 @@
 // What's saved in a repair's history.
 import ../share/counts { Counts, TableName }
+import ../share/findings { Finding }
 import ./repair { Plan, Prose, Title, Trial }
 
 pub type Event =
@@ -10,9 +11,12 @@ pub type Event =
   | approval_taken_back(reason: Prose)
   | started
   | called_off(reason: Prose)
-  | ran(Counts, Bool)  // And whether those were the expected ones.
-  | explained(TableName, Prose)
+  | ran(Counts, Bool)            // And whether those were the expected ones.
+  | explained(TableName, Prose)  // Only from before explanations needed accepting.
   | withdrawn(reason: Prose)
   | commented(Prose)
+  | offered(TableName, Finding, Prose)
+  | accepted(TableName, Finding)
+  | sent_back(TableName, Prose)
 
 pub data Entry { by: Text, at: Moment, event: Event }

@@ -15,6 +15,7 @@ pub type Kind =
   | approved
   | started
   | stopped
+  | offered
   | explained
   | commented
 
@@ -54,9 +55,13 @@ fn described(entry: Entry, name: Str) -> Happening {
     }
     :ran(counts, _) => happening.counts = counts
     :explained(_, text) | :commented(text) => happening.remark = text
+    :offered(_, finding, text) => happening.remark = "{finding.label}.\n{text}"
+    :accepted(_, finding) => happening.remark = "{finding.label}."
     :approved(_) | :started => {}
-    :approval_taken_back(reason) | :called_off(reason) | :withdrawn(reason) =>
-      happening.remark = reason
+    :approval_taken_back(reason)
+      | :called_off(reason)
+      | :withdrawn(reason)
+      | :sent_back(_, reason) => happening.remark = reason
   }
 
   happening
@@ -68,9 +73,10 @@ fn kind_of(event: Event) -> Kind {
     :planned(_) | :reworded(_, _) => :edited
     :tried(_, true) | :ran(_, true) => :agreed
     :tried(_, false) | :ran(_, false) => :differed
-    :approved(_) => :approved
+    :approved(_) | :accepted(_, _) => :approved
     :started => :started
-    :approval_taken_back(_) | :called_off(_) | :withdrawn(_) => :stopped
+    :approval_taken_back(_) | :called_off(_) | :withdrawn(_) | :sent_back(_, _) => :stopped
+    :offered(_, _, _) => :offered
     :explained(_, _) => :explained
     :commented(_) => :commented
   }
@@ -89,7 +95,9 @@ fn deed_of(event: Event) -> Text {
     :called_off(_) => "called off the run"
     :ran(_, true) => "recorded the run, with the expected counts"
     :ran(_, false) => "recorded the run, with a mismatch"
-    :explained(table, _) => "explained the mismatch in {table}"
+    :explained(table, _) | :offered(table, _, _) => "explained the mismatch in {table}"
+    :accepted(table, _) => "accepted the explanation for {table}"
+    :sent_back(table, _) => "sent back the explanation for {table}"
     :withdrawn(_) => "withdrew it"
     :commented(_) => "commented"
   }

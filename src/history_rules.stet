@@ -21,8 +21,17 @@ fn is_true_of(entry: Entry, was: Repair?, now: Repair) -> Bool {
     :called_off(_) => earlier.start is not none and now.start is none
     :ran(counts, agreed) =>
       earlier.run is none and now.run?.counts == counts and agreed == are_expected(now.plan, counts)
-    :explained(table, text) =>
-      not is_explained(earlier, table) and now.run?.explanations.get(table)?.text == text
+    :explained(_, _) => false
+    :offered(table, finding, text) => is_open(earlier, table)
+      and offer_on(now, table) == Offer { by: entry.by, at: entry.at, finding, text }
+    :accepted(table, finding) => offer_on(earlier, table) is some(offer)
+      and offer.finding == finding
+      and offer_on(now, table) is none
+      and explanation_of(now, table) is some(explanation)
+      and is_acceptance_of(offer, explanation)
+    :sent_back(table, _) => offer_on(earlier, table) is not none
+      and offer_on(now, table) is none
+      and explanation_of(now, table) == explanation_of(earlier, table)
     :withdrawn(_) => earlier.withdrawal is none and now.withdrawal is not none
     :commented(_) => true
   }
@@ -40,9 +49,27 @@ fn tells_all(events: Added, was: Repair?, now: Repair) -> Bool {
     and (earlier.start is none or now.start is not none or events.any(it => it is :called_off(_)))
     and (earlier.run is not none or now.run is none or events.any(it => it is :ran(_, _)))
     and (not is_new(earlier.withdrawal, now.withdrawal) or events.any(it => it is :withdrawn(_)))
-    and (now.run?.explanations else Map()).all((table, explanation) => {
-      is_explained(earlier, table) or events.any(it => it == :explained(table, explanation.text))
-    })
+    and tells_of_explanations(events, earlier, now)
+}
+
+fn tells_of_explanations(events: Added, was: Repair, now: Repair) -> Bool {
+  earlier = was.run else return true
+  later = now.run else return true
+  are_offers_told = later.offers.all((table, offer) => {
+    earlier.offers.get(table) == offer
+      or events.any(it => it == :offered(table, offer.finding, offer.text))
+  })
+
+  are_offers_told and earlier.offers.all((table, _) => {
+    later.offers.has(table) or events.any(it => decided_table(it) == table)
+  })
+}
+
+fn decided_table(event: Event) -> TableName? {
+  match event {
+    :accepted(table, _) | :sent_back(table, _) => table
+    else => none
+  }
 }
 
 // What a change added to the end of a repair's history. One change takes at most two steps, as an

@@ -3,7 +3,10 @@ import test_tabs { css }
 import server/scenarios { TestClient, becomes_true, kill, start }
 import ../share/counts { Rows }
 import ./approvals { approve_by, latest, team, tried }
+import ./explanations { accept_by, agree_on, explain_by, explain_stock_in }
+import ./history
 import ./main { play }
+import ./repairs
 import ./runs { record_by, start_by }
 import ./trials { stage }
 import ./write_ups {
@@ -32,8 +35,9 @@ test "a mismatch holds other repairs to its table until it's explained" with sce
 
     tab = ann.open_tab("/repairs/1")
     expect tab.texts(css(".mismatch .summary")) == ["stock changed 14, not 12"]
-    tab.type("Explanation for stock", "Two more deliveries of that lot came in overnight.")
-    tab.click("Explain stock")
+    explain_stock_in(tab, "The data is correct", "Two more deliveries came in overnight.")
+    accept_by(lena, 1, "stock")
+    tab.reload()
     expect tab.texts(css(".stage")) == ["Explained"] and tab.is_visible("Explained by ann")
 
     expect becomes_true(15s, () => held.is_visible("Approve version 1"))
@@ -54,7 +58,7 @@ test "only the tables that differ are held, listed or not, and a restart lifts n
     (on_stock, on_audit) = (tried(bo, ann, touching("stock")), tried(bo, ann, touching("audit")))
     expect approve_by(lena, on_audit) fails e and e.message.starts_with("audit is on hold")
 
-    lena.send(Server.runs.explain(1, "audit", "A trigger."))
+    agree_on(ann, lena, 1, "audit", :correct)
     approve_by(lena, on_audit)
     expect approve_by(lena, on_stock) fails e and e.message == stock_is_held
     expect stage(ann, 1) is :mismatch
@@ -79,26 +83,32 @@ test "a hold stops an approved repair from starting, but not a started one from 
 
     // There are now two mismatches on the table, and both need explaining.
     record_by(ann, 2, [("stock", 0)])
-    ann.send(Server.runs.explain(1, "stock", "A duplicate id."))
+    agree_on(ann, lena, 1, "stock", :correct)
     expect start_by(ann, 3) fails e and e.message.contains("repair #2")
-    ann.send(Server.runs.explain(2, "stock", "Repair 1 had removed it."))
+    agree_on(ann, lena, 2, "stock", :correct)
     start_by(ann, 3)
   })
 }
 
-test "a mismatch is explained once, by the author or a lead" with scenarios, test_tabs {
+test "the author or a lead explains a mismatch, and the later explanation waits"
+    with scenarios, test_tabs {
   play(() => {
     (ann, bo, lena) = team()
     _ = run_recall(ann, lena, [("stock", 14), ("batches", 4)])
     expect not bo.open_tab("/repairs/1").is_visible("Explain stock")
-    expect bo.send(Server.runs.explain(1, "stock", "Fine.")) fails e and e.kind is :forbidden
-    expect ann.send(Server.runs.explain(1, "prices", "Fine.")) fails e
+    expect explain_by(bo, 1, "stock", :correct) fails e and e.kind is :forbidden
+    expect explain_by(ann, 1, "prices", :correct) fails e
       and e.message == "prices has no mismatch left to explain."
 
     both = [copy ann, lena]
-    replies =
-      tasks.map_index(2, i => both[i].post_call(Server.runs.explain(1, "stock", "Reason {i}.")))
-    expect replies.count(reply => reply.status() == 200) == 1
+    replies = tasks.map_index(
+      2,
+      i => both[i].post_call(Server.runs.explain(1, "stock", :correct, "Reason {i}.")),
+    )
+    expect replies.all(reply => reply.status() == 200)
+    offers = ann.send(Server.history.list(1)).filter(it => it.kind is :offered)
+    expect offers.size == 2
+    expect ann.send(Server.repairs.one(1)).mismatches[0].waiting?.by.name == offers[1].name
   })
 }
 
@@ -151,7 +161,7 @@ test "a hold stops a repair that names its table by an alias" with scenarios {
     expect_saved_but_held(bo, lena, listing(delete_by_alias, ["stock"]))
 
     // The refused ones took no numbers.
-    ann.send(Server.runs.explain(1, "stock", "Two more deliveries came in."))
+    agree_on(ann, lena, 1, "stock", :correct)
     approve_by(lena, 2)
     expect stage(bo, 2) is :approved
   })

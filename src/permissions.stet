@@ -1,6 +1,6 @@
 // Who may take each step of a repair, and when. The page asks this too, so it offers just what the
 // server would allow.
-import ../share/counts
+import ../share/counts { TableName }
 import ../share/stages { Stage }
 import ./repair { Hold, Repair }
 import ./roles { Role }
@@ -14,6 +14,7 @@ pub type Step =
   | call_off_run
   | record_run
   | explain
+  | decide  // Accept an explanation, or send it back.
   | withdraw
   | comment
 
@@ -32,7 +33,7 @@ pub fn refusal(user_id: Str, rank: Int, repair: Repair, holds: [Hold], step: Ste
     result is none
   }
 
-  // No table is stuck on hold because an author has left, since any lead can explain it.
+  // A mismatch can be explained even if its author has left.
   claim if step is :explain and rank >= Role.lead.rank() and not repair.unexplained().is_empty() {
     result is none
   }
@@ -44,7 +45,21 @@ pub fn refusal(user_id: Str, rank: Int, repair: Repair, holds: [Hold], step: Ste
     return "{hold.table} is on hold until the mismatch in repair #{hold.number} is explained."
   }
 
+  if step is :decide and not has_any_to_decide(user_id, repair) {
+    return "No explanation by someone else is waiting."
+  }
+
   none
+}
+
+fn has_any_to_decide(user_id: Str, repair: Repair) -> Bool {
+  repair.run is some(run)
+    and run.offers.any((table, _) => is_theirs_to_decide(user_id, repair, table))
+}
+
+// Someone who may take the step `:decide` may take it on just these tables.
+pub fn is_theirs_to_decide(user_id: Str, repair: Repair, table: TableName) -> Bool {
+  repair.waiting_on(table) is some(offer) and offer.by != user_id
 }
 
 // NOTES.md's table and rules, in terms of what's saved and not of a repair's stage.
@@ -66,6 +81,9 @@ pub spec fn is_allowed(user_id: Str, rank: Int, repair: Repair, is_held: Bool, s
     :start_run => is_author and is_pending and is_approved and not is_held
     :call_off_run | :record_run => (is_author or is_lead) and is_open and repair.start is not none
     :explain => (is_author or is_lead) and not repair.unexplained().is_empty()
+    :decide => is_lead and not is_author and any table: TableName {
+      repair.waiting_on(table) is some(offer) and offer.by != user_id
+    }
     :withdraw => (is_author or is_lead) and is_pending
     :comment => true
   }
@@ -81,14 +99,16 @@ table wrong_person(step: Step, is_author: Bool, is_lead: Bool) -> Str? {
   :start_run                   | false | _     => "Only its author can start a repair's run."
   :call_off_run or :record_run | false | false => "Only its author or a lead can do that."
   :explain or :withdraw        | false | false => "Only its author or a lead can do that."
+  :decide                      | _     | false => "Only a lead can decide on an explanation."
+  :decide                      | true  | _     => "Another lead has to decide, since it's your own repair."
   _                            | _     | _     => none
 }
 
 table wrong_time(step: Step, stage: Stage) -> Str? {
   :comment                          | _                                => none
   _                                 | :withdrawn                       => "It has been withdrawn."
-  :explain                          | :mismatch                        => none
-  :explain                          | _                                => "It has no mismatch left to explain."
+  :explain or :decide               | :mismatch                        => none
+  :explain or :decide               | _                                => "It has no mismatch left to explain."
   _                                 | :mismatch or :explained or :done => "It has already been run."
   :call_off_run or :record_run      | :running                         => none
   :call_off_run or :record_run      | _                                => "Its run hasn't been started."

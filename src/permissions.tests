@@ -4,6 +4,7 @@
 import calls { Edit, Seen }
 import server/scenarios { TestClient }
 import ../share/counts { Counts, Rows, TableName }
+import ../share/findings { Finding }
 import ./account { signed_in }
 import ./approvals
 import ./comments
@@ -33,7 +34,9 @@ data Move {
   advance: Position,
   person: Person,
   step: Step,
-  table: Table,  // the one to explain, or to edit
+  table: Table,  // the one to explain, to decide on or to edit
+  finding: Finding,
+  sends_back: Bool,
   rewrite: Rewrite,
   slips: [Few?; 3],  // for each table, a count to enter in place of the expected one
   is_stale: Bool,    // whether it's sent from the screen that they last had
@@ -51,6 +54,7 @@ data Model {
   approver: Person? = none,
   is_started: Bool = false,
   run: Tally? = none,
+  waiting: Map<Table, (Person, Finding)> = Map(),
   explained: List<Table> = [],
   is_withdrawn: Bool = false,
 }
@@ -82,7 +86,11 @@ fn Model.apply(edit self, move: Move) {
     :take_back_approval => @approver = none
     :start_run | :call_off_run => @is_started = move.step is :start_run
     :record_run => @run = @entered(move.slips)
-    :explain => @explained.push(move.table)
+    :explain => @waiting[move.table] = (move.person, move.finding)
+    :decide => {
+      _ = @waiting.swap_remove(move.table)
+      if not move.sends_back { @explained.push(move.table) }
+    }
     :withdraw => @is_withdrawn = true
     :comment => {}
   }
@@ -124,9 +132,16 @@ fn counts_of(tally: Tally) -> Counts {
   Map.of(lines_of(tally), line => (TableName(line.table), line.rows))
 }
 
-// The step that takes a repair toward its run, by someone who may take it.
+// The step that takes a repair toward its end, by someone who may take it.
 fn Model.next_move(self, like: Move) -> Move {
   move = Move { ..like, is_stale: false }
+  if @held().first() is some(table) {
+    (writer, _) = @waiting.get(table)
+      else return Move { ..move, person: @author, step: :explain, table }
+    lead: Person = if @author is :lena or writer is :lena { :agata } else { :lena }
+    return Move { ..move, person: lead, step: :decide, table, sends_back: false }
+  }
+
   if @is_started { return Move { ..move, person: @author, step: :record_run } }
   if @approver is not none { return Move { ..move, person: @author, step: :start_run } }
   if @is_confirmed() {
@@ -165,6 +180,7 @@ fn World.allows(self, it: Model, person: Person, step: Step) -> Bool {
     :start_run => is_author and is_pending and is_approved and not is_held
     :call_off_run | :record_run => (is_author or is_lead) and it.is_started and it.run is none
     :explain => (is_author or is_lead) and not it.held().is_empty()
+    :decide => is_lead and not is_author and it.waiting.any((_, offer) => offer.0 != person)
     :withdraw => (is_author or is_lead) and is_pending
     :comment => true
   }
@@ -183,12 +199,15 @@ fn World.refusal(self, move: Move, seen: Model) -> Text? {
     else => seen.steps_taken == it.steps_taken
   }
 
-  if is_current { none } else { "changed_elsewhere" }
+  if not is_current { return "changed_elsewhere" }
+  is_anothers = it.waiting.get(move.table) is some((writer, _)) and writer != move.person
+  if move.step is :decide and not is_anothers { "forbidden" } else { none }
 }
 
 fn send(member: TestClient, move: Move, shown: repairs.Detail, model: Model) {
   (number, seen, lines) =
     (shown.number, Seen.of(shown.revision), lines_of(model.entered(move.slips)))
+  table = TableName(move.table.name)
   match move.step {
     :revise => {
       var edited = copy model
@@ -203,7 +222,9 @@ fn send(member: TestClient, move: Move, shown: repairs.Detail, model: Model) {
     :start_run => member.send(Server.runs.start(seen))
     :call_off_run => member.send(Server.runs.call_off(seen, "Why"))
     :record_run => member.send(Server.runs.record(seen, lines))
-    :explain => member.send(Server.runs.explain(number, TableName(move.table.name), "Why"))
+    :explain => member.send(Server.runs.explain(number, table, move.finding, "Why"))
+    :decide if move.sends_back => member.send(Server.runs.send_back(seen, table, "Why"))
+    :decide => member.send(Server.runs.accept(seen, table))
     :withdraw => member.send(Server.write_ups.withdraw(seen, "Why"))
     :comment => member.send(Server.comments.add(number, "Hello"))
   }

@@ -2,6 +2,7 @@
 import codec
 import sha256
 import ../share/counts { Counts, TableName }
+import ../share/findings { Finding }
 import ../share/stages { Stage }
 
 // A form shows the message that follows each `where`.
@@ -28,14 +29,21 @@ pub data Stamp { by: Text, at: Moment }
 
 pub data Trial { by: Text, at: Moment, place: Place, counts: Counts }
 
-pub data Explanation { by: Text, at: Moment, text: Prose }
+// An explanation that no lead has decided on.
+pub data Offer { by: Text, at: Moment, finding: Finding, text: Prose }
+
+pub data Acceptance { by: Text, at: Moment, finding: Finding }
+
+// One that counts. It has no acceptance if it was saved before explanations needed one.
+pub data Explanation { by: Text, at: Moment, text: Prose, acceptance: Acceptance? = none }
 
 // What the script changed in the real database.
 pub data Run {
   by: Text,
   at: Moment,
   counts: Counts,
-  explanations: Map<TableName, Explanation> = Map(),
+  explanations: Map<TableName, Explanation> = Map(),  // the latest that was accepted
+  offers: Map<TableName, Offer> = Map(),
 }
 
 pub data Repair {
@@ -72,7 +80,7 @@ pub fn Repair.tables(self) -> List<TableName> {
     .filter(table => @plan.expected.has(table) or counts.rows_in(run.counts, table) > 0)
 }
 
-// The tables whose real counts weren't the expected ones, and that nobody has explained.
+// The tables whose real counts weren't the expected ones, and that have no accepted explanation.
 pub fn Repair.unexplained(self) -> List<TableName> {
   claim every table: TableName {
     result.has(table)
@@ -83,6 +91,18 @@ pub fn Repair.unexplained(self) -> List<TableName> {
 
   run = @run else return []
   counts.differing(@plan.expected, run.counts).filter(table => not run.explanations.has(table))
+}
+
+// Whether the table has a mismatch that isn't closed.
+pub fn Repair.is_open_on(self, table: TableName) -> Bool {
+  run = @run else return false
+  counts.rows_in(@plan.expected, table) != counts.rows_in(run.counts, table)
+    and not run.explanations.has(table)
+}
+
+// The explanation that's waiting for a lead's decision.
+pub fn Repair.waiting_on(self, table: TableName) -> Offer? {
+  if @is_open_on(table) { @run?.offers.get(table) } else { none }
 }
 
 // A table that's on hold, and the repair whose mismatch is the cause.

@@ -1,6 +1,7 @@
 // One repair, as its page shows it.
 import server/backend { User }
 import ../share/counts { Counts, TableName, rows_in }
+import ../share/findings { Finding }
 import ../share/stages { Stage }
 import ./account
 import ./events { Entry }
@@ -14,10 +15,19 @@ pub data Signature { name: Text, at: Moment }
 // The counts that someone got.
 pub data Result { by: Signature, counts: Counts }
 
-pub data Remark { by: Signature, text: Text }
+// An explanation from before they needed accepting has no finding.
+pub data Remark { by: Signature, text: Text, finding: Finding?, accepted_by: Signature? = none }
 
 // A table whose real count wasn't the expected one.
-pub data Mismatch { table: TableName, expected: Int, got: Int, explanation: Remark? }
+pub data Mismatch {
+  table: TableName,
+  expected: Int,
+  got: Int,
+  is_open: Bool,
+  explanation: Remark?,  // the latest that was accepted
+  waiting: Remark?,
+  may_decide: Bool,
+}
 
 pub data Detail {
   number: Int,
@@ -57,7 +67,7 @@ export query one(user: User, db: State, number: Int) -> Detail {
     differing_trials: count_differing_trials(db.history_of(user, number)),
     approval: repair.approval.map(it => signature(db, it.by, it.at)),
     run: repair.run.map(it => Result { by: signature(db, it.by, it.at), counts: it.counts }),
-    mismatches: mismatches(db, repair),
+    mismatches: mismatches(db, user, repair),
     holds: db.holds_for(user, repair),
     revision: db.revision(user, number),
     allowed: db.allowed_steps(user, repair),
@@ -68,14 +78,22 @@ fn signature(db: State, user_id: Str, at: Moment) -> Signature {
   Signature { name: account.name_of(db, user_id), at }
 }
 
-fn mismatches(db: State, repair: Repair) -> List<Mismatch> {
+fn mismatches(db: State, user: User, repair: Repair) -> List<Mismatch> {
   run = repair.run else return []
   counts.differing(repair.plan.expected, run.counts).map(table => Mismatch {
     table,
     expected: rows_in(repair.plan.expected, table),
     got: rows_in(run.counts, table),
-    explanation: run.explanations.get(table)
-      .map(it => Remark { by: signature(db, it.by, it.at), text: it.text }),
+    is_open: repair.is_open_on(table),
+    explanation: run.explanations.get(table).map(it => Remark {
+      by: signature(db, it.by, it.at),
+      text: it.text,
+      finding: it.acceptance?.finding,
+      accepted_by: it.acceptance.map(lead => signature(db, lead.by, lead.at)),
+    }),
+    waiting: repair.waiting_on(table)
+      .map(it => Remark { by: signature(db, it.by, it.at), text: it.text, finding: it.finding }),
+    may_decide: state.may_decide_on(user, repair, table),
   })
 }
 

@@ -81,14 +81,41 @@ fn run_is_final(user_id: Str, rank: Int, was: Repair?, now: Repair) -> Bool {
   }
 }
 
-fn explanations_are_final(user_id: Str, rank: Int, was: Repair?, now: Repair) -> Bool {
-  earlier = was?.run?.explanations else Map()
-  later = now.run?.explanations else Map()
-  earlier.all((table, explanation) => later.get(table) == explanation)
-    and later.all(
-      (table, explanation) => earlier.has(table)
-        or (explanation.by == user_id and is_author_or_lead(user_id, rank, now))
+fn is_offered_by_author_or_lead(user_id: Str, rank: Int, was: Repair?, now: Repair) -> Bool {
+  run = now.run else return true
+  run.offers.all((table, offer) => {
+    was?.run?.offers.get(table) == offer
+      or (offer.by == user_id and is_author_or_lead(user_id, rank, now))
+  })
+}
+
+// What counts as a table's explanation changes only to the one that was waiting, word for word.
+fn is_decided_by_second_lead(user_id: Str, rank: Int, was: Repair, now: Repair) -> Bool {
+  earlier = was.run else return true
+  later = now.run else return true
+  earlier.explanations.all((table, _) => later.explanations.has(table))
+    and earlier.offers.all(
+      (table, offer) => later.offers.has(table) or is_second_lead(user_id, rank, was, offer)
     )
+    and later.explanations.all((table, explanation) => {
+      if earlier.explanations.get(table) == explanation { return true }
+      offer = earlier.offers.get(table) else return false
+      is_second_lead(user_id, rank, was, offer)
+        and is_acceptance_of(offer, explanation)
+        and explanation.acceptance?.by == user_id
+        and not later.offers.has(table)
+    })
+}
+
+fn is_second_lead(user_id: Str, rank: Int, repair: Repair, offer: Offer) -> Bool {
+  rank >= Role.lead.rank() and user_id != repair.author_id and user_id != offer.by
+}
+
+fn is_acceptance_of(offer: Offer, explanation: Explanation) -> Bool {
+  explanation.by == offer.by
+    and explanation.at == offer.at
+    and explanation.text == offer.text
+    and explanation.acceptance?.finding == offer.finding
 }
 
 fn withdrawal_is_final(user_id: Str, rank: Int, was: Repair?, now: Repair) -> Bool {
@@ -122,24 +149,37 @@ fn trial_stands(was: Repair, now: Repair) -> Bool {
 // Otherwise a table could be explained in advance, and its mismatch would never hold anything.
 fn explains_only_mismatches(was: Repair?, now: Repair) -> Bool {
   run = now.run else return true
-  run.explanations.all((table, _) => {
-    was is some(earlier) and (is_explained(earlier, table) or is_unexplained(earlier, table))
-  })
+  earlier = was else return run.offers.is_empty() and run.explanations.is_empty()
+  run.offers.all((table, offer) => offer_on(earlier, table) == offer or is_open(earlier, table))
+    and run.explanations.all(
+      (table, it) => explanation_of(earlier, table) == it or is_open(earlier, table)
+    )
 }
 
-fn is_explained(repair: Repair, table: TableName) -> Bool {
-  repair.run is some(run) and run.explanations.has(table)
+fn is_open(repair: Repair, table: TableName) -> Bool { is_unexplained(repair, table) }
+
+fn offer_on(repair: Repair, table: TableName) -> Offer? { repair.run?.offers.get(table) }
+
+fn explanation_of(repair: Repair, table: TableName) -> Explanation? {
+  repair.run?.explanations.get(table)
 }
 
 fn is_dated(time: Moment, was: Repair?, now: Repair) -> Bool {
-  explained = was?.run?.explanations else Map()
   now.written_at == (was?.written_at else time)
     and (now.trial is none or now.trial == was?.trial or now.trial?.at == time)
     and is_stamped(time, was?.approval, now.approval)
     and is_stamped(time, was?.start, now.start)
     and is_stamped(time, was?.withdrawal, now.withdrawal)
     and (now.run is none or now.run?.at == (was?.run?.at else time))
-    and (now.run?.explanations else Map()).all((table, it) => explained.has(table) or it.at == time)
+    and are_explanations_dated(time, was, now)
+}
+
+fn are_explanations_dated(time: Moment, was: Repair?, now: Repair) -> Bool {
+  run = now.run else return true
+  run.offers.all((table, it) => was?.run?.offers.get(table) == it or it.at == time)
+    and run.explanations.all(
+      (table, it) => was?.run?.explanations.get(table) == it or it.acceptance?.at == time
+    )
 }
 
 fn is_stamped(time: Moment, was: Stamp?, now: Stamp?) -> Bool {

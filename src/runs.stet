@@ -2,8 +2,9 @@
 import calls { Seen }
 import server/backend { Tx }
 import ../share/counts { TableName }
+import ../share/findings { Finding }
 import ./count_lines { CountLine }
-import ./repair { Explanation, Prose, Run, Stamp }
+import ./repair { Acceptance, Explanation, Offer, Prose, Run, Stamp }
 import ./state { Revision, State }
 
 // This comes before the script is run. From here on the repair can't be edited, so a bad run can't
@@ -44,21 +45,62 @@ export mutation record(edit db: State, edit tx: Tx, seen: Seen<Revision>, lines:
   db.save(tx, seen.value.number, repair, :ran(changed, counts.agree(repair.plan.expected, changed)))
 }
 
-// A run's counts never change, so this can't be sent from a screen that shows other ones.
-export mutation explain(edit db: State, edit tx: Tx, number: Int, table: TableName, text: Prose) {
+// This replaces an explanation that's waiting. A run's counts never change, so it can't be sent
+// from a screen that shows other ones.
+export mutation explain(
+  edit db: State,
+  edit tx: Tx,
+  number: Int,
+  table: TableName,
+  finding: Finding,
+  text: Prose,
+) {
   claim succeeds
     == ((old db).permits(old tx, number, :explain)
       and (old db).row(number) is some(was)
-      and was.unexplained().has(table))
+      and was.is_open_on(table))
 
-  claim if succeeds { db.row(number)?.run?.explanations.get(table)?.text == text }
+  claim if succeeds {
+    db.row(number)?.waiting_on(table) is some(saved)
+      and saved.finding == finding
+      and saved.text == text
+  }
 
   var repair = db.repair_for(tx, number, :explain)
-  if not repair.unexplained().has(table) {
+  if not repair.is_open_on(table) {
     fail calls.invalid("{table} has no mismatch left to explain.")
   }
 
   edit run = repair.run else panic("a repair with a mismatch has been run")
-  run.explanations[table] = Explanation { by: tx.user_id, at: tx.now, text }
-  db.save(tx, number, repair, :explained(table, text))
+  run.offers[table] = Offer { by: tx.user_id, at: tx.now, finding, text }
+  db.save(tx, number, repair, :offered(table, finding, text))
+}
+
+export mutation accept(edit db: State, edit tx: Tx, seen: Seen<Revision>, table: TableName) {
+  claim succeeds == (old db).permits_decision(old tx, seen, table)
+
+  var repair = db.repair_to_decide(tx, seen, table)
+  edit run = repair.run else panic("a repair with a mismatch has been run")
+  Offer { by, at, finding, text } = run.offers.swap_remove(table) else panic("it's waiting")
+  acceptance = Acceptance { by: tx.user_id, at: tx.now, finding }
+  run.explanations[table] = Explanation { by, at, text, acceptance }
+  db.save(tx, seen.value.number, repair, :accepted(table, finding))
+}
+
+export mutation send_back(
+  edit db: State,
+  edit tx: Tx,
+  seen: Seen<Revision>,
+  table: TableName,
+  reason: Prose,
+) {
+  claim succeeds == (old db).permits_decision(old tx, seen, table)
+  claim if succeeds {
+    db.row(seen.value.number) is some(saved) and saved.waiting_on(table) is none
+  }
+
+  var repair = db.repair_to_decide(tx, seen, table)
+  edit run = repair.run else panic("a repair with a mismatch has been run")
+  _ = run.offers.swap_remove(table)
+  db.save(tx, seen.value.number, repair, :sent_back(table, reason))
 }

@@ -3,6 +3,7 @@ import server/scenarios { TestClient, wait }
 import ../share/counts { Rows }
 import ./approvals { approve_by, latest, tried }
 import ./comments
+import ./explanations { accept_by, explain_by }
 import ./people { invited }
 import ./repair { Title }
 import ./runs { record_by, start_by }
@@ -22,9 +23,14 @@ pub fn busy_week() -> (TestClient, TestClient, TestClient) {
   approve_by(marta, tried(kasia, piotr, recalled_syrup()))
   start_by(kasia, 3)
   record_by(kasia, 3, [("batches", 3), ("stock", 14), ("stock_audit", 14)])
-  kasia.send(
-    Server.runs.explain(3, "stock_audit", "Production has an audit trigger that staging lacks.")
+  explain_by(
+    kasia,
+    3,
+    "stock_audit",
+    :correct,
+    text: "Production has an audit trigger that staging lacks.",
   )
+  accept_by(marta, 3, "stock_audit")
   wait(2h)
 
   _ = tried(piotr, kasia, repair("Zero negative stock in Łódź", [("stock", 1_208)]))

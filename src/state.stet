@@ -16,7 +16,7 @@ import ../share/sql_writes
 import ../share/stages { Stage }
 import ./events { Entry, Event }
 import ./permissions { Step }
-import ./repair { Hold, Plan, Prose, Repair, Stamp }
+import ./repair { Explanation, Hold, Offer, Plan, Prose, Repair, Stamp }
 import ./roles { Role }
 
 // A form shows the message that follows each `where`.
@@ -151,13 +151,20 @@ pub State is saved_state.Stored {
       tx.keeps_rule("a run's counts are recorded once, by its author or a lead", is_final)
     proved require kept_counts
 
-    is_explained_once = repairs.all_changes(before.repairs, (_, was, now) => {
-      explanations_are_final(tx.user_id, tx.role, was, now else return true)
+    by_author_or_lead = repairs.all_changes(before.repairs, (_, was, now) => {
+      is_offered_by_author_or_lead(tx.user_id, tx.role, was, now else return true)
     })
 
-    kept_explanations =
-      tx.keeps_rule("a mismatch is explained once, by the author or a lead", is_explained_once)
+    kept_explanations = tx.keeps_rule("the author or a lead explains a mismatch", by_author_or_lead)
     proved require kept_explanations
+
+    by_second_lead = repairs.all_changes(before.repairs, (_, was, now) => {
+      is_decided_by_second_lead(tx.user_id, tx.role, was else return true, now else return true)
+    })
+
+    kept_decisions =
+      tx.keeps_rule("a lead who wrote neither decides on an explanation", by_second_lead)
+    proved require kept_decisions
 
     is_closed = repairs.all_changes(before.repairs, (_, was, now) => {
       withdrawal_is_final(tx.user_id, tx.role, was, now else return true)
@@ -196,7 +203,7 @@ pub State is saved_state.Stored {
       explains_only_mismatches(was, now else return true)
     })
 
-    kept_mismatches = tx.keeps_rule("only a recorded mismatch is explained", had_mismatch)
+    kept_mismatches = tx.keeps_rule("only an open mismatch is explained", had_mismatch)
     proved require kept_mismatches
 
     is_timely = repairs.all_changes(before.repairs, (_, was, now) => {

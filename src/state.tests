@@ -1,7 +1,8 @@
 // These tests break each rule in `State.rules` on purpose. The mutations never do, so nothing else
 // would notice if a rule were weakened or removed.
 import ../share/counts { Rows, counts_of }
-import ./repair { Explanation, Plan, Run, Script, Trial }
+import ../share/findings { Finding }
+import ./repair { Acceptance, Explanation, Plan, Run, Script, Trial }
 
 const epoch = Moment.epoch()
 
@@ -30,21 +31,40 @@ fn ran(by: Str = "ann", rows: Rows = 3) -> Repair {
   Repair { ..started(), run: Run { by, at: epoch, counts: counts_of([("stock", rows)]) } }
 }
 
-fn explained(by: Str = "ann", text: Prose = "A late delivery.") -> Repair {
-  with_explanation(ran(rows: 4), "stock", by: by, text: text)
+fn offered(by: Str = "ann", text: Prose = "A late delivery.") -> Repair {
+  with_offer(ran(rows: 4), "stock", by: by, text: text)
 }
 
-fn with_explanation(
+fn with_offer(
   repair: Repair,
   table: TableName,
   by: Str = "ann",
   at: Moment = epoch,
+  finding: Finding = :correct,
   text: Prose = "A late delivery.",
 ) -> Repair {
   var changed = repair
-  if edit changed.run is some(run) { run.explanations[table] = Explanation { by, at, text } }
+  if edit changed.run is some(run) { run.offers[table] = Offer { by, at, finding, text } }
   changed
 }
+
+// The repair once the explanation that's waiting for stock has been accepted.
+fn accepted(repair: Repair, by: Str = "lena", at: Moment = epoch) -> Repair {
+  var changed = repair
+  if edit changed.run is some(run) and run.offers.swap_remove("stock") is some(offer) {
+    acceptance = Acceptance { by, at, finding: offer.finding }
+    run.explanations["stock"] = Explanation {
+      by: offer.by,
+      at: offer.at,
+      text: offer.text,
+      acceptance,
+    }
+  }
+
+  changed
+}
+
+fn explained() -> Repair { accepted(offered()) }
 
 fn withdrawn(repair: Repair, by: Str) -> Repair {
   Repair { ..repair, withdrawal: Stamp { by, at: epoch } }
@@ -112,7 +132,12 @@ fn event_for(earlier: Repair?, now: Repair) -> Event {
   if now.title != was.title { return :reworded(was.title, was.reason) }
   if now.withdrawal != was.withdrawal { return :withdrawn("Why") }
   if now.run is some(run) and now.run != was.run {
-    if run.explanations.get("stock") is some(it) { return :explained("stock", it.text) }
+    if run.offers.get("stock") is some(it) { return :offered("stock", it.finding, it.text) }
+    if run.explanations.get("stock")?.acceptance is some(it) {
+      return :accepted("stock", it.finding)
+    }
+
+    if offer_on(was, "stock") is not none { return :sent_back("stock", "Why") }
     return :ran(run.counts, run.counts == now.plan.expected)
   }
 
@@ -257,13 +282,34 @@ test "a run's counts are recorded once, by its author or a lead" {
   expect saving("ann", [ran(rows: 4)], ran()) == rule and saving("ann", [ran()], started()) == rule
 }
 
-test "a mismatch is explained once, by the author or a lead" {
-  rule = "a mismatch is explained once, by the author or a lead"
-  expect saving("ann", [ran(rows: 4)], explained()) is none
-  expect saving("lena", [ran(rows: 4)], explained(by: "lena")) is none
-  expect saving("bo", [ran(rows: 4)], explained(by: each("ann", "bo"))) == rule
-  expect saving("ann", [explained()], explained(text: "Something else.")) == rule
-  expect saving("ann", [explained()], ran(rows: 4)) == rule
+test "the author or a lead explains a mismatch" {
+  rule = "the author or a lead explains a mismatch"
+  expect saving("ann", [ran(rows: 4)], offered()) is none
+  expect saving("lena", [each(ran(rows: 4), offered())], offered(by: "lena")) is none
+  expect saving("bo", [ran(rows: 4)], offered(by: each("ann", "bo"))) == rule
+  expect saving("lena", [offered()], offered(text: "Something else.")) == rule
+}
+
+test "a lead who wrote neither decides on an explanation" {
+  rule = "a lead who wrote neither decides on an explanation"
+  expect saving("lena", [offered()], explained()) is none
+  expect saving("lena", [offered()], ran(rows: 4)) is none
+
+  // Each is who decides, the repair's author, and the explanation's writer.
+  barred: List<(Text, Text, Text)> = [
+    ("ann", "ann", "lena"), ("bo", "ann", "ann"), ("lena", "ann", "lena"),
+    ("agata", "agata", "lena"),
+  ]
+  for (user_id, author_id, writer) in barred {
+    was = Repair { ..offered(by: writer), author_id }
+    expect saving(user_id, [was], accepted(was, by: user_id)) == rule
+    expect saving(user_id, [was], Repair { ..ran(rows: 4), author_id }) == rule
+  }
+
+  reworded = accepted(offered(text: "Something else."))
+  expect saving("agata", [offered()], explained()) == rule
+  expect saving("lena", [each(ran(rows: 4), offered(), explained())], reworded) == rule
+  expect saving(each("ann", "lena"), [explained()], ran(rows: 4)) == rule
 }
 
 test "the author or a lead withdraws a repair, before its run and for good" {
@@ -310,11 +356,15 @@ test "a trial stands until an edit, or a new one before approval" {
     == rule
 }
 
-test "only a recorded mismatch is explained" {
-  rule = "only a recorded mismatch is explained"
-  expect saving("ann", [ran()], with_explanation(ran(), "stock")) == rule
-  expect saving("ann", [ran(rows: 4)], with_explanation(explained(), "prices")) == rule
-  expect saving("ann", [started()], explained()) == rule
+test "only an open mismatch is explained" {
+  rule = "only an open mismatch is explained"
+  expect saving("ann", [ran()], with_offer(ran(), "stock")) == rule
+  expect saving("ann", [ran(rows: 4)], with_offer(offered(), "prices")) == rule
+  expect saving("ann", [started()], each(offered(), explained())) == rule
+
+  reopened = with_offer(explained(), "stock", text: "Something else.")
+  expect saving("ann", [explained()], reopened) == rule
+  expect saving("lena", [reopened], accepted(reopened)) == rule
 }
 
 test "each step carries the time that it was saved" {
@@ -333,7 +383,8 @@ test "each step carries the time that it was saved" {
 
   run = ran().run.map(it => Run { ..it, at })
   expect saving("ann", [started()], Repair { ..started(), run }) == rule
-  expect saving("ann", [ran(rows: 4)], with_explanation(ran(rows: 4), "stock", at: at)) == rule
+  expect saving("ann", [ran(rows: 4)], with_offer(ran(rows: 4), "stock", at: at)) == rule
+  expect saving("lena", [offered()], accepted(offered(), at: at)) == rule
 }
 
 test "nothing is run on its author's word alone" {
@@ -372,7 +423,9 @@ fn fair_changes() -> List<(Text, Repair, Repair)> {
     ("ann", approved(), started()),
     ("ann", started(), approved()),
     ("ann", started(), ran()),
-    ("ann", ran(rows: 4), explained()),
+    ("ann", ran(rows: 4), offered()),
+    ("lena", offered(), explained()),
+    ("lena", offered(), ran(rows: 4)),
     ("ann", written(), withdrawn(written(), "ann")),
   ]
 }
@@ -403,8 +456,10 @@ test "an entry's details are those that were saved" {
     ("lena", tried(), approved(), :approved(2)),
     ("ann", started(), ran(rows: 4), :ran(four, true)),
     ("ann", started(), ran(), :ran(four, false)),
-    ("ann", ran(rows: 4), explained(), :explained("stock", "Something else.")),
-    ("ann", explained(), explained(), :explained("stock", "A late delivery.")),
+    ("ann", ran(rows: 4), offered(), :offered("stock", :correct, "Something else.")),
+    ("ann", ran(rows: 4), offered(), :explained("stock", "A late delivery.")),
+    ("lena", offered(), explained(), :accepted("prices", :correct)),
+    ("lena", explained(), explained(), :accepted("stock", :correct)),
   ]
 
   for (user_id, was, now, event) in untrue {

@@ -82,5 +82,6 @@ table prompt(step: Step) -> Str {
   :start_run    => "Run it"
   :record_run   => "Record counts"
   :explain      => "Explain it"
+  :decide       => "Review the explanation"
   else          => "Open it"
 }

@@ -84,6 +84,7 @@ view KindIcon(kind: Kind) {
     :approved => <Icon name={icons.stamp}/>
     :started => <Icon name={icons.play}/>
     :stopped => <Icon name={icons.undo_2}/>
+    :offered => <Icon name={icons.message_square_text}/>
     :explained => <Icon name={icons.lock_open}/>
     :commented => <Icon name={icons.message_square}/>
   }

@@ -38,7 +38,7 @@ pub view RunningPanel(repair: Detail) {
 
     surprises = lines.filter_map(line => surprise(repair, line))
     if not surprises.is_empty() {
-      detail = "{surprises.join(" ")} These counts can't be changed afterward, and other repairs will be held until they're explained."
+      detail = "{surprises.join(" ")} These counts can't be changed afterward, and other repairs will be held at least until a lead accepts an explanation."
       if not await dialog.confirm(
         "Record a mismatch?",
         detail: detail,

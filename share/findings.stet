@@ -1,0 +1,4 @@
+// What an explanation says of a table's data.
+pub table Finding | label: Str {
+  correct         | "The data is correct"
+}

@@ -1,0 +1,222 @@
+// Explaining a mismatch, and a lead's decision on that.
+import tasks
+import test_tabs { BrowserTab, css }
+import server/scenarios { TestClient, wait }
+import ../share/counts { Rows, TableName }
+import ../share/findings { Finding }
+import ./account { signed_in }
+import ./approvals { approve_by, latest, tried }
+import ./desk { tasks_of }
+import ./history
+import ./main { play }
+import ./people { invited }
+import ./repair { Prose }
+import ./repairs
+import ./runs { record_by, start_by }
+import ./trials { stage }
+import ./write_ups { WriteUp, lines, recall }
+
+pub fn explain_by(
+  member: TestClient,
+  number: Int,
+  table: TableName,
+  finding: Finding,
+  text: Prose = "I checked.",
+) {
+  member.send(Server.runs.explain(number, table, finding, text))
+}
+
+pub fn accept_by(lead: TestClient, number: Int, table: TableName) {
+  lead.send(Server.runs.accept(latest(lead, number), table))
+}
+
+// One explains a table, and the other accepts that.
+pub fn agree_on(
+  writer: TestClient,
+  lead: TestClient,
+  number: Int,
+  table: TableName,
+  finding: Finding,
+) {
+  explain_by(writer, number, table, finding)
+  accept_by(lead, number, table)
+}
+
+pub fn expecting(counts: [(Str, Rows)]) -> WriteUp {
+  WriteUp { ..recall(), title: "Another repair", script: "CALL mend()", lines: lines(counts) }
+}
+
+// Kasia's #1 expected 12 rows of stock and 3 of batches, and changed 40,000 of stock. Piotr's #2
+// expects 37 of stock, and was approved before that. Returns those two, and Marta, who is a lead.
+pub fn bad_run(batches: Rows = 3) -> (TestClient, TestClient, TestClient) {
+  (kasia, piotr, marta) = before_bad_run()
+  record_by(kasia, 1, [("stock", 40_000), ("batches", batches)])
+  (kasia, piotr, marta)
+}
+
+pub fn before_bad_run() -> (TestClient, TestClient, TestClient) {
+  (kasia, piotr, marta) = (invited("Kasia").0, invited("Piotr").0, invited("Marta", :lead).0)
+  approve_by(marta, tried(kasia, piotr))
+  approve_by(marta, tried(piotr, kasia, expecting([("stock", 37)])))
+  start_by(kasia, 1)
+  (kasia, piotr, marta)
+}
+
+pub fn explain_stock_in(tab: BrowserTab, finding: Str, text: Str) {
+  tab.type("Explanation for stock", text)
+  tab.click(css("label", text: finding))
+  tab.click("Explain stock")
+}
+
+const accept_stock = "Accept the explanation for stock"
+
+test "an explanation holds its table until a lead accepts it, and can be sent back"
+    with scenarios, test_tabs {
+  play(() => {
+    ((kasia, piotr, marta), agata) = (bad_run(), signed_in("admin"))
+    tab = kasia.open_tab("/repairs/1")
+    expect not tab.is_checked("The data is correct")
+    tab.type("Explanation for stock", ".")
+    tab.click("Explain stock")
+    expect tasks_of(kasia) == [(1, :explain)]
+
+    explain_stock_in(tab, "The data is correct", ".")
+    expect tab.texts(css(".stage")) == ["Mismatch"] and not tab.is_visible(accept_stock)
+    expect start_by(piotr, 2) fails e and e.message.starts_with("stock is on hold")
+    expect tasks_of(marta) == [(1, :decide)] and tasks_of(agata) == [(1, :decide)]
+    for developer in [copy kasia, copy piotr] {
+      expect tasks_of(developer).is_empty()
+      expect accept_by(developer, 1, "stock") fails e
+        and e.message == "Only a lead can decide on an explanation."
+    }
+
+    review = marta.open_tab("/repairs/1")
+    review.click("Send back the explanation for stock")
+    review.type("Reason", "Which rows?")
+    review.click("Send it back")
+    expect tasks_of(kasia) == [(1, :explain)]
+    expect start_by(piotr, 2) fails e and e.message.starts_with("stock is on hold")
+
+    wait(20s)
+    explain_stock_in(tab, "The data is correct", "Every row of that lot.")
+    review.reload()
+    review.click(accept_stock)
+    expect review.texts(css(".stage")) == ["Explained"]
+    expect review.texts(css(".mismatch small")) == ["Explained by Kasia", "Accepted by Marta"]
+    start_by(piotr, 2)
+    expect kasia.send(Server.history.list(1))[5..].map(it => "{it.name} {it.deed}: {it.remark}")
+      == [
+        "Kasia explained the mismatch in stock: The data is correct.\n.",
+        "Marta sent back the explanation for stock: Which rows?",
+        "Kasia explained the mismatch in stock: The data is correct.\nEvery row of that lot.",
+        "Marta accepted the explanation for stock: The data is correct.",
+      ]
+
+    expect explain_by(kasia, 1, "stock", :correct) fails e
+      and e.message == "It has no mismatch left to explain."
+    expect accept_by(agata, 1, "stock") fails e and e.kind is :forbidden
+  })
+}
+
+test "the server refuses an explanation with no finding" with scenarios {
+  play(() => {
+    kasia = bad_run().0
+    fields = `"number": 1, "table": "stock", "text": "."`
+    expect kasia.post("/_calls/runs/explain", "\{{fields}}").status() == 400
+    expect kasia.post("/_calls/runs/explain", "\{{fields}, \"finding\": \"correct\"}").status()
+      == 200
+  })
+}
+
+test "a lead decides neither on their own explanation nor on their own repair" with scenarios {
+  play(() => {
+    (marta, agata) = (invited("Marta", :lead).0, signed_in("admin"))
+    approve_by(agata, tried(marta, agata))
+    start_by(marta, 1)
+    record_by(marta, 1, [("stock", 14), ("batches", 3)])
+    explain_by(agata, 1, "stock", :correct)
+    for lead in [copy marta, copy agata] {
+      expect tasks_of(lead).is_empty()
+      expect accept_by(lead, 1, "stock") fails e and e.kind is :forbidden
+      expect lead.send(Server.runs.send_back(latest(lead, 1), "stock", "No.")) fails e
+        and e.kind is :forbidden
+    }
+
+    agree_on(marta, agata, 1, "stock", :correct)
+    expect stage(marta, 1) is :explained
+  })
+}
+
+test "each table's explanation has its own writer and its own decision" with scenarios, test_tabs {
+  play(() => {
+    (kasia, _, marta) = bad_run(batches: 5)
+    explain_by(marta, 1, "stock", :correct)
+    expect tasks_of(kasia) == [(1, :explain)] and tasks_of(marta) == [(1, :explain)]
+
+    explain_by(kasia, 1, "batches", :correct)
+    expect accept_by(marta, 1, "stock") fails e
+      and e.message == "No explanation of stock by someone else is waiting."
+    tab = marta.open_tab("/repairs/1")
+    expect not tab.is_visible(accept_stock)
+    tab.click("Accept the explanation for batches")
+    expect tab.texts(css(".mismatch.open .summary")) == ["stock changed 40,000, not 12"]
+    expect tasks_of(marta).is_empty()
+  })
+}
+
+test "one press doesn't decide on an explanation that was replaced under an open page"
+    with scenarios, test_tabs {
+  (is_sent_back_first, is_accepting) = each((false, true), (true, true), (false, false))
+  play(() => {
+    (kasia, _, marta) = bad_run()
+    explain_by(kasia, 1, "stock", :correct, text: "First.")
+    tab = signed_in("admin").open_tab("/repairs/1")
+    if not is_accepting {
+      tab.click("Send back the explanation for stock")
+      tab.type("Reason", "Which rows?")
+    }
+
+    if is_sent_back_first {
+      marta.send(Server.runs.send_back(latest(marta, 1), "stock", "No."))
+    }
+
+    wait(20s)
+    explain_by(kasia, 1, "stock", :correct, text: "Second.")
+    wait(20s)
+
+    button = if is_accepting { accept_stock } else { "Send it back" }
+    tab.click(button)
+    expect kasia.send(Server.repairs.one(1)).mismatches[0].waiting?.text == "Second."
+    wait(5s)
+    tab.click(button)
+    expect kasia.send(Server.repairs.one(1)).mismatches[0].waiting is none
+  })
+}
+
+test "of an acceptance, a sending back and a replacement at once, an unseen one is never accepted"
+    with scenarios {
+  play(() => {
+    ((kasia, _, marta), agata) = (bad_run(), signed_in("admin"))
+    explain_by(kasia, 1, "stock", :correct, text: "First.")
+    seen = latest(marta, 1)
+    simulate(only: [], () => {
+      are_saved = tasks.map_index(3, i => {
+        reply = match i {
+          0 => marta.post_call(Server.runs.accept(seen, "stock"))
+          1 => agata.post_call(Server.runs.send_back(seen, "stock", "No."))
+          else => kasia.post_call(Server.runs.explain(1, "stock", :correct, "Second."))
+        }
+
+        reply.status() == 200
+      })
+
+      shown = kasia.send(Server.repairs.one(1))
+      if are_saved[0] {
+        expect are_saved == [true, false, false]
+          and shown.mismatches[0].explanation?.text == "First."
+      } else {
+        expect shown.stage is :mismatch and shown.mismatches[0].waiting?.text == "Second."
+      }
+    })
+  })
+}
