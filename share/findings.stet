@@ -1,4 +1,5 @@
 // What an explanation says of a table's data.
-pub table Finding | label: Str {
-  correct         | "The data is correct"
+pub table Finding  | label: Str {
+  correct          | "The data is correct"
+  needs_correcting | "The data needs correcting"
 }

@@ -9,6 +9,7 @@
 .account { height: auto; padding-block: .4rem; justify-content: start; text-align: start; white-space: normal }
 .account small { display: block; color: var(--muted-foreground); font-weight: 400 }
 .badges { display: inline-flex; align-items: center; gap: .35rem }
+.causes { flex-wrap: wrap }
 .person { display: inline-flex; align-items: center; gap: .5rem }
 
 .welcome { display: grid; grid-template-columns: repeat(auto-fit, minmax(min(20rem, 100%), 1fr)); gap: 2rem 4rem; align-items: center; align-content: center; min-height: 100dvh; max-width: 60rem; margin-inline: auto; padding: 1.5rem }

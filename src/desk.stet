@@ -47,11 +47,12 @@ fn own_step(db: State, user: User, repair: Repair) -> Step? {
 }
 
 table awaited_step(stage: Stage) -> Step? {
-  :needs_trial    => :record_trial
-  :trial_differs  => :revise
-  :needs_approval => :approve
-  :approved       => :start_run
-  :running        => :record_run
-  :mismatch       => :explain
-  else            => none
+  :needs_trial      => :record_trial
+  :trial_differs    => :revise
+  :needs_approval   => :approve
+  :approved         => :start_run
+  :running          => :record_run
+  :mismatch         => :explain
+  :needs_correcting => :decide
+  else              => none
 }

@@ -26,8 +26,7 @@ test "the desk shows the figures and the holds, and follows the team's work"
     (kasia, piotr, marta) = busy_week()
     tab = piotr.open_tab("/")
     expect tab.texts(css(".stats dd")) == ["2", "2", "2", "1"]
-    expect tab.texts(css(".hold"))
-      == ["stock is on hold until the mismatch in repair #3 is explained."]
+    expect tab.texts(css(".hold")) == ["On hold: stock awaits an explanation of repair #3."]
     expect tab.texts(css("li:has(.held) .title"))
       == ["Release orphaned reservations", "Zero negative stock in Łódź"]
     expect tab.texts(css(".waiting")) == ["1"]

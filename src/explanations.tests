@@ -76,6 +76,7 @@ test "an explanation holds its table until a lead accepts it, and can be sent ba
     ((kasia, piotr, marta), agata) = (bad_run(), signed_in("admin"))
     tab = kasia.open_tab("/repairs/1")
     expect not tab.is_checked("The data is correct")
+      and not tab.is_checked("The data needs correcting")
     tab.type("Explanation for stock", ".")
     tab.click("Explain stock")
     expect tasks_of(kasia) == [(1, :explain)]
@@ -125,6 +126,51 @@ test "the server refuses an explanation with no finding" with scenarios {
     expect kasia.post("/_calls/runs/explain", "\{{fields}}").status() == 400
     expect kasia.post("/_calls/runs/explain", "\{{fields}, \"finding\": \"correct\"}").status()
       == 200
+  })
+}
+
+test "a decision is refused once the explanation that was shown has been replaced" with scenarios {
+  play(() => {
+    ((kasia, _, marta), agata) = (bad_run(), signed_in("admin"))
+    explain_by(marta, 1, "stock", :correct)
+    expect accept_by(marta, 1, "stock") fails e
+      and e.message == "No explanation by someone else is waiting."
+
+    seen = latest(agata, 1)
+    explain_by(kasia, 1, "stock", :needs_correcting)
+    expect agata.send(Server.runs.accept(seen, "stock")) fails e and e.code == "changed_elsewhere"
+    expect stage(agata, 1) is :mismatch
+    accept_by(marta, 1, "stock")
+    expect stage(agata, 1) is :needs_correcting
+  })
+}
+
+test "a table that needs correcting stays held, until it's accepted as correct after all"
+    with scenarios, test_tabs {
+  play(() => {
+    (kasia, piotr, marta) = bad_run()
+    tab = kasia.open_tab("/repairs/1")
+    explain_stock_in(tab, "The data needs correcting", "The WHERE was missing.")
+    accept_by(marta, 1, "stock")
+    held = piotr.open_tab("/repairs/2")
+    expect held.texts(css(".hold")) == ["On hold: stock awaits a correction of repair #1."]
+    held.click("repair #1")
+    expect held.texts(css(".stage")) == ["Needs correcting"]
+
+    wait(20s)
+    tab.click("Explain stock again")
+    expect not tab.is_checked("The data needs correcting")
+    explain_stock_in(tab, "The data is correct", "We restored the backup.")
+    expect tab.texts(css(".finding")) == ["The data needs correcting", "The data is correct"]
+    expect tab.texts(css(".stage")) == ["Needs correcting"] and tasks_of(marta) == [(1, :decide)]
+    marta.send(Server.runs.send_back(latest(marta, 1), "stock", "Which backup?"))
+    explain_by(kasia, 1, "stock", :correct)
+    expect start_by(piotr, 2) fails e
+      and e.message == "stock is on hold, and awaits a correction of repair #1."
+
+    accept_by(marta, 1, "stock")
+    expect stage(kasia, 1) is :explained
+    start_by(piotr, 2)
   })
 }
 

@@ -24,13 +24,14 @@ pub fn run_recall(author: TestClient, lead: TestClient, got: [(Str, Rows)]) -> I
 }
 
 const stock_is_held = "stock is on hold until the mismatch in repair #1 is explained."
+const stock_notice = "On hold: stock awaits an explanation of repair #1."
 
 test "a mismatch holds other repairs to its table until it's explained" with scenarios, test_tabs {
   play(() => {
     (ann, bo, lena) = team()
     _ = run_recall(ann, lena, [("stock", 14), ("batches", 3)])
     held = lena.open_tab("/repairs/{tried(bo, ann, touching(`public."Stock"`))}")
-    expect held.texts(css(".hold")) == [stock_is_held] and not held.is_visible("Approve version 1")
+    expect held.texts(css(".hold")) == [stock_notice] and not held.is_visible("Approve version 1")
     expect approve_by(lena, 2) fails e and e.message == stock_is_held
 
     tab = ann.open_tab("/repairs/1")
@@ -78,7 +79,7 @@ test "a hold stops an approved repair from starting, but not a started one from 
     expect tab.is_visible("Don't run it yet") and not tab.is_visible("Start the run")
 
     tab.visit("/repairs/2")
-    expect tab.texts(css(".hold")) == [stock_is_held]
+    expect tab.texts(css(".hold")) == [stock_notice]
       and tab.has_text(css("aside"), "A hold began after the start.")
 
     // There are now two mismatches on the table, and both need explaining.

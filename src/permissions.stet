@@ -42,7 +42,11 @@ pub fn refusal(user_id: Str, rank: Int, repair: Repair, holds: [Hold], step: Ste
   if wrong_person(step, is_author, is_lead) is some(reason) { return reason }
   if wrong_time(step, repair.stage()) is some(reason) { return reason }
   if step is :approve | :start_run and holds.first() is some(hold) {
-    return "{hold.table} is on hold until the mismatch in repair #{hold.number} is explained."
+    return match hold.awaits {
+      :explanation =>
+        "{hold.table} is on hold until the mismatch in repair #{hold.number} is explained."
+      :correction => "{hold.table} is on hold, and awaits a correction of repair #{hold.number}."
+    }
   }
 
   if step is :decide and not has_any_to_decide(user_id, repair) {
@@ -80,7 +84,7 @@ pub spec fn is_allowed(user_id: Str, rank: Int, repair: Repair, is_held: Bool, s
     :take_back_approval => is_lead and is_pending and is_approved
     :start_run => is_author and is_pending and is_approved and not is_held
     :call_off_run | :record_run => (is_author or is_lead) and is_open and repair.start is not none
-    :explain => (is_author or is_lead) and not repair.unexplained().is_empty()
+    :explain => (is_author or is_lead) and any table: TableName { repair.is_open_on(table) }
     :decide => is_lead and not is_author and any table: TableName {
       repair.waiting_on(table) is some(offer) and offer.by != user_id
     }
@@ -105,18 +109,19 @@ table wrong_person(step: Step, is_author: Bool, is_lead: Bool) -> Str? {
 }
 
 table wrong_time(step: Step, stage: Stage) -> Str? {
-  :comment                          | _                                => none
-  _                                 | :withdrawn                       => "It has been withdrawn."
-  :explain or :decide               | :mismatch                        => none
-  :explain or :decide               | _                                => "It has no mismatch left to explain."
-  _                                 | :mismatch or :explained or :done => "It has already been run."
-  :call_off_run or :record_run      | :running                         => none
-  :call_off_run or :record_run      | _                                => "Its run hasn't been started."
-  _                                 | :running                         => "Its run has already started."
-  :start_run or :take_back_approval | :approved                        => none
-  :start_run or :take_back_approval | _                                => "It isn't approved."
-  :approve or :record_trial         | :approved                        => "It has already been approved."
-  :approve                          | :needs_trial                     => "This version hasn't been tried yet."
-  :approve                          | :trial_differs                   => "The trial's counts aren't the expected ones."
-  _                                 | _                                => none
+  :comment                          | _                              => none
+  _                                 | :withdrawn                     => "It has been withdrawn."
+  :explain or :decide               | :mismatch or :needs_correcting => none
+  :explain or :decide               | _                              => "It has no mismatch left to explain."
+  _                                 | :mismatch or :needs_correcting => "It has already been run."
+  _                                 | :explained or :done            => "It has already been run."
+  :call_off_run or :record_run      | :running                       => none
+  :call_off_run or :record_run      | _                              => "Its run hasn't been started."
+  _                                 | :running                       => "Its run has already started."
+  :start_run or :take_back_approval | :approved                      => none
+  :start_run or :take_back_approval | _                              => "It isn't approved."
+  :approve or :record_trial         | :approved                      => "It has already been approved."
+  :approve                          | :needs_trial                   => "This version hasn't been tried yet."
+  :approve                          | :trial_differs                 => "The trial's counts aren't the expected ones."
+  _                                 | _                              => none
 }

@@ -55,7 +55,7 @@ data Model {
   is_started: Bool = false,
   run: Tally? = none,
   waiting: Map<Table, (Person, Finding)> = Map(),
-  explained: List<Table> = [],
+  findings: Map<Table, Finding> = Map(),  // the latest that were accepted
   is_withdrawn: Bool = false,
 }
 
@@ -64,7 +64,11 @@ fn Model.differing(self, got: Tally) -> List<Table> {
 }
 
 fn Model.held(self) -> List<Table> {
-  @differing(@run else return []).filter(table => not @explained.has(table))
+  @differing(@run else return []).filter(table => @findings.get(table) != Finding.correct)
+}
+
+fn Model.awaits_correction(self, table: Table) -> Bool {
+  @held().has(table) and @findings.has(table)
 }
 
 fn Model.is_confirmed(self) -> Bool { @trial is some((_, got)) and @differing(got).is_empty() }
@@ -88,8 +92,8 @@ fn Model.apply(edit self, move: Move) {
     :record_run => @run = @entered(move.slips)
     :explain => @waiting[move.table] = (move.person, move.finding)
     :decide => {
-      _ = @waiting.swap_remove(move.table)
-      if not move.sends_back { @explained.push(move.table) }
+      (_, finding) = @waiting.swap_remove(move.table) else panic("it was waiting")
+      if not move.sends_back { @findings[move.table] = finding }
     }
     :withdraw => @is_withdrawn = true
     :comment => {}
@@ -254,10 +258,11 @@ fn World.take(edit self, move: Move) {
   expect refused == @refusal(move, seen)
   if refused is none { @models[move.repair].apply(move) }
 
-  holds = @clients[0].send(Server.desk.show()).holds.map(hold => "{hold.number} {hold.table}")
+  holds = @clients[0].send(Server.desk.show()).holds
+    .map(hold => "{hold.number} {hold.table} {hold.awaits is :correction}")
   var held = List<Text>()
   for i, model in @models {
-    held.append(model.held().map(table => "{i + 1} {table.name}"))
+    held.append(model.held().map(table => "{i + 1} {table.name} {model.awaits_correction(table)}"))
   }
 
   expect holds.sorted() == held.sorted()

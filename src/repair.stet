@@ -62,6 +62,7 @@ pub data Repair {
 pub fn Repair.stage(self) -> Stage {
   if @run is some(run) {
     if not @unexplained().is_empty() { return :mismatch }
+    if not @uncorrected().is_empty() { return :needs_correcting }
     return if counts.agree(@plan.expected, run.counts) { :done } else { :explained }
   }
 
@@ -93,12 +94,27 @@ pub fn Repair.unexplained(self) -> List<TableName> {
   counts.differing(@plan.expected, run.counts).filter(table => not run.explanations.has(table))
 }
 
-// Whether the table has a mismatch that isn't closed.
-pub fn Repair.is_open_on(self, table: TableName) -> Bool {
-  run = @run else return false
-  counts.rows_in(@plan.expected, table) != counts.rows_in(run.counts, table)
-    and not run.explanations.has(table)
+// The tables whose data was found to need correcting, and still does.
+pub fn Repair.uncorrected(self) -> List<TableName> {
+  claim every table: TableName {
+    result.has(table) == (@awaits(table) == some(Awaited.correction))
+  }
+
+  run = @run else return []
+  run.explanations.keys().filter(table => @awaits(table) is some(:correction))
 }
+
+pub type Awaited = explanation | correction
+
+// Returns none if the table has no mismatch, or one that's closed.
+pub fn Repair.awaits(self, table: TableName) -> Awaited? {
+  run = try @run
+  if counts.rows_in(@plan.expected, table) == counts.rows_in(run.counts, table) { return none }
+  explanation = run.explanations.get(table) else return :explanation
+  if explanation.acceptance?.finding is some(:needs_correcting) { :correction } else { none }
+}
+
+pub fn Repair.is_open_on(self, table: TableName) -> Bool { @awaits(table) is not none }
 
 // The explanation that's waiting for a lead's decision.
 pub fn Repair.waiting_on(self, table: TableName) -> Offer? {
@@ -106,4 +122,4 @@ pub fn Repair.waiting_on(self, table: TableName) -> Offer? {
 }
 
 // A table that's on hold, and the repair whose mismatch is the cause.
-pub data Hold { table: TableName, number: Int }
+pub data Hold { table: TableName, number: Int, awaits: Awaited }

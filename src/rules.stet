@@ -49,13 +49,23 @@ fn respects_holds(db: State, was: Repair?, now: Repair) -> Bool {
 
   db.repairs.all()
     .values()
-    .all(other => now.plan.expected.all((table, _) => not is_unexplained(other, table)))
+    .all(other => now.plan.expected.all((table, _) => not is_open(other, table)))
 }
 
 fn is_unexplained(repair: Repair, table: TableName) -> Bool {
   run = repair.run else return false
   (repair.plan.expected.get(table) else 0) != (run.counts.get(table) else 0)
     and not run.explanations.has(table)
+}
+
+fn awaits_correction(repair: Repair, table: TableName) -> Bool {
+  run = repair.run else return false
+  (repair.plan.expected.get(table) else 0) != (run.counts.get(table) else 0)
+    and run.explanations.get(table)?.acceptance?.finding == Finding.needs_correcting
+}
+
+fn is_open(repair: Repair, table: TableName) -> Bool {
+  is_unexplained(repair, table) or awaits_correction(repair, table)
 }
 
 fn runs_as_approved(user_id: Str, was: Repair?, now: Repair) -> Bool {
@@ -155,8 +165,6 @@ fn explains_only_mismatches(was: Repair?, now: Repair) -> Bool {
       (table, it) => explanation_of(earlier, table) == it or is_open(earlier, table)
     )
 }
-
-fn is_open(repair: Repair, table: TableName) -> Bool { is_unexplained(repair, table) }
 
 fn offer_on(repair: Repair, table: TableName) -> Offer? { repair.run?.offers.get(table) }
 

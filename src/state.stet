@@ -12,6 +12,7 @@ import server/members
 import server/saved_state
 import server/store
 import ../share/counts { Counts, TableName }
+import ../share/findings { Finding }
 import ../share/sql_writes
 import ../share/stages { Stage }
 import ./events { Entry, Event }

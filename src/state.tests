@@ -66,6 +66,10 @@ fn accepted(repair: Repair, by: Str = "lena", at: Moment = epoch) -> Repair {
 
 fn explained() -> Repair { accepted(offered()) }
 
+fn uncorrected() -> Repair {
+  accepted(with_offer(ran(rows: 4), "stock", finding: :needs_correcting))
+}
+
 fn withdrawn(repair: Repair, by: Str) -> Repair {
   Repair { ..repair, withdrawal: Stamp { by, at: epoch } }
 }
@@ -256,7 +260,8 @@ test "no repair is approved or started while its table is held" {
     expect saving("lena", [tried(), harmless], approved()) is none
   }
 
-  mismatched = ran(rows: each(0, 4))
+  mismatched =
+    each(ran(rows: 0), ran(rows: 4), offered(), uncorrected(), with_offer(uncorrected(), "stock"))
   expect saving("lena", [tried(), explained(), mismatched], approved()) == rule
   expect saving("ann", [approved(), mismatched], started()) == rule
   expect saving("ann", [started(), mismatched], ran()) is none
@@ -308,6 +313,8 @@ test "a lead who wrote neither decides on an explanation" {
 
   reworded = accepted(offered(text: "Something else."))
   expect saving("agata", [offered()], explained()) == rule
+  expect saving("lena", [offered()], uncorrected()) == rule
+  expect saving("lena", [uncorrected()], explained()) == rule
   expect saving("lena", [each(ran(rows: 4), offered(), explained())], reworded) == rule
   expect saving(each("ann", "lena"), [explained()], ran(rows: 4)) == rule
 }
@@ -458,6 +465,8 @@ test "an entry's details are those that were saved" {
     ("ann", started(), ran(), :ran(four, false)),
     ("ann", ran(rows: 4), offered(), :offered("stock", :correct, "Something else.")),
     ("ann", ran(rows: 4), offered(), :explained("stock", "A late delivery.")),
+    ("ann", ran(rows: 4), offered(), :offered("stock", :needs_correcting, "A late delivery.")),
+    ("lena", offered(), explained(), :accepted("stock", :needs_correcting)),
     ("lena", offered(), explained(), :accepted("prices", :correct)),
     ("lena", explained(), explained(), :accepted("stock", :correct)),
   ]

@@ -5,10 +5,11 @@ import ../share/counts { TableName, differing }
 import ./repair { Repair }
 import ./state { State }
 
-// `held_by` has the numbers of the repairs whose mismatches haven't been explained.
+// `unexplained` and `uncorrected` have the numbers of the repairs that hold the table.
 pub data TableRecord {
   name: TableName,
-  held_by: List<Int> = [],
+  unexplained: List<Int> = [],
+  uncorrected: List<Int> = [],
   open: Int = 0,
   runs: Int = 0,
   mismatches: Int = 0,
@@ -26,7 +27,9 @@ export query list(user: User, db: State) -> List<TableRecord> {
     }
   }
 
-  records.values().sorted_by(record => (record.held_by.is_empty(), record.name))
+  records.values().sorted_by(
+    record => (record.unexplained.is_empty() and record.uncorrected.is_empty(), record.name)
+  )
 }
 
 fn TableRecord.count(edit self, number: Int, repair: Repair) {
@@ -38,5 +41,9 @@ fn TableRecord.count(edit self, number: Int, repair: Repair) {
   @runs += 1
   @last_run = max(run.at, @last_run else run.at)
   if differing(repair.plan.expected, run.counts).has(@name) { @mismatches += 1 }
-  if repair.unexplained().has(@name) { @held_by.push(number) }
+  match repair.awaits(@name) {
+    some(:explanation) => @unexplained.push(number)
+    some(:correction) => @uncorrected.push(number)
+    none => {}
+  }
 }

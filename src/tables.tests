@@ -1,6 +1,7 @@
 import test_tabs { css }
 import server/scenarios { wait }
 import ./approvals { approve_by, team, tried }
+import ./explanations { agree_on }
 import ./main { play }
 import ./runs { record_by, start_by }
 import ./sample { busy_week }
@@ -12,7 +13,7 @@ test "each table's figures are right, and it leads to its repairs" with scenario
     cells = tab.texts(css("tbody td"))
     rows = cells.chunks(6).map(row => row.join(" | "))
     expect rows == [
-      "stock | On hold #3 | 2 | 1 | 1 | Mar 1, 2027, 12:00 PM",
+      "stock | On hold Awaits an explanation of #3 | 2 | 1 | 1 | Mar 1, 2027, 12:00 PM",
       "batches | Clear | 1 | 1 | 0 | Mar 1, 2027, 12:00 PM",
       "prices | Clear | 1 | 1 | 0 | Mar 1, 2027, 9:00 AM",
       "products | Clear | 3 | 0 | 0 | Never",
@@ -36,8 +37,15 @@ test "a table with two mismatches is one table on hold, with its latest run"
 
     tab = bo.open_tab("/tables")
     expect tab.texts(css("tbody td"))
-      == ["stock", "On hold #1 #2", "0", "2", "2", "Mar 1, 2027, 10:00 AM"]
+      == ["stock", "On hold Awaits an explanation of #1 #2", "0", "2", "2", "Mar 1, 2027, 10:00 AM"]
     tab.visit("/")
     expect tab.texts(css(".stats dd")) == ["0", "0", "0", "1"] and tab.count(css(".hold")) == 2
+
+    agree_on(ann, lena, 1, "stock", :needs_correcting)
+    tab.visit("/tables")
+    expect tab.texts(css("tbody td"))[1]
+      == "On hold Awaits an explanation of #2 Awaits a correction of #1"
+    tab.click("Repair #1")
+    expect tab.address() == "/repairs/1"
   })
 }

@@ -14,6 +14,11 @@ pub view MismatchPanel(repair: Detail) {
   if repair.stage is :explained {
     <h2>"Explained"</h2>
     <p>"The real run's counts differed, and each difference has been explained."</p>
+  } else if repair.stage is :needs_correcting {
+    <h2>"This needs correcting"</h2>
+    <p>
+      "Only a correction can be approved or started on a table that awaits one. If the data has been put right some other way, explain it again."
+    </p>
   } else {
     <h2>"This needs an accepted explanation"</h2>
     <p>

@@ -23,7 +23,7 @@ view TablesScreen() at "/tables" in Shell {
       <hgroup>
         <h1>"Tables"</h1>
         <p>
-          "A table is on hold while a real run's count for it differs, and hasn't been explained."
+          "A table is on hold while a mismatch in it awaits an accepted explanation or a correction."
         </p>
       </hgroup>
     </header>
@@ -51,12 +51,23 @@ view TablesScreen() at "/tables" in Shell {
 }
 
 view Status(record: TableRecord) {
-  if record.held_by.is_empty() {
+  if record.unexplained.is_empty() and record.uncorrected.is_empty() {
     <span class="status success">"Clear"</span>
   } else {
-    <span class="badges">
+    <span class="badges causes">
       <span class="badge danger"><Icon name={icons.lock}/>"On hold"</span>
-      for number in record.held_by {
+      <Causes label="Awaits an explanation of" numbers={record.unexplained}/>
+      <Causes label="Awaits a correction of" numbers={record.uncorrected}/>
+    </span>
+  }
+}
+
+view Causes(label: Str, numbers: List<Int>) {
+  if not numbers.is_empty() {
+    <span>
+      {label}
+      for number in numbers {
+        " "
         <a href="/repairs/{number}" aria-label="Repair #{number}">"#{number}"</a>
       }
     </span>
