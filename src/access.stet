@@ -17,6 +17,10 @@ pub fn State.repairs_at(self, _user: User, stage: Stage) -> List<(Int, Repair)> 
   @repairs.all_with_key(it => it.stage, stage.name).to_list()
 }
 
+pub fn State.corrections_of(self, _user: User, number: Int) -> List<(Int, Repair)> {
+  @repairs.all_with_key(it => it.corrects, number).to_list()
+}
+
 pub fn State.holds(self, _user: User) -> List<Hold> { @all_holds() }
 
 // Oldest first.
@@ -45,12 +49,13 @@ fn State.version_known_to(self, user_id: Text, number: Int, repair: Repair) -> I
 
 // The holds on a repair's tables, for as long as it may still be run.
 pub fn State.holds_for(self, _user: User, repair: Repair) -> List<Hold> {
-  if repair.run is none and repair.withdrawal is none { @holds_on(repair.plan) } else { [] }
+  if repair.run is none and repair.withdrawal is none { @holds_on(repair) } else { [] }
 }
 
-pub fn State.repair_to_edit(self, user: User, number: Int) -> Repair {
+// For a screen that's only for taking this step.
+pub fn State.repair_for_form(self, user: User, number: Int, step: Step) -> Repair {
   repair = @repair(user, number)
-  if permissions.refusal(user.id, user.role, repair, [], :revise) is some(reason) {
+  if permissions.refusal(user.id, user.role, repair, [], step) is some(reason) {
     fail calls.forbidden(reason)
   }
 
@@ -59,17 +64,19 @@ pub fn State.repair_to_edit(self, user: User, number: Int) -> Repair {
 
 pub fn State.allowed_steps(self, user: User, repair: Repair) -> List<Step> {
   claim every step: Step {
-    result.has(step)
-      == permissions.is_allowed(user.id, user.role, repair, @is_held(repair.plan), step)
+    result.has(step) == permissions.is_allowed(user.id, user.role, repair, @is_held(repair), step)
   }
 
-  holds = @holds_on(repair.plan)
+  holds = @holds_on(repair)
   Step.all.filter(step => permissions.refusal(user.id, user.role, repair, holds, step) is none)
 }
 
+pub fn may_decide(user: User, repair: Repair) -> Bool {
+  permissions.refusal(user.id, user.role, repair, [], :decide) is none
+}
+
 pub fn may_decide_on(user: User, repair: Repair, table: TableName) -> Bool {
-  permissions.is_theirs_to_decide(user.id, repair, table)
-    and permissions.refusal(user.id, user.role, repair, [], :decide) is none
+  permissions.is_theirs_to_decide(user.id, repair, table) and may_decide(user, repair)
 }
 
 // ## Changing
@@ -95,7 +102,7 @@ pub spec fn State.is_behind(self, tx: Tx, number: Int) -> Bool {
 // The rules would all hold if every mutation refused, so each claims by these when it succeeds.
 pub spec fn State.permits(self, tx: Tx, number: Int, step: Step) -> Bool {
   @repairs.row(number) is some(repair)
-    and permissions.is_allowed(tx.user_id, tx.role, repair, @is_held(repair.plan), step)
+    and permissions.is_allowed(tx.user_id, tx.role, repair, @is_held(repair), step)
 }
 
 pub spec fn State.permits_as_seen(self, tx: Tx, seen: Seen<Revision>, step: Step) -> Bool {
@@ -112,8 +119,7 @@ pub spec fn State.permits_decision(self, tx: Tx, seen: Seen<Revision>, table: Ta
 // Returns the repair if the caller may take this step now. Otherwise the page shows why they can't.
 pub fn State.repair_for(self, tx: Tx, number: Int, step: Step) -> Repair {
   repair = @repairs.get(number) else fail calls.not_found("There's no repair #{number}.")
-  if permissions.refusal(tx.user_id, tx.role, repair, @holds_on(repair.plan), step)
-      is some(reason) {
+  if permissions.refusal(tx.user_id, tx.role, repair, @holds_on(repair), step) is some(reason) {
     fail calls.forbidden(reason)
   }
 

@@ -18,7 +18,7 @@ export query show(user: User, db: State) -> Desk {
 
   for (number, repair) in open {
     line = summary(db, user, number, repair)
-    if own_step(db, user, repair) is some(step) {
+    if own_step(db, user, number, repair) is some(step) {
       desk.yours.push(Task { repair: line, step })
     } else {
       desk.others.push(line)
@@ -31,19 +31,22 @@ export query show(user: User, db: State) -> Desk {
 // How many repairs are waiting for this person.
 export query count(user: User, db: State) -> Int { show(user, db).yours.size }
 
-fn own_step(db: State, user: User, repair: Repair) -> Step? {
+fn own_step(db: State, user: User, number: Int, repair: Repair) -> Step? {
+  if state.may_decide(user, repair) { return :decide }
   step = try awaited_step(repair.stage())
 
-  // A lead may record anyone's run, but it's the author who has the counts.
-  if step is :record_run and repair.author_id != user.id { return none }
+  // Others may take these steps too, but it's the author who has the counts and knows the script.
+  if step is :record_run | :correct and repair.author_id != user.id { return none }
 
-  allowed = db.allowed_steps(user, repair)
-  if allowed.has(:decide) { return :decide }
   if step is :explain and repair.unexplained().all(table => repair.waiting_on(table) is not none) {
     return none
   }
 
-  if allowed.has(step) { step } else { none }
+  if step is :correct and db.corrections_of(user, number).any(((_, it)) => it.stage().is_open) {
+    return none
+  }
+
+  if db.allowed_steps(user, repair).has(step) { step } else { none }
 }
 
 table awaited_step(stage: Stage) -> Step? {
@@ -53,6 +56,6 @@ table awaited_step(stage: Stage) -> Step? {
   :approved         => :start_run
   :running          => :record_run
   :mismatch         => :explain
-  :needs_correcting => :decide
+  :needs_correcting => :correct
   else              => none
 }

@@ -163,6 +163,7 @@ test "a table that needs correcting stays held, until it's accepted as correct a
     explain_stock_in(tab, "The data is correct", "We restored the backup.")
     expect tab.texts(css(".finding")) == ["The data needs correcting", "The data is correct"]
     expect tab.texts(css(".stage")) == ["Needs correcting"] and tasks_of(marta) == [(1, :decide)]
+    expect tasks_of(kasia) == [(1, :correct)]
     marta.send(Server.runs.send_back(latest(marta, 1), "stock", "Which backup?"))
     explain_by(kasia, 1, "stock", :correct)
     expect start_by(piotr, 2) fails e

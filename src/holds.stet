@@ -22,17 +22,34 @@ fn holds_by(number: Int, repair: Repair) -> List<Hold> {
     + repair.uncorrected().map(table => Hold { table, number, awaits: :correction })
 }
 
-// The holds on the tables that this plan touches.
-fn State.holds_on(self, plan: Plan) -> List<Hold> {
-  claim result.is_empty() == not @is_held(plan)
+// The holds that stop this repair. On a table where its original awaits correction, only an
+// unexplained mismatch does.
+fn State.holds_on(self, repair: Repair) -> List<Hold> {
+  claim result.is_empty() == not @is_held(repair)
 
-  @all_holds().filter(hold => plan.expected.has(hold.table))
+  holds = @all_holds()
+  holds.filter(hold => {
+    table = hold.table
+    if not repair.plan.expected.has(table) { return false }
+    original = repair.corrects else return true
+    hold.awaits is :explanation
+      or not holds.has(Hold { table, number: original, awaits: :correction })
+  })
 }
 
-spec fn State.is_held(self, plan: Plan) -> Bool {
+spec fn State.is_held(self, repair: Repair) -> Bool {
   not every number: Int {
     if @repairs.row(number) is some(other) {
-      plan.expected.all((table, _) => not is_open(other, table))
+      repair.plan.expected.all((table, _) => {
+        not is_unexplained(other, table)
+          and (not awaits_correction(other, table) or @is_awaited_on(repair, table))
+      })
     }
   }
+}
+
+spec fn State.is_awaited_on(self, repair: Repair, table: TableName) -> Bool {
+  repair.corrects is some(number)
+    and @repairs.row(number) is some(original)
+    and awaits_correction(original, table)
 }

@@ -14,7 +14,8 @@ pub type Step =
   | call_off_run
   | record_run
   | explain
-  | decide  // Accept an explanation, or send it back.
+  | decide   // Accept an explanation, or send it back.
+  | correct  // Write up a correction of it.
   | withdraw
   | comment
 
@@ -47,6 +48,10 @@ pub fn refusal(user_id: Str, rank: Int, repair: Repair, holds: [Hold], step: Ste
         "{hold.table} is on hold until the mismatch in repair #{hold.number} is explained."
       :correction => "{hold.table} is on hold, and awaits a correction of repair #{hold.number}."
     }
+  }
+
+  if step is :correct and repair.uncorrected().is_empty() {
+    return "None of its tables awaits a correction."
   }
 
   if step is :decide and not has_any_to_decide(user_id, repair) {
@@ -88,6 +93,7 @@ pub spec fn is_allowed(user_id: Str, rank: Int, repair: Repair, is_held: Bool, s
     :decide => is_lead and not is_author and any table: TableName {
       repair.waiting_on(table) is some(offer) and offer.by != user_id
     }
+    :correct => any table: TableName { repair.awaits(table) is some(:correction) }
     :withdraw => (is_author or is_lead) and is_pending
     :comment => true
   }
@@ -109,7 +115,7 @@ table wrong_person(step: Step, is_author: Bool, is_lead: Bool) -> Str? {
 }
 
 table wrong_time(step: Step, stage: Stage) -> Str? {
-  :comment                          | _                              => none
+  :comment or :correct              | _                              => none
   _                                 | :withdrawn                     => "It has been withdrawn."
   :explain or :decide               | :mismatch or :needs_correcting => none
   :explain or :decide               | _                              => "It has no mismatch left to explain."

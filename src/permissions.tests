@@ -22,6 +22,7 @@ import ./write_ups { WriteUp }
 type Person = ann | bo | lena | lars | agata
 type Table = stock | batches | prices
 type Position = Int where 0 <= it <= 3
+type Pick = Int where 0 <= it <= 99
 type Few = Rows where it <= 2
 type Tally = Map<Table, Rows>
 
@@ -29,7 +30,7 @@ type Tally = Map<Table, Rows>
 type Rewrite = title | script | list | unlist
 
 data Move {
-  repair: Position,
+  repair: Pick,  // This wraps around, since corrections add to the repairs.
   // Random steps would seldom get to a run, so this many proper ones come first.
   advance: Position,
   person: Person,
@@ -57,6 +58,7 @@ data Model {
   waiting: Map<Table, (Person, Finding)> = Map(),
   findings: Map<Table, Finding> = Map(),  // the latest that were accepted
   is_withdrawn: Bool = false,
+  corrects: Pick? = none,
 }
 
 fn Model.differing(self, got: Tally) -> List<Table> {
@@ -96,6 +98,7 @@ fn Model.apply(edit self, move: Move) {
       if not move.sends_back { @findings[move.table] = finding }
     }
     :withdraw => @is_withdrawn = true
+    :correct => return
     :comment => {}
   }
 
@@ -117,6 +120,11 @@ fn Model.rewrite(edit self, move: Move) -> Bool {
   }
 
   self != was
+}
+
+fn correction(move: Move) -> Model {
+  listed: List<(Table, Rows)> = [(:stock, 1), (move.table, move.slips[0] else 1)]
+  Model { author: move.person, expected: Map.of(listed, pair => pair), corrects: move.repair }
 }
 
 fn Model.write_up(self) -> WriteUp {
@@ -163,14 +171,21 @@ type World {
   models: List<Model> = [],
 
   // Each person's last screen of each repair, and the model as it was then.
-  screens: Map<(Person, Position), (repairs.Detail, Model)> = Map(),
+  screens: Map<(Person, Pick), (repairs.Detail, Model)> = Map(),
+}
+
+fn World.stops(self, it: Model, table: Table) -> Bool {
+  holders = @models.filter(other => other.held().has(table))
+  if holders.is_empty() { return false }
+  if holders.any(other => not other.awaits_correction(table)) { return true }
+  not @models[it.corrects else return true].awaits_correction(table)
 }
 
 fn World.allows(self, it: Model, person: Person, step: Step) -> Bool {
   is_author = person == it.author
   is_lead = person is :lena | :agata or (person is :lars and @is_lars_lead)
   (is_pending, is_approved) = (not (it.is_started or it.is_withdrawn), it.approver is not none)
-  is_held = @models.any(other => other.held().any(table => it.expected.has(table)))
+  is_held = it.expected.keys().any(table => @stops(it, table))
   match step {
     :revise => is_author and is_pending
     :record_trial => not is_author and is_pending and not is_approved
@@ -185,6 +200,7 @@ fn World.allows(self, it: Model, person: Person, step: Step) -> Bool {
     :call_off_run | :record_run => (is_author or is_lead) and it.is_started and it.run is none
     :explain => (is_author or is_lead) and not it.held().is_empty()
     :decide => is_lead and not is_author and it.waiting.any((_, offer) => offer.0 != person)
+    :correct => Table.all.any(table => it.awaits_correction(table))
     :withdraw => (is_author or is_lead) and is_pending
     :comment => true
   }
@@ -199,7 +215,7 @@ fn World.refusal(self, move: Move, seen: Model) -> Text? {
   is_current = match move.step {
     :revise => seen.write_up() == it.write_up()
     :record_trial => seen.version == it.version
-    :explain | :comment => true
+    :explain | :correct | :comment => true
     else => seen.steps_taken == it.steps_taken
   }
 
@@ -229,13 +245,14 @@ fn send(member: TestClient, move: Move, shown: repairs.Detail, model: Model) {
     :explain => member.send(Server.runs.explain(number, table, move.finding, "Why"))
     :decide if move.sends_back => member.send(Server.runs.send_back(seen, table, "Why"))
     :decide => member.send(Server.runs.accept(seen, table))
+    :correct => _ = member.send(Server.write_ups.correct(number, correction(move).write_up()))
     :withdraw => member.send(Server.write_ups.withdraw(seen, "Why"))
     :comment => member.send(Server.comments.add(number, "Hello"))
   }
 }
 
 // Opens a repair's page, which has to agree with the model.
-fn World.look(edit self, person: Person, at: Position) {
+fn World.look(edit self, person: Person, at: Pick) {
   (shown, it) = (@clients[Int(person)].send(Server.repairs.one(at + 1)), copy @models[at])
   expect shown.allowed == Step.all.filter(step => @allows(it, person, step))
   expect (shown.title, shown.script) == ("Wording {it.wording}", "SELECT {it.script}")
@@ -244,6 +261,7 @@ fn World.look(edit self, person: Person, at: Position) {
     == it.trial.map(((by, got)) => (Text(by.name), counts_of(got)))
   expect shown.approval?.name.lower_ascii() == it.approver.map(by => Text(by.name))
   expect shown.run?.counts == it.run.map(got => counts_of(got))
+  expect shown.corrects?.number == it.corrects.map(original => original + 1)
   @screens[(person, at)] = (shown, it)
 }
 
@@ -256,7 +274,10 @@ fn World.take(edit self, move: Move) {
   }
 
   expect refused == @refusal(move, seen)
-  if refused is none { @models[move.repair].apply(move) }
+  if refused is none {
+    @models[move.repair].apply(move)
+    if move.step is :correct { @models.push(correction(move)) }
+  }
 
   holds = @clients[0].send(Server.desk.show()).holds
     .map(hold => "{hold.number} {hold.table} {hold.awaits is :correction}")
@@ -268,7 +289,8 @@ fn World.take(edit self, move: Move) {
   expect holds.sorted() == held.sorted()
 }
 
-fn World.play(edit self, move: Move) {
+fn World.play(edit self, drawn: Move) {
+  move = Move { ..drawn, repair: Pick(drawn.repair % @models.size) }
   if move.swaps_role {
     @is_lars_lead = not @is_lars_lead
     role: Role = if @is_lars_lead { :lead } else { :developer }
@@ -319,13 +341,13 @@ test "the server allows just what a plain model of the rules does" (moves: [Move
     // The first repair ends in a mismatch in stock while the second is approved, so a hold is
     // always in play.
     opening = Move { ..moves[0], slips: [some(2), none, none] }
-    for (at, steps) in [(Position(1), 2), (Position(0), 4)] {
+    for (at, steps) in [(Pick(1), 2), (Pick(0), 4)] {
       for _ in 0..steps {
         world.take(world.models[at].next_move(Move { ..opening, repair: at }))
       }
     }
 
     for move in moves { world.play(move) }
-    for at in 0..=3 { world.look(:lena, Position(at)) }
+    for at in 0..world.models.size { world.look(:lena, Pick(at)) }
   })
 }

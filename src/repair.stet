@@ -57,6 +57,7 @@ pub data Repair {
   start: Stamp? = none,
   run: Run? = none,
   withdrawal: Stamp? = none,
+  corrects: Int? = none,  // the original's number, if this is a correction
 }
 
 pub fn Repair.stage(self) -> Stage {

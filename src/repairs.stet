@@ -29,6 +29,9 @@ pub data Mismatch {
   may_decide: Bool,
 }
 
+// A correction, or its original.
+pub data Link { key number: Int, title: Text, stage: Stage }
+
 pub data Detail {
   number: Int,
   title: Text,
@@ -45,6 +48,8 @@ pub data Detail {
   approval: Signature?,
   run: Result?,
   mismatches: List<Mismatch>,
+  corrects: Link?,
+  corrections: List<Link>,
   holds: List<Hold>,
   revision: Revision,
   allowed: List<Step>,
@@ -68,6 +73,8 @@ export query one(user: User, db: State, number: Int) -> Detail {
     approval: repair.approval.map(it => signature(db, it.by, it.at)),
     run: repair.run.map(it => Result { by: signature(db, it.by, it.at), counts: it.counts }),
     mismatches: mismatches(db, user, repair),
+    corrects: repair.corrects.map(original => link(original, db.repair(user, original))),
+    corrections: db.corrections_of(user, number).map(((other, it)) => link(other, it)),
     holds: db.holds_for(user, repair),
     revision: db.revision(user, number),
     allowed: db.allowed_steps(user, repair),
@@ -76,6 +83,10 @@ export query one(user: User, db: State, number: Int) -> Detail {
 
 fn signature(db: State, user_id: Str, at: Moment) -> Signature {
   Signature { name: account.name_of(db, user_id), at }
+}
+
+fn link(number: Int, repair: Repair) -> Link {
+  Link { number, title: repair.title, stage: repair.stage() }
 }
 
 fn mismatches(db: State, user: User, repair: Repair) -> List<Mismatch> {

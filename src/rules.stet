@@ -47,9 +47,22 @@ fn respects_holds(db: State, was: Repair?, now: Repair) -> Bool {
   is_newly_started = now.start is not none and now.start != was?.start
   if not (is_newly_approved or is_newly_started) { return true }
 
-  db.repairs.all()
-    .values()
-    .all(other => now.plan.expected.all((table, _) => not is_open(other, table)))
+  db.repairs.all().values().all(other => now.plan.expected.all((table, _) => {
+    not is_unexplained(other, table)
+      and (not awaits_correction(other, table) or original_awaits(db, now, table))
+  }))
+}
+
+fn original_awaits(db: State, correction: Repair, table: TableName) -> Bool {
+  original = db.repairs.get(correction.corrects else return false) else return false
+  awaits_correction(original, table)
+}
+
+fn link_is_fixed(before: State, was: Repair?, now: Repair) -> Bool {
+  if was is some(earlier) { return now.corrects == earlier.corrects }
+  original = before.repairs.get(now.corrects else return true) else return false
+  original.run is some(run)
+    and run.explanations.any((table, _) => awaits_correction(original, table))
 }
 
 fn is_unexplained(repair: Repair, table: TableName) -> Bool {

@@ -27,10 +27,13 @@ pub type UserName = Text
 // Two names are the same if they have the same key, which ignores capitals and extra spaces.
 pub fn name_key(name: Str) -> Text { unicode.words(unicode.name_key(name)).join(" ") }
 
-pub data RepairIndexes { stage: store.Index<Text> }
+pub data RepairIndexes { stage: store.Index<Text>, corrects: store.Index<Int> }
 
 pub RepairIndexes is store.Indexes<Int, Repair> {
-  fn add_keys(edit self, _number: Int, repair: Repair) { @stage.add(repair.stage().name) }
+  fn add_keys(edit self, _number: Int, repair: Repair) {
+    @stage.add(repair.stage().name)
+    if repair.corrects is some(original) { @corrects.add(original) }
+  }
 }
 
 // The scripts are what would hurt most to leak, so their tables are private to this module. Other
@@ -136,6 +139,14 @@ pub State is saved_state.Stored {
     kept_holds =
       tx.keeps_rule("no repair is approved or started while its table is held", waits_for_holds)
     proved require kept_holds
+
+    is_linked = repairs.all_changes(before.repairs, (_, was, now) => {
+      link_is_fixed(before, was, now else return true)
+    })
+
+    kept_links =
+      tx.keeps_rule("a correction is linked for good to a repair that awaited one", is_linked)
+    proved require kept_links
 
     as_approved = repairs.all_changes(before.repairs, (_, was, now) => {
       runs_as_approved(tx.user_id, was, now else return true)

@@ -267,6 +267,37 @@ test "no repair is approved or started while its table is held" {
   expect saving("ann", [started(), mismatched], ran()) is none
 }
 
+fn correcting(original: Int, repair: Repair) -> Repair { Repair { ..repair, corrects: original } }
+
+test "only a correction that's awaited gets past a hold, and never an unexplained one" {
+  rule = "no repair is approved or started while its table is held"
+  steps: List<(Text, Repair, Repair)> = [
+    ("lena", tried(), approved()), ("ann", approved(), started()),
+  ]
+  for (user_id, earlier, later) in steps {
+    (was, now) = (correcting(2, earlier), correcting(2, later))
+    expect saving(user_id, [was, uncorrected(), uncorrected()], now) is none
+    expect saving(user_id, [was, uncorrected(), offered()], now) == rule
+    expect saving(user_id, [was, explained(), uncorrected()], now) == rule
+    expect saving(user_id, [was, offered()], now) == rule
+  }
+}
+
+test "a correction is linked for good to a repair that awaited one" {
+  rule = "a correction is linked for good to a repair that awaited one"
+  (original, broken) =
+    each<(Repair, Text?)>((uncorrected(), none), (offered(), rule), (explained(), rule))
+  expect broken_by("ann", [original], db => {
+    db.repairs.put(2, correcting(1, written()))
+    db.history.put((2, 1), entry_by("ann", event: :planned(written().plan)))
+  }) == broken
+
+  linked = correcting(2, written())
+  expect saving("ann", [], linked) == rule
+  expect saving("ann", [written(), uncorrected()], linked) == rule
+  expect saving("ann", [linked, uncorrected()], written()) == rule
+}
+
 test "a repair is run only as it was approved" {
   rule = "a repair is run only as it was approved"
   expect saving("ann", [approved()], started()) is none

@@ -1,6 +1,7 @@
-// Writing up a repair, and editing or withdrawing it.
+// Writing up a repair or a correction, and editing or withdrawing it.
 import calls { Edit, Seen }
 import server/backend { Tx, User }
+import ../share/counts { TableName }
 import ../share/sql_writes
 import ./count_lines { CountLine }
 import ./events { Event }
@@ -16,20 +17,33 @@ export mutation add(edit db: State, edit tx: Tx, write_up: WriteUp) -> Int {
     db.row(result) is some(saved)
       and saved.plan.script == write_up.script
       and count_lines.are_typed(saved.plan.expected, write_up.lines)
+      and saved.corrects is none
   }
 
-  db.add_repair(tx, Repair {
-    author_id: tx.user_id,
-    written_at: tx.now,
-    title: write_up.title,
-    reason: write_up.reason,
-    plan: plan_of(write_up),
-  })
+  db.add_repair(tx, new_repair(tx, write_up))
+}
+
+// The same for a correction of the repair `original`.
+export mutation correct(edit db: State, edit tx: Tx, original: Int, write_up: WriteUp) -> Int {
+  claim if succeeds {
+    db.row(result) is some(saved)
+      and saved.plan.script == write_up.script
+      and count_lines.are_typed(saved.plan.expected, write_up.lines)
+      and saved.corrects == original
+  }
+
+  _ = db.repair_for(tx, original, :correct)
+  db.add_repair(tx, Repair { ..new_repair(tx, write_up), corrects: original })
+}
+
+// The tables that await a correction of this repair. It's refused if there are none.
+export query to_correct(user: User, db: State, number: Int) -> List<TableName> {
+  db.repair_for_form(user, number, :correct).uncorrected()
 }
 
 // What the editor starts from. It's refused to anyone who couldn't save an edit.
 export query one(user: User, db: State, number: Int) -> WriteUp {
-  write_up_of(db.repair_to_edit(user, number))
+  write_up_of(db.repair_for_form(user, number, :revise))
 }
 
 export mutation revise(edit db: State, edit tx: Tx, number: Int, change: Edit<WriteUp>) -> WriteUp {
@@ -72,6 +86,16 @@ export mutation withdraw(edit db: State, edit tx: Tx, seen: Seen<Revision>, reas
   var repair = db.repair_as_seen(tx, seen, :withdraw)
   repair.withdrawal = Stamp { by: tx.user_id, at: tx.now }
   db.save(tx, seen.value.number, repair, :withdrawn(reason))
+}
+
+fn new_repair(tx: Tx, write_up: WriteUp) -> Repair {
+  Repair {
+    author_id: tx.user_id,
+    written_at: tx.now,
+    title: write_up.title,
+    reason: write_up.reason,
+    plan: plan_of(write_up),
+  }
 }
 
 fn write_up_of(repair: Repair) -> WriteUp {

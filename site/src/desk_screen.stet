@@ -83,5 +83,6 @@ table prompt(step: Step) -> Str {
   :record_run   => "Record counts"
   :explain      => "Explain it"
   :decide       => "Review the explanation"
+  :correct      => "Correct it"
   else          => "Open it"
 }

@@ -3,7 +3,7 @@ import calls
 import icons { Icon }
 import extra/code_view
 import ../../src/history
-import ../../src/repairs { Detail }
+import ../../src/repairs { Detail, Link }
 import ../../src/write_ups
 import ./badges { StageBadge }
 import ./counts_table { CountsTable }
@@ -32,6 +32,11 @@ view RepairScreen(number: Int) at "/repairs/{number}" in Shell {
       if @repair.allowed.has(:revise) {
         <a class="button" href="/repairs/{number}/edit"><Icon name={icons.pencil}/>"Edit"</a>
       }
+      if @repair.allowed.has(:correct) {
+        <a class="button primary" href="/repairs/{number}/correct">
+          <Icon name={icons.plus}/>"Write up a correction"
+        </a>
+      }
       if @repair.allowed.has(:withdraw) { <WithdrawButton repair={@repair}/> }
     </header>
     <HoldNotices holds={@repair.holds}/>
@@ -39,6 +44,12 @@ view RepairScreen(number: Int) at "/repairs/{number}" in Shell {
     <div class="repair-body">
       <NextStep repair={@repair}/>
       <div class="repair-record">
+        if @repair.corrects is some(original) {
+          <LinkedRepairs heading="Corrects" links={[original]}/>
+        }
+        if not @repair.corrections.is_empty() {
+          <LinkedRepairs heading="Corrections" links={@repair.corrections}/>
+        }
         <section>
           <h2>"What's wrong"</h2>
           <p class="prose">{@repair.reason}</p>
@@ -55,6 +66,22 @@ view RepairScreen(number: Int) at "/repairs/{number}" in Shell {
       </div>
     </div>
   </main>
+}
+
+view LinkedRepairs(heading: Str, links: List<Link>) {
+  <section class="linked">
+    <h2>{heading}</h2>
+    <ul class="list">
+      for link in links {
+        <li class="repair-row">
+          <div>
+            <a class="title" href="/repairs/{link.number}">"#{link.number} {link.title}"</a>
+          </div>
+          <span class="badge {link.stage.tone}">{link.stage.label}</span>
+        </li>
+      }
+    </ul>
+  </section>
 }
 
 view WithdrawButton(repair: Detail) {

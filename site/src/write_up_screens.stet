@@ -14,8 +14,6 @@ import ./layout { Field, Shell }
 import ./script_warning { ScriptWarning }
 
 view NewRepair() at "/new" in Shell {
-  var draft = Draft<WriteUp>.blank()
-
   <title>"Write up a repair"</title>
   <main class="flow">
     <header>
@@ -24,38 +22,71 @@ view NewRepair() at "/new" in Shell {
         <p>"A colleague will try this exact script, and has to get the counts that you give."</p>
       </hgroup>
     </header>
-    <form
-      class="write-up"
-      edits={edit @draft}
-      key={1}
-      on.submit={
-        number = await Server.write_ups.add(form)
-        form.reset()
-        router.push("/repairs/{number}")
-      }
-    >
-      <WriteUpFields draft={edit @draft}/>
-      <drafts.Autosave name="new repair"/>
-      <footer>
-        <button
-          type="button"
-          on.click={
-            if await dialog.confirm(
-              "Discard this write-up?",
-              accept: "Discard it",
-              is_destructive: true,
-            ) {
-              form.reset()
-              router.push("/")
-            }
-          }
-        >
-          "Discard"
-        </button>
-        <button class="primary">"Send for a trial"</button>
-      </footer>
-    </form>
+    <NewWriteUp/>
   </main>
+}
+
+view NewCorrection(number: Int) at "/repairs/{number}/correct" in Shell {
+  live tables = await Server.write_ups.to_correct(number)
+
+  <title>"Correct #{number}"</title>
+  <main class="flow">
+    <header>
+      <hgroup>
+        <h1>"Write up a correction"</h1>
+        <p>
+          <a href="/repairs/{number}">"Repair #{number}"</a>
+          " awaits one in "
+          <span class="table-name">{@tables.join(", ")}</span>
+          ". This closes a table's mismatch only if it expects more than 0 rows there."
+        </p>
+      </hgroup>
+    </header>
+    <NewWriteUp corrects={number}/>
+  </main>
+}
+
+view NewWriteUp(corrects: Int? = none) {
+  var draft = Draft<WriteUp>.blank()
+
+  <form
+    class="write-up"
+    edits={edit @draft}
+    key={corrects else 1}
+    on.submit={
+      number = if corrects is some(original) {
+        await Server.write_ups.correct(original, form)
+      } else {
+        await Server.write_ups.add(form)
+      }
+
+      form.reset()
+      router.push("/repairs/{number}")
+    }
+  >
+    <WriteUpFields draft={edit @draft}/>
+    <drafts.Autosave
+      name={if corrects is some(original) { "correction of {original}" } else { "new repair" }}
+    />
+    <footer>
+      <button
+        type="button"
+        on.click={
+          if await dialog.confirm(
+            "Discard this write-up?",
+            accept: "Discard it",
+            is_destructive: true,
+          ) {
+            form.reset()
+            router.push("/")
+          }
+        }
+      >
+        "Discard"
+      </button>
+      <button class="primary">"Send for a trial"</button>
+    </footer>
+  </form>
 }
 
 view EditRepair(number: Int) at "/repairs/{number}/edit" in Shell {
