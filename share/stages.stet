@@ -8,6 +8,7 @@ pub table Stage    | label: Str         | tone: Literal | is_open: Bool {
   mismatch         | "Mismatch"         | "danger"      | true
   needs_correcting | "Needs correcting" | "warning"     | true
   explained        | "Explained"        | "success"     | false
+  corrected        | "Corrected"        | "success"     | false
   done             | "Done"             | "success"     | false
   withdrawn        | "Withdrawn"        | "neutral"     | false
 }

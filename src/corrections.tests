@@ -1,15 +1,17 @@
 // Repairs that put another's bad run right.
+import tasks
 import test_tabs { css }
 import server/scenarios { TestClient, kill, start, wait }
 import ../share/counts { Rows }
 import ./approvals { approve_by, latest, tried }
 import ./desk { tasks_of }
 import ./explanations { accept_by, agree_on, bad_run, before_bad_run, expecting, explain_by }
+import ./history
 import ./main { play }
 import ./repairs
 import ./runs { record_by, start_by }
 import ./trials { stage, try_out }
-import ./write_ups { edit_script }
+import ./write_ups { edit_script, lines }
 
 // Writes up a correction, has a colleague get the expected counts, and returns its number.
 pub fn tried_correction(
@@ -30,9 +32,20 @@ fn needing_correction() -> (TestClient, TestClient, TestClient) {
   (kasia, piotr, marta)
 }
 
+// The correction that closed each of a repair's mismatches.
+fn correctors(member: TestClient, number: Int) -> List<Int?> {
+  member.send(Server.repairs.one(number)).mismatches.map(it => it.corrected_by)
+}
+
+fn run_by(author: TestClient, number: Int, got: [(Str, Rows)]) {
+  start_by(author, number)
+  record_by(author, number, got)
+}
+
 const awaits_first = "stock is on hold, and awaits a correction of repair #1."
 
-test "a correction is run while its table is held for other repairs" with scenarios, test_tabs {
+test "a correction is run while its table is held for other repairs, and lifts the hold"
+    with scenarios, test_tabs {
   play(() => {
     (kasia, piotr, marta) = needing_correction()
     expect tasks_of(kasia) == [(1, :correct)] and tasks_of(marta).is_empty()
@@ -57,6 +70,13 @@ test "a correction is run while its table is held for other repairs" with scenar
     start_by(piotr, 3)
     expect start_by(piotr, 2) fails e and e.message == awaits_first
     expect piotr.send(Server.repairs.one(3)).holds.is_empty()
+
+    record_by(piotr, 3, [("stock", 39_988)])
+    tab.reload()
+    expect stage(piotr, 3) is :done and tab.texts(css(".stage")) == ["Corrected"]
+    expect tab.is_visible("Corrected by repair #3") and not tab.is_visible("Write up a correction")
+    expect tab.texts(css(".deed")).last() == "Piotr closed the mismatch in stock, by correction #3"
+    start_by(piotr, 2)
   })
 }
 
@@ -104,5 +124,134 @@ test "a correction is held on a table that only another repair's correction may 
     agree_on(piotr, marta, 3, "prices", :needs_correcting)
     expect approve_by(marta, correction) fails e
       and e.message == "prices is on hold, and awaits a correction of repair #3."
+  })
+}
+
+test "a correction's own mismatch holds even corrections, and closing it closes the original's"
+    with scenarios {
+  play(() => {
+    (kasia, piotr, marta) = needing_correction()
+    approve_by(marta, tried_correction(piotr, kasia, 1, [("stock", 39_988)]))
+    run_by(piotr, 3, [("stock", 39_986)])
+    expect stage(piotr, 3) is :mismatch and stage(piotr, 1) is :needs_correcting
+    expect tasks_of(kasia).is_empty()
+    second = tried_correction(kasia, piotr, 1, [("stock", 2)])
+    expect approve_by(marta, second) fails e
+      and e.message == "stock is on hold until the mismatch in repair #3 is explained."
+
+    agree_on(piotr, marta, 3, "stock", :correct)
+    expect stage(piotr, 3) is :explained and stage(piotr, 1) is :corrected
+    expect correctors(piotr, 1) == [some(3)]
+    start_by(piotr, 2)
+  })
+}
+
+test "correcting a correction closes both" with scenarios {
+  play(() => {
+    (kasia, piotr, marta) = needing_correction()
+    approve_by(marta, tried_correction(piotr, kasia, 1, [("stock", 39_988)]))
+    run_by(piotr, 3, [("stock", 20_000)])
+    agree_on(piotr, marta, 3, "stock", :needs_correcting)
+    expect stage(piotr, 1) is :needs_correcting
+    expect tasks_of(kasia).is_empty() and tasks_of(piotr) == [(3, :correct)]
+
+    approve_by(marta, tried_correction(kasia, piotr, 3, [("stock", 19_988)]))
+    run_by(kasia, 4, [("stock", 19_988)])
+    expect stage(piotr, 3) is :corrected and correctors(piotr, 3) == [some(4)]
+    expect stage(piotr, 1) is :corrected and correctors(piotr, 1) == [some(3)]
+    start_by(piotr, 2)
+  })
+}
+
+test "a correction doesn't close a table where it expected no rows" with scenarios {
+  play(() => {
+    (kasia, piotr, marta) = bad_run(batches: 5)
+    agree_on(kasia, marta, 1, "stock", :needs_correcting)
+    expect stage(kasia, 1) is :mismatch
+    counts: [(Str, Rows)] = [("stock", 39_988), ("batches", 0)]
+    expect stage(kasia, tried_correction(piotr, kasia, 1, counts)) is :needs_approval
+    expect approve_by(marta, 3) fails e and e.message.starts_with("batches is on hold until")
+
+    agree_on(kasia, marta, 1, "batches", :needs_correcting)
+    approve_by(marta, 3)
+    run_by(piotr, 3, counts)
+    start_by(piotr, 2)
+    expect stage(kasia, 1) is :needs_correcting and tasks_of(kasia) == [(1, :correct)]
+    expect explain_by(kasia, 1, "stock", :correct) fails e
+      and e.message == "stock has no mismatch left to explain."
+
+    explain_by(kasia, 1, "batches", :correct, text: "We restored the backup.")
+    ordinary = tried(piotr, kasia, expecting([("batches", 1)]))
+    expect approve_by(marta, ordinary) fails e
+      and e.message == "batches is on hold, and awaits a correction of repair #1."
+    accept_by(marta, 1, "batches")
+    approve_by(marta, ordinary)
+    expect stage(kasia, 1) is :corrected and correctors(kasia, 1) == [some(3), none]
+  })
+}
+
+test "of two repairs that await correction on a table, each needs its own" with scenarios {
+  play(() => {
+    (kasia, piotr, marta) = before_bad_run()
+    start_by(piotr, 2)
+    record_by(kasia, 1, [("stock", 40_000), ("batches", 3)])
+    record_by(piotr, 2, [("stock", 38)])
+    agree_on(kasia, marta, 1, "stock", :needs_correcting)
+    agree_on(piotr, marta, 2, "stock", :needs_correcting)
+
+    counts: [(Str, Rows)] = [("stock", 39_988)]
+    withdrawn = tried_correction(kasia, piotr, 1, counts)
+    kasia.send(Server.write_ups.withdraw(latest(kasia, withdrawn), "The wrong lot."))
+    expect stage(kasia, 1) is :needs_correcting and tasks_of(kasia) == [(1, :correct)]
+
+    for _ in 4..=5 { approve_by(marta, tried_correction(kasia, piotr, 1, counts)) }
+    run_by(kasia, 4, counts)
+    expect stage(kasia, 1) is :corrected and stage(kasia, 2) is :needs_correcting
+    refusal = "stock is on hold, and awaits a correction of repair #2."
+    expect start_by(kasia, 5) fails e and e.message == refusal
+    expect approve_by(marta, tried(piotr, kasia, expecting(counts))) fails e
+      and e.message == refusal
+  })
+}
+
+test "a correction leaves no explanation waiting" with scenarios {
+  play(() => {
+    (kasia, piotr, marta) = needing_correction()
+    approve_by(marta, tried_correction(piotr, kasia, 1, [("stock", 39_988)]))
+    explain_by(kasia, 1, "stock", :correct)
+    run_by(piotr, 3, [("stock", 39_988)])
+    expect tasks_of(marta).is_empty()
+    expect marta.send(Server.repairs.one(1)).mismatches[0].waiting is none
+    expect accept_by(marta, 1, "stock") fails e and e.kind is :forbidden
+  })
+}
+
+test "two corrections and an acceptance at once close a mismatch once, and both runs are recorded"
+    with scenarios {
+  play(() => {
+    (kasia, piotr, marta) = needing_correction()
+    counts: [(Str, Rows)] = [("stock", 39_988)]
+    for number in 3..=4 {
+      approve_by(marta, tried_correction(piotr, kasia, 1, counts))
+      start_by(piotr, number)
+    }
+
+    explain_by(kasia, 1, "stock", :correct)
+    seen = [latest(marta, 1), latest(piotr, 3), latest(piotr, 4)]
+    simulate(only: [], () => {
+      are_saved = tasks.map_index(3, i => {
+        reply = if i == 0 {
+          marta.post_call(Server.runs.accept(seen[i], "stock"))
+        } else {
+          piotr.post_call(Server.runs.record(seen[i], lines(counts)))
+        }
+
+        reply.status() == 200
+      })
+
+      closings = kasia.send(Server.history.list(1)).count(it => it.deed.starts_with("closed"))
+      expect are_saved[1] and are_saved[2] and closings == if are_saved[0] { 0 } else { 1 }
+      expect stage(kasia, 1) == if are_saved[0] { :explained } else { :corrected }
+    })
   })
 }

@@ -18,5 +18,6 @@ pub type Event =
   | offered(TableName, Finding, Prose)
   | accepted(TableName, Finding)
   | sent_back(TableName, Prose)
+  | corrected(tables: List<TableName>, correction: Int)
 
 pub data Entry { by: Text, at: Moment, event: Event }

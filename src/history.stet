@@ -57,7 +57,7 @@ fn described(entry: Entry, name: Str) -> Happening {
     :explained(_, text) | :commented(text) => happening.remark = text
     :offered(_, finding, text) => happening.remark = "{finding.label}.\n{text}"
     :accepted(_, finding) => happening.remark = "{finding.label}."
-    :approved(_) | :started => {}
+    :approved(_) | :started | :corrected(_, _) => {}
     :approval_taken_back(reason)
       | :called_off(reason)
       | :withdrawn(reason)
@@ -77,7 +77,7 @@ fn kind_of(event: Event) -> Kind {
     :started => :started
     :approval_taken_back(_) | :called_off(_) | :withdrawn(_) | :sent_back(_, _) => :stopped
     :offered(_, _, _) => :offered
-    :explained(_, _) => :explained
+    :explained(_, _) | :corrected(_, _) => :explained
     :commented(_) => :commented
   }
 }
@@ -98,6 +98,8 @@ fn deed_of(event: Event) -> Text {
     :explained(table, _) | :offered(table, _, _) => "explained the mismatch in {table}"
     :accepted(table, _) => "accepted the explanation for {table}"
     :sent_back(table, _) => "sent back the explanation for {table}"
+    :corrected(tables, correction) =>
+      "closed the mismatch in {tables.join(", ")}, by correction #{correction}"
     :withdrawn(_) => "withdrew it"
     :commented(_) => "commented"
   }

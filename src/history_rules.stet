@@ -32,6 +32,10 @@ fn is_true_of(entry: Entry, was: Repair?, now: Repair) -> Bool {
     :sent_back(table, _) => offer_on(earlier, table) is not none
       and offer_on(now, table) is none
       and explanation_of(now, table) == explanation_of(earlier, table)
+    :corrected(tables, correction) => not tables.is_empty()
+      and tables.all(
+        table => corrector_of(earlier, table) is none and corrector_of(now, table) == correction
+      )
     :withdrawn(_) => earlier.withdrawal is none and now.withdrawal is not none
     :commented(_) => true
   }
@@ -50,6 +54,10 @@ fn tells_all(events: Added, was: Repair?, now: Repair) -> Bool {
     and (earlier.run is not none or now.run is none or events.any(it => it is :ran(_, _)))
     and (not is_new(earlier.withdrawal, now.withdrawal) or events.any(it => it is :withdrawn(_)))
     and tells_of_explanations(events, earlier, now)
+    and (now.run?.corrected_by else Map()).all((table, _) => {
+      corrector_of(earlier, table) is not none
+        or events.any(it => it is :corrected(tables, _) and tables.has(table))
+    })
 }
 
 fn tells_of_explanations(events: Added, was: Repair, now: Repair) -> Bool {

@@ -115,19 +115,19 @@ table wrong_person(step: Step, is_author: Bool, is_lead: Bool) -> Str? {
 }
 
 table wrong_time(step: Step, stage: Stage) -> Str? {
-  :comment or :correct              | _                              => none
-  _                                 | :withdrawn                     => "It has been withdrawn."
-  :explain or :decide               | :mismatch or :needs_correcting => none
-  :explain or :decide               | _                              => "It has no mismatch left to explain."
-  _                                 | :mismatch or :needs_correcting => "It has already been run."
-  _                                 | :explained or :done            => "It has already been run."
-  :call_off_run or :record_run      | :running                       => none
-  :call_off_run or :record_run      | _                              => "Its run hasn't been started."
-  _                                 | :running                       => "Its run has already started."
-  :start_run or :take_back_approval | :approved                      => none
-  :start_run or :take_back_approval | _                              => "It isn't approved."
-  :approve or :record_trial         | :approved                      => "It has already been approved."
-  :approve                          | :needs_trial                   => "This version hasn't been tried yet."
-  :approve                          | :trial_differs                 => "The trial's counts aren't the expected ones."
-  _                                 | _                              => none
+  :comment or :correct              | _                                 => none
+  _                                 | :withdrawn                        => "It has been withdrawn."
+  :explain or :decide               | :mismatch or :needs_correcting    => none
+  :explain or :decide               | _                                 => "It has no mismatch left to explain."
+  _                                 | :mismatch or :needs_correcting    => "It has already been run."
+  _                                 | :explained or :corrected or :done => "It has already been run."
+  :call_off_run or :record_run      | :running                          => none
+  :call_off_run or :record_run      | _                                 => "Its run hasn't been started."
+  _                                 | :running                          => "Its run has already started."
+  :start_run or :take_back_approval | :approved                         => none
+  :start_run or :take_back_approval | _                                 => "It isn't approved."
+  :approve or :record_trial         | :approved                         => "It has already been approved."
+  :approve                          | :needs_trial                      => "This version hasn't been tried yet."
+  :approve                          | :trial_differs                    => "The trial's counts aren't the expected ones."
+  _                                 | _                                 => none
 }

@@ -57,6 +57,7 @@ data Model {
   run: Tally? = none,
   waiting: Map<Table, (Person, Finding)> = Map(),
   findings: Map<Table, Finding> = Map(),  // the latest that were accepted
+  corrected_by: Map<Table, Pick> = Map(),
   is_withdrawn: Bool = false,
   corrects: Pick? = none,
 }
@@ -66,7 +67,8 @@ fn Model.differing(self, got: Tally) -> List<Table> {
 }
 
 fn Model.held(self) -> List<Table> {
-  @differing(@run else return []).filter(table => @findings.get(table) != Finding.correct)
+  @differing(@run else return [])
+    .filter(table => @findings.get(table) != Finding.correct and not @corrected_by.has(table))
 }
 
 fn Model.awaits_correction(self, table: Table) -> Bool {
@@ -265,6 +267,28 @@ fn World.look(edit self, person: Person, at: Pick) {
   @screens[(person, at)] = (shown, it)
 }
 
+fn World.apply(edit self, move: Move) {
+  @models[move.repair].apply(move)
+  it = copy @models[move.repair]
+  match move.step {
+    :correct => @models.push(correction(move))
+    :record_run => for table, rows in it.expected {
+      if it.run?.get(table) == rows { @close_original(move.repair, table) }
+    }
+    :decide if not it.held().has(move.table) => @close_original(move.repair, move.table)
+    else => {}
+  }
+}
+
+fn World.close_original(edit self, at: Pick, table: Table) {
+  original = @models[at].corrects else return
+  if (@models[at].expected.get(table) else 0) > 0 and @models[original].awaits_correction(table) {
+    @models[original].corrected_by[table] = at
+    _ = @models[original].waiting.swap_remove(table)
+    @close_original(original, table)
+  }
+}
+
 fn World.take(edit self, move: Move) {
   if not move.is_stale { @look(move.person, move.repair) }
   (shown, seen) = copy @screens[(move.person, move.repair)]
@@ -274,10 +298,7 @@ fn World.take(edit self, move: Move) {
   }
 
   expect refused == @refusal(move, seen)
-  if refused is none {
-    @models[move.repair].apply(move)
-    if move.step is :correct { @models.push(correction(move)) }
-  }
+  if refused is none { @apply(move) }
 
   holds = @clients[0].send(Server.desk.show()).holds
     .map(hold => "{hold.number} {hold.table} {hold.awaits is :correction}")

@@ -44,6 +44,7 @@ pub data Run {
   counts: Counts,
   explanations: Map<TableName, Explanation> = Map(),  // the latest that was accepted
   offers: Map<TableName, Offer> = Map(),
+  corrected_by: Map<TableName, Int> = Map(),  // the correction that closed its mismatch
 }
 
 pub data Repair {
@@ -64,6 +65,7 @@ pub fn Repair.stage(self) -> Stage {
   if @run is some(run) {
     if not @unexplained().is_empty() { return :mismatch }
     if not @uncorrected().is_empty() { return :needs_correcting }
+    if not run.corrected_by.is_empty() { return :corrected }
     return if counts.agree(@plan.expected, run.counts) { :done } else { :explained }
   }
 
@@ -112,12 +114,19 @@ pub fn Repair.awaits(self, table: TableName) -> Awaited? {
   run = try @run
   if counts.rows_in(@plan.expected, table) == counts.rows_in(run.counts, table) { return none }
   explanation = run.explanations.get(table) else return :explanation
+  if run.corrected_by.has(table) { return none }
   if explanation.acceptance?.finding is some(:needs_correcting) { :correction } else { none }
 }
 
 pub fn Repair.is_open_on(self, table: TableName) -> Bool { @awaits(table) is not none }
 
-// The explanation that's waiting for a lead's decision.
+// Whether this repair, if it's a correction, has done its job on the table.
+pub fn Repair.has_put_right(self, table: TableName) -> Bool {
+  @run is not none and counts.rows_in(@plan.expected, table) > 0 and not @is_open_on(table)
+}
+
+// The explanation that's waiting for a lead's decision. One lapses if a correction closes its
+// mismatch.
 pub fn Repair.waiting_on(self, table: TableName) -> Offer? {
   if @is_open_on(table) { @run?.offers.get(table) } else { none }
 }

@@ -27,6 +27,7 @@ pub data Mismatch {
   explanation: Remark?,  // the latest that was accepted
   waiting: Remark?,
   may_decide: Bool,
+  corrected_by: Int?,
 }
 
 // A correction, or its original.
@@ -105,6 +106,7 @@ fn mismatches(db: State, user: User, repair: Repair) -> List<Mismatch> {
     waiting: repair.waiting_on(table)
       .map(it => Remark { by: signature(db, it.by, it.at), text: it.text, finding: it.finding }),
     may_decide: state.may_decide_on(user, repair, table),
+    corrected_by: run.corrected_by.get(table),
   })
 }
 

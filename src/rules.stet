@@ -75,6 +75,7 @@ fn awaits_correction(repair: Repair, table: TableName) -> Bool {
   run = repair.run else return false
   (repair.plan.expected.get(table) else 0) != (run.counts.get(table) else 0)
     and run.explanations.get(table)?.acceptance?.finding == Finding.needs_correcting
+    and not run.corrected_by.has(table)
 }
 
 fn is_open(repair: Repair, table: TableName) -> Bool {
@@ -141,6 +142,31 @@ fn is_acceptance_of(offer: Offer, explanation: Explanation) -> Bool {
     and explanation.acceptance?.finding == offer.finding
 }
 
+fn is_corrected_fairly(db: State, number: Int, was: Repair?, now: Repair) -> Bool {
+  earlier = was?.run?.corrected_by else Map()
+  later = now.run?.corrected_by else Map()
+  earlier.all((table, by) => later.get(table) == by) and later.all((table, by) => {
+    if earlier.has(table) { return true }
+    correction = db.repairs.get(by) else return false
+    awaits_correction(was else return false, table)
+      and correction.corrects == number
+      and is_settled(correction, table)
+  })
+}
+
+fn closes_its_original(db: State, was: Repair, now: Repair) -> Bool {
+  now.plan.expected.all((table, _) => {
+    is_settled(was, table) or not is_settled(now, table) or not original_awaits(db, now, table)
+  })
+}
+
+// It expected to change some rows, and either changed that many or has had its mismatch closed.
+fn is_settled(repair: Repair, table: TableName) -> Bool {
+  repair.run is not none
+    and (repair.plan.expected.get(table) else 0) > 0
+    and not is_open(repair, table)
+}
+
 fn withdrawal_is_final(user_id: Str, rank: Int, was: Repair?, now: Repair) -> Bool {
   if was is some(earlier) and earlier.withdrawal is not none and earlier.run is none {
     return now == earlier
@@ -184,6 +210,8 @@ fn offer_on(repair: Repair, table: TableName) -> Offer? { repair.run?.offers.get
 fn explanation_of(repair: Repair, table: TableName) -> Explanation? {
   repair.run?.explanations.get(table)
 }
+
+fn corrector_of(repair: Repair, table: TableName) -> Int? { repair.run?.corrected_by.get(table) }
 
 fn is_dated(time: Moment, was: Repair?, now: Repair) -> Bool {
   now.written_at == (was?.written_at else time)

@@ -43,6 +43,7 @@ export mutation record(edit db: State, edit tx: Tx, seen: Seen<Revision>, lines:
   changed = count_lines.read_results(lines, repair.plan.expected)
   repair.run = Run { by: tx.user_id, at: tx.now, counts: changed }
   db.save(tx, seen.value.number, repair, :ran(changed, counts.agree(repair.plan.expected, changed)))
+  db.close_originals(tx, seen.value.number)
 }
 
 // This replaces an explanation that's waiting. A run's counts never change, so it can't be sent
@@ -85,6 +86,7 @@ export mutation accept(edit db: State, edit tx: Tx, seen: Seen<Revision>, table:
   acceptance = Acceptance { by: tx.user_id, at: tx.now, finding }
   run.explanations[table] = Explanation { by, at, text, acceptance }
   db.save(tx, seen.value.number, repair, :accepted(table, finding))
+  db.close_originals(tx, seen.value.number)
 }
 
 export mutation send_back(

@@ -1,6 +1,7 @@
 // What the server saves, and the rules that it follows. Rows are held in memory, and each change is
 // synced to a log on disk before the reply is sent.
 part access
+part corrections
 part history_rules
 part holds
 part rules
@@ -177,6 +178,22 @@ pub State is saved_state.Stored {
     kept_decisions =
       tx.keeps_rule("a lead who wrote neither decides on an explanation", by_second_lead)
     proved require kept_decisions
+
+    by_correction = repairs.all_changes(before.repairs, (number, was, now) => {
+      is_corrected_fairly(after, number, was, now else return true)
+    })
+
+    kept_corrections =
+      tx.keeps_rule("a table is corrected once, by a correction that put it right", by_correction)
+    proved require kept_corrections
+
+    is_passed_on = repairs.all_changes(before.repairs, (_, was, now) => {
+      closes_its_original(after, was else return true, now else return true)
+    })
+
+    kept_closing =
+      tx.keeps_rule("putting a table right closes the original's mismatch", is_passed_on)
+    proved require kept_closing
 
     is_closed = repairs.all_changes(before.repairs, (_, was, now) => {
       withdrawal_is_final(tx.user_id, tx.role, was, now else return true)

@@ -298,6 +298,67 @@ test "a correction is linked for good to a repair that awaited one" {
   expect saving("ann", [linked, uncorrected()], written()) == rule
 }
 
+fn corrected(repair: Repair, by: Int) -> Repair {
+  var changed = repair
+  if edit changed.run is some(run) { run.corrected_by["stock"] = by }
+  changed
+}
+
+// Records the run of `correction`, as repair 2, and saves repair 1 as corrected by it.
+fn closing(original: Repair, correction: Repair, event: Event = :corrected(["stock"], 2)) -> Text? {
+  running = Repair { ..correction, run: none }
+  broken_by("ann", [original, running], db => {
+    db.repairs.put(2, correction)
+    db.history.put((2, 2), entry_by("ann", event: event_for(running, correction)))
+    db.repairs.put(1, corrected(original, 2))
+    db.history.put((1, 2), entry_by("ann", event: event))
+  })
+}
+
+test "a table is corrected once, by a correction that put it right" {
+  rule = "a table is corrected once, by a correction that put it right"
+  expect closing(uncorrected(), correcting(1, ran())) is none
+
+  idle = Repair {
+    ..ran(rows: 0),
+    plan: Plan { ..written().plan, expected: counts_of([("stock", 0)]) },
+  }
+
+  for correction in [ran(), correcting(1, ran(rows: 4)), correcting(1, idle)] {
+    expect closing(uncorrected(), correction) == rule
+  }
+
+  for original in [offered(), explained(), corrected(uncorrected(), 3)] {
+    expect closing(original, correcting(1, ran())) == rule
+  }
+
+  expect saving("lena", [corrected(uncorrected(), 2)], uncorrected()) == rule
+}
+
+test "putting a table right closes the original's mismatch" {
+  steps: List<(Text, Repair, Repair)> = [
+    ("ann", started(), ran()), ("lena", offered(), explained()),
+  ]
+  for (user_id, was, now) in steps {
+    expect saving(user_id, [correcting(2, was), uncorrected()], correcting(2, now))
+      == "putting a table right closes the original's mismatch"
+  }
+}
+
+test "the original's history tells which correction closed which tables" {
+  (original, correction) = (uncorrected(), correcting(1, ran()))
+  expect closing(original, correction, event: :commented("Hello"))
+    == "each step has an entry of its own"
+  untrue: List<Event> = [
+    :corrected(["stock"], 3),
+    :corrected(["stock", "prices"], 2),
+    :corrected([], 2),
+  ]
+  for event in untrue {
+    expect closing(original, correction, event: event) == entry_is_true
+  }
+}
+
 test "a repair is run only as it was approved" {
   rule = "a repair is run only as it was approved"
   expect saving("ann", [approved()], started()) is none

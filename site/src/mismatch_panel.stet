@@ -14,6 +14,9 @@ pub view MismatchPanel(repair: Detail) {
   if repair.stage is :explained {
     <h2>"Explained"</h2>
     <p>"The real run's counts differed, and each difference has been explained."</p>
+  } else if repair.stage is :corrected {
+    <h2>"Corrected"</h2>
+    <p>"The real run's counts differed, and each difference has been corrected or explained."</p>
   } else if repair.stage is :needs_correcting {
     <h2>"This needs correcting"</h2>
     <p>
@@ -32,6 +35,9 @@ pub view MismatchPanel(repair: Detail) {
         " changed {locale.number(mismatch.got)}, not {locale.number(mismatch.expected)}"
       </p>
       if mismatch.explanation is some(explanation) { <ExplanationText explanation={explanation}/> }
+      if mismatch.corrected_by is some(correction) {
+        <a href="/repairs/{correction}">"Corrected by repair #{correction}"</a>
+      }
       if mismatch.waiting is some(waiting) {
         <div class="offer stack">
           <span class="badge warning">"Waiting for a lead"</span>

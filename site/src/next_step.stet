@@ -58,7 +58,7 @@ view StagePanel(repair: Detail) {
     :needs_approval => <ApprovalPanel repair={repair}/>
     :approved => <StartPanel repair={repair}/>
     :running => <RunningPanel repair={repair}/>
-    :mismatch | :needs_correcting | :explained => <MismatchPanel repair={repair}/>
+    :mismatch | :needs_correcting | :explained | :corrected => <MismatchPanel repair={repair}/>
     :done => {
       <h2>"Done"</h2>
       <p>"The real run changed the expected number of rows in every table."</p>
