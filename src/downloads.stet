@@ -28,7 +28,7 @@ fn script(user: User, request: Request, number: Int) -> Response {
 const headings: List<Text> = [
   "Repair", "Title", "Stage", "Version", "SHA-256", "Author", "Tried by", "Approved by",
   "Approved at", "Run recorded by", "Run recorded at", "Table", "Expected", "Trial", "Real run",
-  "Explanation",
+  "Explanation", "Finding", "Accepted by", "Corrected by", "Corrects",
 ]
 
 // There's a row for each table of each repair. Excel expects semicolons when it's set up for
@@ -42,7 +42,7 @@ fn whole_log(user: User, request: Request) -> Response {
       tried = repair.trial?.counts else Map()
       ran = repair.run?.counts else Map()
       for table in counted_tables(repair.plan.expected, tried, ran) {
-        sheet.write_row(copy about + table_cells(repair, table))
+        sheet.write_row(copy about + table_cells(db, repair, table))
       }
     }
 
@@ -66,18 +66,27 @@ fn repair_cells(db: State, number: Int, repair: Repair) -> List<Text> {
   ]
 }
 
-fn table_cells(repair: Repair, table: TableName) -> List<Text> {
+fn table_cells(db: State, repair: Repair, table: TableName) -> List<Text> {
+  explanation = repair.run?.explanations.get(table)
   [
     table,
     count_cell(repair.plan.expected, table),
     count_cell(repair.trial?.counts, table),
     count_cell(repair.run?.counts, table),
-    repair.run?.explanations.get(table)?.text else "",
+    explanation?.text else "",
+    explanation?.acceptance?.finding.label else "",
+    account.name_of(db, explanation?.acceptance?.by else ""),
+    number_cell(repair.run?.corrected_by.get(table)),
+    number_cell(repair.corrects),
   ]
 }
 
 fn time_cell(at: Moment?) -> Text {
   if at is some(moment) { "{moment}" } else { "" }
+}
+
+fn number_cell(repair: Int?) -> Text {
+  if repair is some(number) { "{number}" } else { "" }
 }
 
 fn count_cell(counts: Counts?, table: TableName) -> Text {

@@ -1,6 +1,8 @@
 import server/scenarios { anonymous }
 import ../share/counts { Rows }
 import ./approvals { approve_by, team }
+import ./corrections { tried_correction }
+import ./explanations { accept_by, bad_run, explain_by }
 import ./main { play }
 import ./people { invited }
 import ./repairs
@@ -26,18 +28,42 @@ test "the spreadsheet has each table's counts, and who signed for them" with sce
   play(() => {
     kasia = busy_week().0
     rows = csv.rows(kasia.get("/downloads/log.csv").body, ';')
-    expect rows.size == 13 and rows.all(row => row.size == 16)
+    expect rows.size == 13 and rows.all(row => row.size == 20)
 
     recalled = rows.filter(row => row[0] == "3")
     expect recalled[0][1..4] == ["Pull the recalled cough syrup from sale", "Mismatch", "1"]
     expect recalled[0][4] == kasia.send(Server.repairs.one(3)).fingerprint
     expect recalled[0][5..8] == ["Kasia", "Piotr", "Marta"] and recalled[0][9] == "Kasia"
     expect recalled.map(row => row[11..].join("|")) == [
-      "batches|3|3|3|",
-      "stock|12|12|14|",
-      "stock_audit|0|0|14|Production has an audit trigger that staging lacks.",
+      "batches|3|3|3|||||",
+      "stock|12|12|14|||||",
+      "stock_audit|0|0|14|Production has an audit trigger that staging lacks.|The data is correct|Marta||",
     ]
-    expect rows.filter(row => row[0] == "7")[0][5..].join("|") == "Kasia|Piotr|||||batches|52|49||"
+    expect rows.filter(row => row[0] == "7")[0][5..].join("|")
+      == "Kasia|Piotr|||||batches|52|49||||||"
+  })
+}
+
+test "the spreadsheet has the accepted explanation, and each end of a correction's link"
+    with scenarios {
+  play(() => {
+    (kasia, piotr, marta) = bad_run()
+    explain_by(kasia, 1, "stock", :needs_correcting, text: "No WHERE.")
+    expect csv.rows(kasia.get("/downloads/log.csv").body, ';')[1][15..].join(";") == ";;;;"
+
+    accept_by(marta, 1, "stock")
+    explain_by(kasia, 1, "stock", :correct, text: "Nobody accepts this.")
+    approve_by(marta, tried_correction(piotr, kasia, 1, [("stock", 39_988)]))
+    start_by(piotr, 3)
+    record_by(piotr, 3, [("stock", 39_988)])
+    rows = csv.rows(kasia.get("/downloads/log.csv").body, ';')
+    expect rows.map(row => "{row[2]};{row[11]};{row[15..].join(";")}") == [
+      "Stage;Table;Explanation;Finding;Accepted by;Corrected by;Corrects",
+      "Corrected;stock;No WHERE.;The data needs correcting;Marta;3;",
+      "Corrected;batches;;;;;",
+      "Approved;stock;;;;;",
+      "Done;stock;;;;;1",
+    ]
   })
 }
 
@@ -47,7 +73,8 @@ test "the spreadsheet has a table that only the trial changed" with scenarios {
     _ = ann.send(Server.write_ups.add(recall()))
     try_out(bo, 1, [("stock", 12), ("batches", 3), ("audit", 2)])
     rows = csv.rows(ann.get("/downloads/log.csv").body, ';')[1..]
-    expect rows.map(row => row[11..].join("|")) == ["stock|12|12||", "batches|3|3||", "audit|0|2||"]
+    expect rows.map(row => row[11..].join("|"))
+      == ["stock|12|12||||||", "batches|3|3||||||", "audit|0|2||||||"]
   })
 }
 

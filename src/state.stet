@@ -1,7 +1,7 @@
 // What the server saves, and the rules that it follows. Rows are held in memory, and each change is
 // synced to a log on disk before the reply is sent.
 part access
-part corrections
+part closing
 part history_rules
 part holds
 part rules
