@@ -75,6 +75,13 @@ fn Model.awaits_correction(self, table: Table) -> Bool {
   @held().has(table) and @findings.has(table)
 }
 
+fn Model.outcome(self) -> Stage {
+  if @differing(@run else panic("it has been run")).is_empty() { return :done }
+  if @held().any(table => not @awaits_correction(table)) { return :mismatch }
+  if not @held().is_empty() { return :needs_correcting }
+  if @corrected_by.is_empty() { :explained } else { :corrected }
+}
+
 fn Model.is_confirmed(self) -> Bool { @trial is some((_, got)) and @differing(got).is_empty() }
 
 fn Model.entered(self, slips: [Few?]) -> Tally {
@@ -264,7 +271,41 @@ fn World.look(edit self, person: Person, at: Pick) {
   expect shown.approval?.name.lower_ascii() == it.approver.map(by => Text(by.name))
   expect shown.run?.counts == it.run.map(got => counts_of(got))
   expect shown.corrects?.number == it.corrects.map(original => original + 1)
+  if it.run is not none { @look_at_mismatches(person, at, shown) }
   @screens[(person, at)] = (shown, it)
+}
+
+fn World.look_at_mismatches(self, person: Person, at: Pick, shown: repairs.Detail) {
+  it = @models[at]
+  expect shown.stage == it.outcome()
+  for mismatch in shown.mismatches {
+    table = Table.from_name(mismatch.table) else panic("there are no other tables")
+    expect mismatch.waiting?.finding == it.waiting.get(table).map(offer => offer.1)
+    expect mismatch.explanation?.finding == it.findings.get(table)
+    expect mismatch.corrected_by == it.corrected_by.get(table).map(by => by + 1)
+  }
+
+  yours = @clients[Int(person)].send(Server.desk.show()).yours
+  expect yours.first_where(line => line.repair.number == at + 1)?.step
+    == @task_after_run(person, at)
+}
+
+fn World.task_after_run(self, person: Person, at: Pick) -> Step? {
+  it = @models[at]
+  if @allows(it, person, :decide) { return :decide }
+  is_untouched = it.held().any(table => not (it.findings.has(table) or it.waiting.has(table)))
+  if is_untouched and @allows(it, person, :explain) { return :explain }
+  is_in_hand = @models.any(other => {
+    other.corrects == at
+      and not other.is_withdrawn
+      and (other.run is none or not other.held().is_empty())
+  })
+
+  if it.outcome() is :needs_correcting and person == it.author and not is_in_hand {
+    :correct
+  } else {
+    none
+  }
 }
 
 fn World.apply(edit self, move: Move) {
@@ -284,6 +325,7 @@ fn World.close_original(edit self, at: Pick, table: Table) {
   original = @models[at].corrects else return
   if (@models[at].expected.get(table) else 0) > 0 and @models[original].awaits_correction(table) {
     @models[original].corrected_by[table] = at
+    @models[original].steps_taken += 1
     _ = @models[original].waiting.swap_remove(table)
     @close_original(original, table)
   }
@@ -370,5 +412,43 @@ test "the server allows just what a plain model of the rules does" (moves: [Move
 
     for move in moves { world.play(move) }
     for at in 0..world.models.size { world.look(:lena, Pick(at)) }
+  })
+}
+
+// Takes a repair through a run that changes too much stock, until that's found to need correcting.
+fn World.botch(edit self, at: Pick, like: Move) {
+  move = Move { ..like, repair: at, slips: [some(2), none, none], finding: :needs_correcting }
+  for _ in 0..6 { @take(@models[at].next_move(move)) }
+  expect @models[at].awaits_correction(:stock)
+}
+
+// Random steps would seldom get as far as a correction of a correction, so this starts with two.
+test "the server closes a chain of corrections as the model does" (moves: [Move; 6])
+    with scenarios {
+  set_time_limit(3m)
+  play(() => {
+    var world = new_world()
+    for at in [Pick(0), Pick(4), Pick(5)] {
+      world.botch(at, moves[0])
+      world.take(Move {
+        ..moves[0],
+        repair: at,
+        person: :bo,
+        step: :correct,
+        table: :prices,
+        is_stale: false,
+      })
+    }
+
+    for move in moves {
+      newest = Pick(world.models.size - 1)
+      for _ in 0..2 {
+        world.take(world.models[newest].next_move(Move { ..move, repair: newest }))
+      }
+
+      world.play(move)
+    }
+
+    for at in 0..world.models.size { world.look(world.models[at].author, Pick(at)) }
   })
 }
