@@ -69,8 +69,9 @@ body:has(.welcome) { background: linear-gradient(160deg, var(--selected), var(--
   .next-step { order: 1 }
 }
 .mismatch { --gap: .5rem; padding-inline-start: .75rem; border-inline-start: 3px solid var(--accent) }
+.mismatch > details { border: 0 }
 .mismatch.open { border-color: var(--destructive) }
-.offer { --gap: .5rem; padding: .75rem; border-radius: var(--radius); background: var(--muted) }
+.offer { --gap: .5rem; padding: .75rem; border: 1px solid var(--border); border-radius: var(--radius) }
 .offer > .badge { align-self: start; justify-self: start }
 .results { display: grid; gap: .5rem }
 .results > .link { justify-self: start; font-size: .9em }

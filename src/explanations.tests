@@ -99,7 +99,10 @@ test "an explanation holds its table until a lead accepts it, and can be sent ba
     expect start_by(piotr, 2) fails e and e.message.starts_with("stock is on hold")
 
     wait(20s)
+    expect tab.texts(css(".sent-back")) == ["Marta sent the last explanation back: Which rows?"]
+    expect not tab.is_checked("The data is correct")
     explain_stock_in(tab, "The data is correct", "Every row of that lot.")
+    expect tab.count(css(".sent-back")) == 0
     review.reload()
     review.click(accept_stock)
     expect review.texts(css(".stage")) == ["Explained"]
@@ -208,6 +211,19 @@ test "each table's explanation has its own writer and its own decision" with sce
     tab.click("Accept the explanation for batches")
     expect tab.texts(css(".mismatch.open .summary")) == ["stock changed 40,000, not 12"]
     expect tasks_of(marta).is_empty()
+  })
+}
+
+test "someone else's explanation doesn't lose what's being typed" with scenarios, test_tabs {
+  play(() => {
+    (kasia, _, marta) = bad_run()
+    tab = kasia.open_tab("/repairs/1")
+    tab.type("Explanation for stock", "The WHERE was")
+    explain_by(marta, 1, "stock", :correct)
+    wait(20s)
+    tab.click("Explain stock again")
+    expect tab.value("Explanation for stock") == "The WHERE was"
+    expect tab.is_visible("This replaces the one that's waiting.")
   })
 }
 

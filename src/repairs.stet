@@ -15,7 +15,7 @@ pub data Signature { name: Text, at: Moment }
 // The counts that someone got.
 pub data Result { by: Signature, counts: Counts }
 
-// An explanation from before they needed accepting has no finding.
+// An explanation, or why one was sent back. One from before they needed accepting has no finding.
 pub data Remark { by: Signature, text: Text, finding: Finding?, accepted_by: Signature? = none }
 
 // A table whose real count wasn't the expected one.
@@ -26,6 +26,7 @@ pub data Mismatch {
   is_open: Bool,
   explanation: Remark?,  // the latest that was accepted
   waiting: Remark?,
+  sent_back: Remark?,  // until there's a new explanation
   may_decide: Bool,
   corrected_by: Int?,
 }
@@ -58,6 +59,7 @@ pub data Detail {
 
 export query one(user: User, db: State, number: Int) -> Detail {
   repair = db.repair(user, number)
+  history = db.history_of(user, number)
   Detail {
     number,
     title: repair.title,
@@ -70,10 +72,10 @@ export query one(user: User, db: State, number: Int) -> Detail {
     expected: repair.plan.expected,
     stage: repair.stage(),
     trial: repair.trial.map(it => Result { by: signature(db, it.by, it.at), counts: it.counts }),
-    differing_trials: count_differing_trials(db.history_of(user, number)),
+    differing_trials: count_differing_trials(history),
     approval: repair.approval.map(it => signature(db, it.by, it.at)),
     run: repair.run.map(it => Result { by: signature(db, it.by, it.at), counts: it.counts }),
-    mismatches: mismatches(db, user, repair),
+    mismatches: mismatches(db, user, repair, history),
     corrects: repair.corrects.map(original => link(original, db.repair(user, original))),
     corrections: db.corrections_of(user, number).map(((other, it)) => link(other, it)),
     holds: db.holds_for(user, repair),
@@ -90,7 +92,7 @@ fn link(number: Int, repair: Repair) -> Link {
   Link { number, title: repair.title, stage: repair.stage() }
 }
 
-fn mismatches(db: State, user: User, repair: Repair) -> List<Mismatch> {
+fn mismatches(db: State, user: User, repair: Repair, history: [Entry]) -> List<Mismatch> {
   run = repair.run else return []
   counts.differing(repair.plan.expected, run.counts).map(table => Mismatch {
     table,
@@ -105,9 +107,26 @@ fn mismatches(db: State, user: User, repair: Repair) -> List<Mismatch> {
     }),
     waiting: repair.waiting_on(table)
       .map(it => Remark { by: signature(db, it.by, it.at), text: it.text, finding: it.finding }),
+    sent_back: if repair.is_open_on(table) { why_sent_back(db, history, table) } else { none },
     may_decide: state.may_decide_on(user, repair, table),
     corrected_by: run.corrected_by.get(table),
   })
+}
+
+fn why_sent_back(db: State, history: [Entry], table: TableName) -> Remark? {
+  for entry in reverse history {
+    match entry.event {
+      :offered(about, _, _) if about == table => return none
+      :sent_back(about, text) if about == table => return Remark {
+        by: signature(db, entry.by, entry.at),
+        text,
+        finding: none,
+      }
+      else => {}
+    }
+  }
+
+  none
 }
 
 fn count_differing_trials(history: [Entry]) -> Int {

@@ -64,15 +64,19 @@ pub view MismatchPanel(repair: Detail) {
           }
         </div>
       }
+      if mismatch.sent_back is some(reason) {
+        <p class="alert warning prose sent-back">
+          "{reason.by.name} sent the last explanation back: {reason.text}"
+        </p>
+      }
       if mismatch.is_open and repair.allowed.has(:explain) {
-        if mismatch.waiting is none and mismatch.explanation is none {
+        is_first = mismatch.waiting is none and mismatch.explanation is none
+
+        // The form is folded and not replaced, so someone else's explanation loses no typing.
+        <details open={is_first}>
+          <summary hidden={is_first}>"Explain {mismatch.table} again"</summary>
           <ExplanationForm number={repair.number} mismatch={mismatch}/>
-        } else {
-          <details>
-            <summary>"Explain {mismatch.table} again"</summary>
-            <ExplanationForm number={repair.number} mismatch={mismatch}/>
-          </details>
-        }
+        </details>
       }
     </div>
   }
