@@ -1,0 +1,101 @@
+#!/usr/bin/env python3
+"""Starts the built server on data from before findings, and then runs the largest corrections.
+
+The build at commit 72a1703 saved the fixture. Agata is the admin, and Kasia wrote every repair:
+#1 has a mismatch in prices that she explained, and #2 has one in stock that nobody has.
+#3 lists stock and #4 lists prices, and both are approved.
+"""
+import json
+import os
+import pathlib
+import subprocess
+import urllib.error
+import urllib.request
+
+URL = os.environ["URL"]
+
+
+class Member:
+    def __init__(self, name):
+        self.browser = urllib.request.build_opener(
+            urllib.request.ProxyHandler({}), urllib.request.HTTPCookieProcessor()
+        )
+        self.call("account/sign_in", email=f"{name}@example.com", password="a-long-password")
+
+    def call(self, route, **arguments):
+        body, headers = json.dumps(arguments).encode(), {"content-type": "application/json"}
+        request = urllib.request.Request(f"{URL}/_calls/{route}", body, headers)
+        return json.load(self.browser.open(request, timeout=60))
+
+    def repair(self, number):
+        return self.call("repairs/one", number=number)
+
+    def decide(self, route, number, **arguments):
+        self.call(route, seen=self.repair(number)["revision"], **arguments)
+
+    def refusal_to_start(self, number):
+        try:
+            self.decide("runs/start", number)
+        except urllib.error.HTTPError as refusal:
+            return json.load(refusal)["message"]
+
+
+def check_earlier_data(kasia, agata):
+    assert [kasia.repair(number)["stage"] for number in (1, 2)] == ["explained", "mismatch"]
+    assert kasia.repair(1)["allowed"] == agata.repair(1)["allowed"] == ["comment"]
+    assert kasia.call("history/list", number=1)[-1]["remark"] == "One more was added."
+    rows = kasia.browser.open(f"{URL}/downloads/log.csv").read().decode().splitlines()
+    assert rows[1].endswith(";prices;5;5;6;One more was added.;;;;"), rows[1]
+    assert kasia.refusal_to_start(4) is None
+
+    held = "stock is on hold until the mismatch in repair #2 is explained."
+    assert kasia.refusal_to_start(3) == held
+    kasia.call("runs/explain", number=2, table="stock", finding="correct", text="I checked.")
+    assert kasia.refusal_to_start(3) == held
+    agata.decide("runs/accept", 2, table="stock")
+    assert kasia.refusal_to_start(3) is None
+
+
+def check_largest_corrections(kasia, agata):
+    tables = [f"table_{i}".ljust(256, "x") for i in range(50)]
+
+    def lines(rows):
+        return [{"table": table, "rows": rows} for table in tables]
+
+    def run(number, rows):
+        seen = {"number": number, "version": 1}
+        agata.call("trials/record", seen=seen, lines=lines(1), place="Staging")
+        agata.decide("approvals/approve", number)
+        kasia.decide("runs/start", number)
+        kasia.decide("runs/record", number, lines=lines(rows))
+
+    script = "CALL mend()".ljust(200_000)
+    write_up = {"title": "Large", "reason": "A test.", "script": script, "lines": lines(1)}
+    explanation = {"finding": "needs_correcting", "text": "ż" * 4_000}
+    number = kasia.call("write_ups/add", write_up=write_up)
+    for _ in range(2):
+        run(number, 2)
+        for table in tables:
+            kasia.call("runs/explain", number=number, table=table, **explanation)
+            agata.decide("runs/accept", number, table=table)
+        number = kasia.call("write_ups/correct", original=number, write_up=write_up)
+
+    run(number, 1)
+    for original in (number - 2, number - 1):
+        mismatches = kasia.repair(original)["mismatches"]
+        assert [mismatch["corrected_by"] for mismatch in mismatches] == [original + 1] * 50
+    assert kasia.call("desk/show")["holds"] == []
+
+
+os.mkdir("data", 0o700)
+fixture = pathlib.Path(__file__).parent / "fixtures/before_findings.tar.gz"
+subprocess.run(["tar", "-xzf", fixture, "-C", "data"], check=True)
+settings = {"DATA": "data", "DATA_THERE": "1"}
+with subprocess.Popen(os.environ["PROGRAM"], env=os.environ | settings, stdout=subprocess.PIPE) as server:
+    try:
+        assert server.stdout.readline().startswith(b"ready")
+        team = Member("kasia"), Member("agata")
+        check_earlier_data(*team)
+        check_largest_corrections(*team)
+    finally:
+        server.terminate()
