@@ -5,21 +5,44 @@ part of state
 // Every mismatch that isn't closed, starting with the repairs that have one unexplained.
 fn State.all_holds(self) -> List<Hold> {
   claim every hold: Hold {
-    result.has(hold)
-      == (@repairs.row(hold.number) is some(repair) and match hold.awaits {
-        :explanation => is_unexplained(repair, hold.table)
-        :correction => awaits_correction(repair, hold.table)
-      })
+    result.has(hold) == (@repairs.row(hold.number) is some(repair) and is_cause_of(repair, hold))
   }
 
-  mismatched = @repairs.all_with_key(it => it.stage, Stage.mismatch.name).to_list()
-    + @repairs.all_with_key(it => it.stage, Stage.needs_correcting.name).to_list()
-  mismatched.flat_map(((number, repair)) => holds_by(number, repair))
+  @holds_at(:mismatch) + @holds_at(:needs_correcting)
+}
+
+fn State.holds_at(self, stage: Stage) -> List<Hold> {
+  claim every hold: Hold {
+    result.has(hold)
+      == (@repairs.row(hold.number) is some(repair)
+        and repair.stage() == stage
+        and is_cause_of(repair, hold))
+  }
+
+  found = @repairs.all_with_key(it => it.stage, stage.name).to_list()
+  prove every number: Int {
+    if @repairs.row(number) is some(repair) and repair.stage() == stage {
+      any pair in found { pair.0 == number and identical(pair.1, repair) }
+    }
+  }
+
+  found.flat_map(((number, repair)) => holds_by(number, repair))
 }
 
 fn holds_by(number: Int, repair: Repair) -> List<Hold> {
+  claim every hold: Hold {
+    result.has(hold) == (hold.number == number and is_cause_of(repair, hold))
+  }
+
   repair.unexplained().map(table => Hold { table, number, awaits: :explanation })
     + repair.uncorrected().map(table => Hold { table, number, awaits: :correction })
+}
+
+spec fn is_cause_of(repair: Repair, hold: Hold) -> Bool {
+  match hold.awaits {
+    :explanation => is_unexplained(repair, hold.table)
+    :correction => awaits_correction(repair, hold.table)
+  }
 }
 
 // The holds that stop this repair. On a table where its original awaits correction, only an
@@ -28,6 +51,16 @@ fn State.holds_on(self, repair: Repair) -> List<Hold> {
   claim result.is_empty() == not @is_held(repair)
 
   holds = @all_holds()
+  prove every number: Int {
+    every table: TableName {
+      if @repairs.row(number) is some(other) {
+        holds.has(Hold { table, number, awaits: :explanation }) == is_unexplained(other, table)
+          and holds.has(Hold { table, number, awaits: :correction })
+            == awaits_correction(other, table)
+      }
+    }
+  }
+
   holds.filter(hold => {
     table = hold.table
     if not repair.plan.expected.has(table) { return false }

@@ -39,11 +39,17 @@ export mutation record(edit db: State, edit tx: Tx, seen: Seen<Revision>, lines:
     succeeds
   }
 
+  claim if succeeds { db.has_closed_by_the_rules(old db, tx) }
+
   var repair = db.repair_as_seen(tx, seen, :record_run)
   changed = count_lines.read_results(lines, repair.plan.expected)
   repair.run = Run { by: tx.user_id, at: tx.now, counts: changed }
-  db.save(tx, seen.value.number, repair, :ran(changed, counts.agree(repair.plan.expected, changed)))
-  db.close_originals(tx, seen.value.number)
+  db.save_and_close(
+    tx,
+    seen.value.number,
+    repair,
+    :ran(changed, counts.agree(repair.plan.expected, changed)),
+  )
 }
 
 // This replaces an explanation that's waiting. A run's counts never change, so it can't be sent
@@ -79,14 +85,14 @@ export mutation explain(
 
 export mutation accept(edit db: State, edit tx: Tx, seen: Seen<Revision>, table: TableName) {
   claim succeeds == (old db).permits_decision(old tx, seen, table)
+  claim if succeeds { db.has_closed_by_the_rules(old db, tx) }
 
   var repair = db.repair_to_decide(tx, seen, table)
   edit run = repair.run else panic("a repair with a mismatch has been run")
   Offer { by, at, finding, text } = run.offers.swap_remove(table) else panic("it's waiting")
   acceptance = Acceptance { by: tx.user_id, at: tx.now, finding }
   run.explanations[table] = Explanation { by, at, text, acceptance }
-  db.save(tx, seen.value.number, repair, :accepted(table, finding))
-  db.close_originals(tx, seen.value.number)
+  db.save_and_close(tx, seen.value.number, repair, :accepted(table, finding))
 }
 
 export mutation send_back(

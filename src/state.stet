@@ -2,6 +2,7 @@
 // synced to a log on disk before the reply is sent.
 part access
 part closing
+part closing_proofs
 part history_rules
 part holds
 part rules
@@ -18,7 +19,7 @@ import ../share/sql_writes
 import ../share/stages { Stage }
 import ./events { Entry, Event }
 import ./permissions { Step }
-import ./repair { Explanation, Hold, Offer, Plan, Prose, Repair, Stamp }
+import ./repair { Explanation, Hold, Offer, Plan, Prose, Repair, Run, Stamp }
 import ./roles { Role }
 
 // A form shows the message that follows each `where`.
