@@ -17,6 +17,7 @@ pub fn State.save_and_close(edit self, tx: Tx, number: Int, repair: Repair, even
   proof closing_is_fair(old self, saved, self, tx, number)
   proof closing_takes_steps(old self, saved, self, tx, number)
   proof steps_are_told(old self, self)
+  proof no_hold_is_eased_alone(old self, self, tx)
 }
 
 // The original may be a correction too, so one step can close a whole chain of them.

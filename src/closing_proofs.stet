@@ -87,6 +87,7 @@ pub spec fn State.has_closed_by_the_rules(self, before: State, tx: Tx) -> Bool {
     and @has_told_truly(before)
     and @has_changed_only_runs(before, tx)
     and @has_signed_entries(before, tx)
+    and @eases_no_hold_alone(before, tx.user_id, tx.role)
 }
 
 spec fn State.has_closed_fairly(self, before: State) -> Bool {
@@ -269,4 +270,9 @@ proof fn steps_are_told(before: State, after: State) {
 proof fn closing_changes_only_runs(before: State, after: State, tx: Tx, number: Int) {
   require after.has_only_closed(before, tx, Int.min_value(), number)
   claim after.has_changed_only_runs(before, tx)
+}
+
+proof fn no_hold_is_eased_alone(before: State, after: State, tx: Tx) {
+  require after.has_changed_only_runs(before, tx) and after.has_closed_fairly(before)
+  claim after.eases_no_hold_alone(before, tx.user_id, tx.role)
 }

@@ -93,6 +93,16 @@ fn link(number: Int, repair: Repair) -> Link {
 }
 
 fn mismatches(db: State, user: User, repair: Repair, history: [Entry]) -> List<Mismatch> {
+  claim every table: TableName {
+    if repair.waiting_on(table) is some(offer) {
+      result.any(
+        it => it.table == table
+          and it.waiting?.text == offer.text
+          and it.waiting?.finding == offer.finding
+      )
+    }
+  }
+
   run = repair.run else return []
   counts.differing(repair.plan.expected, run.counts).map(table => Mismatch {
     table,

@@ -255,3 +255,36 @@ fn has_second_person(repair: Repair) -> Bool {
   approval = repair.approval else return repair.start is none and repair.run is none
   approval.by != repair.author_id and repair.trial is some(trial) and trial.by != repair.author_id
 }
+
+// And this is the harm that the rules on explanations and corrections are there to prevent: that a
+// table comes off hold on one person's word, or that a closed mismatch holds it again.
+spec fn State.eases_no_hold_alone(self, before: State, user_id: Str, rank: Int) -> Bool {
+  every number: Int {
+    every table: TableName { @eases_hold_fairly(before, user_id, rank, number, table) }
+  }
+}
+
+spec fn State.eases_hold_fairly(
+  self,
+  before: State,
+  user_id: Str,
+  rank: Int,
+  number: Int,
+  table: TableName,
+) -> Bool {
+  was = before.repairs.row(number) else return true
+  now = @repairs.row(number) else return false
+  is_unchanged = is_unexplained(now, table) == is_unexplained(was, table)
+    and is_open(now, table) == is_open(was, table)
+  is_accepted = offer_on(was, table) is some(offer)
+    and explanation_of(now, table)?.acceptance?.by == user_id
+    and rank >= Role.lead.rank()
+    and user_id != offer.by
+    and user_id != was.author_id
+  is_put_right = awaits_correction(was, table)
+    and corrector_of(now, table) is some(by)
+    and @repairs.row(by) is some(correction)
+    and correction.corrects == number
+    and is_settled(correction, table)
+  was.run is none or is_unchanged or (is_open(was, table) and (is_accepted or is_put_right))
+}

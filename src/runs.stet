@@ -85,6 +85,13 @@ export mutation explain(
 
 export mutation accept(edit db: State, edit tx: Tx, seen: Seen<Revision>, table: TableName) {
   claim succeeds == (old db).permits_decision(old tx, seen, table)
+  claim if succeeds {
+    (old db).row(seen.value.number)?.waiting_on(table) is some(offer)
+      and db.row(seen.value.number)?.run?.explanations.get(table) is some(saved)
+      and saved.text == offer.text
+      and saved.acceptance?.finding == offer.finding
+  }
+
   claim if succeeds { db.has_closed_by_the_rules(old db, tx) }
 
   var repair = db.repair_to_decide(tx, seen, table)

@@ -303,6 +303,9 @@ pub State is saved_state.Stored {
 
     // The rules above imply this, and the proofs in as_shown.stet rest on it.
     proved require tx.skips_proof or after.follows(before)
+
+    // They imply this too.
+    proved require tx.skips_proof or after.eases_no_hold_alone(before, tx.user_id, tx.role)
   }
 
   // These are true of every repair, so a release also tests them on the ones that it starts with.

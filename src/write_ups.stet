@@ -32,6 +32,8 @@ export mutation correct(edit db: State, edit tx: Tx, original: Int, write_up: Wr
       and saved.corrects == original
   }
 
+  claim if (old db).permits(old tx, original, :correct) and plan_of never failed { succeeds }
+
   _ = db.repair_for(tx, original, :correct)
   db.add_repair(tx, Repair { ..new_repair(tx, write_up), corrects: original })
 }
