@@ -1,10 +1,13 @@
 # Notes
 
 ## Open questions
-1. **May the author of an original accept the explanation of its correction?** They may, if they're a lead who wrote neither the correction nor that explanation. Accepting "The data is correct" there closes their own repair's mismatch too. The alternative is to bar the authors of every repair that it would close, which a team with two leads couldn't always get past.
-2. **What should a team with one lead, counting the admin, do once a mismatch's author has left?** That lead can explain it but can't accept their own explanation, so the table stays held until the admin makes someone else a lead.
+The ticket on handovers clashes with rules 2, 3, 6 and 20 in two places. The rules were kept in both.
+1. **Should an approved repair be able to go to the person who tried it or approved it?** That's refused, even for a lead who picks themselves, since it would then run on its author's own trial or approval. A lead can pick someone else, or take the approval back first. The alternative is for the handover to cancel the approval, but the ticket and rule 14 say that it stays.
+2. **May someone who wrote a repair vouch for it once it has been handed on?** They may not try it, approve it or decide on its explanations, whatever their role. Otherwise a lead could write a script, hand it over, and try and approve it alone. The cost is that a repair can't be approved once every lead has written a version of it. The alternative is to bar only the writer of the latest version, but that may have changed just a space.
 
 ## Rules that must always hold
+A repair's author is whoever wrote it up, until it's handed over. It's the *own* repair of its author, and of everyone who wrote it: whoever wrote it up, or saved a version of its script or counts.
+
 Who may do what:
 
 | Who | May |
@@ -12,7 +15,7 @@ Who may do what:
 | A visitor | Sign in, and nothing else. Nobody joins without an invitation |
 | A developer | Read everything, comment, write up a repair or a correction, and try someone else's |
 | A repair's author | Also edit it, withdraw it, start its run, call that off, record its counts and explain its mismatches |
-| A lead | Also approve someone else's repair and take an approval back. On any repair, withdraw it, call off or record a started run, and explain a mismatch. Accept or send back an explanation, if they wrote neither it nor the repair. See People, and disable and enable developers |
+| A lead | Also approve someone else's repair and take an approval back. On any repair, hand it over, withdraw it, call off or record a started run, and explain a mismatch. Accept or send back an explanation, if they didn't write it and the repair isn't their own. See People, and disable and enable developers |
 | An admin | All that a lead may, give out roles, and send an invitation, send it again or withdraw it |
 
 1. A repair is approved only if its trial's counts match the expected ones, table by table.
@@ -34,11 +37,15 @@ Who may do what:
 17. Nobody but an admin can invite a person.
 18. No invitation gives an account a name that another account has.
 19. Someone who opened an earlier version of a colleague's repair is told of the edit before they can try or approve the new one.
-20. No explanation lifts or eases a hold until it's accepted by a lead who wrote neither it nor the repair.
+20. No explanation lifts or eases a hold until it's accepted by a lead who wrote neither it nor the repair, and isn't the repair's author.
 21. While a table awaits correction, nothing that lists it is approved or started, except a correction of a repair that awaits one there.
 22. A correction is written up only for a repair with a table that awaits one, and its link to that repair never changes.
 23. A correction closes its original's mismatch on just the awaiting tables where it expected more than 0 rows: when its run gets that many, or else when its own mismatch there closes.
 24. A run that has been started can always be recorded.
+25. Only a lead or an admin hands a repair over, and only before its run starts.
+26. A handover changes only the author, and never the script, the expected counts, the trial or the approval.
+27. Every change of author is in the history, with who made it, from whom, to whom and why.
+28. No approval rests on a trial by someone whose own repair it is, or is theirs, even after a handover.
 
 ## Other rules
 - A name is taken whether its account has joined, is only invited or is disabled, and withdrawing an invitation frees it. An invitation under a taken name saves nothing and mails nothing.
@@ -49,10 +56,16 @@ Who may do what:
 - An invitation that a lead sent under an earlier build still works, and so does its account.
 - A lead may both try and approve someone else's repair, so every repair takes at least two people. A team with one lead needs the admin to approve that lead's repairs.
 - An approval outlasts its lead's role. If the lead is demoted or leaves, the repair can still be run, unless another lead takes the approval back.
+- A handover takes a reason, and is to someone who has joined, isn't disabled and doesn't have the repair already. It's a decision, so it's refused from a screen that's out of date. A withdrawn repair can't be handed over, and one whose run was called off can.
+- After a handover, the heading, the desk, the log and the CSV's "Author" name the new author. "Written up" and the earlier history keep their names.
+- A repair that isn't approved can go to the person who tried it. Their trial stays, but while they're the author it can't be approved on that, so "Needs approval" becomes "Needs a trial".
+- Someone who had a repair for a while, and changed at most its title or reason, is like any other colleague once it has been handed on.
 - A repair that's already approved keeps its approval during a hold, but can't be started. The app can't stop anyone from running SQL, so the author presses "Start the run" first, which is when holds are checked.
 - A mismatch holds only the tables whose real count differs, and not the repair's other tables. A trial that differs holds nothing.
 - A mismatch is explained one table at a time, with any text and a finding, of which neither is preselected. A new explanation replaces one that's waiting, whoever wrote that. Sending one back takes a reason.
 - Accepting "The data is correct" closes the mismatch. After "The data needs correcting" the table awaits correction, and may be explained again, which changes nothing until that's accepted.
+- The author of an original may accept the explanation of its correction, if they're a lead who may otherwise decide on it, even though that can close their own repair's mismatch.
+- If a team has one lead, counting the admin, and a mismatch's author has left, that lead can explain it but can't accept that. The table stays held until the admin makes someone else a lead.
 - A mismatch that was explained before there were findings is closed, with no finding and nobody named as accepting.
 - A repair with mismatches is "Mismatch" while any is unexplained, and then "Needs correcting" while any awaits correction. After that it's "Corrected" if a correction closed any, and otherwise "Explained".
 - A repair may have several corrections, and a correction may list any tables. One whose original no longer awaits it can still be run, and is held like any other repair.
@@ -64,7 +77,7 @@ Who may do what:
 - A trial or a decision is refused if what it was made on has changed since the person saw it. For a decision, including one on an explanation, anything new in the repair's history counts as a change, even a comment.
 - If a new version is saved while a repair's page is open, its reader has to press "Go on with version …" before they can try, approve or start it. That holds for its author too, and for each tab by itself.
 - Each person knows the version of a repair that they first opened, or last pressed "Go on with version …" for. That lasts through a reload, another browser, signing out and a restart. While a newer version exists, they get the "It has been edited" card in place of a trial or an approval, and the server refuses those.
-- There's no card for someone who opens a repair for the first time, or for an author who opens it afresh. Opening a repair or going on adds nothing to its history, and makes nobody's screen out of date.
+- There's no card for someone who opens a repair for the first time, or for an author who opens it afresh, even one who was handed it. What they open while they have it counts as an opening once it's handed on. Opening a repair or going on adds nothing to its history, and makes nobody's screen out of date.
 - An opening counts once the repair's page has told the server, which it keeps trying to do while it's open. Downloading a script by its address isn't an opening, and nor is a visit from before openings were saved.
 - `Stock`, `"stock"` and `public.stock` are the same table, so a hold can't be missed by spelling. Tables of the same name in two schemas are counted, and held, as one.
 - A write-up is refused if its script plainly changes a table that it doesn't list. A table may be listed with 0 rows.
