@@ -45,7 +45,7 @@ Who may do what:
 25. Only a lead or an admin hands a repair over, and only before its run starts.
 26. A handover changes only the author, and never the script, the expected counts, the trial or the approval.
 27. Every change of author is in the history, with who made it, from whom, to whom and why.
-28. No approval rests on a trial by someone whose own repair it is, or is theirs, even after a handover.
+28. Neither an approval nor the trial that it rests on is by someone whose own repair it is, even after a handover.
 
 ## Other rules
 - A name is taken whether its account has joined, is only invited or is disabled, and withdrawing an invitation frees it. An invitation under a taken name saves nothing and mails nothing.

@@ -41,6 +41,10 @@ pub fn refusal(user_id: Str, rank: Int, repair: Repair, holds: [Hold], step: Ste
 
   (is_author, is_lead) = (repair.author_id == user_id, rank >= Role.lead.rank())
   if wrong_person(step, is_author, is_lead) is some(reason) { return reason }
+  if step is :record_trial | :approve | :decide and repair.was_written_by(user_id) {
+    return "You wrote a version of this repair, so someone else has to do that."
+  }
+
   if wrong_time(step, repair.stage()) is some(reason) { return reason }
   if step is :approve | :start_run and holds.first() is some(hold) {
     return match hold.awaits {
@@ -74,29 +78,34 @@ pub fn is_theirs_to_decide(user_id: Str, repair: Repair, table: TableName) -> Bo
 // NOTES.md's table and rules, in terms of what's saved and not of a repair's stage.
 pub spec fn is_allowed(user_id: Str, rank: Int, repair: Repair, is_held: Bool, step: Step) -> Bool {
   (is_author, is_lead) = (user_id == repair.author_id, rank >= Role.lead.rank())
+  is_own = is_own_repair(user_id, repair)
   is_open = repair.run is none and repair.withdrawal is none
   is_pending = is_open and repair.start is none
   is_approved = repair.approval is not none
   is_confirmed = repair.trial is some(trial)
-    and trial.by != repair.author_id
+    and not is_own_repair(trial.by, repair)
     and counts.agree(repair.plan.expected, trial.counts)
 
   match step {
     :revise => is_author and is_pending
-    :record_trial => not is_author and is_pending and not is_approved
+    :record_trial => not is_own and is_pending and not is_approved
     :approve =>
-      is_lead and not is_author and is_pending and is_confirmed and not is_approved and not is_held
+      is_lead and not is_own and is_pending and is_confirmed and not is_approved and not is_held
     :take_back_approval => is_lead and is_pending and is_approved
     :start_run => is_author and is_pending and is_approved and not is_held
     :call_off_run | :record_run => (is_author or is_lead) and is_open and repair.start is not none
     :explain => (is_author or is_lead) and any table: TableName { repair.is_open_on(table) }
-    :decide => is_lead and not is_author and any table: TableName {
+    :decide => is_lead and not is_own and any table: TableName {
       repair.waiting_on(table) is some(offer) and offer.by != user_id
     }
     :correct => any table: TableName { repair.awaits(table) is some(:correction) }
     :withdraw => (is_author or is_lead) and is_pending
     :comment => true
   }
+}
+
+pub spec fn is_own_repair(user_id: Str, repair: Repair) -> Bool {
+  user_id == repair.author_id or repair.first_author_id == user_id or repair.editor_ids.has(user_id)
 }
 
 // In both tables, the first row that matches wins.

@@ -59,6 +59,22 @@ pub data Repair {
   run: Run? = none,
   withdrawal: Stamp? = none,
   corrects: Int? = none,  // the original's number, if this is a correction
+  first_author_id: Text? = none,  // none until it's handed over
+
+  // Who saved its later versions. Before there were handovers, only its first author could.
+  editor_ids: Set<Text> = Set(),
+}
+
+pub fn Repair.written_up_by(self) -> Text { @first_author_id else @author_id }
+
+// Whether they wrote any version of its script and counts.
+pub fn Repair.was_written_by(self, user_id: Str) -> Bool {
+  user_id == @written_up_by() or @editor_ids.has(user_id)
+}
+
+// Nobody vouches for their own repair, and handing it on doesn't make its writer a second person.
+pub fn Repair.is_own(self, user_id: Str) -> Bool {
+  user_id == @author_id or @was_written_by(user_id)
 }
 
 pub fn Repair.stage(self) -> Stage {
@@ -73,7 +89,7 @@ pub fn Repair.stage(self) -> Stage {
   if @start is not none { return :running }
   if @approval is not none { return :approved }
   trial = @trial else return :needs_trial
-  if trial.by == @author_id { return :needs_trial }
+  if @is_own(trial.by) { return :needs_trial }
   if counts.agree(@plan.expected, trial.counts) { :needs_approval } else { :trial_differs }
 }
 

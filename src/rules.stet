@@ -8,6 +8,23 @@ fn is_written_by(user_id: Str, was: Repair?, now: Repair) -> Bool {
   now.author_id == earlier.author_id and (is_same or now.author_id == user_id)
 }
 
+// The rules that ask for a second person go by this record.
+fn remembers_writers(user_id: Str, was: Repair?, now: Repair) -> Bool {
+  earlier = was else return now.first_author_id is none and now.editor_ids.is_empty()
+  is_edited = now.plan != earlier.plan
+  (now.first_author_id else now.author_id) == (earlier.first_author_id else earlier.author_id)
+    and earlier.editor_ids.all(id => now.editor_ids.has(id))
+    and now.editor_ids.all(id => earlier.editor_ids.has(id) or (is_edited and id == user_id))
+    and (not is_edited or now.editor_ids.has(user_id))
+}
+
+// Someone who isn't its author, and wrote no version of it.
+fn is_colleague(user_id: Str, repair: Repair) -> Bool {
+  user_id != repair.author_id
+    and repair.first_author_id != user_id
+    and not repair.editor_ids.has(user_id)
+}
+
 // A hold goes by the listed tables. A repair that was saved when fewer forms of script were known
 // can still take its other steps.
 fn lists_its_tables(was: Repair?, now: Repair) -> Bool {
@@ -20,13 +37,13 @@ fn lists_its_tables(was: Repair?, now: Repair) -> Bool {
 
 fn is_tried_by_colleague(user_id: Str, was: Repair?, now: Repair) -> Bool {
   trial = now.trial else return true
-  was?.trial == trial or (trial.by == user_id and user_id != now.author_id)
+  was?.trial == trial or (trial.by == user_id and is_colleague(user_id, now))
 }
 
 fn is_approved_by_lead(user_id: Str, rank: Int, was: Repair?, now: Repair) -> Bool {
   approval = now.approval else return true
   was?.approval == approval
-    or (approval.by == user_id and rank >= Role.lead.rank() and user_id != now.author_id)
+    or (approval.by == user_id and rank >= Role.lead.rank() and is_colleague(user_id, now))
 }
 
 // `known` is none for someone who has never opened the repair.
@@ -132,7 +149,7 @@ fn is_decided_by_second_lead(user_id: Str, rank: Int, was: Repair, now: Repair) 
 }
 
 fn is_second_lead(user_id: Str, rank: Int, repair: Repair, offer: Offer) -> Bool {
-  rank >= Role.lead.rank() and user_id != repair.author_id and user_id != offer.by
+  rank >= Role.lead.rank() and is_colleague(user_id, repair) and user_id != offer.by
 }
 
 fn is_acceptance_of(offer: Offer, explanation: Explanation) -> Bool {
@@ -242,7 +259,7 @@ fn is_author_or_lead(user_id: Str, rank: Int, repair: Repair) -> Bool {
 fn approval_is_backed(repair: Repair) -> Bool {
   if repair.approval is none { return true }
   trial = repair.trial else return false
-  trial.by != repair.author_id and are_expected(repair.plan, trial.counts)
+  is_colleague(trial.by, repair) and are_expected(repair.plan, trial.counts)
 }
 
 fn are_expected(plan: Plan, counts: Counts) -> Bool {
@@ -253,7 +270,9 @@ fn are_expected(plan: Plan, counts: Counts) -> Bool {
 // This is the harm that the other rules are there to prevent, whatever the order of the steps.
 fn has_second_person(repair: Repair) -> Bool {
   approval = repair.approval else return repair.start is none and repair.run is none
-  approval.by != repair.author_id and repair.trial is some(trial) and trial.by != repair.author_id
+  is_colleague(approval.by, repair)
+    and repair.trial is some(trial)
+    and is_colleague(trial.by, repair)
 }
 
 // And this is the harm that the rules on explanations and corrections are there to prevent: that a
@@ -280,7 +299,7 @@ spec fn State.eases_hold_fairly(
     and explanation_of(now, table)?.acceptance?.by == user_id
     and rank >= Role.lead.rank()
     and user_id != offer.by
-    and user_id != was.author_id
+    and is_colleague(user_id, was)
   is_put_right = awaits_correction(was, table)
     and corrector_of(now, table) is some(by)
     and @repairs.row(by) is some(correction)

@@ -106,6 +106,13 @@ pub State is saved_state.Stored {
     kept_authors = tx.keeps_rule("only its author writes or edits a repair", by_author)
     proved require kept_authors
 
+    is_remembered = repairs.all_changes(before.repairs, (_, was, now) => {
+      remembers_writers(tx.user_id, was, now else return true)
+    })
+
+    kept_writers = tx.keeps_rule("a repair remembers just who wrote its versions", is_remembered)
+    proved require kept_writers
+
     is_listed = repairs.all_changes(before.repairs, (_, was, now) => {
       lists_its_tables(was, now else return true)
     })

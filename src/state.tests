@@ -188,23 +188,65 @@ test "only its author writes or edits a repair" {
   expect saving(each("ann", "bo"), [written()], Repair { ..written(), author_id: "bo" }) == rule
 }
 
+test "a repair remembers just who wrote its versions" {
+  rule = "a repair remembers just who wrote its versions"
+  expect saving("ann", [written()], edited()) is none
+  expect saving("ann", [written()], Repair { ..edited(), editor_ids: Set() }) == rule
+  expect saving("ann", [edited()], Repair { ..edited(), editor_ids: Set() }) == rule
+  expect saving("ann", [written()], Repair { ..written(), editor_ids: ids(["ann"]) }) == rule
+  expect saving("ann", [written()], Repair { ..edited(), editor_ids: ids(["ann", "bo"]) }) == rule
+
+  inherited = Repair { ..written(), first_author_id: "bo" }
+  expect saving("ann", [], each(inherited, Repair { ..written(), editor_ids: ids(["bo"]) })) == rule
+  expect saving("ann", [written()], inherited) == rule
+  expect saving("ann", [inherited], written()) == rule
+}
+
+fn ids(people: List<Text>) -> Set<Text> { Set.of(people) }
+
+// Ann has it now, but Lena wrote it up, or else saved a later version.
+fn written_by_lena(repair: Repair, is_first: Bool) -> Repair {
+  if is_first { return Repair { ..repair, first_author_id: "lena" } }
+  Repair { ..repair, editor_ids: ids(["lena"]) }
+}
+
+test "nobody vouches for a repair that they wrote, though it's no longer theirs" {
+  is_first = each(true, false)
+  steps: List<(Repair, Repair, Text)> = [
+    (written(), tried(by: "lena"), "a trial is entered by someone other than the author"),
+    (tried(), approved(), "only a lead approves, and never their own repair"),
+    (offered(), explained(), "a lead who wrote neither decides on an explanation"),
+    (offered(), ran(rows: 4), "a lead who wrote neither decides on an explanation"),
+  ]
+
+  for (was, now, rule) in steps {
+    expect saving("lena", [written_by_lena(was, is_first)], written_by_lena(now, is_first)) == rule
+  }
+
+  own_trial = written_by_lena(tried(by: "lena"), is_first)
+  vouched = Repair { ..own_trial, approval: approved(by: "agata").approval }
+  expect saving("agata", [own_trial], vouched)
+    == "an approved repair has a colleague's trial that matches"
+  expect not has_second_person(vouched)
+  expect not has_second_person(written_by_lena(approved(), is_first))
+}
+
 test "a write-up lists the tables found in its script" {
   rule = "a write-up lists the tables found in its script"
   script: Script = "DELETE FROM stock; DELETE FROM prices"
   partial = Repair { ..written(), plan: Plan { ..written().plan, script } }
   expect saving("ann", [], partial) == rule
   expect saving("ann", [partial], Repair { ..partial, title: "Another" }) == rule
-  expect saving("ann", [written()], Repair { ..partial, plan: Plan { ..partial.plan, version: 2 } })
-    == rule
+  expect saving("ann", [written()], with_plan(partial, Plan { ..partial.plan, version: 2 })) == rule
 
   relisted = Plan { ..written().plan, version: 2, expected: counts_of([("prices", 3)]) }
-  expect saving("ann", [written()], Repair { ..written(), plan: relisted }) == rule
+  expect saving("ann", [written()], with_plan(written(), relisted)) == rule
 
   // One that's already saved can be tried, withdrawn or mended.
   mended = Plan { version: 2, script, expected: counts_of([("stock", 3), ("prices", 0)]) }
   expect saving("bo", [partial], Repair { ..partial, trial: tried().trial }) is none
   expect saving("ann", [partial], withdrawn(partial, "ann")) is none
-  expect saving("ann", [partial], Repair { ..partial, plan: mended }) is none
+  expect saving("ann", [partial], with_plan(partial, mended)) is none
 }
 
 test "a trial is entered by someone other than the author" {
@@ -248,10 +290,10 @@ test "an edit cancels the trial and the approval" {
     Plan { ..old_plan, expected: counts_of([("stock", 3), ("audit", 0)]) }
   }
 
-  expect saving("ann", [tried()], Repair { ..written(), plan }) is none
-  expect saving("ann", [tried()], Repair { ..tried(), plan }) == rule
-  expect saving("ann", [approved()], Repair { ..approved(), plan, trial: none }) == rule
-  expect saving("ann", [tried()], Repair { ..written(), plan: Plan { ..plan, version: 1 } }) == rule
+  expect saving("ann", [tried()], with_plan(written(), plan)) is none
+  expect saving("ann", [tried()], with_plan(tried(), plan)) == rule
+  expect saving("ann", [approved()], with_plan(Repair { ..approved(), trial: none }, plan)) == rule
+  expect saving("ann", [tried()], with_plan(written(), Plan { ..plan, version: 1 })) == rule
 }
 
 test "no repair is approved or started while its table is held" {
@@ -366,7 +408,7 @@ test "a repair is run only as it was approved" {
   expect saving("bo", [approved()], started(by: each("ann", "bo"))) == rule
 
   plan = Plan { ..written().plan, version: 2, script: "SELECT 1" }
-  expect saving("ann", [started()], Repair { ..written(), plan }) == rule
+  expect saving("ann", [started()], with_plan(written(), plan)) == rule
   expect saving("lena", [ran()], Repair { ..ran(), approval: none }) == rule
 }
 
@@ -423,7 +465,11 @@ test "the author or a lead withdraws a repair, before its run and for good" {
 
 // The repair after an edit of its script, with no trial or approval.
 fn edited() -> Repair {
-  Repair { ..written(), plan: Plan { ..written().plan, version: 2, script: "SELECT 1" } }
+  with_plan(written(), Plan { ..written().plan, version: 2, script: "SELECT 1" })
+}
+
+fn with_plan(repair: Repair, plan: Plan) -> Repair {
+  Repair { ..repair, plan, editor_ids: ids(["ann"]) }
 }
 
 test "only a lead or an edit ends an approval" {
@@ -567,7 +613,7 @@ test "an entry's details are those that were saved" {
     expect telling(user_id, [was], now, [event]) == entry_is_true
   }
 
-  expect saving("ann", [], edited()) == entry_is_true
+  expect saving("ann", [], Repair { ..written(), plan: edited().plan }) == entry_is_true
   expect telling("ann", [], written(), [:planned(edited().plan)]) == entry_is_true
 }
 

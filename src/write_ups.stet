@@ -70,6 +70,7 @@ export mutation revise(edit db: State, edit tx: Tx, number: Int, change: Edit<Wr
 
   if plan.script != repair.plan.script or plan.expected != repair.plan.expected {
     repair.plan = Plan { ..plan, version: repair.plan.version + 1 }
+    repair.editor_ids.add(tx.user_id)
     repair.trial = none
     repair.approval = none
     db.save(tx, number, repair, :planned(repair.plan))
