@@ -116,6 +116,12 @@ pub spec fn State.permits_decision(self, tx: Tx, seen: Seen<Revision>, table: Ta
     and offer.by != tx.user_id
 }
 
+pub spec fn State.permits_handover(self, tx: Tx, seen: Seen<Revision>, to: Str) -> Bool {
+  @permits_as_seen(tx, seen, :hand_over)
+    and @repairs.row(seen.value.number) is some(repair)
+    and permissions.may_receive(tx.members.get(to), repair)
+}
+
 // Returns the repair if the caller may take this step now. Otherwise the page shows why they can't.
 pub fn State.repair_for(self, tx: Tx, number: Int, step: Step) -> Repair {
   repair = @repairs.get(number) else fail calls.not_found("There's no repair #{number}.")
@@ -138,6 +144,16 @@ pub fn State.repair_to_decide(self, tx: Tx, seen: Seen<Revision>, table: TableNa
   repair = @repair_as_seen(tx, seen, :decide)
   if not permissions.is_theirs_to_decide(tx.user_id, repair, table) {
     fail calls.forbidden("No explanation of {table} by someone else is waiting.")
+  }
+
+  repair
+}
+
+// The same for handing it to this account.
+pub fn State.repair_to_hand_over(self, tx: Tx, seen: Seen<Revision>, to: Str) -> Repair {
+  repair = @repair_as_seen(tx, seen, :hand_over)
+  if permissions.refusal_to_receive(tx.members.get(to), repair) is some(reason) {
+    fail calls.invalid(reason, field: "to")
   }
 
   repair

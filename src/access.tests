@@ -14,6 +14,7 @@ test "each route keeps users apart" with scenarios {
     :shared("/_calls/approvals/*"),
     :shared("/_calls/comments/*"),
     :shared("/_calls/desk/*"),
+    :shared("/_calls/handovers/*"),
     :shared("/_calls/history/*"),
     :shared("/_calls/known_versions/*"),
     :shared("/_calls/repair_log/*"),

@@ -19,5 +19,6 @@ pub type Event =
   | accepted(TableName, Finding)
   | sent_back(TableName, Prose)
   | corrected(tables: List<TableName>, correction: Int)
+  | handed_over(from: Text, to: Text, reason: Prose)  // Those are the two authors' ids.
 
 pub data Entry { by: Text, at: Moment, event: Event }

@@ -17,6 +17,7 @@ pub type Kind =
   | stopped
   | offered
   | explained
+  | handed_over
   | commented
 
 // `deed` follows the person's name. `new_version` is there if the script or its counts changed.
@@ -32,15 +33,15 @@ pub data Happening {
 
 // Oldest first.
 export query list(user: User, db: State, number: Int) -> List<Happening> {
-  db.history_of(user, number).map(entry => described(entry, account.name_of(db, entry.by)))
+  db.history_of(user, number).map(entry => described(db, entry))
 }
 
-fn described(entry: Entry, name: Str) -> Happening {
+fn described(db: State, entry: Entry) -> Happening {
   var happening = Happening {
-    name,
+    name: account.name_of(db, entry.by),
     at: entry.at,
     kind: kind_of(entry.event),
-    deed: deed_of(entry.event),
+    deed: deed_of(db, entry.event),
   }
 
   match entry.event {
@@ -60,6 +61,7 @@ fn described(entry: Entry, name: Str) -> Happening {
     :approved(_) | :started | :corrected(_, _) => {}
     :approval_taken_back(reason)
       | :called_off(reason)
+      | :handed_over(_, _, reason)
       | :withdrawn(reason)
       | :sent_back(_, reason) => happening.remark = reason
   }
@@ -78,11 +80,12 @@ fn kind_of(event: Event) -> Kind {
     :approval_taken_back(_) | :called_off(_) | :withdrawn(_) | :sent_back(_, _) => :stopped
     :offered(_, _, _) => :offered
     :explained(_, _) | :corrected(_, _) => :explained
+    :handed_over(_, _, _) => :handed_over
     :commented(_) => :commented
   }
 }
 
-fn deed_of(event: Event) -> Text {
+fn deed_of(db: State, event: Event) -> Text {
   match event {
     :planned(plan) if plan.version == 1 => "wrote it up"
     :planned(plan) => "saved version {plan.version}"
@@ -100,6 +103,8 @@ fn deed_of(event: Event) -> Text {
     :sent_back(table, _) => "sent back the explanation for {table}"
     :corrected(tables, correction) =>
       "closed the mismatch in {tables.join(", ")}, by correction #{correction}"
+    :handed_over(from, to, _) =>
+      "handed it over from {account.name_of(db, from)} to {account.name_of(db, to)}"
     :withdrawn(_) => "withdrew it"
     :commented(_) => "commented"
   }

@@ -36,6 +36,7 @@ fn is_true_of(entry: Entry, was: Repair?, now: Repair) -> Bool {
       and tables.all(
         table => corrector_of(earlier, table) is none and corrector_of(now, table) == correction
       )
+    :handed_over(from, to, _) => from == earlier.author_id and to == now.author_id and from != to
     :withdrawn(_) => earlier.withdrawal is none and now.withdrawal is not none
     :commented(_) => true
   }
@@ -53,6 +54,7 @@ fn tells_all(events: Added, was: Repair?, now: Repair) -> Bool {
     and (earlier.start is none or now.start is not none or events.any(it => it is :called_off(_)))
     and (earlier.run is not none or now.run is none or events.any(it => it is :ran(_, _)))
     and (not is_new(earlier.withdrawal, now.withdrawal) or events.any(it => it is :withdrawn(_)))
+    and (now.author_id == earlier.author_id or events.any(it => it is :handed_over(_, _, _)))
     and tells_of_explanations(events, earlier, now)
     and (now.run?.corrected_by else Map()).all((table, _) => {
       corrector_of(earlier, table) is not none

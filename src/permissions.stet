@@ -1,5 +1,6 @@
 // Who may take each step of a repair, and when. The page asks this too, so it offers just what the
 // server would allow.
+import server/members { Member }
 import ../share/counts { TableName }
 import ../share/stages { Stage }
 import ./repair { Hold, Repair }
@@ -16,6 +17,7 @@ pub type Step =
   | explain
   | decide   // Accept an explanation, or send it back.
   | correct  // Write up a correction of it.
+  | hand_over
   | withdraw
   | comment
 
@@ -75,6 +77,29 @@ pub fn is_theirs_to_decide(user_id: Str, repair: Repair, table: TableName) -> Bo
   repair.waiting_on(table) is some(offer) and offer.by != user_id
 }
 
+// Returns why the repair can't be handed to this account, or none if it can.
+pub fn refusal_to_receive(member: Member?, repair: Repair) -> Text? {
+  claim (result is none) == may_receive(member, repair)
+
+  absent = "Pick someone who has joined and isn't disabled."
+  person = member else return absent
+  if person.invited or person.disabled { return absent }
+  if person.id == repair.author_id { return "They already have this repair." }
+
+  // The approval would stand, and the repair would then run on its author's own word.
+  approval = try repair.approval
+  advice = "so it can't be theirs. Pick someone else, or take back the approval."
+  if approval.by == person.id { return "They approved it, {advice}" }
+  if repair.trial?.by == person.id { return "They tried it, {advice}" }
+  none
+}
+
+pub spec fn may_receive(member: Member?, repair: Repair) -> Bool {
+  member is some(it)
+    and not (it.invited or it.disabled or it.id == repair.author_id)
+    and (repair.approval is none or (repair.approval?.by != it.id and repair.trial?.by != it.id))
+}
+
 // NOTES.md's table and rules, in terms of what's saved and not of a repair's stage.
 pub spec fn is_allowed(user_id: Str, rank: Int, repair: Repair, is_held: Bool, step: Step) -> Bool {
   (is_author, is_lead) = (user_id == repair.author_id, rank >= Role.lead.rank())
@@ -99,6 +124,7 @@ pub spec fn is_allowed(user_id: Str, rank: Int, repair: Repair, is_held: Bool, s
       repair.waiting_on(table) is some(offer) and offer.by != user_id
     }
     :correct => any table: TableName { repair.awaits(table) is some(:correction) }
+    :hand_over => is_lead and is_pending
     :withdraw => (is_author or is_lead) and is_pending
     :comment => true
   }
@@ -115,6 +141,7 @@ table wrong_person(step: Step, is_author: Bool, is_lead: Bool) -> Str? {
   :approve                     | _     | false => "Only a lead can approve a repair."
   :approve                     | true  | _     => "Another lead has to approve your own repair."
   :take_back_approval          | _     | false => "Only a lead can take back an approval."
+  :hand_over                   | _     | false => "Only a lead can hand a repair over."
   :start_run                   | false | _     => "Only its author can start a repair's run."
   :call_off_run or :record_run | false | false => "Only its author or a lead can do that."
   :explain or :withdraw        | false | false => "Only its author or a lead can do that."

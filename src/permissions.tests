@@ -10,8 +10,9 @@ import ./approvals
 import ./comments
 import ./count_lines { CountLine }
 import ./desk
+import ./handovers
 import ./main { play }
-import ./people { invited }
+import ./people { id_of, invited }
 import ./repair { Title }
 import ./repairs
 import ./runs
@@ -36,6 +37,7 @@ data Move {
   person: Person,
   step: Step,
   table: Table,  // the one to explain, to decide on or to edit
+  to: Person,    // the one to hand it to
   finding: Finding,
   sends_back: Bool,
   rewrite: Rewrite,
@@ -46,6 +48,7 @@ data Move {
 
 data Model {
   author: Person,
+  writers: List<Person>,  // of each version
   expected: Tally,
   wording: Int = 0,
   script: Int = 0,
@@ -82,7 +85,21 @@ fn Model.outcome(self) -> Stage {
   if @corrected_by.is_empty() { :explained } else { :corrected }
 }
 
-fn Model.is_confirmed(self) -> Bool { @trial is some((_, got)) and @differing(got).is_empty() }
+fn Model.is_own(self, person: Person) -> Bool { person == @author or @writers.has(person) }
+
+fn Model.is_confirmed(self) -> Bool {
+  @trial is some((by, got)) and not @is_own(by) and @differing(got).is_empty()
+}
+
+fn Model.may_go_to(self, person: Person) -> Bool {
+  has_vouched = @approver == person or (@trial is some((by, _)) and by == person)
+  person != @author and not (@approver is not none and has_vouched)
+}
+
+// The first of these people whose own repair it isn't, if there is one.
+fn Model.outsider(self, people: [Person]) -> Person {
+  people.first_where(person => not @is_own(person)) else people[0]
+}
 
 fn Model.entered(self, slips: [Few?]) -> Tally {
   var got = copy @expected
@@ -106,6 +123,7 @@ fn Model.apply(edit self, move: Move) {
       (_, finding) = @waiting.swap_remove(move.table) else panic("it was waiting")
       if not move.sends_back { @findings[move.table] = finding }
     }
+    :hand_over => @author = move.to
     :withdraw => @is_withdrawn = true
     :correct => return
     :comment => {}
@@ -126,6 +144,7 @@ fn Model.rewrite(edit self, move: Move) -> Bool {
 
   if @script != was.script or @expected != was.expected {
     self = Model { ..self, version: @version + 1, trial: none, approver: none }
+    @writers.push(move.person)
   }
 
   self != was
@@ -133,7 +152,12 @@ fn Model.rewrite(edit self, move: Move) -> Bool {
 
 fn correction(move: Move) -> Model {
   listed: List<(Table, Rows)> = [(:stock, 1), (move.table, move.slips[0] else 1)]
-  Model { author: move.person, expected: Map.of(listed, pair => pair), corrects: move.repair }
+  Model {
+    author: move.person,
+    writers: [move.person],
+    expected: Map.of(listed, pair => pair),
+    corrects: move.repair,
+  }
 }
 
 fn Model.write_up(self) -> WriteUp {
@@ -159,23 +183,23 @@ fn Model.next_move(self, like: Move) -> Move {
   if @held().first() is some(table) {
     (writer, _) = @waiting.get(table)
       else return Move { ..move, person: @author, step: :explain, table }
-    lead: Person = if @author is :lena or writer is :lena { :agata } else { :lena }
+    lead = @outsider([Person.lena, :agata, :lars].filter(person => person != writer))
     return Move { ..move, person: lead, step: :decide, table, sends_back: false }
   }
 
   if @is_started { return Move { ..move, person: @author, step: :record_run } }
   if @approver is not none { return Move { ..move, person: @author, step: :start_run } }
   if @is_confirmed() {
-    return Move { ..move, person: if @author is :lena { :agata } else { :lena }, step: :approve }
+    return Move { ..move, person: @outsider([:lena, :agata, :lars]), step: :approve }
   }
 
-  colleague: Person = if @author is :ann { :bo } else { :ann }
+  colleague = @outsider(Person.all)
   Move { ..move, person: colleague, step: :record_trial, slips: [none; 3] }
 }
 
 type World {
   clients: List<TestClient>,
-  lars_id: Text,
+  ids: List<Text>,
   is_lars_lead: Bool = true,
   models: List<Model> = [],
 
@@ -197,9 +221,9 @@ fn World.allows(self, it: Model, person: Person, step: Step) -> Bool {
   is_held = it.expected.keys().any(table => @stops(it, table))
   match step {
     :revise => is_author and is_pending
-    :record_trial => not is_author and is_pending and not is_approved
+    :record_trial => not it.is_own(person) and is_pending and not is_approved
     :approve => is_lead
-      and not is_author
+      and not it.is_own(person)
       and is_pending
       and not is_approved
       and it.is_confirmed()
@@ -208,8 +232,9 @@ fn World.allows(self, it: Model, person: Person, step: Step) -> Bool {
     :start_run => is_author and is_pending and is_approved and not is_held
     :call_off_run | :record_run => (is_author or is_lead) and it.is_started and it.run is none
     :explain => (is_author or is_lead) and not it.held().is_empty()
-    :decide => is_lead and not is_author and it.waiting.any((_, offer) => offer.0 != person)
+    :decide => is_lead and not it.is_own(person) and it.waiting.any((_, offer) => offer.0 != person)
     :correct => Table.all.any(table => it.awaits_correction(table))
+    :hand_over => is_lead and is_pending
     :withdraw => (is_author or is_lead) and is_pending
     :comment => true
   }
@@ -229,11 +254,13 @@ fn World.refusal(self, move: Move, seen: Model) -> Text? {
   }
 
   if not is_current { return "changed_elsewhere" }
+  if move.step is :hand_over and not it.may_go_to(move.to) { return "invalid" }
   is_anothers = it.waiting.get(move.table) is some((writer, _)) and writer != move.person
   if move.step is :decide and not is_anothers { "forbidden" } else { none }
 }
 
-fn send(member: TestClient, move: Move, shown: repairs.Detail, model: Model) {
+fn World.send(self, move: Move, shown: repairs.Detail, model: Model) {
+  member = @clients[Int(move.person)]
   (number, seen, lines) =
     (shown.number, Seen.of(shown.revision), lines_of(model.entered(move.slips)))
   table = TableName(move.table.name)
@@ -255,6 +282,7 @@ fn send(member: TestClient, move: Move, shown: repairs.Detail, model: Model) {
     :decide if move.sends_back => member.send(Server.runs.send_back(seen, table, "Why"))
     :decide => member.send(Server.runs.accept(seen, table))
     :correct => _ = member.send(Server.write_ups.correct(number, correction(move).write_up()))
+    :hand_over => member.send(Server.handovers.hand_over(seen, @ids[Int(move.to)], "Why"))
     :withdraw => member.send(Server.write_ups.withdraw(seen, "Why"))
     :comment => member.send(Server.comments.add(number, "Hello"))
   }
@@ -265,6 +293,8 @@ fn World.look(edit self, person: Person, at: Pick) {
   (shown, it) = (@clients[Int(person)].send(Server.repairs.one(at + 1)), copy @models[at])
   expect shown.allowed == Step.all.filter(step => @allows(it, person, step))
   expect (shown.title, shown.script) == ("Wording {it.wording}", "SELECT {it.script}")
+  expect shown.author.lower_ascii() == it.author.name
+  expect shown.written_up.name.lower_ascii() == it.writers[0].name
   expect shown.version == it.version and shown.expected == counts_of(it.expected)
   expect shown.trial.map(trial => (trial.by.name.lower_ascii(), copy trial.counts))
     == it.trial.map(((by, got)) => (Text(by.name), counts_of(got)))
@@ -335,7 +365,7 @@ fn World.take(edit self, move: Move) {
   if not move.is_stale { @look(move.person, move.repair) }
   (shown, seen) = copy @screens[(move.person, move.repair)]
   var refused: Text? = none
-  _ = send(@clients[Int(move.person)], move, shown, seen) catch e {
+  _ = @send(move, shown, seen) catch e {
     refused = if e.code == "changed_elsewhere" { e.code } else { e.kind.name }
   }
 
@@ -357,7 +387,7 @@ fn World.play(edit self, drawn: Move) {
   if move.swaps_role {
     @is_lars_lead = not @is_lars_lead
     role: Role = if @is_lars_lead { :lead } else { :developer }
-    @clients[Int(Person.agata)].send(Server.people.set_role(@lars_id, role))
+    @clients[Int(Person.agata)].send(Server.people.set_role(@ids[Int(Person.lars)], role))
   }
 
   if not @screens.has((move.person, move.repair)) { @look(move.person, move.repair) }
@@ -367,17 +397,16 @@ fn World.play(edit self, drawn: Move) {
 
 // The repairs overlap in different ways, and one lists a table with 0 rows.
 fn new_world() -> World {
-  (lars, lars_id) = invited("lars", :lead)
-  var world = World {
-    clients: [
-      invited("ann").0,
-      invited("bo").0,
-      invited("lena", :lead).0,
-      lars,
-      signed_in("admin"),
-    ],
-    lars_id,
-  }
+  admin = signed_in("admin")
+  team = [
+    invited("ann"),
+    invited("bo"),
+    invited("lena", :lead),
+    invited("lars", :lead),
+    (copy admin, id_of(admin, "admin")),
+  ]
+
+  var world = World { clients: team.map(it => copy it.0), ids: team.map(it => copy it.1) }
 
   listings: List<(Person, List<(Table, Rows)>)> = [
     (:ann, [(:stock, 1), (:batches, 2), (:prices, 1)]),
@@ -387,7 +416,7 @@ fn new_world() -> World {
   ]
 
   for (author, listed) in listings {
-    model = Model { author, expected: Map.of(listed, pair => pair) }
+    model = Model { author, writers: [author], expected: Map.of(listed, pair => pair) }
     _ = world.clients[Int(author)].send(Server.write_ups.add(model.write_up()))
     world.models.push(model)
   }
@@ -450,5 +479,28 @@ test "the server closes a chain of corrections as the model does" (moves: [Move;
     }
 
     for at in 0..world.models.size { world.look(world.models[at].author, Pick(at)) }
+  })
+}
+
+// Random steps would seldom edit a repair between two handovers, so here Lena hands one on before
+// each step, and its new author may edit it.
+test "repairs change hands as they do in the model" (moves: [Move; 8]) with scenarios {
+  set_time_limit(3m)
+  play(() => {
+    var world = new_world()
+    for drawn in moves {
+      move = Move { ..drawn, repair: Pick(drawn.repair % 3) }
+      world.take(Move { ..move, person: :lena, step: :hand_over, is_stale: false })
+      if move.sends_back {
+        author = world.models[move.repair].author
+        world.take(Move { ..move, person: author, step: :revise, is_stale: false })
+      }
+
+      world.play(move)
+    }
+
+    for at in 0..3 {
+      for person in Person.all { world.look(person, Pick(at)) }
+    }
   })
 }

@@ -38,7 +38,8 @@ pub data Detail {
   number: Int,
   title: Text,
   reason: Text,
-  author: Signature,
+  author: Text,
+  written_up: Signature,
   version: Int,
   known_version: Int?,  // none until the reader's first opening has been saved
   script: Text,
@@ -64,7 +65,8 @@ export query one(user: User, db: State, number: Int) -> Detail {
     number,
     title: repair.title,
     reason: repair.reason,
-    author: signature(db, repair.author_id, repair.written_at),
+    author: account.name_of(db, repair.author_id),
+    written_up: signature(db, repair.written_up_by(), repair.written_at),
     version: repair.plan.version,
     known_version: db.known_version(user, number, repair),
     script: repair.plan.script,

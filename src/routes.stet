@@ -7,6 +7,7 @@ import ./approvals
 import ./comments
 import ./desk
 import ./downloads
+import ./handovers
 import ./history
 import ./known_versions
 import ./people
@@ -33,6 +34,7 @@ pub fn add(edit router: backend.Router) {
   comments.add_routes(edit router)
   desk.add_routes(edit router)
   downloads.add_routes(edit router)
+  handovers.add_routes(edit router)
   history.add_routes(edit router)
   known_versions.add_routes(edit router)
   people.add_routes(edit router)

@@ -5,7 +5,17 @@ part of state
 fn is_written_by(user_id: Str, was: Repair?, now: Repair) -> Bool {
   earlier = was else return now.author_id == user_id
   is_same = earlier.title == now.title and earlier.reason == now.reason and earlier.plan == now.plan
-  now.author_id == earlier.author_id and (is_same or now.author_id == user_id)
+  is_same or (earlier.author_id == user_id and now.author_id == user_id)
+}
+
+fn is_handed_over_by_lead(rank: Int, was: Repair, now: Repair) -> Bool {
+  if now.author_id == was.author_id { return true }
+  rank >= Role.lead.rank() and was.start is none and was.run is none and was.withdrawal is none
+}
+
+fn handover_keeps_the_rest(was: Repair, now: Repair) -> Bool {
+  now.author_id == was.author_id
+    or now == Repair { ..was, author_id: now.author_id, first_author_id: now.first_author_id }
 }
 
 // The rules that ask for a second person go by this record.

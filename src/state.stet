@@ -106,6 +106,21 @@ pub State is saved_state.Stored {
     kept_authors = tx.keeps_rule("only its author writes or edits a repair", by_author)
     proved require kept_authors
 
+    by_lead_in_time = repairs.all_changes(before.repairs, (_, was, now) => {
+      is_handed_over_by_lead(tx.role, was else return true, now else return true)
+    })
+
+    kept_handovers =
+      tx.keeps_rule("only a lead hands a repair over, before its run starts", by_lead_in_time)
+    proved require kept_handovers
+
+    is_intact = repairs.all_changes(before.repairs, (_, was, now) => {
+      handover_keeps_the_rest(was else return true, now else return true)
+    })
+
+    kept_the_rest = tx.keeps_rule("a handover changes only the author", is_intact)
+    proved require kept_the_rest
+
     is_remembered = repairs.all_changes(before.repairs, (_, was, now) => {
       remembers_writers(tx.user_id, was, now else return true)
     })

@@ -132,6 +132,7 @@ fn saving(user_id: Str, repairs: [Repair], changed: Repair) -> Text? {
 
 fn event_for(earlier: Repair?, now: Repair) -> Event {
   was = earlier else return :planned(now.plan)
+  if now.author_id != was.author_id { return :handed_over(was.author_id, now.author_id, "Why") }
   if now.plan != was.plan { return :planned(now.plan) }
   if now.title != was.title { return :reworded(was.title, was.reason) }
   if now.withdrawal != was.withdrawal { return :withdrawn("Why") }
@@ -185,7 +186,38 @@ test "only its author writes or edits a repair" {
   retitled = Repair { ..written(), title: "Another" }
   expect saving("ann", [], retitled) is none and saving("ann", [written()], retitled) is none
   expect saving("lena", [], retitled) == rule and saving("lena", [written()], retitled) == rule
-  expect saving(each("ann", "bo"), [written()], Repair { ..written(), author_id: "bo" }) == rule
+  expect saving(each("ann", "lena"), [written()], handed(each(retitled, edited()), "lena")) == rule
+}
+
+fn handed(repair: Repair, to: Str) -> Repair {
+  Repair { ..repair, author_id: to, first_author_id: "ann" }
+}
+
+test "only a lead hands a repair over, before its run starts" {
+  rule = "only a lead hands a repair over, before its run starts"
+  for was in [written(), tried(rows: 4), approved()] {
+    expect saving("lena", [was], handed(was, "cy")) is none
+    expect saving("agata", [was], handed(was, "agata")) is none
+  }
+
+  expect saving(each("ann", "bo"), [written()], handed(written(), "bo")) == rule
+  for was in [started(), ran(), Repair { ..ran(), start: none }, withdrawn(written(), "ann")] {
+    expect saving("lena", [was], handed(was, "cy")) == rule
+  }
+}
+
+test "a handover changes only the author" {
+  for now in [written(), tried(), started(), withdrawn(approved(), "lena")] {
+    expect saving("lena", [approved()], handed(now, "cy")) == "a handover changes only the author"
+  }
+}
+
+test "a handover leaves no repair approved on its author's own word" {
+  expect saving("lena", [tried()], handed(tried(), "bo")) is none
+  expect saving("lena", [approved()], handed(approved(), "bo"))
+    == "an approved repair has a colleague's trial that matches"
+  expect saving("lena", [approved()], handed(approved(), "lena"))
+    == "nothing is run on its author's word alone"
 }
 
 test "a repair remembers just who wrote its versions" {
@@ -200,6 +232,7 @@ test "a repair remembers just who wrote its versions" {
   expect saving("ann", [], each(inherited, Repair { ..written(), editor_ids: ids(["bo"]) })) == rule
   expect saving("ann", [written()], inherited) == rule
   expect saving("ann", [inherited], written()) == rule
+  expect saving("lena", [written()], Repair { ..written(), author_id: "bo" }) == rule
 }
 
 fn ids(people: List<Text>) -> Set<Text> { Set.of(people) }
@@ -571,6 +604,7 @@ fn fair_changes() -> List<(Text, Repair, Repair)> {
     ("ann", ran(rows: 4), offered()),
     ("lena", offered(), explained()),
     ("lena", offered(), ran(rows: 4)),
+    ("lena", approved(), handed(approved(), "cy")),
     ("ann", written(), withdrawn(written(), "ann")),
   ]
 }
@@ -607,6 +641,9 @@ test "an entry's details are those that were saved" {
     ("lena", offered(), explained(), :accepted("stock", :needs_correcting)),
     ("lena", offered(), explained(), :accepted("prices", :correct)),
     ("lena", explained(), explained(), :accepted("stock", :correct)),
+    ("lena", written(), handed(written(), "cy"), :handed_over("bo", "cy", "Why")),
+    ("lena", written(), handed(written(), "cy"), :handed_over("ann", "bo", "Why")),
+    ("lena", written(), written(), :handed_over("ann", "ann", "Why")),
   ]
 
   for (user_id, was, now, event) in untrue {

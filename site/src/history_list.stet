@@ -86,6 +86,7 @@ view KindIcon(kind: Kind) {
     :stopped => <Icon name={icons.undo_2}/>
     :offered => <Icon name={icons.message_square_text}/>
     :explained => <Icon name={icons.lock_open}/>
+    :handed_over => <Icon name={icons.arrow_right_left}/>
     :commented => <Icon name={icons.message_square}/>
   }
 }

@@ -25,7 +25,7 @@ pub view MismatchPanel(repair: Detail) {
   } else {
     <h2>"This needs an accepted explanation"</h2>
     <p>
-      "{repair.author.name} or a lead explains each table's count. Until a lead who wrote neither that nor the repair accepts it, no other repair to that table can be approved or started."
+      "{repair.author} or a lead explains each table's count. Until a lead who wrote neither that nor the repair accepts it, no other repair to that table can be approved or started."
     </p>
   }
   for mismatch in repair.mismatches key mismatch.table {

@@ -26,7 +26,7 @@ view RepairScreen(number: Int) at "/repairs/{number}" in Shell {
         <h1>{@repair.title}</h1>
         <p class="row">
           <StageBadge stage={@repair.stage} is_held={not @repair.holds.is_empty()}/>
-          "Repair #{number}, by {@repair.author.name}"
+          "Repair #{number}, by {@repair.author}"
         </p>
       </hgroup>
       if @repair.allowed.has(:revise) {

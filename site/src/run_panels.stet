@@ -25,7 +25,7 @@ pub view StartPanel(repair: Detail) {
     <p>"It keeps its approval, and can be started once the hold is lifted."</p>
   } else {
     <h2>"Waiting for the run"</h2>
-    <p>"{repair.author.name} can now run version {repair.version} on the real database."</p>
+    <p>"{repair.author} can now run version {repair.version} on the real database."</p>
   }
 }
 
@@ -72,7 +72,7 @@ pub view RunningPanel(repair: Detail) {
       on.send={await Server.runs.call_off(@decision.seen, value)}
     />
   } else {
-    <p>"{repair.author.name} is running it on the real database, and will record the counts."</p>
+    <p>"{repair.author} is running it on the real database, and will record the counts."</p>
   }
 }
 

@@ -8,7 +8,7 @@ import ./result_fields { ResultFields }
 pub view TrialPanel(repair: Detail) {
   if repair.stage is :trial_differs {
     <h2>"The trial got other counts"</h2>
-    <p>"It can't be approved until {repair.author.name} edits it, or a new trial agrees."</p>
+    <p>"It can't be approved until {repair.author} edits it, or a new trial agrees."</p>
   } else if repair.allowed.has(:record_trial) {
     <h2>"Try it elsewhere"</h2>
     <p>

@@ -1,0 +1,246 @@
+import csv
+import tasks
+import server/scenarios { TestClient, kill, start }
+import ../share/counts { Rows }
+import ./account { signed_in }
+import ./approvals { approve_by, latest, tried }
+import ./corrections { tried_correction }
+import ./desk { tasks_of }
+import ./explanations { agree_on, expecting, explain_by }
+import ./history
+import ./main { play }
+import ./people { id_of, invited }
+import ./repairs
+import ./runs { record_by, start_by }
+import ./trials { stage, try_out }
+import ./write_ups { edit_script }
+
+data Team { kasia: TestClient, piotr: TestClient, olek: TestClient, marta: TestClient }
+
+// Kasia's #1 expects 12 rows of stock. Piotr has tried it, and Marta, who is a lead, has approved
+// it.
+fn approved_repair() -> Team {
+  team = Team {
+    kasia: invited("Kasia").0,
+    piotr: invited("Piotr").0,
+    olek: invited("Olek").0,
+    marta: invited("Marta", :lead).0,
+  }
+
+  approve_by(team.marta, tried(team.kasia, team.piotr, expecting([("stock", 12)])))
+  team
+}
+
+// Agata's name here is "admin".
+fn id(name: Str) -> Text { id_of(signed_in("admin"), name) }
+
+fn hand(lead: TestClient, number: Int, to: Str, reason: Prose = "Kasia is off sick") {
+  lead.send(Server.handovers.hand_over(latest(lead, number), id(to), reason))
+}
+
+fn author_of(member: TestClient, number: Int) -> Text {
+  member.send(Server.repairs.one(number)).author
+}
+
+fn handovers_of(member: TestClient, number: Int) -> List<Text> {
+  member.send(Server.history.list(number))
+    .filter(it => it.kind is :handed_over)
+    .map(it => "{it.name} {it.deed}: {it.remark}")
+}
+
+test "a repair that's handed over carries on from where it was, with its new author"
+    with scenarios {
+  play(() => {
+    Team { kasia, olek, marta, .. } = approved_repair()
+    was = olek.send(Server.repairs.one(1))
+    hand(marta, 1, "Olek")
+    now = olek.send(Server.repairs.one(1))
+    expect (now.stage, now.version, now.fingerprint) == (:approved, 1, was.fingerprint)
+    expect (now.trial, now.approval) == (was.trial, was.approval)
+    expect now.written_up == was.written_up and now.expected == was.expected
+    expect tasks_of(olek) == [(1, :start_run)] and tasks_of(kasia).is_empty()
+    expect olek.send(Server.desk.show()).yours[0].repair.author == "Olek"
+
+    expect edit_script(kasia, 1, "SELECT 1") fails e and e.kind is :forbidden
+    expect kasia.send(Server.write_ups.withdraw(latest(kasia, 1), "No")) fails e
+      and e.kind is :forbidden
+    expect start_by(kasia, 1) fails e and e.kind is :forbidden
+
+    kill()
+    start([])
+    start_by(olek, 1)
+    record_by(olek, 1, [("stock", 12)])
+    done = olek.send(Server.repairs.one(1))
+    expect (done.stage, done.author, done.written_up.name) == (:done, "Olek", "Kasia")
+    expect csv.rows(olek.get("/downloads/log.csv").body, ';')[1][5..8] == ["Olek", "Piotr", "Marta"]
+    expect handovers_of(olek, 1) == ["Marta handed it over from Kasia to Olek: Kasia is off sick"]
+    expect olek.send(Server.history.list(1))[0].name == "Kasia"
+  })
+}
+
+test "only a lead hands a repair over, and only to someone else who is here" with scenarios {
+  play(() => {
+    Team { kasia, olek, marta, .. } = approved_repair()
+    history = marta.send(Server.history.list(1))
+    for developer in [kasia, olek] {
+      expect hand(developer, 1, "Olek") fails e
+        and e.message == "Only a lead can hand a repair over."
+    }
+
+    expect hand(marta, 1, "Kasia") fails e and e.message == "They already have this repair."
+    signed_in("admin").send(Server.people.invite("Ewa", "Ewa@example.com", :developer))
+    marta.send(Server.people.set_disabled(id("Olek"), true))
+    for absent in [id("Ewa"), id("Olek"), "nobody", ""] {
+      expect marta.send(Server.handovers.hand_over(latest(marta, 1), absent, "Why")) fails e
+        and e.message == "Pick someone who has joined and isn't disabled."
+    }
+
+    expect author_of(marta, 1) == "Kasia" and marta.send(Server.history.list(1)) == history
+  })
+}
+
+test "a repair isn't handed over once it's started, run or withdrawn" with scenarios {
+  play(() => {
+    Team { kasia, olek, marta, .. } = approved_repair()
+    start_by(kasia, 1)
+    expect hand(marta, 1, "Olek") fails e and e.message == "Its run has already started."
+    marta.send(Server.runs.call_off(latest(marta, 1), "It never ran."))
+    hand(marta, 1, "Olek")
+    start_by(olek, 1)
+    record_by(olek, 1, [("stock", 14)])
+    expect explain_by(kasia, 1, "stock", :correct) fails e and e.kind is :forbidden
+    explain_by(olek, 1, "stock", :correct)
+    expect hand(marta, 1, "Kasia") fails e and e.message == "It has already been run."
+
+    second = kasia.send(Server.write_ups.add(expecting([("prices", 5)])))
+    kasia.send(Server.write_ups.withdraw(latest(kasia, second), "Not needed."))
+    expect hand(marta, second, "Olek") fails e and e.message == "It has been withdrawn."
+  })
+}
+
+test "the new author mends a repair whose trial differs" with scenarios {
+  play(() => {
+    Team { kasia, piotr, olek, marta } = approved_repair()
+    _ = kasia.send(Server.write_ups.add(expecting([("prices", 5)])))
+    try_out(piotr, 2, [("prices", 6)])
+    marta.send(Server.people.set_disabled(id("Kasia"), true))
+    hand(marta, 2, "Olek")
+    expect stage(olek, 2) is :trial_differs and tasks_of(olek) == [(2, :revise)]
+
+    recount = calls.Edit.of(expecting([("prices", 5)]), expecting([("prices", 6)]))
+    _ = olek.send(Server.write_ups.revise(2, recount))
+    shown = olek.send(Server.repairs.one(2))
+    expect shown.version == 2 and shown.trial is none
+    try_out(piotr, 2, [("prices", 6)])
+    approve_by(marta, 2)
+    start_by(olek, 2)
+  })
+}
+
+test "a repair is handed on and back, but not from a screen that's out of date" with scenarios {
+  play(() => {
+    (Team { kasia, marta, .. }, agata) = (approved_repair(), signed_in("admin"))
+    taking = Server.handovers.hand_over(latest(agata, 1), id("admin"), "I'll do it")
+    hand(marta, 1, "Olek")
+    expect agata.send(taking) fails e and e.code == "changed_elsewhere"
+    hand(agata, 1, "admin", reason: "I'll do it")
+    expect tasks_of(agata) == [(1, :start_run)]
+    hand(agata, 1, "Kasia", reason: "She's back")
+    start_by(kasia, 1)
+    expect handovers_of(kasia, 1) == [
+      "Marta handed it over from Kasia to Olek: Kasia is off sick",
+      "Agata handed it over from Olek to Agata: I'll do it",
+      "Agata handed it over from Agata to Kasia: She's back",
+    ]
+  })
+}
+
+test "a handover keeps a repair's hold, and a correction's link" with scenarios {
+  play(() => {
+    Team { kasia, piotr, olek, marta } = approved_repair()
+    approve_by(marta, tried(piotr, kasia, expecting([("stock", 37)])))
+    start_by(piotr, 2)
+    record_by(piotr, 2, [("stock", 40)])
+    agree_on(piotr, marta, 2, "stock", :needs_correcting)
+    approve_by(marta, tried_correction(kasia, piotr, 2, [("stock", 3)]))
+
+    for number in [1, 3] { hand(marta, number, "Olek") }
+    expect start_by(olek, 1) fails e
+      and e.message == "stock is on hold, and awaits a correction of repair #2."
+    start_by(olek, 3)
+    record_by(olek, 3, [("stock", 3)])
+    original = olek.send(Server.repairs.one(2))
+    expect original.stage is :corrected and original.mismatches[0].corrected_by == 3
+    start_by(olek, 1)
+  })
+}
+
+test "an approved repair doesn't go to whoever tried or approved it" with scenarios {
+  play(() => {
+    marta = approved_repair().marta
+    (name, deed) = each(("Piotr", "tried"), ("Marta", "approved"))
+    expect hand(marta, 1, name) fails e
+      and e.message
+        == "They {deed} it, so it can't be theirs. Pick someone else, or take back the approval."
+    expect author_of(marta, 1) == "Kasia"
+
+    marta.send(Server.approvals.take_back(latest(marta, 1), "To hand it over."))
+    hand(marta, 1, name)
+    expect approve_by(marta, 1) fails e and e.kind is :forbidden
+  })
+}
+
+test "a lead who wrote a version can't vouch for the repair after handing it on" with scenarios {
+  play(() => {
+    (Team { kasia, piotr, olek, marta }, agata) = (approved_repair(), signed_in("admin"))
+    is_first = each(true, false)
+    writer = if is_first { marta } else { kasia }
+    _ = writer.send(Server.write_ups.add(expecting([("prices", 5)])))
+    if not is_first {
+      hand(marta, 2, "Marta")
+      edit_script(marta, 2, "CALL mend_more()")
+    }
+
+    // Agata only has it for a while, and Olek's edit doesn't make the script any less Marta's.
+    for name in ["admin", "Olek"] { hand(marta, 2, name) }
+    edit_script(olek, 2, "CALL mend_more() ")
+    refusal = "You wrote a version of this repair, so someone else has to do that."
+    expect try_out(marta, 2, [("prices", 5)]) fails e and e.message == refusal
+    expect tasks_of(marta).is_empty()
+    try_out(piotr, 2, [("prices", 5)])
+    expect approve_by(marta, 2) fails e and e.message == refusal
+    approve_by(agata, 2)
+
+    start_by(olek, 2)
+    record_by(olek, 2, [("prices", 6)])
+    expect agree_on(olek, marta, 2, "prices", :correct) fails e and e.message == refusal
+    expect tasks_of(marta).is_empty() and tasks_of(agata) == [(2, :decide)]
+    agree_on(marta, agata, 2, "prices", :correct)
+  })
+}
+
+test "of two handovers and a start that race, just one is saved" with scenarios {
+  set_time_limit(120s)
+  play(() => {
+    (Team { kasia, marta, .. }, agata) = (approved_repair(), signed_in("admin"))
+    seen = latest(marta, 1)
+    to_olek = Server.handovers.hand_over(seen, id("Olek"), "Why")
+    to_agata = Server.handovers.hand_over(seen, id("admin"), "Why")
+    simulate(only: [], () => {
+      statuses = tasks.map_index(3, i => match i {
+        0 => kasia.post_call(Server.runs.start(seen)).status()
+        1 => marta.post_call(to_olek).status()
+        else => agata.post_call(to_agata).status()
+      })
+
+      shown = marta.send(Server.repairs.one(1))
+      expect shown.revision.history_size == 4
+      match statuses {
+        [200, 403, 403] => expect (shown.author, shown.stage) == ("Kasia", :running)
+        [403, 200, 400] => expect (shown.author, shown.stage) == ("Olek", :approved)
+        else =>
+          expect statuses == [403, 400, 200] and (shown.author, shown.stage) == ("Agata", :approved)
+      }
+    })
+  })
+}
