@@ -62,6 +62,12 @@ pub fn State.repair_for_form(self, user: User, number: Int, step: Step) -> Repai
   repair
 }
 
+// Those of these accounts that the caller could hand the repair to.
+pub fn State.who_may_receive(self, user: User, number: Int, accounts: [Member]) -> List<Member> {
+  repair = @repair_for_form(user, number, :hand_over)
+  accounts.filter(member => permissions.refusal_to_receive(member, repair) is none)
+}
+
 pub fn State.allowed_steps(self, user: User, repair: Repair) -> List<Step> {
   claim every step: Step {
     result.has(step) == permissions.is_allowed(user.id, user.role, repair, @is_held(repair), step)

@@ -1,8 +1,28 @@
 // Giving a repair to another author, as when its own is away.
 import calls { Seen }
-import server/backend { Tx }
+import text_search
+import server/backend { Tx, User }
+import ./account
 import ./repair { Prose, Repair }
-import ./state { Revision, State }
+import ./state { Revision, State, database, name_key }
+
+pub data Candidate { key id: Text, name: Text }
+
+// Those whom it can go to, by name. It's refused to anyone who couldn't hand it over.
+export query candidates(user: User, number: Int) -> List<Candidate> {
+  db = database.state()
+  accounts = db.who_may_receive(user, number, database.members().list().items)
+  keys = accounts.map(it => name_key(account.name_of(db, it.id)))
+  accounts
+    .map(member => {
+      name = account.name_of(db, member.id)
+
+      // Older accounts may share a name, and a lead can see their addresses anyway.
+      is_shared = keys.count(key => key == name_key(name)) > 1
+      Candidate { id: member.id, name: if is_shared { "{name} ({member.name})" } else { name } }
+    })
+    .sorted_by(it => text_search.fold(it.name))
+}
 
 // This isn't an edit, so the trial and the approval stand.
 export mutation hand_over(

@@ -1,6 +1,7 @@
 import csv
 import tasks
-import server/scenarios { TestClient, kill, start }
+import test_tabs { css }
+import server/scenarios { TestClient, becomes_true, kill, start, wait }
 import ../share/counts { Rows }
 import ./account { signed_in }
 import ./approvals { approve_by, latest, tried }
@@ -242,5 +243,77 @@ test "of two handovers and a start that race, just one is saved" with scenarios 
           expect statuses == [403, 400, 200] and (shown.author, shown.stage) == ("Agata", :approved)
       }
     })
+  })
+}
+
+test "a lead hands a repair over from its page, which then names both authors"
+    with scenarios, test_tabs {
+  set_time_limit(120s)
+  play(() => {
+    Team { kasia, olek, marta, .. } = approved_repair()
+    for developer in [kasia, olek] {
+      expect not developer.open_tab("/repairs/1").is_visible("Hand over")
+      expect developer.send(Server.handovers.candidates(1)) fails e and e.kind is :forbidden
+    }
+
+    tab = marta.open_tab("/repairs/1")
+    tab.click("Hand over")
+    expect tab.texts(css("option")) == ["Pick someone", "Agata", "Olek"]
+    tab.type("New author", "Olek")
+    tab.type("Reason", " ")
+    tab.click("Hand it over")
+    expect tab.is_visible("Hand it over") and author_of(marta, 1) == "Kasia"
+
+    tab.type("Reason", "Kasia is off sick")
+    tab.set_network(each(:ok, :lost_reply(1)))
+    tab.click("Hand it over")
+    wait(45s)
+    expect tab.has_text(css("hgroup"), "Repair #1, by Olek") and not tab.is_visible("Hand it over")
+    expect tab.texts(css(".signer")) == ["Kasia", "Piotr", "Marta", "Not yet"]
+    expect tab.texts(css(".deed"))[3..] == ["Marta handed it over from Kasia to Olek"]
+    expect tab.texts(css(".happening-handed_over .remark")) == ["Kasia is off sick"]
+    expect tab.is_visible("Olek can now run version 1 on the real database.")
+
+    olek.open_tab("/repairs/1").click("Start the run")
+    expect becomes_true(15s, () => not tab.is_visible("Hand over"))
+    tab.click("Log")
+    expect tab.has_text(css("tbody"), "Olek") and not tab.has_text(css("tbody"), "Kasia")
+  })
+}
+
+test "nobody who is only invited or is disabled is offered" with scenarios, test_tabs {
+  play(() => {
+    marta = approved_repair().marta
+    signed_in("admin").send(Server.people.invite("Ewa", "Ewa@example.com", :developer))
+    marta.send(Server.people.set_disabled(id("Olek"), true))
+    tab = marta.open_tab("/repairs/1")
+    tab.click("Hand over")
+    expect tab.texts(css("option")) == ["Pick someone", "Agata"]
+  })
+}
+
+test "two accounts of one name are told apart by their addresses" with scenarios {
+  play(() => {
+    marta = approved_repair().marta
+    wait(1m)
+    start(["ADMIN_NAME=Olek", "ADMIN_EMAIL=boss@example.com"])
+    expect marta.send(Server.handovers.candidates(1)).map(it => copy it.name)
+      == ["Agata", "Olek (boss@example.com)", "Olek (Olek@example.com)"]
+  })
+}
+
+test "a handover made while the dialog is open stops one press" with scenarios, test_tabs {
+  play(() => {
+    marta = approved_repair().marta
+    tab = signed_in("admin").open_tab("/repairs/1")
+    tab.click("Hand over")
+    tab.type("New author", "Agata")
+    tab.type("Reason", "I'll do it")
+    hand(marta, 1, "Olek")
+    expect becomes_true(15s, () => tab.has_text(css("dialog"), "Olek has it now."))
+    tab.click("Hand it over")
+    expect tab.has_text(css("body"), "has changed since") and author_of(marta, 1) == "Olek"
+    tab.click("Hand it over")
+    expect author_of(marta, 1) == "Agata" and tab.is_visible("Start the run")
   })
 }

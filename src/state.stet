@@ -10,7 +10,7 @@ part rules
 import calls { Seen }
 import unicode
 import server/backend { Tx, User }
-import server/members
+import server/members { Member }
 import server/saved_state
 import server/store
 import ../share/counts { Counts, TableName }

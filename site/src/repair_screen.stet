@@ -7,6 +7,7 @@ import ../../src/repairs { Detail, Link }
 import ../../src/write_ups
 import ./badges { StageBadge }
 import ./counts_table { CountsTable }
+import ./hand_over_button { HandOverButton }
 import ./history_list { HistoryList }
 import ./hold_notice { HoldNotices }
 import ./layout { Shell }
@@ -37,6 +38,7 @@ view RepairScreen(number: Int) at "/repairs/{number}" in Shell {
           <Icon name={icons.plus}/>"Write up a correction"
         </a>
       }
+      if @repair.allowed.has(:hand_over) { <HandOverButton repair={@repair}/> }
       if @repair.allowed.has(:withdraw) { <WithdrawButton repair={@repair}/> }
     </header>
     <HoldNotices holds={@repair.holds}/>

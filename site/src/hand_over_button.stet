@@ -1,0 +1,52 @@
+// A lead's button for giving a repair to another author.
+import calls
+import widgets/dialog
+import ../../src/handovers
+import ../../src/repairs { Detail }
+
+pub view HandOverButton(repair: Detail) {
+  live decision = calls.deciding_on(repair.revision)
+  var is_asking = false
+
+  <button type="button" class="ghost" on.click={@is_asking = true}>"Hand over"</button>
+  if @is_asking {
+    <dialog.AlertDialog aria-label="Hand this repair over?" on.close={@is_asking = false}>
+      <form
+        on.submit={
+          await Server.handovers.hand_over(@decision.seen, form)
+          @is_asking = false
+        }
+      >
+        <h2>"Hand this repair over?"</h2>
+        <p class="muted">
+          "{repair.author} has it now. The new author takes over editing it, running it and explaining its mismatches."
+        </p>
+        <NewAuthorField repair={repair}/>
+        <div><label>"Reason" <textarea name="reason" required></textarea></label></div>
+        <footer>
+          <button type="button" on.click={@is_asking = false}>"Cancel"</button>
+          <button class="primary">"Hand it over"</button>
+        </footer>
+      </form>
+    </dialog.AlertDialog>
+  }
+}
+
+view NewAuthorField(repair: Detail) {
+  live candidates = Server.handovers.candidates(repair.number)
+
+  <div>
+    <label>
+      "New author"
+      <select name="to" required autofocus>
+        <option value="">"Pick someone"</option>
+        for person in @candidates else [] { <option value={person.id}>{person.name}</option> }
+      </select>
+    </label>
+  </div>
+  if repair.approval is not none {
+    <small class="muted">
+      "It stays approved, so it can't go to whoever tried or approved it. For that, take back the approval first."
+    </small>
+  }
+}
