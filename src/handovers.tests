@@ -317,3 +317,39 @@ test "a handover made while the dialog is open stops one press" with scenarios, 
     expect author_of(marta, 1) == "Agata" and tab.is_visible("Start the run")
   })
 }
+
+test "a repair that goes to the person who tried it needs someone else's trial"
+    with scenarios, test_tabs {
+  set_time_limit(120s)
+  play(() => {
+    Team { kasia, piotr, olek, marta } = approved_repair()
+    tab = marta.open_tab("/repairs/{tried(kasia, piotr, expecting([("prices", 5)]))}")
+    tab.click("Hand over")
+    expect tab.texts(css("option")) == ["Pick someone", "Agata", "Marta", "Olek", "Piotr"]
+    expect tab.is_visible("If it goes to Piotr, who tried it, someone else has to try it again.")
+    tab.type("New author", "Piotr")
+    tab.type("Reason", "He knows it best")
+    tab.click("Hand it over")
+    expect tab.texts(css(".stage")) == ["Needs a trial"]
+    expect tab.texts(css(".signer")) == ["Kasia", "Not yet", "Not yet", "Not yet"]
+    expect tab.is_visible("Piotr tried it before becoming its author, so that trial doesn't count.")
+    expect approve_by(marta, 2) fails e
+      and e.message == "Its latest trial is by its author, so someone else has to try it."
+    expect try_out(each(piotr, kasia), 2, [("prices", 5)]) fails e and e.kind is :forbidden
+
+    // His trial was kept, so it counts again if he gives the repair up without an edit.
+    if each(true, false) { try_out(olek, 2, [("prices", 5)]) } else { hand(marta, 2, "Olek") }
+    approve_by(marta, 2)
+  })
+}
+
+test "a trial that differs is still to be looked into when its own tester takes the repair"
+    with scenarios {
+  play(() => {
+    Team { kasia, piotr, marta, .. } = approved_repair()
+    _ = kasia.send(Server.write_ups.add(expecting([("prices", 5)])))
+    try_out(piotr, 2, [("prices", 6)])
+    hand(marta, 2, "Piotr")
+    expect stage(piotr, 2) is :trial_differs and tasks_of(piotr) == [(2, :revise)]
+  })
+}

@@ -47,6 +47,10 @@ pub fn refusal(user_id: Str, rank: Int, repair: Repair, holds: [Hold], step: Ste
     return "You wrote a version of this repair, so someone else has to do that."
   }
 
+  if step is :approve and repair.stage() is :needs_trial and repair.trial is not none {
+    return "Its latest trial is by its author, so someone else has to try it."
+  }
+
   if wrong_time(step, repair.stage()) is some(reason) { return reason }
   if step is :approve | :start_run and holds.first() is some(hold) {
     return match hold.awaits {

@@ -89,8 +89,10 @@ pub fn Repair.stage(self) -> Stage {
   if @start is not none { return :running }
   if @approval is not none { return :approved }
   trial = @trial else return :needs_trial
-  if @is_own(trial.by) { return :needs_trial }
-  if counts.agree(@plan.expected, trial.counts) { :needs_approval } else { :trial_differs }
+  if not counts.agree(@plan.expected, trial.counts) { return :trial_differs }
+
+  // It may have been handed to the person who tried it.
+  if @is_own(trial.by) { :needs_trial } else { :needs_approval }
 }
 
 // The tables that it lists, and any others that its real run changed.

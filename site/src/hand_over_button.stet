@@ -48,5 +48,9 @@ view NewAuthorField(repair: Detail) {
     <small class="muted">
       "It stays approved, so it can't go to whoever tried or approved it. For that, take back the approval first."
     </small>
+  } else if repair.stage is :needs_approval {
+    <small class="muted">
+      "If it goes to {repair.trial?.by.name else ""}, who tried it, someone else has to try it again."
+    </small>
   }
 }

@@ -17,7 +17,12 @@ pub view TrialPanel(repair: Detail) {
   } else {
     <h2>"Waiting for a trial"</h2>
     <p>
-      "Ask a colleague to try it on a copy of the database. You can't enter the trial of your own repair."
+      "Ask a colleague to try it on a copy of the database. You can't enter the trial of your own repair, or of one that you wrote."
+    </p>
+  }
+  if repair.stage is :needs_trial and repair.trial is not none {
+    <p class="alert warning">
+      "{repair.author} tried it before becoming its author, so that trial doesn't count."
     </p>
   }
   if repair.allowed.has(:record_trial) { <TrialForm repair={repair}/> }
