@@ -37,14 +37,16 @@ fn State.latest_revision(self, number: Int) -> Revision {
   Revision { number, history_size: @history.count_under(number) }
 }
 
-// Returns none if they've never opened the repair. Its author knows each version that they save.
+// Returns none if they've never opened the repair. Its author is taken to know the latest version.
+// But one who was only handed it may try it later, so their first opening has to be saved too.
 pub fn State.known_version(self, user: User, number: Int, repair: Repair) -> Int? {
   @version_known_to(user.id, number, repair)
 }
 
 fn State.version_known_to(self, user_id: Text, number: Int, repair: Repair) -> Int? {
-  if user_id == repair.author_id { return repair.plan.version }
-  @known_versions.get((user_id, number))
+  known = @known_versions.get((user_id, number))
+  if known is none and not repair.was_written_by(user_id) { return none }
+  if user_id == repair.author_id { repair.plan.version } else { known }
 }
 
 // The holds on a repair's tables, for as long as it may still be run.

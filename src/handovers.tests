@@ -353,3 +353,31 @@ test "a trial that differs is still to be looked into when its own tester takes 
     expect stage(piotr, 2) is :trial_differs and tasks_of(piotr) == [(2, :revise)]
   })
 }
+
+test "someone who read a repair while it was theirs is told of an edit after they gave it back"
+    with scenarios, test_tabs {
+  play(() => {
+    Team { kasia, olek, marta, .. } = approved_repair()
+    hand(marta, 1, "Olek")
+    olek.open_tab("/repairs/1").close()
+    hand(marta, 1, "Kasia")
+    edit_script(kasia, 1, "CALL mend_more()")
+    expect try_out(olek, 1, [("stock", 12)]) fails e and e.kind is :forbidden
+    olek.open_tab("/repairs/1").click("Go on with version 2")
+    try_out(olek, 1, [("stock", 12)])
+  })
+}
+
+test "a new author who once opened an earlier version can start the latest"
+    with scenarios, test_tabs {
+  play(() => {
+    Team { kasia, piotr, olek, marta } = approved_repair()
+    olek.open_tab("/repairs/1").close()
+    edit_script(kasia, 1, "CALL mend_more()")
+    try_out(piotr, 1, [("stock", 12)])
+    approve_by(marta, 1)
+    hand(marta, 1, "Olek")
+    olek.open_tab("/repairs/1").click("Start the run")
+    expect stage(olek, 1) is :running
+  })
+}
