@@ -1,5 +1,6 @@
 #!/usr/bin/env python3
 """Starts the built server on data from before findings, and then runs the largest corrections.
+Some of those repairs are handed over, with the longest reason.
 
 The build at commit 72a1703 saved the fixture. Agata is the admin, and Kasia wrote every repair:
 #1 has a mismatch in prices that she explained, and #2 has one in stock that nobody has.
@@ -33,6 +34,11 @@ class Member:
     def decide(self, route, number, **arguments):
         self.call(route, seen=self.repair(number)["revision"], **arguments)
 
+    def hand_over(self, number, name):
+        offered = self.call("handovers/candidates", number=number)
+        [to] = [person["id"] for person in offered if person["name"] == name]
+        self.decide("handovers/hand_over", number, to=to, reason="ż" * 4_000)
+
     def refusal_to_start(self, number):
         try:
             self.decide("runs/start", number)
@@ -56,6 +62,15 @@ def check_earlier_data(kasia, agata):
     assert kasia.refusal_to_start(3) is None
 
 
+def check_earlier_writer(kasia, agata):
+    agata.decide("runs/call_off", 4, reason="It never ran.")
+    agata.decide("approvals/take_back", 4, reason="To hand it over.")
+    agata.hand_over(4, "Agata")
+    shown = kasia.repair(4)
+    assert (shown["author"], shown["written_up"]["name"]) == ("Agata", "Kasia")
+    assert shown["allowed"] == ["comment"]
+
+
 def check_largest_corrections(kasia, agata):
     tables = [f"table_{i}".ljust(256, "x") for i in range(50)]
 
@@ -63,6 +78,8 @@ def check_largest_corrections(kasia, agata):
         return [{"table": table, "rows": rows} for table in tables]
 
     def run(number, rows):
+        for name in ("Agata", "Kasia"):
+            agata.hand_over(number, name)
         seen = {"number": number, "version": 1}
         agata.call("trials/record", seen=seen, lines=lines(1), place="Staging")
         agata.decide("approvals/approve", number)
@@ -96,6 +113,7 @@ with subprocess.Popen(os.environ["PROGRAM"], env=os.environ | settings, stdout=s
         assert server.stdout.readline().startswith(b"ready")
         team = Member("kasia"), Member("agata")
         check_earlier_data(*team)
+        check_earlier_writer(*team)
         check_largest_corrections(*team)
     finally:
         server.terminate()
