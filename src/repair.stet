@@ -58,7 +58,7 @@ pub data Repair {
   start: Stamp? = none,
   run: Run? = none,
   withdrawal: Stamp? = none,
-  corrects: Int? = none,  // the original's number, if this is a correction
+  corrects: Int? = none,          // the original's number, if this is a correction
   first_author_id: Text? = none,  // none until it's handed over
 
   // Who saved its later versions. Before there were handovers, only its first author could.

@@ -6,7 +6,11 @@ import ../../src/repairs { Detail, Signature }
 pub view SignOffs(repair: Detail) {
   <ol class="sign-offs" class.void={repair.stage is :withdrawn} aria-label="Sign-offs">
     <SignOff title="Written up" by={repair.written_up}/>
-    <SignOff title="Tried" by={if repair.stage is :needs_trial { none } else { repair.trial?.by }} differs={repair.stage is :trial_differs}/>
+    <SignOff
+      title="Tried"
+      by={if repair.stage is :needs_trial { none } else { repair.trial?.by }}
+      differs={repair.stage is :trial_differs}
+    />
     <SignOff title="Approved" by={repair.approval}/>
     <SignOff
       title="Run"
