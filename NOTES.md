@@ -57,8 +57,9 @@ Who may do what:
 - A lead may both try and approve someone else's repair, so every repair takes at least two people. A team with one lead needs the admin to approve that lead's repairs.
 - An approval outlasts its lead's role. If the lead is demoted or leaves, the repair can still be run, unless another lead takes the approval back.
 - A handover takes a reason, and is to someone who has joined, isn't disabled and doesn't have the repair already. It's a decision, so it's refused from a screen that's out of date. A withdrawn repair can't be handed over, and one whose run was called off can.
+- The dialog offers only those who can take the repair, with nobody preselected. Two of them who share a name are shown with their addresses.
 - After a handover, the heading, the desk, the log and the CSV's "Author" name the new author. "Written up" and the earlier history keep their names.
-- A repair that isn't approved can go to the person who tried it. Their trial stays, but while they're the author it can't be approved on that, so "Needs approval" becomes "Needs a trial".
+- A repair that isn't approved can go to the person who tried it. Their trial stays, but while they're the author it can't be approved on that, so "Needs approval" becomes "Needs a trial". "Trial differs" stays as it is.
 - Someone who had a repair for a while, and changed at most its title or reason, is like any other colleague once it has been handed on.
 - A repair that's already approved keeps its approval during a hold, but can't be started. The app can't stop anyone from running SQL, so the author presses "Start the run" first, which is when holds are checked.
 - A mismatch holds only the tables whose real count differs, and not the repair's other tables. A trial that differs holds nothing.
