@@ -33,41 +33,63 @@ They're found anywhere outside strings and comments (`--`, `/* */`, MySQL's `#`,
 **The author must list any other table by hand.** The check reads words and doesn't parse SQL. It misses, for example, triggers, cascades, functions, the tables behind a view, SQL in a `'…'` string or in MySQL's `/*! */`, COPY, BULK INSERT, `OUTPUT … INTO`, ALTER and DROP, and a name with a client's variable in it, such as `:schema.stock`. A table whose own name has a space, or punctuation other than `_`, `-`, `$` or `#`, is missed too, and can't be listed by hand. An apostrophe in Oracle's `q'…'` or PROMPT, or in a `#comment` that has no space and is inside a statement, can hide the statements after it.
 
 ## What's proved
-**Of every change that the server can make.** These are in `State.rules` in src/state.stet, and are checked again before each change is saved. A repair is the *own* repair of its author, and of whoever wrote it up or saved a version of it, even after it's handed on.
-- Nobody enters the trial of their own repair. An approved repair has a trial whose counts match table by table, and neither that nor the approval is by someone whose own repair it is now.
-- Only a lead or an admin approves, and never their own repair. An approval ends only when one of them takes it back, or by an edit.
-- Only its author edits a repair, and changing the script or the expected counts cancels both the trial and the approval. Nothing else drops a trial, and a new one replaces it only while there's no approval.
-- Only a lead or an admin changes a repair's author, and only if its run isn't started and it isn't withdrawn. That changes nothing else, so the script, the expected counts, the trial and the approval stay. The history gains an entry with who did it, from whom and to whom.
-- A repair never forgets who wrote it up or saved a version of it.
-- A new or edited write-up lists every table that's found in its script. Finding them is only tested.
-- No repair, not even a correction, is approved or started while a table that it lists has an unexplained mismatch. While a table awaits correction, only a correction of a repair that awaits one there is.
-- A hold is lifted or eased in only two ways: a lead accepts a waiting explanation that they didn't write, of a repair that isn't their own, or a correction of that repair puts the table right. A closed mismatch stays closed.
-- A correction puts a table right if it expected more than 0 rows there, and either got that many or has had its own mismatch closed. If the original awaits correction there, its mismatch closes in the same change, and so on up a chain of corrections.
-- A correction is written up only for a repair with a table that awaits one, and that link never changes.
-- A run is started only by the author, of an approved repair, and the script can't change until that's called off. Only the author or a lead calls it off, and only before its counts are recorded.
-- A run's counts come from the author or a lead, and never change.
-- Only the author or a lead explains a table, and only while its mismatch is open. Only a lead who didn't write the explanation, and whose own repair it isn't, accepts it or sends it back, and it's accepted word for word, with its finding.
-- Only the author or a lead withdraws a repair, before its run starts, and it never changes again.
-- Each step carries the account that took it, and the server's time when it was saved.
-- No repair is deleted. Each step adds an entry of its kind to the end of the history, each entry is true of the change that added it, and none is ever rewritten.
-- Nobody tries or approves a newer version of a repair than the one that they're recorded as knowing. Only they change that record, and only forward, to a version that exists.
+These hold of every change that the server can make. Most are in `State.rules` in src/state.stet, which also checks them before each change is saved.
+
+Here a *lead* is a lead or an admin. A repair is someone's *own* if they're its author now, or if they wrote it up or saved a version of its script or counts. Handing it on never erases who wrote it.
+
+**Trials, approvals and edits**
+- Nobody enters the trial of their own repair. Only a lead approves, and never their own repair.
+- An approved repair has a trial whose counts match, table by table. Even after a handover, neither the trial nor the approval is by someone whose own repair it is.
+- Only its author edits a repair. Changing the script or the expected counts cancels both the trial and the approval.
+- Otherwise an approval ends only when a lead takes it back. A trial is only ever replaced by a newer one, and not while the repair is approved.
+
+**Runs and withdrawals**
+- Only the author starts a run, and only of an approved repair. The script can't change after that, unless the run is called off.
+- Only the author or a lead records a run's counts, or calls it off before they're recorded. Once recorded, they never change.
+- Only the author or a lead withdraws a repair, and only before its run starts. A withdrawn repair never changes again.
+
+**Holds, explanations and corrections**
+- No repair, not even a correction, is approved or started while a table that it lists has a mismatch with no accepted explanation.
+- While a table awaits correction, a repair that lists it is approved or started only if it corrects a repair that awaits one there.
+- A new or edited write-up lists every table that's found in its script. Finding them is only tested, and a table that's missed escapes its hold unless the author lists it.
+- Only the author or a lead explains a mismatch, and only while it's open. Only a lead accepts that or sends it back, and never their own explanation or one of their own repair. It's accepted word for word, with its finding.
+- Only two things lift or ease a hold: a lead accepts an explanation, or a correction of that repair puts the table right. A closed mismatch stays closed.
+- A correction puts a table right if it expected more than 0 rows there, and either got that many or has had its own mismatch closed. If the original awaits correction there, its mismatch closes at once, and so on up a chain of corrections.
+- A correction is written up only for a repair that awaits one, and that link never changes.
+
+**Handovers**
+- Only a lead hands a repair over, and only if its run isn't started and it isn't withdrawn.
+- A handover changes only the author, so the script, the expected counts, the trial and the approval stay.
+- The history says who handed it over, from whom and to whom.
+
+**The history**
+- No repair is deleted. Each step is added to the end of its history, with the account that took it and the server's time.
+- Each entry tells of a step that was really taken, and none is ever rewritten.
+
+**What a person saw and sent** (src/as_shown.stet and src/known_versions.stet)
+- A trial, an approval or a start is either refused, or is of exactly the script and the expected counts on the page that it came from, whatever others did meanwhile. An approval is also of that page's title, reason and trial counts.
+- Likewise, accepting an explanation or sending it back is either refused, or is of the text and the finding that the page had.
+- A decision on an explanation, an approval, taking one back, a start, calling one off, a handover and a withdrawal are refused if the repair's history has grown since the person saw it.
+- Once someone's opening of a repair has been saved, they can't try or approve a later version until they press "Go on with version …". Nobody else can press it for them. This doesn't cover starting a run, which an author can do without being told of an edit.
+- The script and the counts that are saved are the ones that were sent, with each count under its table's name. So are an explanation's table, text and finding.
+
+**People**
+- Only an admin sends an invitation, sends it again or withdraws it. But anyone can use "Forgot your password?" to have a new link mailed to an address that's already invited.
 - Only an admin gives, changes or removes someone else's name.
-- No account is given a name that another has, apart from an admin whom the settings add. Which spellings count as one name is only tested, and so is that a free name is accepted.
+- No account is given a name that another has, apart from an admin whom the settings add.
 
-**Of invitations** (src/people.stet). Only an admin sends one, sends it again or withdraws it. That an admin isn't refused is only tested. "Forgot your password?" is outside this: it mails a new link to an address that has already been invited.
+**That a proper step is accepted,** since refusing everything would keep all of those rules too. Who may take each step, and when, is proved to be just what `is_allowed` says in src/permissions.stet, which restates NOTES.md. So a hold never stops an author from recording a started run, and any lead may explain a mismatch.
+- A step that's allowed is accepted and takes effect, unless it comes from a screen that's out of date, or its script or list of counts is refused. That's only tested for a plain write-up or an edit, and so is that an accepted comment is kept.
+- A trial or an approval also needs its person to have pressed "Go on", if they had opened an earlier version.
+- A handover also needs a new author who has joined, isn't disabled and doesn't have the repair already. If it's approved, they mustn't be the one who tried or approved it.
+- An explanation also needs its table's mismatch to be open, and a decision needs someone else's explanation to be waiting for that table.
 
-**Of what a person saw** (src/as_shown.stet). Whatever the team does after the server sends a repair's page, a trial, an approval or a start that's sent with that page's version is either refused, or is of exactly the script and the expected counts on it. An approval also has the title, the reason and the trial's counts that were on it. No other call can save those three steps. Accepting an explanation or sending it back is either refused, or is of the text and the finding that were waiting for that table on the page. A person's first opening of a repair is recorded with the version that it names, and only going on replaces that (src/known_versions.stet). What the browser does is only tested: that it draws what it was sent, sends back that version, reports an opening, and tells its reader of an edit before they can go on.
-
-**Of what was typed.** The script and the counts that are saved are those in the request, with each count under its table's name. How a name is spelled for saving is only tested. An explanation is saved under its table, as it was typed and with the finding that was chosen.
-
-**Of what's accepted,** since refusing everything would keep all of those rules too:
-- Each step is allowed exactly when NOTES.md says so, which src/permissions.stet states as `is_allowed`. So a hold never stops an author from recording a started run, and any lead may explain a mismatch.
-- An approval, taking one back, a start, calling one off and a withdrawal are accepted exactly when they're allowed and the screen was up to date, and then take effect. An approval also needs its lead to have gone on, if they opened an earlier version. A comment is always accepted, and an explanation is saved when it's allowed and its table's mismatch is open.
-- A handover is saved exactly when it's allowed, the screen was up to date, and it's to someone else who has joined, isn't disabled and, if the repair is approved, neither tried nor approved it. That person is then the author.
-- A decision on an explanation is saved exactly when it's allowed, the screen was up to date, and someone else's explanation is waiting for that table. A correction is saved when it's allowed, unless its script or its list of counts is refused.
-- A trial or a run's counts are accepted when they're allowed and up to date, unless the list of counts is refused, or a trial is from someone who opened an earlier version and hasn't gone on. That a good list isn't refused is only tested, and so is that a good write-up is accepted.
-
-**Where the proofs stop.** They trust Stet's store, and its word for who is calling and with what role, and for who has joined or is disabled. Which roles count as a lead or an admin is only tested. They say nothing of a call that panics. They cover this build's changes, and not a backup that's restored under an open page, or a repair that an earlier build saved with a table missing from its list. Of the repairs that are already saved, a new release checks just two things when it starts: that each approval has a colleague's trial that matches, and that nothing was run on its author's word alone.
+**Where the proofs stop**
+- They're about the server. What the browser draws and sends is only tested, and that includes reporting an opening and showing the "It has been edited" card. So are the downloaded script, its SHA-256 and the CSV.
+- They trust Stet's store, and its word for who is calling, with what role, and who has joined or is disabled. Who may give a role or disable an account is only tested, and so is which roles count as a lead or an admin.
+- Which spellings count as one table, or as one person's name, is only tested. So is that a good script, list of counts or invitation isn't refused.
+- They say nothing of a call that panics, or of a backup that's restored under an open page.
+- They cover this build's changes, so an earlier build may have saved a repair with a table missing from its list. Of the repairs that are already saved, a new release checks just two things when it starts: that each approval has a colleague's trial that matches, and that nothing was run on its author's word alone.
 
 ## What's checked as it runs
 This isn't proved, but a change that breaks it isn't saved:
