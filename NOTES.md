@@ -1,9 +1,7 @@
 # Notes
 
 ## Open questions
-The ticket on handovers clashes with rules 2, 3, 6 and 20 in two places. The rules were kept in both.
-1. **Should an approved repair be able to go to the person who tried it or approved it?** That's refused, even for a lead who picks themselves, since it would then run on its author's own trial or approval. A lead can pick someone else, or take the approval back first. The alternative is for the handover to cancel the approval, but the ticket and rule 14 say that it stays.
-2. **May someone who wrote a repair vouch for it once it has been handed on?** They may not try it, approve it or decide on its explanations, whatever their role. Otherwise a lead could write a script, hand it over, and try and approve it alone. The cost is that a repair can't be approved once every lead has written a version of it. The alternative is to bar only the writer of the latest version, but that may have changed just a space.
+None.
 
 ## Rules that must always hold
 A repair's author is whoever wrote it up, until it's handed over. It's the *own* repair of its author, and of everyone who wrote it: whoever wrote it up, or saved a version of its script or counts.
@@ -46,6 +44,8 @@ Who may do what:
 26. A handover changes only the author, and never the script, the expected counts, the trial or the approval.
 27. Every change of author is in the history, with who made it, from whom, to whom and why.
 28. Neither an approval nor the trial that it rests on is by someone whose own repair it is, even after a handover.
+29. An approved repair is never handed to the person who tried it or approved it, even by a lead who picks themselves. A lead can pick someone else, or take the approval back first.
+30. Someone who wrote any version of a repair never tries it, approves it or decides on its explanations, whatever their role and whoever has it now. So a repair can't be approved once every lead has written a version of it.
 
 ## Other rules
 - A name is taken whether its account has joined, is only invited or is disabled, and withdrawing an invitation frees it. An invitation under a taken name saves nothing and mails nothing.
