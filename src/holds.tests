@@ -3,6 +3,7 @@ import test_tabs { css }
 import server/scenarios { TestClient, becomes_true, kill, start }
 import ../share/counts { Rows }
 import ./approvals { approve_by, latest, team, tried }
+import ./corrections { tried_correction }
 import ./explanations { accept_by, agree_on, explain_by, explain_stock_in }
 import ./history
 import ./main { play }
@@ -216,5 +217,97 @@ test "a hold doesn't stop a repair that only reads its table after FROM" with sc
     script = "UPDATE products p SET is_active = false FROM stock s WHERE s.product_id = p.id AND s.qty = 0;"
     approve_by(lena, tried(bo, ann, listing(script, ["products"])))
     expect stage(bo, 2) is :approved
+  })
+}
+
+// It lists only prices, and its script goes on with these lines.
+fn price_repair(rest: Str) -> WriteUp {
+  script = "UPDATE prices SET net = 19.99 WHERE sku = 'A1';\n{rest}"
+  WriteUp { ..recall(), script, lines: lines([("prices", 1)]) }
+}
+
+// Neither UPDATE is found as a change, since the line before it misleads the reading.
+const after_progress_line = """
+  PROMPT Zeroing negative stock...
+  UPDATE stock SET qty = 0 WHERE qty < 0;
+  """
+
+const after_inline_data = """
+  COPY fix FROM STDIN WITH (FORMAT csv);
+  A1,Nature's Way
+  \\.
+  UPDATE stock SET qty = 0 WHERE qty < 0;
+  """
+
+const named_notice = "{stock_notice} It isn't listed here, but the script names it."
+
+test "a hold stops a statement that follows a progress line or inline data"
+    with scenarios, test_tabs {
+  play(() => {
+    (ann, bo, lena) = team_with_stock_held()
+    for rest in [after_progress_line, after_inline_data] {
+      number = tried(ann, bo, price_repair(rest))
+      expect approve_by(lena, number) fails e and e.message == stock_is_held
+      tab = lena.open_tab("/repairs/{number}")
+      expect tab.texts(css(".hold")) == [named_notice] and not tab.is_visible("Approve version 1")
+    }
+
+    agree_on(ann, lena, 1, "stock", :correct)
+    for number in 2..=3 { approve_by(lena, number) }
+  })
+}
+
+test "a hold goes by a whole name anywhere in the script, and not by the title or the reason"
+    with scenarios {
+  play(() => {
+    (ann, bo, lena) = team_with_stock_held()
+    naming: [Str] = [
+      "DELETE FROM 'stock';",
+      "DROP TABLE public.STOCK;",
+      "SELECT sku FROM stock;",
+      "-- the stock is fine",
+    ]
+
+    for line in naming { expect_saved_but_held(ann, lena, price_repair(line)) }
+    for line in ["-- restock", "SELECT sku FROM stock_audit;", "SELECT sku FROM stock2;"] {
+      approve_by(lena, tried(ann, bo, price_repair(line)))
+    }
+
+    approve_by(lena, tried(ann, bo, WriteUp {
+      ..price_repair(""),
+      title: "stock",
+      reason: "stock",
+    }))
+  })
+}
+
+test "an approved repair that only names a held table waits until that's corrected"
+    with scenarios, test_tabs {
+  play(() => {
+    (ann, bo, lena) = team()
+    approve_by(lena, tried(ann, bo))
+    for _ in 2..=3 {
+      approve_by(lena, tried(ann, bo, price_repair(after_progress_line)))
+    }
+
+    for number in [1, 3] { start_by(ann, number) }
+    record_by(ann, 1, [("stock", 14), ("batches", 3)])
+    kill()
+    start([])
+
+    record_by(ann, 3, [("prices", 1)])
+    expect stage(ann, 3) is :done and start_by(ann, 2) fails e and e.message == stock_is_held
+    tab = ann.open_tab("/repairs/2")
+    expect tab.texts(css(".badges .badge")) == ["Approved", "On hold"]
+    tab.visit("/")
+    expect tab.count(css(".others .held")) == 1
+
+    agree_on(ann, lena, 1, "stock", :needs_correcting)
+    expect start_by(ann, 2) fails refusal
+      and refusal.message == "stock is on hold, and awaits a correction of repair #1."
+    approve_by(lena, tried_correction(ann, bo, 1, [("stock", 2)]))
+    start_by(ann, 4)
+    record_by(ann, 4, [("stock", 2)])
+    start_by(ann, 2)
   })
 }
