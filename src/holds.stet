@@ -73,10 +73,12 @@ fn State.holds_on(self, repair: Repair) -> List<Hold> {
 spec fn State.is_held(self, repair: Repair) -> Bool {
   not every number: Int {
     if @repairs.row(number) is some(other) {
-      repair.plan.expected.all((table, _) => {
-        not is_unexplained(other, table)
-          and (not awaits_correction(other, table) or @is_awaited_on(repair, table))
-      })
+      every table: TableName {
+        if repair.plan.expected.has(table) or script_names.of(repair.plan.script).has(table) {
+          not is_unexplained(other, table)
+            and (not awaits_correction(other, table) or @is_awaited_on(repair, table))
+        }
+      }
     }
   }
 }

@@ -52,6 +52,7 @@ data Model {
   expected: Tally,
   wording: Int = 0,
   script: Int = 0,
+  named: Table? = none,  // in a comment in its script
   version: Int = 1,
   steps_taken: Int = 1,
   trial: (Person, Tally)? = none,
@@ -137,7 +138,7 @@ fn Model.rewrite(edit self, move: Move) -> Bool {
   was = copy self
   match move.rewrite {
     :title => @wording += 1
-    :script => @script += 1
+    :script => (@script, @named) = (@script + 1, move.table)
     :list => @expected[move.table] = move.slips[0] else 1
     :unlist => if @expected.size > 1 { @expected.retain((table, _) => table != move.table) }
   }
@@ -164,7 +165,7 @@ fn Model.write_up(self) -> WriteUp {
   WriteUp {
     title: Title("Wording {@wording}"),
     reason: "Why",
-    script: "SELECT {@script}",
+    script: "SELECT {@script} -- {@named?.name else ""}",
     lines: lines_of(@expected),
   }
 }
@@ -218,7 +219,8 @@ fn World.allows(self, it: Model, person: Person, step: Step) -> Bool {
   is_author = person == it.author
   is_lead = person is :lena | :agata or (person is :lars and @is_lars_lead)
   (is_pending, is_approved) = (not (it.is_started or it.is_withdrawn), it.approver is not none)
-  is_held = it.expected.keys().any(table => @stops(it, table))
+  is_held =
+    Table.all.any(table => (it.expected.has(table) or it.named == table) and @stops(it, table))
   match step {
     :revise => is_author and is_pending
     :record_trial => not it.is_own(person) and is_pending and not is_approved
@@ -292,7 +294,7 @@ fn World.send(self, move: Move, shown: repairs.Detail, model: Model) {
 fn World.look(edit self, person: Person, at: Pick) {
   (shown, it) = (@clients[Int(person)].send(Server.repairs.one(at + 1)), copy @models[at])
   expect shown.allowed == Step.all.filter(step => @allows(it, person, step))
-  expect (shown.title, shown.script) == ("Wording {it.wording}", "SELECT {it.script}")
+  expect (shown.title, shown.script) == ("Wording {it.wording}", it.write_up().script)
   expect shown.author.lower_ascii() == it.author.name
   expect shown.written_up.name.lower_ascii() == it.writers[0].name
   expect shown.version == it.version and shown.expected == counts_of(it.expected)
@@ -395,7 +397,7 @@ fn World.play(edit self, drawn: Move) {
   @take(move)
 }
 
-// The repairs overlap in different ways, and one lists a table with 0 rows.
+// The repairs overlap in different ways. One lists a table with 0 rows, and one only names it.
 fn new_world() -> World {
   admin = signed_in("admin")
   team = [
@@ -416,7 +418,8 @@ fn new_world() -> World {
   ]
 
   for (author, listed) in listings {
-    model = Model { author, writers: [author], expected: Map.of(listed, pair => pair) }
+    named: Table? = if author is :lena { :stock } else { none }
+    model = Model { author, writers: [author], expected: Map.of(listed, pair => pair), named }
     _ = world.clients[Int(author)].send(Server.write_ups.add(model.write_up()))
     world.models.push(model)
   }

@@ -35,8 +35,8 @@ fn is_colleague(user_id: Str, repair: Repair) -> Bool {
     and not repair.editor_ids.has(user_id)
 }
 
-// A hold goes by the listed tables. A repair that was saved when fewer forms of script were known
-// can still take its other steps.
+// Only the listed tables are sure to be counted. A repair that was saved when fewer forms of script
+// were known can still take its other steps.
 fn lists_its_tables(was: Repair?, now: Repair) -> Bool {
   if was is some(earlier) and earlier.plan == now.plan and not is_reworded(earlier, now) {
     return true
@@ -74,10 +74,15 @@ fn respects_holds(db: State, was: Repair?, now: Repair) -> Bool {
   is_newly_started = now.start is not none and now.start != was?.start
   if not (is_newly_approved or is_newly_started) { return true }
 
-  db.repairs.all().values().all(other => now.plan.expected.all((table, _) => {
-    not is_unexplained(other, table)
-      and (not awaits_correction(other, table) or original_awaits(db, now, table))
-  }))
+  named = script_names.of(now.plan.script)
+  db.repairs.all().values().all(other => {
+    run = other.run else return true
+    (other.plan.expected.keys() + run.counts.keys()).all(table => {
+      is_held = is_unexplained(other, table)
+        or (awaits_correction(other, table) and not original_awaits(db, now, table))
+      not (is_held and (now.plan.expected.has(table) or named.has(table)))
+    })
+  })
 }
 
 fn original_awaits(db: State, correction: Repair, table: TableName) -> Bool {

@@ -21,6 +21,7 @@ import ./events { Entry, Event }
 import ./permissions { Step }
 import ./repair { Explanation, Hold, Offer, Plan, Prose, Repair, Run, Stamp }
 import ./roles { Role }
+import ./script_names
 
 // A form shows the message that follows each `where`.
 pub type UserName = Text

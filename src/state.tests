@@ -342,6 +342,25 @@ test "no repair is approved or started while its table is held" {
   expect saving("ann", [started(), mismatched], ran()) is none
 }
 
+test "a hold covers a table that a script only names" {
+  rule = "no repair is approved or started while its table is held"
+  (script, broken) = each<(Script, Text?)>(("-- STOCK", rule), ("-- restock", none))
+  plan = Plan { script, expected: counts_of([("prices", 3)]) }
+  trial = tried().trial.map(it => Trial { ..it, counts: plan.expected })
+  mismatched = each(ran(rows: 4), uncorrected())
+  expect saving("lena", [Repair { ..tried(), plan, trial }, mismatched], Repair {
+    ..approved(),
+    plan,
+    trial,
+  }) == broken
+
+  expect saving("ann", [Repair { ..approved(), plan, trial }, mismatched], Repair {
+    ..started(),
+    plan,
+    trial,
+  }) == broken
+}
+
 fn correcting(original: Int, repair: Repair) -> Repair { Repair { ..repair, corrects: original } }
 
 test "only a correction that's awaited gets past a hold, and never an unexplained one" {
