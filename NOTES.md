@@ -20,7 +20,7 @@ Who may do what:
 2. Nobody enters the trial of their own repair.
 3. Only a lead approves, and never their own repair.
 4. Editing the script or the expected counts cancels both the trial and the approval.
-5. No repair, not even a correction, is approved or started while a table that it lists has an unexplained mismatch.
+5. No repair, not even a correction, is approved or started while a table that it lists, or that its script names, has an unexplained mismatch.
 6. Nothing is run on its author's word alone. Only an approved repair is run, and its script can't change once the run has started.
 7. A real run's counts are never changed. Every explanation, and every decision on one, stays in the history unchanged.
 8. Only its author edits a repair, and nobody signs a step in someone else's name.
@@ -36,7 +36,7 @@ Who may do what:
 18. No invitation gives an account a name that another account has.
 19. Someone who opened an earlier version of a colleague's repair is told of the edit before they can try or approve the new one.
 20. No explanation lifts or eases a hold until it's accepted by a lead who wrote neither it nor the repair, and isn't the repair's author.
-21. While a table awaits correction, nothing that lists it is approved or started, except a correction of a repair that awaits one there.
+21. While a table awaits correction, nothing that lists it or whose script names it is approved or started, except a correction of a repair that awaits one there.
 22. A correction is written up only for a repair with a table that awaits one, and its link to that repair never changes.
 23. A correction closes its original's mismatch on just the awaiting tables where it expected more than 0 rows: when its run gets that many, or else when its own mismatch there closes.
 24. A run that has been started can always be recorded.
@@ -82,7 +82,9 @@ Who may do what:
 - An opening counts once the repair's page has told the server, which it keeps trying to do while it's open. Downloading a script by its address isn't an opening, and nor is a visit from before openings were saved.
 - `Stock`, `"stock"` and `public.stock` are the same table, so a hold can't be missed by spelling. Tables of the same name in two schemas are counted, and held, as one.
 - A write-up is refused if its script plainly changes a table that it doesn't list. A table may be listed with 0 rows.
-- A script is read for several databases at once, and isn't refused for what can't be followed. A table that's missed, as README.md lists, escapes its hold with no warning unless the author lists it.
+- A script names a table wherever its name appears, in any capitals, with no letter, digit or underscore next to it. That includes a table that's only read, a column, a string and a comment, but not the title or the reason. Polish letters count as letters, and `$`, `#` and `-` don't.
+- A hold on a table that's only named works just as if it were listed, also for a repair that's already saved, and the page says that the script names it. Such a table needs no count, and the log, the CSV and Tables don't put the repair under it.
+- A script is read for several databases at once, and isn't refused for what can't be followed. A table that's missed, as README.md lists, needs no count unless the author lists it.
 - A table whose name has a space or punctuation, such as `"on hand"`, can't be listed, since `stock s` is far more likely to be a slip. A change to it isn't found, counted or held, and has no warning of a missing WHERE.
 - Where an UPDATE or a DELETE names its target by an alias that the same statement defines, the table behind it must be listed, and the alias needn't be. Behind a subquery's alias are all the tables that the subquery joins.
 - `WITH d AS (SELECT … FROM stock) DELETE FROM d` changes `stock` in SQL Server, but a table called `d` in Postgres. So that no hold is missed, both must be listed.
@@ -90,7 +92,7 @@ Who may do what:
 - A table must be listed if the script changes it under any reading of its backslashes and comments. Those under which its quotes and comments pair up decide what's an alias and whether a WHERE is missing. For that, `# ` is always taken for a comment, so Postgres's `a # b` can bring a needless warning.
 - What's between dollar quotes is read as code, since it may be a DO block, and hides nothing after those quotes close.
 - The form fills in the same tables that saving asks for, and takes away only those that it filled in and that have no count yet.
-- A repair that's already saved stays as it is, and is checked only when it's next edited. So one that an earlier build saved with a table missing can be approved and run during that table's hold. Pressing Edit and then Save on it names what's missing.
+- A repair that's already saved stays as it is, and is checked only when it's next edited. So one that an earlier build saved with a table missing needs no count for that table. Pressing Edit and then Save on it names what's missing.
 - A trial or a run needs a count for every listed table. It may add others, as when a trigger fires, and those were expected to have 0.
 - An approved repair takes no more trials, unless a lead takes the approval back.
 - The author can call off a run alone, with any reason, which stays in the history. The repair goes back to being approved.

@@ -15,8 +15,13 @@ Open http://127.0.0.1:8081, sign in, and invite the team from People. Only an ad
     stet test --thorough --scripts    # some tests open the page in Chromium
     stet accept                       # records the saved types, after they change
 
+## Which repairs a hold stops
+A hold stops any repair that lists its table, or whose script names it. The name counts in any capitals, wherever no letter, digit or underscore is next to it. So a hold on `stock` stops `SELECT sku FROM stock` and `-- the stock is fine`, but not `restock` or `stock_audit`. Those needless waits are the price of a rule that holds whatever runs the script.
+
+A script can still change a table that it never names, as through a trigger, a view or a name that's built from pieces. A hold stops that only if the author lists the table.
+
 ## Which tables a script has to list
-A hold only stops the repairs that list its table. So the form fills in, and saving asks for, the tables that a script changes in these forms:
+Only the listed tables need counts. So the form fills in, and saving asks for, the tables that a script changes in these forms:
 
 | Form | What has to be listed |
 |-|-|
@@ -30,7 +35,9 @@ They're found anywhere outside strings and comments (`--`, `/* */`, MySQL's `#`,
 
 **It can ask for a name that isn't a table,** as it asks for `statistics` after `UPDATE STATISTICS stock`. Listing that name with 0 rows will do.
 
-**The author must list any other table by hand.** The check reads words and doesn't parse SQL. It misses, for example, triggers, cascades, functions, the tables behind a view, SQL in a `'…'` string or in MySQL's `/*! */`, COPY, BULK INSERT, `OUTPUT … INTO`, ALTER and DROP, and a name with a client's variable in it, such as `:schema.stock`. A table whose own name has a space, or punctuation other than `_`, `-`, `$` or `#`, is missed too, and can't be listed by hand. An apostrophe in Oracle's `q'…'` or PROMPT, or in a `#comment` that has no space and is inside a statement, can hide the statements after it.
+**The author must list any other table by hand.** The check reads words and doesn't parse SQL. It misses, for example, triggers, cascades, functions, the tables behind a view, SQL in a `'…'` string or in MySQL's `/*! */`, COPY, BULK INSERT, `OUTPUT … INTO`, ALTER and DROP, and a name with a client's variable in it, such as `:schema.stock`. A table whose own name has a space, or punctuation other than `_`, `-`, `$` or `#`, is missed too, and can't be listed by hand. An apostrophe in Oracle's `q'…'`, or in a `#comment` that has no space and is inside a statement, can hide the statements after it.
+
+**Lines that aren't SQL can mislead the filled-in tables and the "No WHERE" warning.** A progress line such as `PROMPT Zeroing negative stock...` can hide the next statement from both, and an apostrophe in such a line or in inline data, as in `A1,Nature's Way`, can hide all that follow. Neither hides a table from its hold. A backslash before a quote, as in `'Children\'s syrup'`, can mislead the script's colors, so that code looks like a string.
 
 ## What's proved
 These hold of every change that the server can make. Most are in `State.rules` in src/state.stet, which also checks them before each change is saved.
@@ -49,9 +56,10 @@ Here a *lead* is a lead or an admin. A repair is someone's *own* if they're its 
 - Only the author or a lead withdraws a repair, and only before its run starts. A withdrawn repair never changes again.
 
 **Holds, explanations and corrections**
-- No repair, not even a correction, is approved or started while a table that it lists has a mismatch with no accepted explanation.
-- While a table awaits correction, a repair that lists it is approved or started only if it corrects a repair that awaits one there.
-- A new or edited write-up lists every table that's found in its script. Finding them is only tested, and a table that's missed escapes its hold unless the author lists it.
+- No repair, not even a correction, is approved or started while a table that it lists, or that its script names, has a mismatch with no accepted explanation.
+- While a table awaits correction, a repair that lists it or names it is approved or started only if it corrects a repair that awaits one there.
+- The search for a table's name misses no place where it stands alone, and finds no other. Ignoring capitals, and which characters count as letters and digits, are only tested.
+- A new or edited write-up lists every table that's found in its script. Finding them is only tested, and a table that's missed needs no count unless the author lists it.
 - Only the author or a lead explains a mismatch, and only while it's open. Only a lead accepts that or sends it back, and never their own explanation or one of their own repair. It's accepted word for word, with its finding.
 - Only two things lift or ease a hold: a lead accepts an explanation, or a correction of that repair puts the table right. A closed mismatch stays closed.
 - A correction puts a table right if it expected more than 0 rows there, and either got that many or has had its own mismatch closed. If the original awaits correction there, its mismatch closes at once, and so on up a chain of corrections.
@@ -108,7 +116,7 @@ This isn't proved, but a change that breaks it isn't saved:
 The app never connects to the pharmacy's database, so it takes people's word for their counts and for what they ran. It tells people apart by their accounts, and no rule can tell that two addresses are one person. **The admin is trusted with that:** one who invited a second address of their own could take a repair through alone. Any admin can demote or disable another.
 
 ## The code
-Start with src/repair.stet for the data, src/permissions.stet for who may take each step, and src/rules.stet and src/history_rules.stet for what must hold. src/holds.stet works out the holds, and src/closing.stet closes what a correction has put right, with its lemmas in closing_proofs.stet. The other files in src/ export what the screens in site/src/ call, and both sides use share/, where sql_writes.stet finds the tables that a script changes. `busy_week` in src/sample.tests fills a server for tests and screenshots.
+Start with src/repair.stet for the data, src/permissions.stet for who may take each step, and src/rules.stet and src/history_rules.stet for what must hold. src/holds.stet works out the holds, with script_names.stet to say which tables a script names, and src/closing.stet closes what a correction has put right, with its lemmas in closing_proofs.stet. The other files in src/ export what the screens in site/src/ call, and both sides use share/, where sql_writes.stet finds the tables that a script changes. `busy_week` in src/sample.tests fills a server for tests and screenshots.
 
 The page uses Stet's data table, code view and field, diff view, dialogs, menus, toasts and relative times. It leaves out the combobox, since a table's name is filled in from the script and a team fits in a plain select, and tabs, since a lead should see the script, the counts and the history together.
 

@@ -45,8 +45,8 @@ spec fn is_cause_of(repair: Repair, hold: Hold) -> Bool {
   }
 }
 
-// The holds that stop this repair. On a table where its original awaits correction, only an
-// unexplained mismatch does.
+// The holds that stop this repair, which are on the tables that it lists or that its script names.
+// On a table where its original awaits correction, only an unexplained mismatch does.
 fn State.holds_on(self, repair: Repair) -> List<Hold> {
   claim result.is_empty() == not @is_held(repair)
 
@@ -61,9 +61,12 @@ fn State.holds_on(self, repair: Repair) -> List<Hold> {
     }
   }
 
+  if holds.is_empty() { return [] }  // So most of the time, no script is read.
+
+  named = script_names.of(repair.plan.script)
   holds.filter(hold => {
     table = hold.table
-    if not repair.plan.expected.has(table) { return false }
+    if not (repair.plan.expected.has(table) or named.has(table)) { return false }
     original = repair.corrects else return true
     hold.awaits is :explanation
       or not holds.has(Hold { table, number: original, awaits: :correction })

@@ -9,7 +9,7 @@ import ./history
 import ./main { play }
 import ./repairs
 import ./runs { record_by, start_by }
-import ./trials { stage }
+import ./trials { stage, try_out }
 import ./write_ups {
   WriteUp, delete_by_alias, lines, quoted_names, recall, rename_and_empty, touching,
   update_by_alias, update_by_join, update_by_list,
@@ -211,11 +211,14 @@ test "a hold stops a statement that goes through a linked server" with scenarios
   })
 }
 
-test "a hold doesn't stop a repair that only reads its table after FROM" with scenarios {
+test "a table that's only read after FROM needn't be listed, but its hold still counts"
+    with scenarios {
   play(() => {
     (ann, bo, lena) = team_with_stock_held()
     script = "UPDATE products p SET is_active = false FROM stock s WHERE s.product_id = p.id AND s.qty = 0;"
-    approve_by(lena, tried(bo, ann, listing(script, ["products"])))
+    expect_saved_but_held(bo, lena, listing(script, ["products"]))
+    agree_on(ann, lena, 1, "stock", :correct)
+    approve_by(lena, 2)
     expect stage(bo, 2) is :approved
   })
 }
@@ -308,6 +311,23 @@ test "an approved repair that only names a held table waits until that's correct
     approve_by(lena, tried_correction(ann, bo, 1, [("stock", 2)]))
     start_by(ann, 4)
     record_by(ann, 4, [("stock", 2)])
+    start_by(ann, 2)
+  })
+}
+
+test "a correction may name a table that its original awaits, and no other that's held"
+    with scenarios {
+  play(() => {
+    (ann, bo, lena) = team()
+    _ = run_recall(ann, lena, [("stock", 14), ("batches", 5)])
+    agree_on(ann, lena, 1, "stock", :needs_correcting)
+    script = "UPDATE stock SET qty = 0 WHERE lot IN (SELECT lot FROM batches)"
+    _ = ann.send(Server.write_ups.correct(1, listing(script, ["stock"])))
+    try_out(bo, 2, [("stock", 3)])
+    expect approve_by(lena, 2) fails e and e.message.starts_with("batches is on hold until")
+
+    agree_on(ann, lena, 1, "batches", :needs_correcting)
+    approve_by(lena, 2)
     start_by(ann, 2)
   })
 }

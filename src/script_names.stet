@@ -24,7 +24,8 @@ pub fn Names.has(self, table: TableName) -> Bool {
 }
 
 fn stands_alone(text: Str, start: Int, end: Int) -> Bool {
-  var before = text[..start], after = text[end..]
+  var before = text.slice(0, start) else return false
+  var after = text.slice(end, text.size) else return false
   not (joins_on(before.next_back()) or joins_on(after.next_char()))
 }
 

@@ -115,7 +115,7 @@ fn plan_of(write_up: WriteUp) -> Plan {
     else fail calls.invalid("Paste a script of up to 200 KB.", field: "script")
   expected = count_lines.read(write_up.lines)
 
-  // A table that was left off the list would escape its hold.
+  // A table that was left off the list wouldn't have to be counted.
   if sql_writes.tables(script).first_where(table => not expected.has(table)) is some(missing) {
     fail calls.invalid("The script changes {missing}, so list it, even if it's with 0 rows.")
   }

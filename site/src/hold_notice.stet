@@ -1,7 +1,9 @@
 // Says what a table on hold awaits, and links to the repair that's the cause.
+import ../../share/counts { Counts }
 import ../../src/repair { Hold }
 
-pub view HoldNotices(holds: List<Hold>) {
+// On a repair's page, `listed` has the tables that it lists.
+pub view HoldNotices(holds: List<Hold>, listed: Counts? = none) {
   for hold in holds key (hold.table, hold.number) {
     <div class="alert danger hold">
       <p>
@@ -13,6 +15,9 @@ pub view HoldNotices(holds: List<Hold>) {
         }
         <a href="/repairs/{hold.number}">"repair #{hold.number}"</a>
         "."
+        if listed is some(tables) and not tables.has(hold.table) {
+          " It isn't listed here, but the script names it."
+        }
       </p>
     </div>
   }

@@ -41,7 +41,7 @@ view RepairScreen(number: Int) at "/repairs/{number}" in Shell {
       if @repair.allowed.has(:hand_over) { <HandOverButton repair={@repair}/> }
       if @repair.allowed.has(:withdraw) { <WithdrawButton repair={@repair}/> }
     </header>
-    <HoldNotices holds={@repair.holds}/>
+    <HoldNotices holds={@repair.holds} listed={@repair.expected}/>
     <SignOffs repair={@repair}/>
     <div class="repair-body">
       <NextStep repair={@repair}/>
