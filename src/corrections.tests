@@ -1,6 +1,6 @@
 // Repairs that put another's bad run right.
 import tasks
-import test_tabs { css }
+import test_tabs { BrowserTab, css }
 import server/scenarios { TestClient, kill, start, wait }
 import ../share/counts { Rows }
 import ./approvals { approve_by, latest, tried }
@@ -8,6 +8,7 @@ import ./desk { tasks_of }
 import ./explanations { accept_by, agree_on, bad_run, before_bad_run, expecting, explain_by }
 import ./history
 import ./main { play }
+import ./people { invited }
 import ./repairs
 import ./runs { record_by, start_by }
 import ./trials { stage, try_out }
@@ -252,6 +253,109 @@ test "two corrections and an acceptance at once close a mismatch once, and both 
       closings = kasia.send(Server.history.list(1)).count(it => it.deed.starts_with("closed"))
       expect are_saved[1] and are_saved[2] and closings == if are_saved[0] { 0 } else { 1 }
       expect stage(kasia, 1) == if are_saved[0] { :explained } else { :corrected }
+    })
+  })
+}
+
+// Kasia's #1 expected 12 rows of stock and 3 of batches. It changed 14 and this many, and Marta has
+// accepted that each difference needs correcting. Kasia's corrections, from #2 on, each expect 2
+// rows of one of these tables, and Piotr has tried them.
+fn with_corrections(tables: [Str], batches: Rows = 3) -> (TestClient, TestClient, TestClient) {
+  (kasia, piotr, marta) = (invited("Kasia").0, invited("Piotr").0, invited("Marta", :lead).0)
+  approve_by(marta, tried(kasia, piotr))
+  run_by(kasia, 1, [("stock", 14), ("batches", batches)])
+  agree_on(kasia, marta, 1, "stock", :needs_correcting)
+  if batches != 3 { agree_on(kasia, marta, 1, "batches", :needs_correcting) }
+  for table in tables { _ = tried_correction(kasia, piotr, 1, [(table, 2)]) }
+  (kasia, piotr, marta)
+}
+
+const unawaited = "Repair #1 awaits no correction in any table that this one lists."
+
+fn warnings(tab: BrowserTab) -> List<Text> { tab.texts(css(".correction-notice")) }
+
+test "of several corrections of the same rows, just one is run" with scenarios, test_tabs {
+  set_time_limit(120s)
+  play(() => {
+    (kasia, _, marta) = with_corrections(["stock", "stock", "stock"])
+    for number in 2..=3 { approve_by(marta, number) }
+    start_by(kasia, 2)
+    is_running = "Repair #2, another correction of the same repair, is running."
+    expect start_by(kasia, 3) fails e and e.message == is_running
+    expect tasks_of(kasia) == [(2, :record_run)] and tasks_of(marta) == [(4, :approve)]
+    tab = kasia.open_tab("/repairs/3")
+    expect warnings(tab) == [is_running] and tab.is_visible("Don't run it yet")
+    tab.click("Repair #2")
+    expect tab.is_visible("Record the run") and warnings(tab).is_empty()
+
+    kasia.send(Server.runs.call_off(latest(kasia, 2), "The VPN was down."))
+    run_by(kasia, 3, [("stock", 2)])
+    expect stage(kasia, 1) is :corrected
+    expect start_by(kasia, 2) fails e and e.message == unawaited
+    expect approve_by(marta, 4) fails e and e.message == unawaited
+    review = marta.open_tab("/repairs/4")
+    expect warnings(review) == [unawaited] and not review.is_visible("Approve version 1")
+    expect tasks_of(marta).is_empty() and tasks_of(kasia) == [(2, :withdraw), (4, :withdraw)]
+
+    tab.visit("/")
+    expect tab.texts(css(".prompt")) == ["Withdraw it", "Withdraw it"]
+    for number in [2, 4] {
+      tab.visit("/repairs/{number}")
+      expect warnings(tab) == [unawaited] and tab.texts(css("aside h2")) == ["Nothing to correct"]
+      tab.click("Withdraw")
+      tab.type("Reason", "#3 did this.")
+      tab.click("Withdraw it")
+      expect tab.texts(css(".stage")) == ["Withdrawn"] and warnings(tab).is_empty()
+    }
+
+    expect tasks_of(kasia).is_empty()
+  })
+}
+
+test "a correction isn't run on a table that's been put right, though another still awaits one"
+    with scenarios {
+  play(() => {
+    (kasia, _, marta) = with_corrections(["stock", "stock", "batches"], batches: 5)
+    for number in 2..=4 { approve_by(marta, number) }
+    run_by(kasia, 2, [("stock", 2)])
+    expect start_by(kasia, 3) fails e and e.message == unawaited
+    expect stage(kasia, 1) is :needs_correcting
+    run_by(kasia, 4, [("batches", 2)])
+    expect stage(kasia, 1) is :corrected
+  })
+}
+
+test "a correction that's no longer awaited can be recorded if it was started, and is nobody's to try"
+    with scenarios, test_tabs {
+  play(() => {
+    (kasia, piotr, marta) = with_corrections(["stock"])
+    approve_by(marta, 2)
+    start_by(kasia, 2)
+    _ = piotr.send(Server.write_ups.correct(1, expecting([("stock", 2)])))
+    expect tasks_of(marta) == [(3, :record_trial)]
+
+    agree_on(kasia, marta, 1, "stock", :correct)
+    expect tasks_of(kasia) == [(2, :record_run)] and tasks_of(marta).is_empty()
+    expect tasks_of(piotr) == [(3, :withdraw)]
+    tab = kasia.open_tab("/repairs/2")
+    expect warnings(tab) == ["{unawaited} If the script hasn't been run yet, call off the run."]
+    tab.type("stock", "2")
+    tab.click("Record the run")
+    expect stage(kasia, 2) is :done and warnings(tab).is_empty()
+  })
+}
+
+test "of two corrections that are started at once, just one runs" with scenarios {
+  play(() => {
+    (kasia, _, marta) = with_corrections(["stock", "stock"])
+    for number in 2..=3 { approve_by(marta, number) }
+    starts = [Server.runs.start(latest(kasia, 2)), Server.runs.start(latest(kasia, 3))]
+    simulate(only: [], () => {
+      statuses = tasks.map_index(2, i => kasia.post_call(starts[i]).status())
+      expect statuses.sorted() == [200, 403]
+      for i, status in statuses {
+        expect stage(kasia, i + 2) == if status == 200 { :running } else { :approved }
+      }
     })
   })
 }
