@@ -215,6 +215,15 @@ fn World.stops(self, it: Model, table: Table) -> Bool {
   not @models[it.corrects else return true].awaits_correction(table)
 }
 
+fn World.is_unawaited(self, it: Model) -> Bool {
+  original = @models[it.corrects else return false]
+  not it.expected.keys().any(table => original.awaits_correction(table))
+}
+
+fn World.has_running_correction(self, original: Pick) -> Bool {
+  @models.any(other => other.corrects == original and other.is_started and other.run is none)
+}
+
 fn World.allows(self, it: Model, person: Person, step: Step) -> Bool {
   is_author = person == it.author
   is_lead = person is :lena | :agata or (person is :lars and @is_lars_lead)
@@ -230,8 +239,14 @@ fn World.allows(self, it: Model, person: Person, step: Step) -> Bool {
       and not is_approved
       and it.is_confirmed()
       and not is_held
+      and not @is_unawaited(it)
     :take_back_approval => is_lead and is_pending and is_approved
-    :start_run => is_author and is_pending and is_approved and not is_held
+    :start_run => is_author
+      and is_pending
+      and is_approved
+      and not is_held
+      and not @is_unawaited(it)
+      and not (it.corrects is some(original) and @has_running_correction(original))
     :call_off_run | :record_run => (is_author or is_lead) and it.is_started and it.run is none
     :explain => (is_author or is_lead) and not it.held().is_empty()
     :decide => is_lead and not it.is_own(person) and it.waiting.any((_, offer) => offer.0 != person)
@@ -304,6 +319,10 @@ fn World.look(edit self, person: Person, at: Pick) {
   expect shown.run?.counts == it.run.map(got => counts_of(got))
   expect shown.corrects?.number == it.corrects.map(original => original + 1)
   if it.run is not none { @look_at_mismatches(person, at, shown) }
+  if @is_unawaited(it) and not (it.is_started or it.is_withdrawn) {
+    expect @task_on(person, at) == if person == it.author { some(Step.withdraw) } else { none }
+  }
+
   @screens[(person, at)] = (shown, it)
 }
 
@@ -317,9 +336,13 @@ fn World.look_at_mismatches(self, person: Person, at: Pick, shown: repairs.Detai
     expect mismatch.corrected_by == it.corrected_by.get(table).map(by => by + 1)
   }
 
+  expect @task_on(person, at) == @task_after_run(person, at)
+}
+
+// What their desk shows.
+fn World.task_on(self, person: Person, at: Pick) -> Step? {
   yours = @clients[Int(person)].send(Server.desk.show()).yours
-  expect yours.first_where(line => line.repair.number == at + 1)?.step
-    == @task_after_run(person, at)
+  yours.first_where(line => line.repair.number == at + 1)?.step
 }
 
 fn World.task_after_run(self, person: Person, at: Pick) -> Step? {
@@ -482,6 +505,33 @@ test "the server closes a chain of corrections as the model does" (moves: [Move;
     }
 
     for at in 0..world.models.size { world.look(world.models[at].author, Pick(at)) }
+  })
+}
+
+// Nor would they bring several corrections of one repair to their runs, so here three take turns.
+test "corrections of one repair wait for each other as they do in the model" (moves: [Move; 8])
+    with scenarios {
+  set_time_limit(3m)
+  play(() => {
+    var world = new_world()
+    world.botch(0, moves[0])
+    for drawn in moves[..3] {
+      world.take(Move { ..drawn, repair: 0, step: :correct, is_stale: false })
+    }
+
+    for drawn in moves {
+      for at in [Pick(4), Pick(5), Pick(6)] {
+        if (drawn.repair + at) % 4 > 0 {
+          world.take(world.models[at].next_move(Move { ..drawn, repair: at }))
+        }
+      }
+
+      world.play(drawn)
+    }
+
+    for at in 4..=6 {
+      for person in Person.all { world.look(person, Pick(at)) }
+    }
   })
 }
 

@@ -90,6 +90,20 @@ fn original_awaits(db: State, correction: Repair, table: TableName) -> Bool {
   awaits_correction(original, table)
 }
 
+fn is_still_awaited(db: State, was: Repair?, now: Repair) -> Bool {
+  is_signed_off = is_new(was?.approval, now.approval) or is_new(was?.start, now.start)
+  if now.corrects is none or not is_signed_off { return true }
+  now.plan.expected.any((table, _) => original_awaits(db, now, table))
+}
+
+// This too reads every repair, and not the index.
+fn starts_alone(db: State, number: Int, was: Repair?, now: Repair) -> Bool {
+  if now.corrects is none or not is_new(was?.start, now.start) { return true }
+  db.repairs.all().to_list().all(((other, it)) => {
+    other == number or it.corrects != now.corrects or it.start is none or it.run is not none
+  })
+}
+
 fn link_is_fixed(before: State, was: Repair?, now: Repair) -> Bool {
   if was is some(earlier) { return now.corrects == earlier.corrects }
   original = before.repairs.get(now.corrects else return true) else return false

@@ -173,6 +173,21 @@ pub State is saved_state.Stored {
       tx.keeps_rule("a correction is linked for good to a repair that awaited one", is_linked)
     proved require kept_links
 
+    is_awaited = repairs.all_changes(before.repairs, (_, was, now) => {
+      is_still_awaited(after, was, now else return true)
+    })
+
+    kept_awaiting =
+      tx.keeps_rule("a correction is approved or started only while it's awaited", is_awaited)
+    proved require kept_awaiting
+
+    is_alone = repairs.all_changes(before.repairs, (number, was, now) => {
+      starts_alone(after, number, was, now else return true)
+    })
+
+    kept_turns = tx.keeps_rule("no start leaves two corrections of one repair running", is_alone)
+    proved require kept_turns
+
     as_approved = repairs.all_changes(before.repairs, (_, was, now) => {
       runs_as_approved(tx.user_id, was, now else return true)
     })

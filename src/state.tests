@@ -377,6 +377,33 @@ test "only a correction that's awaited gets past a hold, and never an unexplaine
   }
 }
 
+test "a correction is approved or started only while it's awaited" {
+  rule = "a correction is approved or started only while it's awaited"
+  (user_id, earlier, later) =
+    each<(Text, Repair, Repair)>(("lena", tried(), approved()), ("ann", approved(), started()))
+  (was, now) = (correcting(2, earlier), correcting(2, later))
+  expect saving(user_id, [was, uncorrected()], now) is none
+  for closed in [explained(), corrected(uncorrected(), 3)] {
+    expect saving(user_id, [was, closed], now) == rule
+    expect saving("ann", [correcting(2, started()), closed], correcting(2, ran())) is none
+  }
+
+  // Its original awaits one in stock, which this names but doesn't list.
+  plan = Plan { script: "-- stock", expected: counts_of([("prices", 3)]) }
+  expect saving(user_id, [Repair { ..was, plan }, uncorrected()], Repair { ..now, plan }) == rule
+}
+
+test "no start leaves two corrections of one repair running" {
+  (was, now) = (correcting(2, approved()), correcting(2, started()))
+  expect saving("ann", [was, uncorrected(), now], now)
+    == "no start leaves two corrections of one repair running"
+  for other in [was, correcting(2, ran()), correcting(4, started()), started()] {
+    expect saving("ann", [was, uncorrected(), other], now) is none
+  }
+
+  expect saving("lena", [correcting(2, tried()), uncorrected(), now], was) is none
+}
+
 test "a correction is linked for good to a repair that awaited one" {
   rule = "a correction is linked for good to a repair that awaited one"
   (original, broken) =
