@@ -1,7 +1,7 @@
 # Notes
 
 ## Open questions
-None.
+1. **Should a correction be stopped once some of its work has been done by another?** Rule 31 asks only that one of its listed tables still awaits correction, so the same rows can still be corrected twice in two ways. One that lists `stock` and `batches` can be run after another has put `stock` right, while `batches` still awaits. And if the first correction's run differs, and that's accepted as needing correction, its original still awaits one, so a second that was approved earlier can be run in full. The alternative is to have a lead approve a correction again once another of the same repair has been run.
 
 ## Rules that must always hold
 A repair's author is whoever wrote it up, until it's handed over. It's the *own* repair of its author, and of everyone who wrote it: whoever wrote it up, or saved a version of its script or counts.
@@ -46,6 +46,8 @@ Who may do what:
 28. Neither an approval nor the trial that it rests on is by someone whose own repair it is, even after a handover.
 29. An approved repair is never handed to the person who tried it or approved it, even by a lead who picks themselves. A lead can pick someone else, or take the approval back first.
 30. Someone who wrote any version of a repair never tries it, approves it or decides on its explanations, whatever their role and whoever has it now. So a repair can't be approved once every lead has written a version of it.
+31. A correction is approved or started only while its original awaits correction in a table that the correction lists.
+32. No start leaves two corrections of one repair running.
 
 ## Other rules
 - A name is taken whether its account has joined, is only invited or is disabled, and withdrawing an invitation frees it. An invitation under a taken name saves nothing and mails nothing.
@@ -69,10 +71,12 @@ Who may do what:
 - If a team has one lead, counting the admin, and a mismatch's author has left, that lead can explain it but can't accept that. The table stays held until the admin makes someone else a lead.
 - A mismatch that was explained before there were findings is closed, with no finding and nobody named as accepting.
 - A repair with mismatches is "Mismatch" while any is unexplained, and then "Needs correcting" while any awaits correction. After that it's "Corrected" if a correction closed any, and otherwise "Explained".
-- A repair may have several corrections, and a correction may list any tables. One whose original no longer awaits it can still be run, and is held like any other repair.
+- A repair may have several corrections, and a correction may list any tables. For rule 31, a table that's listed with 0 rows counts, and one that's only named doesn't.
+- If its original awaits none in the tables that it lists, a correction's page says so until it's recorded or withdrawn. It keeps its stage and any approval. Until its run starts, the only task on it is its author's, to withdraw it, though it can still be edited, tried or handed over.
+- While a correction is running, another of the same repair can be approved but not started, and its page names the one that's running. Two that an earlier build let start can both be recorded.
 - When a correction closes a mismatch, an explanation that was waiting there lapses. The original's history names whoever recorded the run or accepted the explanation that closed it.
 - A waiting explanation is a task for each lead who may accept it, and for nobody else. An unexplained table with none waiting is a task for the author and every lead.
-- A repair that's "Needs correcting" is its author's task, even while a new explanation waits, unless it has a correction that's still open. One that's "Mismatch" or "Needs correcting" itself is open.
+- A repair that's "Needs correcting" is its author's task, even while a new explanation waits, unless it has a correction that's still open. One that's "Mismatch" or "Needs correcting" itself is open, and so is one that's waiting to be withdrawn.
 - Of several trials, the latest counts. The lead is warned if an earlier trial of the same version differed.
 - Any change to the script is a new version, even to a space or a comment. Changing it back doesn't restore a trial or an approval. Changing only the title or the reason cancels nothing.
 - A trial or a decision is refused if what it was made on has changed since the person saw it. For a decision, including one on an explanation, anything new in the repair's history counts as a change, even a comment.

@@ -64,6 +64,7 @@ Here a *lead* is a lead or an admin. A repair is someone's *own* if they're its 
 - Only two things lift or ease a hold: a lead accepts an explanation, or a correction of that repair puts the table right. A closed mismatch stays closed.
 - A correction puts a table right if it expected more than 0 rows there, and either got that many or has had its own mismatch closed. If the original awaits correction there, its mismatch closes at once, and so on up a chain of corrections.
 - A correction is written up only for a repair that awaits one, and that link never changes.
+- A correction is approved or started only while its original awaits correction in a table that it lists, and is never started while another correction of that repair is running. That doesn't rule out every way of correcting the same rows twice, as NOTES.md's open question says.
 
 **Handovers**
 - Only a lead hands a repair over, and only if its run isn't started and it isn't withdrawn.
@@ -105,7 +106,7 @@ This isn't proved, but a change that breaks it isn't saved:
 
 ## What's only tested
 - That `Stock` and `public.stock` are one table, which tables a script changes in the forms above, and the warning of a missing WHERE. Besides examples, scripts are built from random joins, aliases, quoted names, strings and comments, so that the right tables are known.
-- That the steps work together. Five people, of whom three may approve and one of those gains and loses that role, take random steps on repairs with up to three tables each, some from screens that are out of date. Every answer, repair and hold is compared with a plain model of the rules, and so are the stage and the task of a repair that has been run. Some runs start from a chain of corrections, and some hand a repair over before each step.
+- That the steps work together. Five people, of whom three may approve and one of those gains and loses that role, take random steps on repairs with up to three tables each, some from screens that are out of date. Every answer, repair and hold is compared with a plain model of the rules, and so are the stage and the task of a repair that has been run. Some runs start from a chain of corrections, some from three corrections of one repair, and some hand a repair over before each step.
 - Whose desk a repair is on, whether a closed one is called "Corrected" or "Explained", and that data from before findings opens with its explained mismatches closed (test/earlier_data.py).
 - Who is offered for a handover, which author each screen and the CSV name after one, and that a repair from an earlier build can be handed over.
 - That a reader who comes and goes on two devices, among edits and restarts, gets the card just when they should, and that an invitation that's refused for its name sends no mail.
@@ -116,7 +117,7 @@ This isn't proved, but a change that breaks it isn't saved:
 The app never connects to the pharmacy's database, so it takes people's word for their counts and for what they ran. It tells people apart by their accounts, and no rule can tell that two addresses are one person. **The admin is trusted with that:** one who invited a second address of their own could take a repair through alone. Any admin can demote or disable another.
 
 ## The code
-Start with src/repair.stet for the data, src/permissions.stet for who may take each step, and src/rules.stet and src/history_rules.stet for what must hold. src/holds.stet works out the holds, with script_names.stet to say which tables a script names, and src/closing.stet closes what a correction has put right, with its lemmas in closing_proofs.stet. The other files in src/ export what the screens in site/src/ call, and both sides use share/, where sql_writes.stet finds the tables that a script changes. `busy_week` in src/sample.tests fills a server for tests and screenshots.
+Start with src/repair.stet for the data, src/permissions.stet for who may take each step, and src/rules.stet and src/history_rules.stet for what must hold. src/holds.stet works out the holds, with script_names.stet to say which tables a script names. src/obstacles.stet adds what else stops a correction, and src/closing.stet closes what a correction has put right, with its lemmas in closing_proofs.stet. The other files in src/ export what the screens in site/src/ call, and both sides use share/, where sql_writes.stet finds the tables that a script changes. `busy_week` in src/sample.tests fills a server for tests and screenshots.
 
 The page uses Stet's data table, code view and field, diff view, dialogs, menus, toasts and relative times. It leaves out the combobox, since a table's name is filled in from the script and a team fits in a plain select, and tabs, since a lead should see the script, the counts and the history together.
 

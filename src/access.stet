@@ -49,15 +49,19 @@ fn State.version_known_to(self, user_id: Text, number: Int, repair: Repair) -> I
   if user_id == repair.author_id { repair.plan.version } else { known }
 }
 
-// The holds on a repair's tables, for as long as it may still be run.
-pub fn State.holds_for(self, _user: User, repair: Repair) -> List<Hold> {
-  if repair.run is none and repair.withdrawal is none { @holds_on(repair) } else { [] }
+// What's in a repair's way, for as long as it may still be run.
+pub fn State.obstacles_for(self, _user: User, repair: Repair) -> Obstacles {
+  if repair.run is none and repair.withdrawal is none {
+    @obstacles_to(repair)
+  } else {
+    Obstacles {}
+  }
 }
 
 // For a screen that's only for taking this step.
 pub fn State.repair_for_form(self, user: User, number: Int, step: Step) -> Repair {
   repair = @repair(user, number)
-  if permissions.refusal(user.id, user.role, repair, [], step) is some(reason) {
+  if permissions.refusal(user.id, user.role, repair, Obstacles {}, step) is some(reason) {
     fail calls.forbidden(reason)
   }
 
@@ -72,15 +76,15 @@ pub fn State.who_may_receive(self, user: User, number: Int, accounts: [Member]) 
 
 pub fn State.allowed_steps(self, user: User, repair: Repair) -> List<Step> {
   claim every step: Step {
-    result.has(step) == permissions.is_allowed(user.id, user.role, repair, @is_held(repair), step)
+    result.has(step) == permissions.is_allowed(user.id, user.role, repair, @standing(repair), step)
   }
 
-  holds = @holds_on(repair)
-  Step.all.filter(step => permissions.refusal(user.id, user.role, repair, holds, step) is none)
+  obstacles = @obstacles_to(repair)
+  Step.all.filter(step => permissions.refusal(user.id, user.role, repair, obstacles, step) is none)
 }
 
 pub fn may_decide(user: User, repair: Repair) -> Bool {
-  permissions.refusal(user.id, user.role, repair, [], :decide) is none
+  permissions.refusal(user.id, user.role, repair, Obstacles {}, :decide) is none
 }
 
 pub fn may_decide_on(user: User, repair: Repair, table: TableName) -> Bool {
@@ -110,7 +114,7 @@ pub spec fn State.is_behind(self, tx: Tx, number: Int) -> Bool {
 // The rules would all hold if every mutation refused, so each claims by these when it succeeds.
 pub spec fn State.permits(self, tx: Tx, number: Int, step: Step) -> Bool {
   @repairs.row(number) is some(repair)
-    and permissions.is_allowed(tx.user_id, tx.role, repair, @is_held(repair), step)
+    and permissions.is_allowed(tx.user_id, tx.role, repair, @standing(repair), step)
 }
 
 pub spec fn State.permits_as_seen(self, tx: Tx, seen: Seen<Revision>, step: Step) -> Bool {
@@ -133,7 +137,7 @@ pub spec fn State.permits_handover(self, tx: Tx, seen: Seen<Revision>, to: Str) 
 // Returns the repair if the caller may take this step now. Otherwise the page shows why they can't.
 pub fn State.repair_for(self, tx: Tx, number: Int, step: Step) -> Repair {
   repair = @repairs.get(number) else fail calls.not_found("There's no repair #{number}.")
-  if permissions.refusal(tx.user_id, tx.role, repair, @holds_on(repair), step) is some(reason) {
+  if permissions.refusal(tx.user_id, tx.role, repair, @obstacles_to(repair), step) is some(reason) {
     fail calls.forbidden(reason)
   }
 

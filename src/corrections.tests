@@ -227,31 +227,28 @@ test "a correction leaves no explanation waiting" with scenarios {
   })
 }
 
-test "two corrections and an acceptance at once close a mismatch once, and both runs are recorded"
+test "a correction's run and an acceptance at once close a mismatch once, and let no other start"
     with scenarios {
   play(() => {
     (kasia, piotr, marta) = needing_correction()
     counts: [(Str, Rows)] = [("stock", 39_988)]
-    for number in 3..=4 {
-      approve_by(marta, tried_correction(piotr, kasia, 1, counts))
-      start_by(piotr, number)
-    }
-
+    for _ in 3..=4 { approve_by(marta, tried_correction(piotr, kasia, 1, counts)) }
+    start_by(piotr, 3)
     explain_by(kasia, 1, "stock", :correct)
     seen = [latest(marta, 1), latest(piotr, 3), latest(piotr, 4)]
     simulate(only: [], () => {
       are_saved = tasks.map_index(3, i => {
-        reply = if i == 0 {
-          marta.post_call(Server.runs.accept(seen[i], "stock"))
-        } else {
-          piotr.post_call(Server.runs.record(seen[i], lines(counts)))
+        reply = match i {
+          0 => marta.post_call(Server.runs.accept(seen[i], "stock"))
+          1 => piotr.post_call(Server.runs.record(seen[i], lines(counts)))
+          else => piotr.post_call(Server.runs.start(seen[i]))
         }
 
         reply.status() == 200
       })
 
       closings = kasia.send(Server.history.list(1)).count(it => it.deed.starts_with("closed"))
-      expect are_saved[1] and are_saved[2] and closings == if are_saved[0] { 0 } else { 1 }
+      expect are_saved[1] and not are_saved[2] and closings == if are_saved[0] { 0 } else { 1 }
       expect stage(kasia, 1) == if are_saved[0] { :explained } else { :corrected }
     })
   })

@@ -33,6 +33,12 @@ export query count(user: User, db: State) -> Int { show(user, db).yours.size }
 
 fn own_step(db: State, user: User, number: Int, repair: Repair) -> Step? {
   if state.may_decide(user, repair) { return :decide }
+  if repair.corrects is not none
+      and repair.start is none
+      and db.obstacles_for(user, repair).unawaited_by is not none {
+    return if repair.author_id == user.id { :withdraw } else { none }
+  }
+
   step = try awaited_step(repair.stage())
 
   // Others may take these steps too, but it's the author who has the counts and knows the script.

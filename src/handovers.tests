@@ -2,7 +2,6 @@ import csv
 import tasks
 import test_tabs { css }
 import server/scenarios { TestClient, becomes_true, kill, start, wait }
-import ../share/counts { Rows }
 import ./account { signed_in }
 import ./approvals { approve_by, latest, tried }
 import ./corrections { tried_correction }

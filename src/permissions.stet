@@ -3,7 +3,7 @@
 import server/members { Member }
 import ../share/counts { TableName }
 import ../share/stages { Stage }
-import ./repair { Hold, Repair }
+import ./repair { Obstacles, Repair }
 import ./roles { Role }
 
 pub type Step =
@@ -21,11 +21,10 @@ pub type Step =
   | withdraw
   | comment
 
-// Returns why this person can't take the step now, or none if they can. `holds` are those on the
-// repair's tables.
-pub fn refusal(user_id: Str, rank: Int, repair: Repair, holds: [Hold], step: Step) -> Text? {
+// Returns why this person can't take the step now, or none if they can.
+pub fn refusal(user_id: Str, rank: Int, repair: Repair, obstacles: Obstacles, step: Step) -> Text? {
   // The saved rules would all hold if every step were refused, so this claims when one is allowed.
-  claim (result is none) == is_allowed(user_id, rank, repair, not holds.is_empty(), step)
+  claim (result is none) == is_allowed(user_id, rank, repair, standing_of(obstacles), step)
 
   // Nothing keeps the author from saying what a run really did, not even a hold.
   claim if step is :record_run
@@ -52,12 +51,20 @@ pub fn refusal(user_id: Str, rank: Int, repair: Repair, holds: [Hold], step: Ste
   }
 
   if wrong_time(step, repair.stage()) is some(reason) { return reason }
-  if step is :approve | :start_run and holds.first() is some(hold) {
+  if step is :approve | :start_run and obstacles.holds.first() is some(hold) {
     return match hold.awaits {
       :explanation =>
         "{hold.table} is on hold until the mismatch in repair #{hold.number} is explained."
       :correction => "{hold.table} is on hold, and awaits a correction of repair #{hold.number}."
     }
+  }
+
+  if step is :approve | :start_run and obstacles.unawaited_by is some(original) {
+    return "Repair #{original} awaits no correction in any table that this one lists."
+  }
+
+  if step is :start_run and obstacles.running_correction is some(other) {
+    return "Repair #{other}, another correction of the same repair, is running."
   }
 
   if step is :correct and repair.uncorrected().is_empty() {
@@ -104,13 +111,31 @@ pub spec fn may_receive(member: Member?, repair: Repair) -> Bool {
     and (repair.approval is none or (repair.approval?.by != it.id and repair.trial?.by != it.id))
 }
 
+// How a repair stands with the others. The last two are only ever true of a correction.
+pub spec data Standing { is_held: Bool, is_unawaited: Bool, has_running_rival: Bool }
+
+pub spec fn standing_of(obstacles: Obstacles) -> Standing {
+  Standing {
+    is_held: not obstacles.holds.is_empty(),
+    is_unawaited: obstacles.unawaited_by is not none,
+    has_running_rival: obstacles.running_correction is not none,
+  }
+}
+
 // NOTES.md's table and rules, in terms of what's saved and not of a repair's stage.
-pub spec fn is_allowed(user_id: Str, rank: Int, repair: Repair, is_held: Bool, step: Step) -> Bool {
+pub spec fn is_allowed(
+  user_id: Str,
+  rank: Int,
+  repair: Repair,
+  standing: Standing,
+  step: Step,
+) -> Bool {
   (is_author, is_lead) = (user_id == repair.author_id, rank >= Role.lead.rank())
   is_own = is_own_repair(user_id, repair)
   is_open = repair.run is none and repair.withdrawal is none
   is_pending = is_open and repair.start is none
   is_approved = repair.approval is not none
+  is_clear = not (standing.is_held or standing.is_unawaited)
   is_confirmed = repair.trial is some(trial)
     and not is_own_repair(trial.by, repair)
     and counts.agree(repair.plan.expected, trial.counts)
@@ -119,9 +144,10 @@ pub spec fn is_allowed(user_id: Str, rank: Int, repair: Repair, is_held: Bool, s
     :revise => is_author and is_pending
     :record_trial => not is_own and is_pending and not is_approved
     :approve =>
-      is_lead and not is_own and is_pending and is_confirmed and not is_approved and not is_held
+      is_lead and not is_own and is_pending and is_confirmed and not is_approved and is_clear
     :take_back_approval => is_lead and is_pending and is_approved
-    :start_run => is_author and is_pending and is_approved and not is_held
+    :start_run =>
+      is_author and is_pending and is_approved and is_clear and not standing.has_running_rival
     :call_off_run | :record_run => (is_author or is_lead) and is_open and repair.start is not none
     :explain => (is_author or is_lead) and any table: TableName { repair.is_open_on(table) }
     :decide => is_lead and not is_own and any table: TableName {

@@ -151,3 +151,10 @@ pub fn Repair.waiting_on(self, table: TableName) -> Offer? {
 
 // A table that's on hold, and the repair whose mismatch is the cause.
 pub data Hold { table: TableName, number: Int, awaits: Awaited }
+
+// What other repairs put in the way of approving this one, or of starting its run.
+pub data Obstacles {
+  holds: List<Hold> = [],
+  unawaited_by: Int? = none,  // its original, if that awaits no correction in a table that it lists
+  running_correction: Int? = none,  // of the same original, and so itself once it's started
+}

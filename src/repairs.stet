@@ -6,7 +6,7 @@ import ../share/stages { Stage }
 import ./account
 import ./events { Entry }
 import ./permissions { Step }
-import ./repair { Hold, Repair }
+import ./repair { Hold, Obstacles, Repair }
 import ./state { Revision, State }
 
 // Who did something, and when.
@@ -54,6 +54,8 @@ pub data Detail {
   corrects: Link?,
   corrections: List<Link>,
   holds: List<Hold>,
+  unawaited_by: Int?,
+  running_correction: Int?,
   revision: Revision,
   allowed: List<Step>,
 }
@@ -61,6 +63,7 @@ pub data Detail {
 export query one(user: User, db: State, number: Int) -> Detail {
   repair = db.repair(user, number)
   history = db.history_of(user, number)
+  Obstacles { holds, unawaited_by, running_correction } = db.obstacles_for(user, repair)
   Detail {
     number,
     title: repair.title,
@@ -80,7 +83,9 @@ export query one(user: User, db: State, number: Int) -> Detail {
     mismatches: mismatches(db, user, repair, history),
     corrects: repair.corrects.map(original => link(original, db.repair(user, original))),
     corrections: db.corrections_of(user, number).map(((other, it)) => link(other, it)),
-    holds: db.holds_for(user, repair),
+    holds,
+    unawaited_by,
+    running_correction,
     revision: db.revision(user, number),
     allowed: db.allowed_steps(user, repair),
   }

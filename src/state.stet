@@ -5,6 +5,7 @@ part closing
 part closing_proofs
 part history_rules
 part holds
+part obstacles
 part rules
 
 import calls { Seen }
@@ -18,8 +19,8 @@ import ../share/findings { Finding }
 import ../share/sql_writes
 import ../share/stages { Stage }
 import ./events { Entry, Event }
-import ./permissions { Step }
-import ./repair { Explanation, Hold, Offer, Plan, Prose, Repair, Run, Stamp }
+import ./permissions { Standing, Step }
+import ./repair { Explanation, Hold, Obstacles, Offer, Plan, Prose, Repair, Run, Stamp }
 import ./roles { Role }
 import ./script_names
 

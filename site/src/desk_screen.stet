@@ -84,5 +84,6 @@ table prompt(step: Step) -> Str {
   :explain      => "Explain it"
   :decide       => "Review the explanation"
   :correct      => "Correct it"
+  :withdraw     => "Withdraw it"
   else          => "Open it"
 }

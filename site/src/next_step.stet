@@ -4,7 +4,7 @@ import ../../src/repairs { Detail }
 import ./approval_panel { ApprovalPanel, TakeBackButton }
 import ./mismatch_panel { MismatchPanel }
 import ./run_panels { RunningPanel, StartPanel }
-import ./trial_panel { TrialPanel }
+import ./trial_panel { TrialForm, TrialPanel }
 
 pub view NextStep(repair: Detail) {
   // The page follows the author's edits, which someone who has already read or run the script may
@@ -45,11 +45,26 @@ pub view NextStep(repair: Detail) {
       >
         "Go on with version {repair.version}"
       </button>
+    } else if repair.unawaited_by is not none and repair.stage is not :running {
+      <UnawaitedPanel repair={repair}/>
     } else {
       <StagePanel repair={repair}/>
     }
     if repair.allowed.has(:take_back_approval) { <TakeBackButton repair={repair}/> }
   </aside>
+}
+
+view UnawaitedPanel(repair: Detail) {
+  <h2>"Nothing to correct"</h2>
+  <p>
+    "It can't be approved or started unless its original awaits a correction in a table that it lists. {repair.author} should withdraw it."
+  </p>
+  if repair.allowed.has(:record_trial) {
+    <details>
+      <summary>"Record a trial anyway"</summary>
+      <TrialForm repair={repair}/>
+    </details>
+  }
 }
 
 view StagePanel(repair: Detail) {

@@ -6,6 +6,7 @@ import ../../src/history
 import ../../src/repairs { Detail, Link }
 import ../../src/write_ups
 import ./badges { StageBadge }
+import ./correction_notice { CorrectionNotice }
 import ./counts_table { CountsTable }
 import ./hand_over_button { HandOverButton }
 import ./history_list { HistoryList }
@@ -42,6 +43,7 @@ view RepairScreen(number: Int) at "/repairs/{number}" in Shell {
       if @repair.allowed.has(:withdraw) { <WithdrawButton repair={@repair}/> }
     </header>
     <HoldNotices holds={@repair.holds} listed={@repair.expected}/>
+    <CorrectionNotice repair={@repair}/>
     <SignOffs repair={@repair}/>
     <div class="repair-body">
       <NextStep repair={@repair}/>

@@ -23,6 +23,9 @@ pub view StartPanel(repair: Detail) {
   } else if not repair.holds.is_empty() {
     <h2>"Don't run it yet"</h2>
     <p>"It keeps its approval, and can be started once the hold is lifted."</p>
+  } else if repair.running_correction is some(other) {
+    <h2>"Don't run it yet"</h2>
+    <p>"It keeps its approval, but repair #{other} may put the same rows right."</p>
   } else {
     <h2>"Waiting for the run"</h2>
     <p>"{repair.author} can now run version {repair.version} on the real database."</p>
