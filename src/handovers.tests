@@ -8,6 +8,7 @@ import ./corrections { tried_correction }
 import ./desk { tasks_of }
 import ./explanations { agree_on, expecting, explain_by }
 import ./history
+import ./known_versions { card, replaced }
 import ./main { play }
 import ./people { id_of, invited }
 import ./repairs
@@ -367,16 +368,78 @@ test "someone who read a repair while it was theirs is told of an edit after the
   })
 }
 
-test "a new author who once opened an earlier version can start the latest"
+const is_edited = "It has been edited since you last read it. Read the new version first."
+
+test "an author who gets a repair back is told of an edit before they can start it"
     with scenarios, test_tabs {
+  set_time_limit(120s)
   play(() => {
     Team { kasia, piotr, olek, marta } = approved_repair()
-    olek.open_tab("/repairs/1").close()
-    edit_script(kasia, 1, "CALL mend_more()")
+    hand(marta, 1, "Olek")
+    edit_script(olek, 1, "CALL mend_more()")
     try_out(piotr, 1, [("stock", 12)])
     approve_by(marta, 1)
+
+    // A look at it while it's Olek's shows no card, so that doesn't count as being told.
+    if each(false, true) { kasia.open_tab("/repairs/1").close() }
+    hand(marta, 1, "Kasia")
+    kill()
+    start([])
+
+    tab = kasia.open_tab("/repairs/1")
+    for _ in 0..2 {
+      expect card(tab) == replaced(1, 2) and not tab.is_visible("Start the run")
+      expect start_by(kasia, 1) fails e and e.message == is_edited
+      tab.reload()
+    }
+
+    tab.click("Go on with version 2")
+    tab.click("Start the run")
+    expect stage(kasia, 1) is :running
+  })
+}
+
+test "a new author is told of an edit only if they had opened an earlier version"
+    with scenarios, test_tabs {
+  set_time_limit(120s)
+  play(() => {
+    Team { kasia, piotr, olek, marta } = approved_repair()
+    for _ in 2..=3 {
+      _ = kasia.send(Server.write_ups.add(expecting([("stock", 12)])))
+    }
+
+    olek.open_tab("/repairs/3").close()
+    for number in 1..=3 {
+      kasia.open_tab("/repairs/{number}").close()
+      edit_script(kasia, number, "CALL mend_more()")
+      try_out(piotr, number, [("stock", 12)])
+      approve_by(marta, number)
+    }
+
+    for number in 2..=3 { hand(marta, number, "Olek") }
+    kasia.open_tab("/repairs/1").click("Start the run")
+    tab = olek.open_tab("/repairs/2")
+    tab.click("Start the run")
+
+    tab.visit("/repairs/3")
+    expect card(tab) == replaced(1, 2)
+    expect start_by(olek, 3) fails e and e.message == is_edited
+    tab.click("Go on with version 2")
+    tab.click("Start the run")
+    for number in 1..=3 { expect stage(olek, number) is :running }
+  })
+}
+
+test "an author who gets a repair back before its trial is told of the edit at once"
+    with scenarios, test_tabs {
+  play(() => {
+    Team { kasia, olek, marta, .. } = approved_repair()
     hand(marta, 1, "Olek")
-    olek.open_tab("/repairs/1").click("Start the run")
-    expect stage(olek, 1) is :running
+    edit_script(olek, 1, "CALL mend_more()")
+    hand(marta, 1, "Kasia")
+    tab = kasia.open_tab("/repairs/1")
+    expect card(tab) == replaced(1, 2)
+    tab.click("Go on with version 2")
+    expect tab.is_visible("Waiting for a trial")
   })
 }

@@ -14,12 +14,12 @@ import ./trials { stage, try_out }
 import ./write_ups { WriteUp, edit_script, lines, recall }
 
 // What the "It has been edited" card says, or none if it isn't there.
-fn card(tab: BrowserTab) -> Text? {
+pub fn card(tab: BrowserTab) -> Text? {
   if not tab.is_visible("It has been edited") { return none }
   tab.texts(css(".next-step .alert")).join(" ")
 }
 
-fn replaced(known: Int, by: Int) -> Text {
+pub fn replaced(known: Int, by: Int) -> Text {
   "Version {by} has replaced version {known} since you last read it. Read its script and its counts before you go on."
 }
 
