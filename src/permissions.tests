@@ -11,6 +11,7 @@ import ./comments
 import ./count_lines { CountLine }
 import ./desk
 import ./handovers
+import ./known_versions
 import ./main { play }
 import ./people { id_of, invited }
 import ./repair { Title }
@@ -30,6 +31,9 @@ type Tally = Map<Table, Rows>
 // `list` changes a table's count or adds the table, and `unlist` drops it unless it's the only one.
 type Rewrite = title | script | list | unlist
 
+// What their page first tells the server of the version that it shows.
+type Reading = nothing | opened | went_on
+
 data Move {
   repair: Pick,  // This wraps around, since corrections add to the repairs.
   // Random steps would seldom get to a run, so this many proper ones come first.
@@ -41,6 +45,7 @@ data Move {
   finding: Finding,
   sends_back: Bool,
   rewrite: Rewrite,
+  reading: Reading,
   slips: [Few?; 3],  // for each table, a count to enter in place of the expected one
   is_stale: Bool,    // whether it's sent from the screen that they last had
   swaps_role: Bool,  // whether Lars is first demoted, or promoted again
@@ -49,6 +54,7 @@ data Move {
 data Model {
   author: Person,
   writers: List<Person>,  // of each version
+  known: Map<Person, Int>,
   expected: Tally,
   wording: Int = 0,
   script: Int = 0,
@@ -146,6 +152,7 @@ fn Model.rewrite(edit self, move: Move) -> Bool {
   if @script != was.script or @expected != was.expected {
     self = Model { ..self, version: @version + 1, trial: none, approver: none }
     @writers.push(move.person)
+    @known[move.person] = @version
   }
 
   self != was
@@ -156,6 +163,7 @@ fn correction(move: Move) -> Model {
   Model {
     author: move.person,
     writers: [move.person],
+    known: Map.of([move.person], person => (person, 1)),
     expected: Map.of(listed, pair => pair),
     corrects: move.repair,
   }
@@ -271,6 +279,8 @@ fn World.refusal(self, move: Move, seen: Model) -> Text? {
   }
 
   if not is_current { return "changed_elsewhere" }
+  is_behind = it.known.get(move.person) is some(version) and version < it.version
+  if is_behind and move.step is :record_trial | :approve | :start_run { return "forbidden" }
   if move.step is :hand_over and not it.may_go_to(move.to) { return "invalid" }
   is_anothers = it.waiting.get(move.table) is some((writer, _)) and writer != move.person
   if move.step is :decide and not is_anothers { "forbidden" } else { none }
@@ -312,6 +322,7 @@ fn World.look(edit self, person: Person, at: Pick) {
   expect (shown.title, shown.script) == ("Wording {it.wording}", it.write_up().script)
   expect shown.author.lower_ascii() == it.author.name
   expect shown.written_up.name.lower_ascii() == it.writers[0].name
+  expect shown.known_version == it.known.get(person)
   expect shown.version == it.version and shown.expected == counts_of(it.expected)
   expect shown.trial.map(trial => (trial.by.name.lower_ascii(), copy trial.counts))
     == it.trial.map(((by, got)) => (Text(by.name), counts_of(got)))
@@ -386,9 +397,22 @@ fn World.close_original(edit self, at: Pick, table: Table) {
   }
 }
 
+fn World.read(edit self, move: Move, version: Int) {
+  member = @clients[Int(move.person)]
+  match move.reading {
+    :nothing => return
+    :opened => member.send(Server.known_versions.open(move.repair + 1, version))
+    :went_on => member.send(Server.known_versions.go_on(move.repair + 1, version))
+  }
+
+  edit known = @models[move.repair].known.get_or_insert(move.person, version)
+  if move.reading is :went_on { known = max(known, version) }
+}
+
 fn World.take(edit self, move: Move) {
   if not move.is_stale { @look(move.person, move.repair) }
   (shown, seen) = copy @screens[(move.person, move.repair)]
+  @read(move, shown.version)
   var refused: Text? = none
   _ = @send(move, shown, seen) catch e {
     refused = if e.code == "changed_elsewhere" { e.code } else { e.kind.name }
@@ -442,7 +466,15 @@ fn new_world() -> World {
 
   for (author, listed) in listings {
     named: Table? = if author is :lena { :stock } else { none }
-    model = Model { author, writers: [author], expected: Map.of(listed, pair => pair), named }
+    known = Map.of([author], person => (person, 1))
+    model = Model {
+      author,
+      writers: [author],
+      known,
+      expected: Map.of(listed, pair => pair),
+      named,
+    }
+
     _ = world.clients[Int(author)].send(Server.write_ups.add(model.write_up()))
     world.models.push(model)
   }

@@ -63,6 +63,25 @@ fn signs_known_version(known: Int?, was: Repair?, now: Repair) -> Bool {
   (known else return true) >= now.plan.version
 }
 
+// Writing up or saving a version counts as knowing it, and the history says who did.
+fn starts_known_version(
+  before: State,
+  user_id: Text,
+  number: Int,
+  was: Repair?,
+  now: Repair,
+) -> Bool {
+  if not is_new(was?.start, now.start) { return true }
+  opened = before.known_versions.get((user_id, number))
+  written = before.history.all()
+    .under(number)
+    .values()
+    .filter(entry => entry.by == user_id and entry.event is :planned(_))
+  (opened is none and written.is_empty())
+    or (opened is some(version) and version >= now.plan.version)
+    or written.any(entry => entry.event is :planned(plan) and plan.version >= now.plan.version)
+}
+
 fn edit_cancels(was: Repair, now: Repair) -> Bool {
   now.plan == was.plan
     or (now.plan.version > was.plan.version and now.trial is none and now.approval is none)

@@ -340,6 +340,13 @@ pub State is saved_state.Stored {
       tx.keeps_rule("nobody tries or approves a newer version than they know", is_known)
     proved require kept_reading
 
+    is_told_of_edit = repairs.all_changes(before.repairs, (number, was, now) => {
+      starts_known_version(before, tx.user_id, number, was, now else return true)
+    })
+
+    kept_starting = tx.keeps_rule("nobody starts a newer version than they know", is_told_of_edit)
+    proved require kept_starting
+
     // The rules above imply this, and the proofs in as_shown.stet rest on it.
     proved require tx.skips_proof or after.follows(before)
 

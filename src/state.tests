@@ -94,7 +94,8 @@ fn broken_by(
   for (id, version) in knowing { before.known_versions.insert((id, 1), version) }
   for i, repair in repairs {
     before.repairs.insert(i + 1, repair)
-    before.history.insert((i + 1, 1), entry_by(repair.author_id, event: :planned(repair.plan)))
+    first = Plan { ..repair.plan, version: 1 }
+    before.history.insert((i + 1, 1), entry_by(repair.written_up_by(), event: :planned(first)))
   }
 
   role: Role = match user_id {
@@ -744,4 +745,22 @@ test "nobody tries or approves a newer version than they know" {
     expect telling(user_id, [was], now, [event], knowing: [(user_id, 1)]) == rule
     expect telling(user_id, [was], now, [event], knowing: [(user_id, 2), ("cy", 1)]) is none
   }
+}
+
+test "nobody starts a newer version than they know" {
+  rule = "nobody starts a newer version than they know"
+
+  // Ann wrote version 1, and Cy wrote none.
+  (user_id, knowing, broken) = each<(Text, Known, Text?)>(
+    ("ann", [], rule),
+    ("ann", [("ann", 1), ("cy", 2)], rule),
+    ("ann", [("ann", 2)], none),
+    ("cy", [("ann", 1)], none),
+    ("cy", [("cy", 1)], rule),
+    ("cy", [("cy", 2)], none),
+  )
+
+  was = handed(Repair { ..approved(), plan: edited().plan }, user_id)
+  now = Repair { ..was, start: started(by: user_id).start }
+  expect telling(user_id, [was], now, [:started], knowing: knowing) == broken
 }
