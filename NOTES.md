@@ -34,7 +34,7 @@ Who may do what:
 16. Each step carries the time that it was saved, and the history tells of each step and of nothing else.
 17. Nobody but an admin can invite a person.
 18. No invitation gives an account a name that another account has.
-19. Someone who opened an earlier version of a colleague's repair is told of the edit before they can try or approve the new one.
+19. Someone who knows only an earlier version of a repair is told of the edit before they can try, approve or start the new one.
 20. No explanation lifts or eases a hold until it's accepted by a lead who wrote neither it nor the repair, and isn't the repair's author.
 21. While a table awaits correction, nothing that lists it or whose script names it is approved or started, except a correction of a repair that awaits one there.
 22. A correction is written up only for a repair with a table that awaits one, and its link to that repair never changes.
@@ -81,8 +81,10 @@ Who may do what:
 - Any change to the script is a new version, even to a space or a comment. Changing it back doesn't restore a trial or an approval. Changing only the title or the reason cancels nothing.
 - A trial or a decision is refused if what it was made on has changed since the person saw it. For a decision, including one on an explanation, anything new in the repair's history counts as a change, even a comment.
 - If a new version is saved while a repair's page is open, its reader has to press "Go on with version …" before they can try, approve or start it. That holds for its author too, and for each tab by itself.
-- Each person knows the version of a repair that they first opened, or last pressed "Go on with version …" for. That lasts through a reload, another browser, signing out and a restart. While a newer version exists, they get the "It has been edited" card in place of a trial or an approval, and the server refuses those.
-- There's no card for someone who opens a repair for the first time, or for an author who opens it afresh, even one who was handed it. What they open while they have it counts as an opening once it's handed on. Opening a repair or going on adds nothing to its history, and makes nobody's screen out of date.
+- Each person knows the latest version of a repair that they wrote up, saved or pressed "Go on with version …" for, or else the one that they first opened. That lasts through a reload, another browser, signing out, a restart and a handover. While a newer version exists, they get the "It has been edited" card in place of a trial, an approval or a start, and the server refuses those. An author gets the card at any stage before the run starts.
+- There's no card for someone who has never opened or written any version, even if they were handed the repair. Looking again doesn't count as going on, and nor does changing only the title or the reason.
+- Writing a version counts for repairs that are already saved too. But if an earlier build saved a writer's opening of a later version, while someone else had the repair, they know that one.
+- Opening a repair or going on adds nothing to its history, and makes nobody's screen out of date.
 - An opening counts once the repair's page has told the server, which it keeps trying to do while it's open. Downloading a script by its address isn't an opening, and nor is a visit from before openings were saved.
 - `Stock`, `"stock"` and `public.stock` are the same table, so a hold can't be missed by spelling. Tables of the same name in two schemas are counted, and held, as one.
 - A write-up is refused if its script plainly changes a table that it doesn't list. A table may be listed with 0 rows.

@@ -79,7 +79,8 @@ Here a *lead* is a lead or an admin. A repair is someone's *own* if they're its 
 - A trial, an approval or a start is either refused, or is of exactly the script and the expected counts on the page that it came from, whatever others did meanwhile. An approval is also of that page's title, reason and trial counts.
 - Likewise, accepting an explanation or sending it back is either refused, or is of the text and the finding that the page had.
 - A decision on an explanation, an approval, taking one back, a start, calling one off, a handover and a withdrawal are refused if the repair's history has grown since the person saw it.
-- Once someone's opening of a repair has been saved, they can't try or approve a later version until they press "Go on with version …". Nobody else can press it for them. This doesn't cover starting a run, which an author can do without being told of an edit.
+- Once someone's opening of a repair has been saved, they can't try or approve a later version until they press "Go on with version …". Nobody else can press it for them.
+- An author who opened or wrote only an earlier version can't start the run until they press it either. Opening the repair again doesn't count.
 - The script and the counts that are saved are the ones that were sent, with each count under its table's name. So are an explanation's table, text and finding.
 
 **People**
@@ -89,7 +90,7 @@ Here a *lead* is a lead or an admin. A repair is someone's *own* if they're its 
 
 **That a proper step is accepted,** since refusing everything would keep all of those rules too. Who may take each step, and when, is proved to be just what `is_allowed` says in src/permissions.stet, which restates NOTES.md. So a hold never stops an author from recording a started run, and any lead may explain a mismatch.
 - A step that's allowed is accepted and takes effect, unless it comes from a screen that's out of date, or its script or list of counts is refused. That's only tested for a plain write-up or an edit, and so is that an accepted comment is kept.
-- A trial or an approval also needs its person to have pressed "Go on", if they had opened an earlier version.
+- A trial, an approval or a start also needs its person to have pressed "Go on", if they know only an earlier version.
 - A handover also needs a new author who has joined, isn't disabled and doesn't have the repair already. If it's approved, they mustn't be the one who tried or approved it.
 - An explanation also needs its table's mismatch to be open, and a decision needs someone else's explanation to be waiting for that table.
 
@@ -106,7 +107,7 @@ This isn't proved, but a change that breaks it isn't saved:
 
 ## What's only tested
 - That `Stock` and `public.stock` are one table, which tables a script changes in the forms above, and the warning of a missing WHERE. Besides examples, scripts are built from random joins, aliases, quoted names, strings and comments, so that the right tables are known.
-- That the steps work together. Five people, of whom three may approve and one of those gains and loses that role, take random steps on repairs with up to three tables each, some from screens that are out of date. Every answer, repair and hold is compared with a plain model of the rules, and so are the stage and the task of a repair that has been run. Some runs start from a chain of corrections, some from three corrections of one repair, and some hand a repair over before each step.
+- That the steps work together. Five people, of whom three may approve and one of those gains and loses that role, take random steps on repairs with up to three tables each, some from screens that are out of date. Every answer, repair, hold and known version is compared with a plain model of the rules, and so are the stage and the task of a repair that has been run. Some runs start from a chain of corrections, some from three corrections of one repair, and some hand a repair over before each step.
 - Whose desk a repair is on, whether a closed one is called "Corrected" or "Explained", and that data from before findings opens with its explained mismatches closed (test/earlier_data.py).
 - Who is offered for a handover, which author each screen and the CSV name after one, and that a repair from an earlier build can be handed over.
 - That a reader who comes and goes on two devices, among edits and restarts, gets the card just when they should, and that an invitation that's refused for its name sends no mail.

@@ -37,16 +37,22 @@ fn State.latest_revision(self, number: Int) -> Revision {
   Revision { number, history_size: @history.count_under(number) }
 }
 
-// Returns none if they've never opened the repair. Its author is taken to know the latest version.
-// But one who was only handed it may try it later, so their first opening has to be saved too.
+// Returns none if they've never opened or written any version.
 pub fn State.known_version(self, user: User, number: Int, repair: Repair) -> Int? {
   @version_known_to(user.id, number, repair)
 }
 
+// What they wrote is read from the history, so it covers the repairs that earlier builds saved.
 fn State.version_known_to(self, user_id: Text, number: Int, repair: Repair) -> Int? {
-  known = @known_versions.get((user_id, number))
-  if known is none and not repair.was_written_by(user_id) { return none }
-  if user_id == repair.author_id { repair.plan.version } else { known }
+  opened = @known_versions.get((user_id, number))
+  if not repair.is_own(user_id) { return opened }
+
+  var known = @history.all().under(number).values().filter_map(entry => {
+    if entry.by == user_id and entry.event is :planned(plan) { plan.version } else { none }
+  })
+
+  if opened is some(version) { known.push(version) }
+  known.max()
 }
 
 // What's in a repair's way, for as long as it may still be run.
@@ -109,6 +115,18 @@ pub spec fn State.is_behind(self, tx: Tx, number: Int) -> Bool {
   @repairs.row(number) is some(repair)
     and @known_row(tx.user_id, number) is some(known)
     and known < repair.plan.version
+}
+
+// The same for an author, who also knows the versions that they wrote.
+pub spec fn State.is_author_behind(self, tx: Tx, number: Int) -> Bool {
+  @repairs.row(number) is some(repair)
+    and knows_only_earlier(self, tx.user_id, number, repair.plan.version)
+}
+
+pub spec fn State.has_written(self, tx: Tx, number: Int) -> Bool {
+  @repairs.row(number) is some(repair)
+    and repair.is_own(tx.user_id)
+    and not plans_saved_by(self, tx.user_id, number).is_empty()
 }
 
 // The rules would all hold if every mutation refused, so each claims by these when it succeeds.
@@ -207,22 +225,21 @@ pub fn State.add_repair(edit self, tx: Tx, take repair: Repair) -> Int {
 }
 
 pub fn State.note_opening(edit self, tx: Tx, number: Int, version: Int) {
-  @check_version(number, version)
-  if not @known_versions.has((tx.user_id, number)) {
+  repair = @repair_with_version(number, version)
+  if @version_known_to(tx.user_id, number, repair) is none {
     @known_versions.put((tx.user_id, number), version)
   }
 }
 
 // A claim in main.stet limits who calls this.
 pub fn State.note_going_on(edit self, tx: Tx, number: Int, version: Int) {
-  @check_version(number, version)
+  _ = @repair_with_version(number, version)
   known = @known_versions.get((tx.user_id, number)) else version
   @known_versions.put((tx.user_id, number), max(known, version))
 }
 
 // Otherwise someone could go on with a version before it was written.
-fn State.check_version(self, number: Int, version: Int) {
-  if not (@repairs.get(number) is some(repair) and 1 <= version <= repair.plan.version) {
-    fail calls.not_found("There's no such version.")
-  }
+fn State.repair_with_version(self, number: Int, version: Int) -> Repair {
+  if @repairs.get(number) is some(repair) and 1 <= version <= repair.plan.version { return repair }
+  fail calls.not_found("There's no such version.")
 }

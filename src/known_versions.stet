@@ -4,11 +4,14 @@ import server/backend { Tx }
 import ./state { State }
 
 // Both take the version that the page showed, since the author may have saved another meanwhile.
-// Only the first opening counts, so coming back doesn't pass for having read an edit.
+// An opening counts only if they know no version yet, so coming back to a repair that they opened
+// or wrote doesn't pass for having read an edit.
 export mutation open(edit db: State, edit tx: Tx, number: Int, version: Int) {
   claim succeeds == (old db).has_version(number, version)
   claim if succeeds {
-    db.known_row(tx.user_id, number) == ((old db).known_row(tx.user_id, number) else version)
+    was = (old db).known_row(tx.user_id, number)
+    db.known_row(tx.user_id, number)
+      == if (old db).has_written(old tx, number) { was } else { some(was else version) }
   }
 
   db.note_opening(tx, number, version)

@@ -41,7 +41,7 @@ pub data Detail {
   author: Text,
   written_up: Signature,
   version: Int,
-  known_version: Int?,  // none until the reader's first opening has been saved
+  known_version: Int?,  // none until the reader writes one, or their first opening is saved
   script: Text,
   fingerprint: Text,
   expected: Counts,

@@ -63,7 +63,6 @@ fn signs_known_version(known: Int?, was: Repair?, now: Repair) -> Bool {
   (known else return true) >= now.plan.version
 }
 
-// Writing up or saving a version counts as knowing it, and the history says who did.
 fn starts_known_version(
   before: State,
   user_id: Text,
@@ -71,15 +70,24 @@ fn starts_known_version(
   was: Repair?,
   now: Repair,
 ) -> Bool {
-  if not is_new(was?.start, now.start) { return true }
-  opened = before.known_versions.get((user_id, number))
-  written = before.history.all()
+  not (is_new(was?.start, now.start)
+    and knows_only_earlier(before, user_id, number, now.plan.version))
+}
+
+// Writing up or saving a version counts as knowing it.
+fn knows_only_earlier(db: State, user_id: Text, number: Int, latest: Int) -> Bool {
+  (opened, written) =
+    (db.known_versions.get((user_id, number)), plans_saved_by(db, user_id, number))
+  (opened is not none or not written.is_empty())
+    and not (opened is some(version) and version >= latest)
+    and not written.any(entry => entry.event is :planned(plan) and plan.version >= latest)
+}
+
+fn plans_saved_by(db: State, user_id: Text, number: Int) -> List<Entry> {
+  db.history.all()
     .under(number)
     .values()
     .filter(entry => entry.by == user_id and entry.event is :planned(_))
-  (opened is none and written.is_empty())
-    or (opened is some(version) and version >= now.plan.version)
-    or written.any(entry => entry.event is :planned(plan) and plan.version >= now.plan.version)
 }
 
 fn edit_cancels(was: Repair, now: Repair) -> Bool {

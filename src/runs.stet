@@ -10,7 +10,9 @@ import ./state { Revision, State }
 // This comes before the script is run. From here on the repair can't be edited, so a bad run can't
 // be hidden by changing what it was expected to do.
 export mutation start(edit db: State, edit tx: Tx, seen: Seen<Revision>) {
-  claim succeeds == (old db).permits_as_seen(old tx, seen, :start_run)
+  claim succeeds
+    == ((old db).permits_as_seen(old tx, seen, :start_run)
+      and not (old db).is_author_behind(old tx, seen.value.number))
 
   var repair = db.repair_as_seen(tx, seen, :start_run)
   repair.start = Stamp { by: tx.user_id, at: tx.now }

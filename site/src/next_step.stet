@@ -12,13 +12,19 @@ pub view NextStep(repair: Detail) {
   var known_here = repair.version
 
   // The server's memory covers earlier visits, and this page's covers going on in another tab.
-  live last_read = if repair.known_version is some(known) and known < repair.version {
-    known
+  live earlier_known = if repair.known_version is some(known) and known < repair.version {
+    some(known)
   } else {
-    @known_here
+    none
   }
 
-  live may_sign_off = repair.allowed.any(step => step is :record_trial | :approve | :start_run)
+  live last_read = @earlier_known else @known_here
+
+  // An author is told of someone else's edit even before there's a run to start.
+  live must_be_told = repair.allowed.any(step => {
+    step is :record_trial | :approve | :start_run
+      or (step is :revise and @earlier_known is not none)
+  })
 
   // A call gives up in a long outage, and the reader has seen the script all the same.
   task note_opening {
@@ -31,7 +37,7 @@ pub view NextStep(repair: Detail) {
   }
 
   <aside class="card stack next-step" aria-label="Next step">
-    if repair.version != @last_read and @may_sign_off {
+    if repair.version != @last_read and @must_be_told {
       <h2>"It has been edited"</h2>
       <p class="alert warning">
         "Version {repair.version} has replaced version {@last_read} since you last read it. Read its script and its counts before you go on."
