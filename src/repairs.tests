@@ -1,8 +1,8 @@
 import test_tabs { BrowserTab, css }
-import server/scenarios { anonymous }
+import server/scenarios { TestClient, anonymous }
 import ./main { play }
 import ./people { invited }
-import ./write_ups { recall }
+import ./write_ups { WriteUp, recall }
 
 // The cells of the table of counts, row by row.
 pub fn count_cells(tab: BrowserTab) -> List<Text> { tab.texts(css(".counts tbody td")) }
@@ -38,5 +38,33 @@ test "the team can read a repair, and a visitor can't" with scenarios {
     expect bo.send(Server.repairs.one(1)).script == recall().script
     expect bo.send(Server.repairs.one(2)) fails e and e.message == "There's no repair #2."
     expect anonymous().send(Server.repairs.one(1)) fails e and e.kind is :signed_out
+  })
+}
+
+// Saves a script, and opens its repair's page as a colleague.
+fn page_with(script: Str) -> (TestClient, BrowserTab) {
+  ((ann, _), (lena, _)) = (invited("ann"), invited("lena", :lead))
+  _ = ann.send(Server.write_ups.add(WriteUp { ..recall(), script }))
+  (copy lena, lena.open_tab("/repairs/1"))
+}
+
+// The browser's Find searches just what's drawn.
+test "a long script's only DELETE is on its page without scrolling, and its copies are exact"
+    with scenarios, test_tabs {
+  set_time_limit(120s)
+  (size, number) = each((400, 201), (3_700, 3_700))
+  play(() => {
+    deletion = "DELETE FROM stock WHERE id = 7;"
+    script = List
+      .filled_by(size, i => {
+        if i + 1 == number { "{deletion}\n" } else { "UPDATE stock SET qty = 0 WHERE id = {i};\n" }
+      })
+      .join("")
+
+    (lena, tab) = page_with(script)
+    expect tab.count(css("[data-line]", showing: "DELETE")) == 1
+    expect tab.texts(css("[data-line='{number}']")) == [deletion]
+    tab.click("Copy code")
+    expect tab.copied() == script and lena.get("/downloads/scripts/1").body == script.bytes
   })
 }
