@@ -68,3 +68,45 @@ test "a long script's only DELETE is on its page without scrolling, and its copi
     expect tab.copied() == script and lena.get("/downloads/scripts/1").body == script.bytes
   })
 }
+
+type Line = statement | wide | blank | disguised
+type LineCount = Int where 1 <= it <= 1_500
+
+// The line as it's written, and as it should be shown.
+fn line_of(kind: Line, number: Int) -> (Text, Text) {
+  text = match kind {
+    :statement => "CALL mend({number});"
+    :wide => "CALL mend({number}{", 0".repeat(30)});"
+    :blank => ""
+    :disguised => return ("-- a\u{202e}b", "-- aU+202Eb")
+  }
+
+  (copy text, text)
+}
+
+fn expect_whole_script(size: Int, pattern: [Line], ending: Str) {
+  lines = List.filled_by(size, i => {
+    line_of(if i + 1 == size { :statement } else { pattern[i % pattern.size] }, i + 1)
+  })
+
+  (_, tab) = page_with(lines.map(line => line.0).join(ending))
+  expect tab.texts(css("[data-line]")) == lines.map(line => line.1)
+  expect tab.texts(css("[data-line='{size}']")) == ["CALL mend({size});"]
+  tab.resize(390, 800)
+  expect tab.count(css("[data-line]")) == size and not tab.overflows_horizontally(css("html"))
+}
+
+test "every line of a script is on its page, with its hidden characters named" (
+  size: LineCount,
+  pattern: [Line; 4],
+  is_from_windows: Bool,
+) with scenarios, test_tabs {
+  set_time_limit(3m)
+  play(() => expect_whole_script(size, pattern, if is_from_windows { "\r\n" } else { "\n" }))
+}
+
+test "no line is left out on either side of the longest script that the code view draws whole"
+    with scenarios, test_tabs {
+  set_time_limit(120s)
+  play(() => expect_whole_script(each(300, 301), Line.all, "\n"))
+}
