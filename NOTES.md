@@ -102,5 +102,6 @@ Who may do what:
 - A trial or a run needs a count for every listed table. It may add others, as when a trigger fires, and those were expected to have 0.
 - An approved repair takes no more trials, unless a lead takes the approval back.
 - The author can call off a run alone, with any reason, which stays in the history. The repair goes back to being approved.
+- A repair's page draws every line of its script, so the browser's Find reaches them all. From about 300 lines on, a script has no colors, but its hidden characters are still named. The history's comparison of two versions makes no such promise.
 - A script can have up to 200 KB, and list up to 50 tables. A trial or a run can add up to 50 more.
 - The CSV has a row for each table that a repair lists, or that its latest trial or its run has a count for, with semicolons between cells and times in UTC. "Explanation", "Finding" and "Accepted by" are of the table's latest accepted explanation. "Corrected by" is the correction that closed that table's mismatch, and "Corrects" is on every row of a correction.

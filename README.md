@@ -113,6 +113,7 @@ This isn't proved, but a change that breaks it isn't saved:
 - That a reader who comes and goes on two devices, among edits and restarts, gets the card just when they should, and that an invitation that's refused for its name sends no mail.
 - That titles, reasons and comments are saved as they were typed, that an edit from an old screen is refused, and the words in which the history is shown.
 - That visitors and people who have left see nothing. The whole team sees every repair, so the tables are private to one module, which asks for a signed-in user, and rows have no owners.
+- That a repair's page draws every line of its script with its number, which is what the browser's Find searches, up to the most lines that can be saved.
 - Accounts, the screens and the downloads, along with lost replies, restarts and people acting at once.
 
 The app never connects to the pharmacy's database, so it takes people's word for their counts and for what they ran. It tells people apart by their accounts, and no rule can tell that two addresses are one person. **The admin is trusted with that:** one who invited a second address of their own could take a repair through alone. Any admin can demote or disable another.
@@ -120,7 +121,7 @@ The app never connects to the pharmacy's database, so it takes people's word for
 ## The code
 Start with src/repair.stet for the data, src/permissions.stet for who may take each step, and src/rules.stet and src/history_rules.stet for what must hold. src/holds.stet works out the holds, with script_names.stet to say which tables a script names. src/obstacles.stet adds what else stops a correction, and src/closing.stet closes what a correction has put right, with its lemmas in closing_proofs.stet. The other files in src/ export what the screens in site/src/ call, and both sides use share/, where sql_writes.stet finds the tables that a script changes. `busy_week` in src/sample.tests fills a server for tests and screenshots.
 
-The page uses Stet's data table, code view and field, diff view, dialogs, menus, toasts and relative times. It leaves out the combobox, since a table's name is filled in from the script and a team fits in a plain select, and tabs, since a lead should see the script, the counts and the history together.
+The page uses Stet's data table, code view and field, diff view, dialogs, menus, toasts and relative times. The code view draws only the lines in sight once there are over 300, and the browser's Find would miss the rest, so site/src/script_view.stet draws a longer script itself, from the same parts. The page leaves out the combobox, since a table's name is filled in from the script and a team fits in a plain select, and tabs, since a lead should see the script, the counts and the history together.
 
 ## Putting it online
 Stet's pages are experimental.

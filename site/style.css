@@ -80,6 +80,12 @@ body:has(.welcome) { background: linear-gradient(160deg, var(--selected), var(--
 .result > * { grid-column: auto }
 .compared { display: inline-flex; align-items: center; gap: .35rem }
 .prose { white-space: pre-wrap; overflow-wrap: anywhere }
+/* A line's number is drawn here, so that it's neither found nor copied with the script. */
+.long-script { --gutter: calc(var(--digits) * 1ch + 1.75rem); max-height: var(--code-max-height); overflow: auto; margin: 0; padding: .5rem 0; border: 0; border-radius: 0; background: none; font: 13px / 20px var(--mono); white-space: pre-wrap; overflow-wrap: anywhere; tab-size: 4 }
+.long-script > span { display: block; padding-inline: var(--gutter) .75rem }
+.long-script > span[data-line*="\a"] { white-space: pre }  /* so that its lines stay beside their numbers */
+.long-script > span::before { content: attr(data-line); float: left; width: calc(var(--digits) * 1ch); margin-left: calc(.75rem - var(--gutter)); color: var(--muted-foreground); text-align: right; white-space: pre }
+@media print { .long-script { max-height: none } }
 .fingerprint { color: var(--muted-foreground); font-size: .8rem; overflow-wrap: anywhere }
 .fingerprint code { padding: 0; background: none }
 

@@ -1,8 +1,8 @@
 import test_tabs { BrowserTab, css }
-import server/scenarios { TestClient, anonymous }
+import server/scenarios { TestClient, anonymous, becomes_true }
 import ./main { play }
 import ./people { invited }
-import ./write_ups { WriteUp, recall }
+import ./write_ups { WriteUp, edit_script, recall }
 
 // The cells of the table of counts, row by row.
 pub fn count_cells(tab: BrowserTab) -> List<Text> { tab.texts(css(".counts tbody td")) }
@@ -109,4 +109,35 @@ test "no line is left out on either side of the longest script that the code vie
     with scenarios, test_tabs {
   set_time_limit(120s)
   play(() => expect_whole_script(each(300, 301), Line.all, "\n"))
+}
+
+test "a script of as many lines as can be saved is drawn to its end, beside the right numbers"
+    with scenarios, test_tabs {
+  set_time_limit(3m)
+  play(() => {
+    deletion = "DELETE FROM stock WHERE id = 7;"
+    script = "{"\n".repeat(199_963)}{deletion}\nx\ny\nz"
+    (_, tab) = page_with(script)
+    expect script.size == 200_000 and tab.texts(css("[data-line]")) == ["", deletion, "x y z"]
+    expect tab.attribute(css("[data-line]", text: deletion), "data-line") == "199964"
+    expect tab.attribute(css("[data-line]", text: "x y z"), "data-line") == "199965\n199966\n199967"
+    expect tab.bounding_boxes(css("[data-line]")).map(box => box.height / 20.0)
+      == [199_963.0, 1.0, 3.0]
+  })
+}
+
+test "an open page shows and copies a long script's new version" with scenarios, test_tabs {
+  play(() => {
+    (ann, _) = invited("ann")
+    _ = ann.send(Server.write_ups.add(WriteUp { ..recall(), script: "CALL one();\n".repeat(400) }))
+    tab = ann.open_tab("/repairs/1")
+    edited = "CALL two();\r\n".repeat(350)
+    edit_script(ann, 1, edited)
+    expect becomes_true(
+      15s,
+      () => tab.texts(css("[data-line]")) == List.filled(350, Text("CALL two();")),
+    )
+    tab.click("Copy code")
+    expect tab.copied() == edited
+  })
 }

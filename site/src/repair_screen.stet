@@ -1,7 +1,6 @@
 // A repair's own page.
 import calls
 import icons { Icon }
-import extra/code_view
 import ../../src/history
 import ../../src/repairs { Detail, Link }
 import ../../src/write_ups
@@ -14,6 +13,7 @@ import ./hold_notice { HoldNotices }
 import ./layout { Shell }
 import ./next_step { NextStep }
 import ./reason_button { ReasonButton }
+import ./script_view { ScriptView }
 import ./script_warning { ScriptWarning }
 import ./sign_offs { SignOffs }
 
@@ -110,12 +110,7 @@ view ScriptSection(repair: Detail) {
       </a>
     </div>
     <ScriptWarning script={repair.script}/>
-    <code_view.Code
-      text={repair.script}
-      language="sql"
-      title="repair-{repair.number}-v{repair.version}.sql"
-      wrap={true}
-    />
+    <ScriptView script={repair.script} file_name="repair-{repair.number}-v{repair.version}.sql"/>
     <p class="fingerprint">"SHA-256 " <code>{repair.fingerprint}</code></p>
   </section>
 }
