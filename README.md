@@ -109,6 +109,7 @@ This isn't proved, but a change that breaks it isn't saved:
 - That `Stock` and `public.stock` are one table, which tables a script changes in the forms above, and the warning of a missing WHERE. Besides examples, scripts are built from random joins, aliases, quoted names, strings and comments, so that the right tables are known.
 - That the steps work together. Five people, of whom three may approve and one of those gains and loses that role, take random steps on repairs with up to three tables each, some from screens that are out of date. Every answer, repair, hold and known version is compared with a plain model of the rules, and so are the stage and the task of a repair that has been run. Some runs start from a chain of corrections, some from three corrections of one repair, and some hand a repair over before each step.
 - Whose desk a repair is on, whether a closed one is called "Corrected" or "Explained", and that data from before findings opens with its explained mismatches closed (test/earlier_data.py).
+- That repairs from an earlier build are held by the names in their scripts, that their writers are told of an edit, and that two corrections which are both running can be recorded (test/earlier_data.py).
 - Who is offered for a handover, which author each screen and the CSV name after one, and that a repair from an earlier build can be handed over.
 - That a reader who comes and goes on two devices, among edits and restarts, gets the card just when they should, and that an invitation that's refused for its name sends no mail.
 - That titles, reasons and comments are saved as they were typed, that an edit from an old screen is refused, and the words in which the history is shown.

@@ -1,10 +1,15 @@
 #!/usr/bin/env python3
-"""Starts the built server on data from before findings, and then runs the largest corrections.
+"""Starts the built server on data from earlier builds, and then runs the largest corrections.
 Some of those repairs are handed over, with the longest reason.
 
-The build at commit 72a1703 saved the fixture. Agata is the admin, and Kasia wrote every repair:
+The build at commit 72a1703 saved the first fixture. Agata is the admin, and Kasia wrote every repair:
 #1 has a mismatch in prices that she explained, and #2 has one in stock that nobody has.
 #3 lists stock and #4 lists prices, and both are approved.
+
+The build at commit 5379d74 added these to make the second:
+#5 is approved and lists only prices, but changes stock after a PROMPT line.
+#6 is approved, and was handed back to Kasia once Olek had saved version 2.
+#7 awaits a correction in batches. Of its corrections, #8 and #9 are running, and #10 is approved.
 """
 import json
 import os
@@ -104,16 +109,48 @@ def check_largest_corrections(kasia, agata):
     assert kasia.call("desk/show")["holds"] == []
 
 
-os.mkdir("data", 0o700)
-fixture = pathlib.Path(__file__).parent / "fixtures/before_findings.tar.gz"
-subprocess.run(["tar", "-xzf", fixture, "-C", "data"], check=True)
-settings = {"DATA": "data", "DATA_THERE": "1"}
-with subprocess.Popen(os.environ["PROGRAM"], env=os.environ | settings, stdout=subprocess.PIPE) as server:
-    try:
-        assert server.stdout.readline().startswith(b"ready")
-        team = Member("kasia"), Member("agata")
-        check_earlier_data(*team)
-        check_earlier_writer(*team)
-        check_largest_corrections(*team)
-    finally:
-        server.terminate()
+def check_named_hold(kasia, agata):
+    assert kasia.refusal_to_start(5) == "stock is on hold until the mismatch in repair #2 is explained."
+    assert kasia.repair(5)["stage"] == "approved"
+
+    # The largest script, with the name in every word but standing alone only at its very end.
+    script = "-- ż " + "restock " * 24_998 + "STOCK"
+    write_up = {"title": "Large", "reason": "A test.", "lines": [{"table": "prices", "rows": 1}]}
+    for text, held in [(script, ["stock"]), (script + "2", [])]:
+        number = kasia.call("write_ups/add", write_up=write_up | {"script": text})
+        assert [hold["table"] for hold in agata.repair(number)["holds"]] == held
+
+
+def check_handed_back(kasia, agata):
+    assert kasia.repair(6)["known_version"] == 1
+    assert kasia.refusal_to_start(6).startswith("It has been edited")
+    kasia.call("known_versions/go_on", number=6, version=2)
+    assert kasia.refusal_to_start(6) is None
+
+
+def check_two_running_corrections(kasia, agata):
+    assert kasia.refusal_to_start(10) == "Repair #8, another correction of the same repair, is running."
+    for number in (8, 9):
+        kasia.decide("runs/record", number, lines=[{"table": "batches", "rows": 2}])
+    assert [kasia.repair(number)["stage"] for number in (7, 8, 9)] == ["corrected", "done", "done"]
+    assert kasia.repair(7)["mismatches"][0]["corrected_by"] == 8
+    assert kasia.refusal_to_start(10).startswith("Repair #7 awaits no correction")
+
+
+def run_on(fixture, checks):
+    os.mkdir(fixture, 0o700)
+    archive = pathlib.Path(__file__).parent / f"fixtures/{fixture}.tar.gz"
+    subprocess.run(["tar", "-xzf", archive, "-C", fixture], check=True)
+    settings = {"DATA": fixture, "DATA_THERE": "1"}
+    with subprocess.Popen(os.environ["PROGRAM"], env=os.environ | settings, stdout=subprocess.PIPE) as server:
+        try:
+            assert server.stdout.readline().startswith(b"ready")
+            team = Member("kasia"), Member("agata")
+            for check in checks:
+                check(*team)
+        finally:
+            server.terminate()
+
+
+run_on("before_findings", [check_earlier_data, check_earlier_writer, check_largest_corrections])
+run_on("before_named_holds", [check_named_hold, check_handed_back, check_two_running_corrections])
