@@ -26,7 +26,7 @@ Who may do what:
 8. Only its author edits a repair, and nobody signs a step in someone else's name.
 9. A repair is withdrawn only by its author or a lead, before its run starts, and for good.
 10. No repair is ever deleted. Every change to one is in its history, and the history is never rewritten.
-11. A write-up in a form that README.md lists can't be saved without listing the table that it changes.
+11. A write-up in a form that README.md lists can't be saved without listing the table that it changes, within the limits that README.md gives, such as lines that aren't SQL.
 12. Nobody has to list an alias as though it were a table. The one exception is a WITH query's own name, when a statement changes it directly.
 13. A trial, an approval or a start is of the version that the person was shown, and a decision on an explanation is on the one that the lead was shown.
 14. An approval ends only by an edit, or when a lead takes it back. A trial is dropped only by an edit. A run is called off only by the author or a lead, before it's recorded.

@@ -35,7 +35,7 @@ They're found anywhere outside strings and comments (`--`, `/* */`, MySQL's `#`,
 
 **It can ask for a name that isn't a table,** as it asks for `statistics` after `UPDATE STATISTICS stock`. Listing that name with 0 rows will do.
 
-**The author must list any other table by hand.** The check reads words and doesn't parse SQL. It misses, for example, triggers, cascades, functions, the tables behind a view, SQL in a `'…'` string or in MySQL's `/*! */`, COPY, BULK INSERT, `OUTPUT … INTO`, ALTER and DROP, and a name with a client's variable in it, such as `:schema.stock`. A table whose own name has a space, or punctuation other than `_`, `-`, `$` or `#`, is missed too, and can't be listed by hand. An apostrophe in Oracle's `q'…'`, or in a `#comment` that has no space and is inside a statement, can hide the statements after it.
+**The author must list any other table by hand.** The check reads words and doesn't parse SQL. It misses, for example, triggers, cascades, functions, the tables behind a view, SQL in a `'…'` string or in MySQL's `/*! */`, COPY, BULK INSERT, `OUTPUT … INTO`, Oracle's `INSERT ALL`, MySQL's `REPLACE stock SET`, SQLite's `DELETE FROM 'stock'`, ALTER and DROP, and a name with a client's variable in it, such as `:schema.stock`. A table whose own name has a space, or punctuation other than `_`, `-`, `$` or `#`, is missed too, and can't be listed by hand. An apostrophe in Oracle's `q'…'`, or in a `#comment` that has no space and is inside a statement, can hide the statements after it.
 
 **Lines that aren't SQL can mislead the filled-in tables and the "No WHERE" warning.** A progress line such as `PROMPT Zeroing negative stock...` can hide the next statement from both, and an apostrophe in such a line or in inline data, as in `A1,Nature's Way`, can hide all that follow. Neither hides a table from its hold. A backslash before a quote, as in `'Children\'s syrup'`, can mislead the script's colors, so that code looks like a string.
 
@@ -58,7 +58,7 @@ Here a *lead* is a lead or an admin. A repair is someone's *own* if they're its 
 **Holds, explanations and corrections**
 - No repair, not even a correction, is approved or started while a table that it lists, or that its script names, has a mismatch with no accepted explanation.
 - While a table awaits correction, a repair that lists it or names it is approved or started only if it corrects a repair that awaits one there.
-- The search for a table's name misses no place where it stands alone, and finds no other. Ignoring capitals, and which characters count as letters and digits, are only tested.
+- The search for a table's name looks at every place where it appears in the script. Ignoring capitals, and telling whether a letter, digit or underscore is next to it, are only tested, on scripts built from random pieces.
 - A new or edited write-up lists every table that's found in its script. Finding them is only tested, and a table that's missed needs no count unless the author lists it.
 - Only the author or a lead explains a mismatch, and only while it's open. Only a lead accepts that or sends it back, and never their own explanation or one of their own repair. It's accepted word for word, with its finding.
 - Only two things lift or ease a hold: a lead accepts an explanation, or a correction of that repair puts the table right. A closed mismatch stays closed.
