@@ -1,7 +1,7 @@
 # Notes
 
 ## Open questions
-1. **Should a correction be stopped once some of its work has been done by another?** Rule 31 asks only that one of its listed tables still awaits correction, so the same rows can still be corrected twice in two ways. One that lists `stock` and `batches` can be run after another has put `stock` right, while `batches` still awaits. And if the first correction's run differs, and that's accepted as needing correction, its original still awaits one, so a second that was approved earlier can be run in full. The alternative is to have a lead approve a correction again once another of the same repair has been run.
+There are none.
 
 ## Rules that must always hold
 A repair's author is whoever wrote it up, until it's handed over. It's the *own* repair of its author, and of everyone who wrote it: whoever wrote it up, or saved a version of its script or counts.

@@ -1,6 +1,6 @@
 # Two People per Data Fix
 
-A log of hand repairs to an online pharmacy's stock database. A developer writes up a script and the rows that it should change in each table. A colleague tries it elsewhere, a lead approves it once the counts agree, and the developer records the real run. A mismatch holds other repairs to that table until a lead accepts someone else's explanation. If that finds that the data needs correcting, only a correction may run there until it's put right. When an author is away, a lead can hand their repair to someone else. [NOTES.md](NOTES.md) has the rules, and the questions that are still open.
+A log of hand repairs to an online pharmacy's stock database. A developer writes up a script and the rows that it should change in each table. A colleague tries it elsewhere, a lead approves it once the counts agree, and the developer records the real run. A mismatch holds other repairs to that table until a lead accepts someone else's explanation. If that finds that the data needs correcting, only a correction may run there until it's put right. When an author is away, a lead can hand their repair to someone else. [NOTES.md](NOTES.md) has the rules.
 
 Each person has a desk of what's waiting for them. Each repair has its history, with a diff of every version, and a download of the exact script with its SHA-256. The whole log can be searched, or saved as CSV.
 
@@ -19,6 +19,11 @@ Open http://127.0.0.1:8081, sign in, and invite the team from People. Only an ad
 A hold stops any repair that lists its table, or whose script names it. The name counts in any capitals, wherever no letter, digit or underscore is next to it. So a hold on `stock` stops `SELECT sku FROM stock` and `-- the stock is fine`, but not `restock` or `stock_audit`. Those needless waits are the price of a rule that holds whatever runs the script.
 
 A script can still change a table that it never names, as through a trigger, a view or a name that's built from pieces. A hold stops that only if the author lists the table.
+
+## The same rows can be corrected twice
+The app counts rows, and can't tell which rows two corrections share. So two approved corrections of one repair can both change the same rows, in two ways:
+- One correction puts `stock` right, while `batches` still awaits correction. Another that lists both tables can still be run, and changes `stock` again.
+- One correction changes only some of the rows that it should, and a lead accepts that it needs correcting too. The original still awaits correction, so a second one that was approved earlier can be run in full.
 
 ## Which tables a script has to list
 Only the listed tables need counts. So the form fills in, and saving asks for, the tables that a script changes in these forms:
@@ -64,7 +69,7 @@ Here a *lead* is a lead or an admin. A repair is someone's *own* if they're its 
 - Only two things lift or ease a hold: a lead accepts an explanation, or a correction of that repair puts the table right. A closed mismatch stays closed.
 - A correction puts a table right if it expected more than 0 rows there, and either got that many or has had its own mismatch closed. If the original awaits correction there, its mismatch closes at once, and so on up a chain of corrections.
 - A correction is written up only for a repair that awaits one, and that link never changes.
-- A correction is approved or started only while its original awaits correction in a table that it lists, and is never started while another correction of that repair is running. That doesn't rule out every way of correcting the same rows twice, as NOTES.md's open question says.
+- A correction is approved or started only while its original awaits correction in a table that it lists, and is never started while another correction of that repair is running.
 
 **Handovers**
 - Only a lead hands a repair over, and only if its run isn't started and it isn't withdrawn.
