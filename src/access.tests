@@ -1,10 +1,11 @@
 import server/access_test { Customer }
 import server/scenarios { anonymous }
 import server/two_worlds
-import ./account { signed_in }
 import ./main { play }
-import ./people { invited }
-import ./write_ups { recall }
+import ./people
+import ./write_ups
+import ./testing/accounts { invited, signed_in }
+import ./testing/samples { recall }
 
 // This fails if a user can see or change what's another's, or use what's only for staff. It finds
 // each export by itself. The whole team works on the same repairs, so those are listed as shared.

@@ -2,35 +2,15 @@ import calls { Edit }
 import tasks
 import test_tabs { css }
 import server/scenarios { TestClient, becomes_true }
-import ./account { signed_in }
 import ./comments
 import ./history
 import ./main { play }
-import ./people { invited }
+import ./people
 import ./repairs
-import ./trials { stage, try_out }
-import ./write_ups { WriteUp, edit_script, lines, recall }
-
-// Ann and Bo are developers, and Lena is a lead.
-pub fn team() -> (TestClient, TestClient, TestClient) {
-  (invited("ann").0, invited("bo").0, invited("lena", :lead).0)
-}
-
-// What a page that's up to date would send.
-pub fn latest(member: TestClient, number: Int) -> Seen<Revision> {
-  Seen.of(member.send(Server.repairs.one(number)).revision)
-}
-
-pub fn approve_by(lead: TestClient, number: Int) {
-  lead.send(Server.approvals.approve(latest(lead, number)))
-}
-
-// Writes up a repair, has a colleague get the expected counts, and returns its number.
-pub fn tried(author: TestClient, colleague: TestClient, write_up: WriteUp = recall()) -> Int {
-  number = author.send(Server.write_ups.add(write_up))
-  try_out(colleague, number, write_up.lines.map(line => (line.table[..], line.rows)))
-  number
-}
+import ./write_ups { WriteUp }
+import ./testing/accounts { invited, signed_in, team }
+import ./testing/samples { lines, recall }
+import ./testing/steps { approve_by, edit_script, latest, stage, tried, try_out }
 
 test "a lead approves a repair whose trial agrees, and can take that back"
     with scenarios, test_tabs {

@@ -2,13 +2,13 @@
 // not know that the script on it isn't the one that they read.
 import test_tabs { BrowserTab, css }
 import server/scenarios { TestClient, wait }
-import ./account { signed_in }
-import ./approvals { approve_by, latest, team, tried }
 import ./history
 import ./main { play }
 import ./repairs
-import ./trials { stage, try_out }
-import ./write_ups { edit_script, recall }
+import ./write_ups
+import ./testing/accounts { signed_in, team }
+import ./testing/samples { recall }
+import ./testing/steps { approve_by, edit_script, latest, stage, tried, try_out }
 
 // Presses Approve if it's offered, and otherwise enters the expected counts if they're asked for.
 fn sign_off(tab: BrowserTab) {

@@ -1,7 +1,9 @@
 import test_tabs { css }
 import server/scenarios
-import ./approvals { latest, team, tried }
+import ./approvals
 import ./main { play }
+import ./testing/accounts { team }
+import ./testing/steps { latest, tried }
 
 test "a comment goes in the history, and stops an approval from a lead who hasn't seen it"
     with scenarios, test_tabs {

@@ -3,27 +3,17 @@ import tasks
 import test_tabs { BrowserTab, css }
 import server/scenarios { TestClient, kill, start, wait }
 import ../share/counts { Rows }
-import ./approvals { approve_by, latest, tried }
-import ./desk { tasks_of }
-import ./explanations { accept_by, agree_on, bad_run, before_bad_run, expecting, explain_by }
 import ./history
 import ./main { play }
-import ./people { invited }
 import ./repairs
-import ./runs { record_by, start_by }
-import ./trials { stage, try_out }
-import ./write_ups { edit_script, lines }
-
-// Writes up a correction, has a colleague get the expected counts, and returns its number.
-pub fn tried_correction(
-  author: TestClient,
-  colleague: TestClient,
-  original: Int,
-  counts: [(Str, Rows)],
-) -> Int {
-  number = author.send(Server.write_ups.correct(original, expecting(counts)))
-  try_out(colleague, number, counts)
-  number
+import ./runs
+import ./write_ups
+import ./testing/accounts { invited }
+import ./testing/samples { expecting, lines }
+import ./testing/situations { bad_run, before_bad_run }
+import ./testing/steps {
+  accept_by, agree_on, approve_by, edit_script, explain_by, latest, record_by, run_by, stage,
+  start_by, tasks_of, tried, tried_correction, try_out,
 }
 
 // As `bad_run`, once Marta has accepted that stock needs correcting.
@@ -36,11 +26,6 @@ fn needing_correction() -> (TestClient, TestClient, TestClient) {
 // The correction that closed each of a repair's mismatches.
 fn correctors(member: TestClient, number: Int) -> List<Int?> {
   member.send(Server.repairs.one(number)).mismatches.map(it => it.corrected_by)
-}
-
-fn run_by(author: TestClient, number: Int, got: [(Str, Rows)]) {
-  start_by(author, number)
-  record_by(author, number, got)
 }
 
 const awaits_first = "stock is on hold, and awaits a correction of repair #1."

@@ -1,14 +1,9 @@
 import test_tabs { css }
 import server/scenarios { TestClient, becomes_true }
-import ./approvals { approve_by }
-import ./explanations { agree_on }
 import ./main { play }
-import ./people { invited }
-import ./sample { busy_week }
-
-pub fn tasks_of(member: TestClient) -> List<(Int, Step)> {
-  member.send(Server.desk.show()).yours.map(it => (it.repair.number, it.step))
-}
+import ./testing/accounts { invited }
+import ./testing/situations { busy_week }
+import ./testing/steps { agree_on, approve_by, tasks_of }
 
 test "each person's desk has just what they can move forward" with scenarios {
   play(() => {

@@ -1,15 +1,14 @@
 import server/scenarios { anonymous }
 import ../share/counts { Rows }
-import ./approvals { approve_by, team }
-import ./corrections { tried_correction }
-import ./explanations { accept_by, bad_run, explain_by }
 import ./main { play }
-import ./people { invited }
 import ./repairs
-import ./runs { record_by, start_by }
-import ./sample { busy_week }
-import ./trials { try_out }
-import ./write_ups { edit_script, recall }
+import ./write_ups
+import ./testing/accounts { invited, team }
+import ./testing/samples { recall }
+import ./testing/situations { bad_run, busy_week }
+import ./testing/steps {
+  accept_by, approve_by, edit_script, explain_by, record_by, start_by, tried_correction, try_out,
+}
 
 test "a script downloads exactly as it was saved, and only for the team" with scenarios {
   play(() => {

@@ -2,70 +2,15 @@
 import tasks
 import test_tabs { BrowserTab, css }
 import server/scenarios { TestClient, wait }
-import ../share/counts { Rows, TableName }
-import ../share/findings { Finding }
-import ./account { signed_in }
-import ./approvals { approve_by, latest, tried }
-import ./desk { tasks_of }
 import ./history
 import ./main { play }
-import ./people { invited }
-import ./repair { Prose }
 import ./repairs
-import ./runs { record_by, start_by }
-import ./trials { stage }
-import ./write_ups { WriteUp, lines, recall }
-
-pub fn explain_by(
-  member: TestClient,
-  number: Int,
-  table: TableName,
-  finding: Finding,
-  text: Prose = "I checked.",
-) {
-  member.send(Server.runs.explain(number, table, finding, text))
-}
-
-pub fn accept_by(lead: TestClient, number: Int, table: TableName) {
-  lead.send(Server.runs.accept(latest(lead, number), table))
-}
-
-// One explains a table, and the other accepts that.
-pub fn agree_on(
-  writer: TestClient,
-  lead: TestClient,
-  number: Int,
-  table: TableName,
-  finding: Finding,
-) {
-  explain_by(writer, number, table, finding)
-  accept_by(lead, number, table)
-}
-
-pub fn expecting(counts: [(Str, Rows)]) -> WriteUp {
-  WriteUp { ..recall(), title: "Another repair", script: "CALL mend()", lines: lines(counts) }
-}
-
-// Kasia's #1 expected 12 rows of stock and 3 of batches, and changed 40,000 of stock. Piotr's #2
-// expects 37 of stock, and was approved before that. Returns those two, and Marta, who is a lead.
-pub fn bad_run(batches: Rows = 3) -> (TestClient, TestClient, TestClient) {
-  (kasia, piotr, marta) = before_bad_run()
-  record_by(kasia, 1, [("stock", 40_000), ("batches", batches)])
-  (kasia, piotr, marta)
-}
-
-pub fn before_bad_run() -> (TestClient, TestClient, TestClient) {
-  (kasia, piotr, marta) = (invited("Kasia").0, invited("Piotr").0, invited("Marta", :lead).0)
-  approve_by(marta, tried(kasia, piotr))
-  approve_by(marta, tried(piotr, kasia, expecting([("stock", 37)])))
-  start_by(kasia, 1)
-  (kasia, piotr, marta)
-}
-
-pub fn explain_stock_in(tab: BrowserTab, finding: Str, text: Str) {
-  tab.type("Explanation for stock", text)
-  tab.click(css("label", text: finding))
-  tab.click("Explain stock")
+import ./runs
+import ./testing/accounts { invited, signed_in }
+import ./testing/pages { explain_stock_in }
+import ./testing/situations { bad_run }
+import ./testing/steps {
+  accept_by, agree_on, approve_by, explain_by, latest, record_by, stage, start_by, tasks_of, tried,
 }
 
 const accept_stock = "Accept the explanation for stock"

@@ -2,19 +2,21 @@ import csv
 import tasks
 import test_tabs { css }
 import server/scenarios { TestClient, becomes_true, kill, start, wait }
-import ./account { signed_in }
-import ./approvals { approve_by, latest, tried }
-import ./corrections { tried_correction }
-import ./desk { tasks_of }
-import ./explanations { agree_on, expecting, explain_by }
+import ./approvals
+import ./desk
 import ./history
-import ./known_versions { card, replaced }
 import ./main { play }
-import ./people { id_of, invited }
+import ./people
 import ./repairs
-import ./runs { record_by, start_by }
-import ./trials { stage, try_out }
-import ./write_ups { edit_script }
+import ./runs
+import ./write_ups
+import ./testing/accounts { id_of, invited, signed_in }
+import ./testing/pages { card, replaced }
+import ./testing/samples { expecting }
+import ./testing/steps {
+  agree_on, approve_by, edit_script, explain_by, latest, record_by, stage, start_by, tasks_of,
+  tried, tried_correction, try_out,
+}
 
 data Team { kasia: TestClient, piotr: TestClient, olek: TestClient, marta: TestClient }
 

@@ -2,9 +2,11 @@ import calls { Edit }
 import test_tabs { css }
 import server/scenarios { becomes_true, kill, start }
 import ./main { play }
-import ./people { invited }
-import ./sample { busy_week }
-import ./write_ups { WriteUp, edit_script, recall }
+import ./write_ups { WriteUp }
+import ./testing/accounts { invited }
+import ./testing/samples { recall }
+import ./testing/situations { busy_week }
+import ./testing/steps { edit_script }
 
 test "the history keeps each version and wording, through a restart" with scenarios, test_tabs {
   play(() => {

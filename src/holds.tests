@@ -2,21 +2,25 @@ import tasks
 import test_tabs { css }
 import server/scenarios { TestClient, becomes_true, kill, start }
 import ../share/counts { Rows }
-import ./approvals { approve_by, latest, team, tried }
-import ./corrections { tried_correction }
-import ./explanations { accept_by, agree_on, explain_by, explain_stock_in }
+import ./approvals
 import ./history
 import ./main { play }
 import ./repairs
-import ./runs { record_by, start_by }
-import ./trials { stage, try_out }
+import ./runs
 import ./write_ups {
-  WriteUp, delete_by_alias, lines, quoted_names, recall, rename_and_empty, touching,
-  update_by_alias, update_by_join, update_by_list,
+  WriteUp, delete_by_alias, quoted_names, rename_and_empty, update_by_alias, update_by_join,
+  update_by_list,
+}
+import ./testing/accounts { team }
+import ./testing/pages { explain_stock_in }
+import ./testing/samples { lines, recall, touching }
+import ./testing/steps {
+  accept_by, agree_on, approve_by, explain_by, latest, record_by, stage, start_by, tried,
+  tried_correction, try_out,
 }
 
 // Takes `recall()`, which expects 12 rows of stock and 3 of batches, through to its real run.
-pub fn run_recall(author: TestClient, lead: TestClient, got: [(Str, Rows)]) -> Int {
+fn run_recall(author: TestClient, lead: TestClient, got: [(Str, Rows)]) -> Int {
   number = tried(author, lead)
   approve_by(lead, number)
   start_by(author, number)

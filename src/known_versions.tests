@@ -4,24 +4,15 @@ import tasks
 import test_server { NetworkMode }
 import test_tabs { BrowserTab, css, open_tab }
 import server/scenarios { TestClient, kill, start, wait }
-import ./account { sign_in_by_form, signed_in }
-import ./approvals { approve_by, team, tried }
 import ./history
 import ./known_versions
 import ./main { play }
 import ./repairs
-import ./trials { stage, try_out }
-import ./write_ups { WriteUp, edit_script, lines, recall }
-
-// What the "It has been edited" card says, or none if it isn't there.
-pub fn card(tab: BrowserTab) -> Text? {
-  if not tab.is_visible("It has been edited") { return none }
-  tab.texts(css(".next-step .alert")).join(" ")
-}
-
-pub fn replaced(known: Int, by: Int) -> Text {
-  "Version {by} has replaced version {known} since you last read it. Read its script and its counts before you go on."
-}
+import ./write_ups { WriteUp }
+import ./testing/accounts { sign_in_by_form, signed_in, team }
+import ./testing/pages { card, replaced }
+import ./testing/samples { lines, recall }
+import ./testing/steps { approve_by, edit_script, stage, tried, try_out }
 
 fn type_counts(tab: BrowserTab) {
   tab.type("stock", "12")

@@ -5,7 +5,6 @@ import calls { Edit, Seen }
 import server/scenarios { TestClient }
 import ../share/counts { Counts, Rows, TableName }
 import ../share/findings { Finding }
-import ./account { signed_in }
 import ./approvals
 import ./comments
 import ./count_lines { CountLine }
@@ -13,12 +12,13 @@ import ./desk
 import ./handovers
 import ./known_versions
 import ./main { play }
-import ./people { id_of, invited }
+import ./people
 import ./repair { Title }
 import ./repairs
 import ./runs
 import ./trials { Version }
 import ./write_ups { WriteUp }
+import ./testing/accounts { id_of, invited, signed_in }
 
 // Ann and Bo are developers, Lena and Lars are leads, and Agata is the admin.
 type Person = ann | bo | lena | lars | agata

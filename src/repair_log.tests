@@ -1,7 +1,7 @@
 import test_tabs { css }
 import server/scenarios { becomes_true }
 import ./main { play }
-import ./sample { busy_week }
+import ./testing/situations { busy_week }
 
 test "the log is searched, filtered, sorted and paged" with scenarios {
   play(() => {

@@ -1,11 +1,11 @@
 import test_tabs { BrowserTab, css }
 import server/scenarios { TestClient, anonymous, becomes_true }
 import ./main { play }
-import ./people { invited }
-import ./write_ups { WriteUp, edit_script, recall }
-
-// The cells of the table of counts, row by row.
-pub fn count_cells(tab: BrowserTab) -> List<Text> { tab.texts(css(".counts tbody td")) }
+import ./write_ups { WriteUp }
+import ./testing/accounts { invited }
+import ./testing/pages { count_cells }
+import ./testing/samples { recall }
+import ./testing/steps { edit_script }
 
 test "a developer writes up a repair, and its page shows what they wrote"
     with scenarios, test_tabs {

@@ -1,19 +1,13 @@
 import test_tabs { css }
 import server/scenarios { TestClient, wait }
 import ../share/counts { Rows }
-import ./approvals { approve_by, latest, team, tried }
+import ./approvals
 import ./main { play }
-import ./repairs { count_cells }
-import ./trials { stage }
-import ./write_ups { WriteUp, edit_script, lines, recall }
-
-pub fn start_by(author: TestClient, number: Int) {
-  author.send(Server.runs.start(latest(author, number)))
-}
-
-pub fn record_by(member: TestClient, number: Int, got: [(Str, Rows)]) {
-  member.send(Server.runs.record(latest(member, number), lines(got)))
-}
+import ./write_ups { WriteUp }
+import ./testing/accounts { team }
+import ./testing/pages { count_cells }
+import ./testing/samples { recall }
+import ./testing/steps { approve_by, edit_script, latest, record_by, stage, start_by, tried }
 
 test "the author runs an approved repair, and records the expected counts"
     with scenarios, test_tabs {

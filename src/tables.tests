@@ -1,11 +1,10 @@
 import test_tabs { css }
 import server/scenarios { wait }
-import ./approvals { approve_by, team, tried }
-import ./explanations { agree_on }
 import ./main { play }
-import ./runs { record_by, start_by }
-import ./sample { busy_week }
-import ./write_ups { touching }
+import ./testing/accounts { team }
+import ./testing/samples { touching }
+import ./testing/situations { busy_week }
+import ./testing/steps { agree_on, approve_by, record_by, start_by, tried }
 
 test "each table's figures are right, and it leads to its repairs" with scenarios, test_tabs {
   play(() => {

@@ -1,21 +1,11 @@
 import test_tabs { css }
 import server/scenarios { TestClient, becomes_true }
-import ../share/counts { Rows }
-import ../share/stages { Stage }
 import ./main { play }
-import ./people { invited }
-import ./repairs { count_cells }
-import ./write_ups { edit_script, lines, recall }
-
-pub fn stage(member: TestClient, number: Int) -> Stage {
-  member.send(Server.repairs.one(number)).stage
-}
-
-// Records a trial of the repair's latest version.
-pub fn try_out(member: TestClient, number: Int, got: [(Str, Rows)]) {
-  version = member.send(Server.repairs.one(number)).version
-  member.send(Server.trials.record(Seen.of(Version { number, version }), lines(got), "Staging"))
-}
+import ./write_ups
+import ./testing/accounts { invited }
+import ./testing/pages { count_cells }
+import ./testing/samples { recall }
+import ./testing/steps { edit_script, stage, try_out }
 
 test "a colleague's trial is compared table by table, and the latest one counts"
     with scenarios, test_tabs {

@@ -1,51 +1,10 @@
 import test_tabs { BrowserTab, css }
 import server/scenarios { TestClient, anonymous, kill, start }
-import ../share/counts { Rows }
-import ./approvals { approve_by, latest, team, tried }
 import ./history
 import ./main { play }
-import ./people { invited }
-import ./repairs
-import ./runs { start_by }
-
-pub fn lines(counts: [(Str, Rows)]) -> List<CountLine> {
-  counts.map(((table, rows)) => CountLine { table, rows })
-}
-
-// A repair that should change 12 rows of stock and 3 of batches.
-pub fn recall() -> WriteUp {
-  WriteUp {
-    title: "Pull recalled syrup",
-    reason: "The recall import skipped three batches.",
-    script: """
-      UPDATE batches SET is_recalled = true WHERE lot = 'L77';
-      UPDATE stock SET sellable = 0 WHERE lot = 'L77';
-      """,
-    lines: lines([("stock", 12), ("batches", 3)]),
-  }
-}
-
-// A repair that should change one row of this table.
-pub fn touching(table: Str) -> WriteUp {
-  WriteUp {
-    ..recall(),
-    title: "Another repair",
-    script: "DELETE FROM {table} WHERE id = 1",
-    lines: lines([(table, 1)]),
-  }
-}
-
-pub fn edit_script(author: TestClient, number: Int, script: Str) {
-  shown = author.send(Server.repairs.one(number))
-  saved = WriteUp {
-    title: Title(shown.title),
-    reason: Prose(shown.reason),
-    script: shown.script,
-    lines: shown.expected.map((table, rows) => CountLine { table, rows }),
-  }
-
-  _ = author.send(Server.write_ups.revise(number, Edit.of(saved, WriteUp { ..saved, script })))
-}
+import ./testing/accounts { invited, team }
+import ./testing/samples { lines, recall, touching }
+import ./testing/steps { approve_by, edit_script, latest, start_by, tried }
 
 test "a repair is added once, even if it's sent again after a restart" with scenarios {
   play(() => {

@@ -1,16 +1,33 @@
-// A busy week at the pharmacy, with repairs at most stages. It's for scenes and for screenshots.
+// Where scenes start from.
 import server/scenarios { TestClient, wait }
-import ../share/counts { Rows }
-import ./approvals { approve_by, latest, tried }
-import ./comments
-import ./explanations { accept_by, explain_by }
-import ./people { invited }
-import ./repair { Title }
-import ./runs { record_by, start_by }
-import ./trials { try_out }
-import ./write_ups { WriteUp, edit_script, lines }
+import ../../share/counts { Rows }
+import ../comments
+import ../repair { Title }
+import ../write_ups { WriteUp }
+import ./accounts { invited }
+import ./samples { expecting, lines }
+import ./steps {
+  accept_by, approve_by, edit_script, explain_by, latest, record_by, start_by, tried, try_out,
+}
 
-// Marta is the lead. The repairs are numbered in the order that they're written up here.
+// Kasia's #1 expected 12 rows of stock and 3 of batches, and changed 40,000 of stock. Piotr's #2
+// expects 37 of stock, and was approved before that. Returns those two, and Marta, who is a lead.
+pub fn bad_run(batches: Rows = 3) -> (TestClient, TestClient, TestClient) {
+  (kasia, piotr, marta) = before_bad_run()
+  record_by(kasia, 1, [("stock", 40_000), ("batches", batches)])
+  (kasia, piotr, marta)
+}
+
+pub fn before_bad_run() -> (TestClient, TestClient, TestClient) {
+  (kasia, piotr, marta) = (invited("Kasia").0, invited("Piotr").0, invited("Marta", :lead).0)
+  approve_by(marta, tried(kasia, piotr))
+  approve_by(marta, tried(piotr, kasia, expecting([("stock", 37)])))
+  start_by(kasia, 1)
+  (kasia, piotr, marta)
+}
+
+// A busy week at the pharmacy, with repairs at most stages, which also suits screenshots. They're
+// numbered in the order that they're written up here.
 pub fn busy_week() -> (TestClient, TestClient, TestClient) {
   (kasia, piotr, marta) = (invited("Kasia").0, invited("Piotr").0, invited("Marta", :lead).0)
 
