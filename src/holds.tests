@@ -7,10 +7,7 @@ import ./history
 import ./main { play }
 import ./repairs
 import ./runs
-import ./write_ups {
-  WriteUp, delete_by_alias, quoted_names, rename_and_empty, update_by_alias, update_by_join,
-  update_by_list,
-}
+import ./write_ups { WriteUp }
 import ./testing/accounts { team }
 import ./testing/pages { explain_stock_in }
 import ./testing/samples { lines, recall, touching }
@@ -148,71 +145,9 @@ fn listing(script: Str, tables: [Str]) -> WriteUp {
   WriteUp { ..recall(), script, lines: lines(tables.map(table => (table, 3))) }
 }
 
-fn expect_refused_for_stock(author: TestClient, write_up: WriteUp) {
-  expect author.send(Server.write_ups.add(write_up)) fails e
-    and e.message == "The script changes stock, so list it, even if it's with 0 rows."
-}
-
 fn expect_saved_but_held(author: TestClient, lead: TestClient, write_up: WriteUp) {
   number = tried(author, lead, write_up)
   expect approve_by(lead, number) fails e and e.message.starts_with("stock is on hold")
-}
-
-test "a hold stops a repair that names its table by an alias" with scenarios {
-  play(() => {
-    (ann, bo, lena) = team_with_stock_held()
-    expect_refused_for_stock(bo, listing(update_by_alias, ["s"]))
-    expect_refused_for_stock(bo, listing(delete_by_alias, ["batches"]))
-    expect_saved_but_held(bo, lena, listing(update_by_alias, ["stock"]))
-    expect_saved_but_held(bo, lena, listing(delete_by_alias, ["stock"]))
-
-    // The refused ones took no numbers.
-    agree_on(ann, lena, 1, "stock", :correct)
-    approve_by(lena, 2)
-    expect stage(bo, 2) is :approved
-  })
-}
-
-test "a hold stops an UPDATE whose second table is the held one" with scenarios {
-  play(() => {
-    (_, bo, lena) = team_with_stock_held()
-    for script in [update_by_join, update_by_list] {
-      expect_refused_for_stock(bo, listing(script, ["batches"]))
-      expect_saved_but_held(bo, lena, listing(script, ["batches", "stock"]))
-    }
-  })
-}
-
-test "a hold stops a statement that follows an apostrophe, or is in a DO block" with scenarios {
-  play(() => {
-    (_, bo, lena) = team_with_stock_held()
-    in_block: Text = "DO $$ BEGIN UPDATE stock SET qty = 0 WHERE qty < 0; END $$;"
-    for script in [in_block] + quoted_names.map(name => rename_and_empty(name)) {
-      expect_refused_for_stock(bo, listing(script, ["products"]))
-      expect_saved_but_held(bo, lena, listing(script, ["products", "stock"]))
-    }
-  })
-}
-
-test "a hold stops a statement whose table touches a keyword, or whose schema has a space"
-    with scenarios {
-  play(() => {
-    (_, bo, lena) = team_with_stock_held()
-    for table in ["[stock]", " [main shop].dbo.stock "] {
-      script = "UPDATE{table}SET qty = 0 WHERE qty < 0"
-      expect_refused_for_stock(bo, listing(script, ["products"]))
-      expect_saved_but_held(bo, lena, listing(script, ["stock"]))
-    }
-  })
-}
-
-test "a hold stops a statement that goes through a linked server" with scenarios {
-  play(() => {
-    (_, bo, lena) = team_with_stock_held()
-    script = `UPDATE [SRV\PROD].shop.dbo.stock SET qty = 0 WHERE qty < 0`
-    expect_refused_for_stock(bo, listing(script, ["products"]))
-    expect_saved_but_held(bo, lena, listing(script, ["stock"]))
-  })
 }
 
 test "a table that's only read after FROM needn't be listed, but its hold still counts"

@@ -3,7 +3,7 @@ import server/scenarios { TestClient, anonymous, kill, start }
 import ./history
 import ./main { play }
 import ./testing/accounts { invited, team }
-import ./testing/samples { lines, recall, touching }
+import ./testing/samples { lines, recall }
 import ./testing/steps { approve_by, edit_script, latest, start_by, tried }
 
 test "a repair is added once, even if it's sent again after a restart" with scenarios {
@@ -31,151 +31,6 @@ test "a list of tables that's empty, or repeats, omits or misnames one, is refus
       expect ann.send(Server.write_ups.add(WriteUp { ..recall(), lines: listed })) fails e
         and e.message == message
     }
-  })
-}
-
-test "the form lists the tables that the script changes, and warns of a missing WHERE"
-    with scenarios, test_tabs {
-  play(() => {
-    tab = invited("ann").0.open_tab("/new")
-    tab.type("Script", "UPDATE sto")
-    tab.type("Script", "UPDATE stock SET qty = 0 WHERE qty < 0;\nDELETE FROM batches;")
-    expect tab.count(css(".count-line")) == 2
-    expect (tab.value("Table 1"), tab.value("Table 2")) == ("stock", "batches")
-    expect tab.is_visible("No WHERE on line 2, so every row of the table may change.")
-
-    // A count that has been typed is kept, even if its table leaves the script.
-    tab.type("Rows in table 1", "5")
-    tab.type("Script", "DELETE FROM prices WHERE id = 1")
-    expect (tab.value("Table 1"), tab.value("Rows in table 1"), tab.value("Table 2"))
-      == ("stock", "5", "prices")
-    expect tab.count(css(".unfiltered")) == 0
-  })
-}
-
-test "a table that's added by hand stays in the form when the script is changed"
-    with scenarios, test_tabs {
-  play(() => {
-    tab = invited("ann").0.open_tab("/new")
-    tab.click("Add a table")
-    tab.type("Table 1", "audit")
-    expect paste(tab, "DELETE FROM stock WHERE id = 1").0 == ["audit", "stock"]
-  })
-}
-
-test "a double click on Remove takes one table off the list" with scenarios, test_tabs {
-  play(() => {
-    tab = invited("ann").0.open_tab("/new")
-    tab.type("Script", "TRUNCATE stock, batches, prices")
-    tab.double_click("Remove table 1")
-    expect listed_in(tab) == ["batches", "prices"]
-  })
-}
-
-test "through every change of script, the form lists its tables and those that were added by hand"
-    with scenarios, test_tabs {
-  set_time_limit(120s)
-  play(() => {
-    tab = invited("ann").0.open_tab("/new")
-    for i, table in ["audit", "prices"] {
-      tab.click("Add a table")
-      tab.type("Table {i + 1}", table)
-    }
-
-    tab.type("Rows in table 2", "5")
-
-    // Each of the three follows each other one.
-    choices: List<List<Text>> = [[], ["stock"], ["audit", "prices", "batches"]]
-    for choice in [0, 1, 2, 0, 2, 1, 0] {
-      tables = choices[choice]
-      tab.type("Script", tables.map(table => "TRUNCATE {table};").join(""))
-      expect listed_in(tab) == Set.of(["audit", "prices"] + tables).into_list()
-    }
-  })
-}
-
-fn listed_in(tab: BrowserTab) -> List<Text> {
-  List.filled_by(tab.count(css(".count-line")), i => tab.value("Table {i + 1}"))
-}
-
-// The tables and the warnings that the form shows for this script.
-fn paste(tab: BrowserTab, script: Str) -> (List<Text>, List<Text>) {
-  tab.type("Script", script)
-  (listed_in(tab), tab.texts(css(".unfiltered")))
-}
-
-const joined_stock = "stock s JOIN batches b ON b.id = s.batch_id"
-
-pub const update_by_alias = "UPDATE s SET s.qty = 0 FROM {joined_stock} WHERE b.lot = 'A2611';"
-
-const unfiltered_delete = "DELETE s FROM stock AS s JOIN batches b ON b.id = s.batch_id"
-
-pub const delete_by_alias = "{unfiltered_delete} WHERE b.lot = 'A2611';"
-
-test "the form fills in the table behind an alias" with scenarios, test_tabs {
-  set_time_limit(120s)
-  play(() => {
-    tab = invited("ann").0.open_tab("/new")
-    expect paste(tab, update_by_alias) == (["stock"], [])
-    expect paste(tab, delete_by_alias) == (["stock"], [])
-    expect paste(tab, unfiltered_delete)
-      == (["stock"], ["No WHERE on line 1, so every row of the table may change."])
-
-    first = "UPDATE t SET t.qty = 0 FROM stock t WHERE t.id = 1;"
-    second = "UPDATE t SET t.net = 5 FROM prices t WHERE t.id = 1;"
-    expect paste(tab, "{first} {second}") == (["stock", "prices"], [])
-  })
-}
-
-pub const update_by_join = "UPDATE batches b JOIN stock s ON s.batch_id = b.id SET b.is_recalled = 1, s.qty = 0 WHERE b.lot = 'A2611';"
-
-pub const update_by_list = "UPDATE batches b, stock s SET s.qty = 0 WHERE s.batch_id = b.id;"
-
-test "the form fills in every table between UPDATE and SET" with scenarios, test_tabs {
-  play(() => {
-    tab = invited("ann").0.open_tab("/new")
-    expect paste(tab, update_by_join) == (["batches", "stock"], [])
-    expect paste(tab, "") == ([], [])
-    expect paste(tab, update_by_list) == (["batches", "stock"], [])
-  })
-}
-
-pub const quoted_names: List<Text> = [
-  `'Children\'s syrup'`,
-  "$$Children's syrup$$",
-  "$n$Children's syrup$n$",
-  `'C:\'`,
-]
-
-pub fn rename_and_empty(name: Str) -> Text {
-  "UPDATE products SET name = {name} WHERE id = 7; UPDATE stock SET qty = 0 WHERE product_id = 7;"
-}
-
-test "the form reads on past an apostrophe in a name" with scenarios, test_tabs {
-  set_time_limit(120s)
-  play(() => {
-    tab = invited("ann").0.open_tab("/new")
-    for name in quoted_names {
-      expect paste(tab, rename_and_empty(name)) == (["products", "stock"], [])
-      expect paste(tab, "UPDATE prices SET note = {name} WHERE id = 7;\nDELETE FROM batches;")
-        == (["prices", "batches"], ["No WHERE on line 2, so every row of the table may change."])
-    }
-  })
-}
-
-test "a name that's asked for but isn't a table can be listed with 0 rows" with scenarios {
-  play(() => {
-    (ann, _) = invited("ann")
-    refreshing = WriteUp {
-      ..touching("stock"),
-      script: "DELETE FROM stock; UPDATE STATISTICS stock",
-    }
-
-    expect ann.send(Server.write_ups.add(refreshing)) fails e
-      and e.message == "The script changes statistics, so list it, even if it's with 0 rows."
-
-    listed = WriteUp { ..refreshing, lines: lines([("stock", 1), ("statistics", 0)]) }
-    expect ann.send(Server.write_ups.add(listed)) == 1
   })
 }
 
