@@ -5,10 +5,10 @@ import ./testing/accounts { invited, sign_in_by_form }
 
 test "signing in takes the right password, which its owner can change" with scenarios, test_tabs {
   play(() => {
-    (_, tab) = (invited("ann"), open_tab("/"))
-    sign_in_by_form(tab, "ann", "a-wrong-one")
+    (_, tab) = (invited("kasia"), open_tab("/"))
+    sign_in_by_form(tab, "kasia", "a-wrong-one")
     expect tab.is_visible("Those details don't match an account.")
-    sign_in_by_form(tab, "ann", "a-password")
+    sign_in_by_form(tab, "kasia", "a-password")
     tab.visit("/account")
     tab.type("Current password", "a-password")
     tab.type("New password", "another-password")

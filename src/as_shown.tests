@@ -30,29 +30,29 @@ fn confirm_counts(member: TestClient, number: Int) {
 test "one press doesn't approve a script that was swapped and tried under an open page"
     with scenarios, test_tabs {
   play(() => {
-    (ann, bo, lena) = team()
-    tab = lena.open_tab("/repairs/{tried(ann, bo)}")
-    edit_script(ann, 1, "DELETE FROM stock")
+    (kasia, piotr, marta) = team()
+    tab = marta.open_tab("/repairs/{tried(kasia, piotr)}")
+    edit_script(kasia, 1, "DELETE FROM stock")
     wait(20s)
-    confirm_counts(bo, 1)
+    confirm_counts(piotr, 1)
     wait(20s)
     sign_off(tab)
-    expect stage(ann, 1) is :needs_approval
+    expect stage(kasia, 1) is :needs_approval
   })
 }
 
 test "counts from one version aren't saved for the next, even if another trial came between"
     with scenarios, test_tabs {
   play(() => {
-    (ann, bo, lena) = team()
-    _ = ann.send(Server.write_ups.add(recall()))
-    tab = bo.open_tab("/repairs/1")
-    confirm_counts(lena, 1)
+    (kasia, piotr, marta) = team()
+    _ = kasia.send(Server.write_ups.add(recall()))
+    tab = piotr.open_tab("/repairs/1")
+    confirm_counts(marta, 1)
     wait(20s)
-    edit_script(ann, 1, "DELETE FROM stock")
+    edit_script(kasia, 1, "DELETE FROM stock")
     wait(20s)
     sign_off(tab)
-    expect stage(ann, 1) is :needs_trial
+    expect stage(kasia, 1) is :needs_trial
   })
 }
 
@@ -73,8 +73,8 @@ fn carry_out(deed: Deed, number: Int, author: TestClient, lead: TestClient) {
   }
 }
 
-fn has_signed(lena: TestClient, number: Int) -> Bool {
-  lena.send(Server.history.list(number)).any(it => it.name == "lena")
+fn has_signed(marta: TestClient, number: Int) -> Bool {
+  marta.send(Server.history.list(number)).any(it => it.name == "Marta")
 }
 
 test "whatever two steps are taken under an open page, only the version it opened at is signed off"
@@ -83,23 +83,23 @@ test "whatever two steps are taken under an open page, only the version it opene
   openings: List<List<Deed>> = [[], [:differ], [:confirm], [:confirm, :approve]]
   opening = openings[each(0..4)]
   play(() => {
-    ((ann, _, lena), admin) = (team(), signed_in("admin"))
+    ((kasia, _, marta), admin) = (team(), signed_in("admin"))
     for first in Deed.all {
       for second in Deed.all {
-        number = ann.send(Server.write_ups.add(recall()))
-        for deed in opening { carry_out(deed, number, ann, admin) }
-        tab = lena.open_tab("/repairs/{number}")
+        number = kasia.send(Server.write_ups.add(recall()))
+        for deed in opening { carry_out(deed, number, kasia, admin) }
+        tab = marta.open_tab("/repairs/{number}")
         for deed in [first, second] {
-          carry_out(deed, number, ann, admin)
+          carry_out(deed, number, kasia, admin)
           wait(20s)
         }
 
         // Someone else's trial may stop her first press, but not her second.
         is_edited = first is :edit_script or second is :edit_script
-        is_signable = not is_edited and stage(ann, number) is not :approved
+        is_signable = not is_edited and stage(kasia, number) is not :approved
         sign_off(tab)
-        if is_signable and not has_signed(lena, number) { sign_off(tab) }
-        expect has_signed(lena, number) == is_signable
+        if is_signable and not has_signed(marta, number) { sign_off(tab) }
+        expect has_signed(marta, number) == is_signable
         tab.close()
       }
     }

@@ -8,16 +8,16 @@ import ./testing/steps { latest, tried }
 test "a comment goes in the history, and stops an approval from a lead who hasn't seen it"
     with scenarios, test_tabs {
   play(() => {
-    (ann, bo, lena) = team()
-    before_comment = latest(lena, tried(ann, bo))
-    tab = bo.open_tab("/repairs/1")
+    (kasia, piotr, marta) = team()
+    before_comment = latest(marta, tried(kasia, piotr))
+    tab = piotr.open_tab("/repairs/1")
     tab.type("Comment", "Wait, my copy was a week old.")
     tab.click("Add the comment")
-    expect tab.texts(css(".deed")).last() == "bo commented" and tab.value("Comment") == ""
+    expect tab.texts(css(".deed")).last() == "Piotr commented" and tab.value("Comment") == ""
     expect tab.texts(css(".remark")).last() == "Wait, my copy was a week old."
 
-    expect lena.send(Server.approvals.approve(before_comment)) fails e
+    expect marta.send(Server.approvals.approve(before_comment)) fails e
       and e.code == "changed_elsewhere"
-    expect bo.send(Server.comments.add(2, "Hello?")) fails e and e.kind is :not_found
+    expect piotr.send(Server.comments.add(2, "Hello?")) fails e and e.kind is :not_found
   })
 }

@@ -8,7 +8,7 @@ import ./main { play }
 import ./repairs
 import ./runs
 import ./write_ups
-import ./testing/accounts { invited }
+import ./testing/accounts { Team, team }
 import ./testing/samples { expecting, lines }
 import ./testing/situations { bad_run, before_bad_run }
 import ./testing/steps {
@@ -17,7 +17,7 @@ import ./testing/steps {
 }
 
 // As `bad_run`, once Marta has accepted that stock needs correcting.
-fn needing_correction() -> (TestClient, TestClient, TestClient) {
+fn needing_correction() -> Team {
   (kasia, piotr, marta) = bad_run()
   agree_on(kasia, marta, 1, "stock", :needs_correcting)
   (kasia, piotr, marta)
@@ -242,8 +242,8 @@ test "a correction's run and an acceptance at once close a mismatch once, and le
 // Kasia's #1 expected 12 rows of stock and 3 of batches. It changed 14 and this many, and Marta has
 // accepted that each difference needs correcting. Kasia's corrections, from #2 on, each expect 2
 // rows of one of these tables, and Piotr has tried them.
-fn with_corrections(tables: [Str], batches: Rows = 3) -> (TestClient, TestClient, TestClient) {
-  (kasia, piotr, marta) = (invited("Kasia").0, invited("Piotr").0, invited("Marta", :lead).0)
+fn with_corrections(tables: [Str], batches: Rows = 3) -> Team {
+  (kasia, piotr, marta) = team()
   approve_by(marta, tried(kasia, piotr))
   run_by(kasia, 1, [("stock", 14), ("batches", batches)])
   agree_on(kasia, marta, 1, "stock", :needs_correcting)

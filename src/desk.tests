@@ -39,7 +39,7 @@ test "the desk shows the figures and the holds, and follows the team's work"
 
 test "an empty desk says so" with scenarios, test_tabs {
   play(() => {
-    tab = invited("ann").0.open_tab("/")
+    tab = invited("Kasia").0.open_tab("/")
     expect tab.is_visible("Nothing is waiting for you.") and tab.count(css(".waiting")) == 0
   })
 }

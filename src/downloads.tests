@@ -12,13 +12,13 @@ import ./testing/steps {
 
 test "a script downloads exactly as it was saved, and only for the team" with scenarios {
   play(() => {
-    (ann, _) = invited("ann")
-    _ = ann.send(Server.write_ups.add(recall()))
-    edit_script(ann, 1, "  UPDATE stock SET city = 'Łódź'\t\n")
-    reply = ann.get("/downloads/scripts/1")
+    (kasia, _) = invited("Kasia")
+    _ = kasia.send(Server.write_ups.add(recall()))
+    edit_script(kasia, 1, "  UPDATE stock SET city = 'Łódź'\t\n")
+    reply = kasia.get("/downloads/scripts/1")
     expect reply.body == "  UPDATE stock SET city = 'Łódź'\t\n"
     expect reply.header("content-disposition").contains("repair-1-v2.sql")
-    expect ann.get("/downloads/scripts/2").status() == 404
+    expect kasia.get("/downloads/scripts/2").status() == 404
     expect anonymous().get(each("/downloads/scripts/1", "/downloads/log.csv")).status() == 401
   })
 }
@@ -68,10 +68,10 @@ test "the spreadsheet has the accepted explanation, and each end of a correction
 
 test "the spreadsheet has a table that only the trial changed" with scenarios {
   play(() => {
-    (ann, bo, _) = team()
-    _ = ann.send(Server.write_ups.add(recall()))
-    try_out(bo, 1, [("stock", 12), ("batches", 3), ("audit", 2)])
-    rows = csv.rows(ann.get("/downloads/log.csv").body, ';')[1..]
+    (kasia, piotr, _) = team()
+    _ = kasia.send(Server.write_ups.add(recall()))
+    try_out(piotr, 1, [("stock", 12), ("batches", 3), ("audit", 2)])
+    rows = csv.rows(kasia.get("/downloads/log.csv").body, ';')[1..]
     expect rows.map(row => row[11..].join("|"))
       == ["stock|12|12||||||", "batches|3|3||||||", "audit|0|2||||||"]
   })
@@ -81,19 +81,19 @@ test "each count on a repair's page is in the spreadsheet, under its table" with
   extras: List<List<(Str, Rows)>> = [[], [("audit", 0)], [("audit", 2)], [("prices", 0)]]
   listed: List<(Str, Rows)> = [("stock", 12), ("batches", 3)]
   play(() => {
-    (ann, bo, lena) = team()
+    (kasia, piotr, marta) = team()
     for in_trial in extras {
       for in_run in extras {
-        number = ann.send(Server.write_ups.add(recall()))
-        try_out(bo, number, copy listed + in_trial)
+        number = kasia.send(Server.write_ups.add(recall()))
+        try_out(piotr, number, copy listed + in_trial)
         if in_trial.all(((_, rows)) => rows == 0) {
-          approve_by(lena, number)
-          start_by(ann, number)
-          record_by(ann, number, copy listed + in_run)
+          approve_by(marta, number)
+          start_by(kasia, number)
+          record_by(kasia, number, copy listed + in_run)
         }
 
-        shown = ann.send(Server.repairs.one(number))
-        sheet = csv.rows(ann.get("/downloads/log.csv").body, ';')
+        shown = kasia.send(Server.repairs.one(number))
+        sheet = csv.rows(kasia.get("/downloads/log.csv").body, ';')
         own = sheet.filter(row => row[0] == "{number}")
         columns = [shown.expected, shown.trial?.counts else Map(), shown.run?.counts else Map()]
         for i, counts in columns {

@@ -10,7 +10,7 @@ import ./people
 import ./repairs
 import ./runs
 import ./write_ups
-import ./testing/accounts { id_of, invited, signed_in }
+import ./testing/accounts { id_of, invited, signed_in, team }
 import ./testing/pages { card, replaced }
 import ./testing/samples { expecting }
 import ./testing/steps {
@@ -18,20 +18,12 @@ import ./testing/steps {
   tried, tried_correction, try_out,
 }
 
-data Team { kasia: TestClient, piotr: TestClient, olek: TestClient, marta: TestClient }
-
-// Kasia's #1 expects 12 rows of stock. Piotr has tried it, and Marta, who is a lead, has approved
-// it.
-fn approved_repair() -> Team {
-  team = Team {
-    kasia: invited("Kasia").0,
-    piotr: invited("Piotr").0,
-    olek: invited("Olek").0,
-    marta: invited("Marta", :lead).0,
-  }
-
-  approve_by(team.marta, tried(team.kasia, team.piotr, expecting([("stock", 12)])))
-  team
+// Kasia's #1 expects 12 rows of stock. Piotr has tried it, and Marta has approved it. Returns them,
+// and then Olek.
+fn approved_repair() -> (TestClient, TestClient, TestClient, TestClient) {
+  (kasia, piotr, marta) = team()
+  approve_by(marta, tried(kasia, piotr, expecting([("stock", 12)])))
+  (kasia, piotr, marta, invited("Olek").0)
 }
 
 // Agata's name here is "admin".
@@ -54,7 +46,7 @@ fn handovers_of(member: TestClient, number: Int) -> List<Text> {
 test "a repair that's handed over carries on from where it was, with its new author"
     with scenarios {
   play(() => {
-    Team { kasia, olek, marta, .. } = approved_repair()
+    (kasia, _, marta, olek) = approved_repair()
     was = olek.send(Server.repairs.one(1))
     hand(marta, 1, "Olek")
     now = olek.send(Server.repairs.one(1))
@@ -83,7 +75,7 @@ test "a repair that's handed over carries on from where it was, with its new aut
 
 test "only a lead hands a repair over, and only to someone else who is here" with scenarios {
   play(() => {
-    Team { kasia, olek, marta, .. } = approved_repair()
+    (kasia, _, marta, olek) = approved_repair()
     history = marta.send(Server.history.list(1))
     for developer in [kasia, olek] {
       expect hand(developer, 1, "Olek") fails e
@@ -104,7 +96,7 @@ test "only a lead hands a repair over, and only to someone else who is here" wit
 
 test "a repair isn't handed over once it's started, run or withdrawn" with scenarios {
   play(() => {
-    Team { kasia, olek, marta, .. } = approved_repair()
+    (kasia, _, marta, olek) = approved_repair()
     start_by(kasia, 1)
     expect hand(marta, 1, "Olek") fails e and e.message == "Its run has already started."
     marta.send(Server.runs.call_off(latest(marta, 1), "It never ran."))
@@ -123,7 +115,7 @@ test "a repair isn't handed over once it's started, run or withdrawn" with scena
 
 test "the new author mends a repair whose trial differs" with scenarios {
   play(() => {
-    Team { kasia, piotr, olek, marta } = approved_repair()
+    (kasia, piotr, marta, olek) = approved_repair()
     _ = kasia.send(Server.write_ups.add(expecting([("prices", 5)])))
     try_out(piotr, 2, [("prices", 6)])
     marta.send(Server.people.set_disabled(id("Kasia"), true))
@@ -142,7 +134,7 @@ test "the new author mends a repair whose trial differs" with scenarios {
 
 test "a repair is handed on and back, but not from a screen that's out of date" with scenarios {
   play(() => {
-    (Team { kasia, marta, .. }, agata) = (approved_repair(), signed_in("admin"))
+    ((kasia, _, marta, _), agata) = (approved_repair(), signed_in("admin"))
     taking = Server.handovers.hand_over(latest(agata, 1), id("admin"), "I'll do it")
     hand(marta, 1, "Olek")
     expect agata.send(taking) fails e and e.code == "changed_elsewhere"
@@ -160,7 +152,7 @@ test "a repair is handed on and back, but not from a screen that's out of date" 
 
 test "a handover keeps a repair's hold, and a correction's link" with scenarios {
   play(() => {
-    Team { kasia, piotr, olek, marta } = approved_repair()
+    (kasia, piotr, marta, olek) = approved_repair()
     approve_by(marta, tried(piotr, kasia, expecting([("stock", 37)])))
     start_by(piotr, 2)
     record_by(piotr, 2, [("stock", 40)])
@@ -180,7 +172,7 @@ test "a handover keeps a repair's hold, and a correction's link" with scenarios 
 
 test "an approved repair doesn't go to whoever tried or approved it" with scenarios {
   play(() => {
-    marta = approved_repair().marta
+    (_, _, marta, _) = approved_repair()
     (name, deed) = each(("Piotr", "tried"), ("Marta", "approved"))
     expect hand(marta, 1, name) fails e
       and e.message
@@ -195,7 +187,7 @@ test "an approved repair doesn't go to whoever tried or approved it" with scenar
 
 test "a lead who wrote a version can't vouch for the repair after handing it on" with scenarios {
   play(() => {
-    (Team { kasia, piotr, olek, marta }, agata) = (approved_repair(), signed_in("admin"))
+    ((kasia, piotr, marta, olek), agata) = (approved_repair(), signed_in("admin"))
     is_first = each(true, false)
     writer = if is_first { marta } else { kasia }
     _ = writer.send(Server.write_ups.add(expecting([("prices", 5)])))
@@ -225,7 +217,7 @@ test "a lead who wrote a version can't vouch for the repair after handing it on"
 test "of two handovers and a start that race, just one is saved" with scenarios {
   set_time_limit(120s)
   play(() => {
-    (Team { kasia, marta, .. }, agata) = (approved_repair(), signed_in("admin"))
+    ((kasia, _, marta, _), agata) = (approved_repair(), signed_in("admin"))
     seen = latest(marta, 1)
     to_olek = Server.handovers.hand_over(seen, id("Olek"), "Why")
     to_agata = Server.handovers.hand_over(seen, id("admin"), "Why")
@@ -252,7 +244,7 @@ test "a lead hands a repair over from its page, which then names both authors"
     with scenarios, test_tabs {
   set_time_limit(120s)
   play(() => {
-    Team { kasia, olek, marta, .. } = approved_repair()
+    (kasia, _, marta, olek) = approved_repair()
     for developer in [kasia, olek] {
       expect not developer.open_tab("/repairs/1").is_visible("Hand over")
       expect developer.send(Server.handovers.candidates(1)) fails e and e.kind is :forbidden
@@ -285,7 +277,7 @@ test "a lead hands a repair over from its page, which then names both authors"
 
 test "nobody who is only invited or is disabled is offered" with scenarios, test_tabs {
   play(() => {
-    marta = approved_repair().marta
+    (_, _, marta, _) = approved_repair()
     signed_in("admin").send(Server.people.invite("Ewa", "Ewa@example.com", :developer))
     marta.send(Server.people.set_disabled(id("Olek"), true))
     tab = marta.open_tab("/repairs/1")
@@ -296,7 +288,7 @@ test "nobody who is only invited or is disabled is offered" with scenarios, test
 
 test "two accounts of one name are told apart by their addresses" with scenarios {
   play(() => {
-    marta = approved_repair().marta
+    (_, _, marta, _) = approved_repair()
     wait(1m)
     start(["ADMIN_NAME=Olek", "ADMIN_EMAIL=boss@example.com"])
     expect marta.send(Server.handovers.candidates(1)).map(it => copy it.name)
@@ -306,7 +298,7 @@ test "two accounts of one name are told apart by their addresses" with scenarios
 
 test "a handover made while the dialog is open stops one press" with scenarios, test_tabs {
   play(() => {
-    marta = approved_repair().marta
+    (_, _, marta, _) = approved_repair()
     tab = signed_in("admin").open_tab("/repairs/1")
     tab.click("Hand over")
     tab.type("New author", "Agata")
@@ -324,7 +316,7 @@ test "a repair that goes to the person who tried it needs someone else's trial"
     with scenarios, test_tabs {
   set_time_limit(120s)
   play(() => {
-    Team { kasia, piotr, olek, marta } = approved_repair()
+    (kasia, piotr, marta, olek) = approved_repair()
     tab = marta.open_tab("/repairs/{tried(kasia, piotr, expecting([("prices", 5)]))}")
     tab.click("Hand over")
     expect tab.texts(css("option")) == ["Pick someone", "Agata", "Marta", "Olek", "Piotr"]
@@ -348,7 +340,7 @@ test "a repair that goes to the person who tried it needs someone else's trial"
 test "a trial that differs is still to be looked into when its own tester takes the repair"
     with scenarios {
   play(() => {
-    Team { kasia, piotr, marta, .. } = approved_repair()
+    (kasia, piotr, marta, _) = approved_repair()
     _ = kasia.send(Server.write_ups.add(expecting([("prices", 5)])))
     try_out(piotr, 2, [("prices", 6)])
     hand(marta, 2, "Piotr")
@@ -359,7 +351,7 @@ test "a trial that differs is still to be looked into when its own tester takes 
 test "someone who read a repair while it was theirs is told of an edit after they gave it back"
     with scenarios, test_tabs {
   play(() => {
-    Team { kasia, olek, marta, .. } = approved_repair()
+    (kasia, _, marta, olek) = approved_repair()
     hand(marta, 1, "Olek")
     olek.open_tab("/repairs/1").close()
     hand(marta, 1, "Kasia")
@@ -376,7 +368,7 @@ test "an author who gets a repair back is told of an edit before they can start 
     with scenarios, test_tabs {
   set_time_limit(120s)
   play(() => {
-    Team { kasia, piotr, olek, marta } = approved_repair()
+    (kasia, piotr, marta, olek) = approved_repair()
     hand(marta, 1, "Olek")
     edit_script(olek, 1, "CALL mend_more()")
     try_out(piotr, 1, [("stock", 12)])
@@ -405,7 +397,7 @@ test "a new author is told of an edit only if they had opened an earlier version
     with scenarios, test_tabs {
   set_time_limit(120s)
   play(() => {
-    Team { kasia, piotr, olek, marta } = approved_repair()
+    (kasia, piotr, marta, olek) = approved_repair()
     for _ in 2..=3 {
       _ = kasia.send(Server.write_ups.add(expecting([("stock", 12)])))
     }
@@ -435,7 +427,7 @@ test "a new author is told of an edit only if they had opened an earlier version
 test "an author who gets a repair back before its trial is told of the edit at once"
     with scenarios, test_tabs {
   play(() => {
-    Team { kasia, olek, marta, .. } = approved_repair()
+    (kasia, _, marta, olek) = approved_repair()
     hand(marta, 1, "Olek")
     edit_script(olek, 1, "CALL mend_more()")
     hand(marta, 1, "Kasia")

@@ -10,26 +10,30 @@ import ./testing/steps { edit_script }
 
 test "the history keeps each version and wording, through a restart" with scenarios, test_tabs {
   play(() => {
-    (ann, _) = invited("ann")
-    _ = ann.send(Server.write_ups.add(recall()))
-    _ = ann.send(Server.write_ups.revise(1, Edit.of(recall(), WriteUp {
+    (kasia, _) = invited("Kasia")
+    _ = kasia.send(Server.write_ups.add(recall()))
+    _ = kasia.send(Server.write_ups.revise(1, Edit.of(recall(), WriteUp {
       ..recall(),
       title: "Recall",
     })))
 
-    edit_script(ann, 1, "UPDATE stock SET sellable = 0 WHERE lot = 'L78';")
-    edit_script(ann, 1, "UPDATE stock SET sellable = 0 WHERE lot = 'L79';")
+    edit_script(kasia, 1, "UPDATE stock SET sellable = 0 WHERE lot = 'L78';")
+    edit_script(kasia, 1, "UPDATE stock SET sellable = 0 WHERE lot = 'L79';")
     kill()
     start([])
 
-    tab = invited("bo").0.open_tab("/repairs/1")
-    expect tab.texts(css(".deed"))
-      == ["ann wrote it up", "ann reworded it", "ann saved version 2", "ann saved version 3"]
+    tab = invited("Piotr").0.open_tab("/repairs/1")
+    expect tab.texts(css(".deed")) == [
+      "Kasia wrote it up",
+      "Kasia reworded it",
+      "Kasia saved version 2",
+      "Kasia saved version 3",
+    ]
     expect tab.has_text(css(".remark"), "Before, it read: Pull recalled syrup")
     tab.click("Compare with version 2")
     expect becomes_true(5s, () => tab.has_text(css(".history"), "L78"))
     expect tab.has_text(css(".history"), "L79") and not tab.has_text(css(".history"), "L77")
-    expect ann.send(Server.history.script_change(1, each(1, 4))) fails e and e.kind is :not_found
+    expect kasia.send(Server.history.script_change(1, each(1, 4))) fails e and e.kind is :not_found
   })
 }
 

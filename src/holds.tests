@@ -8,7 +8,7 @@ import ./main { play }
 import ./repairs
 import ./runs
 import ./write_ups { WriteUp }
-import ./testing/accounts { team }
+import ./testing/accounts { Team, team }
 import ./testing/pages { explain_stock_in }
 import ./testing/samples { lines, recall, touching }
 import ./testing/steps {
@@ -30,54 +30,55 @@ const stock_notice = "On hold: stock awaits an explanation of repair #1."
 
 test "a mismatch holds other repairs to its table until it's explained" with scenarios, test_tabs {
   play(() => {
-    (ann, bo, lena) = team()
-    _ = run_recall(ann, lena, [("stock", 14), ("batches", 3)])
-    held = lena.open_tab("/repairs/{tried(bo, ann, touching(`public."Stock"`))}")
+    (kasia, piotr, marta) = team()
+    _ = run_recall(kasia, marta, [("stock", 14), ("batches", 3)])
+    held = marta.open_tab("/repairs/{tried(piotr, kasia, touching(`public."Stock"`))}")
     expect held.texts(css(".hold")) == [stock_notice] and not held.is_visible("Approve version 1")
-    expect approve_by(lena, 2) fails e and e.message == stock_is_held
+    expect approve_by(marta, 2) fails e and e.message == stock_is_held
 
-    tab = ann.open_tab("/repairs/1")
+    tab = kasia.open_tab("/repairs/1")
     expect tab.texts(css(".mismatch .summary")) == ["stock changed 14, not 12"]
     explain_stock_in(tab, "The data is correct", "Two more deliveries came in overnight.")
-    accept_by(lena, 1, "stock")
+    accept_by(marta, 1, "stock")
     tab.reload()
-    expect tab.texts(css(".stage")) == ["Explained"] and tab.is_visible("Explained by ann")
+    expect tab.texts(css(".stage")) == ["Explained"] and tab.is_visible("Explained by Kasia")
 
     expect becomes_true(15s, () => held.is_visible("Approve version 1"))
     held.click("Approve version 1")
-    expect stage(lena, 2) is :approved and held.count(css(".hold")) == 0
+    expect stage(marta, 2) is :approved and held.count(css(".hold")) == 0
   })
 }
 
 test "only the tables that differ are held, listed or not, and a restart lifts nothing"
     with scenarios {
   play(() => {
-    (ann, bo, lena) = team()
-    _ = run_recall(ann, lena, [("stock", 0), ("batches", 3), ("audit", 5), ("prices", 0)])
+    (kasia, piotr, marta) = team()
+    _ = run_recall(kasia, marta, [("stock", 0), ("batches", 3), ("audit", 5), ("prices", 0)])
     kill()
     start([])
-    approve_by(lena, tried(bo, ann, touching("batches")))
-    approve_by(lena, tried(bo, ann, touching("prices")))
-    (on_stock, on_audit) = (tried(bo, ann, touching("stock")), tried(bo, ann, touching("audit")))
-    expect approve_by(lena, on_audit) fails e and e.message.starts_with("audit is on hold")
+    approve_by(marta, tried(piotr, kasia, touching("batches")))
+    approve_by(marta, tried(piotr, kasia, touching("prices")))
+    (on_stock, on_audit) =
+      (tried(piotr, kasia, touching("stock")), tried(piotr, kasia, touching("audit")))
+    expect approve_by(marta, on_audit) fails e and e.message.starts_with("audit is on hold")
 
-    agree_on(ann, lena, 1, "audit", :correct)
-    approve_by(lena, on_audit)
-    expect approve_by(lena, on_stock) fails e and e.message == stock_is_held
-    expect stage(ann, 1) is :mismatch
+    agree_on(kasia, marta, 1, "audit", :correct)
+    approve_by(marta, on_audit)
+    expect approve_by(marta, on_stock) fails e and e.message == stock_is_held
+    expect stage(kasia, 1) is :mismatch
   })
 }
 
 test "a hold stops an approved repair from starting, but not a started one from being recorded"
     with scenarios, test_tabs {
   play(() => {
-    (ann, bo, lena) = team()
-    for _ in 1..=3 { approve_by(lena, tried(ann, bo, touching("stock"))) }
-    start_by(ann, 1)
-    start_by(ann, 2)
-    record_by(ann, 1, [("stock", 2)])
-    expect start_by(ann, 3) fails e and e.message == stock_is_held
-    tab = ann.open_tab("/repairs/3")
+    (kasia, piotr, marta) = team()
+    for _ in 1..=3 { approve_by(marta, tried(kasia, piotr, touching("stock"))) }
+    start_by(kasia, 1)
+    start_by(kasia, 2)
+    record_by(kasia, 1, [("stock", 2)])
+    expect start_by(kasia, 3) fails e and e.message == stock_is_held
+    tab = kasia.open_tab("/repairs/3")
     expect tab.is_visible("Don't run it yet") and not tab.is_visible("Start the run")
 
     tab.visit("/repairs/2")
@@ -85,60 +86,64 @@ test "a hold stops an approved repair from starting, but not a started one from 
       and tab.has_text(css("aside"), "A hold began after the start.")
 
     // There are now two mismatches on the table, and both need explaining.
-    record_by(ann, 2, [("stock", 0)])
-    agree_on(ann, lena, 1, "stock", :correct)
-    expect start_by(ann, 3) fails e and e.message.contains("repair #2")
-    agree_on(ann, lena, 2, "stock", :correct)
-    start_by(ann, 3)
+    record_by(kasia, 2, [("stock", 0)])
+    agree_on(kasia, marta, 1, "stock", :correct)
+    expect start_by(kasia, 3) fails e and e.message.contains("repair #2")
+    agree_on(kasia, marta, 2, "stock", :correct)
+    start_by(kasia, 3)
   })
 }
 
 test "the author or a lead explains a mismatch, and the later explanation waits"
     with scenarios, test_tabs {
   play(() => {
-    (ann, bo, lena) = team()
-    _ = run_recall(ann, lena, [("stock", 14), ("batches", 4)])
-    expect not bo.open_tab("/repairs/1").is_visible("Explain stock")
-    expect explain_by(bo, 1, "stock", :correct) fails e and e.kind is :forbidden
-    expect explain_by(ann, 1, "prices", :correct) fails e
+    (kasia, piotr, marta) = team()
+    _ = run_recall(kasia, marta, [("stock", 14), ("batches", 4)])
+    expect not piotr.open_tab("/repairs/1").is_visible("Explain stock")
+    expect explain_by(piotr, 1, "stock", :correct) fails e and e.kind is :forbidden
+    expect explain_by(kasia, 1, "prices", :correct) fails e
       and e.message == "prices has no mismatch left to explain."
 
-    both = [copy ann, lena]
+    both = [copy kasia, marta]
     replies = tasks.map_index(
       2,
       i => both[i].post_call(Server.runs.explain(1, "stock", :correct, "Reason {i}.")),
     )
     expect replies.all(reply => reply.status() == 200)
-    offers = ann.send(Server.history.list(1)).filter(it => it.kind is :offered)
+    offers = kasia.send(Server.history.list(1)).filter(it => it.kind is :offered)
     expect offers.size == 2
-    expect ann.send(Server.repairs.one(1)).mismatches[0].waiting?.by.name == offers[1].name
+    expect kasia.send(Server.repairs.one(1)).mismatches[0].waiting?.by.name == offers[1].name
   })
 }
 
 test "an approval that races a mismatch never leads to a run" with scenarios {
   play(() => {
-    (ann, bo, lena) = team()
-    approve_by(lena, tried(ann, bo, touching("stock")))
-    start_by(ann, 1)
-    approving = Server.approvals.approve(latest(lena, tried(bo, ann, touching("stock"))))
-    recording = Server.runs.record(latest(ann, 1), lines([("stock", 9)]))
+    (kasia, piotr, marta) = team()
+    approve_by(marta, tried(kasia, piotr, touching("stock")))
+    start_by(kasia, 1)
+    approving = Server.approvals.approve(latest(marta, tried(piotr, kasia, touching("stock"))))
+    recording = Server.runs.record(latest(kasia, 1), lines([("stock", 9)]))
     simulate(only: [], () => {
       statuses = tasks.map_index(
         2,
-        i => (if i == 0 { lena.post_call(approving) } else { ann.post_call(recording) }).status(),
+        i => (if i == 0 {
+          marta.post_call(approving)
+        } else {
+          kasia.post_call(recording)
+        }).status(),
       )
       expect statuses[1] == 200
-        and stage(bo, 2) == if statuses[0] == 200 { :approved } else { :needs_approval }
-      expect start_by(bo, 2) fails _
+        and stage(piotr, 2) == if statuses[0] == 200 { :approved } else { :needs_approval }
+      expect start_by(piotr, 2) fails _
     })
   })
 }
 
 // Repair #1 has put stock on hold.
-fn team_with_stock_held() -> (TestClient, TestClient, TestClient) {
-  (ann, bo, lena) = team()
-  _ = run_recall(ann, lena, [("stock", 14), ("batches", 3)])
-  (ann, bo, lena)
+fn team_with_stock_held() -> Team {
+  (kasia, piotr, marta) = team()
+  _ = run_recall(kasia, marta, [("stock", 14), ("batches", 3)])
+  (kasia, piotr, marta)
 }
 
 fn listing(script: Str, tables: [Str]) -> WriteUp {
@@ -153,12 +158,12 @@ fn expect_saved_but_held(author: TestClient, lead: TestClient, write_up: WriteUp
 test "a table that's only read after FROM needn't be listed, but its hold still counts"
     with scenarios {
   play(() => {
-    (ann, bo, lena) = team_with_stock_held()
+    (kasia, piotr, marta) = team_with_stock_held()
     script = "UPDATE products p SET is_active = false FROM stock s WHERE s.product_id = p.id AND s.qty = 0;"
-    expect_saved_but_held(bo, lena, listing(script, ["products"]))
-    agree_on(ann, lena, 1, "stock", :correct)
-    approve_by(lena, 2)
-    expect stage(bo, 2) is :approved
+    expect_saved_but_held(piotr, marta, listing(script, ["products"]))
+    agree_on(kasia, marta, 1, "stock", :correct)
+    approve_by(marta, 2)
+    expect stage(piotr, 2) is :approved
   })
 }
 
@@ -186,23 +191,23 @@ const named_notice = "{stock_notice} It isn't listed here, but the script names 
 test "a hold stops a statement that follows a progress line or inline data"
     with scenarios, test_tabs {
   play(() => {
-    (ann, bo, lena) = team_with_stock_held()
+    (kasia, piotr, marta) = team_with_stock_held()
     for rest in [after_progress_line, after_inline_data] {
-      number = tried(ann, bo, price_repair(rest))
-      expect approve_by(lena, number) fails e and e.message == stock_is_held
-      tab = lena.open_tab("/repairs/{number}")
+      number = tried(kasia, piotr, price_repair(rest))
+      expect approve_by(marta, number) fails e and e.message == stock_is_held
+      tab = marta.open_tab("/repairs/{number}")
       expect tab.texts(css(".hold")) == [named_notice] and not tab.is_visible("Approve version 1")
     }
 
-    agree_on(ann, lena, 1, "stock", :correct)
-    for number in 2..=3 { approve_by(lena, number) }
+    agree_on(kasia, marta, 1, "stock", :correct)
+    for number in 2..=3 { approve_by(marta, number) }
   })
 }
 
 test "a hold goes by a whole name anywhere in the script, and not by the title or the reason"
     with scenarios {
   play(() => {
-    (ann, bo, lena) = team_with_stock_held()
+    (kasia, piotr, marta) = team_with_stock_held()
     naming: [Str] = [
       "DELETE FROM 'stock';",
       "DROP TABLE public.STOCK;",
@@ -210,12 +215,12 @@ test "a hold goes by a whole name anywhere in the script, and not by the title o
       "-- the stock is fine",
     ]
 
-    for line in naming { expect_saved_but_held(ann, lena, price_repair(line)) }
+    for line in naming { expect_saved_but_held(kasia, marta, price_repair(line)) }
     for line in ["-- restock", "SELECT sku FROM stock_audit;", "SELECT sku FROM stock2;"] {
-      approve_by(lena, tried(ann, bo, price_repair(line)))
+      approve_by(marta, tried(kasia, piotr, price_repair(line)))
     }
 
-    approve_by(lena, tried(ann, bo, WriteUp {
+    approve_by(marta, tried(kasia, piotr, WriteUp {
       ..price_repair(""),
       title: "stock",
       reason: "stock",
@@ -226,47 +231,47 @@ test "a hold goes by a whole name anywhere in the script, and not by the title o
 test "an approved repair that only names a held table waits until that's corrected"
     with scenarios, test_tabs {
   play(() => {
-    (ann, bo, lena) = team()
-    approve_by(lena, tried(ann, bo))
+    (kasia, piotr, marta) = team()
+    approve_by(marta, tried(kasia, piotr))
     for _ in 2..=3 {
-      approve_by(lena, tried(ann, bo, price_repair(after_progress_line)))
+      approve_by(marta, tried(kasia, piotr, price_repair(after_progress_line)))
     }
 
-    for number in [1, 3] { start_by(ann, number) }
-    record_by(ann, 1, [("stock", 14), ("batches", 3)])
+    for number in [1, 3] { start_by(kasia, number) }
+    record_by(kasia, 1, [("stock", 14), ("batches", 3)])
     kill()
     start([])
 
-    record_by(ann, 3, [("prices", 1)])
-    expect stage(ann, 3) is :done and start_by(ann, 2) fails e and e.message == stock_is_held
-    tab = ann.open_tab("/repairs/2")
+    record_by(kasia, 3, [("prices", 1)])
+    expect stage(kasia, 3) is :done and start_by(kasia, 2) fails e and e.message == stock_is_held
+    tab = kasia.open_tab("/repairs/2")
     expect tab.texts(css(".badges .badge")) == ["Approved", "On hold"]
     tab.visit("/")
     expect tab.count(css(".others .held")) == 1
 
-    agree_on(ann, lena, 1, "stock", :needs_correcting)
-    expect start_by(ann, 2) fails refusal
+    agree_on(kasia, marta, 1, "stock", :needs_correcting)
+    expect start_by(kasia, 2) fails refusal
       and refusal.message == "stock is on hold, and awaits a correction of repair #1."
-    approve_by(lena, tried_correction(ann, bo, 1, [("stock", 2)]))
-    start_by(ann, 4)
-    record_by(ann, 4, [("stock", 2)])
-    start_by(ann, 2)
+    approve_by(marta, tried_correction(kasia, piotr, 1, [("stock", 2)]))
+    start_by(kasia, 4)
+    record_by(kasia, 4, [("stock", 2)])
+    start_by(kasia, 2)
   })
 }
 
 test "a correction may name a table that its original awaits, and no other that's held"
     with scenarios {
   play(() => {
-    (ann, bo, lena) = team()
-    _ = run_recall(ann, lena, [("stock", 14), ("batches", 5)])
-    agree_on(ann, lena, 1, "stock", :needs_correcting)
+    (kasia, piotr, marta) = team()
+    _ = run_recall(kasia, marta, [("stock", 14), ("batches", 5)])
+    agree_on(kasia, marta, 1, "stock", :needs_correcting)
     script = "UPDATE stock SET qty = 0 WHERE lot IN (SELECT lot FROM batches)"
-    _ = ann.send(Server.write_ups.correct(1, listing(script, ["stock"])))
-    try_out(bo, 2, [("stock", 3)])
-    expect approve_by(lena, 2) fails e and e.message.starts_with("batches is on hold until")
+    _ = kasia.send(Server.write_ups.correct(1, listing(script, ["stock"])))
+    try_out(piotr, 2, [("stock", 3)])
+    expect approve_by(marta, 2) fails e and e.message.starts_with("batches is on hold until")
 
-    agree_on(ann, lena, 1, "batches", :needs_correcting)
-    approve_by(lena, 2)
-    start_by(ann, 2)
+    agree_on(kasia, marta, 1, "batches", :needs_correcting)
+    approve_by(marta, 2)
+    start_by(kasia, 2)
   })
 }

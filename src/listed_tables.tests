@@ -22,7 +22,7 @@ fn paste(tab: BrowserTab, script: Str) -> (List<Text>, List<Text>) {
 test "the form lists the tables that the script changes, and warns of a missing WHERE"
     with scenarios, test_tabs {
   play(() => {
-    tab = invited("ann").0.open_tab("/new")
+    tab = invited("Kasia").0.open_tab("/new")
     tab.type("Script", "UPDATE sto")
     tab.type("Script", "UPDATE stock SET qty = 0 WHERE qty < 0;\nDELETE FROM batches;")
     expect tab.count(css(".count-line")) == 2
@@ -41,7 +41,7 @@ test "the form lists the tables that the script changes, and warns of a missing 
 test "a table that's added by hand stays in the form when the script is changed"
     with scenarios, test_tabs {
   play(() => {
-    tab = invited("ann").0.open_tab("/new")
+    tab = invited("Kasia").0.open_tab("/new")
     tab.click("Add a table")
     tab.type("Table 1", "audit")
     expect paste(tab, "DELETE FROM stock WHERE id = 1").0 == ["audit", "stock"]
@@ -50,7 +50,7 @@ test "a table that's added by hand stays in the form when the script is changed"
 
 test "a double click on Remove takes one table off the list" with scenarios, test_tabs {
   play(() => {
-    tab = invited("ann").0.open_tab("/new")
+    tab = invited("Kasia").0.open_tab("/new")
     tab.type("Script", "TRUNCATE stock, batches, prices")
     tab.double_click("Remove table 1")
     expect listed_in(tab) == ["batches", "prices"]
@@ -61,7 +61,7 @@ test "through every change of script, the form lists its tables and those that w
     with scenarios, test_tabs {
   set_time_limit(120s)
   play(() => {
-    tab = invited("ann").0.open_tab("/new")
+    tab = invited("Kasia").0.open_tab("/new")
     for i, table in ["audit", "prices"] {
       tab.click("Add a table")
       tab.type("Table {i + 1}", table)
@@ -102,7 +102,7 @@ const delete_by_alias = "{unfiltered_delete} WHERE b.lot = 'A2611';"
 test "the form fills in the table behind an alias" with scenarios, test_tabs {
   set_time_limit(120s)
   play(() => {
-    tab = invited("ann").0.open_tab("/new")
+    tab = invited("Kasia").0.open_tab("/new")
     expect paste(tab, update_by_alias) == (["stock"], [])
     expect paste(tab, delete_by_alias) == (["stock"], [])
     expect paste(tab, unfiltered_delete)
@@ -116,9 +116,9 @@ test "the form fills in the table behind an alias" with scenarios, test_tabs {
 
 test "saving asks for the table behind an alias, and not for the alias" with scenarios {
   play(() => {
-    (ann, _) = invited("ann")
-    first = expect_stock_asked_for(ann, update_by_alias, refused: ["s"], saved: ["stock"])
-    second = expect_stock_asked_for(ann, delete_by_alias, refused: ["batches"], saved: ["stock"])
+    (kasia, _) = invited("Kasia")
+    first = expect_stock_asked_for(kasia, update_by_alias, refused: ["s"], saved: ["stock"])
+    second = expect_stock_asked_for(kasia, delete_by_alias, refused: ["batches"], saved: ["stock"])
     expect (first, second) == (1, 2)  // The refused ones took no numbers.
   })
 }
@@ -129,7 +129,7 @@ const update_by_list = "UPDATE batches b, stock s SET s.qty = 0 WHERE s.batch_id
 
 test "the form fills in every table between UPDATE and SET" with scenarios, test_tabs {
   play(() => {
-    tab = invited("ann").0.open_tab("/new")
+    tab = invited("Kasia").0.open_tab("/new")
     expect paste(tab, update_by_join) == (["batches", "stock"], [])
     expect paste(tab, "") == ([], [])
     expect paste(tab, update_by_list) == (["batches", "stock"], [])
@@ -138,9 +138,9 @@ test "the form fills in every table between UPDATE and SET" with scenarios, test
 
 test "saving asks for an UPDATE's second table" with scenarios {
   play(() => {
-    (ann, _) = invited("ann")
+    (kasia, _) = invited("Kasia")
     for script in [update_by_join, update_by_list] {
-      _ = expect_stock_asked_for(ann, script, refused: ["batches"], saved: ["batches", "stock"])
+      _ = expect_stock_asked_for(kasia, script, refused: ["batches"], saved: ["batches", "stock"])
     }
   })
 }
@@ -159,7 +159,7 @@ fn rename_and_empty(name: Str) -> Text {
 test "the form reads on past an apostrophe in a name" with scenarios, test_tabs {
   set_time_limit(120s)
   play(() => {
-    tab = invited("ann").0.open_tab("/new")
+    tab = invited("Kasia").0.open_tab("/new")
     for name in quoted_names {
       expect paste(tab, rename_and_empty(name)) == (["products", "stock"], [])
       expect paste(tab, "UPDATE prices SET note = {name} WHERE id = 7;\nDELETE FROM batches;")
@@ -172,9 +172,9 @@ const in_do_block: Text = "DO $$ BEGIN UPDATE stock SET qty = 0 WHERE qty < 0; E
 
 test "saving asks for a table that follows an apostrophe, or is in a DO block" with scenarios {
   play(() => {
-    (ann, _) = invited("ann")
+    (kasia, _) = invited("Kasia")
     for script in [in_do_block] + quoted_names.map(name => rename_and_empty(name)) {
-      _ = expect_stock_asked_for(ann, script, refused: ["products"], saved: ["products", "stock"])
+      _ = expect_stock_asked_for(kasia, script, refused: ["products"], saved: ["products", "stock"])
     }
   })
 }
@@ -184,9 +184,9 @@ const in_spaced_schema = "UPDATE [main shop].dbo.stock SET qty = 0 WHERE qty < 0
 
 test "saving asks for a table that touches a keyword, or whose schema has a space" with scenarios {
   play(() => {
-    (ann, _) = invited("ann")
+    (kasia, _) = invited("Kasia")
     for script in [beside_keywords, in_spaced_schema] {
-      _ = expect_stock_asked_for(ann, script, refused: ["products"], saved: ["stock"])
+      _ = expect_stock_asked_for(kasia, script, refused: ["products"], saved: ["stock"])
     }
   })
 }
@@ -195,48 +195,48 @@ const on_linked_server = `UPDATE [SRV\PROD].shop.dbo.stock SET qty = 0 WHERE qty
 
 test "saving asks for a table on a linked server" with scenarios {
   play(() => {
-    (ann, _) = invited("ann")
-    _ = expect_stock_asked_for(ann, on_linked_server, refused: ["products"], saved: ["stock"])
+    (kasia, _) = invited("Kasia")
+    _ = expect_stock_asked_for(kasia, on_linked_server, refused: ["products"], saved: ["stock"])
   })
 }
 
 test "a script in any of those forms waits for a hold on its table, and no longer" with scenarios {
   play(() => {
-    (ann, bo, lena) = team()
-    approve_by(lena, tried(ann, bo))
-    run_by(ann, 1, [("stock", 14), ("batches", 3)])
+    (kasia, piotr, marta) = team()
+    approve_by(marta, tried(kasia, piotr))
+    run_by(kasia, 1, [("stock", 14), ("batches", 3)])
     scripts: List<Text> = [
       update_by_alias, delete_by_alias, update_by_join, update_by_list, in_do_block,
       beside_keywords, in_spaced_schema, on_linked_server,
     ]
 
     numbers = (scripts + quoted_names.map(name => rename_and_empty(name))).map(
-      script => tried(bo, ann, listing(script, ["batches", "products", "stock"]))
+      script => tried(piotr, kasia, listing(script, ["batches", "products", "stock"]))
     )
     for number in numbers {
-      expect approve_by(lena, number) fails e and e.message.starts_with("stock is on hold")
+      expect approve_by(marta, number) fails e and e.message.starts_with("stock is on hold")
     }
 
-    agree_on(ann, lena, 1, "stock", :correct)
+    agree_on(kasia, marta, 1, "stock", :correct)
     for number in numbers {
-      approve_by(lena, number)
-      expect stage(bo, number) is :approved
+      approve_by(marta, number)
+      expect stage(piotr, number) is :approved
     }
   })
 }
 
 test "a name that's asked for but isn't a table can be listed with 0 rows" with scenarios {
   play(() => {
-    (ann, _) = invited("ann")
+    (kasia, _) = invited("Kasia")
     refreshing = WriteUp {
       ..touching("stock"),
       script: "DELETE FROM stock; UPDATE STATISTICS stock",
     }
 
-    expect ann.send(Server.write_ups.add(refreshing)) fails e
+    expect kasia.send(Server.write_ups.add(refreshing)) fails e
       and e.message == "The script changes statistics, so list it, even if it's with 0 rows."
 
     listed = WriteUp { ..refreshing, lines: lines([("stock", 1), ("statistics", 0)]) }
-    expect ann.send(Server.write_ups.add(listed)) == 1
+    expect kasia.send(Server.write_ups.add(listed)) == 1
   })
 }

@@ -13,51 +13,52 @@ test "an admin invites someone as a lead, demotes them, and disables them"
     (office, since) = (signed_in("admin").open_tab("/account"), checkpoint())
     office.click("People")
     office.click("Invite someone")
-    office.type("Their name", "ann")
-    office.type("Their email", "ann@example.com")
+    office.type("Their name", "kasia")
+    office.type("Their email", "kasia@example.com")
     office.type("Their role", "lead")
     office.click("Invite")
-    anonymous().send(Server.reset.set_password(mailed_code("ann", since), "a-password"))
+    anonymous().send(Server.reset.set_password(mailed_code("kasia", since), "a-password"))
 
-    ann = signed_in("ann")
-    expect ann.send(Server.people.list()).size == 2
-    office.click("Change ann@example.com")
+    kasia = signed_in("kasia")
+    expect kasia.send(Server.people.list()).size == 2
+    office.click("Change kasia@example.com")
     office.click("Make developer")
-    expect ann.send(Server.people.list()) fails e and e.kind is :forbidden
-    office.click("Change ann@example.com")
+    expect kasia.send(Server.people.list()) fails e and e.kind is :forbidden
+    office.click("Change kasia@example.com")
     office.click("Disable")
-    expect ann.send(Server.people.list()) fails e and e.kind is :signed_out
+    expect kasia.send(Server.people.list()) fails e and e.kind is :signed_out
   })
 }
 
 test "a lead can't give a role, or change their equals or an admin" with scenarios {
   play(() => {
-    ((ann, _), _) = (invited("ann", :lead), invited("bo", :lead))
-    inviting = Server.people.invite("cy", "cy@example.com", :lead)
-    expect ann.send(inviting) fails e and e.kind is :forbidden
-    for person in ann.send(Server.people.list()) {
-      expect ann.send(Server.people.set_disabled(person.id, true)) fails e and e.kind is :forbidden
+    ((kasia, _), _) = (invited("kasia", :lead), invited("piotr", :lead))
+    inviting = Server.people.invite("olek", "olek@example.com", :lead)
+    expect kasia.send(inviting) fails e and e.kind is :forbidden
+    for person in kasia.send(Server.people.list()) {
+      expect kasia.send(Server.people.set_disabled(person.id, true)) fails e
+        and e.kind is :forbidden
     }
   })
 }
 
 test "an admin can disable another, even the first, but not themselves" with scenarios {
   play(() => {
-    ((ann, ann_id), first) = (invited("ann", :admin), signed_in("admin"))
-    ann.send(Server.people.set_disabled(id_of(ann, "admin"), true))
+    ((kasia, kasia_id), first) = (invited("kasia", :admin), signed_in("admin"))
+    kasia.send(Server.people.set_disabled(id_of(kasia, "admin"), true))
     expect first.send(Server.people.list()) fails e and e.kind is :signed_out
-    expect ann.send(Server.people.set_disabled(ann_id, true)) fails e and e.kind is :forbidden
+    expect kasia.send(Server.people.set_disabled(kasia_id, true)) fails e and e.kind is :forbidden
   })
 }
 
 // The history shows people by their names, so changing one would rewrite it.
 test "someone who has joined can't be renamed by a second invitation, or removed" with scenarios {
   play(() => {
-    ((ann, ann_id), admin) = (invited("ann"), signed_in("admin"))
-    expect admin.send(Server.people.invite("Someone else", "ann@example.com", :lead)) fails _
-    expect admin.send(Server.people.withdraw(ann_id)) fails _
-    me = ann.send(Server.account.me())
-    expect me.name == "ann" and me.role is :developer
+    ((kasia, kasia_id), admin) = (invited("kasia"), signed_in("admin"))
+    expect admin.send(Server.people.invite("Someone else", "kasia@example.com", :lead)) fails _
+    expect admin.send(Server.people.withdraw(kasia_id)) fails _
+    me = kasia.send(Server.account.me())
+    expect me.name == "kasia" and me.role is :developer
   })
 }
 

@@ -20,8 +20,9 @@ import ./trials { Version }
 import ./write_ups { WriteUp }
 import ./testing/accounts { id_of, invited, signed_in }
 
-// Ann and Bo are developers, Lena and Lars are leads, and Agata is the admin.
-type Person = ann | bo | lena | lars | agata
+// Kasia and Piotr are developers, Marta is a lead, and Agata is the admin. Olek starts as a lead,
+// and loses and regains that role.
+type Person = kasia | piotr | marta | olek | agata
 type Table = stock | batches | prices
 type Position = Int where 0 <= it <= 3
 type Pick = Int where 0 <= it <= 99
@@ -48,7 +49,7 @@ data Move {
   reading: Reading,
   slips: [Few?; 3],  // for each table, a count to enter in place of the expected one
   is_stale: Bool,    // whether it's sent from the screen that they last had
-  swaps_role: Bool,  // whether Lars is first demoted, or promoted again
+  swaps_role: Bool,  // whether Olek is first demoted, or promoted again
 }
 
 data Model {
@@ -192,14 +193,14 @@ fn Model.next_move(self, like: Move) -> Move {
   if @held().first() is some(table) {
     (writer, _) = @waiting.get(table)
       else return Move { ..move, person: @author, step: :explain, table }
-    lead = @outsider([Person.lena, :agata, :lars].filter(person => person != writer))
+    lead = @outsider([Person.marta, :agata, :olek].filter(person => person != writer))
     return Move { ..move, person: lead, step: :decide, table, sends_back: false }
   }
 
   if @is_started { return Move { ..move, person: @author, step: :record_run } }
   if @approver is not none { return Move { ..move, person: @author, step: :start_run } }
   if @is_confirmed() {
-    return Move { ..move, person: @outsider([:lena, :agata, :lars]), step: :approve }
+    return Move { ..move, person: @outsider([:marta, :agata, :olek]), step: :approve }
   }
 
   colleague = @outsider(Person.all)
@@ -209,7 +210,7 @@ fn Model.next_move(self, like: Move) -> Move {
 type World {
   clients: List<TestClient>,
   ids: List<Text>,
-  is_lars_lead: Bool = true,
+  is_olek_lead: Bool = true,
   models: List<Model> = [],
 
   // Each person's last screen of each repair, and the model as it was then.
@@ -234,7 +235,7 @@ fn World.has_running_correction(self, original: Pick) -> Bool {
 
 fn World.allows(self, it: Model, person: Person, step: Step) -> Bool {
   is_author = person == it.author
-  is_lead = person is :lena | :agata or (person is :lars and @is_lars_lead)
+  is_lead = person is :marta | :agata or (person is :olek and @is_olek_lead)
   (is_pending, is_approved) = (not (it.is_started or it.is_withdrawn), it.approver is not none)
   is_held =
     Table.all.any(table => (it.expected.has(table) or it.named == table) and @stops(it, table))
@@ -434,9 +435,9 @@ fn World.take(edit self, move: Move) {
 fn World.play(edit self, drawn: Move) {
   move = Move { ..drawn, repair: Pick(drawn.repair % @models.size) }
   if move.swaps_role {
-    @is_lars_lead = not @is_lars_lead
-    role: Role = if @is_lars_lead { :lead } else { :developer }
-    @clients[Int(Person.agata)].send(Server.people.set_role(@ids[Int(Person.lars)], role))
+    @is_olek_lead = not @is_olek_lead
+    role: Role = if @is_olek_lead { :lead } else { :developer }
+    @clients[Int(Person.agata)].send(Server.people.set_role(@ids[Int(Person.olek)], role))
   }
 
   if not @screens.has((move.person, move.repair)) { @look(move.person, move.repair) }
@@ -448,24 +449,24 @@ fn World.play(edit self, drawn: Move) {
 fn new_world() -> World {
   admin = signed_in("admin")
   team = [
-    invited("ann"),
-    invited("bo"),
-    invited("lena", :lead),
-    invited("lars", :lead),
+    invited("Kasia"),
+    invited("Piotr"),
+    invited("Marta", :lead),
+    invited("Olek", :lead),
     (copy admin, id_of(admin, "admin")),
   ]
 
   var world = World { clients: team.map(it => copy it.0), ids: team.map(it => copy it.1) }
 
   listings: List<(Person, List<(Table, Rows)>)> = [
-    (:ann, [(:stock, 1), (:batches, 2), (:prices, 1)]),
-    (:bo, [(:prices, 1), (:stock, 0)]),
-    (:lena, [(:prices, 2), (:batches, 1)]),
-    (:lars, [(:stock, 1)]),
+    (:kasia, [(:stock, 1), (:batches, 2), (:prices, 1)]),
+    (:piotr, [(:prices, 1), (:stock, 0)]),
+    (:marta, [(:prices, 2), (:batches, 1)]),
+    (:olek, [(:stock, 1)]),
   ]
 
   for (author, listed) in listings {
-    named: Table? = if author is :lena { :stock } else { none }
+    named: Table? = if author is :marta { :stock } else { none }
     known = Map.of([author], person => (person, 1))
     model = Model {
       author,
@@ -498,7 +499,7 @@ test "the server allows just what a plain model of the rules does" (moves: [Move
     }
 
     for move in moves { world.play(move) }
-    for at in 0..world.models.size { world.look(:lena, Pick(at)) }
+    for at in 0..world.models.size { world.look(:marta, Pick(at)) }
   })
 }
 
@@ -520,7 +521,7 @@ test "the server closes a chain of corrections as the model does" (moves: [Move;
       world.take(Move {
         ..moves[0],
         repair: at,
-        person: :bo,
+        person: :piotr,
         step: :correct,
         table: :prices,
         is_stale: false,
@@ -567,7 +568,7 @@ test "corrections of one repair wait for each other as they do in the model" (mo
   })
 }
 
-// Random steps would seldom edit a repair between two handovers, so here Lena hands one on before
+// Random steps would seldom edit a repair between two handovers, so here Marta hands one on before
 // each step, and its new author may edit it.
 test "repairs change hands as they do in the model" (moves: [Move; 8]) with scenarios {
   set_time_limit(3m)
@@ -575,7 +576,7 @@ test "repairs change hands as they do in the model" (moves: [Move; 8]) with scen
     var world = new_world()
     for drawn in moves {
       move = Move { ..drawn, repair: Pick(drawn.repair % 3) }
-      world.take(Move { ..move, person: :lena, step: :hand_over, is_stale: false })
+      world.take(Move { ..move, person: :marta, step: :hand_over, is_stale: false })
       if move.sends_back {
         author = world.models[move.repair].author
         world.take(Move { ..move, person: author, step: :revise, is_stale: false })

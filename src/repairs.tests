@@ -10,7 +10,7 @@ import ./testing/steps { edit_script }
 test "a developer writes up a repair, and its page shows what they wrote"
     with scenarios, test_tabs {
   play(() => {
-    tab = invited("ann").0.open_tab("/")
+    tab = invited("Kasia").0.open_tab("/")
     tab.click("Write up a repair")
     tab.type("Title", "Zero negative stock")
     tab.type("What's wrong, and why does it need a hand repair?", "A double import.")
@@ -33,19 +33,19 @@ test "a developer writes up a repair, and its page shows what they wrote"
 
 test "the team can read a repair, and a visitor can't" with scenarios {
   play(() => {
-    ((ann, _), (bo, _)) = (invited("ann"), invited("bo"))
-    _ = ann.send(Server.write_ups.add(recall()))
-    expect bo.send(Server.repairs.one(1)).script == recall().script
-    expect bo.send(Server.repairs.one(2)) fails e and e.message == "There's no repair #2."
+    ((kasia, _), (piotr, _)) = (invited("Kasia"), invited("Piotr"))
+    _ = kasia.send(Server.write_ups.add(recall()))
+    expect piotr.send(Server.repairs.one(1)).script == recall().script
+    expect piotr.send(Server.repairs.one(2)) fails e and e.message == "There's no repair #2."
     expect anonymous().send(Server.repairs.one(1)) fails e and e.kind is :signed_out
   })
 }
 
 // Saves a script, and opens its repair's page as a colleague.
 fn page_with(script: Str) -> (TestClient, BrowserTab) {
-  ((ann, _), (lena, _)) = (invited("ann"), invited("lena", :lead))
-  _ = ann.send(Server.write_ups.add(WriteUp { ..recall(), script }))
-  (copy lena, lena.open_tab("/repairs/1"))
+  ((kasia, _), (marta, _)) = (invited("Kasia"), invited("Marta", :lead))
+  _ = kasia.send(Server.write_ups.add(WriteUp { ..recall(), script }))
+  (copy marta, marta.open_tab("/repairs/1"))
 }
 
 // The browser's Find searches just what's drawn.
@@ -61,11 +61,11 @@ test "a long script's only DELETE is on its page without scrolling, and its copi
       })
       .join("")
 
-    (lena, tab) = page_with(script)
+    (marta, tab) = page_with(script)
     expect tab.count(css("[data-line]", showing: "DELETE")) == 1
     expect tab.texts(css("[data-line='{number}']")) == [deletion]
     tab.click("Copy code")
-    expect tab.copied() == script and lena.get("/downloads/scripts/1").body == script.bytes
+    expect tab.copied() == script and marta.get("/downloads/scripts/1").body == script.bytes
   })
 }
 
@@ -128,11 +128,15 @@ test "a script of as many lines as can be saved is drawn to its end, beside the 
 
 test "an open page shows and copies a long script's new version" with scenarios, test_tabs {
   play(() => {
-    (ann, _) = invited("ann")
-    _ = ann.send(Server.write_ups.add(WriteUp { ..recall(), script: "CALL one();\n".repeat(400) }))
-    tab = ann.open_tab("/repairs/1")
+    (kasia, _) = invited("Kasia")
+    _ = kasia.send(Server.write_ups.add(WriteUp {
+      ..recall(),
+      script: "CALL one();\n".repeat(400),
+    }))
+
+    tab = kasia.open_tab("/repairs/1")
     edited = "CALL two();\r\n".repeat(350)
-    edit_script(ann, 1, edited)
+    edit_script(kasia, 1, edited)
     expect becomes_true(
       15s,
       () => tab.texts(css("[data-line]")) == List.filled(350, Text("CALL two();")),

@@ -12,9 +12,9 @@ import ./testing/steps { approve_by, edit_script, latest, record_by, stage, star
 test "the author runs an approved repair, and records the expected counts"
     with scenarios, test_tabs {
   play(() => {
-    (ann, bo, lena) = team()
-    approve_by(lena, tried(ann, bo))
-    tab = ann.open_tab("/repairs/1")
+    (kasia, piotr, marta) = team()
+    approve_by(marta, tried(kasia, piotr))
+    tab = kasia.open_tab("/repairs/1")
     tab.click("Start the run")
     expect not tab.is_visible("Edit")
     tab.type("stock", "12")
@@ -23,24 +23,24 @@ test "the author runs an approved repair, and records the expected counts"
     tab.click("Record the run")
     wait(45s)
     expect tab.texts(css(".stage")) == ["Done"]
-    expect tab.texts(css(".signer")) == ["ann", "bo", "lena", "ann"]
+    expect tab.texts(css(".signer")) == ["Kasia", "Piotr", "Marta", "Kasia"]
     expect tab.texts(css(".deed"))[3..]
-      == ["ann started the run", "ann recorded the run, with the expected counts"]
+      == ["Kasia started the run", "Kasia recorded the run, with the expected counts"]
   })
 }
 
 test "counts that differ get a second look before they're recorded" with scenarios, test_tabs {
   play(() => {
-    (ann, bo, lena) = team()
-    approve_by(lena, tried(ann, bo))
-    start_by(ann, 1)
-    tab = ann.open_tab("/repairs/1")
+    (kasia, piotr, marta) = team()
+    approve_by(marta, tried(kasia, piotr))
+    start_by(kasia, 1)
+    tab = kasia.open_tab("/repairs/1")
     tab.type("stock", "122")
     tab.type("batches", "3")
     tab.click("Record the run")
     expect tab.has_text(css("dialog"), "stock changed 122, not 12. These counts")
     tab.click("Check again")
-    expect stage(ann, 1) is :running
+    expect stage(kasia, 1) is :running
 
     tab.type("stock", "14")
     tab.click("Record the run")
@@ -52,35 +52,37 @@ test "counts that differ get a second look before they're recorded" with scenari
 
 test "a run needs an approval and a start, and is recorded once" with scenarios {
   play(() => {
-    (ann, bo, lena) = team()
+    (kasia, piotr, marta) = team()
     got: [(Str, Rows)] = [("stock", 12), ("batches", 3)]
-    expect start_by(ann, tried(ann, bo)) fails e and e.message == "It isn't approved."
-    approve_by(lena, 1)
-    expect record_by(ann, 1, got) fails e and e.message == "Its run hasn't been started."
-    expect start_by(lena, 1) fails e and e.message == "Only its author can start a repair's run."
+    expect start_by(kasia, tried(kasia, piotr)) fails e and e.message == "It isn't approved."
+    approve_by(marta, 1)
+    expect record_by(kasia, 1, got) fails e and e.message == "Its run hasn't been started."
+    expect start_by(marta, 1) fails e and e.message == "Only its author can start a repair's run."
 
-    start_by(ann, 1)
-    expect edit_script(ann, 1, "SELECT 1") fails e and e.message == "Its run has already started."
-    expect lena.send(Server.approvals.take_back(latest(lena, 1), "No")) fails e
+    start_by(kasia, 1)
+    expect edit_script(kasia, 1, "SELECT 1") fails e and e.message == "Its run has already started."
+    expect marta.send(Server.approvals.take_back(latest(marta, 1), "No")) fails e
       and e.message == "Its run has already started."
-    expect record_by(bo, 1, got) fails e and e.message == "Only its author or a lead can do that."
-    expect record_by(ann, 1, [("stock", 12)]) fails e
+    expect record_by(piotr, 1, got) fails e
+      and e.message == "Only its author or a lead can do that."
+    expect record_by(kasia, 1, [("stock", 12)]) fails e
       and e.message == "Enter the count for batches too."
 
-    record_by(lena, 1, got)
-    expect record_by(ann, 1, got) fails e and e.message == "It has already been run."
-    expect ann.send(Server.runs.call_off(latest(ann, 1), "Oops")) fails e
+    record_by(marta, 1, got)
+    expect record_by(kasia, 1, got) fails e and e.message == "It has already been run."
+    expect kasia.send(Server.runs.call_off(latest(kasia, 1), "Oops")) fails e
       and e.message == "It has already been run."
   })
 }
 
 test "a run that's called off stays approved" with scenarios, test_tabs {
   play(() => {
-    (ann, bo, lena) = team()
-    approve_by(lena, tried(ann, bo))
-    start_by(ann, 1)
-    expect bo.send(Server.runs.call_off(latest(bo, 1), "Mine now")) fails e and e.kind is :forbidden
-    tab = ann.open_tab("/repairs/1")
+    (kasia, piotr, marta) = team()
+    approve_by(marta, tried(kasia, piotr))
+    start_by(kasia, 1)
+    expect piotr.send(Server.runs.call_off(latest(piotr, 1), "Mine now")) fails e
+      and e.kind is :forbidden
+    tab = kasia.open_tab("/repairs/1")
     tab.click("Call off the run")
     tab.type("Reason", "The VPN was down.")
     tab.click("Call it off")
@@ -91,14 +93,19 @@ test "a run that's called off stays approved" with scenarios, test_tabs {
 test "the longest list and the largest count can be recorded, and are shown in full"
     with scenarios, test_tabs {
   play(() => {
-    (ann, bo, lena) = team()
+    (kasia, piotr, marta) = team()
     listed = List.filled_by(50, i => CountLine { table: "table_{i}", rows: 1 })
-    approve_by(lena, tried(ann, bo, WriteUp { ..recall(), script: "SELECT 1", lines: listed }))
-    start_by(ann, 1)
-    got = listed + [CountLine { table: "audit", rows: Int.max_value() }]
-    ann.send(Server.runs.record(latest(ann, 1), got))
+    approve_by(marta, tried(kasia, piotr, WriteUp {
+      ..recall(),
+      script: "SELECT 1",
+      lines: listed,
+    }))
 
-    cells = count_cells(ann.open_tab("/repairs/1"))
+    start_by(kasia, 1)
+    got = listed + [CountLine { table: "audit", rows: Int.max_value() }]
+    kasia.send(Server.runs.record(latest(kasia, 1), got))
+
+    cells = count_cells(kasia.open_tab("/repairs/1"))
     expect cells.size == 51 * 4
     expect cells.last() == "9,223,372,036,854,775,807 (+9,223,372,036,854,775,807)"
   })

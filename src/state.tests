@@ -6,39 +6,39 @@ import ./repair { Acceptance, Explanation, Plan, Run, Script, Trial }
 
 const epoch = Moment.epoch()
 
-// Ann's repair, which should change three rows of stock.
+// Kasia's repair, which should change three rows of stock.
 fn written() -> Repair {
   plan = Plan {
     script: "UPDATE stock SET qty = 0 WHERE qty < 0",
     expected: counts_of([("stock", 3)]),
   }
 
-  Repair { author_id: "ann", written_at: epoch, title: "Fix", reason: "Negative", plan }
+  Repair { author_id: "kasia", written_at: epoch, title: "Fix", reason: "Negative", plan }
 }
 
-fn tried(by: Str = "bo", rows: Rows = 3) -> Repair {
+fn tried(by: Str = "piotr", rows: Rows = 3) -> Repair {
   Repair {
     ..written(),
     trial: Trial { by, at: epoch, place: "Staging", counts: counts_of([("stock", rows)]) },
   }
 }
 
-fn approved(by: Str = "lena") -> Repair { Repair { ..tried(), approval: Stamp { by, at: epoch } } }
+fn approved(by: Str = "marta") -> Repair { Repair { ..tried(), approval: Stamp { by, at: epoch } } }
 
-fn started(by: Str = "ann") -> Repair { Repair { ..approved(), start: Stamp { by, at: epoch } } }
+fn started(by: Str = "kasia") -> Repair { Repair { ..approved(), start: Stamp { by, at: epoch } } }
 
-fn ran(by: Str = "ann", rows: Rows = 3) -> Repair {
+fn ran(by: Str = "kasia", rows: Rows = 3) -> Repair {
   Repair { ..started(), run: Run { by, at: epoch, counts: counts_of([("stock", rows)]) } }
 }
 
-fn offered(by: Str = "ann", text: Prose = "A late delivery.") -> Repair {
+fn offered(by: Str = "kasia", text: Prose = "A late delivery.") -> Repair {
   with_offer(ran(rows: 4), "stock", by: by, text: text)
 }
 
 fn with_offer(
   repair: Repair,
   table: TableName,
-  by: Str = "ann",
+  by: Str = "kasia",
   at: Moment = epoch,
   finding: Finding = :correct,
   text: Prose = "A late delivery.",
@@ -49,7 +49,7 @@ fn with_offer(
 }
 
 // The repair once the explanation that's waiting for stock has been accepted.
-fn accepted(repair: Repair, by: Str = "lena", at: Moment = epoch) -> Repair {
+fn accepted(repair: Repair, by: Str = "marta", at: Moment = epoch) -> Repair {
   var changed = repair
   if edit changed.run is some(run) and run.offers.swap_remove("stock") is some(offer) {
     acceptance = Acceptance { by, at, finding: offer.finding }
@@ -81,7 +81,7 @@ fn entry_by(user_id: Str, event: Event = :commented("Hello")) -> Entry {
 // The version of repair 1 that each of these people knows.
 type Known = List<(Text, Int)>
 
-// Returns the rule that this edit breaks, or none. Lena is a lead, and Agata is the admin.
+// Returns the rule that this edit breaks, or none. Marta is a lead, and Agata is the admin.
 fn broken_by(
   user_id: Str,
   repairs: [Repair],
@@ -89,8 +89,8 @@ fn broken_by(
   knowing: Known = [],
 ) -> Text? {
   var before = State {}
-  before.names.insert("ann", "Ann")
-  before.names.insert("bo", "Bo")
+  before.names.insert("kasia", "Kasia")
+  before.names.insert("piotr", "Piotr")
   for (id, version) in knowing { before.known_versions.insert((id, 1), version) }
   for i, repair in repairs {
     before.repairs.insert(i + 1, repair)
@@ -100,7 +100,7 @@ fn broken_by(
 
   role: Role = match user_id {
     "agata" => :admin
-    "lena" => :lead
+    "marta" => :lead
     else => :developer
   }
 
@@ -161,157 +161,168 @@ fn event_for(earlier: Repair?, now: Repair) -> Event {
 
 test "only an admin gives, changes or removes someone else's name" {
   rule = "only an admin gives, changes or removes someone else's name"
-  expect broken_by(each("cy", "agata"), [], db => db.names.put("cy", "Cy")) is none
-  expect broken_by("agata", [], db => db.names.remove("ann")) is none
+  expect broken_by(each("olek", "agata"), [], db => db.names.put("olek", "Olek")) is none
+  expect broken_by("agata", [], db => db.names.remove("kasia")) is none
 
-  other = each("bo", "lena")
-  expect broken_by(other, [], db => db.names.put(each("ann", "cy"), "Cy")) == rule
-  expect broken_by(other, [], db => db.names.remove("ann")) == rule
+  other = each("piotr", "marta")
+  expect broken_by(other, [], db => db.names.put(each("kasia", "olek"), "Olek")) == rule
+  expect broken_by(other, [], db => db.names.remove("kasia")) == rule
 }
 
 test "no account is given a name that another has" {
   rule = "no account is given a name that another has"
-  expect broken_by("agata", [], db => db.names.put("cy", "Anna")) is none
-  expect broken_by("agata", [], db => db.names.put("ann", "ANN")) is none
-  expect broken_by("agata", [], db => db.names.put("agata", "Ann")) is none
-  expect broken_by("agata", [], db => db.names.put(each("bo", "cy"), " ANN")) == rule
-  expect broken_by("bo", [], db => db.names.put("bo", "Ann")) == rule
+  expect broken_by("agata", [], db => db.names.put("olek", "Kasia Nowak")) is none
+  expect broken_by("agata", [], db => db.names.put("kasia", "KASIA")) is none
+  expect broken_by("agata", [], db => db.names.put("agata", "Kasia")) is none
+  expect broken_by("agata", [], db => db.names.put(each("piotr", "olek"), " KASIA")) == rule
+  expect broken_by("piotr", [], db => db.names.put("piotr", "Kasia")) == rule
 }
 
 test "no repair is deleted" {
-  expect broken_by("ann", [written()], db => db.repairs.remove(1)) == "no repair is deleted"
+  expect broken_by("kasia", [written()], db => db.repairs.remove(1)) == "no repair is deleted"
 }
 
 test "only its author writes or edits a repair" {
   rule = "only its author writes or edits a repair"
   retitled = Repair { ..written(), title: "Another" }
-  expect saving("ann", [], retitled) is none and saving("ann", [written()], retitled) is none
-  expect saving("lena", [], retitled) == rule and saving("lena", [written()], retitled) == rule
-  expect saving(each("ann", "lena"), [written()], handed(each(retitled, edited()), "lena")) == rule
+  expect saving("kasia", [], retitled) is none and saving("kasia", [written()], retitled) is none
+  expect saving("marta", [], retitled) == rule and saving("marta", [written()], retitled) == rule
+  expect saving(each("kasia", "marta"), [written()], handed(each(retitled, edited()), "marta"))
+    == rule
 }
 
 fn handed(repair: Repair, to: Str) -> Repair {
-  Repair { ..repair, author_id: to, first_author_id: "ann" }
+  Repair { ..repair, author_id: to, first_author_id: "kasia" }
 }
 
 test "only a lead hands a repair over, before its run starts" {
   rule = "only a lead hands a repair over, before its run starts"
   for was in [written(), tried(rows: 4), approved()] {
-    expect saving("lena", [was], handed(was, "cy")) is none
+    expect saving("marta", [was], handed(was, "olek")) is none
     expect saving("agata", [was], handed(was, "agata")) is none
   }
 
-  expect saving(each("ann", "bo"), [written()], handed(written(), "bo")) == rule
-  for was in [started(), ran(), Repair { ..ran(), start: none }, withdrawn(written(), "ann")] {
-    expect saving("lena", [was], handed(was, "cy")) == rule
+  expect saving(each("kasia", "piotr"), [written()], handed(written(), "piotr")) == rule
+  for was in [started(), ran(), Repair { ..ran(), start: none }, withdrawn(written(), "kasia")] {
+    expect saving("marta", [was], handed(was, "olek")) == rule
   }
 }
 
 test "a handover changes only the author" {
-  for now in [written(), tried(), started(), withdrawn(approved(), "lena")] {
-    expect saving("lena", [approved()], handed(now, "cy")) == "a handover changes only the author"
+  for now in [written(), tried(), started(), withdrawn(approved(), "marta")] {
+    expect saving("marta", [approved()], handed(now, "olek"))
+      == "a handover changes only the author"
   }
 }
 
 test "a handover leaves no repair approved on its author's own word" {
-  expect saving("lena", [tried()], handed(tried(), "bo")) is none
-  expect saving("lena", [approved()], handed(approved(), "bo"))
+  expect saving("marta", [tried()], handed(tried(), "piotr")) is none
+  expect saving("marta", [approved()], handed(approved(), "piotr"))
     == "an approved repair has a colleague's trial that matches"
-  expect saving("lena", [approved()], handed(approved(), "lena"))
+  expect saving("marta", [approved()], handed(approved(), "marta"))
     == "nothing is run on its author's word alone"
 }
 
 test "a repair remembers just who wrote its versions" {
   rule = "a repair remembers just who wrote its versions"
-  expect saving("ann", [written()], edited()) is none
-  expect saving("ann", [written()], Repair { ..edited(), editor_ids: Set() }) == rule
-  expect saving("ann", [edited()], Repair { ..edited(), editor_ids: Set() }) == rule
-  expect saving("ann", [written()], Repair { ..written(), editor_ids: ids(["ann"]) }) == rule
-  expect saving("ann", [written()], Repair { ..edited(), editor_ids: ids(["ann", "bo"]) }) == rule
+  expect saving("kasia", [written()], edited()) is none
+  expect saving("kasia", [written()], Repair { ..edited(), editor_ids: Set() }) == rule
+  expect saving("kasia", [edited()], Repair { ..edited(), editor_ids: Set() }) == rule
+  expect saving("kasia", [written()], Repair { ..written(), editor_ids: ids(["kasia"]) }) == rule
+  expect saving("kasia", [written()], Repair { ..edited(), editor_ids: ids(["kasia", "piotr"]) })
+    == rule
 
-  inherited = Repair { ..written(), first_author_id: "bo" }
-  expect saving("ann", [], each(inherited, Repair { ..written(), editor_ids: ids(["bo"]) })) == rule
-  expect saving("ann", [written()], inherited) == rule
-  expect saving("ann", [inherited], written()) == rule
-  expect saving("lena", [written()], Repair { ..written(), author_id: "bo" }) == rule
+  inherited = Repair { ..written(), first_author_id: "piotr" }
+  expect saving("kasia", [], each(inherited, Repair { ..written(), editor_ids: ids(["piotr"]) }))
+    == rule
+  expect saving("kasia", [written()], inherited) == rule
+  expect saving("kasia", [inherited], written()) == rule
+  expect saving("marta", [written()], Repair { ..written(), author_id: "piotr" }) == rule
 }
 
 fn ids(people: List<Text>) -> Set<Text> { Set.of(people) }
 
-// Ann has it now, but Lena wrote it up, or else saved a later version.
-fn written_by_lena(repair: Repair, is_first: Bool) -> Repair {
-  if is_first { return Repair { ..repair, first_author_id: "lena" } }
-  Repair { ..repair, editor_ids: ids(["lena"]) }
+// Kasia has it now, but Marta wrote it up, or else saved a later version.
+fn written_by_marta(repair: Repair, is_first: Bool) -> Repair {
+  if is_first { return Repair { ..repair, first_author_id: "marta" } }
+  Repair { ..repair, editor_ids: ids(["marta"]) }
 }
 
 test "nobody vouches for a repair that they wrote, though it's no longer theirs" {
   is_first = each(true, false)
   steps: List<(Repair, Repair, Text)> = [
-    (written(), tried(by: "lena"), "a trial is entered by someone other than the author"),
+    (written(), tried(by: "marta"), "a trial is entered by someone other than the author"),
     (tried(), approved(), "only a lead approves, and never their own repair"),
     (offered(), explained(), "a lead who wrote neither decides on an explanation"),
     (offered(), ran(rows: 4), "a lead who wrote neither decides on an explanation"),
   ]
 
   for (was, now, rule) in steps {
-    expect saving("lena", [written_by_lena(was, is_first)], written_by_lena(now, is_first)) == rule
+    expect saving("marta", [written_by_marta(was, is_first)], written_by_marta(now, is_first))
+      == rule
   }
 
-  own_trial = written_by_lena(tried(by: "lena"), is_first)
+  own_trial = written_by_marta(tried(by: "marta"), is_first)
   vouched = Repair { ..own_trial, approval: approved(by: "agata").approval }
   expect saving("agata", [own_trial], vouched)
     == "an approved repair has a colleague's trial that matches"
   expect not has_second_person(vouched)
-  expect not has_second_person(written_by_lena(approved(), is_first))
+  expect not has_second_person(written_by_marta(approved(), is_first))
 }
 
 test "a write-up lists the tables found in its script" {
   rule = "a write-up lists the tables found in its script"
   script: Script = "DELETE FROM stock; DELETE FROM prices"
   partial = Repair { ..written(), plan: Plan { ..written().plan, script } }
-  expect saving("ann", [], partial) == rule
-  expect saving("ann", [partial], Repair { ..partial, title: "Another" }) == rule
-  expect saving("ann", [written()], with_plan(partial, Plan { ..partial.plan, version: 2 })) == rule
+  expect saving("kasia", [], partial) == rule
+  expect saving("kasia", [partial], Repair { ..partial, title: "Another" }) == rule
+  expect saving("kasia", [written()], with_plan(partial, Plan { ..partial.plan, version: 2 }))
+    == rule
 
   relisted = Plan { ..written().plan, version: 2, expected: counts_of([("prices", 3)]) }
-  expect saving("ann", [written()], with_plan(written(), relisted)) == rule
+  expect saving("kasia", [written()], with_plan(written(), relisted)) == rule
 
   // One that's already saved can be tried, withdrawn or mended.
   mended = Plan { version: 2, script, expected: counts_of([("stock", 3), ("prices", 0)]) }
-  expect saving("bo", [partial], Repair { ..partial, trial: tried().trial }) is none
-  expect saving("ann", [partial], withdrawn(partial, "ann")) is none
-  expect saving("ann", [partial], with_plan(partial, mended)) is none
+  expect saving("piotr", [partial], Repair { ..partial, trial: tried().trial }) is none
+  expect saving("kasia", [partial], withdrawn(partial, "kasia")) is none
+  expect saving("kasia", [partial], with_plan(partial, mended)) is none
 }
 
 test "a trial is entered by someone other than the author" {
   rule = "a trial is entered by someone other than the author"
-  expect saving("bo", [written()], tried(rows: each(3, 4))) is none
-  expect saving("ann", [written()], tried(by: each("ann", "bo"))) == rule
-  expect saving("ann", [], tried()) == rule
-  expect saving("ann", [tried(rows: 4)], tried()) == rule
+  expect saving("piotr", [written()], tried(rows: each(3, 4))) is none
+  expect saving("kasia", [written()], tried(by: each("kasia", "piotr"))) == rule
+  expect saving("kasia", [], tried()) == rule
+  expect saving("kasia", [tried(rows: 4)], tried()) == rule
 }
 
 test "only a lead approves, and never their own repair" {
   rule = "only a lead approves, and never their own repair"
-  expect saving("lena", [tried()], approved()) is none
-  expect saving("bo", [tried()], approved(by: each("bo", "lena"))) == rule
-  expect saving("lena", [Repair { ..tried(), author_id: "lena" }], Repair {
+  expect saving("marta", [tried()], approved()) is none
+  expect saving("piotr", [tried()], approved(by: each("piotr", "marta"))) == rule
+  expect saving("marta", [Repair { ..tried(), author_id: "marta" }], Repair {
     ..approved(),
-    author_id: "lena",
+    author_id: "marta",
   }) == rule
 }
 
 test "an approved repair has a colleague's trial that matches" {
   rule = "an approved repair has a colleague's trial that matches"
   spilled = Trial {
-    by: "bo",
+    by: "piotr",
     at: epoch,
     place: "Staging",
     counts: counts_of([("stock", 3), ("audit", 1)]),
   }
 
-  for was in [written(), tried(rows: 4), tried(by: "ann"), Repair { ..written(), trial: spilled }] {
-    expect saving("lena", [was], Repair { ..was, approval: approved().approval }) == rule
+  for was in [
+    written(),
+    tried(rows: 4),
+    tried(by: "kasia"),
+    Repair { ..written(), trial: spilled },
+  ] {
+    expect saving("marta", [was], Repair { ..was, approval: approved().approval }) == rule
   }
 }
 
@@ -324,23 +335,24 @@ test "an edit cancels the trial and the approval" {
     Plan { ..old_plan, expected: counts_of([("stock", 3), ("audit", 0)]) }
   }
 
-  expect saving("ann", [tried()], with_plan(written(), plan)) is none
-  expect saving("ann", [tried()], with_plan(tried(), plan)) == rule
-  expect saving("ann", [approved()], with_plan(Repair { ..approved(), trial: none }, plan)) == rule
-  expect saving("ann", [tried()], with_plan(written(), Plan { ..plan, version: 1 })) == rule
+  expect saving("kasia", [tried()], with_plan(written(), plan)) is none
+  expect saving("kasia", [tried()], with_plan(tried(), plan)) == rule
+  expect saving("kasia", [approved()], with_plan(Repair { ..approved(), trial: none }, plan))
+    == rule
+  expect saving("kasia", [tried()], with_plan(written(), Plan { ..plan, version: 1 })) == rule
 }
 
 test "no repair is approved or started while its table is held" {
   rule = "no repair is approved or started while its table is held"
   for harmless in [ran(), explained(), tried(rows: 4)] {
-    expect saving("lena", [tried(), harmless], approved()) is none
+    expect saving("marta", [tried(), harmless], approved()) is none
   }
 
   mismatched =
     each(ran(rows: 0), ran(rows: 4), offered(), uncorrected(), with_offer(uncorrected(), "stock"))
-  expect saving("lena", [tried(), explained(), mismatched], approved()) == rule
-  expect saving("ann", [approved(), mismatched], started()) == rule
-  expect saving("ann", [started(), mismatched], ran()) is none
+  expect saving("marta", [tried(), explained(), mismatched], approved()) == rule
+  expect saving("kasia", [approved(), mismatched], started()) == rule
+  expect saving("kasia", [started(), mismatched], ran()) is none
 }
 
 test "a hold covers a table that a script only names" {
@@ -349,13 +361,13 @@ test "a hold covers a table that a script only names" {
   plan = Plan { script, expected: counts_of([("prices", 3)]) }
   trial = tried().trial.map(it => Trial { ..it, counts: plan.expected })
   mismatched = each(ran(rows: 4), uncorrected())
-  expect saving("lena", [Repair { ..tried(), plan, trial }, mismatched], Repair {
+  expect saving("marta", [Repair { ..tried(), plan, trial }, mismatched], Repair {
     ..approved(),
     plan,
     trial,
   }) == broken
 
-  expect saving("ann", [Repair { ..approved(), plan, trial }, mismatched], Repair {
+  expect saving("kasia", [Repair { ..approved(), plan, trial }, mismatched], Repair {
     ..started(),
     plan,
     trial,
@@ -367,7 +379,7 @@ fn correcting(original: Int, repair: Repair) -> Repair { Repair { ..repair, corr
 test "only a correction that's awaited gets past a hold, and never an unexplained one" {
   rule = "no repair is approved or started while its table is held"
   steps: List<(Text, Repair, Repair)> = [
-    ("lena", tried(), approved()), ("ann", approved(), started()),
+    ("marta", tried(), approved()), ("kasia", approved(), started()),
   ]
   for (user_id, earlier, later) in steps {
     (was, now) = (correcting(2, earlier), correcting(2, later))
@@ -381,12 +393,12 @@ test "only a correction that's awaited gets past a hold, and never an unexplaine
 test "a correction is approved or started only while it's awaited" {
   rule = "a correction is approved or started only while it's awaited"
   (user_id, earlier, later) =
-    each<(Text, Repair, Repair)>(("lena", tried(), approved()), ("ann", approved(), started()))
+    each<(Text, Repair, Repair)>(("marta", tried(), approved()), ("kasia", approved(), started()))
   (was, now) = (correcting(2, earlier), correcting(2, later))
   expect saving(user_id, [was, uncorrected()], now) is none
   for closed in [explained(), corrected(uncorrected(), 3)] {
     expect saving(user_id, [was, closed], now) == rule
-    expect saving("ann", [correcting(2, started()), closed], correcting(2, ran())) is none
+    expect saving("kasia", [correcting(2, started()), closed], correcting(2, ran())) is none
   }
 
   // Its original awaits one in stock, which this names but doesn't list.
@@ -396,28 +408,28 @@ test "a correction is approved or started only while it's awaited" {
 
 test "no start leaves two corrections of one repair running" {
   (was, now) = (correcting(2, approved()), correcting(2, started()))
-  expect saving("ann", [was, uncorrected(), now], now)
+  expect saving("kasia", [was, uncorrected(), now], now)
     == "no start leaves two corrections of one repair running"
   for other in [was, correcting(2, ran()), correcting(4, started()), started()] {
-    expect saving("ann", [was, uncorrected(), other], now) is none
+    expect saving("kasia", [was, uncorrected(), other], now) is none
   }
 
-  expect saving("lena", [correcting(2, tried()), uncorrected(), now], was) is none
+  expect saving("marta", [correcting(2, tried()), uncorrected(), now], was) is none
 }
 
 test "a correction is linked for good to a repair that awaited one" {
   rule = "a correction is linked for good to a repair that awaited one"
   (original, broken) =
     each<(Repair, Text?)>((uncorrected(), none), (offered(), rule), (explained(), rule))
-  expect broken_by("ann", [original], db => {
+  expect broken_by("kasia", [original], db => {
     db.repairs.put(2, correcting(1, written()))
-    db.history.put((2, 1), entry_by("ann", event: :planned(written().plan)))
+    db.history.put((2, 1), entry_by("kasia", event: :planned(written().plan)))
   }) == broken
 
   linked = correcting(2, written())
-  expect saving("ann", [], linked) == rule
-  expect saving("ann", [written(), uncorrected()], linked) == rule
-  expect saving("ann", [linked, uncorrected()], written()) == rule
+  expect saving("kasia", [], linked) == rule
+  expect saving("kasia", [written(), uncorrected()], linked) == rule
+  expect saving("kasia", [linked, uncorrected()], written()) == rule
 }
 
 fn corrected(repair: Repair, by: Int) -> Repair {
@@ -429,11 +441,11 @@ fn corrected(repair: Repair, by: Int) -> Repair {
 // Records the run of `correction`, as repair 2, and saves repair 1 as corrected by it.
 fn closing(original: Repair, correction: Repair, event: Event = :corrected(["stock"], 2)) -> Text? {
   running = Repair { ..correction, run: none }
-  broken_by("ann", [original, running], db => {
+  broken_by("kasia", [original, running], db => {
     db.repairs.put(2, correction)
-    db.history.put((2, 2), entry_by("ann", event: event_for(running, correction)))
+    db.history.put((2, 2), entry_by("kasia", event: event_for(running, correction)))
     db.repairs.put(1, corrected(original, 2))
-    db.history.put((1, 2), entry_by("ann", event: event))
+    db.history.put((1, 2), entry_by("kasia", event: event))
   })
 }
 
@@ -454,12 +466,12 @@ test "a table is corrected once, by a correction that put it right" {
     expect closing(original, correcting(1, ran())) == rule
   }
 
-  expect saving("lena", [corrected(uncorrected(), 2)], uncorrected()) == rule
+  expect saving("marta", [corrected(uncorrected(), 2)], uncorrected()) == rule
 }
 
 test "putting a table right closes the original's mismatch" {
   steps: List<(Text, Repair, Repair)> = [
-    ("ann", started(), ran()), ("lena", offered(), explained()),
+    ("kasia", started(), ran()), ("marta", offered(), explained()),
   ]
   for (user_id, was, now) in steps {
     expect saving(user_id, [correcting(2, was), uncorrected()], correcting(2, now))
@@ -483,41 +495,42 @@ test "the original's history tells which correction closed which tables" {
 
 test "a repair is run only as it was approved" {
   rule = "a repair is run only as it was approved"
-  expect saving("ann", [approved()], started()) is none
-  expect saving("ann", [tried()], Repair { ..started(), approval: none }) == rule
-  expect saving("bo", [approved()], started(by: each("ann", "bo"))) == rule
+  expect saving("kasia", [approved()], started()) is none
+  expect saving("kasia", [tried()], Repair { ..started(), approval: none }) == rule
+  expect saving("piotr", [approved()], started(by: each("kasia", "piotr"))) == rule
 
   plan = Plan { ..written().plan, version: 2, script: "SELECT 1" }
-  expect saving("ann", [started()], with_plan(written(), plan)) == rule
-  expect saving("lena", [ran()], Repair { ..ran(), approval: none }) == rule
+  expect saving("kasia", [started()], with_plan(written(), plan)) == rule
+  expect saving("marta", [ran()], Repair { ..ran(), approval: none }) == rule
 }
 
 test "a run's counts are recorded once, by its author or a lead" {
   rule = "a run's counts are recorded once, by its author or a lead"
-  expect saving("ann", [started()], ran(rows: 4)) is none
-    and saving("lena", [started()], ran(by: "lena")) is none
-  expect saving("bo", [started()], ran(by: each("ann", "bo"))) == rule
-  expect saving("ann", [approved()], Repair { ..ran(), start: none }) == rule
-  expect saving("ann", [ran(rows: 4)], ran()) == rule and saving("ann", [ran()], started()) == rule
+  expect saving("kasia", [started()], ran(rows: 4)) is none
+    and saving("marta", [started()], ran(by: "marta")) is none
+  expect saving("piotr", [started()], ran(by: each("kasia", "piotr"))) == rule
+  expect saving("kasia", [approved()], Repair { ..ran(), start: none }) == rule
+  expect saving("kasia", [ran(rows: 4)], ran()) == rule
+    and saving("kasia", [ran()], started()) == rule
 }
 
 test "the author or a lead explains a mismatch" {
   rule = "the author or a lead explains a mismatch"
-  expect saving("ann", [ran(rows: 4)], offered()) is none
-  expect saving("lena", [each(ran(rows: 4), offered())], offered(by: "lena")) is none
-  expect saving("bo", [ran(rows: 4)], offered(by: each("ann", "bo"))) == rule
-  expect saving("lena", [offered()], offered(text: "Something else.")) == rule
+  expect saving("kasia", [ran(rows: 4)], offered()) is none
+  expect saving("marta", [each(ran(rows: 4), offered())], offered(by: "marta")) is none
+  expect saving("piotr", [ran(rows: 4)], offered(by: each("kasia", "piotr"))) == rule
+  expect saving("marta", [offered()], offered(text: "Something else.")) == rule
 }
 
 test "a lead who wrote neither decides on an explanation" {
   rule = "a lead who wrote neither decides on an explanation"
-  expect saving("lena", [offered()], explained()) is none
-  expect saving("lena", [offered()], ran(rows: 4)) is none
+  expect saving("marta", [offered()], explained()) is none
+  expect saving("marta", [offered()], ran(rows: 4)) is none
 
   // Each is who decides, the repair's author, and the explanation's writer.
   barred: List<(Text, Text, Text)> = [
-    ("ann", "ann", "lena"), ("bo", "ann", "ann"), ("lena", "ann", "lena"),
-    ("agata", "agata", "lena"),
+    ("kasia", "kasia", "marta"), ("piotr", "kasia", "kasia"), ("marta", "kasia", "marta"),
+    ("agata", "agata", "marta"),
   ]
   for (user_id, author_id, writer) in barred {
     was = Repair { ..offered(by: writer), author_id }
@@ -527,20 +540,20 @@ test "a lead who wrote neither decides on an explanation" {
 
   reworded = accepted(offered(text: "Something else."))
   expect saving("agata", [offered()], explained()) == rule
-  expect saving("lena", [offered()], uncorrected()) == rule
-  expect saving("lena", [uncorrected()], explained()) == rule
-  expect saving("lena", [each(ran(rows: 4), offered(), explained())], reworded) == rule
-  expect saving(each("ann", "lena"), [explained()], ran(rows: 4)) == rule
+  expect saving("marta", [offered()], uncorrected()) == rule
+  expect saving("marta", [uncorrected()], explained()) == rule
+  expect saving("marta", [each(ran(rows: 4), offered(), explained())], reworded) == rule
+  expect saving(each("kasia", "marta"), [explained()], ran(rows: 4)) == rule
 }
 
 test "the author or a lead withdraws a repair, before its run and for good" {
   rule = "the author or a lead withdraws a repair, before its run and for good"
-  expect saving("ann", [approved()], withdrawn(approved(), "ann")) is none
-  expect saving("lena", [written()], withdrawn(written(), "lena")) is none
-  expect saving("bo", [written()], withdrawn(written(), each("ann", "bo"))) == rule
-  expect saving("ann", [started()], withdrawn(started(), "ann")) == rule
-  expect saving("ann", [withdrawn(written(), "ann")], written()) == rule
-  expect saving("ann", [withdrawn(approved(), "ann")], withdrawn(started(), "ann")) == rule
+  expect saving("kasia", [approved()], withdrawn(approved(), "kasia")) is none
+  expect saving("marta", [written()], withdrawn(written(), "marta")) is none
+  expect saving("piotr", [written()], withdrawn(written(), each("kasia", "piotr"))) == rule
+  expect saving("kasia", [started()], withdrawn(started(), "kasia")) == rule
+  expect saving("kasia", [withdrawn(written(), "kasia")], written()) == rule
+  expect saving("kasia", [withdrawn(approved(), "kasia")], withdrawn(started(), "kasia")) == rule
 }
 
 // The repair after an edit of its script, with no trial or approval.
@@ -549,88 +562,89 @@ fn edited() -> Repair {
 }
 
 fn with_plan(repair: Repair, plan: Plan) -> Repair {
-  Repair { ..repair, plan, editor_ids: ids(["ann"]) }
+  Repair { ..repair, plan, editor_ids: ids(["kasia"]) }
 }
 
 test "only a lead or an edit ends an approval" {
   rule = "only a lead or an edit ends an approval"
-  expect saving("lena", [approved()], tried()) is none
-  expect saving("ann", [approved()], edited()) is none
-  expect saving(each("ann", "bo"), [approved()], tried()) == rule
-  expect saving("ann", [approved()], Repair { ..tried(), title: "Another" }) == rule
-  expect saving("lena", [approved(by: "agata")], approved()) == rule
+  expect saving("marta", [approved()], tried()) is none
+  expect saving("kasia", [approved()], edited()) is none
+  expect saving(each("kasia", "piotr"), [approved()], tried()) == rule
+  expect saving("kasia", [approved()], Repair { ..tried(), title: "Another" }) == rule
+  expect saving("marta", [approved(by: "agata")], approved()) == rule
 }
 
 test "the author or a lead calls off a run, before it's recorded" {
   rule = "the author or a lead calls off a run, before it's recorded"
-  expect saving(each("ann", "lena"), [started()], approved()) is none
-  expect saving("bo", [started()], approved()) == rule
-  expect saving("ann", [each(started(), ran())], Repair { ..ran(), start: none }) == rule
-  expect saving("ann", [started(by: "lena")], started()) == rule
+  expect saving(each("kasia", "marta"), [started()], approved()) is none
+  expect saving("piotr", [started()], approved()) == rule
+  expect saving("kasia", [each(started(), ran())], Repair { ..ran(), start: none }) == rule
+  expect saving("kasia", [started(by: "marta")], started()) == rule
 }
 
 test "a trial stands until an edit, or a new one before approval" {
   rule = "a trial stands until an edit, or a new one before approval"
-  expect saving("bo", [tried(rows: 4)], tried()) is none
-  expect saving("ann", [tried()], edited()) is none
-  expect saving(each("ann", "bo", "lena"), [tried(rows: 4)], written()) == rule
-  expect saving("ann", [tried()], Repair { ..written(), title: "Another" }) == rule
-  expect saving("bo", [approved()], Repair { ..approved(), trial: tried(rows: 4).trial }) == rule
-  expect saving("lena", [approved()], tried(by: "lena")) == rule
-  expect saving("lena", [written()], Repair { ..approved(), trial: tried(by: "lena").trial })
+  expect saving("piotr", [tried(rows: 4)], tried()) is none
+  expect saving("kasia", [tried()], edited()) is none
+  expect saving(each("kasia", "piotr", "marta"), [tried(rows: 4)], written()) == rule
+  expect saving("kasia", [tried()], Repair { ..written(), title: "Another" }) == rule
+  expect saving("piotr", [approved()], Repair { ..approved(), trial: tried(rows: 4).trial }) == rule
+  expect saving("marta", [approved()], tried(by: "marta")) == rule
+  expect saving("marta", [written()], Repair { ..approved(), trial: tried(by: "marta").trial })
     == rule
 }
 
 test "only an open mismatch is explained" {
   rule = "only an open mismatch is explained"
-  expect saving("ann", [ran()], with_offer(ran(), "stock")) == rule
-  expect saving("ann", [ran(rows: 4)], with_offer(offered(), "prices")) == rule
-  expect saving("ann", [started()], each(offered(), explained())) == rule
+  expect saving("kasia", [ran()], with_offer(ran(), "stock")) == rule
+  expect saving("kasia", [ran(rows: 4)], with_offer(offered(), "prices")) == rule
+  expect saving("kasia", [started()], each(offered(), explained())) == rule
 
   reopened = with_offer(explained(), "stock", text: "Something else.")
-  expect saving("ann", [explained()], reopened) == rule
-  expect saving("lena", [reopened], accepted(reopened)) == rule
+  expect saving("kasia", [explained()], reopened) == rule
+  expect saving("marta", [reopened], accepted(reopened)) == rule
 }
 
 test "each step carries the time that it was saved" {
   rule = "each step carries the time that it was saved"
   at = epoch + each(1ms, -1ms)
-  expect saving("ann", [], Repair { ..written(), written_at: at }) == rule
-  expect saving("ann", [Repair { ..written(), written_at: at }], written()) == rule
+  expect saving("kasia", [], Repair { ..written(), written_at: at }) == rule
+  expect saving("kasia", [Repair { ..written(), written_at: at }], written()) == rule
 
   trial = tried().trial.map(it => Trial { ..it, at })
-  expect saving("bo", [written()], Repair { ..written(), trial }) == rule
-  expect saving("lena", [tried()], Repair { ..tried(), approval: Stamp { by: "lena", at } }) == rule
+  expect saving("piotr", [written()], Repair { ..written(), trial }) == rule
+  expect saving("marta", [tried()], Repair { ..tried(), approval: Stamp { by: "marta", at } })
+    == rule
 
-  stamp = Stamp { by: "ann", at }
-  expect saving("ann", [approved()], Repair { ..approved(), start: stamp }) == rule
-  expect saving("ann", [written()], Repair { ..written(), withdrawal: stamp }) == rule
+  stamp = Stamp { by: "kasia", at }
+  expect saving("kasia", [approved()], Repair { ..approved(), start: stamp }) == rule
+  expect saving("kasia", [written()], Repair { ..written(), withdrawal: stamp }) == rule
 
   run = ran().run.map(it => Run { ..it, at })
-  expect saving("ann", [started()], Repair { ..started(), run }) == rule
-  expect saving("ann", [ran(rows: 4)], with_offer(ran(rows: 4), "stock", at: at)) == rule
-  expect saving("lena", [offered()], accepted(offered(), at: at)) == rule
+  expect saving("kasia", [started()], Repair { ..started(), run }) == rule
+  expect saving("kasia", [ran(rows: 4)], with_offer(ran(rows: 4), "stock", at: at)) == rule
+  expect saving("marta", [offered()], accepted(offered(), at: at)) == rule
 }
 
 test "nothing is run on its author's word alone" {
   expect has_second_person(written()) and has_second_person(ran())
   expect not has_second_person(Repair { ..started(), approval: none })
-  expect not has_second_person(Repair { ..ran(), approval: approved(by: "ann").approval })
-  expect not has_second_person(Repair { ..ran(), trial: tried(by: "ann").trial })
+  expect not has_second_person(Repair { ..ran(), approval: approved(by: "kasia").approval })
+  expect not has_second_person(Repair { ..ran(), trial: tried(by: "kasia").trial })
 }
 
 test "every change to a repair is in its history" {
   retitled = Repair { ..written(), title: "Another" }
-  expect broken_by("ann", [written()], db => db.repairs.put(1, retitled))
+  expect broken_by("kasia", [written()], db => db.repairs.put(1, retitled))
     == "every change to a repair is in its history"
 }
 
 test "the history is only added to, in one's own name" {
   rule = "the history is only added to, in one's own name"
-  expect broken_by("bo", [written()], db => db.history.put((1, 2), entry_by("bo"))) is none
-  expect broken_by("bo", [written()], db => db.history.put((1, 2), entry_by("ann"))) == rule
-  expect broken_by("bo", [written()], db => db.history.put((1, 1), entry_by("bo"))) == rule
-  expect broken_by("ann", [written()], db => db.history.remove((1, 1))) == rule
+  expect broken_by("piotr", [written()], db => db.history.put((1, 2), entry_by("piotr"))) is none
+  expect broken_by("piotr", [written()], db => db.history.put((1, 2), entry_by("kasia"))) == rule
+  expect broken_by("piotr", [written()], db => db.history.put((1, 1), entry_by("piotr"))) == rule
+  expect broken_by("kasia", [written()], db => db.history.remove((1, 1))) == rule
 }
 
 test "only someone who is signed in takes a step" {
@@ -640,19 +654,19 @@ test "only someone who is signed in takes a step" {
 // A fair change of each kind: who makes it, and the repair before and after.
 fn fair_changes() -> List<(Text, Repair, Repair)> {
   [
-    ("ann", approved(), edited()),
-    ("ann", approved(), Repair { ..approved(), title: "Another" }),
-    ("bo", written(), tried()),
-    ("lena", tried(), approved()),
-    ("lena", approved(), tried()),
-    ("ann", approved(), started()),
-    ("ann", started(), approved()),
-    ("ann", started(), ran()),
-    ("ann", ran(rows: 4), offered()),
-    ("lena", offered(), explained()),
-    ("lena", offered(), ran(rows: 4)),
-    ("lena", approved(), handed(approved(), "cy")),
-    ("ann", written(), withdrawn(written(), "ann")),
+    ("kasia", approved(), edited()),
+    ("kasia", approved(), Repair { ..approved(), title: "Another" }),
+    ("piotr", written(), tried()),
+    ("marta", tried(), approved()),
+    ("marta", approved(), tried()),
+    ("kasia", approved(), started()),
+    ("kasia", started(), approved()),
+    ("kasia", started(), ran()),
+    ("kasia", ran(rows: 4), offered()),
+    ("marta", offered(), explained()),
+    ("marta", offered(), ran(rows: 4)),
+    ("marta", approved(), handed(approved(), "olek")),
+    ("kasia", written(), withdrawn(written(), "kasia")),
   ]
 }
 
@@ -672,38 +686,44 @@ test "an entry's details are those that were saved" {
   (trial, four) = (tried().trial else panic("it was tried"), counts_of([("stock", 4)]))
   skipping = Repair { ..edited(), plan: Plan { ..edited().plan, version: 3 } }
   untrue: List<(Text, Repair, Repair, Event)> = [
-    ("ann", written(), edited(), :planned(Plan { ..edited().plan, script: "SELECT 2" })),
-    ("ann", written(), skipping, :planned(skipping.plan)),
-    ("ann", written(), Repair { ..written(), title: "Another" }, :reworded("Another", "Negative")),
-    ("ann", written(), Repair { ..written(), reason: "Another" }, :reworded("Fix", "Another")),
-    ("bo", written(), tried(), :tried(trial, false)),
-    ("bo", written(), tried(rows: 4), :tried(trial, true)),
-    ("lena", tried(), tried(), :tried(trial, true)),
-    ("lena", tried(), approved(), :approved(2)),
-    ("ann", started(), ran(rows: 4), :ran(four, true)),
-    ("ann", started(), ran(), :ran(four, false)),
-    ("ann", ran(rows: 4), offered(), :offered("stock", :correct, "Something else.")),
-    ("ann", ran(rows: 4), offered(), :explained("stock", "A late delivery.")),
-    ("ann", ran(rows: 4), offered(), :offered("stock", :needs_correcting, "A late delivery.")),
-    ("lena", offered(), explained(), :accepted("stock", :needs_correcting)),
-    ("lena", offered(), explained(), :accepted("prices", :correct)),
-    ("lena", explained(), explained(), :accepted("stock", :correct)),
-    ("lena", written(), handed(written(), "cy"), :handed_over("bo", "cy", "Why")),
-    ("lena", written(), handed(written(), "cy"), :handed_over("ann", "bo", "Why")),
-    ("lena", written(), written(), :handed_over("ann", "ann", "Why")),
+    ("kasia", written(), edited(), :planned(Plan { ..edited().plan, script: "SELECT 2" })),
+    ("kasia", written(), skipping, :planned(skipping.plan)),
+    (
+      "kasia",
+      written(),
+      Repair { ..written(), title: "Another" },
+      :reworded("Another", "Negative"),
+    ),
+    ("kasia", written(), Repair { ..written(), reason: "Another" }, :reworded("Fix", "Another")),
+    ("piotr", written(), tried(), :tried(trial, false)),
+    ("piotr", written(), tried(rows: 4), :tried(trial, true)),
+    ("marta", tried(), tried(), :tried(trial, true)),
+    ("marta", tried(), approved(), :approved(2)),
+    ("kasia", started(), ran(rows: 4), :ran(four, true)),
+    ("kasia", started(), ran(), :ran(four, false)),
+    ("kasia", ran(rows: 4), offered(), :offered("stock", :correct, "Something else.")),
+    ("kasia", ran(rows: 4), offered(), :explained("stock", "A late delivery.")),
+    ("kasia", ran(rows: 4), offered(), :offered("stock", :needs_correcting, "A late delivery.")),
+    ("marta", offered(), explained(), :accepted("stock", :needs_correcting)),
+    ("marta", offered(), explained(), :accepted("prices", :correct)),
+    ("marta", explained(), explained(), :accepted("stock", :correct)),
+    ("marta", written(), handed(written(), "olek"), :handed_over("piotr", "olek", "Why")),
+    ("marta", written(), handed(written(), "olek"), :handed_over("kasia", "piotr", "Why")),
+    ("marta", written(), written(), :handed_over("kasia", "kasia", "Why")),
   ]
 
   for (user_id, was, now, event) in untrue {
     expect telling(user_id, [was], now, [event]) == entry_is_true
   }
 
-  expect saving("ann", [], Repair { ..written(), plan: edited().plan }) == entry_is_true
-  expect telling("ann", [], written(), [:planned(edited().plan)]) == entry_is_true
+  expect saving("kasia", [], Repair { ..written(), plan: edited().plan }) == entry_is_true
+  expect telling("kasia", [], written(), [:planned(edited().plan)]) == entry_is_true
 }
 
 test "an entry goes last in the history of a repair that exists" {
   key = each((1, 0), (1, 3), (2, 1))
-  expect broken_by("bo", [written()], db => db.history.put(key, entry_by("bo"))) == entry_is_true
+  expect broken_by("piotr", [written()], db => db.history.put(key, entry_by("piotr")))
+    == entry_is_true
 }
 
 test "each step has an entry of its own" {
@@ -715,49 +735,59 @@ test "each step has an entry of its own" {
 
 test "only its reader moves a known version on, to one that exists" {
   rule = "only its reader moves a known version on, to one that exists"
-  knowing: Known = [("bo", 2), ("lena", 1)]
-  expect broken_by("cy", [edited()], db => db.known_versions.put(("cy", 1), each(1, 2))) is none
+  knowing: Known = [("piotr", 2), ("marta", 1)]
+  expect broken_by("olek", [edited()], db => db.known_versions.put(("olek", 1), each(1, 2))) is none
   expect broken_by(
-    "lena",
+    "marta",
     [edited()],
-    db => db.known_versions.put(("lena", 1), 2),
+    db => db.known_versions.put(("marta", 1), 2),
     knowing: knowing,
   ) is none
 
-  for (key, version) in [(("bo", 1), 1), (("bo", 1), 3), (("bo", 2), 1), (("lena", 1), 2)] {
-    expect broken_by("bo", [edited()], db => db.known_versions.put(key, version), knowing: knowing)
-      == rule
+  for (key, version) in [
+    (("piotr", 1), 1), (("piotr", 1), 3), (("piotr", 2), 1), (("marta", 1), 2),
+  ] {
+    expect broken_by(
+      "piotr",
+      [edited()],
+      db => db.known_versions.put(key, version),
+      knowing: knowing,
+    ) == rule
   }
 
-  expect broken_by("bo", [edited()], db => db.known_versions.remove(("bo", 1)), knowing: knowing)
-    == rule
+  expect broken_by(
+    "piotr",
+    [edited()],
+    db => db.known_versions.remove(("piotr", 1)),
+    knowing: knowing,
+  ) == rule
 }
 
 test "nobody tries or approves a newer version than they know" {
   rule = "nobody tries or approves a newer version than they know"
   retried = Repair { ..edited(), trial: tried().trial }
   steps: List<(Text, Repair, Repair, Event)> = [
-    ("bo", edited(), retried, event_for(edited(), retried)),
-    ("lena", retried, Repair { ..retried, approval: approved().approval }, :approved(2)),
+    ("piotr", edited(), retried, event_for(edited(), retried)),
+    ("marta", retried, Repair { ..retried, approval: approved().approval }, :approved(2)),
   ]
 
   for (user_id, was, now, event) in steps {
     expect telling(user_id, [was], now, [event], knowing: [(user_id, 1)]) == rule
-    expect telling(user_id, [was], now, [event], knowing: [(user_id, 2), ("cy", 1)]) is none
+    expect telling(user_id, [was], now, [event], knowing: [(user_id, 2), ("olek", 1)]) is none
   }
 }
 
 test "nobody starts a newer version than they know" {
   rule = "nobody starts a newer version than they know"
 
-  // Ann wrote version 1, and Cy wrote none.
+  // Kasia wrote version 1, and Olek wrote none.
   (user_id, knowing, broken) = each<(Text, Known, Text?)>(
-    ("ann", [], rule),
-    ("ann", [("ann", 1), ("cy", 2)], rule),
-    ("ann", [("ann", 2)], none),
-    ("cy", [("ann", 1)], none),
-    ("cy", [("cy", 1)], rule),
-    ("cy", [("cy", 2)], none),
+    ("kasia", [], rule),
+    ("kasia", [("kasia", 1), ("olek", 2)], rule),
+    ("kasia", [("kasia", 2)], none),
+    ("olek", [("kasia", 1)], none),
+    ("olek", [("olek", 1)], rule),
+    ("olek", [("olek", 2)], none),
   )
 
   was = handed(Repair { ..approved(), plan: edited().plan }, user_id)

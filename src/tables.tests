@@ -27,20 +27,20 @@ test "each table's figures are right, and it leads to its repairs" with scenario
 test "a table with two mismatches is one table on hold, with its latest run"
     with scenarios, test_tabs {
   play(() => {
-    (ann, bo, lena) = team()
-    for _ in 1..=2 { approve_by(lena, tried(ann, bo, touching("stock"))) }
-    for number in 1..=2 { start_by(ann, number) }
-    record_by(ann, 2, [("stock", 2)])
+    (kasia, piotr, marta) = team()
+    for _ in 1..=2 { approve_by(marta, tried(kasia, piotr, touching("stock"))) }
+    for number in 1..=2 { start_by(kasia, number) }
+    record_by(kasia, 2, [("stock", 2)])
     wait(1h)
-    record_by(ann, 1, [("stock", 0)])
+    record_by(kasia, 1, [("stock", 0)])
 
-    tab = bo.open_tab("/tables")
+    tab = piotr.open_tab("/tables")
     expect tab.texts(css("tbody td"))
       == ["stock", "On hold Awaits an explanation of #1 #2", "0", "2", "2", "Mar 1, 2027, 10:00 AM"]
     tab.visit("/")
     expect tab.texts(css(".stats dd")) == ["0", "0", "0", "1"] and tab.count(css(".hold")) == 2
 
-    agree_on(ann, lena, 1, "stock", :needs_correcting)
+    agree_on(kasia, marta, 1, "stock", :needs_correcting)
     tab.visit("/tables")
     expect tab.texts(css("tbody td"))[1]
       == "On hold Awaits an explanation of #2 Awaits a correction of #1"

@@ -8,9 +8,12 @@ import ../people
 import ../reset
 import ../roles { Role }
 
-// Ann and Bo are developers, and Lena is a lead.
-pub fn team() -> (TestClient, TestClient, TestClient) {
-  (invited("ann").0, invited("bo").0, invited("lena", :lead).0)
+// Kasia and Piotr, who are developers, and Marta, who is a lead. Agata is the admin, and a scene
+// that needs a third developer invites Olek.
+pub type Team = (TestClient, TestClient, TestClient)
+
+pub fn team() -> Team {
+  (invited("Kasia").0, invited("Piotr").0, invited("Marta", :lead).0)
 }
 
 // Returns someone whom the admin has invited, and their account's id.

@@ -4,7 +4,7 @@ import ../../share/counts { Rows }
 import ../comments
 import ../repair { Title }
 import ../write_ups { WriteUp }
-import ./accounts { invited }
+import ./accounts { Team, team }
 import ./samples { expecting, lines }
 import ./steps {
   accept_by, approve_by, edit_script, explain_by, latest, record_by, start_by, tried, try_out,
@@ -12,14 +12,14 @@ import ./steps {
 
 // Kasia's #1 expected 12 rows of stock and 3 of batches, and changed 40,000 of stock. Piotr's #2
 // expects 37 of stock, and was approved before that. Returns those two, and Marta, who is a lead.
-pub fn bad_run(batches: Rows = 3) -> (TestClient, TestClient, TestClient) {
+pub fn bad_run(batches: Rows = 3) -> Team {
   (kasia, piotr, marta) = before_bad_run()
   record_by(kasia, 1, [("stock", 40_000), ("batches", batches)])
   (kasia, piotr, marta)
 }
 
-pub fn before_bad_run() -> (TestClient, TestClient, TestClient) {
-  (kasia, piotr, marta) = (invited("Kasia").0, invited("Piotr").0, invited("Marta", :lead).0)
+pub fn before_bad_run() -> Team {
+  (kasia, piotr, marta) = team()
   approve_by(marta, tried(kasia, piotr))
   approve_by(marta, tried(piotr, kasia, expecting([("stock", 37)])))
   start_by(kasia, 1)
@@ -28,8 +28,8 @@ pub fn before_bad_run() -> (TestClient, TestClient, TestClient) {
 
 // A busy week at the pharmacy, with repairs at most stages, which also suits screenshots. They're
 // numbered in the order that they're written up here.
-pub fn busy_week() -> (TestClient, TestClient, TestClient) {
-  (kasia, piotr, marta) = (invited("Kasia").0, invited("Piotr").0, invited("Marta", :lead).0)
+pub fn busy_week() -> Team {
+  (kasia, piotr, marta) = team()
 
   approve_by(marta, tried(kasia, piotr, repair("Set VAT on supplements to 8%", [("prices", 214)])))
   start_by(kasia, 1)
