@@ -10,7 +10,7 @@ import ./runs
 import ./write_ups { WriteUp }
 import ./testing/accounts { Team, team }
 import ./testing/pages { explain_stock_in }
-import ./testing/samples { lines, recall, touching }
+import ./testing/samples { expecting, lines }
 import ./testing/steps {
   accept_by, agree_on, approve_by, explain_by, latest, record_by, stage, start_by, tried,
   tried_correction, try_out,
@@ -32,7 +32,9 @@ test "a mismatch holds other repairs to its table until it's explained" with sce
   play(() => {
     (kasia, piotr, marta) = team()
     _ = run_recall(kasia, marta, [("stock", 14), ("batches", 3)])
-    held = marta.open_tab("/repairs/{tried(piotr, kasia, touching(`public."Stock"`))}")
+    respelled =
+      expecting([(`public."Stock"`, 1)], script: `DELETE FROM public."Stock" WHERE id = 1`)
+    held = marta.open_tab("/repairs/{tried(piotr, kasia, respelled)}")
     expect held.texts(css(".hold")) == [stock_notice] and not held.is_visible("Approve version 1")
     expect approve_by(marta, 2) fails e and e.message == stock_is_held
 
@@ -56,10 +58,12 @@ test "only the tables that differ are held, listed or not, and a restart lifts n
     _ = run_recall(kasia, marta, [("stock", 0), ("batches", 3), ("audit", 5), ("prices", 0)])
     kill()
     start([])
-    approve_by(marta, tried(piotr, kasia, touching("batches")))
-    approve_by(marta, tried(piotr, kasia, touching("prices")))
-    (on_stock, on_audit) =
-      (tried(piotr, kasia, touching("stock")), tried(piotr, kasia, touching("audit")))
+    approve_by(marta, tried(piotr, kasia, expecting([("batches", 1)])))
+    approve_by(marta, tried(piotr, kasia, expecting([("prices", 1)])))
+    (on_stock, on_audit) = (
+      tried(piotr, kasia, expecting([("stock", 1)])),
+      tried(piotr, kasia, expecting([("audit", 1)])),
+    )
     expect approve_by(marta, on_audit) fails e and e.message.starts_with("audit is on hold")
 
     agree_on(kasia, marta, 1, "audit", :correct)
@@ -73,7 +77,10 @@ test "a hold stops an approved repair from starting, but not a started one from 
     with scenarios, test_tabs {
   play(() => {
     (kasia, piotr, marta) = team()
-    for _ in 1..=3 { approve_by(marta, tried(kasia, piotr, touching("stock"))) }
+    for _ in 1..=3 {
+      approve_by(marta, tried(kasia, piotr, expecting([("stock", 1)])))
+    }
+
     start_by(kasia, 1)
     start_by(kasia, 2)
     record_by(kasia, 1, [("stock", 2)])
@@ -119,9 +126,10 @@ test "the author or a lead explains a mismatch, and the later explanation waits"
 test "an approval that races a mismatch never leads to a run" with scenarios {
   play(() => {
     (kasia, piotr, marta) = team()
-    approve_by(marta, tried(kasia, piotr, touching("stock")))
+    approve_by(marta, tried(kasia, piotr, expecting([("stock", 1)])))
     start_by(kasia, 1)
-    approving = Server.approvals.approve(latest(marta, tried(piotr, kasia, touching("stock"))))
+    approving =
+      Server.approvals.approve(latest(marta, tried(piotr, kasia, expecting([("stock", 1)]))))
     recording = Server.runs.record(latest(kasia, 1), lines([("stock", 9)]))
     simulate(only: [], () => {
       statuses = tasks.map_index(
@@ -146,10 +154,6 @@ fn team_with_stock_held() -> Team {
   (kasia, piotr, marta)
 }
 
-fn listing(script: Str, tables: [Str]) -> WriteUp {
-  WriteUp { ..recall(), script, lines: lines(tables.map(table => (table, 3))) }
-}
-
 fn expect_saved_but_held(author: TestClient, lead: TestClient, write_up: WriteUp) {
   number = tried(author, lead, write_up)
   expect approve_by(lead, number) fails e and e.message.starts_with("stock is on hold")
@@ -160,26 +164,25 @@ test "a table that's only read after FROM needn't be listed, but its hold still 
   play(() => {
     (kasia, piotr, marta) = team_with_stock_held()
     script = "UPDATE products p SET is_active = false FROM stock s WHERE s.product_id = p.id AND s.qty = 0;"
-    expect_saved_but_held(piotr, marta, listing(script, ["products"]))
+    expect_saved_but_held(piotr, marta, expecting([("products", 3)], script: script))
     agree_on(kasia, marta, 1, "stock", :correct)
     approve_by(marta, 2)
     expect stage(piotr, 2) is :approved
   })
 }
 
-// It lists only prices, and its script goes on with these lines.
-fn price_repair(rest: Str) -> WriteUp {
-  script = "UPDATE prices SET net = 19.99 WHERE sku = 'A1';\n{rest}"
-  WriteUp { ..recall(), script, lines: lines([("prices", 1)]) }
-}
+const set_price = "UPDATE prices SET net = 19.99 WHERE sku = 'A1';"
+const one_price: List<(Str, Rows)> = [("prices", 1)]
 
-// Neither UPDATE is found as a change, since the line before it misleads the reading.
+// In both, the change to stock isn't found, since the line before it misleads the reading.
 const after_progress_line = """
+  {set_price}
   PROMPT Zeroing negative stock...
   UPDATE stock SET qty = 0 WHERE qty < 0;
   """
 
 const after_inline_data = """
+  {set_price}
   COPY fix FROM STDIN WITH (FORMAT csv);
   A1,Nature's Way
   \\.
@@ -192,8 +195,8 @@ test "a hold stops a statement that follows a progress line or inline data"
     with scenarios, test_tabs {
   play(() => {
     (kasia, piotr, marta) = team_with_stock_held()
-    for rest in [after_progress_line, after_inline_data] {
-      number = tried(kasia, piotr, price_repair(rest))
+    for script in [after_progress_line, after_inline_data] {
+      number = tried(kasia, piotr, expecting(one_price, script: script))
       expect approve_by(marta, number) fails e and e.message == stock_is_held
       tab = marta.open_tab("/repairs/{number}")
       expect tab.texts(css(".hold")) == [named_notice] and not tab.is_visible("Approve version 1")
@@ -215,13 +218,16 @@ test "a hold goes by a whole name anywhere in the script, and not by the title o
       "-- the stock is fine",
     ]
 
-    for line in naming { expect_saved_but_held(kasia, marta, price_repair(line)) }
+    for line in naming {
+      expect_saved_but_held(kasia, marta, expecting(one_price, script: "{set_price}\n{line}"))
+    }
+
     for line in ["-- restock", "SELECT sku FROM stock_audit;", "SELECT sku FROM stock2;"] {
-      approve_by(marta, tried(kasia, piotr, price_repair(line)))
+      approve_by(marta, tried(kasia, piotr, expecting(one_price, script: "{set_price}\n{line}")))
     }
 
     approve_by(marta, tried(kasia, piotr, WriteUp {
-      ..price_repair(""),
+      ..expecting(one_price, script: set_price),
       title: "stock",
       reason: "stock",
     }))
@@ -234,7 +240,7 @@ test "an approved repair that only names a held table waits until that's correct
     (kasia, piotr, marta) = team()
     approve_by(marta, tried(kasia, piotr))
     for _ in 2..=3 {
-      approve_by(marta, tried(kasia, piotr, price_repair(after_progress_line)))
+      approve_by(marta, tried(kasia, piotr, expecting(one_price, script: after_progress_line)))
     }
 
     for number in [1, 3] { start_by(kasia, number) }
@@ -266,7 +272,7 @@ test "a correction may name a table that its original awaits, and no other that'
     _ = run_recall(kasia, marta, [("stock", 14), ("batches", 5)])
     agree_on(kasia, marta, 1, "stock", :needs_correcting)
     script = "UPDATE stock SET qty = 0 WHERE lot IN (SELECT lot FROM batches)"
-    _ = kasia.send(Server.write_ups.correct(1, listing(script, ["stock"])))
+    _ = kasia.send(Server.write_ups.correct(1, expecting([("stock", 3)], script: script)))
     try_out(piotr, 2, [("stock", 3)])
     expect approve_by(marta, 2) fails e and e.message.starts_with("batches is on hold until")
 

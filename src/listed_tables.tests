@@ -1,10 +1,11 @@
 // Which tables a write-up has to list: the form fills them in, and saving asks for them.
 import test_tabs { BrowserTab, css }
 import server/scenarios { TestClient }
+import ../share/counts { Rows }
 import ./main { play }
 import ./write_ups { WriteUp }
 import ./testing/accounts { invited, team }
-import ./testing/samples { lines, recall, touching }
+import ./testing/samples { expecting, lines }
 import ./testing/steps { agree_on, approve_by, run_by, stage, tried }
 
 // ## The list in the form
@@ -81,14 +82,12 @@ test "through every change of script, the form lists its tables and those that w
 
 // ## Forms of script
 
-fn listing(script: Str, tables: [Str]) -> WriteUp {
-  WriteUp { ..recall(), script, lines: lines(tables.map(table => (table, 3))) }
-}
-
+// Tries the script with each list of tables, and returns the number of the repair that's saved.
 fn expect_stock_asked_for(author: TestClient, script: Str, refused: [Str], saved: [Str]) -> Int {
-  expect author.send(Server.write_ups.add(listing(script, refused))) fails e
+  partial = expecting(refused.map(table => (table, 3)), script: script)
+  expect author.send(Server.write_ups.add(partial)) fails e
     and e.message == "The script changes stock, so list it, even if it's with 0 rows."
-  author.send(Server.write_ups.add(listing(script, saved)))
+  author.send(Server.write_ups.add(expecting(saved.map(table => (table, 3)), script: script)))
 }
 
 const joined_stock = "stock s JOIN batches b ON b.id = s.batch_id"
@@ -210,8 +209,9 @@ test "a script in any of those forms waits for a hold on its table, and no longe
       beside_keywords, in_spaced_schema, on_linked_server,
     ]
 
+    listed: [(Str, Rows)] = [("batches", 3), ("products", 3), ("stock", 3)]
     numbers = (scripts + quoted_names.map(name => rename_and_empty(name))).map(
-      script => tried(piotr, kasia, listing(script, ["batches", "products", "stock"]))
+      script => tried(piotr, kasia, expecting(listed, script: script))
     )
     for number in numbers {
       expect approve_by(marta, number) fails e and e.message.starts_with("stock is on hold")
@@ -228,11 +228,7 @@ test "a script in any of those forms waits for a hold on its table, and no longe
 test "a name that's asked for but isn't a table can be listed with 0 rows" with scenarios {
   play(() => {
     (kasia, _) = invited("Kasia")
-    refreshing = WriteUp {
-      ..touching("stock"),
-      script: "DELETE FROM stock; UPDATE STATISTICS stock",
-    }
-
+    refreshing = expecting([("stock", 1)], script: "DELETE FROM stock; UPDATE STATISTICS stock")
     expect kasia.send(Server.write_ups.add(refreshing)) fails e
       and e.message == "The script changes statistics, so list it, even if it's with 0 rows."
 

@@ -2,7 +2,7 @@ import test_tabs { css }
 import server/scenarios { wait }
 import ./main { play }
 import ./testing/accounts { team }
-import ./testing/samples { touching }
+import ./testing/samples { expecting }
 import ./testing/situations { busy_week }
 import ./testing/steps { agree_on, approve_by, record_by, start_by, tried }
 
@@ -28,7 +28,10 @@ test "a table with two mismatches is one table on hold, with its latest run"
     with scenarios, test_tabs {
   play(() => {
     (kasia, piotr, marta) = team()
-    for _ in 1..=2 { approve_by(marta, tried(kasia, piotr, touching("stock"))) }
+    for _ in 1..=2 {
+      approve_by(marta, tried(kasia, piotr, expecting([("stock", 1)])))
+    }
+
     for number in 1..=2 { start_by(kasia, number) }
     record_by(kasia, 2, [("stock", 2)])
     wait(1h)

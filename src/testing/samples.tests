@@ -16,18 +16,9 @@ pub fn recall() -> WriteUp {
   }
 }
 
-// A repair that should change one row of this table.
-pub fn touching(table: Str) -> WriteUp {
-  WriteUp {
-    ..recall(),
-    title: "Another repair",
-    script: "DELETE FROM {table} WHERE id = 1",
-    lines: lines([(table, 1)]),
-  }
-}
-
-pub fn expecting(counts: [(Str, Rows)]) -> WriteUp {
-  WriteUp { ..recall(), title: "Another repair", script: "CALL mend()", lines: lines(counts) }
+// Any other repair. Unless it's given a script, it lists its tables and names none.
+pub fn expecting(counts: [(Str, Rows)], script: Str = "CALL mend()") -> WriteUp {
+  WriteUp { ..recall(), title: "Another repair", script, lines: lines(counts) }
 }
 
 pub fn lines(counts: [(Str, Rows)]) -> List<CountLine> {

@@ -2,7 +2,7 @@
 import server/scenarios { TestClient, wait }
 import ../../share/counts { Rows }
 import ../comments
-import ../repair { Title }
+import ../repair { Prose, Title }
 import ../write_ups { WriteUp }
 import ./accounts { Team, team }
 import ./samples { expecting, lines }
@@ -75,12 +75,8 @@ fn repair(title: Title, expected: [(Str, Rows)]) -> WriteUp {
   statements = expected.map(
     ((table, _)) => "UPDATE {table}\n   SET needs_review = false\n WHERE import_id = 4471;"
   )
-  WriteUp {
-    title,
-    reason: "Last night's wholesaler import stopped halfway.",
-    script: statements.join("\n"),
-    lines: lines(expected),
-  }
+  reason: Prose = "Last night's wholesaler import stopped halfway."
+  WriteUp { ..expecting(expected, script: statements.join("\n")), title, reason }
 }
 
 fn recalled_syrup() -> WriteUp {
