@@ -8,19 +8,12 @@ import ./main { play }
 import ./repairs
 import ./runs
 import ./write_ups
-import ./testing/accounts { Team, team }
+import ./testing/accounts { team }
 import ./testing/samples { expecting, lines }
-import ./testing/situations { bad_run, before_bad_run }
+import ./testing/situations { bad_run }
 import ./testing/steps {
   accept_by, agree_on, approve_by, edit_script, explain_by, latest, record_by, run_by, stage,
   start_by, tasks_of, tried, tried_correction, try_out,
-}
-
-// As `bad_run`, once Marta has accepted that stock needs correcting.
-fn needing_correction() -> Team {
-  (kasia, piotr, marta) = bad_run()
-  agree_on(kasia, marta, 1, "stock", :needs_correcting)
-  (kasia, piotr, marta)
 }
 
 // The correction that closed each of a repair's mismatches.
@@ -33,7 +26,7 @@ const awaits_first = "stock is on hold, and awaits a correction of repair #1."
 test "a correction is run while its table is held for other repairs, and lifts the hold"
     with scenarios, test_tabs {
   play(() => {
-    (kasia, piotr, marta) = needing_correction()
+    (kasia, piotr, marta) = bad_run(finding: :needs_correcting, has_second: true)
     expect tasks_of(kasia) == [(1, :correct)] and tasks_of(marta).is_empty()
     tab = piotr.open_tab("/repairs/1")
     tab.click("Write up a correction")
@@ -41,7 +34,7 @@ test "a correction is run while its table is held for other repairs, and lifts t
     tab.type("Title", "Restore stock")
     tab.type("What's wrong, and why does it need a hand repair?", "The WHERE was missing.")
     tab.type("Script", "UPDATE stock SET sellable = on_hand WHERE lot <> 'L77'")
-    tab.type("Rows in table 1", "39988")
+    tab.type("Rows in table 1", "2")
     tab.click("Send for a trial")
     expect tab.address() == "/repairs/3" and tab.texts(css(".linked h2")) == ["Corrects"]
     tab.click("#1 Pull recalled syrup")
@@ -49,7 +42,7 @@ test "a correction is run while its table is held for other repairs, and lifts t
     expect tasks_of(kasia) == [(3, :record_trial)]
 
     edit_script(piotr, 3, "UPDATE stock SET sellable = counted WHERE lot <> 'L77'")
-    try_out(kasia, 3, [("stock", 39_988)])
+    try_out(kasia, 3, [("stock", 2)])
     approve_by(marta, 3)
     kill()
     start([])
@@ -57,7 +50,7 @@ test "a correction is run while its table is held for other repairs, and lifts t
     expect start_by(piotr, 2) fails e and e.message == awaits_first
     expect piotr.send(Server.repairs.one(3)).holds.is_empty()
 
-    record_by(piotr, 3, [("stock", 39_988)])
+    record_by(piotr, 3, [("stock", 2)])
     tab.reload()
     expect stage(piotr, 3) is :done and tab.texts(css(".stage")) == ["Corrected"]
     expect tab.is_visible("Corrected by repair #3") and not tab.is_visible("Write up a correction")
@@ -69,7 +62,7 @@ test "a correction is run while its table is held for other repairs, and lifts t
 test "only a repair with a table that awaits a correction can be given one"
     with scenarios, test_tabs {
   play(() => {
-    (kasia, piotr, marta) = bad_run()
+    (kasia, piotr, marta) = bad_run(has_second: true)
     refusal = "None of its tables awaits a correction."
     explain_by(kasia, 1, "stock", :needs_correcting)
     if each(true, false) { agree_on(kasia, marta, 1, "stock", :correct) }
@@ -88,7 +81,7 @@ test "only a repair with a table that awaits a correction can be given one"
 test "what's typed for a correction is kept apart from an ordinary write-up"
     with scenarios, test_tabs {
   play(() => {
-    tab = needing_correction().1.open_tab("/repairs/1/correct")
+    tab = bad_run(finding: :needs_correcting).1.open_tab("/repairs/1/correct")
     tab.type("Title", "Restore stock")
     wait(5s)
     tab.visit("/new")
@@ -101,11 +94,11 @@ test "what's typed for a correction is kept apart from an ordinary write-up"
 test "a correction is held on a table that only another repair's correction may touch"
     with scenarios {
   play(() => {
-    (kasia, piotr, marta) = needing_correction()
+    (kasia, piotr, marta) = bad_run(finding: :needs_correcting, has_second: true)
     approve_by(marta, tried(piotr, kasia, expecting([("prices", 1)])))
     start_by(piotr, 3)
     record_by(piotr, 3, [("prices", 2)])
-    correction = tried_correction(piotr, kasia, 1, [("stock", 39_988), ("prices", 0)])
+    correction = tried_correction(piotr, kasia, 1, [("stock", 2), ("prices", 0)])
     expect approve_by(marta, correction) fails e and e.message.ends_with("#3 is explained.")
     agree_on(piotr, marta, 3, "prices", :needs_correcting)
     expect approve_by(marta, correction) fails e
@@ -116,12 +109,12 @@ test "a correction is held on a table that only another repair's correction may 
 test "a correction's own mismatch holds even corrections, and closing it closes the original's"
     with scenarios {
   play(() => {
-    (kasia, piotr, marta) = needing_correction()
-    approve_by(marta, tried_correction(piotr, kasia, 1, [("stock", 39_988)]))
-    run_by(piotr, 3, [("stock", 39_986)])
+    (kasia, piotr, marta) = bad_run(finding: :needs_correcting, has_second: true)
+    approve_by(marta, tried_correction(piotr, kasia, 1, [("stock", 2)]))
+    run_by(piotr, 3, [("stock", 1)])
     expect stage(piotr, 3) is :mismatch and stage(piotr, 1) is :needs_correcting
     expect tasks_of(kasia).is_empty()
-    second = tried_correction(kasia, piotr, 1, [("stock", 2)])
+    second = tried_correction(kasia, piotr, 1, [("stock", 1)])
     expect approve_by(marta, second) fails e
       and e.message == "stock is on hold until the mismatch in repair #3 is explained."
 
@@ -134,15 +127,15 @@ test "a correction's own mismatch holds even corrections, and closing it closes 
 
 test "correcting a correction closes both" with scenarios {
   play(() => {
-    (kasia, piotr, marta) = needing_correction()
-    approve_by(marta, tried_correction(piotr, kasia, 1, [("stock", 39_988)]))
-    run_by(piotr, 3, [("stock", 20_000)])
+    (kasia, piotr, marta) = bad_run(finding: :needs_correcting, has_second: true)
+    approve_by(marta, tried_correction(piotr, kasia, 1, [("stock", 2)]))
+    run_by(piotr, 3, [("stock", 1)])
     agree_on(piotr, marta, 3, "stock", :needs_correcting)
     expect stage(piotr, 1) is :needs_correcting
     expect tasks_of(kasia).is_empty() and tasks_of(piotr) == [(3, :correct)]
 
-    approve_by(marta, tried_correction(kasia, piotr, 3, [("stock", 19_988)]))
-    run_by(kasia, 4, [("stock", 19_988)])
+    approve_by(marta, tried_correction(kasia, piotr, 3, [("stock", 1)]))
+    run_by(kasia, 4, [("stock", 1)])
     expect stage(piotr, 3) is :corrected and correctors(piotr, 3) == [some(4)]
     expect stage(piotr, 1) is :corrected and correctors(piotr, 1) == [some(3)]
     start_by(piotr, 2)
@@ -151,10 +144,10 @@ test "correcting a correction closes both" with scenarios {
 
 test "a correction doesn't close a table where it expected no rows" with scenarios {
   play(() => {
-    (kasia, piotr, marta) = bad_run(batches: 5)
+    (kasia, piotr, marta) = bad_run(batches: 5, has_second: true)
     agree_on(kasia, marta, 1, "stock", :needs_correcting)
     expect stage(kasia, 1) is :mismatch
-    counts: [(Str, Rows)] = [("stock", 39_988), ("batches", 0)]
+    counts: [(Str, Rows)] = [("stock", 2), ("batches", 0)]
     expect stage(kasia, tried_correction(piotr, kasia, 1, counts)) is :needs_approval
     expect approve_by(marta, 3) fails e and e.message.starts_with("batches is on hold until")
 
@@ -178,14 +171,16 @@ test "a correction doesn't close a table where it expected no rows" with scenari
 
 test "of two repairs that await correction on a table, each needs its own" with scenarios {
   play(() => {
-    (kasia, piotr, marta) = before_bad_run()
+    (kasia, piotr, marta) = team()
+    approve_by(marta, tried(kasia, piotr))
+    approve_by(marta, tried(piotr, kasia, expecting([("stock", 37)])))
     start_by(piotr, 2)
-    record_by(kasia, 1, [("stock", 40_000), ("batches", 3)])
+    run_by(kasia, 1, [("stock", 14), ("batches", 3)])
     record_by(piotr, 2, [("stock", 38)])
     agree_on(kasia, marta, 1, "stock", :needs_correcting)
     agree_on(piotr, marta, 2, "stock", :needs_correcting)
 
-    counts: [(Str, Rows)] = [("stock", 39_988)]
+    counts: [(Str, Rows)] = [("stock", 2)]
     withdrawn = tried_correction(kasia, piotr, 1, counts)
     kasia.send(Server.write_ups.withdraw(latest(kasia, withdrawn), "The wrong lot."))
     expect stage(kasia, 1) is :needs_correcting and tasks_of(kasia) == [(1, :correct)]
@@ -202,10 +197,10 @@ test "of two repairs that await correction on a table, each needs its own" with 
 
 test "a correction leaves no explanation waiting" with scenarios {
   play(() => {
-    (kasia, piotr, marta) = needing_correction()
-    approve_by(marta, tried_correction(piotr, kasia, 1, [("stock", 39_988)]))
+    (kasia, piotr, marta) = bad_run(finding: :needs_correcting, has_second: true)
+    approve_by(marta, tried_correction(piotr, kasia, 1, [("stock", 2)]))
     explain_by(kasia, 1, "stock", :correct)
-    run_by(piotr, 3, [("stock", 39_988)])
+    run_by(piotr, 3, [("stock", 2)])
     expect tasks_of(marta).is_empty()
     expect marta.send(Server.repairs.one(1)).mismatches[0].waiting is none
     expect accept_by(marta, 1, "stock") fails e and e.kind is :forbidden
@@ -215,8 +210,8 @@ test "a correction leaves no explanation waiting" with scenarios {
 test "a correction's run and an acceptance at once close a mismatch once, and let no other start"
     with scenarios {
   play(() => {
-    (kasia, piotr, marta) = needing_correction()
-    counts: [(Str, Rows)] = [("stock", 39_988)]
+    (kasia, piotr, marta) = bad_run(finding: :needs_correcting, has_second: true)
+    counts: [(Str, Rows)] = [("stock", 2)]
     for _ in 3..=4 { approve_by(marta, tried_correction(piotr, kasia, 1, counts)) }
     start_by(piotr, 3)
     explain_by(kasia, 1, "stock", :correct)
@@ -239,19 +234,6 @@ test "a correction's run and an acceptance at once close a mismatch once, and le
   })
 }
 
-// Kasia's #1 expected 12 rows of stock and 3 of batches. It changed 14 and this many, and Marta has
-// accepted that each difference needs correcting. Kasia's corrections, from #2 on, each expect 2
-// rows of one of these tables, and Piotr has tried them.
-fn with_corrections(tables: [Str], batches: Rows = 3) -> Team {
-  (kasia, piotr, marta) = team()
-  approve_by(marta, tried(kasia, piotr))
-  run_by(kasia, 1, [("stock", 14), ("batches", batches)])
-  agree_on(kasia, marta, 1, "stock", :needs_correcting)
-  if batches != 3 { agree_on(kasia, marta, 1, "batches", :needs_correcting) }
-  for table in tables { _ = tried_correction(kasia, piotr, 1, [(table, 2)]) }
-  (kasia, piotr, marta)
-}
-
 const unawaited = "Repair #1 awaits no correction in any table that this one lists."
 
 fn warnings(tab: BrowserTab) -> List<Text> { tab.texts(css(".correction-notice")) }
@@ -259,7 +241,8 @@ fn warnings(tab: BrowserTab) -> List<Text> { tab.texts(css(".correction-notice")
 test "of several corrections of the same rows, just one is run" with scenarios, test_tabs {
   set_time_limit(120s)
   play(() => {
-    (kasia, _, marta) = with_corrections(["stock", "stock", "stock"])
+    (kasia, piotr, marta) = bad_run(finding: :needs_correcting)
+    for _ in 2..=4 { _ = tried_correction(kasia, piotr, 1, [("stock", 2)]) }
     for number in 2..=3 { approve_by(marta, number) }
     start_by(kasia, 2)
     is_running = "Repair #2, another correction of the same repair, is running."
@@ -297,8 +280,11 @@ test "of several corrections of the same rows, just one is run" with scenarios, 
 test "a correction isn't run on a table that's been put right, though another still awaits one"
     with scenarios {
   play(() => {
-    (kasia, _, marta) = with_corrections(["stock", "stock", "batches"], batches: 5)
-    for number in 2..=4 { approve_by(marta, number) }
+    (kasia, piotr, marta) = bad_run(batches: 5, finding: :needs_correcting)
+    for table in ["stock", "stock", "batches"] {
+      approve_by(marta, tried_correction(kasia, piotr, 1, [(table, 2)]))
+    }
+
     run_by(kasia, 2, [("stock", 2)])
     expect start_by(kasia, 3) fails e and e.message == unawaited
     expect stage(kasia, 1) is :needs_correcting
@@ -310,8 +296,8 @@ test "a correction isn't run on a table that's been put right, though another st
 test "a correction that's no longer awaited can be recorded if it was started, and is nobody's to try"
     with scenarios, test_tabs {
   play(() => {
-    (kasia, piotr, marta) = with_corrections(["stock"])
-    approve_by(marta, 2)
+    (kasia, piotr, marta) = bad_run(finding: :needs_correcting)
+    approve_by(marta, tried_correction(kasia, piotr, 1, [("stock", 2)]))
     start_by(kasia, 2)
     _ = piotr.send(Server.write_ups.correct(1, expecting([("stock", 2)])))
     expect tasks_of(marta) == [(3, :record_trial)]
@@ -329,8 +315,11 @@ test "a correction that's no longer awaited can be recorded if it was started, a
 
 test "of two corrections that are started at once, just one runs" with scenarios {
   play(() => {
-    (kasia, _, marta) = with_corrections(["stock", "stock"])
-    for number in 2..=3 { approve_by(marta, number) }
+    (kasia, piotr, marta) = bad_run(finding: :needs_correcting)
+    for _ in 2..=3 {
+      approve_by(marta, tried_correction(kasia, piotr, 1, [("stock", 2)]))
+    }
+
     starts = [Server.runs.start(latest(kasia, 2)), Server.runs.start(latest(kasia, 3))]
     simulate(only: [], () => {
       statuses = tasks.map_index(2, i => kasia.post_call(starts[i]).status())

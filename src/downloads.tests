@@ -46,15 +46,15 @@ test "the spreadsheet has each table's counts, and who signed for them" with sce
 test "the spreadsheet has the accepted explanation, and each end of a correction's link"
     with scenarios {
   play(() => {
-    (kasia, piotr, marta) = bad_run()
+    (kasia, piotr, marta) = bad_run(has_second: true)
     explain_by(kasia, 1, "stock", :needs_correcting, text: "No WHERE.")
     expect csv.rows(kasia.get("/downloads/log.csv").body, ';')[1][15..].join(";") == ";;;;"
 
     accept_by(marta, 1, "stock")
     explain_by(kasia, 1, "stock", :correct, text: "Nobody accepts this.")
-    approve_by(marta, tried_correction(piotr, kasia, 1, [("stock", 39_988)]))
+    approve_by(marta, tried_correction(piotr, kasia, 1, [("stock", 2)]))
     start_by(piotr, 3)
-    record_by(piotr, 3, [("stock", 39_988)])
+    record_by(piotr, 3, [("stock", 2)])
     rows = csv.rows(kasia.get("/downloads/log.csv").body, ';')
     expect rows.map(row => "{row[2]};{row[11]};{row[15..].join(";")}") == [
       "Stage;Table;Explanation;Finding;Accepted by;Corrected by;Corrects",

@@ -18,7 +18,7 @@ const accept_stock = "Accept the explanation for stock"
 test "an explanation holds its table until a lead accepts it, and can be sent back"
     with scenarios, test_tabs {
   play(() => {
-    ((kasia, piotr, marta), agata) = (bad_run(), signed_in("admin"))
+    ((kasia, piotr, marta), agata) = (bad_run(has_second: true), signed_in("admin"))
     tab = kasia.open_tab("/repairs/1")
     expect not tab.is_checked("The data is correct")
       and not tab.is_checked("The data needs correcting")
@@ -96,7 +96,7 @@ test "a decision is refused once the explanation that was shown has been replace
 test "a table that needs correcting stays held, until it's accepted as correct after all"
     with scenarios, test_tabs {
   play(() => {
-    (kasia, piotr, marta) = bad_run()
+    (kasia, piotr, marta) = bad_run(has_second: true)
     tab = kasia.open_tab("/repairs/1")
     explain_stock_in(tab, "The data needs correcting", "The WHERE was missing.")
     accept_by(marta, 1, "stock")
@@ -144,7 +144,7 @@ test "a lead decides neither on their own explanation nor on their own repair" w
 
 test "each table's explanation has its own writer and its own decision" with scenarios, test_tabs {
   play(() => {
-    (kasia, _, marta) = bad_run(batches: 5)
+    (kasia, _, marta) = bad_run(stock: 40_000, batches: 5)
     explain_by(marta, 1, "stock", :correct)
     expect tasks_of(kasia) == [(1, :explain)] and tasks_of(marta) == [(1, :explain)]
 

@@ -8,21 +8,13 @@ import ./main { play }
 import ./repairs
 import ./runs
 import ./write_ups { WriteUp }
-import ./testing/accounts { Team, team }
+import ./testing/accounts { team }
 import ./testing/pages { explain_stock_in }
 import ./testing/samples { expecting, lines }
+import ./testing/situations { bad_run }
 import ./testing/steps {
-  accept_by, agree_on, approve_by, explain_by, latest, record_by, stage, start_by, tried,
+  accept_by, agree_on, approve_by, explain_by, latest, record_by, run_by, stage, start_by, tried,
   tried_correction, try_out,
-}
-
-// Takes `recall()`, which expects 12 rows of stock and 3 of batches, through to its real run.
-fn run_recall(author: TestClient, lead: TestClient, got: [(Str, Rows)]) -> Int {
-  number = tried(author, lead)
-  approve_by(lead, number)
-  start_by(author, number)
-  record_by(author, number, got)
-  number
 }
 
 const stock_is_held = "stock is on hold until the mismatch in repair #1 is explained."
@@ -30,8 +22,7 @@ const stock_notice = "On hold: stock awaits an explanation of repair #1."
 
 test "a mismatch holds other repairs to its table until it's explained" with scenarios, test_tabs {
   play(() => {
-    (kasia, piotr, marta) = team()
-    _ = run_recall(kasia, marta, [("stock", 14), ("batches", 3)])
+    (kasia, piotr, marta) = bad_run()
     respelled =
       expecting([(`public."Stock"`, 1)], script: `DELETE FROM public."Stock" WHERE id = 1`)
     held = marta.open_tab("/repairs/{tried(piotr, kasia, respelled)}")
@@ -55,7 +46,8 @@ test "only the tables that differ are held, listed or not, and a restart lifts n
     with scenarios {
   play(() => {
     (kasia, piotr, marta) = team()
-    _ = run_recall(kasia, marta, [("stock", 0), ("batches", 3), ("audit", 5), ("prices", 0)])
+    approve_by(marta, tried(kasia, piotr))
+    run_by(kasia, 1, [("stock", 0), ("batches", 3), ("audit", 5), ("prices", 0)])
     kill()
     start([])
     approve_by(marta, tried(piotr, kasia, expecting([("batches", 1)])))
@@ -104,8 +96,7 @@ test "a hold stops an approved repair from starting, but not a started one from 
 test "the author or a lead explains a mismatch, and the later explanation waits"
     with scenarios, test_tabs {
   play(() => {
-    (kasia, piotr, marta) = team()
-    _ = run_recall(kasia, marta, [("stock", 14), ("batches", 4)])
+    (kasia, piotr, marta) = bad_run(batches: 4)
     expect not piotr.open_tab("/repairs/1").is_visible("Explain stock")
     expect explain_by(piotr, 1, "stock", :correct) fails e and e.kind is :forbidden
     expect explain_by(kasia, 1, "prices", :correct) fails e
@@ -147,13 +138,6 @@ test "an approval that races a mismatch never leads to a run" with scenarios {
   })
 }
 
-// Repair #1 has put stock on hold.
-fn team_with_stock_held() -> Team {
-  (kasia, piotr, marta) = team()
-  _ = run_recall(kasia, marta, [("stock", 14), ("batches", 3)])
-  (kasia, piotr, marta)
-}
-
 fn expect_saved_but_held(author: TestClient, lead: TestClient, write_up: WriteUp) {
   number = tried(author, lead, write_up)
   expect approve_by(lead, number) fails e and e.message.starts_with("stock is on hold")
@@ -162,7 +146,7 @@ fn expect_saved_but_held(author: TestClient, lead: TestClient, write_up: WriteUp
 test "a table that's only read after FROM needn't be listed, but its hold still counts"
     with scenarios {
   play(() => {
-    (kasia, piotr, marta) = team_with_stock_held()
+    (kasia, piotr, marta) = bad_run()
     script = "UPDATE products p SET is_active = false FROM stock s WHERE s.product_id = p.id AND s.qty = 0;"
     expect_saved_but_held(piotr, marta, expecting([("products", 3)], script: script))
     agree_on(kasia, marta, 1, "stock", :correct)
@@ -194,7 +178,7 @@ const named_notice = "{stock_notice} It isn't listed here, but the script names 
 test "a hold stops a statement that follows a progress line or inline data"
     with scenarios, test_tabs {
   play(() => {
-    (kasia, piotr, marta) = team_with_stock_held()
+    (kasia, piotr, marta) = bad_run()
     for script in [after_progress_line, after_inline_data] {
       number = tried(kasia, piotr, expecting(one_price, script: script))
       expect approve_by(marta, number) fails e and e.message == stock_is_held
@@ -210,7 +194,7 @@ test "a hold stops a statement that follows a progress line or inline data"
 test "a hold goes by a whole name anywhere in the script, and not by the title or the reason"
     with scenarios {
   play(() => {
-    (kasia, piotr, marta) = team_with_stock_held()
+    (kasia, piotr, marta) = bad_run()
     naming: [Str] = [
       "DELETE FROM 'stock';",
       "DROP TABLE public.STOCK;",
@@ -268,8 +252,7 @@ test "an approved repair that only names a held table waits until that's correct
 test "a correction may name a table that its original awaits, and no other that's held"
     with scenarios {
   play(() => {
-    (kasia, piotr, marta) = team()
-    _ = run_recall(kasia, marta, [("stock", 14), ("batches", 5)])
+    (kasia, piotr, marta) = bad_run(batches: 5)
     agree_on(kasia, marta, 1, "stock", :needs_correcting)
     script = "UPDATE stock SET qty = 0 WHERE lot IN (SELECT lot FROM batches)"
     _ = kasia.send(Server.write_ups.correct(1, expecting([("stock", 3)], script: script)))

@@ -4,9 +4,10 @@ import server/scenarios { TestClient }
 import ../share/counts { Rows }
 import ./main { play }
 import ./write_ups { WriteUp }
-import ./testing/accounts { invited, team }
+import ./testing/accounts { invited }
 import ./testing/samples { expecting, lines }
-import ./testing/steps { agree_on, approve_by, run_by, stage, tried }
+import ./testing/situations { bad_run }
+import ./testing/steps { agree_on, approve_by, stage, tried }
 
 // ## The list in the form
 
@@ -201,9 +202,7 @@ test "saving asks for a table on a linked server" with scenarios {
 
 test "a script in any of those forms waits for a hold on its table, and no longer" with scenarios {
   play(() => {
-    (kasia, piotr, marta) = team()
-    approve_by(marta, tried(kasia, piotr))
-    run_by(kasia, 1, [("stock", 14), ("batches", 3)])
+    (kasia, piotr, marta) = bad_run()
     scripts: List<Text> = [
       update_by_alias, delete_by_alias, update_by_join, update_by_list, in_do_block,
       beside_keywords, in_spaced_schema, on_linked_server,

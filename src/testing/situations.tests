@@ -1,28 +1,38 @@
 // Where scenes start from.
 import server/scenarios { TestClient, wait }
 import ../../share/counts { Rows }
+import ../../share/findings { Finding }
 import ../comments
 import ../repair { Prose, Title }
 import ../write_ups { WriteUp }
 import ./accounts { Team, team }
 import ./samples { expecting, lines }
 import ./steps {
-  accept_by, approve_by, edit_script, explain_by, latest, record_by, start_by, tried, try_out,
+  accept_by, agree_on, approve_by, edit_script, explain_by, latest, record_by, run_by, start_by,
+  tried, try_out,
 }
 
-// Kasia's #1 expected 12 rows of stock and 3 of batches, and changed 40,000 of stock. Piotr's #2
-// expects 37 of stock, and was approved before that. Returns those two, and Marta, who is a lead.
-pub fn bad_run(batches: Rows = 3) -> Team {
-  (kasia, piotr, marta) = before_bad_run()
-  record_by(kasia, 1, [("stock", 40_000), ("batches", batches)])
-  (kasia, piotr, marta)
-}
-
-pub fn before_bad_run() -> Team {
+// Kasia's #1 is `recall()`, which expected 12 rows of stock and 3 of batches, and changed this
+// many. With a finding, Marta has accepted Kasia's explanation of each difference. With
+// `has_second`, Piotr's #2 expects 37 rows of stock, and was approved before the run.
+pub fn bad_run(
+  stock: Rows = 14,
+  batches: Rows = 3,
+  finding: Finding? = none,
+  has_second: Bool = false,
+) -> Team {
   (kasia, piotr, marta) = team()
   approve_by(marta, tried(kasia, piotr))
-  approve_by(marta, tried(piotr, kasia, expecting([("stock", 37)])))
-  start_by(kasia, 1)
+  if has_second {
+    approve_by(marta, tried(piotr, kasia, expecting([("stock", 37)])))
+  }
+
+  run_by(kasia, 1, [("stock", stock), ("batches", batches)])
+  if finding is some(found) {
+    if stock != 12 { agree_on(kasia, marta, 1, "stock", found) }
+    if batches != 3 { agree_on(kasia, marta, 1, "batches", found) }
+  }
+
   (kasia, piotr, marta)
 }
 
