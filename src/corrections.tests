@@ -1,18 +1,21 @@
 // Repairs that put another's bad run right.
+import calls { Edit }
 import tasks
 import test_tabs { BrowserTab, css }
 import server/scenarios { TestClient, kill, start, wait }
 import ../share/counts { Rows }
+import ./desk
 import ./history
 import ./main { play }
+import ./repair { Hold }
 import ./repairs
 import ./runs
 import ./write_ups
-import ./testing/accounts { team }
+import ./testing/accounts { invited, team }
 import ./testing/samples { expecting, lines }
 import ./testing/situations { bad_run }
 import ./testing/steps {
-  accept_by, agree_on, approve_by, edit_script, explain_by, latest, record_by, run_by, stage,
+  accept_by, agree_on, approve_by, edit_script, explain_by, hand, latest, record_by, run_by, stage,
   start_by, tasks_of, tried, tried_correction, try_out,
 }
 
@@ -20,6 +23,8 @@ import ./testing/steps {
 fn correctors(member: TestClient, number: Int) -> List<Int?> {
   member.send(Server.repairs.one(number)).mismatches.map(it => it.corrected_by)
 }
+
+fn holds(member: TestClient) -> List<Hold> { member.send(Server.desk.show()).holds }
 
 const awaits_first = "stock is on hold, and awaits a correction of repair #1."
 
@@ -328,5 +333,79 @@ test "of two corrections that are started at once, just one runs" with scenarios
         expect stage(kasia, i + 2) == if status == 200 { :running } else { :approved }
       }
     })
+  })
+}
+
+// README.md gives these two as a limit: the app can't tell which rows two corrections share.
+test "a correction of two tables is run after another has put one of them right" with scenarios {
+  play(() => {
+    (kasia, piotr, marta) = bad_run(batches: 5, finding: :needs_correcting)
+    approve_by(marta, tried_correction(kasia, piotr, 1, [("stock", 2)]))
+    approve_by(marta, tried_correction(kasia, piotr, 1, [("stock", 2), ("batches", 2)]))
+    run_by(kasia, 2, [("stock", 2)])
+    run_by(kasia, 3, [("stock", 2), ("batches", 2)])
+    expect stage(kasia, 1) is :corrected and correctors(kasia, 1) == [some(2), some(3)]
+    expect holds(kasia).is_empty()
+  })
+}
+
+test "a second correction is run in full after the first has done part of the job" with scenarios {
+  play(() => {
+    (kasia, piotr, marta) = bad_run(finding: :needs_correcting)
+    for _ in 2..=3 {
+      approve_by(marta, tried_correction(kasia, piotr, 1, [("stock", 2)]))
+    }
+
+    run_by(kasia, 2, [("stock", 1)])
+    expect start_by(kasia, 3) fails e
+      and e.message == "stock is on hold until the mismatch in repair #2 is explained."
+
+    agree_on(kasia, marta, 2, "stock", :needs_correcting)
+    run_by(kasia, 3, [("stock", 2)])
+    expect stage(kasia, 1) is :corrected and correctors(kasia, 1) == [some(3)]
+    expect stage(kasia, 2) is :needs_correcting
+    expect holds(kasia) == [Hold { table: "stock", number: 2, awaits: :correction }]
+  })
+}
+
+test "a correction of nothing that's awaited is its author's to withdraw, until an edit mends it"
+    with scenarios, test_tabs {
+  play(() => {
+    ((kasia, piotr, marta), (olek, _)) = (bad_run(finding: :needs_correcting), invited("Olek"))
+    astray = expecting([("prices", 1)], script: "CALL mend();")
+    _ = kasia.send(Server.write_ups.correct(1, astray))
+    expect tasks_of(kasia) == [(2, :withdraw)] and tasks_of(piotr).is_empty()
+
+    hand(marta, 2, "Olek")
+    expect tasks_of(olek) == [(2, :withdraw)] and tasks_of(kasia).is_empty()
+    tab = olek.open_tab("/repairs/2")
+    expect tab.is_visible("Nothing to correct")
+
+    counts: [(Str, Rows)] = [("prices", 1), ("stock", 2)]
+    _ = olek.send(
+      Server.write_ups.revise(2, Edit.of(astray, expecting(counts, script: astray.script)))
+    )
+    tab.reload()
+    expect tab.texts(css("aside h2")) == ["Waiting for a trial"] and warnings(tab).is_empty()
+    expect tasks_of(olek).is_empty() and tasks_of(piotr) == [(2, :record_trial)]
+    try_out(piotr, 2, counts)
+    approve_by(marta, 2)
+    expect stage(olek, 2) is :approved
+  })
+}
+
+test "a correction that's called off and withdrawn leaves its original awaiting another"
+    with scenarios, test_tabs {
+  play(() => {
+    (kasia, piotr, marta) = bad_run(finding: :needs_correcting)
+    approve_by(marta, tried_correction(kasia, piotr, 1, [("stock", 2)]))
+    start_by(kasia, 2)
+    kasia.send(Server.runs.call_off(latest(kasia, 2), "The VPN was down."))
+    expect tasks_of(kasia) == [(2, :start_run)]
+
+    marta.send(Server.write_ups.withdraw(latest(marta, 2), "The wrong lot."))
+    expect tasks_of(kasia) == [(1, :correct)]
+    expect kasia.open_tab("/repairs/1").texts(css(".linked li")) == ["#2 Another repair Withdrawn"]
+    expect holds(kasia) == [Hold { table: "stock", number: 1, awaits: :correction }]
   })
 }

@@ -1,3 +1,4 @@
+import calls { Edit }
 import csv
 import tasks
 import test_tabs { css }
@@ -9,12 +10,12 @@ import ./main { play }
 import ./people
 import ./repairs
 import ./runs
-import ./write_ups
+import ./write_ups { WriteUp }
 import ./testing/accounts { id_of, invited, signed_in, team }
 import ./testing/pages { card, replaced }
 import ./testing/samples { expecting }
 import ./testing/steps {
-  agree_on, approve_by, edit_script, explain_by, latest, record_by, stage, start_by, tasks_of,
+  agree_on, approve_by, edit_script, explain_by, hand, latest, record_by, stage, start_by, tasks_of,
   tried, tried_correction, try_out,
 }
 
@@ -28,10 +29,6 @@ fn approved_repair() -> (TestClient, TestClient, TestClient, TestClient) {
 
 // Agata's name here is "admin".
 fn id(name: Str) -> Text { id_of(signed_in("admin"), name) }
-
-fn hand(lead: TestClient, number: Int, to: Str, reason: Prose = "Kasia is off sick") {
-  lead.send(Server.handovers.hand_over(latest(lead, number), id(to), reason))
-}
 
 fn author_of(member: TestClient, number: Int) -> Text {
   member.send(Server.repairs.one(number)).author
@@ -122,7 +119,7 @@ test "the new author mends a repair whose trial differs" with scenarios {
     hand(marta, 2, "Olek")
     expect stage(olek, 2) is :trial_differs and tasks_of(olek) == [(2, :revise)]
 
-    recount = calls.Edit.of(expecting([("prices", 5)]), expecting([("prices", 6)]))
+    recount = Edit.of(expecting([("prices", 5)]), expecting([("prices", 6)]))
     _ = olek.send(Server.write_ups.revise(2, recount))
     shown = olek.send(Server.repairs.one(2))
     expect shown.version == 2 and shown.trial is none
@@ -435,5 +432,35 @@ test "an author who gets a repair back before its trial is told of the edit at o
     expect card(tab) == replaced(1, 2)
     tab.click("Go on with version 2")
     expect tab.is_visible("Waiting for a trial")
+  })
+}
+
+test "an author who gets a repair back knows it by saving a version, and not by retitling it"
+    with scenarios, test_tabs {
+  set_time_limit(120s)
+  play(() => {
+    (kasia, piotr, marta, olek) = approved_repair()
+    hand(marta, 1, "Olek")
+    edit_script(olek, 1, "CALL mend_more()")
+    try_out(piotr, 1, [("stock", 12)])
+    approve_by(marta, 1)
+    hand(marta, 1, "Kasia")
+
+    saved = kasia.send(Server.write_ups.one(1))
+    retitled = WriteUp { ..saved, title: "A better title" }
+    _ = kasia.send(Server.write_ups.revise(1, Edit.of(saved, retitled)))
+    tab = kasia.open_tab("/repairs/1")
+    expect stage(kasia, 1) is :approved and card(tab) == replaced(1, 2)
+    expect start_by(kasia, 1) fails e and e.message == is_edited
+
+    tab.click("Edit")
+    tab.type("Rows in table 1", "13")
+    tab.click("Save")
+    expect tab.is_visible("Script, version 3") and card(tab) is none
+    try_out(piotr, 1, [("stock", 13)])
+    approve_by(marta, 1)
+    tab.reload()
+    tab.click("Start the run")
+    expect stage(kasia, 1) is :running
   })
 }

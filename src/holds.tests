@@ -1,12 +1,16 @@
+import csv
 import tasks
 import test_tabs { css }
+import extra/data_table { Query }
 import server/scenarios { TestClient, becomes_true, kill, start }
 import ../share/counts { Rows }
 import ./approvals
 import ./history
 import ./main { play }
+import ./repair_log
 import ./repairs
 import ./runs
+import ./tables
 import ./write_ups { WriteUp }
 import ./testing/accounts { team }
 import ./testing/pages { explain_stock_in }
@@ -262,5 +266,24 @@ test "a correction may name a table that its original awaits, and no other that'
     agree_on(kasia, marta, 1, "batches", :needs_correcting)
     approve_by(marta, 2)
     start_by(kasia, 2)
+  })
+}
+
+test "a repair that's held by a table that it only names isn't filed under that table"
+    with scenarios {
+  play(() => {
+    kasia = bad_run().0
+    script = "UPDATE prices SET net = 1 WHERE sku IN (SELECT sku FROM stock);"
+    _ = kasia.send(Server.write_ups.add(expecting(one_price, script: script)))
+
+    log = kasia.send(Server.repair_log.search(Query {})).rows
+    expect log.map(line => (line.number, line.is_held)) == [(2, true), (1, false)]
+    on_stock = kasia.send(Server.repair_log.search(Query { filter: "tables:stock" })).rows
+    expect on_stock.map(line => line.number) == [1]
+
+    sheet = csv.rows(kasia.get("/downloads/log.csv").body, ';')
+    expect sheet.filter(row => row[0] == "2").map(row => copy row[11]) == ["prices"]
+    not_yet_run = kasia.send(Server.tables.list()).map(it => "{it.name} {it.open}")
+    expect not_yet_run == ["stock 0", "batches 0", "prices 1"]
   })
 }

@@ -7,6 +7,7 @@ import ../../share/stages { Stage }
 import ../approvals
 import ../count_lines { CountLine }
 import ../desk
+import ../handovers
 import ../permissions { Step }
 import ../repair { Prose, Title }
 import ../repairs
@@ -14,6 +15,7 @@ import ../runs
 import ../state { Revision }
 import ../trials { Version }
 import ../write_ups { WriteUp }
+import ./accounts { id_of, signed_in }
 import ./samples { expecting, lines, recall }
 
 // ## Looking
@@ -72,6 +74,10 @@ pub fn tried_correction(
 
 pub fn approve_by(lead: TestClient, number: Int) {
   lead.send(Server.approvals.approve(latest(lead, number)))
+}
+
+pub fn hand(lead: TestClient, number: Int, to: Str, reason: Prose = "Kasia is off sick") {
+  lead.send(Server.handovers.hand_over(latest(lead, number), id_of(signed_in("admin"), to), reason))
 }
 
 // ## The run, and its mismatches
