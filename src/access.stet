@@ -66,8 +66,10 @@ pub fn State.obstacles_for(self, _user: User, repair: Repair) -> Obstacles {
 
 // For a screen that's only for taking this step.
 pub fn State.repair_for_form(self, user: User, number: Int, step: Step) -> Repair {
+  proved require not step.waits_for_others()  // So the holds needn't be worked out.
+
   repair = @repair(user, number)
-  if permissions.refusal(user.id, user.role, repair, Obstacles {}, step) is some(reason) {
+  if permissions.refusal_by_itself(user.id, user.role, repair, step) is some(reason) {
     fail calls.forbidden(reason)
   }
 
@@ -89,8 +91,9 @@ pub fn State.allowed_steps(self, user: User, repair: Repair) -> List<Step> {
   Step.all.filter(step => permissions.refusal(user.id, user.role, repair, obstacles, step) is none)
 }
 
+// No other repair ever stops a decision on an explanation.
 pub fn may_decide(user: User, repair: Repair) -> Bool {
-  permissions.refusal(user.id, user.role, repair, Obstacles {}, :decide) is none
+  permissions.refusal_by_itself(user.id, user.role, repair, :decide) is none
 }
 
 pub fn may_decide_on(user: User, repair: Repair, table: TableName) -> Bool {

@@ -21,7 +21,12 @@ pub type Step =
   | withdraw
   | comment
 
-// Returns why this person can't take the step now, or none if they can.
+// ## Why a step is refused
+
+// Returns why this person can't take the step now, or none if they can. If there are several
+// reasons, the order of the tests picks the message: who they are, then the repair's stage, then
+// whether there's anything to act on, and last the other repairs. So nobody is told to wait for a
+// hold when they couldn't take the step anyway.
 pub fn refusal(user_id: Str, rank: Int, repair: Repair, obstacles: Obstacles, step: Step) -> Text? {
   // The saved rules would all hold if every step were refused, so this claims when one is allowed.
   claim (result is none) == is_allowed(user_id, rank, repair, standing_of(obstacles), step)
@@ -40,18 +45,31 @@ pub fn refusal(user_id: Str, rank: Int, repair: Repair, obstacles: Obstacles, st
     result is none
   }
 
+  refusal_by_itself(user_id, rank, repair, step) else refusal_by_others(obstacles, step)
+}
+
+// The reasons that lie in the repair itself.
+pub fn refusal_by_itself(user_id: Str, rank: Int, repair: Repair, step: Step) -> Text? {
   (is_author, is_lead) = (repair.author_id == user_id, rank >= Role.lead.rank())
-  if wrong_person(step, is_author, is_lead) is some(reason) { return reason }
-  if step is :record_trial | :approve | :decide and repair.was_written_by(user_id) {
-    return "You wrote a version of this repair, so someone else has to do that."
+  if wrong_person(step, is_author, is_lead, repair.was_written_by(user_id)) is some(reason) {
+    return reason
   }
 
-  if step is :approve and repair.stage() is :needs_trial and repair.trial is not none {
-    return "Its latest trial is by its author, so someone else has to try it."
+  if wrong_time(step, repair.stage(), repair.trial is not none) is some(reason) { return reason }
+  match step {
+    :correct if repair.uncorrected().is_empty() => "None of its tables awaits a correction."
+    :decide if not has_any_to_decide(user_id, repair) =>
+      "No explanation by someone else is waiting."
+    else => none
   }
+}
 
-  if wrong_time(step, repair.stage()) is some(reason) { return reason }
-  if step is :approve | :start_run and obstacles.holds.first() is some(hold) {
+// Other repairs stop only these steps. For the rest, `refusal_by_itself` is the whole answer.
+pub fn Step.waits_for_others(self) -> Bool { self is :approve | :start_run }
+
+fn refusal_by_others(obstacles: Obstacles, step: Step) -> Text? {
+  if not step.waits_for_others() { return none }
+  if obstacles.holds.first() is some(hold) {
     return match hold.awaits {
       :explanation =>
         "{hold.table} is on hold until the mismatch in repair #{hold.number} is explained."
@@ -59,23 +77,52 @@ pub fn refusal(user_id: Str, rank: Int, repair: Repair, obstacles: Obstacles, st
     }
   }
 
-  if step is :approve | :start_run and obstacles.unawaited_by is some(original) {
+  if obstacles.unawaited_by is some(original) {
     return "Repair #{original} awaits no correction in any table that this one lists."
   }
 
+  // It can be approved meanwhile, in case that run is called off.
   if step is :start_run and obstacles.running_correction is some(other) {
     return "Repair #{other}, another correction of the same repair, is running."
   }
 
-  if step is :correct and repair.uncorrected().is_empty() {
-    return "None of its tables awaits a correction."
-  }
-
-  if step is :decide and not has_any_to_decide(user_id, repair) {
-    return "No explanation by someone else is waiting."
-  }
-
   none
+}
+
+// In both tables, the first row that matches wins.
+table wrong_person(step: Step, is_author: Bool, is_lead: Bool, is_writer: Bool) -> Str? {
+  :revise                              | false | _     | _    => "Only its author can edit a repair."
+  :record_trial                        | true  | _     | _    => "Someone other than its author has to try a repair."
+  :approve                             | _     | false | _    => "Only a lead can approve a repair."
+  :approve                             | true  | _     | _    => "Another lead has to approve your own repair."
+  :take_back_approval                  | _     | false | _    => "Only a lead can take back an approval."
+  :hand_over                           | _     | false | _    => "Only a lead can hand a repair over."
+  :start_run                           | false | _     | _    => "Only its author can start a repair's run."
+  :call_off_run or :record_run         | false | false | _    => "Only its author or a lead can do that."
+  :explain or :withdraw                | false | false | _    => "Only its author or a lead can do that."
+  :decide                              | _     | false | _    => "Only a lead can decide on an explanation."
+  :decide                              | true  | _     | _    => "Another lead has to decide, since it's your own repair."
+  :record_trial or :approve or :decide | _     | _     | true => "You wrote a version of this repair, so someone else has to do that."
+  _                                    | _     | _     | _    => none
+}
+
+table wrong_time(step: Step, stage: Stage, has_trial: Bool) -> Str? {
+  :comment or :correct              | _                                 | _     => none
+  _                                 | :withdrawn                        | _     => "It has been withdrawn."
+  :explain or :decide               | :mismatch or :needs_correcting    | _     => none
+  :explain or :decide               | _                                 | _     => "It has no mismatch left to explain."
+  _                                 | :mismatch or :needs_correcting    | _     => "It has already been run."
+  _                                 | :explained or :corrected or :done | _     => "It has already been run."
+  :call_off_run or :record_run      | :running                          | _     => none
+  :call_off_run or :record_run      | _                                 | _     => "Its run hasn't been started."
+  _                                 | :running                          | _     => "Its run has already started."
+  :start_run or :take_back_approval | :approved                         | _     => none
+  :start_run or :take_back_approval | _                                 | _     => "It isn't approved."
+  :approve or :record_trial         | :approved                         | _     => "It has already been approved."
+  :approve                          | :needs_trial                      | false => "This version hasn't been tried yet."
+  :approve                          | :needs_trial                      | true  => "Its latest trial is by its author, so someone else has to try it."
+  :approve                          | :trial_differs                    | _     => "The trial's counts aren't the expected ones."
+  _                                 | _                                 | _     => none
 }
 
 fn has_any_to_decide(user_id: Str, repair: Repair) -> Bool {
@@ -104,6 +151,9 @@ pub fn refusal_to_receive(member: Member?, repair: Repair) -> Text? {
   if repair.trial?.by == person.id { return "They tried it, {advice}" }
   none
 }
+
+// ## When a step is allowed
+// The code above is proved to agree with these, so they're kept apart from it.
 
 pub spec fn may_receive(member: Member?, repair: Repair) -> Bool {
   member is some(it)
@@ -162,38 +212,4 @@ pub spec fn is_allowed(
 
 pub spec fn is_own_repair(user_id: Str, repair: Repair) -> Bool {
   user_id == repair.author_id or repair.first_author_id == user_id or repair.editor_ids.has(user_id)
-}
-
-// In both tables, the first row that matches wins.
-table wrong_person(step: Step, is_author: Bool, is_lead: Bool) -> Str? {
-  :revise                      | false | _     => "Only its author can edit a repair."
-  :record_trial                | true  | _     => "Someone other than its author has to try a repair."
-  :approve                     | _     | false => "Only a lead can approve a repair."
-  :approve                     | true  | _     => "Another lead has to approve your own repair."
-  :take_back_approval          | _     | false => "Only a lead can take back an approval."
-  :hand_over                   | _     | false => "Only a lead can hand a repair over."
-  :start_run                   | false | _     => "Only its author can start a repair's run."
-  :call_off_run or :record_run | false | false => "Only its author or a lead can do that."
-  :explain or :withdraw        | false | false => "Only its author or a lead can do that."
-  :decide                      | _     | false => "Only a lead can decide on an explanation."
-  :decide                      | true  | _     => "Another lead has to decide, since it's your own repair."
-  _                            | _     | _     => none
-}
-
-table wrong_time(step: Step, stage: Stage) -> Str? {
-  :comment or :correct              | _                                 => none
-  _                                 | :withdrawn                        => "It has been withdrawn."
-  :explain or :decide               | :mismatch or :needs_correcting    => none
-  :explain or :decide               | _                                 => "It has no mismatch left to explain."
-  _                                 | :mismatch or :needs_correcting    => "It has already been run."
-  _                                 | :explained or :corrected or :done => "It has already been run."
-  :call_off_run or :record_run      | :running                          => none
-  :call_off_run or :record_run      | _                                 => "Its run hasn't been started."
-  _                                 | :running                          => "Its run has already started."
-  :start_run or :take_back_approval | :approved                         => none
-  :start_run or :take_back_approval | _                                 => "It isn't approved."
-  :approve or :record_trial         | :approved                         => "It has already been approved."
-  :approve                          | :needs_trial                      => "This version hasn't been tried yet."
-  :approve                          | :trial_differs                    => "The trial's counts aren't the expected ones."
-  _                                 | _                                 => none
 }
