@@ -55,13 +55,14 @@ fn State.version_known_to(self, user_id: Text, number: Int, repair: Repair) -> I
   known.max()
 }
 
-// What's in a repair's way, for as long as it may still be run.
-pub fn State.obstacles_for(self, _user: User, repair: Repair) -> Obstacles {
-  if repair.run is none and repair.withdrawal is none {
-    @obstacles_to(repair)
-  } else {
-    Obstacles {}
-  }
+// Once a repair has been run or withdrawn, the screens show nothing as being in its way.
+pub fn State.obstacles_if_runnable(self, _user: User, repair: Repair) -> Obstacles {
+  if repair.is_runnable() { @obstacles_to(repair) } else { Obstacles {} }
+}
+
+// Just that one of those, which takes no reading of its script.
+pub fn State.unawaited_by(self, _user: User, repair: Repair) -> Int? {
+  if repair.is_runnable() { @original_if_unawaited(repair) } else { none }
 }
 
 // For a screen that's only for taking this step.

@@ -1,5 +1,6 @@
 // The repairs that are still open, and which of them are waiting for this person.
 import server/backend { User }
+import ../share/corrections
 import ../share/stages { Stage }
 import ./permissions { Step }
 import ./repair { Hold, Repair }
@@ -33,9 +34,7 @@ export query count(user: User, db: State) -> Int { show(user, db).yours.size }
 
 fn own_step(db: State, user: User, number: Int, repair: Repair) -> Step? {
   if state.may_decide(user, repair) { return :decide }
-  if repair.corrects is not none
-      and repair.start is none
-      and db.obstacles_for(user, repair).unawaited_by is not none {
+  if corrections.should_be_withdrawn(repair.stage(), db.unawaited_by(user, repair)) {
     return if repair.author_id == user.id { :withdraw } else { none }
   }
 

@@ -2,18 +2,24 @@
 // rows as another.
 part of state
 
+// This takes no account of the repair's stage, which `permissions.refusal` tests first.
 fn State.obstacles_to(self, repair: Repair) -> Obstacles {
   claim permissions.standing_of(result) == @standing(repair)
 
   holds = @holds_on(repair)
-  number = repair.corrects else return Obstacles { holds }
-  is_awaited = @repairs.get(number) is some(original)
-    and original.uncorrected().any(table => repair.plan.expected.has(table))
+  original = repair.corrects else return Obstacles { holds }
   Obstacles {
     holds,
-    unawaited_by: if is_awaited { none } else { number },
-    running_correction: @running_correction_of(number),
+    unawaited_by: @original_if_unawaited(repair),
+    running_correction: @running_correction_of(original),
   }
+}
+
+fn State.original_if_unawaited(self, repair: Repair) -> Int? {
+  number = try repair.corrects
+  is_awaited = @repairs.get(number) is some(original)
+    and original.uncorrected().any(table => repair.plan.expected.has(table))
+  if is_awaited { none } else { number }
 }
 
 fn State.running_correction_of(self, original: Int) -> Int? {

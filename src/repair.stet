@@ -77,6 +77,9 @@ pub fn Repair.is_own(self, user_id: Str) -> Bool {
   user_id == @author_id or @was_written_by(user_id)
 }
 
+// Whether its run may still be recorded one day.
+pub fn Repair.is_runnable(self) -> Bool { @run is none and @withdrawal is none }
+
 pub fn Repair.stage(self) -> Stage {
   if @run is some(run) {
     if not @unexplained().is_empty() { return :mismatch }
@@ -156,5 +159,8 @@ pub data Hold { table: TableName, number: Int, awaits: Awaited }
 pub data Obstacles {
   holds: List<Hold> = [],
   unawaited_by: Int? = none,  // its original, if that awaits no correction in a table that it lists
-  running_correction: Int? = none,  // of the same original, and so itself once it's started
+
+  // The first of its original's corrections that's running, which may be this one. That never
+  // stops it, since a repair that's running isn't started again.
+  running_correction: Int? = none,
 }

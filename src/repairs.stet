@@ -63,7 +63,7 @@ pub data Detail {
 export query one(user: User, db: State, number: Int) -> Detail {
   repair = db.repair(user, number)
   history = db.history_of(user, number)
-  Obstacles { holds, unawaited_by, running_correction } = db.obstacles_for(user, repair)
+  Obstacles { holds, unawaited_by, running_correction } = db.obstacles_if_runnable(user, repair)
   Detail {
     number,
     title: repair.title,

@@ -27,6 +27,6 @@ pub fn summary(db: State, user: User, number: Int, repair: Repair) -> Summary {
     written_at: repair.written_at,
     tables: repair.tables(),
     stage: repair.stage(),
-    is_held: not db.obstacles_for(user, repair).holds.is_empty(),
+    is_held: not db.obstacles_if_runnable(user, repair).holds.is_empty(),
   }
 }

@@ -1,4 +1,5 @@
 // Says why a correction mustn't be run, and links to the repair that's the cause.
+import ../../share/corrections
 import ../../src/repairs { Detail }
 
 pub view CorrectionNotice(repair: Detail) {
@@ -10,7 +11,7 @@ pub view CorrectionNotice(repair: Detail) {
         if repair.stage is :running { " If the script hasn't been run yet, call off the run." }
       </p>
     </div>
-  } else if repair.stage is not :running and repair.running_correction is some(other) {
+  } else if corrections.waits_for(repair.stage, repair.running_correction) is some(other) {
     <div class="alert warning correction-notice">
       <p>
         <a href="/repairs/{other}">"Repair #{other}"</a>

@@ -1,4 +1,5 @@
 // The card that says what a repair is waiting for, and lets this person do it if they may.
+import ../../share/corrections
 import ../../src/known_versions
 import ../../src/repairs { Detail }
 import ./approval_panel { ApprovalPanel, TakeBackButton }
@@ -51,7 +52,7 @@ pub view NextStep(repair: Detail) {
       >
         "Go on with version {repair.version}"
       </button>
-    } else if repair.unawaited_by is not none and repair.stage is not :running {
+    } else if corrections.should_be_withdrawn(repair.stage, repair.unawaited_by) {
       <UnawaitedPanel repair={repair}/>
     } else {
       <StagePanel repair={repair}/>
