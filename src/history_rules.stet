@@ -22,7 +22,7 @@ fn is_true_of(entry: Entry, was: Repair?, now: Repair) -> Bool {
     :ran(counts, agreed) =>
       earlier.run is none and now.run?.counts == counts and agreed == are_expected(now.plan, counts)
     :explained(_, _) => false
-    :offered(table, finding, text) => is_open(earlier, table)
+    :offered(table, finding, text) => has_open_mismatch(earlier, table)
       and offer_on(now, table) == Offer { by: entry.by, at: entry.at, finding, text }
     :accepted(table, finding) => offer_on(earlier, table) is some(offer)
       and offer.finding == finding

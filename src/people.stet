@@ -11,10 +11,8 @@ import server/backend { After, Staff, Tx }
 import server/config
 import server/members
 import server/password_reset
-import ./account
 import ./account { UserName }
 import ./account_mail
-import ./roles
 import ./roles { Role }
 import ./state { database, name_key, State }
 

@@ -182,8 +182,8 @@ pub spec fn is_allowed(
 ) -> Bool {
   (is_author, is_lead) = (user_id == repair.author_id, rank >= Role.lead.rank())
   is_own = is_own_repair(user_id, repair)
-  is_open = repair.run is none and repair.withdrawal is none
-  is_pending = is_open and repair.start is none
+  is_runnable = repair.run is none and repair.withdrawal is none
+  is_pending = is_runnable and repair.start is none
   is_approved = repair.approval is not none
   is_clear = not (standing.is_held or standing.is_unawaited)
   is_confirmed = repair.trial is some(trial)
@@ -198,8 +198,9 @@ pub spec fn is_allowed(
     :take_back_approval => is_lead and is_pending and is_approved
     :start_run =>
       is_author and is_pending and is_approved and is_clear and not standing.has_running_rival
-    :call_off_run | :record_run => (is_author or is_lead) and is_open and repair.start is not none
-    :explain => (is_author or is_lead) and any table: TableName { repair.is_open_on(table) }
+    :call_off_run | :record_run =>
+      (is_author or is_lead) and is_runnable and repair.start is not none
+    :explain => (is_author or is_lead) and any table: TableName { repair.has_open_mismatch(table) }
     :decide => is_lead and not is_own and any table: TableName {
       repair.waiting_on(table) is some(offer) and offer.by != user_id
     }

@@ -139,17 +139,18 @@ pub fn Repair.awaits(self, table: TableName) -> Awaited? {
   if explanation.acceptance?.finding is some(:needs_correcting) { :correction } else { none }
 }
 
-pub fn Repair.is_open_on(self, table: TableName) -> Bool { @awaits(table) is not none }
+// Whether it has a mismatch in this table that isn't closed.
+pub fn Repair.has_open_mismatch(self, table: TableName) -> Bool { @awaits(table) is not none }
 
 // Whether this repair, if it's a correction, has done its job on the table.
 pub fn Repair.has_put_right(self, table: TableName) -> Bool {
-  @run is not none and counts.rows_in(@plan.expected, table) > 0 and not @is_open_on(table)
+  @run is not none and counts.rows_in(@plan.expected, table) > 0 and not @has_open_mismatch(table)
 }
 
 // The explanation that's waiting for a lead's decision. One lapses if a correction closes its
 // mismatch.
 pub fn Repair.waiting_on(self, table: TableName) -> Offer? {
-  if @is_open_on(table) { @run?.offers.get(table) } else { none }
+  if @has_open_mismatch(table) { @run?.offers.get(table) } else { none }
 }
 
 // A table that's on hold, and the repair whose mismatch is the cause.

@@ -115,7 +115,7 @@ fn mismatches(db: State, user: User, repair: Repair, history: [Entry]) -> List<M
     table,
     expected: rows_in(repair.plan.expected, table),
     got: rows_in(run.counts, table),
-    is_open: repair.is_open_on(table),
+    is_open: repair.has_open_mismatch(table),
     explanation: run.explanations.get(table).map(it => Remark {
       by: signature(db, it.by, it.at),
       text: it.text,
@@ -124,7 +124,11 @@ fn mismatches(db: State, user: User, repair: Repair, history: [Entry]) -> List<M
     }),
     waiting: repair.waiting_on(table)
       .map(it => Remark { by: signature(db, it.by, it.at), text: it.text, finding: it.finding }),
-    sent_back: if repair.is_open_on(table) { why_sent_back(db, history, table) } else { none },
+    sent_back: if repair.has_open_mismatch(table) {
+      why_sent_back(db, history, table)
+    } else {
+      none
+    },
     may_decide: state.may_decide_on(user, repair, table),
     corrected_by: run.corrected_by.get(table),
   })

@@ -151,7 +151,7 @@ fn awaits_correction(repair: Repair, table: TableName) -> Bool {
     and not run.corrected_by.has(table)
 }
 
-fn is_open(repair: Repair, table: TableName) -> Bool {
+fn has_open_mismatch(repair: Repair, table: TableName) -> Bool {
   is_unexplained(repair, table) or awaits_correction(repair, table)
 }
 
@@ -237,7 +237,7 @@ fn closes_its_original(db: State, was: Repair, now: Repair) -> Bool {
 fn is_settled(repair: Repair, table: TableName) -> Bool {
   repair.run is not none
     and (repair.plan.expected.get(table) else 0) > 0
-    and not is_open(repair, table)
+    and not has_open_mismatch(repair, table)
 }
 
 fn withdrawal_is_final(user_id: Str, rank: Int, was: Repair?, now: Repair) -> Bool {
@@ -272,9 +272,11 @@ fn trial_stands(was: Repair, now: Repair) -> Bool {
 fn explains_only_mismatches(was: Repair?, now: Repair) -> Bool {
   run = now.run else return true
   earlier = was else return run.offers.is_empty() and run.explanations.is_empty()
-  run.offers.all((table, offer) => offer_on(earlier, table) == offer or is_open(earlier, table))
+  run.offers.all(
+    (table, offer) => offer_on(earlier, table) == offer or has_open_mismatch(earlier, table)
+  )
     and run.explanations.all(
-      (table, it) => explanation_of(earlier, table) == it or is_open(earlier, table)
+      (table, it) => explanation_of(earlier, table) == it or has_open_mismatch(earlier, table)
     )
 }
 
@@ -350,7 +352,7 @@ spec fn State.eases_hold_fairly(
   was = before.repairs.row(number) else return true
   now = @repairs.row(number) else return false
   is_unchanged = is_unexplained(now, table) == is_unexplained(was, table)
-    and is_open(now, table) == is_open(was, table)
+    and has_open_mismatch(now, table) == has_open_mismatch(was, table)
   is_accepted = offer_on(was, table) is some(offer)
     and explanation_of(now, table)?.acceptance?.by == user_id
     and rank >= Role.lead.rank()
@@ -361,5 +363,7 @@ spec fn State.eases_hold_fairly(
     and @repairs.row(by) is some(correction)
     and correction.corrects == number
     and is_settled(correction, table)
-  was.run is none or is_unchanged or (is_open(was, table) and (is_accepted or is_put_right))
+  was.run is none
+    or is_unchanged
+    or (has_open_mismatch(was, table) and (is_accepted or is_put_right))
 }

@@ -67,7 +67,7 @@ export mutation explain(
   claim succeeds
     == ((old db).permits(old tx, number, :explain)
       and (old db).row(number) is some(was)
-      and was.is_open_on(table))
+      and was.has_open_mismatch(table))
 
   claim if succeeds {
     db.row(number)?.waiting_on(table) is some(saved)
@@ -76,7 +76,7 @@ export mutation explain(
   }
 
   var repair = db.repair_for(tx, number, :explain)
-  if not repair.is_open_on(table) {
+  if not repair.has_open_mismatch(table) {
     fail calls.invalid("{table} has no mismatch left to explain.")
   }
 
