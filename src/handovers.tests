@@ -283,6 +283,19 @@ test "nobody who is only invited or is disabled is offered" with scenarios, test
   })
 }
 
+test "each dialog starts at its first field, and Cancel takes no step" with scenarios, test_tabs {
+  (button, field) = each(("Hand over", "New author"), ("Withdraw", "Reason"))
+  play(() => {
+    (_, _, marta, _) = approved_repair()
+    (seen, tab) = (latest(marta, 1).value, marta.open_tab("/repairs/1"))
+    tab.click(button)
+    expect tab.is_focused(field)
+    tab.type("Reason", "On second thought")
+    tab.click("Cancel")
+    expect not tab.is_visible("Cancel") and latest(marta, 1).value == seen
+  })
+}
+
 test "two accounts of one name are told apart by their addresses" with scenarios {
   play(() => {
     (_, _, marta, _) = approved_repair()

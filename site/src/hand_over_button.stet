@@ -1,8 +1,8 @@
 // A lead's button for giving a repair to another author.
 import calls
-import widgets/dialog
 import ../../src/handovers
 import ../../src/repairs { Detail }
+import ./reason_button { StepDialog }
 
 pub view HandOverButton(repair: Detail) {
   live decision = calls.deciding_on(repair.revision)
@@ -10,25 +10,19 @@ pub view HandOverButton(repair: Detail) {
 
   <button type="button" class="ghost" on.click={@is_asking = true}>"Hand over"</button>
   if @is_asking {
-    <dialog.AlertDialog aria-label="Hand this repair over?" on.close={@is_asking = false}>
-      <form
-        on.submit={
-          await Server.handovers.hand_over(@decision.seen, form)
-          @is_asking = false
-        }
-      >
-        <h2>"Hand this repair over?"</h2>
-        <p class="muted">
-          "{repair.author} has it now. The new author takes over editing it, running it and explaining its mismatches."
-        </p>
-        <NewAuthorField repair={repair}/>
-        <div><label>"Reason" <textarea name="reason" required></textarea></label></div>
-        <footer>
-          <button type="button" on.click={@is_asking = false}>"Cancel"</button>
-          <button class="primary">"Hand it over"</button>
-        </footer>
-      </form>
-    </dialog.AlertDialog>
+    <StepDialog
+      question="Hand this repair over?"
+      detail="{repair.author} has it now. The new author takes over editing it, running it and explaining its mismatches."
+      accept="Hand it over"
+      on.cancel={@is_asking = false}
+      on.submit={
+        await Server.handovers.hand_over(@decision.seen, form)
+        @is_asking = false
+      }
+    >
+      <NewAuthorField repair={repair}/>
+      <div><label>"Reason" <textarea name="reason" required></textarea></label></div>
+    </StepDialog>
   }
 }
 

@@ -16,23 +16,11 @@ view LogScreen(
   edit page: Int = 1,
   edit page_size: Int = 25,
 ) at "/repairs" in Shell {
-  live found = await Server.repair_log.search(Query {
-    search: @search,
-    filter: @filter,
-    sort: @sort,
-    page: @page,
-    page_size: @page_size,
-  })
+  live query = query_of(@search, @filter, @sort, @page, @page_size)
 
+  // What a screen awaits can use only its parameters, and so not `@query`.
+  live found = await Server.repair_log.search(query_of(@search, @filter, @sort, @page, @page_size))
   live known_tables = await Server.tables.list()
-  live query = Query {
-    search: @search,
-    filter: @filter,
-    sort: @sort,
-    page: @page,
-    page_size: @page_size,
-  }
-
   live columns = [
     data_table.column("number", "Number"),
     data_table.column("title", "Repair", cell_class: "wrap card-top"),
@@ -81,6 +69,10 @@ view LogScreen(
       cell={LogCell}
     />
   </main>
+}
+
+fn query_of(search: Str, filter: Str, sort: Str, page: Int, page_size: Int) -> Query {
+  Query { search, filter, sort, page, page_size }
 }
 
 view LogCell(line: Summary, field: Text) {

@@ -14,21 +14,33 @@ pub view ReasonButton(
 
   <button type="button" on.click={@is_asking = true} ...>{label}</button>
   if @is_asking {
-    <dialog.AlertDialog aria-label="{question}" on.close={@is_asking = false}>
-      <form
-        on.submit={
-          await on.send(form)
-          @is_asking = false
-        }
-      >
-        <h2>{question}</h2>
-        <p class="muted">{detail}</p>
-        <div><label>"Reason" <textarea name="value" required autofocus></textarea></label></div>
-        <footer>
-          <button type="button" on.click={@is_asking = false}>"Cancel"</button>
-          <button class="primary">{accept}</button>
-        </footer>
-      </form>
-    </dialog.AlertDialog>
+    <StepDialog
+      question={question}
+      detail={detail}
+      accept={accept}
+      on.cancel={@is_asking = false}
+      on.submit={
+        // allow(unchecked-edit): Its one field starts blank, and replaces nothing.
+        await on.send(form)
+        @is_asking = false
+      }
+    >
+      <div><label>"Reason" <textarea name="value" required autofocus></textarea></label></div>
+    </StepDialog>
   }
+}
+
+// Asks before a step is taken. Its children are the form's fields.
+pub view StepDialog(question: Str, detail: Str, accept: Str, children: view(), on.cancel, ...form) {
+  <dialog.AlertDialog aria-label="{question}" on.close={on.cancel()}>
+    <form ...>
+      <h2>{question}</h2>
+      <p class="muted">{detail}</p>
+      children()
+      <footer>
+        <button type="button" on.click={on.cancel()}>"Cancel"</button>
+        <button class="primary">{accept}</button>
+      </footer>
+    </form>
+  </dialog.AlertDialog>
 }
