@@ -5,8 +5,11 @@ part closing
 part closing_proofs
 part history_rules
 part holds
+part knowing
 part obstacles
 part rules
+part saving
+part specs
 
 import calls { Seen }
 import unicode
@@ -41,7 +44,7 @@ pub RepairIndexes is store.Indexes<Int, Repair> {
 }
 
 // The scripts are what would hurt most to leak, so their tables are private to this module. Other
-// code gets at them through access.stet.
+// code reads them through access.stet, and writes them through saving.stet.
 pub type State {
   // By user id. Show these to others, and not email addresses.
   pub names: store.Table<Text, UserName> = store.Table(),
