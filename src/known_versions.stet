@@ -11,7 +11,7 @@ export mutation open(edit db: State, edit tx: Tx, number: Int, version: Int) {
   claim if succeeds {
     was = (old db).known_row(tx.user_id, number)
     db.known_row(tx.user_id, number)
-      == if (old db).has_written(old tx, number) { was } else { some(was else version) }
+      == if (old db).knows_a_version(old tx, number) { was } else { some(version) }
   }
 
   db.note_opening(tx, number, version)

@@ -56,38 +56,38 @@ fn is_approved_by_lead(user_id: Str, rank: Int, was: Repair?, now: Repair) -> Bo
     or (approval.by == user_id and rank >= Role.lead.rank() and is_colleague(user_id, now))
 }
 
-// `known` is none for someone who has never opened the repair.
-fn signs_known_version(known: Int?, was: Repair?, now: Repair) -> Bool {
-  is_newly_tried = now.trial is not none and now.trial != was?.trial
-  if not (is_newly_tried or is_new(was?.approval, now.approval)) { return true }
-  (known else return true) >= now.plan.version
-}
-
-fn starts_known_version(
+fn signs_known_version(
   before: State,
   user_id: Text,
   number: Int,
   was: Repair?,
   now: Repair,
 ) -> Bool {
-  not (is_new(was?.start, now.start)
-    and knows_only_earlier(before, user_id, number, now.plan.version))
+  is_newly_tried = now.trial is not none and now.trial != was?.trial
+  is_signed_off =
+    is_newly_tried or is_new(was?.approval, now.approval) or is_new(was?.start, now.start)
+  not (is_signed_off and knows_only_earlier(before, user_id, number, now))
 }
 
-// Writing up or saving a version counts as knowing it.
-fn knows_only_earlier(db: State, user_id: Text, number: Int, latest: Int) -> Bool {
-  (opened, written) =
-    (db.known_versions.get((user_id, number)), plans_saved_by(db, user_id, number))
-  (opened is not none or not written.is_empty())
-    and not (opened is some(version) and version >= latest)
-    and not written.any(entry => entry.event is :planned(plan) and plan.version >= latest)
+// Someone who knows no version at all has no edit to be told of.
+fn knows_only_earlier(db: State, user_id: Text, number: Int, repair: Repair) -> Bool {
+  knows_some_version(db, user_id, number, repair)
+    and not knows_some_version(db, user_id, number, repair, from: repair.plan.version)
 }
 
-fn plans_saved_by(db: State, user_id: Text, number: Int) -> List<Entry> {
-  db.history.all()
-    .under(number)
-    .values()
-    .filter(entry => entry.by == user_id and entry.event is :planned(_))
+// They know the version that's saved as known to them, and each that they wrote. A colleague wrote
+// none, so a trial or an approval doesn't read the history.
+fn knows_some_version(
+  db: State,
+  user_id: Text,
+  number: Int,
+  repair: Repair,
+  from: Int = Int.min_value(),
+) -> Bool {
+  if db.known_versions.get((user_id, number)) is some(version) and version >= from { return true }
+  not is_colleague(user_id, repair) and db.history.all().under(number).values().any(entry => {
+    entry.by == user_id and entry.event is :planned(plan) and plan.version >= from
+  })
 }
 
 fn edit_cancels(was: Repair, now: Repair) -> Bool {

@@ -12,7 +12,7 @@ import ./state { Revision, State }
 export mutation start(edit db: State, edit tx: Tx, seen: Seen<Revision>) {
   claim succeeds
     == ((old db).permits_as_seen(old tx, seen, :start_run)
-      and not (old db).is_author_behind(old tx, seen.value.number))
+      and not (old db).is_behind(old tx, seen.value.number))
 
   var repair = db.repair_as_seen(tx, seen, :start_run)
   repair.start = Stamp { by: tx.user_id, at: tx.now }

@@ -39,21 +39,12 @@ pub spec fn State.has_version(self, number: Int, version: Int) -> Bool {
   @repairs.row(number) is some(repair) and 1 <= version <= repair.plan.version
 }
 
-// Whether the caller opened an earlier version, and hasn't gone on with the latest.
+// Whether the caller has opened, gone on with or written any version.
+pub spec fn State.knows_a_version(self, tx: Tx, number: Int) -> Bool {
+  @repairs.row(number) is some(repair) and knows_some_version(self, tx.user_id, number, repair)
+}
+
+// Whether they have, but not the latest.
 pub spec fn State.is_behind(self, tx: Tx, number: Int) -> Bool {
-  @repairs.row(number) is some(repair)
-    and @known_row(tx.user_id, number) is some(known)
-    and known < repair.plan.version
-}
-
-// The same for an author, who also knows the versions that they wrote.
-pub spec fn State.is_author_behind(self, tx: Tx, number: Int) -> Bool {
-  @repairs.row(number) is some(repair)
-    and knows_only_earlier(self, tx.user_id, number, repair.plan.version)
-}
-
-pub spec fn State.has_written(self, tx: Tx, number: Int) -> Bool {
-  @repairs.row(number) is some(repair)
-    and repair.is_own(tx.user_id)
-    and not plans_saved_by(self, tx.user_id, number).is_empty()
+  @repairs.row(number) is some(repair) and knows_only_earlier(self, tx.user_id, number, repair)
 }

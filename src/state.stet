@@ -332,23 +332,12 @@ pub State is saved_state.Stored {
     proved require kept_knowing
 
     is_known = repairs.all_changes(before.repairs, (number, was, now) => {
-      signs_known_version(
-        before.known_versions.get((tx.user_id, number)),
-        was,
-        now else return true,
-      )
+      signs_known_version(before, tx.user_id, number, was, now else return true)
     })
 
     kept_reading =
-      tx.keeps_rule("nobody tries or approves a newer version than they know", is_known)
+      tx.keeps_rule("nobody tries, approves or starts a newer version than they know", is_known)
     proved require kept_reading
-
-    is_told_of_edit = repairs.all_changes(before.repairs, (number, was, now) => {
-      starts_known_version(before, tx.user_id, number, was, now else return true)
-    })
-
-    kept_starting = tx.keeps_rule("nobody starts a newer version than they know", is_told_of_edit)
-    proved require kept_starting
 
     // The rules above imply this, and the proofs in as_shown.stet rest on it.
     proved require tx.skips_proof or after.follows(before)

@@ -763,8 +763,10 @@ test "only its reader moves a known version on, to one that exists" {
   ) == rule
 }
 
+const knows_its_version = "nobody tries, approves or starts a newer version than they know"
+
 test "nobody tries or approves a newer version than they know" {
-  rule = "nobody tries or approves a newer version than they know"
+  rule = knows_its_version
   retried = Repair { ..edited(), trial: tried().trial }
   steps: List<(Text, Repair, Repair, Event)> = [
     ("piotr", edited(), retried, event_for(edited(), retried)),
@@ -778,7 +780,7 @@ test "nobody tries or approves a newer version than they know" {
 }
 
 test "nobody starts a newer version than they know" {
-  rule = "nobody starts a newer version than they know"
+  rule = knows_its_version
 
   // Kasia wrote version 1, and Olek wrote none.
   (user_id, knowing, broken) = each<(Text, Known, Text?)>(
