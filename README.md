@@ -125,7 +125,7 @@ This isn't proved, but a change that breaks it isn't saved:
 The app never connects to the pharmacy's database, so it takes people's word for their counts and for what they ran. It tells people apart by their accounts, and no rule can tell that two addresses are one person. **The admin is trusted with that:** one who invited a second address of their own could take a repair through alone. Any admin can demote or disable another.
 
 ## The code
-Start with src/repair.stet for the data, src/permissions.stet for who may take each step, and src/rules.stet and src/history_rules.stet for what must hold. src/holds.stet works out the holds, with script_names.stet to say which tables a script names. src/obstacles.stet adds what else stops a correction, and src/closing.stet closes what a correction has put right, with its lemmas in closing_proofs.stet. The other files in src/ export what the screens in site/src/ call, and both sides use share/, where sql_writes.stet finds the tables that a script changes. `busy_week` in src/testing/situations.tests fills a server for tests and screenshots.
+Start with src/repair.stet for the data, src/permissions.stet for who may take each step, and src/rules/ for what must hold. src/holds.stet works out the holds, with script_names.stet to say which tables a script names. src/obstacles.stet adds what else stops a correction, and src/closing.stet closes what a correction has put right, with its lemmas in closing_proofs.stet. The other files in src/ export what the screens in site/src/ call, and both sides use share/, where sql_writes.stet finds the tables that a script changes. `busy_week` in src/testing/situations.tests fills a server for tests and screenshots.
 
 The page uses Stet's data table, code view and field, diff view, dialogs, menus, toasts and relative times. The code view draws only the lines in sight once there are over 300, and the browser's Find would miss the rest, so site/src/script_view.stet draws a longer script itself, from the same parts. The page leaves out the combobox, since a table's name is filled in from the script and a team fits in a plain select, and tabs, since a lead should see the script, the counts and the history together.
 

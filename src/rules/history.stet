@@ -1,6 +1,74 @@
-// The history tells what happened to a repair, all of it and nothing else. Like those in
-// rules.stet, these tests share no code with the mutations.
+// The history tells what happened to a repair and when, all of it and nothing else.
 part of state
+
+fn keep_history_rules(before: State, after: State, edit tx: saved_state.Tx) {
+  is_timely = tx.keeps_rule(
+    "each step carries the time that it was saved",
+    all_saved(before, after, (was, now) => is_dated(tx.now, was, now)),
+  )
+  proved require is_timely
+
+  is_logged = tx.keeps_rule(
+    "every change to a repair is in its history",
+    after.repairs.all_changes(before.repairs, (number, _, _) => {
+      after.history.count_under(number) > before.history.count_under(number)
+    }),
+  )
+  proved require is_logged
+
+  only_grows = tx.keeps_rule(
+    "the history is only added to, in one's own name",
+    after.history.all_changes(before.history, (_, was, now) => {
+      was is none and now is some(entry) and entry.by == tx.user_id and entry.at == tx.now
+    }),
+  )
+  proved require only_grows
+
+  // A job or a visitor has the id "", which would pass for anyone's colleague. This is only
+  // guarded, since the prover doesn't know that a signed-in caller's id is never "".
+  is_signed = after.history.all_changes(before.history, (_, _, _) => tx.user_id != "")
+  tx.guard_rule("only someone who is signed in takes a step", is_signed)
+
+  is_true = tx.keeps_rule(
+    "an entry goes last in the history, and is true",
+    after.history.all_changes(before.history, ((number, position), _, entry) => {
+      before.history.count_under(number) < position <= after.history.count_under(number)
+        and after.repairs.get(number) is some(now)
+        and is_true_of(entry else return true, before.repairs.get(number), now)
+    }),
+  )
+  proved require is_true
+
+  is_told = tx.keeps_rule(
+    "each step has an entry of its own",
+    after.repairs.all_changes(before.repairs, (number, was, now) => {
+      tells_all(added_events(before, after, number), was, now else return true)
+    }),
+  )
+  proved require is_told
+}
+
+fn is_dated(time: Moment, was: Repair?, now: Repair) -> Bool {
+  now.written_at == (was?.written_at else time)
+    and (now.trial is none or now.trial == was?.trial or now.trial?.at == time)
+    and is_stamped(time, was?.approval, now.approval)
+    and is_stamped(time, was?.start, now.start)
+    and is_stamped(time, was?.withdrawal, now.withdrawal)
+    and (now.run is none or now.run?.at == (was?.run?.at else time))
+    and are_explanations_dated(time, was, now)
+}
+
+fn are_explanations_dated(time: Moment, was: Repair?, now: Repair) -> Bool {
+  run = now.run else return true
+  run.offers.all((table, it) => was?.run?.offers.get(table) == it or it.at == time)
+    and run.explanations.all(
+      (table, it) => was?.run?.explanations.get(table) == it or it.acceptance?.at == time
+    )
+}
+
+fn is_stamped(time: Moment, was: Stamp?, now: Stamp?) -> Bool {
+  now is none or now == was or now?.at == time
+}
 
 // Whether an entry that a change adds is true of that change.
 fn is_true_of(entry: Entry, was: Repair?, now: Repair) -> Bool {
@@ -96,12 +164,6 @@ fn added_events(before: State, after: State, number: Int) -> Added {
 
 fn Added.any(self, is_wanted: fn(Event) -> Bool) -> Bool {
   (@first is some(one) and is_wanted(one.event)) or (@second is some(two) and is_wanted(two.event))
-}
-
-fn is_new(was: Stamp?, now: Stamp?) -> Bool { now is not none and now != was }
-
-fn is_reworded(was: Repair, now: Repair) -> Bool {
-  now.title != was.title or now.reason != was.reason
 }
 
 // An approval that an edit cancels has no entry of its own.
