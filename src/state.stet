@@ -116,7 +116,20 @@ pub State is saved_state.Stored {
   // These are true of every repair, so a release also tests them on the ones that it starts with. A
   // proof starts from any rows at all, so each has to pass over a repair that was already wrong.
   fn invariants(before: State, after: State, edit checks: saved_state.Checks) {
-    keep_approval_invariant(before, after, edit checks)
-    keep_run_invariant(before, after, edit checks)
+    is_backed = checks.keeps_rule(
+      "an approved repair has a colleague's trial that matches",
+      all_saved(before, after, (was, now) => {
+        approval_is_backed(now) or (was is some(earlier) and not approval_is_backed(earlier))
+      }),
+    )
+    proved require is_backed
+
+    is_witnessed = checks.keeps_rule(
+      "nothing is run on its author's word alone",
+      all_saved(before, after, (was, now) => {
+        has_second_person(now) or (was is some(earlier) and not has_second_person(earlier))
+      }),
+    )
+    proved require is_witnessed
   }
 }

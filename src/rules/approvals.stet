@@ -15,16 +15,6 @@ fn keep_approval_rules(before: State, after: State, edit tx: saved_state.Tx) {
   proved require stands_until_ended
 }
 
-fn keep_approval_invariant(before: State, after: State, edit checks: saved_state.Checks) {
-  is_backed = checks.keeps_rule(
-    "an approved repair has a colleague's trial that matches",
-    all_saved(before, after, (was, now) => {
-      approval_is_backed(now) or (was is some(earlier) and not approval_is_backed(earlier))
-    }),
-  )
-  proved require is_backed
-}
-
 fn is_approved_by_lead(user_id: Str, rank: Int, was: Repair?, now: Repair) -> Bool {
   approval = now.approval else return true
   was?.approval == approval
@@ -37,6 +27,7 @@ fn approval_stands(rank: Int, was: Repair, now: Repair) -> Bool {
   now.approval is none and (now.plan != was.plan or rank >= Role.lead.rank())
 }
 
+// `State.invariants` asks this of every repair.
 fn approval_is_backed(repair: Repair) -> Bool {
   if repair.approval is none { return true }
   trial = repair.trial else return false

@@ -11,6 +11,9 @@ fn keep_hold_rules(before: State, after: State, edit tx: saved_state.Tx) {
 
 // This reads every repair, and doesn't rely on the index that the mutations use.
 fn respects_holds(db: State, was: Repair?, now: Repair) -> Bool {
+  // The mutations' proofs are in terms of `is_held`, and this takes them the rest of the way.
+  claim if not db.is_held(now) { result }
+
   if not is_newly_approved_or_started(was, now) { return true }
 
   named = script_names.of(now.plan.script)

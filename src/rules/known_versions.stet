@@ -36,12 +36,12 @@ fn signs_known_version(
 
 // Someone who knows no version at all has no edit to be told of.
 fn knows_only_earlier(db: State, user_id: Text, number: Int, repair: Repair) -> Bool {
-  knows_some_version(db, user_id, number, repair)
-    and not knows_some_version(db, user_id, number, repair, from: repair.plan.version)
+  not knows_some_version(db, user_id, number, repair, from: repair.plan.version)
+    and knows_some_version(db, user_id, number, repair)
 }
 
-// They know the version that's saved as known to them, and each that they wrote. A colleague wrote
-// none, so a trial or an approval doesn't read the history.
+// Whether they opened, went on with or wrote version `from` or a later one. A colleague wrote none,
+// so a trial or an approval doesn't read the history.
 fn knows_some_version(
   db: State,
   user_id: Text,

@@ -21,16 +21,6 @@ fn keep_run_rules(before: State, after: State, edit tx: saved_state.Tx) {
   proved require is_called_off_in_time
 }
 
-fn keep_run_invariant(before: State, after: State, edit checks: saved_state.Checks) {
-  is_witnessed = checks.keeps_rule(
-    "nothing is run on its author's word alone",
-    all_saved(before, after, (was, now) => {
-      has_second_person(now) or (was is some(earlier) and not has_second_person(earlier))
-    }),
-  )
-  proved require is_witnessed
-}
-
 fn runs_as_approved(user_id: Str, was: Repair?, now: Repair) -> Bool {
   earlier = was else return now.start is none and now.run is none
   is_locked = earlier.start is not none or earlier.run is not none
@@ -60,6 +50,7 @@ fn start_stands(user_id: Str, rank: Int, was: Repair, now: Repair) -> Bool {
 }
 
 // This is the harm that the other rules are there to prevent, whatever the order of the steps.
+// `State.invariants` asks it of every repair.
 fn has_second_person(repair: Repair) -> Bool {
   approval = repair.approval else return repair.start is none and repair.run is none
   is_colleague(approval.by, repair)
