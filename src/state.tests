@@ -4,6 +4,8 @@ import ../share/counts { Rows, counts_of }
 import ../share/findings { Finding }
 import ./repair { Acceptance, Explanation, Plan, Run, Script, Trial }
 
+// ## A repair at each stage
+
 const epoch = Moment.epoch()
 
 // Kasia's repair, which should change three rows of stock.
@@ -73,6 +75,31 @@ fn uncorrected() -> Repair {
 fn withdrawn(repair: Repair, by: Str) -> Repair {
   Repair { ..repair, withdrawal: Stamp { by, at: epoch } }
 }
+
+// The repair after an edit of its script, with no trial or approval.
+fn edited() -> Repair {
+  with_plan(written(), Plan { ..written().plan, version: 2, script: "SELECT 1" })
+}
+
+fn with_plan(repair: Repair, plan: Plan) -> Repair {
+  Repair { ..repair, plan, editor_ids: ids(["kasia"]) }
+}
+
+fn ids(people: List<Text>) -> Set<Text> { Set.of(people) }
+
+fn handed(repair: Repair, to: Str) -> Repair {
+  Repair { ..repair, author_id: to, first_author_id: "kasia" }
+}
+
+fn correcting(original: Int, repair: Repair) -> Repair { Repair { ..repair, corrects: original } }
+
+fn corrected(repair: Repair, by: Int) -> Repair {
+  var changed = repair
+  if edit changed.run is some(run) { run.corrected_by["stock"] = by }
+  changed
+}
+
+// ## Trying a change
 
 fn entry_by(user_id: Str, event: Event = :commented("Hello")) -> Entry {
   Entry { by: user_id, at: epoch, event }
@@ -159,6 +186,10 @@ fn event_for(earlier: Repair?, now: Repair) -> Event {
   :tried(trial, trial.counts == now.plan.expected)
 }
 
+const entry_is_true = "an entry goes last in the history, and is true"
+
+// ## Names
+
 test "only an admin gives, changes or removes someone else's name" {
   rule = "only an admin gives, changes or removes someone else's name"
   expect broken_by(each("olek", "agata"), [], db => db.names.put("olek", "Olek")) is none
@@ -178,6 +209,8 @@ test "no account is given a name that another has" {
   expect broken_by("piotr", [], db => db.names.put("piotr", "Kasia")) == rule
 }
 
+// ## Write-ups
+
 test "no repair is deleted" {
   expect broken_by("kasia", [written()], db => db.repairs.remove(1)) == "no repair is deleted"
 }
@@ -189,38 +222,6 @@ test "only its author writes or edits a repair" {
   expect saving("marta", [], retitled) == rule and saving("marta", [written()], retitled) == rule
   expect saving(each("kasia", "marta"), [written()], handed(each(retitled, edited()), "marta"))
     == rule
-}
-
-fn handed(repair: Repair, to: Str) -> Repair {
-  Repair { ..repair, author_id: to, first_author_id: "kasia" }
-}
-
-test "only a lead hands a repair over, before its run starts" {
-  rule = "only a lead hands a repair over, before its run starts"
-  for was in [written(), tried(rows: 4), approved()] {
-    expect saving("marta", [was], handed(was, "olek")) is none
-    expect saving("agata", [was], handed(was, "agata")) is none
-  }
-
-  expect saving(each("kasia", "piotr"), [written()], handed(written(), "piotr")) == rule
-  for was in [started(), ran(), Repair { ..ran(), start: none }, withdrawn(written(), "kasia")] {
-    expect saving("marta", [was], handed(was, "olek")) == rule
-  }
-}
-
-test "a handover changes only the author" {
-  for now in [written(), tried(), started(), withdrawn(approved(), "marta")] {
-    expect saving("marta", [approved()], handed(now, "olek"))
-      == "a handover changes only the author"
-  }
-}
-
-test "a handover leaves no repair approved on its author's own word" {
-  expect saving("marta", [tried()], handed(tried(), "piotr")) is none
-  expect saving("marta", [approved()], handed(approved(), "piotr"))
-    == "an approved repair has a colleague's trial that matches"
-  expect saving("marta", [approved()], handed(approved(), "marta"))
-    == "nothing is run on its author's word alone"
 }
 
 test "a repair remembers just who wrote its versions" {
@@ -239,8 +240,6 @@ test "a repair remembers just who wrote its versions" {
   expect saving("kasia", [inherited], written()) == rule
   expect saving("marta", [written()], Repair { ..written(), author_id: "piotr" }) == rule
 }
-
-fn ids(people: List<Text>) -> Set<Text> { Set.of(people) }
 
 // Kasia has it now, but Marta wrote it up, or else saved a later version.
 fn written_by_marta(repair: Repair, is_first: Bool) -> Repair {
@@ -289,6 +288,64 @@ test "a write-up lists the tables found in its script" {
   expect saving("kasia", [partial], with_plan(partial, mended)) is none
 }
 
+test "an edit cancels the trial and the approval" {
+  rule = "an edit cancels the trial and the approval"
+  old_plan = Plan { ..written().plan, version: 2 }
+  plan = if each(true, false) {
+    Plan { ..old_plan, script: "SELECT 1" }
+  } else {
+    Plan { ..old_plan, expected: counts_of([("stock", 3), ("audit", 0)]) }
+  }
+
+  expect saving("kasia", [tried()], with_plan(written(), plan)) is none
+  expect saving("kasia", [tried()], with_plan(tried(), plan)) == rule
+  expect saving("kasia", [approved()], with_plan(Repair { ..approved(), trial: none }, plan))
+    == rule
+  expect saving("kasia", [tried()], with_plan(written(), Plan { ..plan, version: 1 })) == rule
+}
+
+// ## Handovers and withdrawals
+
+test "only a lead hands a repair over, before its run starts" {
+  rule = "only a lead hands a repair over, before its run starts"
+  for was in [written(), tried(rows: 4), approved()] {
+    expect saving("marta", [was], handed(was, "olek")) is none
+    expect saving("agata", [was], handed(was, "agata")) is none
+  }
+
+  expect saving(each("kasia", "piotr"), [written()], handed(written(), "piotr")) == rule
+  for was in [started(), ran(), Repair { ..ran(), start: none }, withdrawn(written(), "kasia")] {
+    expect saving("marta", [was], handed(was, "olek")) == rule
+  }
+}
+
+test "a handover changes only the author" {
+  for now in [written(), tried(), started(), withdrawn(approved(), "marta")] {
+    expect saving("marta", [approved()], handed(now, "olek"))
+      == "a handover changes only the author"
+  }
+}
+
+test "a handover leaves no repair approved on its author's own word" {
+  expect saving("marta", [tried()], handed(tried(), "piotr")) is none
+  expect saving("marta", [approved()], handed(approved(), "piotr"))
+    == "an approved repair has a colleague's trial that matches"
+  expect saving("marta", [approved()], handed(approved(), "marta"))
+    == "nothing is run on its author's word alone"
+}
+
+test "the author or a lead withdraws a repair, before its run and for good" {
+  rule = "the author or a lead withdraws a repair, before its run and for good"
+  expect saving("kasia", [approved()], withdrawn(approved(), "kasia")) is none
+  expect saving("marta", [written()], withdrawn(written(), "marta")) is none
+  expect saving("piotr", [written()], withdrawn(written(), each("kasia", "piotr"))) == rule
+  expect saving("kasia", [started()], withdrawn(started(), "kasia")) == rule
+  expect saving("kasia", [withdrawn(written(), "kasia")], written()) == rule
+  expect saving("kasia", [withdrawn(approved(), "kasia")], withdrawn(started(), "kasia")) == rule
+}
+
+// ## Trials
+
 test "a trial is entered by someone other than the author" {
   rule = "a trial is entered by someone other than the author"
   expect saving("piotr", [written()], tried(rows: each(3, 4))) is none
@@ -296,6 +353,20 @@ test "a trial is entered by someone other than the author" {
   expect saving("kasia", [], tried()) == rule
   expect saving("kasia", [tried(rows: 4)], tried()) == rule
 }
+
+test "a trial stands until an edit, or a new one before approval" {
+  rule = "a trial stands until an edit, or a new one before approval"
+  expect saving("piotr", [tried(rows: 4)], tried()) is none
+  expect saving("kasia", [tried()], edited()) is none
+  expect saving(each("kasia", "piotr", "marta"), [tried(rows: 4)], written()) == rule
+  expect saving("kasia", [tried()], Repair { ..written(), title: "Another" }) == rule
+  expect saving("piotr", [approved()], Repair { ..approved(), trial: tried(rows: 4).trial }) == rule
+  expect saving("marta", [approved()], tried(by: "marta")) == rule
+  expect saving("marta", [written()], Repair { ..approved(), trial: tried(by: "marta").trial })
+    == rule
+}
+
+// ## Approvals
 
 test "only a lead approves, and never their own repair" {
   rule = "only a lead approves, and never their own repair"
@@ -305,6 +376,15 @@ test "only a lead approves, and never their own repair" {
     ..approved(),
     author_id: "marta",
   }) == rule
+}
+
+test "only a lead or an edit ends an approval" {
+  rule = "only a lead or an edit ends an approval"
+  expect saving("marta", [approved()], tried()) is none
+  expect saving("kasia", [approved()], edited()) is none
+  expect saving(each("kasia", "piotr"), [approved()], tried()) == rule
+  expect saving("kasia", [approved()], Repair { ..tried(), title: "Another" }) == rule
+  expect saving("marta", [approved(by: "agata")], approved()) == rule
 }
 
 test "an approved repair has a colleague's trial that matches" {
@@ -326,21 +406,45 @@ test "an approved repair has a colleague's trial that matches" {
   }
 }
 
-test "an edit cancels the trial and the approval" {
-  rule = "an edit cancels the trial and the approval"
-  old_plan = Plan { ..written().plan, version: 2 }
-  plan = if each(true, false) {
-    Plan { ..old_plan, script: "SELECT 1" }
-  } else {
-    Plan { ..old_plan, expected: counts_of([("stock", 3), ("audit", 0)]) }
-  }
+// ## Runs
 
-  expect saving("kasia", [tried()], with_plan(written(), plan)) is none
-  expect saving("kasia", [tried()], with_plan(tried(), plan)) == rule
-  expect saving("kasia", [approved()], with_plan(Repair { ..approved(), trial: none }, plan))
-    == rule
-  expect saving("kasia", [tried()], with_plan(written(), Plan { ..plan, version: 1 })) == rule
+test "a repair is run only as it was approved" {
+  rule = "a repair is run only as it was approved"
+  expect saving("kasia", [approved()], started()) is none
+  expect saving("kasia", [tried()], Repair { ..started(), approval: none }) == rule
+  expect saving("piotr", [approved()], started(by: each("kasia", "piotr"))) == rule
+
+  plan = Plan { ..written().plan, version: 2, script: "SELECT 1" }
+  expect saving("kasia", [started()], with_plan(written(), plan)) == rule
+  expect saving("marta", [ran()], Repair { ..ran(), approval: none }) == rule
 }
+
+test "a run's counts are recorded once, by its author or a lead" {
+  rule = "a run's counts are recorded once, by its author or a lead"
+  expect saving("kasia", [started()], ran(rows: 4)) is none
+    and saving("marta", [started()], ran(by: "marta")) is none
+  expect saving("piotr", [started()], ran(by: each("kasia", "piotr"))) == rule
+  expect saving("kasia", [approved()], Repair { ..ran(), start: none }) == rule
+  expect saving("kasia", [ran(rows: 4)], ran()) == rule
+    and saving("kasia", [ran()], started()) == rule
+}
+
+test "the author or a lead calls off a run, before it's recorded" {
+  rule = "the author or a lead calls off a run, before it's recorded"
+  expect saving(each("kasia", "marta"), [started()], approved()) is none
+  expect saving("piotr", [started()], approved()) == rule
+  expect saving("kasia", [each(started(), ran())], Repair { ..ran(), start: none }) == rule
+  expect saving("kasia", [started(by: "marta")], started()) == rule
+}
+
+test "nothing is run on its author's word alone" {
+  expect has_second_person(written()) and has_second_person(ran())
+  expect not has_second_person(Repair { ..started(), approval: none })
+  expect not has_second_person(Repair { ..ran(), approval: approved(by: "kasia").approval })
+  expect not has_second_person(Repair { ..ran(), trial: tried(by: "kasia").trial })
+}
+
+// ## Holds
 
 test "no repair is approved or started while its table is held" {
   rule = "no repair is approved or started while its table is held"
@@ -374,8 +478,6 @@ test "a hold covers a table that a script only names" {
   }) == broken
 }
 
-fn correcting(original: Int, repair: Repair) -> Repair { Repair { ..repair, corrects: original } }
-
 test "only a correction that's awaited gets past a hold, and never an unexplained one" {
   rule = "no repair is approved or started while its table is held"
   steps: List<(Text, Repair, Repair)> = [
@@ -388,6 +490,68 @@ test "only a correction that's awaited gets past a hold, and never an unexplaine
     expect saving(user_id, [was, explained(), uncorrected()], now) == rule
     expect saving(user_id, [was, offered()], now) == rule
   }
+}
+
+// ## Explanations
+
+test "the author or a lead explains a mismatch" {
+  rule = "the author or a lead explains a mismatch"
+  expect saving("kasia", [ran(rows: 4)], offered()) is none
+  expect saving("marta", [each(ran(rows: 4), offered())], offered(by: "marta")) is none
+  expect saving("piotr", [ran(rows: 4)], offered(by: each("kasia", "piotr"))) == rule
+  expect saving("marta", [offered()], offered(text: "Something else.")) == rule
+}
+
+test "a lead who wrote neither decides on an explanation" {
+  rule = "a lead who wrote neither decides on an explanation"
+  expect saving("marta", [offered()], explained()) is none
+  expect saving("marta", [offered()], ran(rows: 4)) is none
+
+  // Each is who decides, the repair's author, and the explanation's writer.
+  barred: List<(Text, Text, Text)> = [
+    ("kasia", "kasia", "marta"), ("piotr", "kasia", "kasia"), ("marta", "kasia", "marta"),
+    ("agata", "agata", "marta"),
+  ]
+  for (user_id, author_id, writer) in barred {
+    was = Repair { ..offered(by: writer), author_id }
+    expect saving(user_id, [was], accepted(was, by: user_id)) == rule
+    expect saving(user_id, [was], Repair { ..ran(rows: 4), author_id }) == rule
+  }
+
+  reworded = accepted(offered(text: "Something else."))
+  expect saving("agata", [offered()], explained()) == rule
+  expect saving("marta", [offered()], uncorrected()) == rule
+  expect saving("marta", [uncorrected()], explained()) == rule
+  expect saving("marta", [each(ran(rows: 4), offered(), explained())], reworded) == rule
+  expect saving(each("kasia", "marta"), [explained()], ran(rows: 4)) == rule
+}
+
+test "only an open mismatch is explained" {
+  rule = "only an open mismatch is explained"
+  expect saving("kasia", [ran()], with_offer(ran(), "stock")) == rule
+  expect saving("kasia", [ran(rows: 4)], with_offer(offered(), "prices")) == rule
+  expect saving("kasia", [started()], each(offered(), explained())) == rule
+
+  reopened = with_offer(explained(), "stock", text: "Something else.")
+  expect saving("kasia", [explained()], reopened) == rule
+  expect saving("marta", [reopened], accepted(reopened)) == rule
+}
+
+// ## Corrections
+
+test "a correction is linked for good to a repair that awaited one" {
+  rule = "a correction is linked for good to a repair that awaited one"
+  (original, broken) =
+    each<(Repair, Text?)>((uncorrected(), none), (offered(), rule), (explained(), rule))
+  expect broken_by("kasia", [original], db => {
+    db.repairs.put(2, correcting(1, written()))
+    db.history.put((2, 1), entry_by("kasia", event: :planned(written().plan)))
+  }) == broken
+
+  linked = correcting(2, written())
+  expect saving("kasia", [], linked) == rule
+  expect saving("kasia", [written(), uncorrected()], linked) == rule
+  expect saving("kasia", [linked, uncorrected()], written()) == rule
 }
 
 test "a correction is approved or started only while it's awaited" {
@@ -415,27 +579,6 @@ test "no start leaves two corrections of one repair running" {
   }
 
   expect saving("marta", [correcting(2, tried()), uncorrected(), now], was) is none
-}
-
-test "a correction is linked for good to a repair that awaited one" {
-  rule = "a correction is linked for good to a repair that awaited one"
-  (original, broken) =
-    each<(Repair, Text?)>((uncorrected(), none), (offered(), rule), (explained(), rule))
-  expect broken_by("kasia", [original], db => {
-    db.repairs.put(2, correcting(1, written()))
-    db.history.put((2, 1), entry_by("kasia", event: :planned(written().plan)))
-  }) == broken
-
-  linked = correcting(2, written())
-  expect saving("kasia", [], linked) == rule
-  expect saving("kasia", [written(), uncorrected()], linked) == rule
-  expect saving("kasia", [linked, uncorrected()], written()) == rule
-}
-
-fn corrected(repair: Repair, by: Int) -> Repair {
-  var changed = repair
-  if edit changed.run is some(run) { run.corrected_by["stock"] = by }
-  changed
 }
 
 // Records the run of `correction`, as repair 2, and saves repair 1 as corrected by it.
@@ -493,117 +636,7 @@ test "the original's history tells which correction closed which tables" {
   }
 }
 
-test "a repair is run only as it was approved" {
-  rule = "a repair is run only as it was approved"
-  expect saving("kasia", [approved()], started()) is none
-  expect saving("kasia", [tried()], Repair { ..started(), approval: none }) == rule
-  expect saving("piotr", [approved()], started(by: each("kasia", "piotr"))) == rule
-
-  plan = Plan { ..written().plan, version: 2, script: "SELECT 1" }
-  expect saving("kasia", [started()], with_plan(written(), plan)) == rule
-  expect saving("marta", [ran()], Repair { ..ran(), approval: none }) == rule
-}
-
-test "a run's counts are recorded once, by its author or a lead" {
-  rule = "a run's counts are recorded once, by its author or a lead"
-  expect saving("kasia", [started()], ran(rows: 4)) is none
-    and saving("marta", [started()], ran(by: "marta")) is none
-  expect saving("piotr", [started()], ran(by: each("kasia", "piotr"))) == rule
-  expect saving("kasia", [approved()], Repair { ..ran(), start: none }) == rule
-  expect saving("kasia", [ran(rows: 4)], ran()) == rule
-    and saving("kasia", [ran()], started()) == rule
-}
-
-test "the author or a lead explains a mismatch" {
-  rule = "the author or a lead explains a mismatch"
-  expect saving("kasia", [ran(rows: 4)], offered()) is none
-  expect saving("marta", [each(ran(rows: 4), offered())], offered(by: "marta")) is none
-  expect saving("piotr", [ran(rows: 4)], offered(by: each("kasia", "piotr"))) == rule
-  expect saving("marta", [offered()], offered(text: "Something else.")) == rule
-}
-
-test "a lead who wrote neither decides on an explanation" {
-  rule = "a lead who wrote neither decides on an explanation"
-  expect saving("marta", [offered()], explained()) is none
-  expect saving("marta", [offered()], ran(rows: 4)) is none
-
-  // Each is who decides, the repair's author, and the explanation's writer.
-  barred: List<(Text, Text, Text)> = [
-    ("kasia", "kasia", "marta"), ("piotr", "kasia", "kasia"), ("marta", "kasia", "marta"),
-    ("agata", "agata", "marta"),
-  ]
-  for (user_id, author_id, writer) in barred {
-    was = Repair { ..offered(by: writer), author_id }
-    expect saving(user_id, [was], accepted(was, by: user_id)) == rule
-    expect saving(user_id, [was], Repair { ..ran(rows: 4), author_id }) == rule
-  }
-
-  reworded = accepted(offered(text: "Something else."))
-  expect saving("agata", [offered()], explained()) == rule
-  expect saving("marta", [offered()], uncorrected()) == rule
-  expect saving("marta", [uncorrected()], explained()) == rule
-  expect saving("marta", [each(ran(rows: 4), offered(), explained())], reworded) == rule
-  expect saving(each("kasia", "marta"), [explained()], ran(rows: 4)) == rule
-}
-
-test "the author or a lead withdraws a repair, before its run and for good" {
-  rule = "the author or a lead withdraws a repair, before its run and for good"
-  expect saving("kasia", [approved()], withdrawn(approved(), "kasia")) is none
-  expect saving("marta", [written()], withdrawn(written(), "marta")) is none
-  expect saving("piotr", [written()], withdrawn(written(), each("kasia", "piotr"))) == rule
-  expect saving("kasia", [started()], withdrawn(started(), "kasia")) == rule
-  expect saving("kasia", [withdrawn(written(), "kasia")], written()) == rule
-  expect saving("kasia", [withdrawn(approved(), "kasia")], withdrawn(started(), "kasia")) == rule
-}
-
-// The repair after an edit of its script, with no trial or approval.
-fn edited() -> Repair {
-  with_plan(written(), Plan { ..written().plan, version: 2, script: "SELECT 1" })
-}
-
-fn with_plan(repair: Repair, plan: Plan) -> Repair {
-  Repair { ..repair, plan, editor_ids: ids(["kasia"]) }
-}
-
-test "only a lead or an edit ends an approval" {
-  rule = "only a lead or an edit ends an approval"
-  expect saving("marta", [approved()], tried()) is none
-  expect saving("kasia", [approved()], edited()) is none
-  expect saving(each("kasia", "piotr"), [approved()], tried()) == rule
-  expect saving("kasia", [approved()], Repair { ..tried(), title: "Another" }) == rule
-  expect saving("marta", [approved(by: "agata")], approved()) == rule
-}
-
-test "the author or a lead calls off a run, before it's recorded" {
-  rule = "the author or a lead calls off a run, before it's recorded"
-  expect saving(each("kasia", "marta"), [started()], approved()) is none
-  expect saving("piotr", [started()], approved()) == rule
-  expect saving("kasia", [each(started(), ran())], Repair { ..ran(), start: none }) == rule
-  expect saving("kasia", [started(by: "marta")], started()) == rule
-}
-
-test "a trial stands until an edit, or a new one before approval" {
-  rule = "a trial stands until an edit, or a new one before approval"
-  expect saving("piotr", [tried(rows: 4)], tried()) is none
-  expect saving("kasia", [tried()], edited()) is none
-  expect saving(each("kasia", "piotr", "marta"), [tried(rows: 4)], written()) == rule
-  expect saving("kasia", [tried()], Repair { ..written(), title: "Another" }) == rule
-  expect saving("piotr", [approved()], Repair { ..approved(), trial: tried(rows: 4).trial }) == rule
-  expect saving("marta", [approved()], tried(by: "marta")) == rule
-  expect saving("marta", [written()], Repair { ..approved(), trial: tried(by: "marta").trial })
-    == rule
-}
-
-test "only an open mismatch is explained" {
-  rule = "only an open mismatch is explained"
-  expect saving("kasia", [ran()], with_offer(ran(), "stock")) == rule
-  expect saving("kasia", [ran(rows: 4)], with_offer(offered(), "prices")) == rule
-  expect saving("kasia", [started()], each(offered(), explained())) == rule
-
-  reopened = with_offer(explained(), "stock", text: "Something else.")
-  expect saving("kasia", [explained()], reopened) == rule
-  expect saving("marta", [reopened], accepted(reopened)) == rule
-}
+// ## The history
 
 test "each step carries the time that it was saved" {
   rule = "each step carries the time that it was saved"
@@ -624,13 +657,6 @@ test "each step carries the time that it was saved" {
   expect saving("kasia", [started()], Repair { ..started(), run }) == rule
   expect saving("kasia", [ran(rows: 4)], with_offer(ran(rows: 4), "stock", at: at)) == rule
   expect saving("marta", [offered()], accepted(offered(), at: at)) == rule
-}
-
-test "nothing is run on its author's word alone" {
-  expect has_second_person(written()) and has_second_person(ran())
-  expect not has_second_person(Repair { ..started(), approval: none })
-  expect not has_second_person(Repair { ..ran(), approval: approved(by: "kasia").approval })
-  expect not has_second_person(Repair { ..ran(), trial: tried(by: "kasia").trial })
 }
 
 test "every change to a repair is in its history" {
@@ -669,8 +695,6 @@ fn fair_changes() -> List<(Text, Repair, Repair)> {
     ("kasia", written(), withdrawn(written(), "kasia")),
   ]
 }
-
-const entry_is_true = "an entry goes last in the history, and is true"
 
 test "no step is told of as well as the one that was taken" {
   for i, (user_id, was, now) in fair_changes() {
@@ -732,6 +756,8 @@ test "each step has an entry of its own" {
       == "each step has an entry of its own"
   }
 }
+
+// ## Known versions
 
 test "only its reader moves a known version on, to one that exists" {
   rule = "only its reader moves a known version on, to one that exists"
