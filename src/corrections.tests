@@ -14,7 +14,10 @@ import ./write_ups
 import ./testing/accounts { invited, team }
 import ./testing/samples { expecting, lines }
 import ./testing/situations { bad_run }
-import ./testing/steps { accept_by, agree_on, approve_by, edit_script, explain_by, hand, latest, record_by, run_by, stage, start_by, tasks_of, tried, tried_correction, try_out }
+import ./testing/steps {
+  accept_by, agree_on, approve_by, edit_script, explain_by, hand, latest, record_by, run_by, stage,
+  start_by, tasks_of, tried, tried_correction, try_out,
+}
 
 // The correction that closed each of a repair's mismatches.
 fn correctors(member: TestClient, number: Int) -> List<Int?> {

@@ -6,7 +6,9 @@ import ./write_ups
 import ./testing/accounts { invited, team }
 import ./testing/samples { recall }
 import ./testing/situations { bad_run, busy_week }
-import ./testing/steps { accept_by, approve_by, edit_script, explain_by, record_by, start_by, tried_correction, try_out }
+import ./testing/steps {
+  accept_by, approve_by, edit_script, explain_by, record_by, start_by, tried_correction, try_out,
+}
 
 test "a script downloads exactly as it was saved, and only for the team" with scenarios {
   play(() => {

@@ -9,7 +9,9 @@ import ./runs
 import ./testing/accounts { invited, signed_in }
 import ./testing/pages { explain_stock_in }
 import ./testing/situations { bad_run }
-import ./testing/steps { accept_by, agree_on, approve_by, explain_by, latest, record_by, stage, start_by, tasks_of, tried }
+import ./testing/steps {
+  accept_by, agree_on, approve_by, explain_by, latest, record_by, stage, start_by, tasks_of, tried,
+}
 
 const accept_stock = "Accept the explanation for stock"
 

@@ -14,7 +14,10 @@ import ./write_ups { WriteUp }
 import ./testing/accounts { id_of, invited, signed_in, team }
 import ./testing/pages { card, replaced }
 import ./testing/samples { expecting }
-import ./testing/steps { agree_on, approve_by, edit_script, explain_by, hand, latest, record_by, stage, start_by, tasks_of, tried, tried_correction, try_out }
+import ./testing/steps {
+  agree_on, approve_by, edit_script, explain_by, hand, latest, record_by, stage, start_by, tasks_of,
+  tried, tried_correction, try_out,
+}
 
 // Kasia's #1 expects 12 rows of stock. Piotr has tried it, and Marta has approved it. Returns them,
 // and then Olek.

@@ -16,7 +16,10 @@ import ./testing/accounts { team }
 import ./testing/pages { explain_stock_in }
 import ./testing/samples { expecting, lines }
 import ./testing/situations { bad_run }
-import ./testing/steps { accept_by, agree_on, approve_by, explain_by, latest, record_by, run_by, stage, start_by, tried, tried_correction, try_out }
+import ./testing/steps {
+  accept_by, agree_on, approve_by, explain_by, latest, record_by, run_by, stage, start_by, tried,
+  tried_correction, try_out,
+}
 
 const stock_is_held = "stock is on hold until the mismatch in repair #1 is explained."
 const stock_notice = "On hold: stock awaits an explanation of repair #1."

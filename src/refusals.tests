@@ -5,7 +5,9 @@ import ./write_ups
 import ./testing/accounts { signed_in }
 import ./testing/samples { expecting }
 import ./testing/situations { bad_run }
-import ./testing/steps { agree_on, approve_by, hand, run_by, start_by, tried, tried_correction, try_out }
+import ./testing/steps {
+  agree_on, approve_by, hand, run_by, start_by, tried, tried_correction, try_out,
+}
 
 test "the wrong person is named before the wrong time, and that before a hold" with scenarios {
   play(() => {

@@ -7,7 +7,10 @@ import ../repair { Prose, Title }
 import ../write_ups { WriteUp }
 import ./accounts { Team, team }
 import ./samples { expecting, lines }
-import ./steps { accept_by, agree_on, approve_by, edit_script, explain_by, latest, record_by, run_by, start_by, tried, try_out }
+import ./steps {
+  accept_by, agree_on, approve_by, edit_script, explain_by, latest, record_by, run_by, start_by,
+  tried, try_out,
+}
 
 // Kasia's #1 is `recall()`, which expected 12 rows of stock and 3 of batches, and changed this
 // many. With a finding, Marta has accepted Kasia's explanation of each difference. With
